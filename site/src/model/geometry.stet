@@ -1,0 +1,94 @@
+// Everything is measured in whole inches, so quantities are exact. On the plan, x runs east and y
+// runs south. On a wall, x runs along it and y runs up from the floor.
+import json { Json }
+
+pub data Point { x: Int, y: Int }
+
+// The inches from `from` up to, but not including, `to`.
+pub data Span { from: Int, to: Int }
+pub data Rect { x: Span, y: Span }
+
+pub Span is Json
+pub Rect is Json
+
+pub fn Span.new(from: Int, to: Int) -> Span { Span { from, to } }
+
+pub fn Span.is_empty(self) -> Bool { @to <= @from }
+
+pub fn Span.length(self) -> Int {
+  if @is_empty() { 0 } else { @to - @from }
+}
+
+pub fn Span.has(self, inch: Int) -> Bool { @from <= inch < @to }
+
+pub fn Span.contains(self, other: Span) -> Bool { @from <= other.from and other.to <= @to }
+
+pub fn Span.shared(self, other: Span) -> Span { Span(max(@from, other.from), min(@to, other.to)) }
+
+pub fn Span.overlaps(self, other: Span) -> Bool { not @shared(other).is_empty() }
+
+pub fn Rect.new(x: Span, y: Span) -> Rect { Rect { x, y } }
+
+pub fn rect(left: Int, top: Int, width: Int, height: Int) -> Rect {
+  Rect(Span(left, left + width), Span(top, top + height))
+}
+
+pub fn Rect.is_empty(self) -> Bool { @x.is_empty() or @y.is_empty() }
+
+pub fn Rect.area(self) -> Int { @x.length() * @y.length() }
+
+// A point stands for the square inch that starts at it.
+pub fn Rect.has(self, point: Point) -> Bool { @x.has(point.x) and @y.has(point.y) }
+
+pub fn Rect.contains(self, other: Rect) -> Bool { @x.contains(other.x) and @y.contains(other.y) }
+
+pub fn Rect.shared(self, other: Rect) -> Rect { Rect(@x.shared(other.x), @y.shared(other.y)) }
+
+pub fn Rect.overlaps(self, other: Rect) -> Bool { not @shared(other).is_empty() }
+
+// Cuts a hole out, and returns what's left as up to four rectangles.
+fn Rect.around(self, hole: Rect) -> List<Rect> {
+  claim every piece in result { not piece.is_empty() and @contains(piece) }
+  claim every point: Point {
+    result.count(it => it.has(point)) == if @has(point) and not hole.has(point) { 1 } else { 0 }
+  }
+
+  if @is_empty() { return [] }
+  if not @overlaps(hole) { return [self] }
+  cut = @shared(hole)
+  var pieces = List<Rect>()
+  if @y.from < cut.y.from { pieces.push(Rect(@x, Span(@y.from, cut.y.from))) }
+  if @x.from < cut.x.from { pieces.push(Rect(Span(@x.from, cut.x.from), cut.y)) }
+  if cut.x.to < @x.to { pieces.push(Rect(Span(cut.x.to, @x.to), cut.y)) }
+  if cut.y.to < @y.to { pieces.push(Rect(@x, Span(cut.y.to, @y.to))) }
+  pieces
+}
+
+fn cut_from_each(pieces: [Rect], hole: Rect) -> List<Rect> {
+  claim every piece in result {
+    not piece.is_empty() and pieces.any(it => it.contains(piece))
+  }
+
+  claim every point: Point {
+    result.count(it => it.has(point))
+      == if hole.has(point) { 0 } else { pieces.count(it => it.has(point)) }
+  }
+
+  var left = List<Rect>()
+  for piece in pieces { left.append(piece.around(hole)) }
+  left
+}
+
+// Each square inch that's outside all the holes is in just one piece, and no other is in any.
+pub fn Rect.without(self, holes: [Rect]) -> List<Rect> {
+  claim every piece in result { not piece.is_empty() and @contains(piece) }
+  claim every point: Point {
+    result.count(it => it.has(point))
+      == if @has(point) and not holes.any(it => it.has(point)) { 1 } else { 0 }
+  }
+
+  if @is_empty() { return [] }
+  var pieces: List<Rect> = [self]
+  for hole in holes { pieces = cut_from_each(pieces, hole) }
+  pieces
+}
