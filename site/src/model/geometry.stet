@@ -8,8 +8,16 @@ pub data Point { x: Int, y: Int }
 pub data Span { from: Int, to: Int }
 pub data Rect { x: Span, y: Span }
 
+pub table Side | label: Str {
+  north        | "North"
+  east         | "East"
+  south        | "South"
+  west         | "West"
+}
+
 pub Span is Json
 pub Rect is Json
+pub Side is Json
 
 pub fn Span.new(from: Int, to: Int) -> Span { Span { from, to } }
 

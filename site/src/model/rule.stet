@@ -1,0 +1,17 @@
+// The company's rules, in the order in which they're applied. Direct damage comes first, so that
+// material is charged to the patch that wet it before any patch whose repair only spreads to it.
+pub table Rule    | code: Str | title: Str {
+  wet_floor       | "F1"      | "Wet flooring"
+  rest_of_room    | "F2"      | "Finish the room"
+  continuous      | "F3"      | "Continuous floor"
+  flood_cut       | "W1"      | "Flood cut"
+  wicking         | "W2"      | "Wicking"
+  far_side        | "W3"      | "Far side of the wall"
+  wet_baseboard   | "B1"      | "Wet baseboard"
+  under_cut       | "B2"      | "Below a cut"
+  along_new_floor | "B3"      | "Along new flooring"
+  wet_beneath     | "C1"      | "Wet underneath"
+  blocks_wall     | "C2"      | "Blocks a cut"
+  on_new_floor    | "C3"      | "On new flooring"
+  countertop      | "C4"      | "One-piece top"
+}
