@@ -8,15 +8,20 @@ pub data Point { x: Int, y: Int }
 pub data Span { from: Int, to: Int }
 pub data Rect { x: Span, y: Span }
 
-pub table Side | label: Str {
-  north        | "North"
-  east         | "East"
-  south        | "South"
-  west         | "West"
+// A stretch of a line on the plan. One that runs along x lies at y = `at`, and the other way round.
+pub data Run { axis: Axis, at: Int, span: Span }
+pub type Axis = x | y
+
+pub table Side | label: Str | axis: Axis {
+  north        | "North"    | :x
+  east         | "East"     | :y
+  south        | "South"    | :x
+  west         | "West"     | :y
 }
 
 pub Span is Json
 pub Rect is Json
+pub Run is Json
 pub Side is Json
 
 pub fn Span.new(from: Int, to: Int) -> Span { Span { from, to } }
@@ -34,6 +39,27 @@ pub fn Span.contains(self, other: Span) -> Bool { @from <= other.from and other.
 pub fn Span.shared(self, other: Span) -> Span { Span(max(@from, other.from), min(@to, other.to)) }
 
 pub fn Span.overlaps(self, other: Span) -> Bool { not @shared(other).is_empty() }
+
+pub fn Span.grown(self, by: Int) -> Span { Span(@from - by, @to + by) }
+
+pub fn Span.shifted(self, by: Int) -> Span { Span(@from + by, @to + by) }
+
+pub table opposite(side: Side) -> Side {
+  :north => :south
+  :east  => :west
+  :south => :north
+  :west  => :east
+}
+
+pub fn Run.is_in_line_with(self, other: Run) -> Bool { @axis == other.axis and @at == other.at }
+
+pub fn Run.overlaps(self, other: Run) -> Bool {
+  @is_in_line_with(other) and @span.overlaps(other.span)
+}
+
+pub fn Run.contains(self, other: Run) -> Bool {
+  @is_in_line_with(other) and @span.contains(other.span)
+}
 
 pub fn Rect.new(x: Span, y: Span) -> Rect { Rect { x, y } }
 
@@ -53,6 +79,17 @@ pub fn Rect.contains(self, other: Rect) -> Bool { @x.contains(other.x) and @y.co
 pub fn Rect.shared(self, other: Rect) -> Rect { Rect(@x.shared(other.x), @y.shared(other.y)) }
 
 pub fn Rect.overlaps(self, other: Rect) -> Bool { not @shared(other).is_empty() }
+
+pub fn Rect.grown(self, by: Int) -> Rect { Rect(@x.grown(by), @y.grown(by)) }
+
+pub fn Rect.edge(self, side: Side) -> Run {
+  match side {
+    :north => Run { axis: :x, at: @y.from, span: @x }
+    :east => Run { axis: :y, at: @x.to, span: @y }
+    :south => Run { axis: :x, at: @y.to, span: @x }
+    :west => Run { axis: :y, at: @x.from, span: @y }
+  }
+}
 
 // Cuts a hole out, and returns what's left as up to four rectangles.
 fn Rect.around(self, hole: Rect) -> List<Rect> {

@@ -1,0 +1,36 @@
+// Small plans for the rules' tests, with round numbers that are easy to work out by hand.
+import ./geometry { Rect, Run, Side, Span, rect }
+import ./plan { Cabinet, CabinetKind, Opening, Patch, Plan, Room, WetWall }
+
+// Rooms 1 to 3 are each 10 feet square, and stand in a row from west to east. A 3-foot doorway, 11
+// or 12, joins each to the next.
+pub fn three_rooms() -> Plan {
+  Plan {
+    rooms: [room(1, 0, 0), room(2, 120, 0), room(3, 240, 0)],
+    openings: [door(11, 120), door(12, 240)],
+  }
+}
+
+pub fn room(id: Int, left: Int, top: Int) -> Room {
+  Room { id, name: "Room {id}", box: rect(left, top, 120, 120) }
+}
+
+pub fn door(id: Int, x: Int) -> Opening {
+  Opening { id, run: Run { axis: :y, at: x, span: Span(48, 84) } }
+}
+
+// A cabinet against the north wall of room 1.
+pub fn cabinet(id: Int, kind: CabinetKind, left: Int) -> Cabinet {
+  Cabinet { id, room: 1, kind, box: rect(left, 0, kind.width, kind.depth), back: :north }
+}
+
+// Patch number 1 has the id 101, and so on.
+pub fn puddle(number: Int, box: Rect) -> Patch {
+  Patch { id: 100 + number, number, name: "Puddle", wet: :floor(box) }
+}
+
+// A patch on a wall of room 1.
+pub fn stain(number: Int, side: Side, span: Span, height: Int) -> Patch {
+  wet = WetWall { room: 1, side, span, height }
+  Patch { id: 100 + number, number, name: "Stain", wet: :wall(wet) }
+}
