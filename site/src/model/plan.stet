@@ -1,6 +1,6 @@
 // What an adjuster draws. Rooms are measured inside their walls, and walls have no thickness.
 import json { Json }
-import ./geometry { Rect, Run, Side, Span }
+import ./geometry { Rect, Run, Side, Span, opposite }
 
 pub table Finish | label: Str {
   hardwood       | "Hardwood"
@@ -84,9 +84,34 @@ pub fn Room.has_wall_at(self, run: Run) -> Bool {
   Side.all.any(side => @box.edge(side).contains(run))
 }
 
+// Whether some of the opening lies in a wall that the two rooms share.
+pub fn Opening.joins(self, a: Room, b: Room) -> Bool {
+  claim if not a.box.is_empty() and not b.box.is_empty() and not a.box.overlaps(b.box) {
+    result == (can_step(@run, a.box, b.box) or can_step(@run, b.box, a.box))
+  }
+
+  Side.all.any(side => {
+    (near, far) = (a.box.edge(side), b.box.edge(opposite(side)))
+    @run.is_in_line_with(near)
+      and @run.is_in_line_with(far)
+      and @run.span.overlaps(near.span.shared(far.span))
+  })
+}
+
+// Somewhere along the gap, the square inch before it is in one room and the next is in the other.
+spec fn can_step(gap: Run, from: Rect, to: Rect) -> Bool {
+  (from_along, from_across) = if gap.axis == :x { (from.x, from.y) } else { (from.y, from.x) }
+  (to_along, to_across) = if gap.axis == :x { (to.x, to.y) } else { (to.y, to.x) }
+  from_across.from < gap.at <= from_across.to
+    and to_across.has(gap.at)
+    and (any inch in gap.span.from..gap.span.to { from_along.has(inch) and to_along.has(inch) })
+}
+
 pub fn Cabinet.heights(self) -> Span { Span(@kind.bottom, @kind.top) }
 
 pub fn Cabinet.width(self) -> Int { @box.edge(@back).span.length() }
+
+pub fn Patch.wets(self, box: Rect) -> Bool { @wet is :floor(water) and water.overlaps(box) }
 
 // Patches are lettered as a spreadsheet's columns are: A to Z, then AA.
 pub fn Patch.letter(self) -> Text {

@@ -1,0 +1,84 @@
+// Rules F1 to F3 say which flooring a patch takes.
+import ./chain
+import ./geometry { Rect }
+import ./ledger { Part }
+import ./plan { Opening, Patch, Plan, Room }
+import ./policy { Policy }
+
+// Whether the same floor continues from one room straight into the other.
+pub fn is_unbroken(plan: Plan, a: Room, b: Room) -> Bool {
+  claim result
+    == (a.finish == b.finish and plan.openings.any(it => it.joins(a, b) and not it.has_threshold))
+
+  plan.openings.any(it => carries_floor(it, a, b))
+}
+
+pub fn carries_floor(opening: Opening, a: Room, b: Room) -> Bool {
+  not opening.has_threshold and a.finish == b.finish and opening.joins(a, b)
+}
+
+// The rooms that one floor runs through, in the order that it reaches them from `start`.
+pub fn same_floor(plan: Plan, start: Room) -> List<Room> {
+  claim result.first() == start
+
+  // The floor enters each room through an opening with no threshold, from a room that it's in.
+  claim every i in 1..result.size {
+    result[..i].any(earlier => is_unbroken(plan, earlier, result[i]))
+  }
+
+  // It doesn't stop short of a threshold.
+  claim every reached in result {
+    every room in plan.rooms {
+      if is_unbroken(plan, reached, room) { result.has(room) }
+    }
+  }
+
+  claim every room in result { room.finish == start.finish }
+
+  chain.reachable(plan.rooms, start, (a, b) => is_unbroken(plan, a, b))
+}
+
+// F1 takes the wet flooring and a margin, which stops at the walls.
+pub fn wet_floor(plan: Plan, policy: Policy, patch: Patch) -> List<Part> {
+  :floor(water) = patch.wet else return []
+  plan.rooms.filter(room => patch.wets(room.box)).flat_map(room => {
+    flooring_in(plan, policy, patch, room, water.grown(policy.floor_margin))
+  })
+}
+
+// F2 takes the rest of a wet room, unless its finish can be patched.
+pub fn rest_of_room(plan: Plan, policy: Policy, patch: Patch) -> List<Part> {
+  plan.rooms
+    .filter(room => patch.wets(room.box) and policy.terms(room.finish).reach != :wet_area)
+    .flat_map(room => flooring_in(plan, policy, patch, room, room.box))
+}
+
+// F3 follows the floor from room to room, up to the next threshold.
+pub fn continuous(plan: Plan, policy: Policy, patch: Patch) -> List<Part> {
+  spreading_rooms(plan, policy, patch)
+    .flat_map(start => same_floor(plan, start))
+    .flat_map(room => flooring_in(plan, policy, patch, room, room.box))
+}
+
+pub fn spreading_rooms(plan: Plan, policy: Policy, patch: Patch) -> List<Room> {
+  plan.rooms.filter(
+    room => patch.wets(room.box) and policy.terms(room.finish).reach == :to_threshold
+  )
+}
+
+pub fn new_flooring(plan: Plan, policy: Policy, patch: Patch) -> List<Part> {
+  wet_floor(plan, policy, patch)
+    + rest_of_room(plan, policy, patch)
+    + continuous(plan, policy, patch)
+}
+
+// New flooring is cut around dry built-ins, unless the company lays it under them.
+fn flooring_in(plan: Plan, policy: Policy, patch: Patch, room: Room, area: Rect) -> List<Part> {
+  staying = plan.cabinets_in(room).filter(it => {
+    it.kind.mount == :built_in and not policy.floors_under_built_ins and not patch.wets(it.box)
+  })
+
+  room.box.shared(area)
+    .without(staying.map(it => it.box))
+    .map(piece => Part { room: room.id, surface: :floor, area: piece })
+}

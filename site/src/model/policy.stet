@@ -1,0 +1,51 @@
+// The settings of the company's rules, and its prices. The defaults are only examples.
+import json { Json }
+import ./plan { Finish }
+
+pub type Usd = Decimal(2)
+pub type Price = Usd where 0 <= it <= 100_000, "Enter a price from 0 to 100,000."
+pub type Inches = Int where 0 <= it <= 360, "Enter whole inches, from 0 to 360."
+
+// How far new flooring goes from the water.
+pub table Reach | label: Str {
+  wet_area      | "Wet area only"
+  whole_room    | "Whole room"
+  to_threshold  | "To next threshold"
+}
+
+pub data FloorTerms { reach: Reach, takes_baseboard: Bool, price: Price }
+
+pub data Policy {
+  hardwood: FloorTerms = FloorTerms { reach: :to_threshold, takes_baseboard: true, price: 12.50 },
+  laminate: FloorTerms = FloorTerms { reach: :to_threshold, takes_baseboard: true, price: 6.00 },
+  vinyl: FloorTerms = FloorTerms { reach: :whole_room, takes_baseboard: false, price: 5.50 },
+  carpet: FloorTerms = FloorTerms { reach: :whole_room, takes_baseboard: false, price: 4.50 },
+  tile: FloorTerms = FloorTerms { reach: :wet_area, takes_baseboard: false, price: 14.00 },
+  floor_margin: Inches = 12,
+  floors_under_built_ins: Bool = false,
+  cut_heights: List<Inches> = [24, 48],
+  cut_clearance: Inches = 12,
+  wall_margin: Inches = 12,
+  wick_height: Inches = 0,
+  opens_far_side: Bool = false,
+  replaces_whole_baseboard: Bool = false,
+  working_room: Inches = 6,
+  lifts_whole_countertop: Bool = true,
+  wallboard_price: Price = 4.00,
+  baseboard_price: Price = 5.00,
+  cabinet_price: Price = 160.00,
+  appliance_price: Price = 85.00,
+  countertop_price: Price = 30.00,
+}
+
+pub Policy is Json
+
+pub fn Policy.terms(self, finish: Finish) -> edit FloorTerms {
+  match finish {
+    :hardwood => @hardwood
+    :laminate => @laminate
+    :vinyl => @vinyl
+    :carpet => @carpet
+    :tile => @tile
+  }
+}
