@@ -1,0 +1,101 @@
+// Rules W1 to W3 say which wallboard a patch takes.
+import ./geometry { Rect, Side, Span, opposite }
+import ./ledger { Part }
+import ./plan { Patch, Plan, Room, WetWall, door_height }
+import ./policy { Policy }
+
+// One face of a wall, as it's seen from its room.
+pub fn face(room: Room, side: Side) -> Rect {
+  Rect(room.box.edge(side).span, Span(0, room.ceiling))
+}
+
+// The holes that openings make in a face.
+pub fn gaps(plan: Plan, room: Room, side: Side) -> List<Rect> {
+  plan.openings.filter(it => it.run.overlaps(room.box.edge(side))).map(it => {
+    Rect(it.run.span, Span(0, if it.kind == :doorway { door_height } else { room.ceiling }))
+  })
+}
+
+// The wallboard within an area of a face.
+pub fn board_in(plan: Plan, room: Room, side: Side, area: Rect) -> List<Rect> {
+  face(room, side).shared(area).without(gaps(plan, room, side))
+}
+
+// Where an area of floor comes up to one of a room's walls, if it does.
+pub fn contact(room: Room, side: Side, area: Rect) -> Span? {
+  inside = room.box.shared(area)
+  if inside.is_empty() or inside.edge(side).at != room.box.edge(side).at { return none }
+  inside.edge(side).span
+}
+
+// The walls that a patch on the floor reaches, as if each were wet up to `height`.
+pub fn walls_reached(plan: Plan, patch: Patch, height: Int) -> List<WetWall> {
+  :floor(water) = patch.wet else return []
+  plan.rooms.flat_map(room => Side.all.filter_map(side => {
+    WetWall { room: room.id, side, span: try contact(room, side, water), height }
+  }))
+}
+
+// The lowest standard height that clears the water, or else the ceiling.
+pub fn cut_height(policy: Policy, water: Int, ceiling: Int) -> Int {
+  spec needed = water + policy.cut_clearance
+  claim min(needed, ceiling) <= result <= ceiling
+  claim result == ceiling or policy.cut_heights.any(it => it == result)
+  claim every height in policy.cut_heights {
+    if height >= needed { result <= height }
+  }
+
+  standard =
+    policy.cut_heights.filter(it => it >= water + policy.cut_clearance).min() else return ceiling
+  min(standard, ceiling)
+}
+
+// W1 cuts out the wallboard round a patch on a wall.
+pub fn flood_cut(plan: Plan, policy: Policy, patch: Patch) -> List<Part> {
+  :wall(wet) = patch.wet else return []
+  cut_out(plan, policy, wet)
+}
+
+// W2 treats a wall as wet where a patch on the floor reaches it.
+pub fn wicking(plan: Plan, policy: Policy, patch: Patch) -> List<Part> {
+  walls_reached(plan, patch, policy.wick_height).flat_map(wet => cut_out(plan, policy, wet))
+}
+
+// W3 opens a wet wall from the room behind it too.
+pub fn far_side(plan: Plan, policy: Policy, patch: Patch) -> List<Part> {
+  if not policy.opens_far_side { return [] }
+  wet_faces(plan, patch, policy.wick_height)
+    .flat_map(wet => behind(plan, wet))
+    .flat_map(wet => cut_out(plan, policy, wet))
+}
+
+pub fn cuts(plan: Plan, policy: Policy, patch: Patch) -> List<Part> {
+  flood_cut(plan, policy, patch) + wicking(plan, policy, patch) + far_side(plan, policy, patch)
+}
+
+// The faces that a patch is drawn on, or that it reaches and climbs to `wick_height`.
+pub fn wet_faces(plan: Plan, patch: Patch, wick_height: Int) -> List<WetWall> {
+  match patch.wet {
+    :wall(wet) => [wet]
+    :floor(_) => walls_reached(plan, patch, wick_height)
+  }
+}
+
+fn behind(plan: Plan, wet: WetWall) -> List<WetWall> {
+  near = plan.room(wet.room) else return []
+  side = opposite(wet.side)
+  plan.rooms
+    .filter(far => far.box.edge(side).is_in_line_with(near.box.edge(wet.side)))
+    .map(far => WetWall { ..wet, room: far.id, side })
+}
+
+// Water that only lies in a doorway wets no wallboard, so the margin is added to what's really wet.
+fn cut_out(plan: Plan, policy: Policy, wet: WetWall) -> List<Part> {
+  room = plan.room(wet.room) else return []
+  heights = Span(0, cut_height(policy, wet.height, room.ceiling))
+  board_in(plan, room, wet.side, wet.area())
+    .flat_map(
+      soaked => board_in(plan, room, wet.side, Rect(soaked.x.grown(policy.wall_margin), heights))
+    )
+    .map(area => Part { room: room.id, surface: :wallboard(room.id, wet.side), area })
+}
