@@ -42,6 +42,12 @@ pub fn along_new_floor(plan: Plan, policy: Policy, patch: Patch) -> List<Part> {
   })
 }
 
+pub fn new_baseboard(plan: Plan, policy: Policy, patch: Patch) -> List<Part> {
+  wet_baseboard(plan, policy, patch)
+    + under_cut(plan, policy, patch)
+    + along_new_floor(plan, policy, patch)
+}
+
 // The baseboard along a stretch of a wall. There's none across an opening, behind a built-in or
 // under a countertop.
 pub fn baseboard_in(plan: Plan, room: Room, side: Side, span: Span) -> List<Part> {

@@ -1,0 +1,88 @@
+// Rules C1 to C4 say which cabinets, appliances and countertops have to come out.
+import ./baseboard
+import ./chain
+import ./flooring
+import ./geometry { Rect, Side, Span, opposite, rect }
+import ./ledger { Part }
+import ./plan { Cabinet, Patch, Plan, Room }
+import ./policy { Policy }
+import ./wallboard
+
+// The part of a wall that a cabinet is in front of.
+pub fn silhouette(cabinet: Cabinet, side: Side) -> Rect {
+  Rect(cabinet.box.edge(side).span, cabinet.heights())
+}
+
+pub fn distance_to_wall(cabinet: Cabinet, room: Room, side: Side) -> Int {
+  (room.box.edge(side).at - cabinet.box.edge(side).at).abs()
+}
+
+// Whether a cabinet has to move before this part can be replaced.
+pub fn is_in_the_way(plan: Plan, policy: Policy, cabinet: Cabinet, part: Part) -> Bool {
+  match part.surface {
+    :floor => cabinet.kind.mount != :hung and cabinet.box.overlaps(part.area)
+    :wallboard(id, side) | :baseboard(id, side) => {
+      room = plan.room(id) else return false
+      cabinet.room == id
+        and distance_to_wall(cabinet, room, side) <= policy.working_room
+        and silhouette(cabinet, side).overlaps(part.area)
+    }
+    :cabinet(_) | :countertop(_) => false
+  }
+}
+
+// C1 pulls whatever stands in the water.
+pub fn wet_beneath(plan: Plan, patch: Patch) -> List<Cabinet> {
+  plan.cabinets.filter(it => it.kind.mount != :hung and patch.wets(it.box))
+}
+
+// C2 pulls whatever is in front of wallboard or baseboard that's being replaced.
+pub fn blocking_walls(plan: Plan, policy: Policy, patch: Patch) -> List<Cabinet> {
+  in_the_way_of(
+    plan,
+    policy,
+    wallboard.cuts(plan, policy, patch) + baseboard.new_baseboard(plan, policy, patch),
+  )
+}
+
+// C3 pulls whatever stands on flooring that's being replaced.
+pub fn on_new_floor(plan: Plan, policy: Policy, patch: Patch) -> List<Cabinet> {
+  in_the_way_of(plan, policy, flooring.new_flooring(plan, policy, patch))
+}
+
+fn in_the_way_of(plan: Plan, policy: Policy, work: [Part]) -> List<Cabinet> {
+  plan.cabinets.filter(cabinet => work.any(part => is_in_the_way(plan, policy, cabinet, part)))
+}
+
+// C4 lifts the countertop off a built-in that comes out, and off the rest of its run if the company
+// takes it to be one piece. An appliance slides out from under it.
+pub fn countertops(plan: Plan, policy: Policy, patch: Patch) -> List<Part> {
+  pulled = wet_beneath(plan, patch)
+    + blocking_walls(plan, policy, patch)
+    + on_new_floor(plan, policy, patch)
+  pulled
+    .filter(it => it.kind.mount == :built_in and it.kind.is_under_counter)
+    .flat_map(
+      start => chain.reachable(
+        plan.cabinets,
+        start,
+        (a, b) => policy.lifts_whole_countertop and share_a_top(a, b),
+      )
+    )
+    .map(it => Part {
+      room: it.room,
+      surface: :countertop(it.id),
+      area: baseboard.strip(Span(0, it.width())),
+    })
+}
+
+fn share_a_top(a: Cabinet, b: Cabinet) -> Bool {
+  a.room == b.room
+    and a.kind.is_under_counter
+    and b.kind.is_under_counter
+    and Side.all.any(side => a.box.edge(side).overlaps(b.box.edge(opposite(side))))
+}
+
+pub fn removal(cabinet: Cabinet) -> Part {
+  Part { room: cabinet.room, surface: :cabinet(cabinet.id), area: rect(0, 0, 1, 1) }
+}

@@ -1,0 +1,47 @@
+import ./fixtures { cabinet, puddle, stain, three_rooms }
+import ./ledger { Surface }
+
+// From west to east: a base, a sink, a dishwasher and a range, with a wall cabinet over the sink.
+fn kitchen() -> Plan {
+  row = [
+    cabinet(21, :base, 0), cabinet(22, :sink, 24), cabinet(23, :dishwasher, 60),
+    cabinet(24, :range, 84), cabinet(25, :upper, 24),
+  ]
+  Plan { ..three_rooms(), cabinets: row }
+}
+
+fn ids(cabinets: [Cabinet]) -> List<Int> { cabinets.map(it => it.id) }
+
+test "what stands in the water comes out, but not what hangs over it or is beside it" {
+  expect ids(wet_beneath(kitchen(), puddle(1, rect(24, 0, 48, 48)))) == [22, 23]
+}
+
+test "a wall cabinet comes down only when the cut reaches it" {
+  expect ids(blocking_walls(kitchen(), Policy {}, stain(1, :north, Span(36, 48), 36))) == [22]
+  expect ids(blocking_walls(kitchen(), Policy {}, stain(1, :north, Span(36, 48), 37))) == [22, 25]
+}
+
+test "a cabinet blocks a side wall if it leaves no room to work" {
+  east = stain(1, :east, Span(0, 12), 6)
+  expect ids(blocking_walls(kitchen(), Policy { working_room: 6 }, east)) == [24]
+  expect ids(blocking_walls(kitchen(), Policy { working_room: 5 }, east)) == []
+}
+
+test "new flooring moves the appliances, and the built-ins only if it's laid under them" {
+  leak = puddle(1, rect(24, 72, 24, 24))
+  expect ids(on_new_floor(kitchen(), Policy {}, leak)) == [23, 24]
+  expect ids(on_new_floor(kitchen(), Policy { floors_under_built_ins: true }, leak))
+    == [21, 22, 23, 24]
+}
+
+test "a one-piece countertop lifts over the dishwasher, and ends at the range" {
+  under_sink = puddle(1, rect(30, 6, 12, 12))
+  lifted = countertops(kitchen(), Policy {}, under_sink).map(it => it.surface)
+  expect Set.of(lifted) == Set.of([Surface.countertop(21), :countertop(22), :countertop(23)])
+  in_parts = countertops(kitchen(), Policy { lifts_whole_countertop: false }, under_sink)
+  expect in_parts.all(it => it.surface == :countertop(22)) and not in_parts.is_empty()
+}
+
+test "a dishwasher comes out without its countertop" {
+  expect countertops(kitchen(), Policy {}, puddle(1, rect(66, 6, 12, 12))) == []
+}
