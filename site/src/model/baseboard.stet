@@ -8,6 +8,8 @@ import ./wallboard
 
 // B1 takes wet baseboard and a margin, or all of that wall's if the company doesn't splice it.
 pub fn wet_baseboard(plan: Plan, policy: Policy, patch: Patch) -> List<Part> {
+  claim every part in result { part.surface is :baseboard(_, _) }
+
   wallboard.wet_faces(plan, patch, 0).flat_map(wet => {
     room = plan.room(wet.room) else return []
     baseboard_in(plan, room, wet.side, wet.span).flat_map(soaked => {
@@ -24,6 +26,8 @@ pub fn wet_baseboard(plan: Plan, policy: Policy, patch: Patch) -> List<Part> {
 
 // B2 takes the baseboard that's in the way of a cut.
 pub fn under_cut(plan: Plan, policy: Policy, patch: Patch) -> List<Part> {
+  claim every part in result { part.surface is :baseboard(_, _) }
+
   wallboard.cuts(plan, policy, patch).flat_map(cut => {
     :wallboard(id, side) = cut.surface else return []
     room = plan.room(id) else return []
@@ -33,6 +37,8 @@ pub fn under_cut(plan: Plan, policy: Policy, patch: Patch) -> List<Part> {
 
 // B3 takes the baseboard along new flooring, for the finishes that are laid under it.
 pub fn along_new_floor(plan: Plan, policy: Policy, patch: Patch) -> List<Part> {
+  claim every part in result { part.surface is :baseboard(_, _) }
+
   flooring.new_flooring(plan, policy, patch).flat_map(floor => {
     room = plan.room(floor.room) else return []
     if not policy.terms(room.finish).takes_baseboard { return [] }

@@ -51,12 +51,20 @@ pub fn on_new_floor(plan: Plan, policy: Policy, patch: Patch) -> List<Cabinet> {
 }
 
 fn in_the_way_of(plan: Plan, policy: Policy, work: [Part]) -> List<Cabinet> {
+  claim every cabinet in plan.cabinets {
+    every part in work {
+      if is_in_the_way(plan, policy, cabinet, part) { result.has(cabinet) }
+    }
+  }
+
   plan.cabinets.filter(cabinet => work.any(part => is_in_the_way(plan, policy, cabinet, part)))
 }
 
 // C4 lifts the countertop off a built-in that comes out, and off the rest of its run if the company
 // takes it to be one piece. An appliance slides out from under it.
 pub fn countertops(plan: Plan, policy: Policy, patch: Patch) -> List<Part> {
+  claim every part in result { part.surface is :countertop(_) }
+
   pulled = wet_beneath(plan, patch)
     + blocking_walls(plan, policy, patch)
     + on_new_floor(plan, policy, patch)

@@ -1,6 +1,6 @@
 // Rules F1 to F3 say which flooring a patch takes.
 import ./chain
-import ./geometry { Rect }
+import ./geometry { Point, Rect }
 import ./ledger { Part }
 import ./plan { Opening, Patch, Plan, Room }
 import ./policy { Policy }
@@ -38,8 +38,34 @@ pub fn same_floor(plan: Plan, start: Room) -> List<Room> {
   chain.reachable(plan.rooms, start, (a, b) => is_unbroken(plan, a, b))
 }
 
+// Whether a part lies in a room that the patch wets, or that the same floor runs on into.
+pub spec fn is_within_reach(plan: Plan, patch: Patch, part: Part) -> Bool {
+  any start in plan.rooms {
+    patch.wets(start.box)
+      and (lies_in(part, start) or (any room in same_floor(plan, start) { lies_in(part, room) }))
+  }
+}
+
+spec fn lies_in(part: Part, room: Room) -> Bool {
+  part.surface == :floor and part.room == room.id and room.box.contains(part.area)
+}
+
+pub spec fn is_wet(patch: Patch, point: Point) -> Bool {
+  patch.wet is :floor(water) and water.has(point)
+}
+
 // F1 takes the wet flooring and a margin, which stops at the walls.
 pub fn wet_floor(plan: Plan, policy: Policy, patch: Patch) -> List<Part> {
+  claim every part in result {
+    part.surface == :floor and is_within_reach(plan, patch, part)
+  }
+
+  claim every room in plan.rooms {
+    every point: Point {
+      if is_wet(patch, point) and room.box.has(point) { result.any(it => it.area.has(point)) }
+    }
+  }
+
   :floor(water) = patch.wet else return []
   plan.rooms.filter(room => patch.wets(room.box)).flat_map(room => {
     flooring_in(plan, policy, patch, room, water.grown(policy.floor_margin))
@@ -48,6 +74,10 @@ pub fn wet_floor(plan: Plan, policy: Policy, patch: Patch) -> List<Part> {
 
 // F2 takes the rest of a wet room, unless its finish can be patched.
 pub fn rest_of_room(plan: Plan, policy: Policy, patch: Patch) -> List<Part> {
+  claim every part in result {
+    part.surface == :floor and is_within_reach(plan, patch, part)
+  }
+
   plan.rooms
     .filter(room => patch.wets(room.box) and policy.terms(room.finish).reach != :wet_area)
     .flat_map(room => flooring_in(plan, policy, patch, room, room.box))
@@ -55,6 +85,10 @@ pub fn rest_of_room(plan: Plan, policy: Policy, patch: Patch) -> List<Part> {
 
 // F3 follows the floor from room to room, up to the next threshold.
 pub fn continuous(plan: Plan, policy: Policy, patch: Patch) -> List<Part> {
+  claim every part in result {
+    part.surface == :floor and is_within_reach(plan, patch, part)
+  }
+
   spreading_rooms(plan, policy, patch)
     .flat_map(start => same_floor(plan, start))
     .flat_map(room => flooring_in(plan, policy, patch, room, room.box))
@@ -74,6 +108,13 @@ pub fn new_flooring(plan: Plan, policy: Policy, patch: Patch) -> List<Part> {
 
 // New flooring is cut around dry built-ins, unless the company lays it under them.
 fn flooring_in(plan: Plan, policy: Policy, patch: Patch, room: Room, area: Rect) -> List<Part> {
+  claim every part in result { lies_in(part, room) }
+  claim every point: Point {
+    if is_wet(patch, point) and room.box.has(point) and area.has(point) {
+      result.any(it => it.area.has(point))
+    }
+  }
+
   staying = plan.cabinets_in(room).filter(it => {
     it.kind.mount == :built_in and not policy.floors_under_built_ins and not patch.wets(it.box)
   })

@@ -30,11 +30,13 @@ pub type Ledger { pub readonly entries: List<Entry> }
   claim every spot: Spot { @entries.count(it => it.part.covers(spot)) <= 1 }
   claim every entry in @entries { not entry.part.area.is_empty() }
 
+pub spec fn Ledger.includes(self, spot: Spot) -> Bool { @entries.any(it => it.part.covers(spot)) }
+
 // Enters each need in turn, less whatever an earlier one has already taken.
 pub fn Ledger.of(needs: [Entry]) -> Ledger {
   // What's needed is counted, and nothing else is.
   claim every spot: Spot {
-    result.entries.any(it => it.part.covers(spot)) == needs.any(it => it.part.covers(spot))
+    result.includes(spot) == needs.any(it => it.part.covers(spot))
   }
 
   // Each entry is charged to a cause that needs all of it.

@@ -1,5 +1,5 @@
 // Rules W1 to W3 say which wallboard a patch takes.
-import ./geometry { Rect, Side, Span, opposite }
+import ./geometry { Point, Rect, Side, Span, opposite }
 import ./ledger { Part }
 import ./plan { Patch, Plan, Room, WetWall, door_height }
 import ./policy { Policy }
@@ -16,8 +16,16 @@ pub fn gaps(plan: Plan, room: Room, side: Side) -> List<Rect> {
   })
 }
 
+pub spec fn is_board(plan: Plan, room: Room, side: Side, point: Point) -> Bool {
+  face(room, side).has(point) and not gaps(plan, room, side).any(it => it.has(point))
+}
+
 // The wallboard within an area of a face.
 pub fn board_in(plan: Plan, room: Room, side: Side, area: Rect) -> List<Rect> {
+  claim every point: Point {
+    result.any(it => it.has(point)) == (area.has(point) and is_board(plan, room, side, point))
+  }
+
   face(room, side).shared(area).without(gaps(plan, room, side))
 }
 
@@ -58,11 +66,15 @@ pub fn flood_cut(plan: Plan, policy: Policy, patch: Patch) -> List<Part> {
 
 // W2 treats a wall as wet where a patch on the floor reaches it.
 pub fn wicking(plan: Plan, policy: Policy, patch: Patch) -> List<Part> {
+  claim every part in result { part.surface is :wallboard(_, _) }
+
   walls_reached(plan, patch, policy.wick_height).flat_map(wet => cut_out(plan, policy, wet))
 }
 
 // W3 opens a wet wall from the room behind it too.
 pub fn far_side(plan: Plan, policy: Policy, patch: Patch) -> List<Part> {
+  claim every part in result { part.surface is :wallboard(_, _) }
+
   if not policy.opens_far_side { return [] }
   wet_faces(plan, patch, policy.wick_height)
     .flat_map(wet => behind(plan, wet))
@@ -91,6 +103,15 @@ fn behind(plan: Plan, wet: WetWall) -> List<WetWall> {
 
 // Water that only lies in a doorway wets no wallboard, so the margin is added to what's really wet.
 fn cut_out(plan: Plan, policy: Policy, wet: WetWall) -> List<Part> {
+  claim every part in result { part.surface == :wallboard(wet.room, wet.side) }
+  claim if plan.room(wet.room) is some(its_room) {
+    every point: Point {
+      if wet.area().has(point) and is_board(plan, its_room, wet.side, point) {
+        result.any(it => it.area.has(point))
+      }
+    }
+  }
+
   room = plan.room(wet.room) else return []
   heights = Span(0, cut_height(policy, wet.height, room.ceiling))
   board_in(plan, room, wet.side, wet.area())

@@ -1,0 +1,123 @@
+// Adds the ledger up into lines, one for each item that a patch needs in a room under a rule.
+import ./ledger { Cause, Entry, Ledger }
+import ./plan { CabinetKind, Finish, Plan }
+import ./policy { Policy, Usd }
+
+pub type Item = flooring(Finish) | wallboard | baseboard | cabinet(CabinetKind) | countertop
+
+// `size` is how many of the ledger's square inches make one of the unit.
+pub table Unit | label: Str | size: Int {
+  square_feet  | "SF"       | 144
+  linear_feet  | "LF"       | 12
+  each         | "EA"       | 1
+}
+
+pub table Trade | label: Str     | unit: Unit {
+  flooring      | "Flooring"     | :square_feet
+  wallboard     | "Wallboard"    | :square_feet
+  baseboard     | "Baseboard"    | :linear_feet
+  cabinets      | "Cabinets out" | :each
+  countertops   | "Countertop"   | :linear_feet
+}
+
+pub type Quantity = Decimal(2)
+
+pub data Heading { room: Int, item: Item, cause: Cause }
+pub data Line { heading: Heading, size: Int }
+
+pub table trade_of(item: Item) -> Trade {
+  :flooring(_) => :flooring
+  :wallboard   => :wallboard
+  :baseboard   => :baseboard
+  :cabinet(_)  => :cabinets
+  :countertop  => :countertops
+}
+
+pub fn Item.label(self) -> Text {
+  match self {
+    :flooring(finish) => "Replace {finish.label.lower_ascii()}"
+    :wallboard => "Replace wallboard"
+    :baseboard => "Replace baseboard"
+    :cabinet(kind) => "Pull and reset {kind.label.lower_ascii()}"
+    :countertop => "Lift and reset countertop"
+  }
+}
+
+pub fn Item.price(self, policy: Policy) -> Usd {
+  match self {
+    :flooring(finish) => policy.terms(finish).price
+    :wallboard => policy.wallboard_price
+    :baseboard => policy.baseboard_price
+    :cabinet(kind) => if kind.mount == :appliance {
+      policy.appliance_price
+    } else {
+      policy.cabinet_price
+    }
+    :countertop => policy.countertop_price
+  }
+}
+
+pub fn heading_of(plan: Plan, entry: Entry) -> Heading {
+  claim result.cause == entry.cause and result.room == entry.part.room
+
+  item: Item = match entry.part.surface {
+    :floor => :flooring((plan.room(entry.part.room) else panic("flooring is in a room")).finish)
+    :wallboard(_, _) => :wallboard
+    :baseboard(_, _) => :baseboard
+    :cabinet(id) => :cabinet((plan.cabinet(id) else panic("a pulled cabinet is on the plan")).kind)
+    :countertop(_) => :countertop
+  }
+
+  Heading { room: entry.part.room, item, cause: entry.cause }
+}
+
+pub fn lines(plan: Plan, ledger: Ledger) -> List<Line> {
+  // Each line has the patch and the rule of some entry in the ledger.
+  claim every line in result { ledger.entries.any(it => it.cause == line.heading.cause) }
+
+  add_up(ledger.entries.map(it => Line {
+    heading: heading_of(plan, it),
+    size: it.part.area.area(),
+  }))
+}
+
+spec fn size_under(pieces: [Line], heading: Heading) -> Int {
+  pieces.sum(it => if it.heading == heading { it.size } else { 0 })
+}
+
+fn add_up(pieces: [Line]) -> List<Line> {
+  // Each piece goes into just one line, and a line holds nothing else.
+  claim every piece in pieces { result.count(it => it.heading == piece.heading) == 1 }
+  claim every line in result {
+    pieces.any(it => it.heading == line.heading) and line.size == size_under(pieces, line.heading)
+  }
+
+  var sizes = Map<Heading, Int>()
+  for at, piece in pieces {
+    invariant every heading: Heading {
+      sizes.has(heading) == pieces[..at].any(it => it.heading == heading)
+        and (sizes.get(heading) else 0) == size_under(pieces[..at], heading)
+    }
+
+    sizes.get_or_insert(piece.heading, 0) += piece.size
+  }
+
+  sizes.map((heading, size) => Line { heading, size })
+}
+
+pub fn Line.trade(self) -> Trade { trade_of(@heading.item) }
+
+// A line is rounded to hundredths before it's priced, so that a reader can check its amount.
+pub fn Line.quantity(self) -> Quantity {
+  Quantity.from_ratio(@size, @trade().unit.size, :half_up) else panic("a plan's size is limited")
+}
+
+pub fn Line.amount(self, policy: Policy) -> Usd {
+  @heading.item.price(policy).mul(@quantity(), :half_up) else panic("a price is limited")
+}
+
+pub fn total(lines: [Line], policy: Policy) -> Usd { lines.sum(it => it.amount(policy)) }
+
+pub fn quantity_of(lines: [Line], trade: Trade) -> Quantity {
+  lines.filter(it => it.trade() == trade).sum(it => it.quantity())
+}

@@ -1,0 +1,87 @@
+// What's true of the whole repair, for every plan and whatever the company's settings are.
+import ./cabinets
+import ./geometry { Point }
+import ./ledger { Entry, Part, Spot }
+import ./plan { Cabinet, Patch, Plan, Room, WetWall }
+import ./policy { Policy }
+import ./rule { Rule }
+import ./scope
+import ./wallboard
+
+pub proof fn no_wet_flooring_is_left(
+  plan: Plan,
+  policy: Policy,
+  patch: Patch,
+  room: Room,
+  point: Point,
+) {
+  require plan.patches.has(patch) and plan.rooms.has(room)
+  require patch.wet is :floor(water) and water.has(point) and room.box.has(point)
+  claim scope.of(plan, policy).includes(Spot { surface: :floor, point })
+
+  prove scope.asked_by(plan, policy, patch, :wet_floor)
+    .any(it => it.covers(Spot { surface: :floor, point }))
+}
+
+pub proof fn no_wet_wallboard_is_left(
+  plan: Plan,
+  policy: Policy,
+  patch: Patch,
+  wet: WetWall,
+  room: Room,
+  point: Point,
+) {
+  require plan.patches.has(patch) and patch.wet == :wall(wet) and plan.room(wet.room) == room
+  require wet.area().has(point) and wallboard.is_board(plan, room, wet.side, point)
+
+  spec spot = Spot { surface: :wallboard(room.id, wet.side), point }
+  claim scope.of(plan, policy).includes(spot)
+
+  prove scope.asked_by(plan, policy, patch, :flood_cut).any(it => it.covers(spot))
+}
+
+pub proof fn no_cabinet_is_left_in_the_way(
+  plan: Plan,
+  policy: Policy,
+  entry: Entry,
+  cabinet: Cabinet,
+) {
+  require scope.of(plan, policy).entries.has(entry) and plan.cabinets.has(cabinet)
+  require cabinets.is_in_the_way(plan, policy, cabinet, entry.part)
+
+  spec spot = Spot { surface: :cabinet(cabinet.id), point: Point { x: 0, y: 0 } }
+  claim scope.of(plan, policy).includes(spot)
+
+  // The patch that asked for the entry also asks for the cabinet, under C2 or C3.
+  spec rule = entry.cause.rule
+  patch = plan.patches.first_where(
+    it => scope.asked_by(plan, policy, it, rule).any(part => part.contains(entry.part))
+  ) else return
+  part =
+    scope.asked_by(plan, policy, patch, rule).first_where(it => it.contains(entry.part)) else return
+  prove cabinets.is_in_the_way(plan, policy, cabinet, part)
+  pulled_for(plan, policy, patch, rule, part, cabinet)
+  spec pulling = if part.surface == :floor { Rule.on_new_floor } else { Rule.blocks_wall }
+  prove Rule.all.has(pulling)
+  prove scope.asked_by(plan, policy, patch, pulling).has(cabinets.removal(cabinet))
+  prove cabinets.removal(cabinet).covers(spot)
+}
+
+proof fn pulled_for(
+  plan: Plan,
+  policy: Policy,
+  patch: Patch,
+  rule: Rule,
+  part: Part,
+  cabinet: Cabinet,
+) {
+  require scope.asked_by(plan, policy, patch, rule).has(part) and plan.cabinets.has(cabinet)
+  require cabinets.is_in_the_way(plan, policy, cabinet, part)
+
+  spec pulling = if part.surface == :floor { Rule.on_new_floor } else { Rule.blocks_wall }
+  claim if scope.asked_by(plan, policy, patch, pulling) returns pulled {
+    pulled.has(cabinets.removal(cabinet))
+  } by {
+    cases rule
+  }
+}

@@ -1,0 +1,115 @@
+// Applies every rule to every patch.
+import ./baseboard
+import ./cabinets
+import ./flooring
+import ./ledger { Cause, Entry, Ledger, Part, Spot }
+import ./plan { Patch, Plan }
+import ./policy { Policy }
+import ./rule { Rule }
+import ./wallboard
+
+// What one rule asks for because of one patch, whatever the other patches are.
+pub fn asked_by(plan: Plan, policy: Policy, patch: Patch, rule: Rule) -> List<Part> {
+  claim every part in result {
+    if part.surface == :floor { flooring.is_within_reach(plan, patch, part) }
+  }
+
+  match rule {
+    :wet_floor => flooring.wet_floor(plan, policy, patch)
+    :rest_of_room => flooring.rest_of_room(plan, policy, patch)
+    :continuous => flooring.continuous(plan, policy, patch)
+    :flood_cut => wallboard.flood_cut(plan, policy, patch)
+    :wicking => wallboard.wicking(plan, policy, patch)
+    :far_side => wallboard.far_side(plan, policy, patch)
+    :wet_baseboard => baseboard.wet_baseboard(plan, policy, patch)
+    :under_cut => baseboard.under_cut(plan, policy, patch)
+    :along_new_floor => baseboard.along_new_floor(plan, policy, patch)
+    :wet_beneath => cabinets.wet_beneath(plan, patch).map(cabinets.removal)
+    :blocks_wall => cabinets.blocking_walls(plan, policy, patch).map(cabinets.removal)
+    :on_new_floor => cabinets.on_new_floor(plan, policy, patch).map(cabinets.removal)
+    :countertop => cabinets.countertops(plan, policy, patch)
+  }
+}
+
+spec fn is_justified(plan: Plan, entry: Entry) -> Bool {
+  any patch in plan.patches {
+    patch.id == entry.cause.patch and flooring.is_within_reach(plan, patch, entry.part)
+  }
+}
+
+pub fn of(plan: Plan, policy: Policy) -> Ledger {
+  // Each entry names a patch on the plan, and a rule that asks for it because of that patch.
+  claim every entry in result.entries {
+    any patch in plan.patches {
+      patch.id == entry.cause.patch
+        and asked_by(plan, policy, patch, entry.cause.rule).any(it => it.contains(entry.part))
+    }
+  }
+
+  // Flooring spreads only where the same floor continues unbroken.
+  claim every entry in result.entries {
+    if entry.part.surface == :floor { is_justified(plan, entry) }
+  }
+
+  // Nothing that a rule asks for is left out.
+  claim every patch in plan.patches {
+    every rule in Rule.all {
+      every part in asked_by(plan, policy, patch, rule) {
+        every spot: Spot {
+          if part.covers(spot) { result.includes(spot) }
+        }
+      }
+    }
+  }
+
+  Ledger.of(needs(plan, policy))
+}
+
+fn needs(plan: Plan, policy: Policy) -> List<Entry> {
+  claim every need in result {
+    if need.part.surface == :floor { is_justified(plan, need) }
+  }
+
+  claim every need in result {
+    any patch in plan.patches {
+      patch.id == need.cause.patch and asked_by(plan, policy, patch, need.cause.rule).has(need.part)
+    }
+  }
+
+  claim every patch in plan.patches {
+    every rule in Rule.all {
+      every part in asked_by(plan, policy, patch, rule) { result.any(it => it.part == part) }
+    }
+  }
+
+  Rule.all.flat_map(rule => needs_under(plan, policy, rule))
+}
+
+fn needs_under(plan: Plan, policy: Policy, rule: Rule) -> List<Entry> {
+  claim every need in result {
+    if need.part.surface == :floor { is_justified(plan, need) }
+  }
+
+  claim every need in result {
+    need.cause.rule == rule
+      and (any patch in plan.patches {
+        patch.id == need.cause.patch and asked_by(plan, policy, patch, rule).has(need.part)
+      })
+  }
+
+  claim every patch in plan.patches {
+    every part in asked_by(plan, policy, patch, rule) { result.any(it => it.part == part) }
+  }
+
+  plan.patches.flat_map(patch => charged(asked_by(plan, policy, patch, rule), Cause {
+    patch: patch.id,
+    rule,
+  }))
+}
+
+fn charged(parts: [Part], cause: Cause) -> List<Entry> {
+  claim every entry in result { entry.cause == cause and parts.has(entry.part) }
+  claim every part in parts { result.any(it => it.part == part) }
+
+  parts.map(part => Entry { part, cause })
+}

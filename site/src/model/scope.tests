@@ -1,0 +1,101 @@
+import ./fixtures { cabinet, puddle, stain, three_rooms }
+import ./geometry { Point, Span, rect }
+import ./ledger { Surface }
+import ./plan { Finish }
+import ./policy { Reach }
+
+fn amounts(ledger: Ledger) -> Map<Surface, Int> {
+  var found = Map<Surface, Int>()
+  for entry in ledger.entries {
+    found.get_or_insert(entry.part.surface, 0) += entry.part.area.area()
+  }
+
+  found
+}
+
+test "wet flooring is charged to the patch that wet it, and not to one that only spreads there" {
+  patches = [puddle(1, rect(24, 24, 24, 24)), puddle(2, rect(144, 24, 24, 24))]
+  ledger = of(Plan { ..three_rooms(), patches: patches }, Policy {})
+  floor = ledger.entries.filter(it => it.part.surface == :floor and it.part.room == 2)
+  expect floor.all(it => it.cause.patch == 102)
+  expect floor.filter(it => it.cause.rule == :wet_floor).map(it => it.part.area)
+    == [rect(132, 12, 48, 48)]
+  expect floor.filter(it => it.cause.rule == :rest_of_room).sum(it => it.part.area.area())
+    == 120 * 120 - 48 * 48
+}
+
+test "two cuts of different heights share the board where they overlap" {
+  patches = [stain(1, :north, Span(24, 48), 6), stain(2, :north, Span(48, 72), 20)]
+  found = amounts(of(Plan { ..three_rooms(), patches: patches }, Policy {}))
+  expect found.get(:wallboard(1, :north)) == 24 * 24 + 48 * 48
+  expect found.get(:baseboard(1, :north)) == 72
+}
+
+// The generated patches are in whole feet, so that they often overlap and meet the walls.
+type Feet = Int where 0 <= it <= 9
+data Leak { column: Feet, row: Feet, width: Feet, depth: Feet }
+data Terms { is_tile: Bool, has_threshold: Bool }
+
+fn Leak.box(self) -> geometry.Rect {
+  rect(@column * 36, @row * 12, (@width + 1) * 12, (@depth + 1) * 12)
+}
+
+test "the order of the patches, or drawing them all twice, changes no quantity" (
+  leaks: [Leak; 3],
+  under_built_ins: Bool,
+) {
+  settings = Policy {
+    wick_height: 6,
+    opens_far_side: true,
+    floors_under_built_ins: under_built_ins,
+  }
+
+  house = Plan { ..three_rooms(), cabinets: [cabinet(21, :sink, 24), cabinet(22, :fridge, 60)] }
+  patches = List.filled_by(3, i => puddle(i + 1, leaks[i].box()))
+  again = List.filled_by(3, i => puddle(i + 4, leaks[i].box()))
+  once = amounts(of(Plan { ..house, patches }, settings))
+  expect amounts(of(Plan { ..house, patches: patches.reversed() }, settings)) == once
+  expect amounts(of(Plan { ..house, patches: patches + again }, settings)) == once
+}
+
+test "the flooring agrees with a count of its square feet, one at a time" (
+  leaks: [Leak; 2],
+  rooms: [Terms; 3],
+  reach: Reach,
+) {
+  var house = Plan {
+    ..three_rooms(),
+    patches: List.filled_by(2, i => puddle(i + 1, leaks[i].box())),
+  }
+
+  for i, terms in rooms {
+    if terms.is_tile { house.rooms[i].finish = Finish.tile }
+    if i < 2 { house.openings[i].has_threshold = terms.has_threshold }
+  }
+
+  var settings = Policy { floor_margin: 0 }
+  settings.hardwood.reach = reach
+
+  var wet_feet = [0, 0, 0]
+  for x in 0..30 {
+    for y in 0..10 {
+      if leaks.any(it => it.box().has(Point { x: x * 12, y: y * 12 })) { wet_feet[x / 10] += 1 }
+    }
+  }
+
+  var expected = 0
+  for i in 0..3 {
+    var is_whole = false
+    for source in 0..3 {
+      (west, east) = (min(i, source), max(i, source))
+      is_open = rooms[west..east].all(it => not it.has_threshold)
+        and rooms[west..east + 1].all(it => not it.is_tile)
+      goes_that_far = reach == :to_threshold or (reach == :whole_room and source == i)
+      if wet_feet[source] > 0 and is_open and goes_that_far { is_whole = true }
+    }
+
+    expected += if is_whole { 100 } else { wet_feet[i] }
+  }
+
+  expect (amounts(of(house, settings)).get(:floor) else 0) == expected * 144
+}
