@@ -1,6 +1,6 @@
 // Rules F1 to F3 say which flooring a patch takes.
 import ./chain
-import ./geometry { Point, Rect }
+import ./geometry { Point, Rect, Side }
 import ./ledger { Part }
 import ./plan { Opening, Patch, Plan, Room }
 import ./policy { Policy }
@@ -98,6 +98,23 @@ pub fn spreading_rooms(plan: Plan, policy: Policy, patch: Patch) -> List<Room> {
   plan.rooms.filter(
     room => patch.wets(room.box) and policy.terms(room.finish).reach == :to_threshold
   )
+}
+
+// An opening that new flooring passes through, and the way that it's heading.
+pub data Crossing { opening: Opening, heading: Side }
+
+// Each opening that some patch's flooring spreads through, for the plan to draw.
+pub fn crossings(plan: Plan, policy: Policy) -> List<Crossing> {
+  reached = plan.patches
+    .flat_map(patch => spreading_rooms(plan, policy, patch))
+    .flat_map(start => same_floor(plan, start))
+  plan.openings.filter_map(opening => {
+    from = try reached.first_where(a => reached.any(b => carries_floor(opening, a, b)))
+    Crossing {
+      opening,
+      heading: try Side.all.first_where(side => from.box.edge(side).overlaps(opening.run)),
+    }
+  })
 }
 
 pub fn new_flooring(plan: Plan, policy: Policy, patch: Patch) -> List<Part> {

@@ -40,6 +40,8 @@ pub fn Span.shared(self, other: Span) -> Span { Span(max(@from, other.from), min
 
 pub fn Span.overlaps(self, other: Span) -> Bool { not @shared(other).is_empty() }
 
+pub fn Span.middle(self) -> Int { (@from + @to) / 2 }
+
 pub fn Span.grown(self, by: Int) -> Span { Span(@from - by, @to + by) }
 
 pub fn Span.shifted(self, by: Int) -> Span { Span(@from + by, @to + by) }
@@ -89,6 +91,22 @@ pub fn Rect.edge(self, side: Side) -> Run {
     :south => Run { axis: :x, at: @y.to, span: @x }
     :west => Run { axis: :y, at: @x.from, span: @y }
   }
+}
+
+// The floor along one side, from `near` to `far` inches in from it.
+pub fn Rect.band(self, side: Side, along: Span, near: Int, far: Int) -> Rect {
+  match side {
+    :north => Rect(along, Span(@y.from + near, @y.from + far))
+    :east => Rect(Span(@x.to - far, @x.to - near), along)
+    :south => Rect(along, Span(@y.to - far, @y.to - near))
+    :west => Rect(Span(@x.from + near, @x.from + far), along)
+  }
+}
+
+// The floor within `reach` of a run, on both sides of it.
+pub fn Run.widened(self, reach: Int) -> Rect {
+  across = Span(@at - reach, @at + reach)
+  if @axis == :x { Rect(@span, across) } else { Rect(across, @span) }
 }
 
 // Cuts a hole out, and returns what's left as up to four rectangles.

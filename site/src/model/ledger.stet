@@ -66,3 +66,7 @@ fn not_yet_in(entries: [Entry], need: Entry) -> List<Entry> {
 pub fn Ledger.areas_on(self, surface: Surface) -> List<Rect> {
   @entries.filter(it => it.part.surface == surface).map(it => it.part.area)
 }
+
+pub fn Ledger.pulls(self, cabinet: Int) -> Bool {
+  @entries.any(it => it.part.surface == :cabinet(cabinet))
+}

@@ -1,0 +1,142 @@
+// The house from above, with its repair. This only draws, and plan_view.stet handles the pointer.
+import ../model/flooring
+import ../model/geometry { Rect, Side }
+import ../model/ledger { Ledger, Part }
+import ../model/lengths
+import ../model/plan { Cabinet, Opening, Patch, Plan, Room }
+import ../model/policy { Policy }
+import ./shapes { Areas, Box, LetterTag }
+
+const half_wall = 2
+
+pub view PlanDrawing(plan: Plan, policy: Policy, ledger: Ledger) {
+  for room in plan.rooms {
+    <Box class="floor" data-finish={room.finish} area={room.box}/>
+  }
+  <Areas class="new-floor" areas={ledger.areas_on(:floor)}/>
+  for cabinet in plan.cabinets.sorted_by(it => it.kind.bottom) {
+    <CabinetTop cabinet={cabinet} is_pulled={ledger.pulls(cabinet.id)}/>
+  }
+  for patch in plan.patches {
+    if patch.wet is :floor(box) { <Box class="water" rx="7" area={box}/> }
+  }
+  for cabinet in plan.cabinets.filter(it => it.kind.mount != :hung) {
+    <CabinetName cabinet={cabinet}/>
+  }
+  <Areas
+    class="new-baseboard"
+    areas={footprints(plan, ledger, it => it.surface is :baseboard(_, _))}
+  />
+  <Areas class="lifted-top" areas={footprints(plan, ledger, it => it.surface is :countertop(_))}/>
+  <Areas class="walls" areas={plan.rooms.flat_map(room => walls_of(plan, room))}/>
+  <Areas class="cut-wall" areas={footprints(plan, ledger, it => it.surface is :wallboard(_, _))}/>
+  for opening in plan.openings { <Gap opening={opening}/> }
+  for crossing in flooring.crossings(plan, policy) key crossing.opening.id {
+    <Arrow crossing={crossing}/>
+  }
+  for room in plan.rooms { <RoomName room={room}/> }
+  for patch in plan.patches { <PatchTag plan={plan} patch={patch}/> }
+}
+
+// Where a part shows from above.
+pub fn footprint(plan: Plan, part: Part) -> Rect? {
+  room = try plan.room(part.room)
+  match part.surface {
+    :floor => part.area
+    :wallboard(_, side) => room.box.band(side, part.area.x, -half_wall, half_wall)
+    :baseboard(_, side) => room.box.band(side, part.area.x, half_wall, half_wall + 2)
+    :cabinet(id) => (try plan.cabinet(id)).box
+    :countertop(id) => front_edge(try plan.cabinet(id))
+  }
+}
+
+fn footprints(plan: Plan, ledger: Ledger, is_wanted: fn(Part) -> Bool) -> List<Rect> {
+  ledger.entries.filter(it => is_wanted(it.part)).filter_map(it => footprint(plan, it.part))
+}
+
+fn front_edge(cabinet: Cabinet) -> Rect {
+  front = geometry.opposite(cabinet.back)
+  cabinet.box.band(front, cabinet.box.edge(front).span, -1, 1)
+}
+
+fn walls_of(plan: Plan, room: Room) -> List<Rect> {
+  Side.all.flat_map(side => {
+    run = room.box.edge(side)
+    gaps = plan.openings.filter(it => it.run.overlaps(run)).map(it => it.run.widened(half_wall))
+    room.box.band(side, run.span.grown(half_wall), -half_wall, half_wall).without(gaps)
+  })
+}
+
+view CabinetTop(cabinet: Cabinet, is_pulled: Bool) {
+  <Box
+    class="cabinet"
+    class.pulled={is_pulled}
+    data-kind={cabinet.kind}
+    data-mount={cabinet.kind.mount}
+    rx="1"
+    area={cabinet.box}
+  />
+}
+
+// The name is toward the front, clear of any wall cabinet.
+view CabinetName(cabinet: Cabinet) {
+  front = geometry.opposite(cabinet.back)
+  place = cabinet.box.band(front, cabinet.box.edge(front).span, 0, 14)
+
+  <text
+    class="cabinet-name"
+    transform="translate({place.x.middle()} {place.y.middle()}) rotate({if front.axis == :x { 0 } else { -90 }})"
+    y="2"
+  >
+    {cabinet.kind.short}
+  </text>
+}
+
+view Gap(opening: Opening) {
+  if opening.has_threshold {
+    <Box class="threshold" rx="1" area={opening.run.widened(half_wall)}/>
+  } else if opening.kind == :doorway {
+    <Box class="header" area={opening.run.widened(half_wall)}/>
+  }
+}
+
+view Arrow(crossing: flooring.Crossing) {
+  gap = crossing.opening.run.widened(0)
+
+  <g
+    class="arrow"
+    data-heading={crossing.heading}
+    transform="translate({gap.x.middle()} {gap.y.middle()}) rotate({Int(crossing.heading) * 90})"
+  >
+    <circle r="6"/>
+    <path d="M0 3.2V-3M-2.8 -0.4L0 -3.2L2.8 -0.4"/>
+  </g>
+}
+
+view RoomName(room: Room) {
+  // The letters shrink to fit a small room.
+  scale = min(1.0, F64(room.box.x.length()) / F64(max(15, room.name.char_count()) * 5 + 8))
+
+  <g
+    class="room-name"
+    transform="translate({room.box.x.middle()} {room.box.y.from + room.box.y.length() * 3 / 5}) scale({scale})"
+  >
+    <text y="-3">{room.name}</text>
+    <text class="detail" y="6">"{lengths.size_text(room.box)} · {room.finish.label}"</text>
+  </g>
+}
+
+// A patch on a wall is tagged inside the wall, where it hides no cabinet.
+pub fn tag_place(plan: Plan, patch: Patch) -> Rect? {
+  match patch.wet {
+    :floor(box) => box
+    :wall(wet) => (try plan.room(wet.room)).box.band(wet.side, wet.span, 0, 5)
+  }
+}
+
+view PatchTag(plan: Plan, patch: Patch) {
+  place = tag_place(plan, patch) else return
+
+  if patch.wet is :wall(_) { <Box class="wet-wall" rx="2" area={place}/> }
+  <LetterTag letter={patch.letter()} x={place.x.middle()} y={place.y.middle()}/>
+}

@@ -1,0 +1,46 @@
+/* The plan and the walls. Lengths here are inches, unless a stroke says that it doesn't scale. */
+.drawing { display: block; width: 100%; height: 100%; user-select: none; -webkit-user-select: none }
+.drawing text { text-anchor: middle; fill: var(--ink); pointer-events: none }
+
+.textures { position: absolute; width: 0; height: 0 }
+.textures rect { fill: var(--base) }
+.textures path { fill: none; stroke: var(--seam); stroke-width: 0.4 }
+#grid { --seam: light-dark(#dfdbd0, #292d32) }
+#hardwood { --base: light-dark(#efdfc4, #42372a); --seam: light-dark(#dcc5a0, #574936) }
+#laminate { --base: light-dark(#e5dcd2, #38332f); --seam: light-dark(#cfc2b4, #4b443e) }
+#vinyl { --base: light-dark(#e2e5df, #2e3430); --seam: light-dark(#c8cec4, #404842) }
+#carpet { --base: light-dark(#e6e2ea, #33303a); --seam: light-dark(#bfb7c9, #575163) }
+#tile { --base: light-dark(#e9f0f1, #2a3437); --seam: light-dark(#b4c6ca, #4a5b60) }
+#floor-hatch { --base: color-mix(in srgb, var(--flooring) 20%, transparent); --seam: color-mix(in srgb, var(--flooring) 75%, transparent) }
+#wall-hatch { --base: color-mix(in srgb, var(--wallboard) 18%, transparent); --seam: var(--wallboard) }
+
+.drawing .grid { fill: url(#grid) }
+.floor[data-finish=hardwood] { fill: url(#hardwood) }
+.floor[data-finish=laminate] { fill: url(#laminate) }
+.floor[data-finish=vinyl] { fill: url(#vinyl) }
+.floor[data-finish=carpet] { fill: url(#carpet) }
+.floor[data-finish=tile] { fill: url(#tile) }
+.walls { fill: var(--ink) }
+.drawing .header { fill: none; stroke: var(--ink); stroke-width: 0.35; stroke-dasharray: 1.5 1.5; opacity: 0.6 }
+.threshold { fill: light-dark(#c9a227, #d9b84a); stroke: var(--ink); stroke-width: 0.5 }
+
+.cabinet { --face: light-dark(#fff, #2a2e34); fill: var(--face); stroke: var(--ink); stroke-width: 0.6 }
+.cabinet[data-mount=appliance] { --face: light-dark(#eceff2, #373d45) }
+.cabinet.pulled { fill: color-mix(in srgb, var(--cabinets) 30%, var(--face)); stroke: var(--cabinets); stroke-width: 1 }
+rect.cabinet[data-mount=hung] { fill-opacity: 0.35; stroke-dasharray: 2 1.5; stroke-width: 0.5 }
+.cabinet-name { font-size: 6px; font-weight: 550 }
+
+.new-floor { fill: url(#floor-hatch) }
+.new-baseboard { fill: var(--baseboard) }
+.cut-wall { fill: var(--wallboard) }
+.lifted-top { fill: var(--countertops) }
+.arrow circle { fill: var(--flooring); stroke: var(--paper); stroke-width: 0.8 }
+.arrow path { fill: none; stroke: var(--paper); stroke-width: 1.3; stroke-linecap: round; stroke-linejoin: round }
+
+.water { fill: light-dark(#3aa5ff, #2f97f5); fill-opacity: 0.5; stroke: var(--water); stroke-width: 1; filter: url(#ripple) }
+.wet-wall { fill: var(--water) }
+.letter-tag circle { fill: var(--water); stroke: var(--paper); stroke-width: 1.6 }
+.drawing .letter-tag text { fill: var(--paper); font-size: 12px; font-weight: 700 }
+
+.room-name text { font-size: 9px; font-weight: 650; paint-order: stroke; stroke: color-mix(in srgb, var(--paper) 70%, transparent); stroke-width: 2; stroke-linejoin: round }
+.room-name .detail { font-size: 6.5px; font-weight: 450 }

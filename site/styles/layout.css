@@ -1,0 +1,1 @@
+.app, .app > main { height: 100dvh }
