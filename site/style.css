@@ -1,5 +1,6 @@
 @import "stet/look";
 @import "./styles/drawing.css";
+@import "./styles/estimate.css";
 @import "./styles/layout.css";
 
 @palette { color: #1668b8; gray: warm }

@@ -6,7 +6,7 @@
 .textures rect { fill: var(--base) }
 .textures path { fill: none; stroke: var(--seam); stroke-width: 0.4 }
 #grid { --seam: light-dark(#dfdbd0, #292d32) }
-#hardwood { --base: light-dark(#efdfc4, #42372a); --seam: light-dark(#dcc5a0, #574936) }
+#hardwood { --base: light-dark(#f5ead7, #3b3228); --seam: light-dark(#e2cfb0, #574936) }
 #laminate { --base: light-dark(#e5dcd2, #38332f); --seam: light-dark(#cfc2b4, #4b443e) }
 #vinyl { --base: light-dark(#e2e5df, #2e3430); --seam: light-dark(#c8cec4, #404842) }
 #carpet { --base: light-dark(#e6e2ea, #33303a); --seam: light-dark(#bfb7c9, #575163) }
@@ -26,7 +26,7 @@
 
 .cabinet { --face: light-dark(#fff, #2a2e34); fill: var(--face); stroke: var(--ink); stroke-width: 0.6 }
 .cabinet[data-mount=appliance] { --face: light-dark(#eceff2, #373d45) }
-.cabinet.pulled { fill: color-mix(in srgb, var(--cabinets) 30%, var(--face)); stroke: var(--cabinets); stroke-width: 1 }
+.cabinet.pulled { fill: color-mix(in srgb, var(--cabinets) 30%, var(--face)); fill-opacity: 0.72; stroke: var(--cabinets); stroke-width: 1 }
 rect.cabinet[data-mount=hung] { fill-opacity: 0.35; stroke-dasharray: 2 1.5; stroke-width: 0.5 }
 .cabinet-name { font-size: 6px; font-weight: 550 }
 
@@ -37,10 +37,13 @@ rect.cabinet[data-mount=hung] { fill-opacity: 0.35; stroke-dasharray: 2 1.5; str
 .arrow circle { fill: var(--flooring); stroke: var(--paper); stroke-width: 0.8 }
 .arrow path { fill: none; stroke: var(--paper); stroke-width: 1.3; stroke-linecap: round; stroke-linejoin: round }
 
-.water { fill: light-dark(#3aa5ff, #2f97f5); fill-opacity: 0.5; stroke: var(--water); stroke-width: 1; filter: url(#ripple) }
+.water { fill: light-dark(#62bcff, #1f7fd6); fill-opacity: 0.78; stroke: var(--water); stroke-width: 1; filter: url(#ripple) }
 .wet-wall { fill: var(--water) }
 .letter-tag circle { fill: var(--water); stroke: var(--paper); stroke-width: 1.6 }
 .drawing .letter-tag text { fill: var(--paper); font-size: 12px; font-weight: 700 }
 
 .room-name text { font-size: 9px; font-weight: 650; paint-order: stroke; stroke: color-mix(in srgb, var(--paper) 70%, transparent); stroke-width: 2; stroke-linejoin: round }
 .room-name .detail { font-size: 6.5px; font-weight: 450 }
+
+.veil { fill: var(--paper); fill-opacity: 0.75; pointer-events: none }
+.traced { fill: #ffd21f; fill-opacity: 0.18; pointer-events: none }

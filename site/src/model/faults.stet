@@ -3,7 +3,8 @@ import ./geometry { Rect, Span }
 import ./plan { Cabinet, Opening, Patch, Plan, Room }
 
 // These limits are far beyond any house, and keep the arithmetic on a file's numbers in range.
-pub const farthest = 12_000
+const farthest = 12_000
+pub const site = Rect(Span(-farthest, farthest), Span(-farthest, farthest))
 const highest_id = 1_000_000_000
 
 pub const least_room = 24

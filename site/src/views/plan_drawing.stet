@@ -14,11 +14,11 @@ pub view PlanDrawing(plan: Plan, policy: Policy, ledger: Ledger) {
     <Box class="floor" data-finish={room.finish} area={room.box}/>
   }
   <Areas class="new-floor" areas={ledger.areas_on(:floor)}/>
-  for cabinet in plan.cabinets.sorted_by(it => it.kind.bottom) {
-    <CabinetTop cabinet={cabinet} is_pulled={ledger.pulls(cabinet.id)}/>
-  }
   for patch in plan.patches {
     if patch.wet is :floor(box) { <Box class="water" rx="7" area={box}/> }
+  }
+  for cabinet in plan.cabinets.sorted_by(it => it.kind.bottom) {
+    <CabinetTop cabinet={cabinet} is_pulled={ledger.pulls(cabinet.id)}/>
   }
   for cabinet in plan.cabinets.filter(it => it.kind.mount != :hung) {
     <CabinetName cabinet={cabinet}/>

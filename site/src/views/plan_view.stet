@@ -1,12 +1,10 @@
 // The plan, as it's worked on.
 import ../editing/camera { Camera }
-import ../model/faults { farthest }
-import ../model/geometry { rect }
+import ../model/faults { site }
+import ../state/editor
 import ../state/store
-import ./plan_drawing { PlanDrawing }
-import ./shapes { Box }
-
-const site = rect(0, 0, 0, 0).grown(farthest)
+import ./plan_drawing { PlanDrawing, footprint }
+import ./shapes { Box, Spotlight }
 
 pub view PlanView() {
   <svg
@@ -18,5 +16,6 @@ pub view PlanView() {
   >
     <Box class="grid" area={site}/>
     <PlanDrawing plan={store.plan} policy={store.policy} ledger={store.ledger}/>
+    <Spotlight areas={editor.traced_parts.filter_map(it => footprint(store.plan, it))}/>
   </svg>
 }

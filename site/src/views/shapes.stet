@@ -1,4 +1,5 @@
 // The SVG pieces that the plan and the walls are both drawn with. Their units are inches.
+import ../model/faults { site }
 import ../model/geometry { Rect }
 
 pub view Box(area: Rect, ...rect) {
@@ -11,6 +12,13 @@ pub view Areas(areas: [Rect], ...path) {
     d={areas.map(it => "M{it.x.from} {it.y.from}H{it.x.to}V{it.y.to}H{it.x.from}Z").join("")}
     ...
   />
+}
+
+// Fades the rest of a drawing, so that these areas stand out.
+pub view Spotlight(areas: [Rect]) {
+  if areas.is_empty() { return }
+  <Areas class="veil" areas={site.without(areas.map(it => it.grown(1)))}/>
+  <Areas class="traced" areas={areas}/>
 }
 
 // The round tag that a patch has wherever it's drawn.

@@ -1,0 +1,118 @@
+// The estimate: the quantity of each trade, and then each room's lines.
+import fields
+import locale
+import extra/data_table { Query }
+import ../model/estimate { Heading, Line, Quantity, Trade }
+import ../model/plan { Room }
+import ../model/policy { Usd }
+import ../state/editor
+import ../state/store
+
+data Row { id: Text, heading: Heading, quantity: Quantity, amount: Usd }
+Row is fields.Fields
+
+pub fn dollars(amount: Usd) -> Text { locale.money(amount, "USD") }
+
+pub view EstimatePanel() {
+  <div class="estimate">
+    <Totals/>
+    for room in store.plan.rooms {
+      lines = store.lines.filter(it => it.heading.room == room.id)
+      if not lines.is_empty() { <RoomLines room={room} lines={lines}/> }
+    }
+    if store.lines.is_empty() {
+      <p class="empty">
+        "Nothing has to be replaced yet. Drag a wet patch over a floor or up a wall."
+      </p>
+    }
+  </div>
+}
+
+view Totals() {
+  <dl class="totals">
+    for trade in Trade.all {
+      <div data-trade={trade}>
+        <dt>{trade.label}</dt>
+        <dd><Measure quantity={estimate.quantity_of(store.lines, trade)} trade={trade}/></dd>
+      </div>
+    }
+    <div class="grand-total">
+      <dt>"Total"</dt>
+      <dd>{dollars(estimate.total(store.lines, store.policy))}</dd>
+    </div>
+  </dl>
+}
+
+view Measure(quantity: Quantity, trade: Trade) {
+  "{locale.number(quantity)} " <small>{trade.unit.label}</small>
+}
+
+view RoomLines(room: Room, lines: List<Line>) {
+  live columns = [
+    data_table.column(
+      "heading",
+      "Work, patch and rule",
+      sortable: false,
+      cell_class: "wrap",
+      has_data: false,
+    ),
+    data_table.column("quantity", "Quantity", sortable: false),
+    data_table.column("amount", "Amount", sortable: false),
+  ]
+  live rows = lines.map(row_for)
+  live table =
+    data_table.table(@rows, row => row.id, @columns, Query { page_size: max(1, lines.size) })
+
+  <section class="room-lines" data-room={room.id}>
+    <h3>
+      {room.name} " " <span class="subtotal">{dollars(estimate.total(lines, store.policy))}</span>
+    </h3>
+    <data_table.Table table={@table} label="Estimate for {room.name}" cards={false}>
+      view row(index, row) {
+        <data_table.TableRow
+          table={@table}
+          index={index}
+          row={row}
+          cell={Cell}
+          on.pointerenter={editor.trace_line(row.record.heading)}
+          on.pointerleave={editor.trace_line(none)}
+          on.focusin={editor.trace_line(row.record.heading)}
+          on.focusout={editor.trace_line(none)}
+        />
+      }
+    </data_table.Table>
+  </section>
+}
+
+fn row_for(line: Line) -> Row {
+  cause = line.heading.cause
+  Row {
+    id: "{cause.patch} {cause.rule.code} {line.heading.item.label()}",
+    heading: line.heading,
+    quantity: line.quantity(),
+    amount: line.amount(store.policy),
+  }
+}
+
+view Cell(row: Row, field: Text) {
+  match field {
+    "heading" => <Work heading={row.heading}/>
+    "quantity" => {
+      <Measure quantity={row.quantity} trade={estimate.trade_of(row.heading.item)}/>
+      " " <small class="rate">"× {dollars(row.heading.item.price(store.policy))}"</small>
+    }
+    else => "{dollars(row.amount)}"
+  }
+}
+
+view Work(heading: Heading) {
+  patch = store.plan.patch(heading.cause.patch) else return
+  rule = heading.cause.rule
+
+  <div class="work" data-trade={estimate.trade_of(heading.item)}>{heading.item.label()}</div>
+  <div class="cause">
+    <span class="link"><span class="letter">{patch.letter()}</span> " {patch.name}"</span>
+    " "
+    <span class="link"><b>{rule.code}</b> " {rule.title}"</span>
+  </div>
+}

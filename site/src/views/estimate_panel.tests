@@ -1,0 +1,34 @@
+import test_tabs { css, open_tab }
+
+with test_tabs
+
+test "the sample's totals are those worked out by hand" {
+  tab = open_tab("/")
+  expect tab.texts(css(".totals > div")) == [
+    "Flooring 352 SF", "Wallboard 12 SF", "Baseboard 83 LF", "Cabinets out 5 EA", "Countertop 9 LF",
+    "Total $5,708.01",
+  ]
+  expect tab.texts(css(".room-lines h3"))
+    == ["Kitchen $2,905.51", "Dining room $1,990.00", "Hall $812.50"]
+}
+
+test "each line gives its work, its patch, its rule and its arithmetic" {
+  tab = open_tab("/")
+
+  // The run-off reaches 2 feet into the dining room, for 3.5 feet, and has a foot of margin. It
+  // wets half a foot of baseboard beside the opening.
+  expect tab.texts(css("[data-room='2'] tbody tr")) == [
+    "Replace hardwood C Run-off F1 Wet flooring 16.5 SF × $12.50 $206.25",
+    "Replace hardwood C Run-off F2 Finish the room 127.5 SF × $12.50 $1,593.75",
+    "Replace baseboard C Run-off B1 Wet baseboard 1.5 LF × $5.00 $7.50",
+    "Replace baseboard A Dishwasher leak B3 Along new flooring 36.5 LF × $5.00 $182.50",
+  ]
+}
+
+test "pointing at a line lights up its material on the plan" {
+  tab = open_tab("/")
+  tab.hover(css("[data-room='3'] tbody tr", showing: "F3"))
+  expect tab.attribute(css("#plan .traced"), "d") == "M84 144H252V192H84Z"
+  tab.hover(css(".grand-total"))
+  expect tab.count(css("#plan .traced")) == 0
+}
