@@ -36,18 +36,18 @@ pub fn wet_beneath(plan: Plan, patch: Patch) -> List<Cabinet> {
   plan.cabinets.filter(it => it.kind.mount != :hung and patch.wets(it.box))
 }
 
-// C2 pulls whatever is in front of wallboard or baseboard that's being replaced.
+// C2 pulls whatever stands on flooring that's being replaced.
+pub fn on_new_floor(plan: Plan, policy: Policy, patch: Patch) -> List<Cabinet> {
+  in_the_way_of(plan, policy, flooring.new_flooring(plan, policy, patch))
+}
+
+// C3 pulls whatever is in front of wallboard or baseboard that's being replaced.
 pub fn blocking_walls(plan: Plan, policy: Policy, patch: Patch) -> List<Cabinet> {
   in_the_way_of(
     plan,
     policy,
     wallboard.cuts(plan, policy, patch) + baseboard.new_baseboard(plan, policy, patch),
   )
-}
-
-// C3 pulls whatever stands on flooring that's being replaced.
-pub fn on_new_floor(plan: Plan, policy: Policy, patch: Patch) -> List<Cabinet> {
-  in_the_way_of(plan, policy, flooring.new_flooring(plan, policy, patch))
 }
 
 fn in_the_way_of(plan: Plan, policy: Policy, work: [Part]) -> List<Cabinet> {

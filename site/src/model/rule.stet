@@ -11,7 +11,7 @@ pub table Rule    | code: Str | title: Str {
   under_cut       | "B2"      | "Below a cut"
   along_new_floor | "B3"      | "Along new flooring"
   wet_beneath     | "C1"      | "Wet underneath"
-  blocks_wall     | "C2"      | "Blocks the wall"
-  on_new_floor    | "C3"      | "On new flooring"
+  on_new_floor    | "C2"      | "On new flooring"
+  blocks_wall     | "C3"      | "Blocks the wall"
   countertop      | "C4"      | "One-piece top"
 }

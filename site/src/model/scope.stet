@@ -25,8 +25,8 @@ pub fn asked_by(plan: Plan, policy: Policy, patch: Patch, rule: Rule) -> List<Pa
     :under_cut => baseboard.under_cut(plan, policy, patch)
     :along_new_floor => baseboard.along_new_floor(plan, policy, patch)
     :wet_beneath => cabinets.wet_beneath(plan, patch).map(cabinets.removal)
-    :blocks_wall => cabinets.blocking_walls(plan, policy, patch).map(cabinets.removal)
     :on_new_floor => cabinets.on_new_floor(plan, policy, patch).map(cabinets.removal)
+    :blocks_wall => cabinets.blocking_walls(plan, policy, patch).map(cabinets.removal)
     :countertop => cabinets.countertops(plan, policy, patch)
   }
 }
