@@ -24,6 +24,10 @@ pub Rect is Json
 pub Run is Json
 pub Side is Json
 
+pub fn Point.along(self, axis: Axis) -> Int {
+  if axis == :x { @x } else { @y }
+}
+
 pub fn Span.new(from: Int, to: Int) -> Span { Span { from, to } }
 
 pub fn Span.is_empty(self) -> Bool { @to <= @from }
@@ -45,6 +49,13 @@ pub fn Span.middle(self) -> Int { (@from + @to) / 2 }
 pub fn Span.grown(self, by: Int) -> Span { Span(@from - by, @to + by) }
 
 pub fn Span.shifted(self, by: Int) -> Span { Span(@from + by, @to + by) }
+
+// Moves a span as little as it takes to be inside another, and trims it if it's too long.
+pub fn Span.slid_into(self, bounds: Span) -> Span {
+  length = min(@length(), bounds.length())
+  from = max(bounds.from, min(@from, bounds.to - length))
+  Span(from, from + length)
+}
 
 pub table opposite(side: Side) -> Side {
   :north => :south
@@ -83,6 +94,10 @@ pub fn Rect.shared(self, other: Rect) -> Rect { Rect(@x.shared(other.x), @y.shar
 pub fn Rect.overlaps(self, other: Rect) -> Bool { not @shared(other).is_empty() }
 
 pub fn Rect.grown(self, by: Int) -> Rect { Rect(@x.grown(by), @y.grown(by)) }
+
+pub fn Rect.shifted(self, by: Point) -> Rect { Rect(@x.shifted(by.x), @y.shifted(by.y)) }
+
+pub fn Rect.middle(self) -> Point { Point { x: @x.middle(), y: @y.middle() } }
 
 pub fn Rect.edge(self, side: Side) -> Run {
   match side {

@@ -111,6 +111,10 @@ pub fn Cabinet.heights(self) -> Span { Span(@kind.bottom, @kind.top) }
 
 pub fn Cabinet.width(self) -> Int { @box.edge(@back).span.length() }
 
+pub fn Cabinet.depth(self) -> Int {
+  (if @back.axis == :x { @box.y } else { @box.x }).length()
+}
+
 pub fn WetWall.area(self) -> Rect { Rect(@span, Span(0, @height)) }
 
 pub fn Patch.wets(self, box: Rect) -> Bool { @wet is :floor(water) and water.overlaps(box) }
