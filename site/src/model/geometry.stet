@@ -97,6 +97,10 @@ pub fn Rect.grown(self, by: Int) -> Rect { Rect(@x.grown(by), @y.grown(by)) }
 
 pub fn Rect.shifted(self, by: Point) -> Rect { Rect(@x.shifted(by.x), @y.shifted(by.y)) }
 
+pub fn Rect.along(self, axis: Axis) -> Span {
+  if axis == :x { @x } else { @y }
+}
+
 pub fn Rect.middle(self) -> Point { Point { x: @x.middle(), y: @y.middle() } }
 
 pub fn Rect.edge(self, side: Side) -> Run {

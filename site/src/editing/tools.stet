@@ -1,0 +1,97 @@
+// What each tool draws, given where the pointer went down and where it is now.
+import ../model/faults { least_room, least_size }
+import ../model/geometry { Point, Rect, Run, Span, rect }
+import ../model/plan { Cabinet, CabinetKind, Opening, Patch, Plan, Room, Wet, WetWall }
+import ./snapping { Magnet, Pointer, Wall, fine_step, room_step }
+import ./things { Thing }
+
+pub type Tool = select | wet_floor | wet_wall | room | opening | cabinet
+
+// What a click with no drag draws.
+const usual_room = 120
+const usual_patch = 36
+const usual_door = 32
+pub const usual_water_line = 12
+
+pub fn drawn(plan: Plan, tool: Tool, kind: CabinetKind, start: Point, pointer: Pointer) -> Thing? {
+  id = things.next_id(plan)
+  match tool {
+    :select => none
+    :wet_floor => :patch(
+      new_patch(plan, :floor(box_between(plan, start, pointer, fine_step, least_size, usual_patch)))
+    )
+    :wet_wall => {
+      wall = try snapping.nearest_wall(plan, start)
+      span = stretch_of(wall, start, pointer, usual_patch)
+      :patch(new_patch(plan, :wall(WetWall {
+        room: wall.room.id,
+        side: wall.side,
+        span,
+        height: usual_water_line,
+      })))
+    }
+    :room => {
+      box = box_between(plan, start, pointer, room_step, least_room, usual_room)
+      :room(Room { id, name: unused_name("Room", plan.rooms.map(it => it.name)), box })
+    }
+    :opening => {
+      wall = try snapping.nearest_wall(plan, start)
+      :opening(Opening {
+        id,
+        run: Run { ..wall.run(), span: stretch_of(wall, start, pointer, usual_door) },
+      })
+    }
+    :cabinet => {
+      wall = try snapping.nearest_wall(plan, pointer.point)
+      box = wall.room.box.band(wall.side, Span(0, kind.width), 0, kind.depth)
+      :cabinet(
+        snapping.stand(
+          plan,
+          Cabinet { id, room: wall.room.id, kind, box, back: wall.side },
+          pointer,
+        )
+      )
+    }
+  }
+}
+
+pub fn new_patch(plan: Plan, wet: Wet) -> Patch {
+  Patch {
+    id: things.next_id(plan),
+    number: (plan.patches.map(it => it.number).max() else 0) + 1,
+    name: if wet is :floor(_) { "Wet floor" } else { "Wet wall" },
+    wet,
+  }
+}
+
+fn unused_name(word: Str, taken: [Text]) -> Text {
+  var number = taken.size + 1
+  while taken.has("{word} {number}") { number += 1 }
+  "{word} {number}"
+}
+
+fn box_between(
+  plan: Plan,
+  start: Point,
+  pointer: Pointer,
+  step: Int,
+  least: Int,
+  usual: Int,
+) -> Rect {
+  walls = plan.rooms.map(it => it.box)
+  length = if start == pointer.point { usual } else { least }
+  Rect(
+    Magnet.between(walls, :x, pointer.slack, step).stretch(start.x, pointer.point.x, least, length),
+    Magnet.between(walls, :y, pointer.slack, step).stretch(start.y, pointer.point.y, least, length),
+  )
+}
+
+// A drag stops at the wall's ends, and a click slides clear of them.
+pub fn stretch_of(wall: Wall, start: Point, pointer: Pointer, usual: Int) -> Span {
+  run = wall.run()
+  from = start.along(run.axis).clamp(run.span.from, run.span.to)
+  to = pointer.point.along(run.axis).clamp(run.span.from, run.span.to)
+  Magnet.between([wall.room.box], run.axis, pointer.slack, fine_step)
+    .stretch(from, to, least_size, usual)
+    .slid_into(run.span)
+}
