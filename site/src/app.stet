@@ -1,22 +1,39 @@
 import extra/panes { Pane, Panes }
+import widgets/shortcuts
+import widgets/toasts
+import widgets/tooltips
+import ./state/commands
 import ./views/estimate_panel { EstimatePanel }
 import ./views/plan_view { PlanView }
 import ./views/shapes { Textures }
+import ./views/toolbox { Toolbox }
+import ./views/top_bar { TopBar }
 
 const columns = [
   Pane { label: "Drawings", least: 380 },
-  Pane { label: "Estimate", size: 440, least: 360 },
+  Pane { label: "Estimate", size: 420, least: 360 },
 ]
 
 view Page() {
-  <div class="app">
+  var listener = shortcuts.Listener()
+
+  <div
+    class="app"
+    on.keydown={
+      if @listener.press(event, commands.commands) is some(chosen) { commands.run(chosen) }
+    }
+  >
     <Textures/>
+    <TopBar/>
     <main class="workspace">
+      <div class="sidebar"><Toolbox/></div>
       <Panes class="workspace-panes" panes={columns}>
         view pane(index) {
           if index == 0 { <PlanView/> } else { <aside class="side-panel"><EstimatePanel/></aside> }
         }
       </Panes>
     </main>
+    <toasts.ToastList/>
+    <tooltips.Tooltips/>
   </div>
 }

@@ -47,3 +47,9 @@ rect.cabinet[data-mount=hung] { fill-opacity: 0.35; stroke-dasharray: 2 1.5; str
 
 .veil { fill: var(--paper); fill-opacity: 0.75; pointer-events: none }
 .traced { fill: #ffd21f; fill-opacity: 0.18; pointer-events: none }
+
+#plan { touch-action: none; cursor: crosshair }
+#plan[data-tool=select] { cursor: default }
+.drawing .outline { fill: none; stroke: var(--primary); stroke-width: 2; vector-effect: non-scaling-stroke }
+.drawing .outline.refused { stroke: var(--wallboard); fill: var(--wallboard); fill-opacity: 0.25 }
+.drawing text.measure { fill: var(--primary-text); font-weight: 700; stroke: var(--paper); paint-order: stroke; stroke-linejoin: round }

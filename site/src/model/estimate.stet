@@ -23,7 +23,10 @@ pub table Trade | label: Str     | unit: Unit {
 pub type Quantity = Decimal(2)
 
 pub data Heading { room: Int, item: Item, cause: Cause }
-pub data Line { heading: Heading, size: Int }
+
+// `size` is in the ledger's square inches, and `before` is how many of the same item the room's
+// earlier lines have.
+pub data Line { heading: Heading, size: Int, before: Int = 0 }
 
 pub table trade_of(item: Item) -> Trade {
   :flooring(_) => :flooring
@@ -75,10 +78,17 @@ pub fn lines(plan: Plan, ledger: Ledger) -> List<Line> {
   // Each line has the patch and the rule of some entry in the ledger.
   claim every line in result { ledger.entries.any(it => it.cause == line.heading.cause) }
 
-  add_up(ledger.entries.map(it => Line {
+  sums = add_up(ledger.entries.map(it => Line {
     heading: heading_of(plan, it),
     size: it.part.area.area(),
   }))
+
+  List.filled_by(sums.size, i => {
+    alike = sums[..i].filter(
+      it => it.heading.room == sums[i].heading.room and it.heading.item == sums[i].heading.item
+    )
+    Line { ..sums[i], before: alike.sum(it => it.size) }
+  })
 }
 
 spec fn size_under(pieces: [Line], heading: Heading) -> Int {
@@ -107,13 +117,20 @@ fn add_up(pieces: [Line]) -> List<Line> {
 
 pub fn Line.trade(self) -> Trade { trade_of(@heading.item) }
 
-// A line is rounded to hundredths before it's priced, so that a reader can check its amount.
-pub fn Line.quantity(self) -> Quantity {
-  Quantity.from_ratio(@size, @trade().unit.size, :half_up) else panic("a plan's size is limited")
-}
+// It's the room's running total of an item that's rounded, and not each line. Otherwise a patch
+// that only split a line in two could add a hundredth of a foot, and a few cents.
+pub fn Line.quantity(self) -> Quantity { @in_units(@before + @size) - @in_units(@before) }
 
 pub fn Line.amount(self, policy: Policy) -> Usd {
-  @heading.item.price(policy).mul(@quantity(), :half_up) else panic("a price is limited")
+  @cost(@before + @size, policy) - @cost(@before, policy)
+}
+
+fn Line.in_units(self, size: Int) -> Quantity {
+  Quantity.from_ratio(size, @trade().unit.size, :half_up) else panic("a plan's size is limited")
+}
+
+fn Line.cost(self, size: Int, policy: Policy) -> Usd {
+  @heading.item.price(policy).mul(@in_units(size), :half_up) else panic("a price is limited")
 }
 
 pub fn total(lines: [Line], policy: Policy) -> Usd { lines.sum(it => it.amount(policy)) }

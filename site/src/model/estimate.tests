@@ -27,8 +27,8 @@ test "the sample's quantities are those worked out by hand" {
   expect quantity_of(found, :cabinets) == 5.00
   expect quantity_of(found, :countertops) == 9.00
 
-  // 4,400 + 48 + 415 + 2 × 160 + 3 × 85 + 270, and two lines that each round up half a cent.
-  expect total(found, Policy {}) == 5708.01
+  // 4,400 + 48 + 415 + 2 × 160 + 3 × 85 + 270.
+  expect total(found, Policy {}) == 5708.00
 }
 
 test "a line is rounded to hundredths and then priced" {
@@ -42,3 +42,16 @@ test "a line is rounded to hundredths and then priced" {
 }
 
 test "a dry house has no lines" { expect lines_for(three_rooms()) == [] }
+
+type Inch = Int where 0 <= it <= 100
+
+test "a patch on flooring that's already being replaced changes no total, by a cent" (
+  x: Inch,
+  y: Inch,
+) {
+  var house = Plan { ..three_rooms(), patches: [puddle(1, rect(24, 24, 7, 7))] }
+  house.patches.push(puddle(2, rect(x, y, 11, 13)))
+  found = lines_for(house)
+  expect quantity_of(found, :flooring) == 300.00
+  expect total(found.filter(it => it.trade() == :flooring), Policy {}) == 3750.00
+}

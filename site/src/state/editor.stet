@@ -1,12 +1,68 @@
-// What the adjuster is looking at and pointing to. None of it is saved.
+// What the adjuster is looking at and working with. None of it is saved.
+import extra/gestures { Motion }
+import ../editing/camera { Camera, Frame }
+import ../editing/drags { Drag }
+import ../editing/snapping { Pointer }
+import ../editing/things
+import ../editing/tools { Tool }
 import ../model/estimate { Heading, heading_of }
+import ../model/plan { CabinetKind }
 import ./store
+
+pub var tool = Tool.select
+pub var cabinet_kind = CabinetKind.base
+pub var drag: Drag? = none
+pub var camera = Camera.fitting(store.saved.plan)
+var selected_id: Int? = none
 
 // The line of the estimate that the pointer or the focus is on.
 pub var traced: Heading? = none
 
-// The material that makes up that line, which the drawings light up.
+pub live selected = if @selected_id is some(id) { things.find(store.plan, id) } else { none }
+
+// The material that makes up the traced line, which the drawings light up.
 pub live traced_parts =
   store.ledger.entries.filter(it => @traced == heading_of(store.plan, it)).map(it => it.part)
 
 pub fn trace_line(heading: Heading?) { @traced = heading }
+
+pub fn select(id: Int?) { @selected_id = id }
+
+pub fn choose_tool(chosen: Tool) {
+  cancel_drag()
+  @tool = chosen
+  if chosen != :select { select(none) }
+}
+
+pub fn choose_cabinet(kind: CabinetKind) { @cabinet_kind = kind }
+
+pub fn begin_drag(begun: Drag) {
+  @drag = begun
+  @traced = none
+}
+
+pub fn drag_to(pointer: Pointer) {
+  if @drag is some(drag) { store.propose(drag.outcome(store.saved.plan, pointer)) }
+}
+
+pub fn cancel_drag() {
+  @drag = none
+  store.propose(none)
+}
+
+// Cabinets come in rows, so their tool stays in hand. The others give way to Select, so that
+// what's just been drawn can be adjusted.
+pub fn drop() {
+  dropped = copy store.proposal
+  cancel_drag()
+  thing = dropped else return
+  if not store.put(thing) or @tool == :cabinet { return }
+  select(thing.id())
+  @tool = :select
+}
+
+pub fn move_camera(motion: Motion, frame: Frame) { @camera.follow(motion, frame) }
+
+pub fn zoom(factor: F64) { @camera.zoom(factor) }
+
+pub fn show_whole_plan() { @camera = Camera.fitting(store.saved.plan) }

@@ -1,19 +1,74 @@
 // The job, which is saved in the browser, and all that follows from it.
 import storage
+import extra/undo
+import widgets/toasts
+import ../editing/things { Thing }
 import ../model/estimate
+import ../model/faults { Fault }
 import ../model/job { Job }
 import ../model/policy { Policy }
 import ../model/sample
 import ../model/scope
 
-live slot = storage.slot("repair-scope", sample_job())
+var history = undo.History<Job>.new(max_steps: 200)
 
-pub live title = @slot.value.title
-pub live policy = @slot.value.policy
-pub live plan = @slot.value.plan
+// An Undo that reached back past another tab's change would erase it.
+live slot = storage.slot("repair-scope", sample_job(), on.outside_change: @history.clear())
+
+// What a drag would leave if it ended now. The drawings and the estimate show it, but it isn't
+// saved.
+pub var proposal: Thing? = none
+
+pub live saved = @slot.value
+pub live policy = @saved.policy
+
+pub live plan = if @proposal is some(thing) {
+  things.put(@saved.plan, thing) catch _ { @saved.plan }
+} else {
+  @saved.plan
+}
+
+pub live proposal_fault = if @proposal is some(thing) { fault_in(thing) } else { none }
 pub live ledger = scope.of(@plan, @policy)
 pub live lines = estimate.lines(@plan, @ledger)
+pub live can_undo = @history.can_undo()
+pub live can_redo = @history.can_redo()
 
-fn sample_job() -> Job {
+pub fn sample_job() -> Job {
   Job { title: "14 Alder Lane (sample)", plan: sample.house(), policy: Policy {} }
+}
+
+pub fn fault_in(thing: Thing) -> Fault? {
+  _ = things.put(@saved.plan, thing) catch fault { return fault }
+  none
+}
+
+pub fn propose(thing: Thing?) { @proposal = thing }
+
+// Every change goes through here, and is one step for Undo.
+pub fn save(next: Job) {
+  if next == @saved { return }
+  @history.record(copy @saved)
+  @slot.set(next)
+}
+
+// Returns false, and says why, if the plan can't take the thing.
+pub fn put(thing: Thing) -> ignorable Bool {
+  changed = things.put(@saved.plan, thing) catch fault {
+    toasts.show(fault.message)
+    return false
+  }
+
+  save(Job { ..@saved, plan: changed })
+  true
+}
+
+pub fn undo() {
+  var job = copy @saved
+  if @history.undo(edit job) { @slot.set(job) }
+}
+
+pub fn redo() {
+  var job = copy @saved
+  if @history.redo(edit job) { @slot.set(job) }
 }

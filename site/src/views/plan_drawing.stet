@@ -1,4 +1,5 @@
 // The house from above, with its repair. This only draws, and plan_view.stet handles the pointer.
+import ../editing/picking
 import ../model/flooring
 import ../model/geometry { Rect, Side }
 import ../model/ledger { Ledger, Part }
@@ -126,16 +127,8 @@ view RoomName(room: Room) {
   </g>
 }
 
-// A patch on a wall is tagged inside the wall, where it hides no cabinet.
-pub fn tag_place(plan: Plan, patch: Patch) -> Rect? {
-  match patch.wet {
-    :floor(box) => box
-    :wall(wet) => (try plan.room(wet.room)).box.band(wet.side, wet.span, 0, 5)
-  }
-}
-
 view PatchTag(plan: Plan, patch: Patch) {
-  place = tag_place(plan, patch) else return
+  place = picking.bounds(plan, :patch(patch)) else return
 
   if patch.wet is :wall(_) { <Box class="wet-wall" rx="2" area={place}/> }
   <LetterTag letter={patch.letter()} x={place.x.middle()} y={place.y.middle()}/>

@@ -1,0 +1,15 @@
+// A drag remembers only how it began, so its outcome depends on where the pointer is and not on
+// the way that it took.
+import ../model/geometry { Point }
+import ../model/plan { CabinetKind, Plan }
+import ./snapping { Pointer }
+import ./things { Thing }
+import ./tools { Tool }
+
+pub type Drag = draw(tool: Tool, kind: CabinetKind, start: Point)
+
+pub fn Drag.outcome(self, plan: Plan, pointer: Pointer) -> Thing? {
+  match self {
+    :draw(tool, kind, start) => tools.drawn(plan, tool, kind, start, pointer)
+  }
+}

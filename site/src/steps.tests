@@ -1,0 +1,33 @@
+// What the page tests share. Positions are the drawings' own inches.
+import test_tabs { BrowserTab, css }
+
+pub fn hold(tab: BrowserTab, from: (Int, Int), to: (Int, Int), on: Str = "#plan") {
+  tab.point_at(css(on), F64(from.0), F64(from.1))
+  tab.pointer_down()
+  tab.point_at(css(on), F64(to.0), F64(to.1))
+}
+
+pub fn drag(tab: BrowserTab, from: (Int, Int), to: (Int, Int), on: Str = "#plan") {
+  hold(tab, from, to, on: on)
+  tab.pointer_up()
+}
+
+pub fn click_at(tab: BrowserTab, x: Int, y: Int) {
+  tab.point_at(css("#plan"), F64(x), F64(y))
+  tab.pointer_down()
+  tab.pointer_up()
+}
+
+pub fn use_tool(tab: BrowserTab, label: Str) { tab.click(css(".toolbox button", text: label)) }
+
+pub fn quantity(tab: BrowserTab, trade: Str) -> Text {
+  tab.texts(css(".totals [data-trade={trade}] dd")).join("")
+}
+
+pub fn total(tab: BrowserTab) -> Text { tab.texts(css(".grand-total dd")).join("") }
+
+pub fn lines_in(tab: BrowserTab, room: Int) -> List<Text> {
+  tab.texts(css("[data-room='{room}'] tbody tr"))
+}
+
+pub const sample_total = "$5,708.00"

@@ -1,0 +1,96 @@
+import test_tabs { css, open_tab }
+import ../steps { click_at, drag, hold, lines_in, quantity, sample_total, total, use_tool }
+
+with test_tabs
+
+test "a patch in the bedroom takes its carpet, and is still there after a reload" {
+  tab = open_tab("/")
+  use_tool(tab, "Wet floor")
+  drag(tab, (36, 228), (72, 252))
+  tab.reload()
+  expect lines_in(tab, 7) == [
+    "Replace carpet D Wet floor F1 Wet flooring 20 SF × $4.50 $90.00",
+    "Replace carpet D Wet floor F2 Finish the room 88 SF × $4.50 $396.00",
+  ]
+}
+
+test "a patch over another adds nothing, and Undo takes it away" {
+  tab = open_tab("/")
+  use_tool(tab, "Wet floor")
+  drag(tab, (180, 36), (210, 57))
+  expect tab.count(css("#plan .water")) == 3 and total(tab) == sample_total
+  tab.click("Undo")
+  expect tab.count(css("#plan .water")) == 2 and tab.is_disabled("Undo")
+  tab.press("ctrl+shift+z")
+  expect tab.count(css("#plan .water")) == 3
+}
+
+test "the estimate follows a drag, and Escape leaves things as they were" {
+  tab = open_tab("/")
+  tab.press("f")
+  hold(tab, (300, 220), (340, 260))
+  expect quantity(tab, "flooring") == "508 SF"
+  view = tab.attribute(css("#plan"), "viewBox")
+  tab.press("escape")
+  tab.point_at(css("#plan"), 360.0, 280.0)
+  tab.pointer_up()
+  expect total(tab) == sample_total and tab.is_disabled("Undo")
+  expect tab.attribute(css("#plan"), "viewBox") == view
+}
+
+test "a doorway lets the floor through to the living room" {
+  tab = open_tab("/")
+  use_tool(tab, "Opening")
+  drag(tab, (264, 142), (288, 142))
+  expect quantity(tab, "flooring") == "508 SF"
+  expect lines_in(tab, 4)[0]
+    == "Replace hardwood A Dishwasher leak F3 Continuous floor 156 SF × $12.50 $1,950.00"
+}
+
+test "a room over another is refused, with the reason" {
+  tab = open_tab("/")
+  use_tool(tab, "Room")
+  hold(tab, (30, 230), (100, 280))
+  expect tab.texts(css(".hint")) == ["Rooms can't overlap."]
+  tab.pointer_up()
+  expect tab.has_text(css(".toast"), "Rooms can't overlap.")
+  expect tab.count(css("#plan .floor")) == 8 and tab.is_disabled("Undo")
+}
+
+test "cabinets are placed one after another, and dry ones keep their flooring" {
+  tab = open_tab("/")
+  use_tool(tab, "Cabinet")
+  tab.click("Pantry")
+  click_at(tab, 384, 12)
+  click_at(tab, 358, 10)
+  click_at(tab, 358, 10)
+  expect tab.has_text(css(".toast"), "Cabinets can't overlap.")
+  expect quantity(tab, "flooring") == "344 SF" and quantity(tab, "baseboard") == "77 LF"
+}
+
+test "a second finger, or an interrupted touch, draws nothing" {
+  tab = open_tab("/")
+  use_tool(tab, "Wet floor")
+  tab.finger_down(css("#plan"), 300.0, 220.0)
+  tab.finger_move(css("#plan"), 340.0, 260.0)
+  expect quantity(tab, "flooring") == "508 SF"
+  tab.cancel_touch()
+  expect total(tab) == sample_total
+
+  view = tab.attribute(css("#plan"), "viewBox")
+  tab.finger_down(css("#plan"), 300.0, 220.0)
+  tab.finger_down(css("#plan"), 200.0, 220.0, finger: 2)
+  tab.finger_move(css("#plan"), 150.0, 220.0, finger: 2)
+  tab.finger_up(finger: 2)
+  tab.finger_up()
+  expect total(tab) == sample_total and tab.attribute(css("#plan"), "viewBox") != view
+}
+
+test "another tab's change shows here, and can't be undone from here" {
+  (tab, other) = (open_tab("/"), open_tab("/"))
+  use_tool(tab, "Wet floor")
+  click_at(tab, 60, 250)
+  use_tool(other, "Wet floor")
+  click_at(other, 320, 250)
+  expect quantity(tab, "flooring") == "616 SF" and tab.is_disabled("Undo")
+}
