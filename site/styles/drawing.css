@@ -48,8 +48,17 @@ rect.cabinet[data-mount=hung] { fill-opacity: 0.35; stroke-dasharray: 2 1.5; str
 .veil { fill: var(--paper); fill-opacity: 0.75; pointer-events: none }
 .traced { fill: #ffd21f; fill-opacity: 0.18; pointer-events: none }
 
-#plan { touch-action: none; cursor: crosshair }
-#plan[data-tool=select] { cursor: default }
+[data-cursor] { touch-action: none; outline-offset: -2px }
+[data-cursor]:focus:not(:focus-visible) { outline: none }
+[data-cursor=draw] { cursor: crosshair }
+[data-cursor=move] { cursor: move }
+[data-cursor=across] { cursor: ew-resize }
+[data-cursor=upright] { cursor: ns-resize }
+[data-cursor=falling] { cursor: nwse-resize }
+[data-cursor=rising] { cursor: nesw-resize }
+.handles, .handle-rims { stroke-linecap: round; vector-effect: non-scaling-stroke }
+.handle-rims { stroke: var(--primary); stroke-width: 11 }
+.handles { stroke: #fff; stroke-width: 7 }
 .drawing .outline { fill: none; stroke: var(--primary); stroke-width: 2; vector-effect: non-scaling-stroke }
 .drawing .outline.refused { stroke: var(--wallboard); fill: var(--wallboard); fill-opacity: 0.25 }
 .drawing text.measure { fill: var(--primary-text); font-weight: 700; stroke: var(--paper); paint-order: stroke; stroke-linejoin: round }

@@ -8,7 +8,7 @@ import ./snapping { Pointer }
 const margin = 16
 const near_pixels = 9.0
 pub const least_width = 60.0
-pub const most_width = 4800.0
+const most_width = 4800.0
 const empty_site = rect(0, 0, 396, 300)
 
 // This is the drawing's viewBox, which the browser centers in its frame and fits to it.
@@ -60,11 +60,19 @@ pub fn Camera.pointer(self, event: PointerEvent) -> Pointer {
   frame = Frame.of(event)
   (x, y) = @under(frame, event.x, event.y)
   Pointer {
-    point: Point {
-      x: x.round().to_int_clamped(site.x.from, site.x.to),
-      y: y.round().to_int_clamped(site.y.from, site.y.to),
-    },
+    point: on_site(x, y),
     slack: (near_pixels * @inches_per_pixel(frame)).round().to_int_clamped(1, 24),
+  }
+}
+
+pub fn Camera.middle(self) -> Pointer {
+  Pointer { point: on_site(@x + @width / 2.0, @y + @height / 2.0), slack: 6 }
+}
+
+fn on_site(x: F64, y: F64) -> Point {
+  Point {
+    x: x.round().to_int_clamped(site.x.from, site.x.to),
+    y: y.round().to_int_clamped(site.y.from, site.y.to),
   }
 }
 

@@ -2,14 +2,26 @@
 // the way that it took.
 import ../model/geometry { Point }
 import ../model/plan { CabinetKind, Plan }
+import ./reshaping { Grip, Pull }
 import ./snapping { Pointer }
 import ./things { Thing }
 import ./tools { Tool }
 
-pub type Drag = draw(tool: Tool, kind: CabinetKind, start: Point)
+pub type Drag =
+  | draw(tool: Tool, kind: CabinetKind, start: Point)
+  | reshape(thing: Thing, grip: Grip, start: Point)
 
 pub fn Drag.outcome(self, plan: Plan, pointer: Pointer) -> Thing? {
   match self {
     :draw(tool, kind, start) => tools.drawn(plan, tool, kind, start, pointer)
+    :reshape(thing, grip, start) => reshaping.reshaped(plan, thing, pull(grip, start, pointer))
+  }
+}
+
+fn pull(grip: Grip, start: Point, pointer: Pointer) -> Pull {
+  Pull {
+    grip,
+    by: Point { x: pointer.point.x - start.x, y: pointer.point.y - start.y },
+    slack: pointer.slack,
   }
 }

@@ -4,7 +4,7 @@ import ../editing/tools { Tool }
 import ./editor
 import ./store
 
-pub type Action = use(Tool) | escape | undo | redo | zoom_in | zoom_out | show_all
+pub type Action = use(Tool) | escape | delete | undo | redo | zoom_in | zoom_out | show_all
 
 pub const commands: List<Command<Action>> = [
   Command { id: :use(:select), label: "Select", keys: "v" },
@@ -14,6 +14,8 @@ pub const commands: List<Command<Action>> = [
   Command { id: :use(:opening), label: "Opening", keys: "o" },
   Command { id: :use(:cabinet), label: "Cabinet", keys: "c" },
   Command { id: :escape, label: "Cancel, or select nothing", keys: "escape" },
+  Command { id: :delete, label: "Delete what's selected", keys: "delete" },
+  Command { id: :delete, label: "Delete what's selected", keys: "backspace" },
   Command { id: :undo, label: "Undo", keys: "mod+z" },
   Command { id: :redo, label: "Redo", keys: "mod+shift+z" },
   Command { id: :zoom_in, label: "Zoom in", keys: "plus" },
@@ -38,6 +40,7 @@ pub fn run(chosen: Action) {
       editor.choose_tool(:select)
       editor.select(none)
     }
+    :delete => editor.delete_selected()
     :undo => store.undo()
     :redo => store.redo()
     :zoom_in => editor.zoom(1.25)

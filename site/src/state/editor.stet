@@ -2,10 +2,12 @@
 import extra/gestures { Motion }
 import ../editing/camera { Camera, Frame }
 import ../editing/drags { Drag }
+import ../editing/reshaping
 import ../editing/snapping { Pointer }
 import ../editing/things
 import ../editing/tools { Tool }
 import ../model/estimate { Heading, heading_of }
+import ../model/geometry { Point }
 import ../model/plan { CabinetKind }
 import ./store
 
@@ -59,6 +61,15 @@ pub fn drop() {
   if not store.put(thing) or @tool == :cabinet { return }
   select(thing.id())
   @tool = :select
+}
+
+pub fn nudge(by: Point) {
+  if @drag is none and @selected is some(thing) { store.put(reshaping.nudged(thing, by)) }
+}
+
+pub fn delete_selected() {
+  store.remove(@selected_id else return)
+  select(none)
 }
 
 pub fn move_camera(motion: Motion, frame: Frame) { @camera.follow(motion, frame) }

@@ -63,6 +63,8 @@ pub fn put(thing: Thing) -> ignorable Bool {
   true
 }
 
+pub fn remove(id: Int) { save(Job { ..@saved, plan: things.remove(@saved.plan, id) }) }
+
 pub fn undo() {
   var job = copy @saved
   if @history.undo(edit job) { @slot.set(job) }

@@ -1,5 +1,6 @@
 // What's drawn over the plan while it's being edited.
-import ../editing/picking
+import ../editing/picking { Handle }
+import ../editing/reshaping { End }
 import ../editing/things { Thing }
 import ../model/lengths
 import ../state/editor
@@ -32,4 +33,23 @@ fn size_of(thing: Thing) -> Text {
       :wall(wet) => "{lengths.text(wet.span.length())}, {lengths.text(wet.height)} high"
     }
   }
+}
+
+// Each is a line of no length with round ends, which stays the same size at any zoom.
+pub view Handles(handles: [Handle]) {
+  dots = handles.map(it => "M{it.point.x} {it.point.y}h0").join("")
+
+  <path class="handle-rims" d={dots}/>
+  <path class="handles" d={dots}/>
+}
+
+pub type Cursor = pan | draw | move | across | upright | falling | rising
+
+pub table cursor_for(x: End, y: End) -> Cursor {
+  :both    | _        => :move
+  _        | :neither => :across
+  :neither | _        => :upright
+  :from    | :from    => :falling
+  :to      | :to      => :falling
+  _        | _        => :rising
 }

@@ -1,13 +1,16 @@
 // The plan as it's worked on, which turns the pointer's events into drags.
 import extra/gestures
 import extra/zoomable/buttons
-import ../editing/camera { Frame, least_width, most_width }
+import ../editing/camera { Frame, least_width }
+import ../editing/drags { Drag }
+import ../editing/picking
 import ../editing/snapping { Pointer }
 import ../editing/tools { Tool }
 import ../model/faults { site }
+import ../model/geometry { Point }
 import ../state/editor
 import ../state/store
-import ./outlines { Outline }
+import ./outlines { Cursor, Handles, Outline, cursor_for }
 import ./plan_drawing { PlanDrawing, footprint }
 import ./shapes { Box, Spotlight }
 
@@ -20,28 +23,25 @@ pub view PlanView() {
     @pointers.press(event)
 
     // A second finger turns the drag into a pinch, and the middle button always pans.
-    @is_panning = @pointers.count() > 1 or event.button != 0 or editor.tool == :select
-    if @is_panning { return editor.cancel_drag() }
-    editor.begin_drag(:draw(editor.tool, editor.cabinet_kind, editor.camera.pointer(event).point))
+    begun = if @pointers.count() == 1 and event.button == 0 {
+      drag_from(editor.camera.pointer(event))
+    } else {
+      none
+    }
+
+    @is_panning = begun is none
+    if begun is some(drag) { editor.begin_drag(drag) } else { editor.cancel_drag() }
   }
 
   fn move(event: PointerEvent) {
-    @hovering = if event.touch { none } else { editor.camera.pointer(event) }
+    pointer = editor.camera.pointer(event)
+    @hovering = if event.touch { none } else { pointer }
     motion = @pointers.move(event) else return
-    if @is_panning {
-      editor.move_camera(motion, Frame.of(event))
-    } else {
-      editor.drag_to(editor.camera.pointer(event))
-    }
+    if @is_panning { editor.move_camera(motion, Frame.of(event)) } else { editor.drag_to(pointer) }
   }
 
   fn lift(event: PointerEvent) {
-    is_tap = @pointers.lift(event)
-    pointer = editor.camera.pointer(event)
-    if is_tap and editor.drag is some(:draw(_, _, start)) {
-      editor.drag_to(Pointer { ..pointer, point: start })
-    }
-
+    if @pointers.lift(event) and event.button == 0 { tap(editor.camera.pointer(event)) }
     editor.drop()
   }
 
@@ -49,9 +49,11 @@ pub view PlanView() {
     <svg
       id="plan"
       class="drawing"
-      role="img"
+      role="application"
+      tabindex="0"
+      data-cursor={cursor_at(@hovering)}
+      on.keydown={press_key(event)}
       aria-label="Floor plan"
-      data-tool={editor.tool}
       viewBox={editor.camera.view_box()}
       on.pointerdown={if event.button != 2 { press(event) }}
       on.pointermove={move(event)}
@@ -80,6 +82,49 @@ pub view PlanView() {
   </div>
 }
 
+fn drag_from(pointer: Pointer) -> Drag? {
+  if editor.tool != :select {
+    return :draw(editor.tool, editor.cabinet_kind, pointer.point)
+  }
+
+  (thing, grip) = try picking.grab(store.plan, editor.selected, pointer)
+  :reshape(thing, grip, pointer.point)
+}
+
+fn tap(pointer: Pointer) {
+  if editor.drag is some(:draw(_, _, start)) {
+    editor.drag_to(Pointer { ..pointer, point: start })
+  } else if editor.tool == :select {
+    editor.select(picking.thing_at(store.plan, pointer.point)?.id())
+  }
+}
+
+// The arrows nudge what's selected, and Enter uses a tool in the middle of the view.
+fn press_key(event: KeyEvent) {
+  step = if event.shift { 12 } else { 1 }
+  match event.key {
+    "ArrowLeft" => editor.nudge(Point { x: -step, y: 0 })
+    "ArrowRight" => editor.nudge(Point { x: step, y: 0 })
+    "ArrowUp" => editor.nudge(Point { x: 0, y: -step })
+    "ArrowDown" => editor.nudge(Point { x: 0, y: step })
+    "Enter" if editor.tool != :select and editor.drag is none => {
+      pointer = editor.camera.middle()
+      editor.begin_drag(:draw(editor.tool, editor.cabinet_kind, pointer.point))
+      editor.drag_to(pointer)
+      editor.drop()
+    }
+    else => return
+  }
+
+  event.prevent_default()
+}
+
+fn cursor_at(hovering: Pointer?) -> Cursor {
+  if editor.tool != :select { return :draw }
+  held = if editor.drag is some(drag) { drag } else { drag_from(hovering else return :pan) }
+  if held is some(:reshape(_, grip, _)) { cursor_for(grip.x, grip.y) } else { :pan }
+}
+
 // Outlines what's being dragged, or else what a click would place.
 view Preview(hovering: Pointer?) {
   if store.proposal is some(thing) {
@@ -88,6 +133,9 @@ view Preview(hovering: Pointer?) {
     thing =
       tools.drawn(store.plan, editor.tool, editor.cabinet_kind, pointer.point, pointer) else return
     <Outline thing={thing} is_refused={store.fault_in(thing) is not none}/>
+  } else if editor.selected is some(thing) {
+    <Outline thing={thing}/>
+    <Handles handles={picking.handles(store.plan, thing)}/>
   }
 }
 
@@ -106,6 +154,8 @@ view Hint() {
       {fault.message}
     } else if store.plan.rooms.is_empty() and editor.tool != :room {
       "Start with a room. Choose Room, and drag one out."
+    } else if editor.selected is not none {
+      "Drag it to move it, or drag a handle to resize it."
     } else {
       {hint_for(editor.tool)}
     }

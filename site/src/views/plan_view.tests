@@ -94,3 +94,52 @@ test "another tab's change shows here, and can't be undone from here" {
   click_at(other, 320, 250)
   expect quantity(tab, "flooring") == "616 SF" and tab.is_disabled("Undo")
 }
+
+test "a patch that's dragged into another room takes its damage with it" {
+  tab = open_tab("/")
+  drag(tab, (240, 63), (72, 243))
+  expect lines_in(tab, 7)[0] == "Replace carpet C Run-off F1 Wet flooring 44 SF × $4.50 $198.00"
+  expect lines_in(tab, 2)[0]
+    == "Replace hardwood A Dishwasher leak F3 Continuous floor 144 SF × $12.50 $1,800.00"
+}
+
+test "a handle resizes a patch, which then reaches the pantry" {
+  tab = open_tab("/")
+  click_at(tab, 175, 45)
+  drag(tab, (222, 30), (240, 30))
+  expect tab.texts(css("#plan .measure")) == [`6' 6" × 5'`]
+  expect quantity(tab, "cabinets") == "6 EA" and quantity(tab, "flooring") == "356 SF"
+}
+
+test "a drag on a room pans, until the room is selected" {
+  tab = open_tab("/")
+  drag(tab, (350, 100), (374, 100))
+  expect tab.is_disabled("Undo")
+  tab.press("0")
+  click_at(tab, 350, 100)
+  drag(tab, (350, 100), (374, 100))
+
+  // The dining room has come away from the kitchen, and the run-off no longer reaches it.
+  expect lines_in(tab, 2) == [] and quantity(tab, "flooring") == "208 SF"
+}
+
+test "the arrows nudge, and Delete removes, but not in the middle of a drag" {
+  tab = open_tab("/")
+  click_at(tab, 126, 145)
+  tab.press("shift+right")
+  tab.press("left")
+  expect tab.attribute(css("#plan .outline"), "x") == "119"
+  hold(tab, (137, 144), (150, 144))
+  tab.press("delete")
+  tab.pointer_up()
+  expect lines_in(tab, 3) != []
+  tab.press("delete")
+  expect lines_in(tab, 3) == []
+}
+
+test "a patch can be drawn with the keyboard alone" {
+  tab = open_tab("/")
+  tab.press("f")
+  tab.press_in(css("#plan"), "enter")
+  expect tab.count(css("#plan .water")) == 3 and tab.texts(css("#plan .measure")) == ["3' × 3'"]
+}

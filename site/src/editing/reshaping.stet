@@ -1,0 +1,116 @@
+// Moves and resizes a thing that's already on the plan.
+import ../model/faults { least_room, least_size }
+import ../model/geometry { Axis, Point, Rect, Run, Span }
+import ../model/plan { Cabinet, Opening, Patch, Plan, Room, Wet, WetWall }
+import ./snapping { Magnet, Pointer, fine_step, room_step }
+import ./things { Thing }
+
+// Which ends of a span are held.
+pub type End = neither | from | to | both
+pub data Grip { x: End, y: End }
+
+pub const whole = Grip { x: :both, y: :both }
+
+// A drag of a grip, which has gone `by` so far.
+pub data Pull { grip: Grip, by: Point, slack: Int }
+
+pub fn Pull.apply(
+  self,
+  span: Span,
+  axis: Axis,
+  guides: [Rect],
+  step: Int = fine_step,
+  least: Int = least_size,
+) -> Span {
+  magnet = Magnet.between(guides, axis, @slack, step)
+  distance = @by.along(axis)
+  match if axis == :x { @grip.x } else { @grip.y } {
+    :neither => span
+    :from => Span(min(magnet.snap(span.from + distance), span.to - least), span.to)
+    :to => Span(span.from, max(magnet.snap(span.to + distance), span.from + least))
+    :both => magnet.slide(span, distance)
+  }
+}
+
+fn Pull.apply_to_box(self, box: Rect, guides: [Rect], step: Int, least: Int) -> Rect {
+  Rect(
+    @apply(box.x, :x, guides, step: step, least: least),
+    @apply(box.y, :y, guides, step: step, least: least),
+  )
+}
+
+// Something on a wall stops at the wall's ends.
+pub fn Pull.apply_on_wall(self, span: Span, wall: Run, guides: [Rect]) -> Span {
+  pulled = @apply(span, wall.axis, guides)
+  if @grip == whole { pulled.slid_into(wall.span) } else { pulled.shared(wall.span) }
+}
+
+pub fn reshaped(plan: Plan, thing: Thing, pull: Pull) -> Thing? {
+  walls = snapping.walls_except(plan, thing.id())
+  match thing {
+    :room(room) =>
+      :room(Room { ..room, box: pull.apply_to_box(room.box, walls, room_step, least_room) })
+    :opening(opening) => :opening(try reshaped_opening(plan, opening, pull))
+    :cabinet(cabinet) => :cabinet(try reshaped_cabinet(plan, cabinet, pull))
+    :patch(patch) => {
+      wet: Wet = match patch.wet {
+        :floor(box) => :floor(pull.apply_to_box(box, walls, fine_step, least_size))
+        :wall(on_wall) => {
+          room = try plan.room(on_wall.room)
+          :wall(WetWall {
+            ..on_wall,
+            span: pull.apply_on_wall(on_wall.span, room.box.edge(on_wall.side), [room.box]),
+          })
+        }
+      }
+
+      :patch(Patch { ..patch, wet })
+    }
+  }
+}
+
+fn reshaped_opening(plan: Plan, opening: Opening, pull: Pull) -> Opening? {
+  run = opening.run
+  if pull.grip != whole {
+    span = pull.apply(run.span, run.axis, plan.rooms.map(it => it.box))
+    return Opening { ..opening, run: Run { ..run, span } }
+  }
+
+  // An opening can be dragged off its wall and onto another.
+  middle = run.widened(0).shifted(pull.by).middle()
+  wall = try snapping.nearest_wall(plan, middle)
+  from = snapping.rounded(middle.along(wall.side.axis) - run.span.length() / 2, fine_step)
+  span = Span(from, from + run.span.length()).slid_into(wall.run().span)
+  Opening { ..opening, run: Run { ..wall.run(), span } }
+}
+
+fn reshaped_cabinet(plan: Plan, cabinet: Cabinet, pull: Pull) -> Cabinet? {
+  if pull.grip == whole {
+    return snapping.stand(plan, cabinet, Pointer {
+      point: cabinet.box.shifted(pull.by).middle(),
+      slack: pull.slack,
+    })
+  }
+
+  room = try plan.room(cabinet.room)
+  guides = plan.cabinets_in(room).filter(it => it.id != cabinet.id).map(it => it.box) + [room.box]
+  Cabinet {
+    ..cabinet,
+    box: pull.apply_to_box(cabinet.box, guides, fine_step, least_size).shared(room.box),
+  }
+}
+
+// Moves a thing exactly, as the arrow keys do. What's on a wall only moves along it.
+pub fn nudged(take thing: Thing, by: Point) -> Thing {
+  match edit thing {
+    :room(room) => room.box = room.box.shifted(by)
+    :opening(opening) => opening.run.span = opening.run.span.shifted(by.along(opening.run.axis))
+    :cabinet(cabinet) => cabinet.box = cabinet.box.shifted(by)
+    :patch(patch) => match edit patch.wet {
+      :floor(box) => box = box.shifted(by)
+      :wall(wet) => wet.span = wet.span.shifted(by.along(wet.side.axis))
+    }
+  }
+
+  thing
+}
