@@ -3,6 +3,7 @@ import widgets/shortcuts
 import widgets/toasts
 import widgets/tooltips
 import ./state/commands
+import ./views/contents { Contents }
 import ./views/estimate_panel { EstimatePanel }
 import ./views/plan_view { PlanView }
 import ./views/shapes { Textures }
@@ -26,7 +27,7 @@ view Page() {
     <Textures/>
     <TopBar/>
     <main class="workspace">
-      <div class="sidebar"><Toolbox/></div>
+      <div class="sidebar"><Toolbox/><Contents/></div>
       <Panes class="workspace-panes" panes={columns}>
         view pane(index) {
           if index == 0 { <PlanView/> } else { <aside class="side-panel"><EstimatePanel/></aside> }

@@ -35,3 +35,4 @@
   display: inline-grid; place-items: center; min-width: 1.4em; height: 1.4em; border-radius: 1em; flex: none;
   font-size: 0.92em; line-height: 1; font-weight: 700; background: var(--water); color: var(--paper); print-color-adjust: exact;
 }
+@media screen { tr:has(.work.marked) { --row-background: color-mix(in srgb, var(--water) 12%, var(--card)) } }

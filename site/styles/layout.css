@@ -9,16 +9,6 @@
 .claim-title { flex: 1; min-width: 0; margin: 0 10px; font-weight: 550; background: none; box-shadow: none; text-overflow: ellipsis }
 .claim-title:not(:hover, :focus) { border-color: transparent }
 
-.sidebar { width: 232px; flex: none; overflow: auto; background: var(--card); border-right: 1px solid var(--border) }
-.toolbox { display: grid; grid-template-columns: repeat(3, 1fr); gap: 4px; padding: 10px; border-bottom: 1px solid var(--border) }
-.toolbox button { flex-direction: column; gap: 4px; height: auto; padding: 9px 0 7px; font-size: 12px }
-.toolbox svg { width: 20px; height: 20px }
-.toolbox [data-tool^=wet] svg { color: var(--water) }
-.toolbox [aria-pressed=true] { background: var(--primary); color: var(--primary-foreground) }
-.toolbox [aria-pressed=true] svg { color: inherit }
-.cabinet-kinds { display: grid; grid-template-columns: repeat(auto-fill, minmax(98px, 1fr)); gap: 4px; padding: 10px; border-bottom: 1px solid var(--border) }
-.cabinet-kinds [aria-pressed=true] { background: var(--primary); color: var(--primary-foreground) }
-
 .plan-view { position: relative; height: 100%; background: var(--paper); overflow: hidden }
 .hint {
   position: absolute; top: 8px; left: 50%; translate: -50%; width: max-content; max-width: calc(100% - 16px);

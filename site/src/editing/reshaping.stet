@@ -1,6 +1,6 @@
 // Moves and resizes a thing that's already on the plan.
 import ../model/faults { least_room, least_size }
-import ../model/geometry { Axis, Point, Rect, Run, Span }
+import ../model/geometry { Axis, Point, Rect, Run, Side, Span }
 import ../model/plan { Cabinet, Opening, Patch, Plan, Room, Wet, WetWall }
 import ./snapping { Magnet, Pointer, fine_step, room_step }
 import ./things { Thing }
@@ -98,6 +98,14 @@ fn reshaped_cabinet(plan: Plan, cabinet: Cabinet, pull: Pull) -> Cabinet? {
     ..cabinet,
     box: pull.apply_to_box(cabinet.box, guides, fine_step, least_size).shared(room.box),
   }
+}
+
+// Turns or resizes a cabinet where it stands. Its back stays put, unless it has to slide to fit.
+pub fn refitted(cabinet: Cabinet, room: Room, back: Side, width: Int, depth: Int) -> Cabinet {
+  box = cabinet.box.band(back, cabinet.box.along(back.axis).resized(width), 0, depth)
+  x = box.x.slid_into(room.box.x).resized(box.x.length())
+  y = box.y.slid_into(room.box.y).resized(box.y.length())
+  Cabinet { ..cabinet, back, box: Rect(x, y) }
 }
 
 // Moves a thing exactly, as the arrow keys do. What's on a wall only moves along it.

@@ -48,6 +48,8 @@ pub fn Span.middle(self) -> Int { (@from + @to) / 2 }
 
 pub fn Span.grown(self, by: Int) -> Span { Span(@from - by, @to + by) }
 
+pub fn Span.resized(self, length: Int) -> Span { Span(@from, @from + length) }
+
 pub fn Span.shifted(self, by: Int) -> Span { Span(@from + by, @to + by) }
 
 // Moves a span as little as it takes to be inside another, and trims it if it's too long.

@@ -28,7 +28,10 @@ pub live traced_parts =
 
 pub fn trace_line(heading: Heading?) { @traced = heading }
 
-pub fn select(id: Int?) { @selected_id = id }
+pub fn select(id: Int?) {
+  @selected_id = id
+  if id is not none { @tool = :select }
+}
 
 pub fn choose_tool(chosen: Tool) {
   cancel_drag()
@@ -60,7 +63,6 @@ pub fn drop() {
   thing = dropped else return
   if not store.put(thing) or @tool == :cabinet { return }
   select(thing.id())
-  @tool = :select
 }
 
 pub fn nudge(by: Point) {

@@ -109,9 +109,17 @@ view Work(heading: Heading) {
   patch = store.plan.patch(heading.cause.patch) else return
   rule = heading.cause.rule
 
-  <div class="work" data-trade={estimate.trade_of(heading.item)}>{heading.item.label()}</div>
+  <div
+    class="work"
+    class.marked={editor.selected?.id() == patch.id}
+    data-trade={estimate.trade_of(heading.item)}
+  >
+    {heading.item.label()}
+  </div>
   <div class="cause">
-    <span class="link"><span class="letter">{patch.letter()}</span> " {patch.name}"</span>
+    <button class="link" on.click={editor.select(patch.id)}>
+      <span class="letter">{patch.letter()}</span> " {patch.name}"
+    </button>
     " "
     <span class="link"><b>{rule.code}</b> " {rule.title}"</span>
   </div>

@@ -1,0 +1,42 @@
+// Says in words what a thing is, and what the rules make of it.
+import ../model/flooring
+import ../model/ledger { Ledger }
+import ../model/plan { Cabinet, Opening, Patch, Plan, Room }
+import ../model/policy { Policy }
+import ../model/rule { Rule }
+import ../model/scope
+
+pub fn opening_name(plan: Plan, opening: Opening, from: Room) -> Text {
+  beyond = plan.rooms.first_where(it => opening.joins(from, it))
+  "Opening to {beyond?.name else "outside"}"
+}
+
+pub fn about_opening(plan: Plan, opening: Opening) -> Text {
+  pairs = plan.rooms.flat_map(a => plan.rooms.filter(b => opening.joins(a, b)).map(b => (a, b)))
+  if pairs.first_where(((a, b)) => flooring.carries_floor(opening, a, b)) is some((a, b)) {
+    return "The same floor runs unbroken between {a.name} and {b.name}."
+  }
+
+  (a, b) = pairs.first() else return "No room is on the other side."
+  if a.finish == b.finish { return "The threshold breaks the floor here." }
+  "The floor breaks here, between {a.finish.label.lower_ascii()} and {b.finish.label.lower_ascii()}."
+}
+
+pub fn about_cabinet(plan: Plan, ledger: Ledger, cabinet: Cabinet) -> Text {
+  entry = ledger.entries.first_where(it => it.part.surface == :cabinet(cabinet.id))
+    else return "It stays in place."
+  patch = plan.patch(entry.cause.patch) else panic("each entry names a patch")
+  "It comes out for patch {patch.letter()}, under {entry.cause.rule.code}: {entry.cause.rule.title.lower_ascii()}."
+}
+
+pub fn about_patch(plan: Plan, policy: Policy, ledger: Ledger, patch: Patch) -> Text {
+  if ledger.entries.any(it => it.cause.patch == patch.id) {
+    return "Its lines are marked in the estimate."
+  }
+
+  if Rule.all.all(rule => scope.asked_by(plan, policy, patch, rule).is_empty()) {
+    return "It isn't on any floor or wall."
+  }
+
+  "All that it needs is already counted under another patch."
+}

@@ -1,0 +1,101 @@
+import test_tabs { BrowserTab, css, open_tab }
+import ../steps { lines_in, quantity, sample_total, total }
+
+with test_tabs
+
+fn choose(tab: BrowserTab, name: Str) { tab.click(css(".contents button", showing: name)) }
+
+fn enter(tab: BrowserTab, field: Str, text: Str) {
+  tab.type(field, text)
+  tab.press("enter")
+}
+
+fn verdict(tab: BrowserTab) -> Text { tab.texts(css(".verdict")).join("") }
+
+test "each patch's share is listed, and the shares make the total" {
+  tab = open_tab("/")
+
+  // The run-off has 15.25 and 144 square feet of hardwood, and 3 feet of baseboard.
+  expect tab.texts(css(".patches button"))
+    == ["A Dishwasher leak $3,654.37", "B Behind the dishwasher $48.00", "C Run-off $2,005.63"]
+}
+
+test "taking a threshold out lets the floor run on" {
+  tab = open_tab("/")
+  choose(tab, "Hall")
+  tab.click("Opening to Living room")
+  expect verdict(tab) == "The threshold breaks the floor here."
+  tab.click("Has a threshold")
+  expect verdict(tab) == "The same floor runs unbroken between Hall and Living room."
+  expect quantity(tab, "flooring") == "508 SF"
+}
+
+test "a different floor in the hall stops the spread" {
+  tab = open_tab("/")
+  choose(tab, "Hall")
+  tab.type("Floor", "Tile")
+  expect lines_in(tab, 3) == []
+  tab.click("Opening to Kitchen")
+  expect verdict(tab) == "The floor breaks here, between hardwood and tile."
+}
+
+test "a room is measured to the inch, and a size that can't be is put back" {
+  tab = open_tab("/")
+  choose(tab, "Dining room")
+  enter(tab, "East–west", "12 7")
+  expect tab.value("East–west") == `12' 7"` and quantity(tab, "flooring") == "359 SF"
+  for (typed, reason) in [
+    ("13", "Rooms can't overlap."),
+    ("long", "Write a length"),
+    ("1", "at least 2 feet"),
+  ] {
+    enter(tab, "North–south", typed)
+    expect tab.has_text(css(".toast"), reason) and tab.value("North–south") == "12'"
+  }
+}
+
+test "a higher water line takes the wall to the ceiling, and the wall cabinet with it" {
+  tab = open_tab("/")
+  choose(tab, "Behind the dishwasher")
+  enter(tab, "Water line", "37")
+  expect quantity(tab, "wallboard") == "48 SF"
+  expect lines_in(tab, 1).has(
+    "Pull and reset wall cabinet B Behind the dishwasher C3 Blocks the wall 1 EA × $160.00 $160.00"
+  )
+}
+
+test "a cabinet says why it comes out" {
+  tab = open_tab("/")
+  choose(tab, "Kitchen")
+  tab.click("Range")
+  expect verdict(tab) == "It comes out for patch A, under C2: on new flooring."
+  choose(tab, "Bath")
+  tab.click("Vanity")
+  expect verdict(tab) == "It stays in place."
+  tab.type("Back is to the", "West")
+  enter(tab, "Width", "48")
+  expect ["x", "y", "width", "height"].map(it => tab.attribute(css("#plan .outline"), it) else "")
+    == ["0", "96", "21", "48"]
+}
+
+test "a line leads to its patch, and a name that's half typed stays with its own" {
+  tab = open_tab("/")
+  tab.click(css("[data-room='3'] tr:first-child .cause button", showing: "Dishwasher leak"))
+  expect tab.texts(css(".inspector h2")) == ["Patch A"] and tab.count(css(".work.marked")) == 12
+  tab.type("Name", "Supply line")
+  choose(tab, "Run-off")
+  expect tab.texts(css(".patches .name")) == ["Supply line", "Behind the dishwasher", "Run-off"]
+  enter(tab, "Name", " ")
+  expect tab.value("Name") == "Run-off"
+}
+
+test "deleting a patch passes its shared material on, and the others keep their letters" {
+  tab = open_tab("/")
+  choose(tab, "Dishwasher leak")
+  tab.click("Delete")
+  expect tab.texts(css(".patches .letter")) == ["B", "C"]
+  expect lines_in(tab, 3)[0]
+    == "Replace hardwood C Run-off F3 Continuous floor 56 SF × $12.50 $700.00"
+  tab.click("Undo")
+  expect total(tab) == sample_total
+}
