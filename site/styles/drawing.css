@@ -62,3 +62,17 @@ rect.cabinet[data-mount=hung] { fill-opacity: 0.35; stroke-dasharray: 2 1.5; str
 .drawing .outline { fill: none; stroke: var(--primary); stroke-width: 2; vector-effect: non-scaling-stroke }
 .drawing .outline.refused { stroke: var(--wallboard); fill: var(--wallboard); fill-opacity: 0.25 }
 .drawing text.measure { fill: var(--primary-text); font-weight: 700; stroke: var(--paper); paint-order: stroke; stroke-linejoin: round }
+
+.board { fill: light-dark(#fffdf8, #24282d) }
+.wall-edge { fill: none; stroke: var(--ink); stroke-width: 1 }
+.old-baseboard { fill: light-dark(#ddd8cc, #454b53) }
+.cut-board { fill: url(#wall-hatch) }
+.door-panel { fill: none; stroke: var(--ink); stroke-width: 0.3; opacity: 0.35 }
+.water-line { fill: light-dark(#62bcff, #1f7fd6); fill-opacity: 0.8; stroke: var(--water); stroke-width: 0.7 }
+.wall-scale path { stroke: var(--ink); stroke-width: 0.25; stroke-dasharray: 2 2; opacity: 0.6 }
+.drawing .wall-scale text { font-size: 6.5px; fill: var(--muted-foreground) }
+.drawing .wall-scale .height { text-anchor: end }
+
+/* The plan shows which wall is in view while the pointer is over it. */
+.faced-wall { fill: #ffd21f; opacity: 0; transition: opacity 0.15s }
+.app:has(.wall-view:hover) .faced-wall { opacity: 0.65 }

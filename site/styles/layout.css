@@ -16,3 +16,14 @@
   background: var(--ink); color: var(--paper);
 }
 .hint.refused { background: var(--wallboard) }
+
+.wall-view { display: flex; gap: 8px; height: 100%; padding: 10px; background: var(--card) }
+.wall-view > p { margin: auto }
+.wall-view > [role=tabpanel] { flex: 1; min-width: 0; margin: 0; padding: 0; border-radius: 8px; overflow: hidden; background: var(--paper) }
+.wall-chooser { display: flex; flex-direction: column; gap: 6px; width: 168px; flex: none }
+.wall-chooser > small { font-size: 12px; color: var(--muted-foreground) }
+.wall-chooser [role=tablist] { flex: 1; min-height: 0; max-height: 170px; display: grid; grid-template: repeat(2, minmax(0, 1fr)) / repeat(2, minmax(0, 1fr)); gap: 4px; border: 0; box-shadow: none; overflow: visible }
+.wall-chooser [role=tab] { display: flex; flex-direction: column; gap: 1px; height: auto; min-height: 0; margin: 0; padding: 4px 5px 1px; border: 1px solid var(--border); border-radius: 7px; box-shadow: none; font-size: 11.5px }
+.wall-chooser [role=tab][aria-selected=true] { border-color: var(--primary); background: color-mix(in srgb, var(--primary) 10%, transparent) }
+.wall-chooser [role=tab] svg { flex: 1; min-height: 0; width: 100% }
+.wall-chooser :is(text, .letter-tag) { display: none }

@@ -1,8 +1,8 @@
 // Where things are on the plan, and which of them the pointer is on.
-import ../model/geometry { Axis, Point, Rect, Span }
+import ../model/geometry { Axis, Point, Rect, Side, Span }
 import ../model/plan { Plan }
 import ./reshaping { End, Grip, whole }
-import ./snapping { Pointer }
+import ./snapping { Pointer, Wall }
 import ./things { Thing }
 
 const tag_reach = 6
@@ -91,4 +91,17 @@ pub fn grab(plan: Plan, selected: Thing?, pointer: Pointer) -> (Thing, Grip)? {
   thing = try thing_at(plan, pointer.point)
   if thing is :room(_) and selected != thing { return none }
   (thing, whole)
+}
+
+// The wall to show beside a thing. If no wall is its own, the view goes on `facing` the same way.
+pub fn wall_for(plan: Plan, thing: Thing, facing: Side) -> Wall? {
+  match thing {
+    :room(room) => Wall { room, side: facing }
+    :opening(opening) => snapping.nearest_wall(plan, opening.run.widened(0).middle())
+    :cabinet(cabinet) => Wall { room: try plan.room(cabinet.room), side: cabinet.back }
+    :patch(patch) => match patch.wet {
+      :floor(box) => Wall { room: try snapping.room_at(plan, box.middle()), side: facing }
+      :wall(wet) => Wall { room: try plan.room(wet.room), side: wet.side }
+    }
+  }
 }

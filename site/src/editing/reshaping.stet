@@ -14,7 +14,7 @@ pub const whole = Grip { x: :both, y: :both }
 // A drag of a grip, which has gone `by` so far.
 pub data Pull { grip: Grip, by: Point, slack: Int }
 
-pub fn Pull.apply(
+fn Pull.apply(
   self,
   span: Span,
   axis: Axis,
@@ -40,9 +40,9 @@ fn Pull.apply_to_box(self, box: Rect, guides: [Rect], step: Int, least: Int) -> 
 }
 
 // Something on a wall stops at the wall's ends.
-pub fn Pull.apply_on_wall(self, span: Span, wall: Run, guides: [Rect]) -> Span {
-  pulled = @apply(span, wall.axis, guides)
-  if @grip == whole { pulled.slid_into(wall.span) } else { pulled.shared(wall.span) }
+pub fn Pull.apply_within(self, span: Span, axis: Axis, bounds: Rect) -> Span {
+  (pulled, ends) = (@apply(span, axis, [bounds]), bounds.along(axis))
+  if @grip == whole { pulled.slid_into(ends) } else { pulled.shared(ends) }
 }
 
 pub fn reshaped(plan: Plan, thing: Thing, pull: Pull) -> Thing? {
@@ -59,7 +59,7 @@ pub fn reshaped(plan: Plan, thing: Thing, pull: Pull) -> Thing? {
           room = try plan.room(on_wall.room)
           :wall(WetWall {
             ..on_wall,
-            span: pull.apply_on_wall(on_wall.span, room.box.edge(on_wall.side), [room.box]),
+            span: pull.apply_within(on_wall.span, on_wall.side.axis, room.box),
           })
         }
       }

@@ -9,9 +9,9 @@ pub type Tool = select | wet_floor | wet_wall | room | opening | cabinet
 
 // What a click with no drag draws.
 const usual_room = 120
-const usual_patch = 36
+pub const usual_patch = 36
 const usual_door = 32
-pub const usual_water_line = 12
+const usual_water_line = 12
 
 pub fn drawn(plan: Plan, tool: Tool, kind: CabinetKind, start: Point, pointer: Pointer) -> Thing? {
   id = things.next_id(plan)
@@ -86,12 +86,23 @@ fn box_between(
   )
 }
 
-// A drag stops at the wall's ends, and a click slides clear of them.
-pub fn stretch_of(wall: Wall, start: Point, pointer: Pointer, usual: Int) -> Span {
-  run = wall.run()
-  from = start.along(run.axis).clamp(run.span.from, run.span.to)
-  to = pointer.point.along(run.axis).clamp(run.span.from, run.span.to)
-  Magnet.between([wall.room.box], run.axis, pointer.slack, fine_step)
-    .stretch(from, to, least_size, usual)
-    .slid_into(run.span)
+fn stretch_of(wall: Wall, start: Point, pointer: Pointer, usual: Int) -> Span {
+  axis = wall.side.axis
+  stretch_within(
+    wall.run().span,
+    start.along(axis),
+    pointer.point.along(axis),
+    pointer.slack,
+    usual,
+  )
+}
+
+// A drag stops at a wall's ends, and a click slides clear of them.
+pub fn stretch_within(ends: Span, start: Int, end: Int, slack: Int, usual: Int) -> Span {
+  Magnet { guides: [ends.from, ends.to], slack, step: fine_step }.stretch(
+    start.clamp(ends.from, ends.to),
+    end.clamp(ends.from, ends.to),
+    least_size,
+    usual,
+  ).slid_into(ends)
 }

@@ -2,12 +2,13 @@
 import extra/gestures { Motion }
 import ../editing/camera { Camera, Frame }
 import ../editing/drags { Drag }
+import ../editing/picking
 import ../editing/reshaping
-import ../editing/snapping { Pointer }
+import ../editing/snapping { Pointer, Wall }
 import ../editing/things
 import ../editing/tools { Tool }
 import ../model/estimate { Heading, heading_of }
-import ../model/geometry { Point }
+import ../model/geometry { Point, Side }
 import ../model/plan { CabinetKind }
 import ./store
 
@@ -16,6 +17,8 @@ pub var cabinet_kind = CabinetKind.base
 pub var drag: Drag? = none
 pub var camera = Camera.fitting(store.saved.plan)
 var selected_id: Int? = none
+var faced_room: Int? = none
+var faced_side = Side.north
 
 // The line of the estimate that the pointer or the focus is on.
 pub var traced: Heading? = none
@@ -26,11 +29,28 @@ pub live selected = if @selected_id is some(id) { things.find(store.plan, id) } 
 pub live traced_parts =
   store.ledger.entries.filter(it => @traced == heading_of(store.plan, it)).map(it => it.part)
 
+// The wall view shows the traced line's wall for as long as it's traced.
+pub live wall: Wall? = match @traced_parts.first()?.surface {
+  some(:wallboard(room, side)) | some(:baseboard(room, side)) => wall_of(room, side)
+  else => wall_of(@faced_room, @faced_side)
+}
+
+fn wall_of(room: Int?, side: Side) -> Wall? {
+  found = store.plan.rooms.first_where(it => room == it.id)
+  Wall { room: found else try store.plan.rooms.first(), side }
+}
+
+pub fn face_wall(room: Int, side: Side) { (@faced_room, @faced_side) = (room, side) }
+
 pub fn trace_line(heading: Heading?) { @traced = heading }
 
 pub fn select(id: Int?) {
   @selected_id = id
-  if id is not none { @tool = :select }
+  thing = @selected else return
+  @tool = :select
+  if picking.wall_for(store.plan, thing, @faced_side) is some(near) {
+    face_wall(near.room.id, near.side)
+  }
 }
 
 pub fn choose_tool(chosen: Tool) {

@@ -71,6 +71,9 @@ pub view PlanView() {
       <Box class="grid" area={site}/>
       <PlanDrawing plan={store.plan} policy={store.policy} ledger={store.ledger}/>
       <Spotlight areas={editor.traced_parts.filter_map(it => footprint(store.plan, it))}/>
+      if editor.wall is some(wall) {
+        <Box class="faced-wall" rx="2" area={wall.run().widened(4)}/>
+      }
       <Preview hovering={@hovering}/>
     </svg>
     <Hint/>

@@ -1,0 +1,54 @@
+import test_tabs { css, open_tab, role }
+import ../steps { click_at, drag, hold, lines_in, quantity, sample_total, total, use_tool }
+
+with test_tabs
+
+test "the kitchen's north wall shows the cut, 6 feet from the left and 2 feet high" {
+  tab = open_tab("/")
+  expect tab.attribute(css("#wall .cut-board"), "d") == "M72 72H144V96H72Z"
+  expect tab.texts(css("#wall .height")) == ["2'", "4'", "8'"]
+  expect tab.count(css("#wall .cabinet")) == 8 and tab.count(css("#wall .cabinet.pulled")) == 4
+}
+
+test "dragging a patch up the wall raises the cut to the next standard height" {
+  tab = open_tab("/")
+  hold(tab, (108, 91), (108, 81), on: "#wall")
+  expect tab.texts(css("#wall .measure")) == [`Wet to 1' 8"`]
+  tab.pointer_up()
+  expect quantity(tab, "wallboard") == "24 SF"
+
+  // The handle on top takes it past the ceiling, where it stops.
+  drag(tab, (108, 76), (108, -6), on: "#wall")
+  expect tab.value("Water line") == `96"` and quantity(tab, "wallboard") == "48 SF"
+}
+
+test "the left of a south wall is its east end" {
+  tab = open_tab("/")
+  tab.type("Walls of", "Bedroom")
+  tab.click(role(:tab, "South"))
+  drag(tab, (0, 96), (24, 88), on: "#wall")
+  expect lines_in(tab, 7) == [
+    "Replace wallboard D Wet wall W1 Flood cut 6 SF × $4.00 $24.00",
+    "Replace baseboard D Wet wall B1 Wet baseboard 3 LF × $5.00 $15.00",
+  ]
+  expect tab.has_text(css(".inspector"), "Patch D")
+  expect tab.attribute(css("#plan .cut-wall"), "d") == "M156 -2H228V2H156ZM108 298H144V302H108Z"
+  expect tab.attribute(css("#wall .cut-board"), "d") == "M0 72H36V96H0Z"
+}
+
+test "a wall that's wetted on the plan comes into view" {
+  tab = open_tab("/")
+  use_tool(tab, "Wet wall")
+  click_at(tab, 392, 240)
+  expect tab.name_of(css("#wall")) == "Living room, east wall"
+  expect quantity(tab, "wallboard") == "22 SF"
+}
+
+test "a stray click on a wall adds nothing, and nor does a canceled drag" {
+  tab = open_tab("/")
+  tab.click(css("#wall"))
+  hold(tab, (10, 90), (40, 20), on: "#wall")
+  tab.press("escape")
+  tab.pointer_up()
+  expect total(tab) == sample_total and tab.is_disabled("Undo")
+}
