@@ -2,6 +2,7 @@
 @import "./styles/drawing.css";
 @import "./styles/estimate.css";
 @import "./styles/layout.css";
+@import "./styles/rules.css";
 @import "./styles/sidebar.css";
 
 @palette { color: #1668b8; gray: warm }

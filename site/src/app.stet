@@ -1,11 +1,14 @@
 import extra/panes { Pane, Panes }
 import widgets/shortcuts
+import widgets/tabs
 import widgets/toasts
 import widgets/tooltips
 import ./state/commands
+import ./state/editor { Panel }
 import ./views/contents { Contents }
-import ./views/estimate_panel { EstimatePanel }
+import ./views/estimate_panel { EstimatePanel, Totals }
 import ./views/plan_view { PlanView }
+import ./views/rules_panel { RulesPanel }
 import ./views/shapes { Textures }
 import ./views/toolbox { Toolbox }
 import ./views/top_bar { TopBar }
@@ -36,7 +39,7 @@ view Page() {
       <div class="sidebar"><Toolbox/><Contents/></div>
       <Panes class="workspace-panes" panes={columns}>
         view pane(index) {
-          if index == 0 { <Drawings/> } else { <aside class="side-panel"><EstimatePanel/></aside> }
+          if index == 0 { <Drawings/> } else { <SidePanel/> }
         }
       </Panes>
     </main>
@@ -51,4 +54,26 @@ view Drawings() {
       if index == 0 { <PlanView/> } else { <WallView/> }
     }
   </Panes>
+}
+
+// The totals stay in sight, so that a change to a rule shows its effect.
+view SidePanel() {
+  <aside class="side-panel">
+    <Totals/>
+    <tabs.Tabs
+      id="side"
+      aria-label="Estimate and rules"
+      items={Panel.all}
+      selected={editor.panel}
+      on.select={editor.show_panel(value)}
+    >
+      view label(panel) { {panel.label} }
+    </tabs.Tabs>
+    <tabs.Panel id="side" key={editor.panel}>
+      match editor.panel {
+        :estimate => <EstimatePanel/>
+        :rules => <RulesPanel/>
+      }
+    </tabs.Panel>
+  </aside>
 }

@@ -4,7 +4,7 @@
 [data-trade=cabinets] { --trade: var(--cabinets) }
 [data-trade=countertops] { --trade: var(--countertops) }
 
-.estimate { padding: 14px; display: grid; grid-template-columns: minmax(0, 1fr); gap: 16px; font-variant-numeric: tabular-nums }
+.estimate { display: grid; grid-template-columns: minmax(0, 1fr); gap: 16px; font-variant-numeric: tabular-nums }
 
 .totals { margin: 0; display: grid; grid-template-columns: repeat(3, 1fr); gap: 6px }
 .totals > div { padding: 7px 10px; border-radius: 8px; background: color-mix(in srgb, var(--trade) 9%, transparent) }

@@ -1,7 +1,10 @@
 .app { height: 100dvh; display: flex; flex-direction: column }
 .workspace { flex: 1; min-height: 0; display: flex }
 .workspace-panes { flex: 1; min-width: 0 }
-.side-panel { height: 100%; overflow: auto; background: var(--card) }
+.side-panel { height: 100%; display: flex; flex-direction: column; background: var(--card) }
+.side-panel > .totals { padding: 12px 14px 4px }
+.side-panel > [role=tablist] { flex: none; padding: 0 14px }
+.side-panel > [role=tabpanel] { position: relative; flex: 1; min-height: 0; margin: 0; padding: 12px 14px; overflow: auto }
 
 .top-bar { display: flex; align-items: center; gap: 4px; padding: 6px 12px; background: var(--card); border-bottom: 1px solid var(--border) }
 .top-bar h1 { display: flex; align-items: center; gap: 7px; margin: 0; font-size: 16px; white-space: nowrap }

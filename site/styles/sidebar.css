@@ -13,7 +13,7 @@
 .inspector h2 { flex: 1; margin: 0; font-size: 15px; overflow-wrap: anywhere }
 .inspector label { font-size: 12px; row-gap: 2px }
 .inspector :is(input:not([type=checkbox]), select) { width: 100%; min-width: 0 }
-.inspector select { padding-left: 8px; padding-right: 22px; background-position: right 5px center }
+.inspector select { padding-left: 8px; padding-right: 24px; text-overflow: ellipsis }
 .full { grid-column: 1 / -1 }
 .verdict { margin: 0; font-size: 12.5px; color: var(--muted-foreground) }
 .chips { display: flex; flex-wrap: wrap; gap: 4px }

@@ -10,8 +10,15 @@ import ../editing/tools { Tool }
 import ../model/estimate { Heading, heading_of }
 import ../model/geometry { Point, Side }
 import ../model/plan { CabinetKind }
+import ../model/rule { Rule }
 import ./store
 
+pub table Panel | label: Str {
+  estimate      | "Estimate"
+  rules         | "Company rules"
+}
+
+pub var panel = Panel.estimate
 pub var tool = Tool.select
 pub var cabinet_kind = CabinetKind.base
 pub var drag: Drag? = none
@@ -41,6 +48,16 @@ fn wall_of(room: Int?, side: Side) -> Wall? {
 }
 
 pub fn face_wall(room: Int, side: Side) { (@faced_room, @faced_side) = (room, side) }
+
+pub fn show_panel(chosen: Panel) {
+  @panel = chosen
+  @traced = none
+}
+
+pub fn show_rule(rule: Rule) {
+  show_panel(:rules)
+  Window.focus("rule-{rule.name}")
+}
 
 pub fn trace_line(heading: Heading?) { @traced = heading }
 

@@ -65,6 +65,12 @@ pub fn put(thing: Thing) -> ignorable Bool {
 
 pub fn remove(id: Int) { save(Job { ..@saved, plan: things.remove(@saved.plan, id) }) }
 
+pub fn change_policy(change: fn(edit Policy)) {
+  var changed = copy @policy
+  change(edit changed)
+  save(Job { ..@saved, policy: changed })
+}
+
 pub fn undo() {
   var job = copy @saved
   if @history.undo(edit job) { @slot.set(job) }

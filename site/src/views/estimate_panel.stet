@@ -15,7 +15,6 @@ pub fn dollars(amount: Usd) -> Text { locale.money(amount, "USD") }
 
 pub view EstimatePanel() {
   <div class="estimate">
-    <Totals/>
     for room in store.plan.rooms {
       lines = store.lines.filter(it => it.heading.room == room.id)
       if not lines.is_empty() { <RoomLines room={room} lines={lines}/> }
@@ -28,7 +27,7 @@ pub view EstimatePanel() {
   </div>
 }
 
-view Totals() {
+pub view Totals() {
   <dl class="totals">
     for trade in Trade.all {
       <div data-trade={trade}>
@@ -121,6 +120,8 @@ view Work(heading: Heading) {
       <span class="letter">{patch.letter()}</span> " {patch.name}"
     </button>
     " "
-    <span class="link"><b>{rule.code}</b> " {rule.title}"</span>
+    <button class="link" on.click={editor.show_rule(rule)}>
+      <b>{rule.code}</b> " {rule.title}"
+    </button>
   </div>
 }

@@ -1,0 +1,72 @@
+// Says each rule in a sentence or two, as the company has it set.
+import ../model/lengths
+import ../model/plan { Finish }
+import ../model/policy { FloorTerms, Policy }
+import ../model/rule { Rule }
+
+pub fn describe(rule: Rule, policy: Policy) -> Text {
+  match rule {
+    :wet_floor => "Replace wet flooring and {policy.floor_margin}\" around it, up to the walls."
+    :rest_of_room => for_finishes(
+      policy,
+      terms => terms.reach != :wet_area,
+      "replace the rest of a wet room's floor",
+    )
+    :continuous => for_finishes(
+      policy,
+      terms => terms.reach == :to_threshold,
+      "follow the same floor through openings, up to the next threshold",
+    )
+    :flood_cut => "Cut wallboard at least {policy.cut_clearance}\" above the water and {policy.wall_margin}\" past each end, up to {cut_heights(policy)}."
+    :wicking => if policy.wick_height == 0 {
+      off("Water on the floor isn't taken to climb the walls.")
+    } else {
+      "Where water on the floor reaches a wall, take it to be wet {policy.wick_height}\" up, and cut it as in W1."
+    }
+    :far_side => if policy.opens_far_side {
+      "Cut a wet wall from the room behind it too."
+    } else {
+      off("A wall is cut only on its wet side.")
+    }
+    :wet_baseboard => if policy.replaces_whole_baseboard {
+      "Replace wet baseboard from corner to corner."
+    } else {
+      "Replace wet baseboard and {policy.wall_margin}\" past each end."
+    }
+    :under_cut => "Replace the baseboard below any cut."
+    :along_new_floor => for_finishes(
+      policy,
+      terms => terms.takes_baseboard,
+      "replace the baseboard along new flooring",
+    )
+    :wet_beneath => "Pull any cabinet or appliance that stands in a wet patch."
+    :on_new_floor => if policy.floors_under_built_ins {
+      "Pull every cabinet and appliance that stands on flooring that's replaced."
+    } else {
+      "Move appliances off flooring that's replaced. Dry built-ins stay, and the new floor is cut around them."
+    }
+    :blocks_wall => "Pull whatever is within {policy.working_room}\" in front of wallboard or baseboard that's replaced."
+    :countertop => if policy.lifts_whole_countertop {
+      "When a built-in comes out, lift the countertop off its whole run."
+    } else {
+      "When a built-in comes out, lift only the countertop that's over it."
+    }
+  }
+}
+
+fn off(consequence: Str) -> Text { "Off. {consequence}" }
+
+fn one_of(choices: [Text]) -> Text {
+  last = choices.last() else return ""
+  if choices.size == 1 { last } else { "{choices[..choices.size - 1].join(", ")} or {last}" }
+}
+
+fn for_finishes(policy: Policy, applies: fn(FloorTerms) -> Bool, work: Str) -> Text {
+  finishes = Finish.all.filter(it => applies(policy.terms(it)))
+  if finishes.is_empty() { return off("No kind of floor is set to use it.") }
+  "With {one_of(finishes.map(it => it.label.lower_ascii()))}, {work}."
+}
+
+fn cut_heights(policy: Policy) -> Text {
+  one_of(policy.cut_heights.sorted().map(it => lengths.text(it)) + ["the ceiling"])
+}

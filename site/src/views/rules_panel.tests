@@ -1,0 +1,99 @@
+import test_tabs { BrowserTab, css, open_tab, role }
+import ../steps { quantity, sample_total, total }
+
+with test_tabs
+
+fn open_rules() -> BrowserTab {
+  tab = open_tab("/")
+  tab.click(role(:tab, "Company rules"))
+  tab
+}
+
+fn enter(tab: BrowserTab, field: Str, text: Str) {
+  tab.type(field, text)
+  tab.press("enter")
+}
+
+fn card(tab: BrowserTab, rule: Str) -> Text {
+  tab.texts(css("#rule-{rule} > :is(h3, p)")).join(" / ")
+}
+
+test "a line leads to its rule, which says what it adds" {
+  tab = open_tab("/")
+  tab.click(css(".cause button", text: "F3 Continuous floor"))
+  expect tab.is_focused(css("#rule-continuous")) and tab.count(css(".veil")) == 0
+  expect card(tab, "continuous")
+    == "F3 Continuous floor $700.00 / With hardwood or laminate, follow the same floor through openings, up to the next threshold."
+}
+
+test "the flooring rules change the flooring" {
+  tab = open_rules()
+  tab.click("Lay flooring under built-ins")
+  expect quantity(tab, "flooring") == "368 SF" and quantity(tab, "cabinets") == "9 EA"
+  tab.type("Reach of Hardwood", "Whole room")
+  expect quantity(tab, "flooring") == "312 SF"
+  tab.type("Reach of Hardwood", "Wet area only")
+  enter(tab, "Margin on the floor", "0")
+
+  // The patches are 25 and 21 square feet, and share 2.25.
+  expect quantity(tab, "flooring") == "43.75 SF"
+}
+
+test "the wall rules change the wallboard" {
+  tab = open_rules()
+  enter(tab, "Standard heights", "4', 16, 16")
+  expect tab.value("Standard heights") == `1' 4", 4'` and quantity(tab, "wallboard") == "24 SF"
+  enter(tab, "Above the water", "6")
+  expect quantity(tab, "wallboard") == "8 SF"
+  enter(tab, "Past each end", "3")
+  expect card(tab, "flood_cut")
+    == `W1 Flood cut $24.00 / Cut wallboard at least 6" above the water and 3" past each end, up to 1' 4", 4' or the ceiling.`
+
+  // The leak is a foot longer than the wet wall. The run-off touches 6 inches on each side of
+  // another, which come to 9 with a margin.
+  enter(tab, "Water climbs", "2")
+  expect quantity(tab, "wallboard") == "9.33 SF"
+}
+
+test "the baseboard and cabinet rules change those" {
+  tab = open_rules()
+  tab.click("Baseboard with Hardwood")
+  expect quantity(tab, "baseboard") == "3 LF"
+
+  // That wall has 7 feet of baseboard in the dining room, and 3 between the kitchen's cabinets.
+  tab.click("Corner to corner")
+  expect quantity(tab, "baseboard") == "10 LF"
+  tab.click("Countertops are in one piece")
+  expect quantity(tab, "countertops") == "5 LF"
+}
+
+test "each price is for its own item, and they're kept" {
+  tab = open_rules()
+  for (field, price) in [
+    ("Hardwood, per SF", "10"), ("Wallboard, per SF", "1.25"), ("Baseboard, per LF", "2"),
+    ("Cabinet, each", "100"), ("Appliance, each", "7"), ("Countertop, per LF", "3"),
+  ] {
+    enter(tab, field, price)
+  }
+
+  tab.reload()
+
+  // 3,520 + 15 + 166 + 200 + 21 + 27.
+  expect total(tab) == "$3,949.00"
+  tab.click(role(:tab, "Company rules"))
+  tab.click("Restore the example rules and prices")
+  expect total(tab) == sample_total
+}
+
+test "a setting that makes no sense changes nothing" {
+  tab = open_rules()
+  for (field, typed) in [
+    ("Past each end", "-3"), ("Past each end", ""), ("Wallboard, per SF", "free"),
+    ("Standard heights", "2', tall"),
+  ] {
+    enter(tab, field, typed)
+    expect total(tab) == sample_total and tab.is_disabled("Undo")
+  }
+
+  expect tab.value("Standard heights") == "2', 4'"
+}
