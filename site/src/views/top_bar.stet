@@ -1,7 +1,10 @@
 // The claim's name, and the commands for the whole of it.
 import icons { Icon }
+import uploads
+import widgets/menus
 import ../model/job { Job }
 import ../state/commands
+import ../state/files
 import ../state/store
 
 pub view TopBar() {
@@ -10,6 +13,7 @@ pub view TopBar() {
     <input
       class="claim-title"
       aria-label="Claim"
+      maxlength="120"
       placeholder="Name this claim"
       value={store.saved.title}
       on.change={store.save(Job { ..store.saved, title: value.trim() })}
@@ -32,5 +36,26 @@ pub view TopBar() {
     >
       <Icon name={icons.redo_2}/>
     </button>
+    <uploads.FileButton
+      class="ghost"
+      accept=".json"
+      multiple={false}
+      on.files={for file in value { files.open(file) }}
+    >
+      <Icon name={icons.folder_open}/><span class="label">"Open"</span>
+    </uploads.FileButton>
+    <ClaimMenu/>
   </header>
+}
+
+view ClaimMenu() {
+  <menus.Menu class="ghost">
+    view label() {
+      <span class="label">"File"</span><Icon name={icons.chevron_down}/>
+    }
+    <menus.MenuItem on.click={files.start_blank()}>"New blank claim"</menus.MenuItem>
+    <menus.MenuItem on.click={files.start_sample()}>"Load the sample house"</menus.MenuItem>
+    <menus.MenuItem on.click={files.save_claim()}>"Save claim to a file"</menus.MenuItem>
+    <menus.MenuItem on.click={files.save_spreadsheet()}>"Export estimate as CSV"</menus.MenuItem>
+  </menus.Menu>
 }

@@ -1,0 +1,90 @@
+import test_tabs { BrowserTab, css, open_blank_tab, open_tab }
+import ../model/policy { Policy }
+import ../steps { click_at, drag, lines_in, quantity, sample_total, total, use_tool }
+
+with test_tabs
+
+fn choose(tab: BrowserTab, item: Str) {
+  tab.click("File")
+  tab.click(item)
+}
+
+fn open_text(tab: BrowserTab, text: Str) {
+  tab.add_file("claim.json", "application/json", text.bytes)
+  tab.type(css("input[type=file]"), "claim.json")
+}
+
+test "a claim is drawn from nothing" {
+  tab = open_tab("/")
+  choose(tab, "New blank claim")
+  expect total(tab) == "$0.00" and tab.is_visible("A room's walls show here once you've drawn it.")
+  drag(tab, (60, 60), (180, 156))
+  use_tool(tab, "Room")
+  drag(tab, (182, 62), (240, 154))
+  use_tool(tab, "Wet floor")
+  click_at(tab, 120, 108)
+  expect quantity(tab, "flooring") == "80 SF"
+  use_tool(tab, "Opening")
+  drag(tab, (178, 90), (178, 126))
+  expect lines_in(tab, 2) == [
+    "Replace hardwood A Wet floor F3 Continuous floor 40 SF × $12.50 $500.00",
+    "Replace baseboard A Wet floor B3 Along new flooring 23 LF × $5.00 $115.00",
+  ]
+}
+
+test "work isn't replaced without asking, and the rules outlast it" {
+  tab = open_blank_tab()
+  var job = store.sample_job()
+  job.plan.rooms[2].finish = :tile
+  job.policy.hardwood.price = 10.00
+  tab.store(:local, "repair-scope", json.encode(job))
+  tab.visit("/")
+  choose(tab, "Load the sample house")
+  tab.click("Cancel")
+  expect quantity(tab, "flooring") == "296 SF"
+  choose(tab, "Load the sample house")
+  tab.click("Replace")
+  expect total(tab) == "$4,828.00"
+}
+
+test "a saved claim opens in another browser" {
+  tab = open_tab("/")
+  tab.type("Claim", "Okafor")
+  tab.click(css(".contents button", showing: "Run-off"))
+  tab.click("Delete")
+  choose(tab, "Save claim to a file")
+  file = tab.downloads()[0]
+  expect file.name == "Okafor.json"
+
+  other = open_tab("/", browser: "office")
+  open_text(other, file.text())
+  expect other.value("Claim") == "Okafor" and other.texts(css(".patches .letter")) == ["A", "B"]
+}
+
+test "a file's rules are taken only if they're wanted" {
+  tab = open_tab("/")
+  text = json.encode(Job { ..store.sample_job(), policy: Policy { wallboard_price: 5.00 } })
+  open_text(tab, text)
+  tab.click("Keep mine")
+  expect total(tab) == sample_total
+  open_text(tab, text)
+  tab.click("Use the file's")
+  expect total(tab) == "$5,720.00"
+}
+
+test "a damaged file, or one with an impossible plan, changes nothing" {
+  good = json.encode(store.sample_job())
+  tab = open_tab("/")
+  open_text(tab, each("", "\{}", good[..200].utf8_lossy(), good.replace(`"to":252`, `"to":300`)))
+  expect tab.has_text(css(".toast"), "nothing was changed")
+  expect total(tab) == sample_total and tab.is_disabled("Undo")
+}
+
+test "the spreadsheet has each line of the estimate" {
+  tab = open_tab("/")
+  choose(tab, "Export estimate as CSV")
+  rows = tab.downloads()[0].text().lines()
+  expect rows.size == 1 + tab.count(css(".room-lines tbody tr"))
+  expect rows.last()?.replace("\"", "")
+    == "Hall,Replace baseboard,A Dishwasher leak,B3 Along new flooring,22.50,LF,5.00,112.50"
+}
