@@ -4,6 +4,7 @@
 @import "./styles/layout.css";
 @import "./styles/rules.css";
 @import "./styles/sidebar.css";
+@import "./styles/report.css";
 
 @palette { color: #1668b8; gray: warm }
 

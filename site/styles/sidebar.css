@@ -1,4 +1,4 @@
-.sidebar { width: 232px; flex: none; overflow: auto; background: var(--card); border-right: 1px solid var(--border) }
+.sidebar { display: flex; flex-direction: column; width: 232px; flex: none; overflow: auto; background: var(--card); border-right: 1px solid var(--border) }
 .toolbox { display: grid; grid-template-columns: repeat(3, 1fr); gap: 4px; padding: 10px; border-bottom: 1px solid var(--border) }
 .toolbox button { flex-direction: column; gap: 4px; height: auto; padding: 9px 0 7px; font-size: 12px }
 .toolbox svg { width: 20px; height: 20px }
@@ -27,3 +27,7 @@
 .contents button[aria-pressed=true] { background: color-mix(in srgb, var(--primary) 14%, transparent) }
 .contents .name { flex: 1; min-width: 0; overflow: hidden; text-overflow: ellipsis; white-space: nowrap }
 .contents small { font-size: 11.5px; color: var(--muted-foreground); font-variant-numeric: tabular-nums; white-space: nowrap }
+
+.legend { display: grid; grid-template-columns: repeat(auto-fill, minmax(100px, 1fr)); gap: 2px 4px; margin: auto 0 0; padding: 16px 8px 10px 12px; list-style: none; font-size: 11.5px; color: var(--muted-foreground) }
+.legend li { display: flex; align-items: center; gap: 5px; margin: 0; white-space: nowrap }
+.legend svg { width: 16px; height: 12px; flex: none }

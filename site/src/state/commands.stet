@@ -28,6 +28,11 @@ pub fn command_for(wanted: Action) -> Command<Action> {
 }
 
 pub fn run(chosen: Action) {
+  if editor.is_reporting {
+    if chosen == :escape { editor.show_report(false) }
+    return
+  }
+
   // Any other command would change the plan under the pointer.
   if editor.drag is not none {
     if chosen is :escape | :undo { editor.cancel_drag() }

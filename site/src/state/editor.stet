@@ -18,6 +18,7 @@ pub table Panel | label: Str {
   rules         | "Company rules"
 }
 
+pub var is_reporting = false
 pub var panel = Panel.estimate
 pub var tool = Tool.select
 pub var cabinet_kind = CabinetKind.base
@@ -49,12 +50,25 @@ fn wall_of(room: Int?, side: Side) -> Wall? {
 
 pub fn face_wall(room: Int, side: Side) { (@faced_room, @faced_side) = (room, side) }
 
+pub fn show_report(is_shown: Bool) {
+  cancel_drag()
+  @is_reporting = is_shown
+  @traced = none
+}
+
+// A line in the report leads back to the plan.
+pub fn show_patch(id: Int) {
+  show_report(false)
+  select(id)
+}
+
 pub fn show_panel(chosen: Panel) {
   @panel = chosen
   @traced = none
 }
 
 pub fn show_rule(rule: Rule) {
+  show_report(false)
   show_panel(:rules)
   Window.focus("rule-{rule.name}")
 }

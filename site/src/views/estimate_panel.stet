@@ -116,7 +116,7 @@ view Work(heading: Heading) {
     {heading.item.label()}
   </div>
   <div class="cause">
-    <button class="link" on.click={editor.select(patch.id)}>
+    <button class="link" on.click={editor.show_patch(patch.id)}>
       <span class="letter">{patch.letter()}</span> " {patch.name}"
     </button>
     " "

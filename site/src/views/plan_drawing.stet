@@ -6,7 +6,7 @@ import ../model/ledger { Ledger, Part }
 import ../model/lengths
 import ../model/plan { Cabinet, Opening, Patch, Plan, Room }
 import ../model/policy { Policy }
-import ./shapes { Areas, Box, LetterTag }
+import ./shapes { Areas, ArrowSign, Box, LetterTag }
 
 const half_wall = 2
 
@@ -109,8 +109,7 @@ view Arrow(crossing: flooring.Crossing) {
     data-heading={crossing.heading}
     transform="translate({gap.x.middle()} {gap.y.middle()}) rotate({Int(crossing.heading) * 90})"
   >
-    <circle r="6"/>
-    <path d="M0 3.2V-3M-2.8 -0.4L0 -3.2L2.8 -0.4"/>
+    <ArrowSign/>
   </g>
 }
 

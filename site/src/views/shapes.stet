@@ -21,6 +21,12 @@ pub view Spotlight(areas: [Rect]) {
   <Areas class="traced" areas={areas}/>
 }
 
+// It points north.
+pub view ArrowSign() {
+  <circle r="6"/>
+  <path d="M0 3.2V-3M-2.8 -0.4L0 -3.2L2.8 -0.4"/>
+}
+
 // The round tag that a patch has wherever it's drawn.
 pub view LetterTag(letter: Str, x: Int, y: Int, radius: F64 = 6.5) {
   <g class="letter-tag" transform="translate({x} {y}) scale({radius / 10.0})">

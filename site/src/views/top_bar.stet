@@ -4,6 +4,7 @@ import uploads
 import widgets/menus
 import ../model/job { Job }
 import ../state/commands
+import ../state/editor
 import ../state/files
 import ../state/store
 
@@ -45,6 +46,9 @@ pub view TopBar() {
       <Icon name={icons.folder_open}/><span class="label">"Open"</span>
     </uploads.FileButton>
     <ClaimMenu/>
+    <button class="primary" aria-label="Report" on.click={editor.show_report(true)}>
+      <Icon name={icons.file_text}/><span class="label">"Report"</span>
+    </button>
   </header>
 }
 
