@@ -13,12 +13,14 @@
 .totals small { font-size: 11px; font-weight: 500 }
 .totals > .grand-total { background: var(--ink); print-color-adjust: exact }
 .totals .grand-total > * { color: var(--paper) }
-.totals [data-trade] dt::before, .work::before {
+.totals [data-trade] dt::before, .room-sums > ::before, .work::before {
   content: ""; display: inline-block; width: 8px; height: 8px; margin-right: 6px;
   border-radius: 2px; background: var(--trade); print-color-adjust: exact;
 }
 
-.room-lines h3 { display: flex; justify-content: space-between; gap: 12px; margin: 0; padding: 0 6px 5px; font-size: 15px; border-bottom: 2px solid var(--ink); overflow-wrap: anywhere }
+.room-lines h3 { display: flex; justify-content: space-between; gap: 12px; margin: 0; padding: 0 6px; font-size: 15px; overflow-wrap: anywhere }
+.room-lines .room-sums { display: flex; flex-wrap: wrap; gap: 0 12px; margin: 0; padding: 1px 6px 5px; font-size: 12px; color: var(--muted-foreground); border-bottom: 2px solid var(--ink) }
+.room-sums small { font-size: inherit }
 .room-lines .subtotal { white-space: nowrap }
 .room-lines > div { border: 0; border-radius: 0 }
 .room-lines thead { position: absolute; width: 1px; height: 1px; overflow: hidden; clip-path: inset(50%) }

@@ -14,7 +14,7 @@ Row is fields.Fields
 pub fn dollars(amount: Usd) -> Text { locale.money(amount, "USD") }
 
 pub view EstimatePanel() {
-  <div class="estimate">
+  <div class="estimate" on.pointerleave={editor.trace_line(none)}>
     for room in store.plan.rooms {
       lines = store.lines.filter(it => it.heading.room == room.id)
       if not lines.is_empty() { <RoomLines room={room} lines={lines}/> }
@@ -66,6 +66,14 @@ view RoomLines(room: Room, lines: List<Line>) {
     <h3>
       {room.name} " " <span class="subtotal">{dollars(estimate.total(lines, store.policy))}</span>
     </h3>
+    <p class="room-sums">
+      for trade in Trade.all.filter(trade => lines.any(it => it.trade() == trade)) {
+        <span data-trade={trade}>
+          "{trade.label} " <Measure quantity={estimate.quantity_of(lines, trade)} trade={trade}/>
+        </span>
+        " "
+      }
+    </p>
     <data_table.Table table={@table} label="Estimate for {room.name}" cards={false}>
       view row(index, row) {
         <data_table.TableRow

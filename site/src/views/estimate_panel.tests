@@ -32,3 +32,21 @@ test "pointing at a line lights up its material on the plan" {
   tab.hover(css(".grand-total"))
   expect tab.count(css("#plan .traced")) == 0
 }
+
+test "each room has its own quantities" {
+  tab = open_tab("/")
+  expect tab.texts(css(".room-sums")) == [
+    "Flooring 152 SF Wallboard 12 SF Baseboard 22.5 LF Cabinets out 5 EA Countertop 9 LF",
+    "Flooring 144 SF Baseboard 38 LF",
+    "Flooring 56 SF Baseboard 22.5 LF",
+  ]
+}
+
+test "pointing at a line on a wall shows that wall, until the pointer leaves" {
+  tab = open_tab("/")
+  tab.hover(css("[data-room='2'] tbody tr", showing: "B1"))
+  expect tab.name_of(css("#wall")) == "Dining room, west wall"
+  expect tab.attribute(css("#wall .traced"), "d") == "M96 92H114V96H96Z"
+  tab.hover(css(".grand-total"))
+  expect tab.name_of(css("#wall")) == "Kitchen, north wall"
+}
