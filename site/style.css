@@ -5,6 +5,7 @@
 @import "./styles/rules.css";
 @import "./styles/sidebar.css";
 @import "./styles/report.css";
+@import "./styles/narrow.css";
 
 @palette { color: #1668b8; gray: warm }
 

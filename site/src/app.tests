@@ -1,4 +1,5 @@
-import test_tabs { css, open_tab }
+import test_tabs { css, open_blank_tab, open_tab }
+import ./steps { quantity, sample_total, total }
 
 with test_tabs
 
@@ -10,4 +11,40 @@ test "the plan shows where the sample's flooring spreads, and what comes out" {
   expect tab.count(css("#plan .arrow[data-heading=east]")) == 1
   expect tab.count(css("#plan .cabinet.pulled")) == 5
   expect tab.attribute(css("#plan .cut-wall"), "d") == "M156 -2H228V2H156Z"
+}
+
+test "the page fits a phone, where a finger draws a patch" {
+  tab = open_blank_tab()
+  tab.add_touch_screen()
+  tab.resize(390, 800)
+  tab.visit("/")
+  expect not tab.overflows_horizontally(css("html"))
+    and not tab.overflows_horizontally(css(".top-bar"))
+  tab.tap(css(".toolbox button", text: "Wet floor"))
+  tab.finger_down(css("#plan"), 300.0, 220.0)
+  tab.finger_move(css("#plan"), 340.0, 260.0)
+  tab.finger_up()
+  expect quantity(tab, "flooring") == "508 SF"
+  tab.tap("Report")
+  expect not tab.overflows_horizontally(css(".report-desk"))
+}
+
+test "the help opens and closes" {
+  tab = open_tab("/")
+  tab.click("Help")
+  expect tab.is_visible("Show the whole plan")
+  tab.click("Close")
+  expect not tab.is_visible("Show the whole plan")
+}
+
+test "a saved claim that can't be read gives way to the sample" {
+  tab = open_blank_tab()
+  tab.store(:local, "repair-scope", `{"title":3}`)
+  tab.visit("/")
+  expect total(tab) == sample_total
+}
+
+test "nothing that's clicked or typed at random panics" {
+  set_time_limit(120s)
+  open_tab("/").run_random_steps(60)
 }

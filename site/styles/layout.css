@@ -12,13 +12,12 @@
 .claim-title { flex: 1; min-width: 0; margin: 0 10px; font-weight: 550; background: none; box-shadow: none; text-overflow: ellipsis }
 .claim-title:not(:hover, :focus) { border-color: transparent }
 
-.plan-view { position: relative; height: 100%; background: var(--paper); overflow: hidden }
-.hint {
-  position: absolute; top: 8px; left: 50%; translate: -50%; width: max-content; max-width: calc(100% - 16px);
-  margin: 0; padding: 3px 12px; border-radius: 14px; font-size: 12.5px; text-align: center; pointer-events: none;
-  background: var(--ink); color: var(--paper);
-}
-.hint.refused { background: var(--wallboard) }
+.plan-view { position: relative; display: flex; flex-direction: column; height: 100%; background: var(--paper); overflow: hidden }
+.plan-view > .drawing { flex: 1; min-height: 0 }
+
+/* Its height is fixed, or the plan would jump under the pointer when its words changed. */
+.hint { order: -1; flex: none; display: grid; place-items: center; height: 30px; margin: 0; padding: 0 10px; font-size: 12.5px; line-height: 1.15; text-align: center; color: var(--primary-text); background: color-mix(in srgb, var(--primary) 9%, var(--card)); border-bottom: 1px solid var(--border) }
+.hint.refused { color: var(--paper); background: var(--wallboard); font-weight: 600 }
 
 .wall-view { display: flex; gap: 8px; height: 100%; padding: 10px; background: var(--card) }
 .wall-view > p { margin: auto }
@@ -30,3 +29,7 @@
 .wall-chooser [role=tab][aria-selected=true] { border-color: var(--primary); background: color-mix(in srgb, var(--primary) 10%, transparent) }
 .wall-chooser [role=tab] svg { flex: 1; min-height: 0; width: 100% }
 .wall-chooser :is(text, .letter-tag) { display: none }
+
+dialog.help { width: min(600px, calc(100vw - 24px)); max-width: none }
+.help ol { display: grid; gap: 6px; margin: 0 0 12px; padding-left: 20px }
+.help dl.shortcuts { font-size: 13px }

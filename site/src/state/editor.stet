@@ -56,10 +56,11 @@ pub fn show_report(is_shown: Bool) {
   @traced = none
 }
 
-// A line in the report leads back to the plan.
-pub fn show_patch(id: Int) {
+// Selects something from a list, which may be in the report or far down a phone's page.
+pub fn go_to(id: Int) {
   show_report(false)
   select(id)
+  Window.scroll_into_view("plan")
 }
 
 pub fn show_panel(chosen: Panel) {

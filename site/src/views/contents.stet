@@ -1,13 +1,11 @@
-// What's selected, and a list of the patches and rooms.
+// The patches and the rooms, as lists to select from.
 import ../model/estimate
 import ../model/lengths
 import ../state/editor
 import ../state/store
 import ./estimate_panel { dollars }
-import ./inspector { Inspector }
 
 pub view Contents() {
-  if editor.selected is some(thing) { <Inspector key={thing.id()} thing={thing}/> }
   <section class="contents patches">
     <h2>"Wet patches"</h2>
     for patch in store.plan.patches {
@@ -32,7 +30,7 @@ pub view Contents() {
 }
 
 view Entry(id: Int, children: view()) {
-  <button class="plain" aria-pressed={editor.selected?.id() == id} on.click={editor.select(id)}>
+  <button class="plain" aria-pressed={editor.selected?.id() == id} on.click={editor.go_to(id)}>
     children()
   </button>
 }

@@ -124,7 +124,7 @@ view Work(heading: Heading) {
     {heading.item.label()}
   </div>
   <div class="cause">
-    <button class="link" on.click={editor.show_patch(patch.id)}>
+    <button class="link" on.click={editor.go_to(patch.id)}>
       <span class="letter">{patch.letter()}</span> " {patch.name}"
     </button>
     " "

@@ -10,7 +10,11 @@ import ../state/editor
 import ../state/store
 import ./fields { LengthField, NameField, Switch }
 
-pub view Inspector(thing: Thing) {
+pub view Selected() {
+  if editor.selected is some(thing) { <Inspector key={thing.id()} thing={thing}/> }
+}
+
+view Inspector(thing: Thing) {
   <section class="inspector" aria-label="Selected">
     <header>
       <h2>{title_of(thing)}</h2>

@@ -7,10 +7,13 @@ import ../state/commands
 import ../state/editor
 import ../state/files
 import ../state/store
+import ./help { Help }
 
 pub view TopBar() {
+  var is_helping = false
+
   <header class="top-bar">
-    <h1><Icon name={icons.droplet}/><span class="wide-only">"Repair Scope"</span></h1>
+    <h1><Icon name={icons.droplet}/><span class="label">"Repair Scope"</span></h1>
     <input
       class="claim-title"
       aria-label="Claim"
@@ -37,6 +40,9 @@ pub view TopBar() {
     >
       <Icon name={icons.redo_2}/>
     </button>
+    <button class="ghost icon" aria-label="Help" data-tip="Help" on.click={@is_helping = true}>
+      <Icon name={icons.circle_help}/>
+    </button>
     <uploads.FileButton
       class="ghost"
       accept=".json"
@@ -50,12 +56,13 @@ pub view TopBar() {
       <Icon name={icons.file_text}/><span class="label">"Report"</span>
     </button>
   </header>
+  if @is_helping { <Help on.close={@is_helping = false}/> }
 }
 
 view ClaimMenu() {
   <menus.Menu class="ghost">
     view label() {
-      <span class="label">"File"</span><Icon name={icons.chevron_down}/>
+      "File"<Icon name={icons.chevron_down}/>
     }
     <menus.MenuItem on.click={files.start_blank()}>"New blank claim"</menus.MenuItem>
     <menus.MenuItem on.click={files.start_sample()}>"Load the sample house"</menus.MenuItem>

@@ -3,6 +3,7 @@ import extra/panes { Pane, Panes }
 import widgets/tabs
 import ../state/editor { Panel }
 import ./contents { Contents }
+import ./inspector { Selected }
 import ./estimate_panel { EstimatePanel, Totals }
 import ./legend { Legend }
 import ./plan_view { PlanView }
@@ -20,9 +21,37 @@ const rows = [
   Pane { label: "Walls", size: 232, least: 190, collapses: true },
 ]
 
+const room_for_panes = "(min-width: 1020px) and (min-height: 560px)"
+
 pub view Workspace() {
+  var is_wide = Window.matches_media(room_for_panes)
+
+  task follow_window {
+    loop {
+      await Window.wait_for(["resize"])
+      @is_wide = Window.matches_media(room_for_panes)
+    }
+  }
+
+  if @is_wide { <InPanes/> } else { <OnOneSheet/> }
+}
+
+// On a phone or a tablet, the whole page scrolls.
+view OnOneSheet() {
+  <main class="one-sheet">
+    <div class="tools"><Toolbox/></div>
+    <PlanView/>
+    <Legend/>
+    <Selected/>
+    <WallView/>
+    <SidePanel/>
+    <div class="lists"><Contents/></div>
+  </main>
+}
+
+view InPanes() {
   <main class="workspace">
-    <div class="sidebar"><Toolbox/><Contents/><Legend/></div>
+    <div class="sidebar"><Toolbox/><Selected/><Contents/><Legend/></div>
     <Panes class="workspace-panes" panes={columns}>
       view pane(index) {
         if index == 0 { <Drawings/> } else { <SidePanel/> }
