@@ -22,9 +22,9 @@ pub fn is_in_the_way(plan: Plan, policy: Policy, cabinet: Cabinet, part: Part) -
   match part.surface {
     :floor => cabinet.kind.mount != :hung and cabinet.box.overlaps(part.area)
     :wallboard(id, side) | :baseboard(id, side) => {
+      if cabinet.room != id { return false }
       room = plan.room(id) else return false
-      cabinet.room == id
-        and distance_to_wall(cabinet, room, side) <= policy.working_room
+      distance_to_wall(cabinet, room, side) <= policy.working_room
         and silhouette(cabinet, side).overlaps(part.area)
     }
     :cabinet(_) | :countertop(_) => false
@@ -68,27 +68,20 @@ pub fn countertops(plan: Plan, policy: Policy, patch: Patch) -> List<Part> {
   pulled = wet_beneath(plan, patch)
     + blocking_walls(plan, policy, patch)
     + on_new_floor(plan, policy, patch)
-  pulled
-    .filter(it => it.kind.mount == :built_in and it.kind.is_under_counter)
-    .flat_map(
-      start => chain.reachable(
-        plan.cabinets,
-        start,
-        (a, b) => policy.lifts_whole_countertop and share_a_top(a, b),
-      )
-    )
-    .map(it => Part {
-      room: it.room,
-      surface: :countertop(it.id),
-      area: baseboard.strip(Span(0, it.width())),
+  bared = pulled.filter(it => it.kind.mount == :built_in and it.kind.is_under_counter)
+  chain
+    .reachable(plan.cabinets, bared, (a, b) => policy.lifts_whole_countertop and share_a_top(a, b))
+    .map(it => {
+      Part {
+        room: it.room,
+        surface: :countertop(it.id),
+        area: baseboard.strip(Span(0, it.width())),
+      }
     })
 }
 
 fn share_a_top(a: Cabinet, b: Cabinet) -> Bool {
-  a.room == b.room
-    and a.kind.is_under_counter
-    and b.kind.is_under_counter
-    and Side.all.any(side => a.box.edge(side).overlaps(b.box.edge(opposite(side))))
+  a.room == b.room and a.kind.is_under_counter and b.kind.is_under_counter and a.box.abuts(b.box)
 }
 
 pub fn removal(cabinet: Cabinet) -> Part {

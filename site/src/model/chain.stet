@@ -1,12 +1,12 @@
-// Finds everything that can be reached from `start`, a link at a time.
+// Finds everything that can be reached from `starts`, a link at a time, with the nearest first.
 pub fn reachable<T: Copy + Equal + Owned>(
   items: [T],
-  start: T,
+  starts: [T],
   are_linked: pure fn(T, T) -> Bool,
 ) -> List<T> {
-  claim result.first() == start
-  claim every i in 1..result.size {
-    items.has(result[i]) and result[..i].any(earlier => are_linked(earlier, result[i]))
+  claim every start in starts { result.has(start) }
+  claim every i, reached in result {
+    starts.has(reached) or result[..i].any(earlier => are_linked(earlier, reached))
   }
 
   claim every reached in result {
@@ -15,10 +15,18 @@ pub fn reachable<T: Copy + Equal + Owned>(
     }
   }
 
-  var found: List<T> = [start]
-  while items.first_where(item => not found.has(item) and found.any(it => are_linked(it, item)))
-      is some(next) {
-    found.push(next)
+  var found = List<T>(), next = 0
+  for start in starts {
+    if not found.has(start) { found.push(start) }
+  }
+
+  while next < found.size {
+    from = copy found[next]
+    for item in items {
+      if are_linked(from, item) and not found.has(item) { found.push(item) }
+    }
+
+    next += 1
   }
 
   found

@@ -10,20 +10,20 @@ pub fn is_unbroken(plan: Plan, a: Room, b: Room) -> Bool {
   claim result
     == (a.finish == b.finish and plan.openings.any(it => it.joins(a, b) and not it.has_threshold))
 
-  plan.openings.any(it => carries_floor(it, a, b))
+  a.box.abuts(b.box) and plan.openings.any(it => carries_floor(it, a, b))
 }
 
 pub fn carries_floor(opening: Opening, a: Room, b: Room) -> Bool {
   not opening.has_threshold and a.finish == b.finish and opening.joins(a, b)
 }
 
-// The rooms that one floor runs through, in the order that it reaches them from `start`.
-pub fn same_floor(plan: Plan, start: Room) -> List<Room> {
-  claim result.first() == start
+// The rooms that these rooms' floors run through, in the order that they reach them.
+pub fn same_floor(plan: Plan, starts: [Room]) -> List<Room> {
+  claim every start in starts { result.has(start) }
 
-  // The floor enters each room through an opening with no threshold, from a room that it's in.
-  claim every i in 1..result.size {
-    result[..i].any(earlier => is_unbroken(plan, earlier, result[i]))
+  // A floor only enters a room from one that it's already in, and only where it's unbroken.
+  claim every i, room in result {
+    starts.has(room) or result[..i].any(earlier => is_unbroken(plan, earlier, room))
   }
 
   // It doesn't stop short of a threshold.
@@ -33,17 +33,13 @@ pub fn same_floor(plan: Plan, start: Room) -> List<Room> {
     }
   }
 
-  claim every room in result { room.finish == start.finish }
-
-  chain.reachable(plan.rooms, start, (a, b) => is_unbroken(plan, a, b))
+  chain.reachable(plan.rooms, starts, (a, b) => is_unbroken(plan, a, b))
 }
 
 // Whether a part lies in a room that the patch wets, or that the same floor runs on into.
-pub spec fn is_within_reach(plan: Plan, patch: Patch, part: Part) -> Bool {
-  any start in plan.rooms {
-    patch.wets(start.box)
-      and (lies_in(part, start) or (any room in same_floor(plan, start) { lies_in(part, room) }))
-  }
+pub spec fn is_within_reach(plan: Plan, policy: Policy, patch: Patch, part: Part) -> Bool {
+  (any room in plan.rooms { patch.wets(room.box) and lies_in(part, room) })
+    or (any room in same_floor(plan, spreading_rooms(plan, policy, patch)) { lies_in(part, room) })
 }
 
 spec fn lies_in(part: Part, room: Room) -> Bool {
@@ -57,7 +53,7 @@ pub spec fn is_wet(patch: Patch, point: Point) -> Bool {
 // F1 takes the wet flooring and a margin, which stops at the walls.
 pub fn wet_floor(plan: Plan, policy: Policy, patch: Patch) -> List<Part> {
   claim every part in result {
-    part.surface == :floor and is_within_reach(plan, patch, part)
+    part.surface == :floor and is_within_reach(plan, policy, patch, part)
   }
 
   claim every room in plan.rooms {
@@ -75,7 +71,7 @@ pub fn wet_floor(plan: Plan, policy: Policy, patch: Patch) -> List<Part> {
 // F2 takes the rest of a wet room, unless its finish can be patched.
 pub fn rest_of_room(plan: Plan, policy: Policy, patch: Patch) -> List<Part> {
   claim every part in result {
-    part.surface == :floor and is_within_reach(plan, patch, part)
+    part.surface == :floor and is_within_reach(plan, policy, patch, part)
   }
 
   plan.rooms
@@ -86,15 +82,16 @@ pub fn rest_of_room(plan: Plan, policy: Policy, patch: Patch) -> List<Part> {
 // F3 follows the floor from room to room, up to the next threshold.
 pub fn continuous(plan: Plan, policy: Policy, patch: Patch) -> List<Part> {
   claim every part in result {
-    part.surface == :floor and is_within_reach(plan, patch, part)
+    part.surface == :floor and is_within_reach(plan, policy, patch, part)
   }
 
-  spreading_rooms(plan, policy, patch)
-    .flat_map(start => same_floor(plan, start))
+  same_floor(plan, spreading_rooms(plan, policy, patch))
     .flat_map(room => flooring_in(plan, policy, patch, room, room.box))
 }
 
 pub fn spreading_rooms(plan: Plan, policy: Policy, patch: Patch) -> List<Room> {
+  claim every room in result { plan.rooms.has(room) and patch.wets(room.box) }
+
   plan.rooms.filter(
     room => patch.wets(room.box) and policy.terms(room.finish).reach == :to_threshold
   )
@@ -105,11 +102,10 @@ pub data Crossing { opening: Opening, heading: Side }
 
 // Each opening that some patch's flooring spreads through, for the plan to draw.
 pub fn crossings(plan: Plan, policy: Policy) -> List<Crossing> {
-  reached = plan.patches
-    .flat_map(patch => spreading_rooms(plan, policy, patch))
-    .flat_map(start => same_floor(plan, start))
+  reached = same_floor(plan, plan.patches.flat_map(patch => spreading_rooms(plan, policy, patch)))
   plan.openings.filter_map(opening => {
-    from = try reached.first_where(a => reached.any(b => carries_floor(opening, a, b)))
+    beside = reached.filter(it => it.box.overlaps(opening.run.widened(1)))
+    from = try beside.first_where(a => beside.any(b => carries_floor(opening, a, b)))
     Crossing {
       opening,
       heading: try Side.all.first_where(side => from.box.edge(side).overlaps(opening.run)),

@@ -42,7 +42,7 @@ pub fn Span.contains(self, other: Span) -> Bool { @from <= other.from and other.
 
 pub fn Span.shared(self, other: Span) -> Span { Span(max(@from, other.from), min(@to, other.to)) }
 
-pub fn Span.overlaps(self, other: Span) -> Bool { not @shared(other).is_empty() }
+pub fn Span.overlaps(self, other: Span) -> Bool { max(@from, other.from) < min(@to, other.to) }
 
 pub fn Span.middle(self) -> Int { (@from + @to) / 2 }
 
@@ -93,7 +93,7 @@ pub fn Rect.contains(self, other: Rect) -> Bool { @x.contains(other.x) and @y.co
 
 pub fn Rect.shared(self, other: Rect) -> Rect { Rect(@x.shared(other.x), @y.shared(other.y)) }
 
-pub fn Rect.overlaps(self, other: Rect) -> Bool { not @shared(other).is_empty() }
+pub fn Rect.overlaps(self, other: Rect) -> Bool { @x.overlaps(other.x) and @y.overlaps(other.y) }
 
 pub fn Rect.grown(self, by: Int) -> Rect { Rect(@x.grown(by), @y.grown(by)) }
 
@@ -112,6 +112,11 @@ pub fn Rect.edge(self, side: Side) -> Run {
     :south => Run { axis: :x, at: @y.to, span: @x }
     :west => Run { axis: :y, at: @x.from, span: @y }
   }
+}
+
+pub fn Rect.abuts(self, other: Rect) -> Bool {
+  ((@x.to == other.x.from or @x.from == other.x.to) and @y.overlaps(other.y))
+    or ((@y.to == other.y.from or @y.from == other.y.to) and @x.overlaps(other.x))
 }
 
 // The floor along one side, from `near` to `far` inches in from it.
@@ -173,6 +178,9 @@ pub fn Rect.without(self, holes: [Rect]) -> List<Rect> {
 
   if @is_empty() { return [] }
   var pieces: List<Rect> = [self]
-  for hole in holes { pieces = cut_from_each(pieces, hole) }
+  for hole in holes {
+    if @overlaps(hole) { pieces = cut_from_each(pieces, hole) }
+  }
+
   pieces
 }

@@ -64,7 +64,13 @@ pub proof fn no_cabinet_is_left_in_the_way(
   spec pulling = if part.surface == :floor { Rule.on_new_floor } else { Rule.blocks_wall }
   prove Rule.all.has(pulling)
   prove scope.asked_by(plan, policy, patch, pulling).has(cabinets.removal(cabinet))
-  prove cabinets.removal(cabinet).covers(spot)
+  is_entered(plan, policy, patch, pulling, cabinets.removal(cabinet), spot)
+}
+
+proof fn is_entered(plan: Plan, policy: Policy, patch: Patch, rule: Rule, part: Part, spot: Spot) {
+  require plan.patches.has(patch) and Rule.all.has(rule) and part.covers(spot)
+  require scope.asked_by(plan, policy, patch, rule).has(part)
+  claim if scope.of(plan, policy) returns ledger { ledger.includes(spot) }
 }
 
 proof fn pulled_for(

@@ -59,7 +59,9 @@ fn not_yet_in(entries: [Entry], need: Entry) -> List<Entry> {
     entry.cause == need.cause and need.part.contains(entry.part) and not entry.part.area.is_empty()
   }
 
-  taken = entries.filter(it => it.part.surface == need.part.surface).map(it => it.part.area)
+  taken = entries
+    .filter(it => it.part.area.overlaps(need.part.area) and it.part.surface == need.part.surface)
+    .map(it => it.part.area)
   need.part.area.without(taken).map(area => Entry { ..need, part: Part { ..need.part, area } })
 }
 

@@ -11,7 +11,7 @@ import ./wallboard
 // What one rule asks for because of one patch, whatever the other patches are.
 pub fn asked_by(plan: Plan, policy: Policy, patch: Patch, rule: Rule) -> List<Part> {
   claim every part in result {
-    if part.surface == :floor { flooring.is_within_reach(plan, patch, part) }
+    if part.surface == :floor { flooring.is_within_reach(plan, policy, patch, part) }
   }
 
   match rule {
@@ -31,9 +31,9 @@ pub fn asked_by(plan: Plan, policy: Policy, patch: Patch, rule: Rule) -> List<Pa
   }
 }
 
-spec fn is_justified(plan: Plan, entry: Entry) -> Bool {
+spec fn is_justified(plan: Plan, policy: Policy, entry: Entry) -> Bool {
   any patch in plan.patches {
-    patch.id == entry.cause.patch and flooring.is_within_reach(plan, patch, entry.part)
+    patch.id == entry.cause.patch and flooring.is_within_reach(plan, policy, patch, entry.part)
   }
 }
 
@@ -48,7 +48,7 @@ pub fn of(plan: Plan, policy: Policy) -> Ledger {
 
   // Flooring spreads only where the same floor continues unbroken.
   claim every entry in result.entries {
-    if entry.part.surface == :floor { is_justified(plan, entry) }
+    if entry.part.surface == :floor { is_justified(plan, policy, entry) }
   }
 
   // Nothing that a rule asks for is left out.
@@ -67,7 +67,7 @@ pub fn of(plan: Plan, policy: Policy) -> Ledger {
 
 fn needs(plan: Plan, policy: Policy) -> List<Entry> {
   claim every need in result {
-    if need.part.surface == :floor { is_justified(plan, need) }
+    if need.part.surface == :floor { is_justified(plan, policy, need) }
   }
 
   claim every need in result {
@@ -87,7 +87,7 @@ fn needs(plan: Plan, policy: Policy) -> List<Entry> {
 
 fn needs_under(plan: Plan, policy: Policy, rule: Rule) -> List<Entry> {
   claim every need in result {
-    if need.part.surface == :floor { is_justified(plan, need) }
+    if need.part.surface == :floor { is_justified(plan, policy, need) }
   }
 
   claim every need in result {
