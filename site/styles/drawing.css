@@ -45,7 +45,7 @@ rect.cabinet[data-mount=hung] { fill-opacity: 0.35; stroke-dasharray: 2 1.5; str
 .room-name text { font-size: 9px; font-weight: 650; paint-order: stroke; stroke: color-mix(in srgb, var(--paper) 70%, transparent); stroke-width: 2; stroke-linejoin: round }
 .room-name .detail { font-size: 6.5px; font-weight: 450 }
 
-.veil { fill: var(--paper); fill-opacity: 0.75; pointer-events: none }
+.veil { fill: var(--paper); fill-opacity: 0.68; pointer-events: none }
 .traced { fill: #ffd21f; fill-opacity: 0.18; pointer-events: none }
 
 [data-cursor] { touch-action: none; outline-offset: -2px }
@@ -61,14 +61,17 @@ rect.cabinet[data-mount=hung] { fill-opacity: 0.35; stroke-dasharray: 2 1.5; str
 .handles { stroke: #fff; stroke-width: 7 }
 .drawing .outline { fill: none; stroke: var(--primary); stroke-width: 2; vector-effect: non-scaling-stroke }
 .drawing .outline.refused { stroke: var(--wallboard); fill: var(--wallboard); fill-opacity: 0.25 }
-.drawing text.measure { fill: var(--primary-text); font-weight: 700; stroke: var(--paper); paint-order: stroke; stroke-linejoin: round }
+.measure rect { fill: var(--primary) }
+.drawing .measure text { fill: var(--primary-foreground); font-size: 10px; font-weight: 650 }
 
 .board { fill: light-dark(#fffdf8, #24282d) }
+.gap { fill: light-dark(#d9d5ca, #0f1012); stroke: var(--ink); stroke-width: 0.6 }
 .wall-edge { fill: none; stroke: var(--ink); stroke-width: 1 }
 .old-baseboard { fill: light-dark(#ddd8cc, #454b53) }
 .cut-board { fill: url(#wall-hatch) }
 .door-panel { fill: none; stroke: var(--ink); stroke-width: 0.3; opacity: 0.35 }
-.water-line { fill: light-dark(#62bcff, #1f7fd6); fill-opacity: 0.8; stroke: var(--water); stroke-width: 0.7 }
+.water-line { fill: light-dark(#62bcff, #1f7fd6); fill-opacity: 0.8 }
+.water-edge { fill: none; stroke: var(--water); stroke-width: 0.7 }
 .wall-scale path { stroke: var(--ink); stroke-width: 0.25; stroke-dasharray: 2 2; opacity: 0.6 }
 .drawing .wall-scale text { font-size: 6.5px; fill: var(--muted-foreground) }
 .drawing .wall-scale .height { text-anchor: end }
@@ -76,3 +79,12 @@ rect.cabinet[data-mount=hung] { fill-opacity: 0.35; stroke-dasharray: 2 1.5; str
 /* The plan shows which wall is in view while the pointer is over it. */
 .faced-wall { fill: #ffd21f; opacity: 0; transition: opacity 0.15s }
 .app:has(.wall-view:hover) .faced-wall { opacity: 0.65 }
+
+/* A room's new floor fades in, so that the eye catches where a change has spread to. */
+@media screen and (prefers-reduced-motion: no-preference) {
+  #plan :is(.new-floor, .arrow) { animation: appear 0.45s ease-out }
+  .veil, .traced { animation: appear 0.2s 0.15s backwards }
+  #plan .cabinet { transition: fill 0.3s }
+}
+
+@keyframes appear { from { opacity: 0 } }

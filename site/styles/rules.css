@@ -7,6 +7,7 @@
 .rule .subtotal { margin-left: auto; font-weight: 500; font-variant-numeric: tabular-nums }
 .rule p { margin: 0; font-size: 12.5px; color: var(--muted-foreground) }
 .rule label { font-size: 13px; font-weight: 450 }
-.setting { display: grid; grid-template-columns: 1fr 170px; align-items: center }
-.setting input { min-width: 0; width: 100% }
+.setting { display: flex; flex-direction: row; align-items: center; justify-content: space-between; gap: 8px }
+.setting > :last-child { width: 170px; flex: none; margin: 0 }
+.setting .input input { min-width: 0; width: 100% }
 .choices { display: flex; flex-wrap: wrap; gap: 4px 14px }

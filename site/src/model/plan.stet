@@ -37,7 +37,7 @@ pub table CabinetKind | label: Str | short: Str | mount: Mount | is_under_counte
   sink       | "Sink base"    | "Sink"   | :built_in  | true  | 36 | 24 | 0  | 36
   vanity     | "Vanity"       | "Vanity" | :built_in  | true  | 36 | 21 | 0  | 34
   pantry     | "Pantry"       | "Pantry" | :built_in  | false | 24 | 24 | 0  | 84
-  upper      | "Wall cabinet" | "Wall"   | :hung      | false | 30 | 12 | 54 | 84
+  upper      | "Wall cabinet" | "Upper"  | :hung      | false | 30 | 12 | 54 | 84
   dishwasher | "Dishwasher"   | "DW"     | :appliance | true  | 24 | 24 | 0  | 36
   range      | "Range"        | "Range"  | :appliance | false | 30 | 26 | 0  | 36
   fridge     | "Refrigerator" | "Fridge" | :appliance | false | 36 | 30 | 0  | 70

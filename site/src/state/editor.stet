@@ -5,7 +5,7 @@ import ../editing/drags { Drag }
 import ../editing/picking
 import ../editing/reshaping
 import ../editing/snapping { Pointer, Wall }
-import ../editing/things
+import ../editing/things { Thing }
 import ../editing/tools { Tool }
 import ../model/estimate { Heading, heading_of }
 import ../model/geometry { Point, Side }
@@ -80,6 +80,10 @@ pub fn select(id: Int?) {
   @selected_id = id
   thing = @selected else return
   @tool = :select
+  face_toward(thing)
+}
+
+fn face_toward(thing: Thing) {
   if picking.wall_for(store.plan, thing, @faced_side) is some(near) {
     face_wall(near.room.id, near.side)
   }
@@ -113,8 +117,8 @@ pub fn drop() {
   dropped = copy store.proposal
   cancel_drag()
   thing = dropped else return
-  if not store.put(thing) or @tool == :cabinet { return }
-  select(thing.id())
+  if not store.put(thing) { return }
+  if @tool == :cabinet and thing is :cabinet(_) { face_toward(thing) } else { select(thing.id()) }
 }
 
 pub fn nudge(by: Point) {

@@ -82,7 +82,6 @@ view RoomLines(room: Room, lines: List<Line>) {
           row={row}
           cell={Cell}
           on.pointerenter={editor.trace_line(row.record.heading)}
-          on.pointerleave={editor.trace_line(none)}
           on.focusin={editor.trace_line(row.record.heading)}
           on.focusout={editor.trace_line(none)}
         />

@@ -9,18 +9,27 @@ import ./shapes { Box }
 
 pub view Outline(thing: Thing, is_refused: Bool = false) {
   area = picking.bounds(store.plan, thing) else return
-  size = editor.camera.width / 55.0
 
   <Box class="outline" class.refused={is_refused} area={area}/>
-  <text
-    class="measure"
+  <Measure
+    text={size_of(thing)}
     x={area.x.middle()}
-    y={F64(area.y.to) + size * 1.6}
-    font-size={size}
-    stroke-width={size / 3.0}
+    y={area.y.to}
+    size={editor.camera.width / 52.0}
+  />
+}
+
+// A label that hangs below a point, or stands above it, clear of any handle there.
+pub view Measure(text: Str, x: Int, y: Int, size: F64, is_above: Bool = false) {
+  width = text.char_count() * 5 + 12
+
+  <g
+    class="measure"
+    transform="translate({x} {y}) scale({size / 10.0}) translate(0 {if is_above { -24 } else { 9 }})"
   >
-    {size_of(thing)}
-  </text>
+    <rect x={-width / 2} width={width} height="15" rx="7.5"/>
+    <text y="11">{text}</text>
+  </g>
 }
 
 fn size_of(thing: Thing) -> Text {
@@ -30,7 +39,7 @@ fn size_of(thing: Thing) -> Text {
     :cabinet(cabinet) => "{cabinet.width()}\" × {cabinet.depth()}\""
     :patch(patch) => match patch.wet {
       :floor(box) => lengths.size_text(box)
-      :wall(wet) => "{lengths.text(wet.span.length())}, {lengths.text(wet.height)} high"
+      :wall(wet) => "{lengths.text(wet.span.length())} long"
     }
   }
 }

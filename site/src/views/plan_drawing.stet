@@ -4,8 +4,9 @@ import ../model/flooring
 import ../model/geometry { Rect, Side }
 import ../model/ledger { Ledger, Part }
 import ../model/lengths
-import ../model/plan { Cabinet, Opening, Patch, Plan, Room }
+import ../model/plan { Cabinet, Opening, Patch, Plan, Room, WetWall }
 import ../model/policy { Policy }
+import ../model/wallboard
 import ./shapes { Areas, ArrowSign, Box, LetterTag }
 
 const half_wall = 2
@@ -14,7 +15,10 @@ pub view PlanDrawing(plan: Plan, policy: Policy, ledger: Ledger) {
   for room in plan.rooms {
     <Box class="floor" data-finish={room.finish} area={room.box}/>
   }
-  <Areas class="new-floor" areas={ledger.areas_on(:floor)}/>
+  for room in plan.rooms {
+    replaced = ledger.areas_on(:floor).filter(it => room.box.contains(it))
+    if not replaced.is_empty() { <Areas class="new-floor" areas={replaced}/> }
+  }
   for patch in plan.patches {
     if patch.wet is :floor(box) { <Box class="water" rx="7" area={box}/> }
   }
@@ -126,9 +130,15 @@ view RoomName(room: Room) {
   </g>
 }
 
+fn wet_stretches(plan: Plan, wet: WetWall) -> List<Rect> {
+  room = plan.room(wet.room) else return []
+  wallboard.board_in(plan, room, wet.side, wet.area())
+    .map(it => room.box.band(wet.side, it.x, half_wall, 5))
+}
+
 view PatchTag(plan: Plan, patch: Patch) {
   place = picking.bounds(plan, :patch(patch)) else return
 
-  if patch.wet is :wall(_) { <Box class="wet-wall" rx="2" area={place}/> }
+  if patch.wet is :wall(wet) { <Areas class="wet-wall" areas={wet_stretches(plan, wet)}/> }
   <LetterTag letter={patch.letter()} x={place.x.middle()} y={place.y.middle()}/>
 }

@@ -77,11 +77,13 @@ pub view PlanView() {
       <Preview hovering={@hovering}/>
     </svg>
     <Hint/>
-    <buttons.Buttons
-      can_zoom_in={editor.camera.width > least_width}
-      can_zoom_out={true}
-      on.zoom={if value == 0.0 { editor.show_whole_plan() } else { editor.zoom(value.sqrt()) }}
-    />
+    <div class="zoom">
+      <buttons.Buttons
+        can_zoom_in={editor.camera.width > least_width}
+        can_zoom_out={true}
+        on.zoom={if value == 0.0 { editor.show_whole_plan() } else { editor.zoom(value.sqrt()) }}
+      />
+    </div>
   </div>
 }
 

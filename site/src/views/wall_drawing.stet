@@ -25,6 +25,7 @@ pub view WallDrawing(plan: Plan, policy: Policy, ledger: Ledger, wall: Wall) {
     class="board"
     areas={wallboard.board_in(plan, room, side, whole_face).map(it => drawn_area(wall, it))}
   />
+  <Areas class="gap" areas={wallboard.gaps(plan, room, side).map(it => drawn_area(wall, it))}/>
   <Areas
     class="old-baseboard"
     areas={shown_on(plan, wall, baseboard.baseboard_in(plan, room, side, whole_face.x))}
@@ -47,7 +48,11 @@ pub view WallDrawing(plan: Plan, policy: Policy, ledger: Ledger, wall: Wall) {
   <Areas class="wet-wall" areas={puddles_at(plan, policy, wall)}/>
   for (patch, wet) in elevation.patches_on(plan, wall) key patch.id {
     area = drawn_area(wall, wet.area())
-    <Box class="water-line" rx="2" area={area}/>
+    <Areas
+      class="water-line"
+      areas={wallboard.board_in(plan, room, side, wet.area()).map(it => drawn_area(wall, it))}
+    />
+    <Box class="water-edge" area={area}/>
     <LetterTag
       letter={patch.letter()}
       x={area.x.from + min(12, area.x.length() / 2)}

@@ -9,7 +9,7 @@ import ../model/geometry { Side, rect }
 import ../model/lengths
 import ../state/editor
 import ../state/store
-import ./outlines { Cursor, Handles, cursor_for }
+import ./outlines { Cursor, Handles, Measure, cursor_for }
 import ./shapes { Spotlight }
 import ./wall_drawing { WallDrawing, WallScale, shown_on }
 
@@ -114,15 +114,13 @@ view HeldPatch(wall: Wall) {
     handles={elevation.handles(wet)
       .map(it => Handle { ..it, point: elevation.to_drawing(wall, it.point) })}
   />
-  <text
-    class="measure"
+  <Measure
+    text="Wet to {lengths.text(wet.height)}"
     x={area.x.middle()}
-    y={max(area.y.from - 4, -2)}
-    font-size="6"
-    stroke-width="2"
-  >
-    "Wet to {lengths.text(wet.height)}"
-  </text>
+    y={area.y.from}
+    size={F64(wall.room.ceiling) / 15.0}
+    is_above={area.y.from > 12}
+  />
 }
 
 fn pointer_on(wall: Wall, event: PointerEvent) -> Pointer {
