@@ -1,6 +1,7 @@
 // The keyboard's shortcuts. The same list feeds the buttons' tooltips and the help sheet.
 import widgets/shortcuts { Command }
 import ../editing/tools { Tool }
+import ../model/geometry { Point }
 import ./editor
 import ./store
 
@@ -52,4 +53,18 @@ pub fn run(chosen: Action) {
     :zoom_out => editor.zoom(0.8)
     :show_all => editor.show_whole_plan()
   }
+}
+
+// The arrows aren't commands of the whole page, since tabs and dividers use them too.
+pub fn nudge_by_key(event: KeyEvent) {
+  step = if event.shift { 12 } else { 1 }
+  match event.key {
+    "ArrowLeft" => editor.nudge(Point { x: -step, y: 0 })
+    "ArrowRight" => editor.nudge(Point { x: step, y: 0 })
+    "ArrowUp" => editor.nudge(Point { x: 0, y: -step })
+    "ArrowDown" => editor.nudge(Point { x: 0, y: step })
+    else => return
+  }
+
+  event.prevent_default()
 }

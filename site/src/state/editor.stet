@@ -97,7 +97,9 @@ pub fn choose_tool(chosen: Tool) {
 
 pub fn choose_cabinet(kind: CabinetKind) { @cabinet_kind = kind }
 
+// A finger on each drawing would steer one drag with two sets of coordinates, so that cancels it.
 pub fn begin_drag(begun: Drag) {
+  if @drag is not none { return cancel_drag() }
   @drag = begun
   @traced = none
 }

@@ -1,6 +1,7 @@
 // The patches and the rooms, as lists to select from.
 import ../model/estimate
 import ../model/lengths
+import ../state/commands
 import ../state/editor
 import ../state/store
 import ./estimate_panel { dollars }
@@ -30,7 +31,12 @@ pub view Contents() {
 }
 
 view Entry(id: Int, children: view()) {
-  <button class="plain" aria-pressed={editor.selected?.id() == id} on.click={editor.go_to(id)}>
+  <button
+    class="plain"
+    aria-pressed={editor.selected?.id() == id}
+    on.click={editor.go_to(id)}
+    on.keydown={commands.nudge_by_key(event)}
+  >
     children()
   </button>
 }

@@ -7,7 +7,7 @@ import ../editing/picking
 import ../editing/snapping { Pointer }
 import ../editing/tools { Tool }
 import ../model/faults { site }
-import ../model/geometry { Point }
+import ../state/commands
 import ../state/editor
 import ../state/store
 import ./outlines { Cursor, Handles, Outline, cursor_for }
@@ -52,7 +52,8 @@ pub view PlanView() {
       role="application"
       tabindex="0"
       data-cursor={cursor_at(@hovering)}
-      on.keydown={press_key(event)}
+      on.keydown={commands.nudge_by_key(event)}
+      on.keydown.enter={use_tool_by_key()}
       aria-label="Floor plan"
       viewBox={editor.camera.view_box()}
       on.pointerdown={if event.button != 2 { press(event) }}
@@ -104,24 +105,13 @@ fn tap(pointer: Pointer) {
   }
 }
 
-// The arrows nudge what's selected, and Enter uses a tool in the middle of the view.
-fn press_key(event: KeyEvent) {
-  step = if event.shift { 12 } else { 1 }
-  match event.key {
-    "ArrowLeft" => editor.nudge(Point { x: -step, y: 0 })
-    "ArrowRight" => editor.nudge(Point { x: step, y: 0 })
-    "ArrowUp" => editor.nudge(Point { x: 0, y: -step })
-    "ArrowDown" => editor.nudge(Point { x: 0, y: step })
-    "Enter" if editor.tool != :select and editor.drag is none => {
-      pointer = editor.camera.middle()
-      editor.begin_drag(:draw(editor.tool, editor.cabinet_kind, pointer.point))
-      editor.drag_to(pointer)
-      editor.drop()
-    }
-    else => return
-  }
-
-  event.prevent_default()
+// Enter uses a tool in the middle of the view.
+fn use_tool_by_key() {
+  if editor.tool == :select or editor.drag is not none { return }
+  pointer = editor.camera.middle()
+  editor.begin_drag(:draw(editor.tool, editor.cabinet_kind, pointer.point))
+  editor.drag_to(pointer)
+  editor.drop()
 }
 
 fn cursor_at(hovering: Pointer?) -> Cursor {

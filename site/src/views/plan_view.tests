@@ -143,3 +143,28 @@ test "a patch can be drawn with the keyboard alone" {
   tab.press_in(css("#plan"), "enter")
   expect tab.count(css("#plan .water")) == 3 and tab.texts(css("#plan .measure")) == ["3' × 3'"]
 }
+
+test "the arrows also move what's chosen from the list" {
+  tab = open_tab("/")
+  tab.click(css(".contents button", showing: "Run-off"))
+  tab.press("down")
+  expect tab.attribute(css("#plan .outline"), "y") == "43"
+}
+
+test "a finger on each drawing, or turning the tablet round, ends a drag with nothing changed" {
+  tab = open_tab("/")
+  use_tool(tab, "Wet floor")
+  tab.finger_down(css("#plan"), 300.0, 220.0)
+  tab.finger_down(css("#wall"), 20.0, 50.0, finger: 2)
+  tab.finger_move(css("#plan"), 340.0, 260.0)
+  tab.finger_up()
+  tab.finger_up(finger: 2)
+  expect total(tab) == sample_total and tab.is_disabled("Undo")
+
+  hold(tab, (300, 220), (340, 260))
+  expect quantity(tab, "flooring") == "508 SF"
+  tab.resize(800, 1280)
+  expect total(tab) == sample_total
+  tab.pointer_up()
+  expect tab.is_disabled("Undo")
+}

@@ -29,7 +29,11 @@ pub view Workspace() {
   task follow_window {
     loop {
       await Window.wait_for(["resize"])
-      @is_wide = Window.matches_media(room_for_panes)
+      if @is_wide == Window.matches_media(room_for_panes) { continue }
+
+      // The drawings are replaced, so a drag on one would never hear its end.
+      editor.cancel_drag()
+      @is_wide = not @is_wide
     }
   }
 

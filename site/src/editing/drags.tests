@@ -1,0 +1,47 @@
+import json
+import ../model/estimate
+import ../model/job { Job }
+import ../model/policy { Policy }
+import ../model/sample
+import ../model/scope
+import ./picking
+
+// These cover the sample house and a little beyond it.
+type Across = Int where -30 <= it <= 430
+type Down = Int where -30 <= it <= 330
+data Place { x: Across, y: Down }
+data Stroke { tool: Tool, kind: CabinetKind, from: Place, to: Place }
+
+fn Place.pointer(self) -> Pointer { Pointer { point: Point { x: @x, y: @y }, slack: 6 } }
+
+// With Select, a stroke clicks on something and then drags it from the same place.
+fn outcome_of(stroke: Stroke, house: Plan) -> Thing? {
+  start = stroke.from.pointer()
+  if stroke.tool != :select {
+    return Drag.draw(stroke.tool, stroke.kind, start.point).outcome(house, stroke.to.pointer())
+  }
+
+  (thing, grip) = try picking.grab(house, picking.thing_at(house, start.point), start)
+  Drag.reshape(thing, grip, start.point).outcome(house, stroke.to.pointer())
+}
+
+test "any few drags leave a claim that can be priced, saved and read back" (strokes: [Stroke; 5]) {
+  set_time_limit(120s)
+  var house = sample.house()
+  for stroke in strokes {
+    thing = outcome_of(stroke, house) else continue
+    house = things.put(house, thing) catch _ {
+      // Other things can collide, but water can go anywhere.
+      expect thing is not :patch(_)
+      continue
+    }
+  }
+
+  job = Job { title: "", plan: house, policy: Policy { wick_height: 3, opens_far_side: true } }
+  expect json.try_decode<Job>(json.encode(job)) == job
+  for line in estimate.lines(house, scope.of(house, job.policy)) {
+    expect house.patch(line.heading.cause.patch) is not none
+      and house.room(line.heading.room) is not none
+    expect line.size > 0 and line.amount(job.policy) >= 0.00
+  }
+}
