@@ -78,17 +78,35 @@ pub fn lines(plan: Plan, ledger: Ledger) -> List<Line> {
   // Each line has the patch and the rule of some entry in the ledger.
   claim every line in result { ledger.entries.any(it => it.cause == line.heading.cause) }
 
-  sums = add_up(ledger.entries.map(it => Line {
-    heading: heading_of(plan, it),
-    size: it.part.area.area(),
-  }))
+  // Each entry is in just one line, and a line's size is that of its entries.
+  claim every piece in pieces_of(plan, ledger) {
+    result.count(it => it.heading == piece.heading) == 1
+  }
 
+  claim every line in result {
+    line.size == size_under(pieces_of(plan, ledger), line.heading)
+  }
+
+  sums = add_up(pieces_of(plan, ledger))
   List.filled_by(sums.size, i => {
     alike = sums[..i].filter(
       it => it.heading.room == sums[i].heading.room and it.heading.item == sums[i].heading.item
     )
     Line { ..sums[i], before: alike.sum(it => it.size) }
   })
+}
+
+fn pieces_of(plan: Plan, ledger: Ledger) -> List<Line> {
+  claim result.size == ledger.entries.size
+  claim every i, entry in ledger.entries {
+    result[i].heading.cause == entry.cause
+      and result[i].heading.room == entry.part.room
+      and result[i].size
+        == (entry.part.area.x.to - entry.part.area.x.from)
+          * (entry.part.area.y.to - entry.part.area.y.from)
+  }
+
+  ledger.entries.map(it => Line { heading: heading_of(plan, it), size: it.part.area.area() })
 }
 
 spec fn size_under(pieces: [Line], heading: Heading) -> Int {

@@ -1,5 +1,6 @@
 // What's true of the whole repair, for every plan and whatever the company's settings are.
 import ./cabinets
+import ./flooring
 import ./geometry { Point }
 import ./ledger { Entry, Part, Spot }
 import ./plan { Cabinet, Patch, Plan, Room, WetWall }
@@ -7,6 +8,20 @@ import ./policy { Policy }
 import ./rule { Rule }
 import ./scope
 import ./wallboard
+
+// The claims about flooring rest on this meaning of a wet room.
+pub proof fn wets_just_what_it_covers(patch: Patch, room: Room) {
+  claim patch.wets(room.box)
+    == (any point: Point { flooring.is_wet(patch, point) and room.box.has(point) })
+
+  :floor(water) = patch.wet else return
+  spec corner = Point {
+    x: max(water.x.from, room.box.x.from),
+    y: max(water.y.from, room.box.y.from),
+  }
+
+  prove if patch.wets(room.box) { flooring.is_wet(patch, corner) and room.box.has(corner) }
+}
 
 pub proof fn no_wet_flooring_is_left(
   plan: Plan,
