@@ -78,7 +78,6 @@ pub proof fn no_cabinet_is_left_in_the_way(
   pulled_for(plan, policy, patch, rule, part, cabinet)
   spec pulling = if part.surface == :floor { Rule.on_new_floor } else { Rule.blocks_wall }
   prove Rule.all.has(pulling)
-  prove scope.asked_by(plan, policy, patch, pulling).has(cabinets.removal(cabinet))
   is_entered(plan, policy, patch, pulling, cabinets.removal(cabinet), spot)
 }
 

@@ -82,7 +82,14 @@ fn needs(plan: Plan, policy: Policy) -> List<Entry> {
     }
   }
 
-  Rule.all.flat_map(rule => needs_under(plan, policy, rule))
+  found = Rule.all.flat_map(rule => needs_under(plan, policy, rule))
+
+  // Without this step, the last claim takes a long search.
+  prove every rule in Rule.all {
+    every need in needs_under(plan, policy, rule) { found.any(it => it.part == need.part) }
+  }
+
+  found
 }
 
 fn needs_under(plan: Plan, policy: Policy, rule: Rule) -> List<Entry> {
