@@ -7,6 +7,8 @@ test "the plan shows where the sample's flooring spreads, and what comes out" {
   tab = open_tab("/")
   expect tab.count(css("#plan .floor")) == 8
   expect tab.count(css("#plan .new-floor")) == 3
+  expect tab.count(css("#plan .threshold")) == 4
+  expect tab.attribute(css("#plan .threshold[x='294']"), "width") == "60"
   expect tab.count(css("#plan .arrow")) == 2
   expect tab.count(css("#plan .arrow[data-heading=south]")) == 1
   expect tab.count(css("#plan .arrow[data-heading=east]")) == 1

@@ -1,5 +1,5 @@
 import test_tabs { BrowserTab, css, open_tab }
-import ../steps { lines_in, quantity, sample_total, total }
+import ../steps { drag, lines_in, quantity, sample_total, total, use_tool }
 
 with test_tabs
 
@@ -98,4 +98,23 @@ test "deleting a patch passes its shared material on, and the others keep their 
     == "Replace hardwood C Run-off F3 Continuous floor 56 SF × $12.50 $700.00"
   tab.click("Undo")
   expect total(tab) == sample_total
+}
+
+test "a full cut goes as high as the room's own ceiling" {
+  tab = open_tab("/")
+  choose(tab, "Kitchen")
+  enter(tab, "Ceiling", "10")
+  choose(tab, "Behind the dishwasher")
+  enter(tab, "Water line", "4'")
+  expect quantity(tab, "wallboard") == "60 SF"
+}
+
+test "a patch with no lines says why" {
+  tab = open_tab("/")
+  use_tool(tab, "Wet floor")
+  drag(tab, (180, 36), (210, 57))
+  expect verdict(tab) == "All that it needs is already counted under another patch."
+  use_tool(tab, "Wet floor")
+  drag(tab, (399, 100), (408, 130))
+  expect verdict(tab) == "It isn't on any floor or wall."
 }

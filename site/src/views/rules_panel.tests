@@ -1,5 +1,5 @@
 import test_tabs { BrowserTab, css, open_tab, role }
-import ../steps { quantity, sample_total, total }
+import ../steps { drag, quantity, sample_total, total, use_tool }
 
 with test_tabs
 
@@ -96,4 +96,32 @@ test "a setting that makes no sense changes nothing" {
   }
 
   expect tab.value("Standard heights") == "2', 4'"
+}
+
+test "opening both sides cuts a shared wall from the next room too" {
+  tab = open_rules()
+  tab.click(role(:tab, "East"))
+  drag(tab, (108, 96), (120, 90), on: "#wall")
+
+  // It starts at the opening, so it only has a margin at its other end.
+  expect quantity(tab, "wallboard") == "16 SF"
+  tab.click("Open both sides")
+  expect quantity(tab, "wallboard") == "20 SF"
+}
+
+test "a washer six inches from a wet wall moves, unless less room will do" {
+  tab = open_rules()
+  use_tool(tab, "Wet wall")
+  drag(tab, (2, 3), (2, 24))
+  expect quantity(tab, "cabinets") == "6 EA"
+  enter(tab, "Room to work", "5")
+  expect quantity(tab, "cabinets") == "5 EA"
+}
+
+test "the plan draws the baseboard and countertop that the rules leave" {
+  tab = open_rules()
+  tab.click("Baseboard with Hardwood")
+  tab.click("Countertops are in one piece")
+  expect tab.attribute(css("#plan .new-baseboard"), "d") == "M248 30H250V48H248ZM254 30H256V48H254Z"
+  expect tab.attribute(css("#plan .lifted-top"), "d") == "M144 23H180V25H144ZM204 23H228V25H204Z"
 }
