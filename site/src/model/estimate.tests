@@ -1,6 +1,8 @@
 import ./faults
-import ./fixtures { puddle, three_rooms }
-import ./geometry { rect }
+import ./fixtures { carpeted, l_shape, no_wall, puddle, three_rooms }
+import ./flooring
+import ./geometry { Side, Span, rect }
+import ./plan { Cabinet }
 import ./sample
 import ./scope
 
@@ -54,4 +56,68 @@ test "a patch on flooring that's already being replaced changes no total, by a c
   found = lines_for(house)
   expect quantity_of(found, :flooring) == 300.00
   expect total(found.filter(it => it.trade() == :flooring), Policy {}) == 3750.00
+}
+
+fn wet_l() -> Plan {
+  Plan { ..l_shape(), patches: [puddle(1, rect(24, 24, 36, 36))] }
+}
+
+// Each line's room, patch, rule, quantity and amount, and then the total.
+fn summary(house: Plan, settings: Policy = Policy {}) -> List<Text> {
+  found = lines(house, scope.of(house, settings))
+  found.map(line => {
+    Heading { room, cause, .. } = line.heading
+    patch = house.patch(cause.patch) else panic("no patch")
+    "{room} {patch.letter()} {cause.rule.code} {line.quantity()} {line.amount(settings)}"
+  }) + ["{total(found, settings)}"]
+}
+
+fn arrows(house: Plan) -> List<(Int, Side)> {
+  flooring.crossings(house, Policy {}).map(it => (it.opening.id, it.heading))
+}
+
+test "an L-shaped room gets all of its carpet, with each part under its own heading" {
+  expect summary(wet_l())
+    == ["1 A F1 25.00 112.50", "1 A F2 143.00 643.50", "2 A F2 48.00 216.00", "972.00"]
+  expect arrows(wet_l()) == [(11, Side.east)]
+}
+
+test "a doorway, a threshold or another finish ends the room" {
+  var house = wet_l()
+  match each(0..3) {
+    0 => house.openings[0].kind = :doorway
+    1 => house.openings[0].has_threshold = true
+    else => house.rooms[1].finish = :vinyl
+  }
+
+  expect summary(house) == ["1 A F1 25.00 112.50", "1 A F2 143.00 643.50", "756.00"]
+  expect arrows(house) == []
+}
+
+test "a room can have a third part, beyond the second" {
+  var house = wet_l()
+  house.rooms.push(carpeted(3, rect(264, 0, 72, 144)))
+  house.openings.push(no_wall(12, 264, Span(72, 144)))
+  expect summary(house)[2..] == ["2 A F2 48.00 216.00", "3 A F2 72.00 324.00", "1296.00"]
+  expect arrows(house) == [(11, Side.east), (12, Side.east)]
+}
+
+test "a later patch in the other part is charged only with what it wets" {
+  var house = wet_l()
+  house.patches.push(puddle(2, rect(204, 96, 24, 24)))
+  expect summary(house) == [
+    "1 A F1 25.00 112.50",
+    "2 B F1 16.00 72.00",
+    "1 A F2 143.00 643.50",
+    "2 A F2 32.00 144.00",
+    "972.00",
+  ]
+}
+
+test "baseboard and appliances follow the carpet into the other part" {
+  washer = Cabinet { id: 21, room: 2, kind: :washer, box: rect(204, 72, 27, 30), back: :north }
+  var settings = Policy {}
+  settings.carpet.takes_baseboard = true
+  expect summary(Plan { ..wet_l(), cabinets: [washer] }, settings: settings)[3..]
+    == ["1 A B3 46.00 230.00", "2 A B3 22.00 110.00", "2 A C2 1.00 85.00", "1397.00"]
 }

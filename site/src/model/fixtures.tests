@@ -11,6 +11,21 @@ pub fn three_rooms() -> Plan {
   }
 }
 
+// An L-shaped room in carpet. Room 1 is 14 by 12 feet, and room 2, to its east, is 8 by 6. Their
+// south walls are in line, and opening 11 leaves no wall between them.
+pub fn l_shape() -> Plan {
+  Plan {
+    rooms: [carpeted(1, rect(0, 0, 168, 144)), carpeted(2, rect(168, 72, 96, 72))],
+    openings: [no_wall(11, 168, Span(72, 144))],
+  }
+}
+
+pub fn carpeted(id: Int, box: Rect) -> Room { Room { id, name: "Room {id}", box, finish: :carpet } }
+
+pub fn no_wall(id: Int, x: Int, span: Span) -> Opening {
+  Opening { id, run: Run { axis: :y, at: x, span }, kind: :open }
+}
+
 pub fn room(id: Int, left: Int, top: Int) -> Room {
   Room { id, name: "Room {id}", box: rect(left, top, 120, 120) }
 }

@@ -32,6 +32,27 @@ test "a claim is drawn from nothing" {
   ]
 }
 
+test "an L-shaped room that's drawn as Help says gets all of its carpet" {
+  tab = open_tab("/")
+  choose(tab, "New blank claim")
+  for (from, to) in [((60, 60), (228, 204)), ((228, 132), (324, 204))] {
+    use_tool(tab, "Room")
+    drag(tab, from, to)
+    tab.type("Floor", "Carpet")
+  }
+
+  use_tool(tab, "Opening")
+  drag(tab, (228, 150), (228, 186))
+  tab.type("Kind", "No wall")
+  use_tool(tab, "Wet floor")
+  drag(tab, (84, 84), (120, 120))
+  expect tab.texts(css(".room-lines h3")) == ["Room 1 $756.00", "Room 2 $216.00"]
+  expect lines_in(tab, 2) == ["Replace carpet A Wet floor F2 Finish the room 48 SF × $4.50 $216.00"]
+  expect total(tab) == "$972.00"
+  expect tab.count(css("#plan .arrow")) == 1
+    and tab.attribute(css("#plan .arrow"), "data-heading") == "east"
+}
+
 test "work isn't replaced without asking, and the rules outlast it" {
   tab = open_blank_tab()
   var job = store.sample_job()
