@@ -38,6 +38,35 @@ pub proof fn no_wet_flooring_is_left(
     .any(it => it.covers(Spot { surface: :floor, point }))
 }
 
+// Whether a floor that's replaced in the whole of one room has to go on into the other. It does
+// where they're parts of one room, and through a doorway too if it goes to the next threshold.
+spec fn has_to_run_on(plan: Plan, policy: Policy, from: Room, to: Room) -> Bool {
+  from.finish == to.finish
+    and (any opening in plan.openings {
+      opening.joins(from, to)
+        and not opening.has_threshold
+        and (opening.kind == :open or policy.terms(from.finish).reach == :to_threshold)
+    })
+}
+
+// New flooring never ends in open floor. From a wet room whose finish can't be patched, it covers
+// a row of any length, apart from where a built-in stands.
+pub proof fn no_part_of_a_room_is_left(
+  plan: Plan,
+  policy: Policy,
+  patch: Patch,
+  row: [Room],
+  point: Point,
+) {
+  require plan.patches.has(patch) and row.size > 0 and row.all(it => plan.rooms.has(it))
+  require patch.wets(row[0].box) and policy.terms(row[0].finish).reach != :wet_area
+  require every i in 1..row.size { has_to_run_on(plan, policy, row[i - 1], row[i]) }
+  require row[row.size - 1].box.has(point)
+  require policy.floors_under_built_ins
+    or not plan.cabinets.any(it => it.kind.mount == :built_in and it.box.has(point))
+  claim scope.of(plan, policy).includes(Spot { surface: :floor, point })
+}
+
 pub proof fn no_wet_wallboard_is_left(
   plan: Plan,
   policy: Policy,

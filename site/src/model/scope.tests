@@ -1,7 +1,7 @@
 import ./fixtures { cabinet, puddle, stain, three_rooms }
 import ./geometry { Point, Span, rect }
 import ./ledger { Surface }
-import ./plan { Finish }
+import ./plan { Finish, OpeningKind }
 import ./policy { Reach }
 
 fn amounts(ledger: Ledger) -> Map<Surface, Int> {
@@ -34,7 +34,7 @@ test "two cuts of different heights share the board where they overlap" {
 // The generated patches are in whole feet, so that they often overlap and meet the walls.
 type Feet = Int where 0 <= it <= 9
 data Leak { column: Feet, row: Feet, width: Feet, depth: Feet }
-data Terms { is_tile: Bool, has_threshold: Bool }
+data Terms { is_tile: Bool, has_threshold: Bool, kind: OpeningKind }
 
 fn Leak.box(self) -> geometry.Rect {
   rect(@column * 36, @row * 12, (@width + 1) * 12, (@depth + 1) * 12)
@@ -58,7 +58,7 @@ test "the order of the patches, or drawing them all twice, changes no quantity" 
   expect amounts(of(Plan { ..house, patches: patches + again }, settings)) == once
 }
 
-test "the flooring agrees with a count of its square feet, one at a time" (
+test "the flooring and its arrows agree with a count of its square feet, one at a time" (
   leaks: [Leak; 2],
   rooms: [Terms; 3],
   reach: Reach,
@@ -70,7 +70,10 @@ test "the flooring agrees with a count of its square feet, one at a time" (
 
   for i, terms in rooms {
     if terms.is_tile { house.rooms[i].finish = Finish.tile }
-    if i < 2 { house.openings[i].has_threshold = terms.has_threshold }
+    if i < 2 {
+      house.openings[i].has_threshold = terms.has_threshold
+      house.openings[i].kind = terms.kind
+    }
   }
 
   var settings = Policy { floor_margin: 0 }
@@ -83,19 +86,30 @@ test "the flooring agrees with a count of its square feet, one at a time" (
     }
   }
 
-  var expected = 0
+  var expected = 0, under_f3 = 0, is_crossed = [false, false]
   for i in 0..3 {
-    var is_whole = false
+    var is_whole = false, is_in_a_wet_room = false
     for source in 0..3 {
       (west, east) = (min(i, source), max(i, source))
       is_open = rooms[west..east].all(it => not it.has_threshold)
         and rooms[west..east + 1].all(it => not it.is_tile)
-      goes_that_far = reach == :to_threshold or (reach == :whole_room and source == i)
-      if wet_feet[source] > 0 and is_open and goes_that_far { is_whole = true }
+      is_one_room = rooms[west..east].all(it => it.kind == :open)
+      goes_that_far = reach == :to_threshold or (reach == :whole_room and is_one_room)
+      if wet_feet[source] > 0 and is_open and goes_that_far {
+        is_whole = true
+        if is_one_room { is_in_a_wet_room = true }
+        for between in west..east { is_crossed[between] = true }
+      }
     }
 
     expected += if is_whole { 100 } else { wet_feet[i] }
+    if is_whole and not is_in_a_wet_room { under_f3 += 100 }
   }
 
-  expect (amounts(of(house, settings)).get(:floor) else 0) == expected * 144
+  ledger = of(house, settings)
+  expect (amounts(ledger).get(:floor) else 0) == expected * 144
+  expect ledger.entries.filter(it => it.cause.rule == :continuous).sum(it => it.part.area.area())
+    == under_f3 * 144
+  arrows = flooring.crossings(house, settings)
+  expect house.openings.map(opening => arrows.any(it => it.opening == opening)) == is_crossed
 }
