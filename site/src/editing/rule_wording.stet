@@ -10,7 +10,7 @@ pub fn describe(rule: Rule, policy: Policy) -> Text {
     :rest_of_room => for_finishes(
       policy,
       terms => terms.reach != :wet_area,
-      "replace the rest of a wet room's floor",
+      "replace the rest of a wet room's floor. Rooms count as one where a No wall opening joins them, with no threshold and the same finish on both sides",
     )
     :continuous => for_finishes(
       policy,

@@ -36,9 +36,37 @@ pub fn same_floor(plan: Plan, starts: [Room]) -> List<Room> {
   chain.reachable(plan.rooms, starts, (a, b) => is_unbroken(plan, a, b))
 }
 
+// Whether two of the plan's rooms count as one, as the two halves of an L do.
+pub fn are_one_room(plan: Plan, a: Room, b: Room) -> Bool {
+  claim result
+    == (a.finish == b.finish
+      and plan.openings.any(it => it.joins(a, b) and it.kind == :open and not it.has_threshold))
+
+  a.box.abuts(b.box) and plan.openings.any(it => it.kind == :open and carries_floor(it, a, b))
+}
+
+// These rooms, and all that count as one with them.
+pub fn whole_rooms(plan: Plan, starts: [Room]) -> List<Room> {
+  claim every start in starts { result.has(start) }
+
+  // A doorway ends a room, and so does a threshold or another finish.
+  claim every i, room in result {
+    starts.has(room) or result[..i].any(earlier => are_one_room(plan, earlier, room))
+  }
+
+  claim every reached in result {
+    every room in plan.rooms {
+      if are_one_room(plan, reached, room) { result.has(room) }
+    }
+  }
+
+  chain.reachable(plan.rooms, starts, (a, b) => are_one_room(plan, a, b))
+}
+
 // Whether a part lies in a room that the patch wets, or that the same floor runs on into.
 pub spec fn is_within_reach(plan: Plan, policy: Policy, patch: Patch, part: Part) -> Bool {
   (any room in plan.rooms { patch.wets(room.box) and lies_in(part, room) })
+    or (any room in whole_rooms(plan, rooms_to_finish(plan, policy, patch)) { lies_in(part, room) })
     or (any room in same_floor(plan, spreading_rooms(plan, policy, patch)) { lies_in(part, room) })
 }
 
@@ -48,6 +76,12 @@ spec fn lies_in(part: Part, room: Room) -> Bool {
 
 pub spec fn is_wet(patch: Patch, point: Point) -> Bool {
   patch.wet is :floor(water) and water.has(point)
+}
+
+// Whether new flooring can be laid at a point even if it's dry.
+pub spec fn can_be_floored(plan: Plan, policy: Policy, point: Point) -> Bool {
+  policy.floors_under_built_ins
+    or not plan.cabinets.any(it => it.kind.mount == :built_in and it.box.has(point))
 }
 
 // F1 takes the wet flooring and a margin, which stops at the walls.
@@ -68,21 +102,42 @@ pub fn wet_floor(plan: Plan, policy: Policy, patch: Patch) -> List<Part> {
   })
 }
 
-// F2 takes the rest of a wet room, unless its finish can be patched.
+// F2 takes the rest of a wet room, however many it's drawn as, unless its finish can be patched.
 pub fn rest_of_room(plan: Plan, policy: Policy, patch: Patch) -> List<Part> {
   claim every part in result {
     part.surface == :floor and is_within_reach(plan, policy, patch, part)
   }
 
-  plan.rooms
-    .filter(room => patch.wets(room.box) and policy.terms(room.finish).reach != :wet_area)
+  claim every room in whole_rooms(plan, rooms_to_finish(plan, policy, patch)) {
+    every point: Point {
+      if can_be_floored(plan, policy, point) and room.box.has(point) {
+        result.any(it => it.area.has(point))
+      }
+    }
+  }
+
+  whole_rooms(plan, rooms_to_finish(plan, policy, patch))
     .flat_map(room => flooring_in(plan, policy, patch, room, room.box))
+}
+
+pub fn rooms_to_finish(plan: Plan, policy: Policy, patch: Patch) -> List<Room> {
+  claim every room in result { plan.rooms.has(room) and patch.wets(room.box) }
+
+  plan.rooms.filter(room => patch.wets(room.box) and policy.terms(room.finish).reach != :wet_area)
 }
 
 // F3 follows the floor from room to room, up to the next threshold.
 pub fn continuous(plan: Plan, policy: Policy, patch: Patch) -> List<Part> {
   claim every part in result {
     part.surface == :floor and is_within_reach(plan, policy, patch, part)
+  }
+
+  claim every room in same_floor(plan, spreading_rooms(plan, policy, patch)) {
+    every point: Point {
+      if can_be_floored(plan, policy, point) and room.box.has(point) {
+        result.any(it => it.area.has(point))
+      }
+    }
   }
 
   same_floor(plan, spreading_rooms(plan, policy, patch))
@@ -102,15 +157,26 @@ pub data Crossing { opening: Opening, heading: Side }
 
 // Each opening that some patch's flooring spreads through, for the plan to draw.
 pub fn crossings(plan: Plan, policy: Policy) -> List<Crossing> {
-  reached = same_floor(plan, plan.patches.flat_map(patch => spreading_rooms(plan, policy, patch)))
+  starts = plan.patches.flat_map(patch => rooms_to_finish(plan, policy, patch))
+  reached = chain.reachable(
+    plan.rooms,
+    starts,
+    (a, b) => a.box.abuts(b.box) and plan.openings.any(it => spreads_through(policy, it, a, b)),
+  )
   plan.openings.filter_map(opening => {
     beside = reached.filter(it => it.box.overlaps(opening.run.widened(1)))
-    from = try beside.first_where(a => beside.any(b => carries_floor(opening, a, b)))
+    from = try beside.first_where(a => beside.any(b => spreads_through(policy, opening, a, b)))
     Crossing {
       opening,
       heading: try Side.all.first_where(side => from.box.edge(side).overlaps(opening.run)),
     }
   })
+}
+
+// Whether F2 or F3 goes on through an opening, from a room whose whole floor is replaced.
+fn spreads_through(policy: Policy, opening: Opening, from: Room, to: Room) -> Bool {
+  carries_floor(opening, from, to)
+    and (opening.kind == :open or policy.terms(from.finish).reach == :to_threshold)
 }
 
 pub fn new_flooring(plan: Plan, policy: Policy, patch: Patch) -> List<Part> {
@@ -124,6 +190,12 @@ fn flooring_in(plan: Plan, policy: Policy, patch: Patch, room: Room, area: Rect)
   claim every part in result { lies_in(part, room) }
   claim every point: Point {
     if is_wet(patch, point) and room.box.has(point) and area.has(point) {
+      result.any(it => it.area.has(point))
+    }
+  }
+
+  claim every point: Point {
+    if can_be_floored(plan, policy, point) and room.box.has(point) and area.has(point) {
       result.any(it => it.area.has(point))
     }
   }

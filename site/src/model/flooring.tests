@@ -1,4 +1,4 @@
-import ./fixtures { cabinet, puddle, room, three_rooms }
+import ./fixtures { cabinet, l_shape, no_wall, puddle, room, three_rooms }
 import ./geometry { Span, rect }
 
 const leak = puddle(1, rect(24, 24, 24, 24))
@@ -52,6 +52,36 @@ test "each finish goes only as far as the company says" {
   expect square_feet(rest_of_room(three_rooms(), settings, leak)) == 100
   settings.hardwood.reach = :wet_area
   expect square_feet(new_flooring(three_rooms(), settings, leak)) == 16
+}
+
+test "one opening has to have both no wall and no threshold, though it may be narrow" {
+  var house = l_shape()
+  house.openings = [
+    no_wall(11, 168, Span(72, 78)),
+    Opening { ..no_wall(12, 168, Span(96, 128)), kind: :doorway },
+  ]
+  house.patches = [leak]
+  expect rooms_reached(house) == [1, 2]
+  expect crossings(house, Policy {}).map(it => it.opening.id) == [11]
+  house.openings[0].has_threshold = true
+  expect rooms_reached(house) == [1] and crossings(house, Policy {}) == []
+}
+
+test "from the smaller part of an L, the floor and its arrow head the other way" {
+  spill = puddle(1, rect(204, 96, 24, 24))
+  house = Plan { ..l_shape(), patches: [spill] }
+  expect square_feet(rest_of_room(house, Policy {}, spill)) == 216
+  expect crossings(house, Policy {}).map(it => it.heading) == [Side.west]
+}
+
+test "a floor that can be patched stays in its own part of an L, margin and all" {
+  var settings = Policy {}
+  settings.carpet.reach = :wet_area
+  spill = puddle(1, rect(144, 96, 24, 24))
+  house = Plan { ..l_shape(), patches: [spill] }
+  expect new_flooring(house, settings, spill)
+    == [Part { room: 1, surface: :floor, area: rect(132, 84, 36, 48) }]
+  expect crossings(house, settings) == []
 }
 
 test "the margin doesn't pass through a wall" {

@@ -61,10 +61,34 @@ pub proof fn no_part_of_a_room_is_left(
   require plan.patches.has(patch) and row.size > 0 and row.all(it => plan.rooms.has(it))
   require patch.wets(row[0].box) and policy.terms(row[0].finish).reach != :wet_area
   require every i in 1..row.size { has_to_run_on(plan, policy, row[i - 1], row[i]) }
-  require row[row.size - 1].box.has(point)
-  require policy.floors_under_built_ins
-    or not plan.cabinets.any(it => it.kind.mount == :built_in and it.box.has(point))
-  claim scope.of(plan, policy).includes(Spot { surface: :floor, point })
+  require row[row.size - 1].box.has(point) and flooring.can_be_floored(plan, policy, point)
+
+  spec spot = Spot { surface: :floor, point }
+  claim scope.of(plan, policy).includes(spot)
+
+  is_reached(plan, policy, patch, row, row.size - 1)
+  spec rule = if policy.terms(row[0].finish).reach == :to_threshold {
+    Rule.continuous
+  } else {
+    Rule.rest_of_room
+  }
+
+  prove Rule.all.has(rule)
+  prove scope.asked_by(plan, policy, patch, rule).any(it => it.covers(spot))
+}
+
+proof fn is_reached(plan: Plan, policy: Policy, patch: Patch, row: [Room], at: Int) {
+  require 0 <= at < row.size and row.all(it => plan.rooms.has(it))
+  require patch.wets(row[0].box) and policy.terms(row[0].finish).reach != :wet_area
+  require every i in 1..row.size { has_to_run_on(plan, policy, row[i - 1], row[i]) }
+  claim row[at].finish == row[0].finish
+  claim if policy.terms(row[0].finish).reach == :to_threshold {
+    flooring.same_floor(plan, flooring.spreading_rooms(plan, policy, patch)).has(row[at])
+  } else {
+    flooring.whole_rooms(plan, flooring.rooms_to_finish(plan, policy, patch)).has(row[at])
+  }
+
+  if at > 0 { is_reached(plan, policy, patch, row, at - 1) }
 }
 
 pub proof fn no_wet_wallboard_is_left(

@@ -16,10 +16,11 @@ test "each line gives its work, its patch, its rule and its arithmetic" {
   tab = open_tab("/")
 
   // The run-off reaches 2 feet into the dining room, for 3.5 feet, and has a foot of margin. It
-  // wets half a foot of baseboard beside the opening.
+  // wets half a foot of baseboard beside the opening. The dining room is one room with the kitchen,
+  // so the rest of its floor is the earlier leak's.
   expect tab.texts(css("[data-room='2'] tbody tr")) == [
     "Replace hardwood C Run-off F1 Wet flooring 16.5 SF × $12.50 $206.25",
-    "Replace hardwood C Run-off F2 Finish the room 127.5 SF × $12.50 $1,593.75",
+    "Replace hardwood A Dishwasher leak F2 Finish the room 127.5 SF × $12.50 $1,593.75",
     "Replace baseboard C Run-off B1 Wet baseboard 1.5 LF × $5.00 $7.50",
     "Replace baseboard A Dishwasher leak B3 Along new flooring 36.5 LF × $5.00 $182.50",
   ]

@@ -15,9 +15,9 @@ fn verdict(tab: BrowserTab) -> Text { tab.texts(css(".verdict")).join("") }
 test "each patch's share is listed, and the shares make the total" {
   tab = open_tab("/")
 
-  // The run-off has 15.25 and 144 square feet of hardwood, and 3 feet of baseboard.
+  // The run-off has 15.25 and 16.5 square feet of hardwood, and 3 feet of baseboard.
   expect tab.texts(css(".patches button"))
-    == ["A Dishwasher leak $3,654.37", "B Behind the dishwasher $48.00", "C Run-off $2,005.63"]
+    == ["A Dishwasher leak $5,248.12", "B Behind the dishwasher $48.00", "C Run-off $411.88"]
 }
 
 test "taking a threshold out lets the floor run on" {
@@ -81,7 +81,7 @@ test "a cabinet says why it comes out" {
 test "a line leads to its patch, and a name that's half typed stays with its own" {
   tab = open_tab("/")
   tab.click(css("[data-room='3'] tr:first-child .cause button", showing: "Dishwasher leak"))
-  expect tab.texts(css(".inspector h2")) == ["Patch A"] and tab.count(css(".work.marked")) == 12
+  expect tab.texts(css(".inspector h2")) == ["Patch A"] and tab.count(css(".work.marked")) == 13
   tab.type("Name", "Supply line")
   choose(tab, "Run-off")
   expect tab.texts(css(".patches .name")) == ["Supply line", "Behind the dishwasher", "Run-off"]

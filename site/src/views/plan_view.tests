@@ -100,7 +100,7 @@ test "a patch that's dragged into another room takes its damage with it" {
   drag(tab, (240, 63), (72, 243))
   expect lines_in(tab, 7)[0] == "Replace carpet C Run-off F1 Wet flooring 44 SF × $4.50 $198.00"
   expect lines_in(tab, 2)[0]
-    == "Replace hardwood A Dishwasher leak F3 Continuous floor 144 SF × $12.50 $1,800.00"
+    == "Replace hardwood A Dishwasher leak F2 Finish the room 144 SF × $12.50 $1,800.00"
 }
 
 test "a handle resizes a patch, which then reaches the pantry" {

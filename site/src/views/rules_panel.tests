@@ -26,6 +26,12 @@ test "a line leads to its rule, which says what it adds" {
     == "F3 Continuous floor $700.00 / With hardwood or laminate, follow the same floor through openings, up to the next threshold."
 }
 
+test "F2 says what counts as one room" {
+  expect card(open_rules(), "rest_of_room").ends_with(
+    "With hardwood, laminate, vinyl plank or carpet, replace the rest of a wet room's floor. Rooms count as one where a No wall opening joins them, with no threshold and the same finish on both sides."
+  )
+}
+
 test "the flooring rules change the flooring" {
   tab = open_rules()
   tab.click("Lay flooring under built-ins")
