@@ -1,4 +1,4 @@
-import ../model/fixtures { cabinet, three_rooms }
+import ../model/fixtures { cabinet, l_shape, three_rooms }
 import ../model/geometry { Side, rect }
 
 fn dragged(house: Plan, tool: Tool, from: (Int, Int), to: (Int, Int)) -> Thing? {
@@ -41,6 +41,13 @@ test "a doorway near a corner slides clear of it" {
   some(:opening(opening)) =
     dragged(three_rooms(), :opening, (9, -2), (9, -2)) else panic("no opening")
   expect opening.run == Run { axis: :x, at: 0, span: Span(0, 32) }
+}
+
+test "an opening takes the whole of a shared wall, from either end and either side" {
+  x = each(166, 168, 170)
+  (from, to) = each((72, 144), (144, 72))
+  expect dragged(Plan { ..l_shape(), openings: [] }, :opening, (x, from), (x, to))
+    == :opening(Opening { id: 3, run: Run { axis: :y, at: 168, span: Span(72, 144) } })
 }
 
 test "a cabinet backs onto a near wall and meets its neighbor, or else stands free" {

@@ -42,7 +42,8 @@ test "an L-shaped room that's drawn as Help says gets all of its carpet" {
   }
 
   use_tool(tab, "Opening")
-  drag(tab, (228, 150), (228, 186))
+  drag(tab, (228, 132), (228, 204))
+  expect tab.texts(css("#plan .measure")) == ["6'"]
   tab.type("Kind", "No wall")
   use_tool(tab, "Wet floor")
   drag(tab, (84, 84), (120, 120))

@@ -47,6 +47,22 @@ test "a doorway lets the floor through to the living room" {
     == "Replace hardwood A Dishwasher leak F3 Continuous floor 156 SF × $12.50 $1,950.00"
 }
 
+test "a drag north from a corner wets the west wall, as its preview shows" {
+  (corner, room, name, other) = each((300, 7, "Bedroom", 6), (192, 6, "Bath", 7))
+  tab = open_tab("/")
+  use_tool(tab, "Wet wall")
+  hold(tab, (0, corner), (0, corner - 60))
+  expect ["x", "y", "width", "height"].map(it => tab.attribute(css("#plan .outline"), it) else "")
+    == ["0", "{corner - 60}", "5", "60"]
+  tab.pointer_up()
+  expect tab.name_of(css("#wall")) == "{name}, west wall"
+  expect lines_in(tab, room) == [
+    "Replace wallboard D Wet wall W1 Flood cut 12 SF × $4.00 $48.00",
+    "Replace baseboard D Wet wall B1 Wet baseboard 6 LF × $5.00 $30.00",
+  ]
+  expect lines_in(tab, other) == [] and total(tab) == "$5,786.00"
+}
+
 test "a room over another is refused, with the reason" {
   tab = open_tab("/")
   use_tool(tab, "Room")
