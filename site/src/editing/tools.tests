@@ -1,5 +1,7 @@
-import ../model/fixtures { cabinet, l_shape, three_rooms }
+import ../model/fixtures { cabinet, carpeted, l_shape, three_rooms }
 import ../model/geometry { Side, rect }
+import ../model/sample
+import ./picking
 
 fn dragged(house: Plan, tool: Tool, from: (Int, Int), to: (Int, Int)) -> Thing? {
   drawn(
@@ -60,4 +62,108 @@ test "a cabinet backs onto a near wall and meets its neighbor, or else stands fr
 
 test "with no rooms, there's nowhere to put an opening, a cabinet or a wet wall" {
   expect dragged(Plan {}, each(Tool.opening, :cabinet, :wet_wall), (0, 0), (9, 9)) is none
+}
+
+// Between them, these have one to four rooms at a corner, the least rooms that there can be, and
+// walls that are only six inches apart.
+fn houses() -> List<Plan> {
+  boxes = [
+    rect(0, 0, 24, 24), rect(24, 0, 24, 24), rect(0, 24, 24, 24), rect(24, 24, 48, 48),
+    rect(78, 12, 48, 48),
+  ]
+  [sample.house(), l_shape(), Plan { rooms: List.filled_by(5, i => carpeted(i + 1, boxes[i])) }]
+}
+
+fn corners_of(house: Plan) -> List<Point> {
+  house.rooms.flat_map(
+    it => [it.box.x.from, it.box.x.to].flat_map(x => [it.box.y.from, it.box.y.to].map(y => Point {
+      x,
+      y,
+    }))
+  )
+}
+
+// A drag along a wall, in the wall's own terms. It keeps `inset` inches into the wall's room.
+data Stroke { wall: Wall, from: Int, to: Int, inset: Int }
+
+fn Stroke.point(self, along: Int) -> Point {
+  @wall.room.box.band(@wall.side, Span(along, along), @inset, @inset).middle()
+}
+
+fn Stroke.stretch(self) -> Span { Span(min(@from, @to), max(@from, @to)) }
+
+// The strokes are in whole steps and have little slack, so that no snap moves their ends.
+fn Stroke.draw(self, house: Plan, tool: Tool) -> Thing? {
+  drawn(house, tool, :base, @point(@from), Pointer { point: @point(@to), slack: 1 })
+}
+
+// Drags each way along each wall, from around every corner that's on it. Some run past its end.
+fn strokes_from_corners(house: Plan) -> List<Stroke> {
+  var strokes = List<Stroke>()
+  for wall in house.rooms.flat_map(room => Side.all.map(side => Wall { room, side })) {
+    on_wall = Set.of(
+      corners_of(house)
+        .filter(it => wall.run().widened(1).grown(1).has(it))
+        .map(it => it.along(wall.side.axis))
+    )
+    for corner in on_wall {
+      for from in [-9, -3, 0, 3, 9].map(it => corner + it) {
+        for to in [-240, -60, -24, -12, 12, 24, 60, 240].map(it => from + it) {
+          for inset in [-2, 0, 2, 7] { strokes.push(Stroke { wall, from, to, inset }) }
+        }
+      }
+    }
+  }
+
+  strokes.filter(it => it.stretch().shared(it.wall.run().span).length() >= 12)
+}
+
+test "an opening that's dragged along any wall, from any corner, is just what was dragged" {
+  house = houses()[each(0..3)]
+  for stroke in strokes_from_corners(house) {
+    some(:opening(opening)) = stroke.draw(house, :opening) else panic("no opening")
+    wanted = Run { ..stroke.wall.run(), span: stroke.stretch() }
+    expect opening.run.is_in_line_with(wanted) and wanted.contains(opening.run)
+    expect house.rooms.any(it => it.has_wall_at(opening.run))
+    if stroke.wall.run().contains(wanted) { expect opening.run == wanted }
+
+    // It's then selected, and the wall view has to turn to a wall that it's in.
+    faced = picking.wall_for(house, :opening(opening), :north) else panic("no wall")
+    expect faced.run().overlaps(opening.run)
+  }
+}
+
+test "a wall that's wetted from any corner is the one that was dragged along, as far as its end" {
+  house = houses()[each(0..3)]
+  for stroke in strokes_from_corners(house) {
+    some(:patch(patch)) = stroke.draw(house, :wet_wall) else panic("no patch")
+    :wall(wet) = patch.wet else panic("no wet wall")
+    (wall, wanted) = (stroke.wall, Run { ..stroke.wall.run(), span: stroke.stretch() })
+    face = (house.room(wet.room) else panic("no room")).box.edge(wet.side)
+    expect face.is_in_line_with(wanted) and wet.span == wanted.span.shared(face.span)
+
+    has_one_face = house.rooms.count(it => it.box.overlaps(wanted.widened(1))) == 1
+    if stroke.inset > 0 or has_one_face { expect (wet.room, wet.side) == (wall.room.id, wall.side) }
+  }
+}
+
+type Reach = Int where -40 <= it <= 40
+
+test "a click, or a drag from over a foot from any corner, goes on the wall nearest its start" (
+  place: (Reach, Reach),
+  by: (Reach, Reach),
+) {
+  house = sample.house()
+  corners = corners_of(house)
+  for corner in corners {
+    start = Point { x: corner.x + place.0, y: corner.y + place.1 }
+    is_clear = corners.all(it => (it.x - start.x).pow(2) + (it.y - start.y).pow(2) > 144)
+    end = if is_clear { (start.x + by.0, start.y + by.1) } else { (start.x, start.y) }
+    nearest = snapping.nearest_wall(house, start) else panic("no wall")
+    expect dragged(house, :opening, (start.x, start.y), end) is some(:opening(opening))
+      and nearest.run().contains(opening.run)
+    expect dragged(house, :wet_wall, (start.x, start.y), end) is some(:patch(patch))
+      and patch.wet is :wall(wet)
+      and (wet.room, wet.side) == (nearest.room.id, nearest.side)
+  }
 }
