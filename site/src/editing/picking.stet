@@ -97,7 +97,10 @@ pub fn grab(plan: Plan, selected: Thing?, pointer: Pointer) -> (Thing, Grip)? {
 pub fn wall_for(plan: Plan, thing: Thing, facing: Side) -> Wall? {
   match thing {
     :room(room) => Wall { room, side: facing }
-    :opening(opening) => snapping.nearest_wall(plan, opening.run.widened(0).middle())
+    :opening(opening) => snapping.nearest_of(
+      snapping.all_walls(plan).filter(it => it.run().overlaps(opening.run)),
+      opening.run.widened(0).middle(),
+    )
     :cabinet(cabinet) => Wall { room: try plan.room(cabinet.room), side: cabinet.back }
     :patch(patch) => match patch.wet {
       :floor(box) => Wall { room: try snapping.room_at(plan, box.middle()), side: facing }

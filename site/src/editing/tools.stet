@@ -21,7 +21,7 @@ pub fn drawn(plan: Plan, tool: Tool, kind: CabinetKind, start: Point, pointer: P
       new_patch(plan, :floor(box_between(plan, start, pointer, fine_step, least_size, usual_patch)))
     )
     :wet_wall => {
-      wall = try snapping.nearest_wall(plan, start)
+      wall = try snapping.dragged_wall(plan, start, pointer.point, one_face: true)
       span = stretch_of(wall, start, pointer, usual_patch)
       :patch(new_patch(plan, :wall(WetWall {
         room: wall.room.id,
@@ -35,11 +35,17 @@ pub fn drawn(plan: Plan, tool: Tool, kind: CabinetKind, start: Point, pointer: P
       :room(Room { id, name: unused_name("Room", plan.rooms.map(it => it.name)), box })
     }
     :opening => {
-      wall = try snapping.nearest_wall(plan, start)
-      :opening(Opening {
-        id,
-        run: Run { ..wall.run(), span: stretch_of(wall, start, pointer, usual_door) },
-      })
+      wall = try snapping.dragged_wall(plan, start, pointer.point)
+
+      // From a corner, it also snaps to the next room's, so that it can take just a shared wall.
+      corners = if snapping.leaves_a_corner(plan, start, pointer.point) {
+        snapping.corners_on(plan, wall)
+      } else {
+        []
+      }
+
+      span = stretch_of(wall, start, pointer, usual_door, guides: corners)
+      :opening(Opening { id, run: Run { ..wall.run(), span } })
     }
     :cabinet => {
       wall = try snapping.nearest_wall(plan, pointer.point)
@@ -86,7 +92,7 @@ fn box_between(
   )
 }
 
-fn stretch_of(wall: Wall, start: Point, pointer: Pointer, usual: Int) -> Span {
+fn stretch_of(wall: Wall, start: Point, pointer: Pointer, usual: Int, guides: [Int] = []) -> Span {
   axis = wall.side.axis
   stretch_within(
     wall.run().span,
@@ -94,12 +100,20 @@ fn stretch_of(wall: Wall, start: Point, pointer: Pointer, usual: Int) -> Span {
     pointer.point.along(axis),
     pointer.slack,
     usual,
+    guides: guides,
   )
 }
 
 // A drag stops at a wall's ends, and a click slides clear of them.
-pub fn stretch_within(ends: Span, start: Int, end: Int, slack: Int, usual: Int) -> Span {
-  Magnet { guides: [ends.from, ends.to], slack, step: fine_step }.stretch(
+pub fn stretch_within(
+  ends: Span,
+  start: Int,
+  end: Int,
+  slack: Int,
+  usual: Int,
+  guides: [Int] = [],
+) -> Span {
+  Magnet { guides: [ends.from, ends.to] + guides, slack, step: fine_step }.stretch(
     start.clamp(ends.from, ends.to),
     end.clamp(ends.from, ends.to),
     least_size,

@@ -52,6 +52,37 @@ test "an opening takes the whole of a shared wall, from either end and either si
     == :opening(Opening { id: 3, run: Run { axis: :y, at: 168, span: Span(72, 144) } })
 }
 
+test "an opening that's dragged about the length of a shared wall takes just that, to the inch" {
+  house = Plan { rooms: [carpeted(1, rect(0, 0, 96, 100)), carpeted(2, rect(96, 41, 96, 120))] }
+  (x, miss) = (each(94, 96, 98), each(-3, 0, 3))
+  (from, to) = each((41, 100), (100, 41))
+  expect dragged(house, :opening, (x, from + miss), (x, to - miss))
+    == :opening(Opening { id: 3, run: Run { axis: :y, at: 96, span: Span(41, 100) } })
+}
+
+fn wetted(from: (Int, Int), to: (Int, Int)) -> (Int, Side, Span) {
+  some(:patch(patch)) = dragged(three_rooms(), :wet_wall, from, to) else panic("no patch")
+  :wall(wet) = patch.wet else panic("no wet wall")
+  (wet.room, wet.side, wet.span)
+}
+
+test "a drag from a corner wets the side that most of it is on, wherever it begins" {
+  expect wetted((each(118, 120, 122), 0), (115, 60)) == (1, Side.east, Span(0, 60))
+  expect wetted((each(118, 120, 122), 120), (125, 60)) == (2, Side.west, Span(60, 120))
+  expect wetted((120, 120), (120, 60)) == (2, Side.west, Span(60, 120))
+}
+
+test "a drag's direction counts from a foot long, and up to a foot from a corner" {
+  expect wetted((0, 0), (0, 12)) == (1, Side.west, Span(0, 12))
+  expect wetted((0, 0), (0, 11)).1 == :north
+  expect wetted((12, 0), (12, 60)) == (1, Side.west, Span(0, 60))
+  expect wetted((12, 1), (12, 60)).1 == :north
+}
+
+test "a drag that heads away from every wall goes on the one nearest its start" {
+  expect wetted((3, -1), (3, -60)) == (1, Side.north, Span(0, 36))
+}
+
 test "a cabinet backs onto a near wall and meets its neighbor, or else stands free" {
   house = Plan { ..three_rooms(), cabinets: [cabinet(21, :base, 25)] }
   expect cabinet_at(house, 65, 20) == (rect(49, 0, 24, 24), Side.north)
