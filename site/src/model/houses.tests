@@ -1,0 +1,177 @@
+// Draws a small, crowded house and a company's rules from a seed. Lengths are mostly multiples of
+// six inches, so that things often meet exactly, and otherwise an inch off, so that they just miss.
+import random { Rng }
+import ./faults
+import ./geometry { Rect, Run, Side, Span, opposite, rect }
+import ./job { Job }
+import ./plan { Cabinet, CabinetKind, Finish, Opening, Patch, Plan, Room, WetWall }
+import ./policy { FloorTerms, Inches, Policy, Price, Reach, Usd }
+
+pub fn drawn_job(seed: Int) -> Job {
+  var rng = random.new(seed)
+  Job { title: "", plan: drawn_plan(edit rng), policy: drawn_policy(edit rng) }
+}
+
+fn drawn_plan(edit rng: Rng) -> Plan {
+  var house = Plan {}
+  usual = one_of(edit rng, Finish.all)
+  for id in 1..=6 {
+    room = Room {
+      id,
+      name: "Room {id}",
+      box: room_box(edit rng, house),
+      finish: if rng.chance(0.7) { usual } else { one_of(edit rng, Finish.all) },
+      ceiling: one_of(edit rng, [84, 96, 96, 120]),
+    }
+
+    add_if_it_fits(edit house, it => it.rooms.push(room))
+  }
+
+  for id in 11..=20 {
+    opening = drawn_opening(edit rng, house, id)
+    add_if_it_fits(edit house, it => it.openings.push(opening))
+  }
+
+  for id in 31..=50 {
+    cabinet = drawn_cabinet(edit rng, house, id)
+    add_if_it_fits(edit house, it => it.cabinets.push(cabinet))
+  }
+
+  for number in 1..=rng.between(1, 4) {
+    patch = drawn_patch(edit rng, house, number)
+    add_if_it_fits(edit house, it => it.patches.push(patch))
+  }
+
+  // Ids say nothing about the order that things are in.
+  rng.shuffle(edit house.rooms)
+  rng.shuffle(edit house.patches)
+  house
+}
+
+fn add_if_it_fits(edit house: Plan, add: fn(edit Plan)) {
+  var changed = copy house
+  add(edit changed)
+  if faults.first_fault(changed) is none { house = changed }
+}
+
+fn one_of<T: Copy>(edit rng: Rng, choices: [T]) -> T {
+  rng.choice(choices) else panic("there's always a choice")
+}
+
+fn inches(edit rng: Rng, least: Int, most: Int) -> Int {
+  rng.between(least / 6, most / 6) * 6 + one_of(edit rng, [0, 0, 0, 0, 0, 0, 1, -1])
+}
+
+fn stretch_of(edit rng: Rng, wall: Span, longest: Int) -> Span {
+  from = wall.from + inches(edit rng, -6, wall.length())
+  Span(from, from + inches(edit rng, 6, longest)).slid_into(wall)
+}
+
+// Each room after the first is outside some wall of another.
+fn room_box(edit rng: Rng, house: Plan) -> Rect {
+  (length, depth) = (inches(edit rng, 30, 66), inches(edit rng, 30, 66))
+  neighbor = rng.choice(house.rooms) else return rect(-24, -18, length, depth)
+  side = one_of(edit rng, Side.all)
+  from = neighbor.box.edge(side).span.from + inches(edit rng, -24, 24)
+  gap = if rng.chance(0.1) { 1 } else { 0 }
+  neighbor.box.band(side, Span(from, from + length), -gap - depth, -gap)
+}
+
+// A side of a room, which more often than not has another room behind some of it.
+fn drawn_wall(edit rng: Rng, house: Plan) -> (Room, Side) {
+  room = one_of(edit rng, house.rooms)
+  shared = Side.all.filter(
+    side => house.rooms.any(it => it.box.edge(opposite(side)).overlaps(room.box.edge(side)))
+  )
+  if rng.chance(0.6) and rng.choice(shared) is some(side) { return (room, side) }
+  (room, one_of(edit rng, Side.all))
+}
+
+fn drawn_opening(edit rng: Rng, house: Plan, id: Int) -> Opening {
+  (room, side) = drawn_wall(edit rng, house)
+  wall = room.box.edge(side)
+  Opening {
+    id,
+    run: Run { ..wall, span: stretch_of(edit rng, wall.span, 36) },
+    kind: if rng.chance(0.6) { :doorway } else { :open },
+    has_threshold: rng.chance(0.25),
+  }
+}
+
+// Half of the cabinets carry on a row, so that countertops have runs.
+fn drawn_cabinet(edit rng: Rng, house: Plan, id: Int) -> Cabinet {
+  kind = one_of(edit rng, CabinetKind.all)
+  if house.cabinets.last() is some(last) and rng.chance(0.5) {
+    beside = if last.back.axis == :x { Side.east } else { Side.south }
+    box = last.box.band(beside, last.box.edge(beside).span, -inches(edit rng, 6, 18), 0)
+    return Cabinet { ..last, id, kind, box }
+  }
+
+  (room, back) = (one_of(edit rng, house.rooms), one_of(edit rng, Side.all))
+  span = stretch_of(edit rng, room.box.edge(back).span, 24)
+  gap = one_of(edit rng, [0, 0, 0, 0, 1, 6, 7])
+  box = room.box.band(back, span, gap, gap + inches(edit rng, 6, 18))
+  Cabinet { id, room: room.id, kind, box, back }
+}
+
+fn drawn_patch(edit rng: Rng, house: Plan, number: Int) -> Patch {
+  (room, side) = drawn_wall(edit rng, house)
+  span = stretch_of(edit rng, room.box.edge(side).span, 36)
+  near = inches(edit rng, -12, 12)
+  height = one_of(edit rng, [1, 6, 12, 13, 24, 36, 37, 54, 80, 81, room.ceiling])
+  Patch {
+    id: 100 + number,
+    number,
+    name: "Patch {number}",
+    wet: if rng.chance(0.6) {
+      :floor(
+        room.box.band(
+          side,
+          span.grown(inches(edit rng, 0, 6)),
+          near,
+          near + inches(edit rng, 6, 36),
+        )
+      )
+    } else {
+      :wall(WetWall { room: room.id, side, span, height })
+    },
+  }
+}
+
+fn drawn_policy(edit rng: Rng) -> Policy {
+  heights: List<Inches> = [0, 16, 24, 48, 54, 55, 80, 81, 100, 360]
+  Policy {
+    hardwood: drawn_terms(edit rng),
+    laminate: drawn_terms(edit rng),
+    vinyl: drawn_terms(edit rng),
+    carpet: drawn_terms(edit rng),
+    tile: drawn_terms(edit rng),
+    floor_margin: drawn_margin(edit rng),
+    floors_under_built_ins: rng.chance(0.3),
+    cut_heights: rng.sample(heights, rng.between(0, 4)),
+    cut_clearance: drawn_margin(edit rng),
+    wall_margin: drawn_margin(edit rng),
+    wick_height: one_of(edit rng, [0, 0, 0, 1, 12, 81, 360]),
+    opens_far_side: rng.chance(0.5),
+    replaces_whole_baseboard: rng.chance(0.3),
+    working_room: drawn_margin(edit rng),
+    lifts_whole_countertop: rng.chance(0.6),
+    wallboard_price: drawn_price(edit rng),
+    baseboard_price: drawn_price(edit rng),
+    cabinet_price: drawn_price(edit rng),
+    appliance_price: drawn_price(edit rng),
+    countertop_price: drawn_price(edit rng),
+  }
+}
+
+fn drawn_terms(edit rng: Rng) -> FloorTerms {
+  FloorTerms {
+    reach: one_of(edit rng, [Reach.wet_area, :whole_room, :to_threshold, :to_threshold]),
+    takes_baseboard: rng.chance(0.5),
+    price: drawn_price(edit rng),
+  }
+}
+
+fn drawn_margin(edit rng: Rng) -> Inches { one_of(edit rng, [0, 1, 5, 6, 6, 12, 12]) }
+
+fn drawn_price(edit rng: Rng) -> Price { Usd.units(rng.between(0, 20_000)) }
