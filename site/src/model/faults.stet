@@ -27,6 +27,9 @@ pub table Fault    | message: Str {
 }
 
 pub fn first_fault(plan: Plan) -> Fault? {
+  // A file may hold any numbers at all.
+  claim never panics
+
   if not are_distinct(plan.ids()) or not are_distinct(plan.patches.map(it => it.number)) {
     return :bad_ids
   }
@@ -73,7 +76,7 @@ fn box_fault(box: Rect) -> Fault? {
 }
 
 fn room_fault(room: Room) -> Fault? {
-  if box_fault(room.box) == :too_far { return :too_far }
+  if span_fault(room.box.x) == :too_far or span_fault(room.box.y) == :too_far { return :too_far }
   if min(room.box.x.length(), room.box.y.length()) < least_room { return :room_too_small }
   if not (lowest_ceiling <= room.ceiling <= highest_ceiling) { return :odd_ceiling }
   none

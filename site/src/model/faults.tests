@@ -43,3 +43,8 @@ test "patches are lettered past Z" {
   letters = [1, 2, 26, 27, 53].map(it => puddle(it, rect(0, 0, 12, 12)).letter())
   expect letters == ["A", "B", "Z", "AA", "BA"]
 }
+
+test "a room that's too narrow one way and endless the other is refused" {
+  endless = Rect(Span(0, 1), Span(-Int.max_value(), Int.max_value()))
+  expect fault_after(it => it.rooms[0].box = endless) == :too_far
+}

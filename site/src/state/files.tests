@@ -102,6 +102,14 @@ test "a damaged file, or one with an impossible plan, changes nothing" {
   expect total(tab) == sample_total and tab.is_disabled("Undo")
 }
 
+test "a file whose room has no width and no end is refused like any other" {
+  kitchen = `"x":{"from":84,"to":252},"y":{"from":0,"to":144}`
+  endless = `"x":{"from":0,"to":1},"y":{"from":-9000000000000000000,"to":9000000000000000000}`
+  tab = open_tab("/")
+  open_text(tab, json.encode(store.sample_job()).replace(kitchen, endless))
+  expect tab.has_text(css(".toast"), "nothing was changed")
+}
+
 test "the spreadsheet has each line of the estimate" {
   tab = open_tab("/")
   choose(tab, "Export estimate as CSV")
