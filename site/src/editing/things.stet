@@ -1,4 +1,5 @@
 // Every change to a plan either puts one thing on it or removes one.
+import ../model/buildable { is_buildable }
 import ../model/faults { Fault }
 import ../model/geometry { Point, Rect, Side, Span }
 import ../model/plan { Cabinet, Opening, Patch, Plan, Room }
@@ -27,7 +28,7 @@ pub fn next_id(plan: Plan) -> Int { (plan.ids().max() else 0) + 1 }
 
 // Adds a thing, or replaces the one that has its id.
 pub fn put(take plan: Plan, thing: Thing) -> Plan fails Fault {
-  claim if succeeds { faults.first_fault(result) is none }
+  claim if succeeds { faults.first_fault(result) is none and is_buildable(result) }
 
   match thing {
     :room(room) => {

@@ -1,4 +1,5 @@
 // What makes a plan impossible to build. Every edit, and every file that's opened, is checked here.
+import ./buildable
 import ./geometry { Rect, Span }
 import ./plan { Cabinet, Opening, Patch, Plan, Room }
 
@@ -27,6 +28,8 @@ pub table Fault    | message: Str {
 }
 
 pub fn first_fault(plan: Plan) -> Fault? {
+  claim (result is none) == buildable.is_buildable(plan)
+
   // A file may hold any numbers at all.
   claim never panics
 
@@ -46,6 +49,10 @@ pub fn first_fault(plan: Plan) -> Fault? {
 }
 
 fn any_two<T>(items: [T], clash: fn(T, T) -> Bool) -> Bool {
+  claim result == (any j in 0..items.size {
+    any i in 0..j { clash(items[i], items[j]) }
+  })
+
   for later in 0..items.size {
     if items[..later].any(earlier => clash(earlier, items[later])) { return true }
   }
@@ -54,6 +61,8 @@ fn any_two<T>(items: [T], clash: fn(T, T) -> Bool) -> Bool {
 }
 
 fn are_distinct(numbers: [Int]) -> Bool {
+  claim result == buildable.is_numbering(numbers)
+
   numbers.all(it => 1 <= it <= highest_id) and Set.of(numbers).size == numbers.size
 }
 
@@ -76,6 +85,8 @@ fn box_fault(box: Rect) -> Fault? {
 }
 
 fn room_fault(room: Room) -> Fault? {
+  claim (result is none) == buildable.is_sound_room(room)
+
   if span_fault(room.box.x) == :too_far or span_fault(room.box.y) == :too_far { return :too_far }
   if min(room.box.x.length(), room.box.y.length()) < least_room { return :room_too_small }
   if not (lowest_ceiling <= room.ceiling <= highest_ceiling) { return :odd_ceiling }
@@ -83,17 +94,23 @@ fn room_fault(room: Room) -> Fault? {
 }
 
 fn opening_fault(plan: Plan, opening: Opening) -> Fault? {
+  claim (result is none) == buildable.is_on_a_wall(plan, opening)
+
   if not plan.rooms.any(it => it.has_wall_at(opening.run)) { return :off_the_wall }
   span_fault(opening.run.span)
 }
 
 fn cabinet_fault(plan: Plan, cabinet: Cabinet) -> Fault? {
+  claim (result is none) == buildable.is_in_its_room(plan, cabinet)
+
   room = plan.room(cabinet.room) else return :outside_room
   if not room.box.contains(cabinet.box) { return :outside_room }
   box_fault(cabinet.box)
 }
 
 fn patch_fault(plan: Plan, patch: Patch) -> Fault? {
+  claim (result is none) == buildable.is_sound_patch(plan, patch)
+
   match patch.wet {
     :floor(box) => box_fault(box)
     :wall(wet) => {
