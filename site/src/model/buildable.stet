@@ -92,6 +92,13 @@ pub spec fn are_cabinets_apart(cabinets: [Cabinet]) -> Bool {
   }
 }
 
+pub proof fn ids_find_their_own(plan: Plan) {
+  require is_numbering(plan.ids())
+  claim every room in plan.rooms { plan.room(room.id) == room }
+  claim every cabinet in plan.cabinets { plan.cabinet(cabinet.id) == cabinet }
+  claim every patch in plan.patches { plan.patch(patch.id) == patch }
+}
+
 // The same rules again, in terms of the harm that they prevent.
 
 pub proof fn no_floor_is_in_two_rooms(plan: Plan, point: Point) {

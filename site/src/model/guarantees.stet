@@ -1,7 +1,8 @@
 // What's true of the whole repair, for every plan and whatever the company's settings are.
+import ./baseboard
 import ./cabinets
 import ./flooring
-import ./geometry { Point }
+import ./geometry { Point, Side }
 import ./ledger { Entry, Part, Spot }
 import ./plan { Cabinet, Patch, Plan, Room, WetWall }
 import ./policy { Policy }
@@ -106,6 +107,48 @@ pub proof fn no_wet_wallboard_is_left(
   claim scope.of(plan, policy).includes(spot)
 
   prove scope.asked_by(plan, policy, patch, :flood_cut).any(it => it.covers(spot))
+}
+
+pub proof fn no_wet_baseboard_is_left(
+  plan: Plan,
+  policy: Policy,
+  patch: Patch,
+  room: Room,
+  side: Side,
+  foot: Point,
+) {
+  require plan.patches.has(patch) and plan.rooms.has(room) and plan.room(room.id) == room
+  require baseboard.is_trimmed(plan, room, side, foot)
+    and wallboard.wets_foot(patch, room, side, foot)
+
+  spec spot = baseboard.spot_above(room, side, foot)
+  claim scope.of(plan, policy).includes(spot)
+
+  prove Side.all.has(side) and Rule.all.has(:wet_baseboard)
+  prove scope.asked_by(plan, policy, patch, :wet_baseboard).any(it => it.covers(spot))
+  part = scope.asked_by(plan, policy, patch, :wet_baseboard).first_where(it => it.covers(spot))
+    else return
+  is_entered(plan, policy, patch, :wet_baseboard, part, spot)
+}
+
+// That goes for an appliance too, but not for a cabinet that hangs over the water.
+pub proof fn no_cabinet_is_left_in_the_water(
+  plan: Plan,
+  policy: Policy,
+  patch: Patch,
+  cabinet: Cabinet,
+  point: Point,
+) {
+  require plan.patches.has(patch) and plan.cabinets.has(cabinet) and cabinet.kind != :upper
+  require flooring.is_wet(patch, point) and cabinet.box.has(point)
+
+  spec spot = Spot { surface: :cabinet(cabinet.id), point: Point { x: 0, y: 0 } }
+  claim scope.of(plan, policy).includes(spot)
+
+  prove Rule.all.has(:wet_beneath)
+  prove cabinets.wet_beneath(plan, patch).has(cabinet)
+  prove scope.asked_by(plan, policy, patch, :wet_beneath).has(cabinets.removal(cabinet))
+  is_entered(plan, policy, patch, :wet_beneath, cabinets.removal(cabinet), spot)
 }
 
 pub proof fn no_cabinet_is_left_in_the_way(

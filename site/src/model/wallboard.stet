@@ -1,7 +1,7 @@
 // Rules W1 to W3 say which wallboard a patch takes.
 import ./geometry { Point, Rect, Side, Span, opposite }
 import ./ledger { Part }
-import ./plan { Patch, Plan, Room, WetWall, door_height }
+import ./plan { Opening, Patch, Plan, Room, WetWall, door_height }
 import ./policy { Policy }
 
 // One face of a wall, as it's seen from its room.
@@ -16,8 +16,25 @@ pub fn gaps(plan: Plan, room: Room, side: Side) -> List<Rect> {
   })
 }
 
+// Whether an opening is at this inch along one of a room's walls.
+pub spec fn opens(opening: Opening, room: Room, side: Side, inch: Int) -> Bool {
+  run = opening.run
+  run.span.has(inch) and match side {
+    :north => run.axis == :x and run.at == room.box.y.from
+    :east => run.axis == :y and run.at == room.box.x.to
+    :south => run.axis == :x and run.at == room.box.y.to
+    :west => run.axis == :y and run.at == room.box.x.from
+  }
+}
+
+// There's wallboard from corner to corner and from floor to ceiling, except in an opening. A
+// doorway is 80 inches high.
 pub spec fn is_board(plan: Plan, room: Room, side: Side, point: Point) -> Bool {
-  face(room, side).has(point) and not gaps(plan, room, side).any(it => it.has(point))
+  (if side is :north | :south { room.box.x } else { room.box.y }).has(point.x)
+    and 0 <= point.y < room.ceiling
+    and not (any opening in plan.openings {
+      opens(opening, room, side, point.x) and (opening.kind == :open or point.y < 80)
+    })
 }
 
 // The wallboard within an area of a face.
@@ -29,8 +46,24 @@ pub fn board_in(plan: Plan, room: Room, side: Side, area: Rect) -> List<Rect> {
   face(room, side).shared(area).without(gaps(plan, room, side))
 }
 
+// Whether a square inch of floor is in a room, and at the foot of one of its walls.
+pub spec fn is_at_foot(room: Room, side: Side, point: Point) -> Bool {
+  room.box.has(point) and match side {
+    :north => point.y == room.box.y.from
+    :east => point.x == room.box.x.to - 1
+    :south => point.y == room.box.y.to - 1
+    :west => point.x == room.box.x.from
+  }
+}
+
 // Where an area of floor comes up to one of a room's walls, if it does.
 pub fn contact(room: Room, side: Side, area: Rect) -> Span? {
+  claim every foot: Point {
+    if is_at_foot(room, side, foot) {
+      area.has(foot) == (result is some(span) and span.has(foot.along(side.axis)))
+    }
+  }
+
   inside = room.box.shared(area)
   if inside.is_empty() or inside.edge(side).at != room.box.edge(side).at { return none }
   inside.edge(side).span
@@ -85,8 +118,28 @@ pub fn cuts(plan: Plan, policy: Policy, patch: Patch) -> List<Part> {
   flood_cut(plan, policy, patch) + wicking(plan, policy, patch) + far_side(plan, policy, patch)
 }
 
+// Whether a patch lies at this foot of a wall, or is drawn on the wall above it.
+pub spec fn wets_foot(patch: Patch, room: Room, side: Side, foot: Point) -> Bool {
+  match patch.wet {
+    :floor(water) => water.has(foot)
+    :wall(wet) => wet.room == room.id and wet.side == side and wet.span.has(foot.along(side.axis))
+  }
+}
+
 // The faces that a patch is drawn on, or that it reaches and climbs to `wick_height`.
 pub fn wet_faces(plan: Plan, patch: Patch, wick_height: Int) -> List<WetWall> {
+  claim every room in plan.rooms {
+    every side in Side.all {
+      every foot: Point {
+        if is_at_foot(room, side, foot) and wets_foot(patch, room, side, foot) {
+          result.any(
+            it => it.room == room.id and it.side == side and it.span.has(foot.along(side.axis))
+          )
+        }
+      }
+    }
+  }
+
   match patch.wet {
     :wall(wet) => [wet]
     :floor(_) => walls_reached(plan, patch, wick_height)
