@@ -1,4 +1,5 @@
 // Adds the ledger up into lines, one for each item that a patch needs in a room under a rule.
+import ./geometry { square_inches }
 import ./ledger { Cause, Entry, Ledger }
 import ./plan { CabinetKind, Finish, Plan }
 import ./policy { Policy, Usd }
@@ -46,7 +47,25 @@ pub fn Item.label(self) -> Text {
   }
 }
 
+// The price that Company rules shows for an item.
+spec fn listed_price(item: Item, policy: Policy) -> Usd {
+  match item {
+    :flooring(:hardwood) => policy.hardwood.price
+    :flooring(:laminate) => policy.laminate.price
+    :flooring(:vinyl) => policy.vinyl.price
+    :flooring(:carpet) => policy.carpet.price
+    :flooring(:tile) => policy.tile.price
+    :wallboard => policy.wallboard_price
+    :baseboard => policy.baseboard_price
+    :cabinet(:base | :sink | :vanity | :pantry | :upper) => policy.cabinet_price
+    :cabinet(:dishwasher | :range | :fridge | :washer) => policy.appliance_price
+    :countertop => policy.countertop_price
+  }
+}
+
 pub fn Item.price(self, policy: Policy) -> Usd {
+  claim result == listed_price(self, policy)
+
   match self {
     :flooring(finish) => policy.terms(finish).price
     :wallboard => policy.wallboard_price
@@ -60,8 +79,19 @@ pub fn Item.price(self, policy: Policy) -> Usd {
   }
 }
 
+// Whether a heading has an entry's room, its cause, and the material that's really there.
+pub spec fn Heading.describes(self, plan: Plan, entry: Entry) -> Bool {
+  @room == entry.part.room and @cause == entry.cause and match entry.part.surface {
+    :floor => plan.room(@room) is some(room) and @item == :flooring(room.finish)
+    :wallboard(_, _) => @item == :wallboard
+    :baseboard(_, _) => @item == :baseboard
+    :cabinet(id) => plan.cabinet(id) is some(cabinet) and @item == :cabinet(cabinet.kind)
+    :countertop(_) => @item == :countertop
+  }
+}
+
 pub fn heading_of(plan: Plan, entry: Entry) -> Heading {
-  claim result.cause == entry.cause and result.room == entry.part.room
+  claim result.describes(plan, entry)
 
   item: Item = match entry.part.surface {
     :floor => :flooring((plan.room(entry.part.room) else panic("flooring is in a room")).finish)
@@ -75,16 +105,23 @@ pub fn heading_of(plan: Plan, entry: Entry) -> Heading {
 }
 
 pub fn lines(plan: Plan, ledger: Ledger) -> List<Line> {
-  // Each line has the patch and the rule of some entry in the ledger.
-  claim every line in result { ledger.entries.any(it => it.cause == line.heading.cause) }
+  // Each line has the room, the item, the patch and the rule of some entry in the ledger.
+  claim every line in result { ledger.entries.any(it => line.heading.describes(plan, it)) }
 
   // Each entry is in just one line, and a line's size is that of its entries.
-  claim every piece in pieces_of(plan, ledger) {
-    result.count(it => it.heading == piece.heading) == 1
+  claim every entry in ledger.entries { result.count(it => it.heading.describes(plan, entry)) == 1 }
+  claim every line in result {
+    line.size == ledger.entries.sum(it => if line.heading.describes(plan, it) {
+      square_inches(it.part.area)
+    } else {
+      0
+    })
   }
 
-  claim every line in result {
-    line.size == size_under(pieces_of(plan, ledger), line.heading)
+  // A line carries on from the room's earlier lines of the same item.
+  claim every i, line in result {
+    line.before
+      == result[..i].sum(it => if is_alike(it.heading, line.heading) { it.size } else { 0 })
   }
 
   sums = add_up(pieces_of(plan, ledger))
@@ -96,14 +133,12 @@ pub fn lines(plan: Plan, ledger: Ledger) -> List<Line> {
   })
 }
 
+spec fn is_alike(a: Heading, b: Heading) -> Bool { a.room == b.room and a.item == b.item }
+
 fn pieces_of(plan: Plan, ledger: Ledger) -> List<Line> {
   claim result.size == ledger.entries.size
   claim every i, entry in ledger.entries {
-    result[i].heading.cause == entry.cause
-      and result[i].heading.room == entry.part.room
-      and result[i].size
-        == (entry.part.area.x.to - entry.part.area.x.from)
-          * (entry.part.area.y.to - entry.part.area.y.from)
+    result[i].heading.describes(plan, entry) and result[i].size == square_inches(entry.part.area)
   }
 
   ledger.entries.map(it => Line { heading: heading_of(plan, it), size: it.part.area.area() })
@@ -137,9 +172,28 @@ pub fn Line.trade(self) -> Trade { trade_of(@heading.item) }
 
 // It's the room's running total of an item that's rounded, and not each line. Otherwise a patch
 // that only split a line in two could add a hundredth of a foot, and a few cents.
-pub fn Line.quantity(self) -> Quantity { @in_units(@before + @size) - @in_units(@before) }
+pub fn Line.quantity(self) -> Quantity {
+  // It's less than a hundredth of a unit from the exact quantity.
+  spec unit = inches_per_unit(@heading.item)
+  claim if @before >= 0 and @size >= 0 { -unit < result.units * unit - @size * 100 < unit }
+
+  @in_units(@before + @size) - @in_units(@before)
+}
+
+spec fn inches_per_unit(item: Item) -> Int {
+  match item {
+    :flooring(_) | :wallboard => 144
+    :baseboard | :countertop => 12
+    :cabinet(_) => 1
+  }
+}
 
 pub fn Line.amount(self, policy: Policy) -> Usd {
+  // It's less than a cent from the quantity times the item's price.
+  claim if @before >= 0 and @size >= 0 {
+    -100 < result.units * 100 - @quantity().units * listed_price(@heading.item, policy).units < 100
+  }
+
   @cost(@before + @size, policy) - @cost(@before, policy)
 }
 

@@ -86,6 +86,10 @@ pub fn Rect.is_empty(self) -> Bool { @x.is_empty() or @y.is_empty() }
 
 pub fn Rect.area(self) -> Int { @x.length() * @y.length() }
 
+pub spec fn square_inches(box: Rect) -> Int {
+  max(0, box.x.to - box.x.from) * max(0, box.y.to - box.y.from)
+}
+
 // A point stands for the square inch that starts at it.
 pub fn Rect.has(self, point: Point) -> Bool { @x.has(point.x) and @y.has(point.y) }
 
