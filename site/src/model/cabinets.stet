@@ -2,7 +2,7 @@
 import ./baseboard
 import ./chain
 import ./flooring
-import ./geometry { Rect, Side, Span, opposite, rect }
+import ./geometry { Rect, Side, rect }
 import ./ledger { Part }
 import ./plan { Cabinet, Patch, Plan, Room }
 import ./policy { Policy }
@@ -13,8 +13,10 @@ pub fn silhouette(cabinet: Cabinet, side: Side) -> Rect {
   Rect(cabinet.box.edge(side).span, cabinet.heights())
 }
 
-pub fn distance_to_wall(cabinet: Cabinet, room: Room, side: Side) -> Int {
-  (room.box.edge(side).at - cabinet.box.edge(side).at).abs()
+// Whether a cabinet is no more than this many inches from one of a room's walls.
+pub fn is_near_wall(cabinet: Cabinet, room: Room, side: Side, inches: Int) -> Bool {
+  (wall, edge) = (room.box.edge(side).at, cabinet.box.edge(side).at)
+  wall.saturating_sub(inches) <= edge <= wall.saturating_add(inches)
 }
 
 // Whether a cabinet has to move before this part can be replaced.
@@ -24,7 +26,7 @@ pub fn is_in_the_way(plan: Plan, policy: Policy, cabinet: Cabinet, part: Part) -
     :wallboard(id, side) | :baseboard(id, side) => {
       if cabinet.room != id { return false }
       room = plan.room(id) else return false
-      distance_to_wall(cabinet, room, side) <= policy.working_room
+      is_near_wall(cabinet, room, side, policy.working_room)
         and silhouette(cabinet, side).overlaps(part.area)
     }
     :cabinet(_) | :countertop(_) => false
@@ -75,7 +77,7 @@ pub fn countertops(plan: Plan, policy: Policy, patch: Patch) -> List<Part> {
       Part {
         room: it.room,
         surface: :countertop(it.id),
-        area: baseboard.strip(Span(0, it.width())),
+        area: baseboard.strip(it.box.edge(it.back).span),
       }
     })
 }

@@ -17,12 +17,14 @@ test "what stands in the water comes out, but not what hangs over it or is besid
 }
 
 test "a wall cabinet comes down only when the cut reaches it" {
-  expect ids(blocking_walls(kitchen(), Policy {}, stain(1, :north, Span(36, 48), 36))) == [22]
-  expect ids(blocking_walls(kitchen(), Policy {}, stain(1, :north, Span(36, 48), 37))) == [22, 25]
+  expect ids(blocking_walls(kitchen(), Policy {}, stain(1, :north, geometry.Span(36, 48), 36)))
+    == [22]
+  expect ids(blocking_walls(kitchen(), Policy {}, stain(1, :north, geometry.Span(36, 48), 37)))
+    == [22, 25]
 }
 
 test "a cabinet blocks a side wall if it leaves no room to work" {
-  east = stain(1, :east, Span(0, 12), 6)
+  east = stain(1, :east, geometry.Span(0, 12), 6)
   expect ids(blocking_walls(kitchen(), Policy { working_room: 6 }, east)) == [24]
   expect ids(blocking_walls(kitchen(), Policy { working_room: 5 }, east)) == []
 }

@@ -46,7 +46,8 @@ pub fn Span.overlaps(self, other: Span) -> Bool { max(@from, other.from) < min(@
 
 pub fn Span.middle(self) -> Int { (@from + @to) / 2 }
 
-pub fn Span.grown(self, by: Int) -> Span { Span(@from - by, @to + by) }
+// A span can't grow past the ends of Int, where there's no room for it to reach anyway.
+pub fn Span.grown(self, by: Int) -> Span { Span(@from.saturating_sub(by), @to.saturating_add(by)) }
 
 pub fn Span.resized(self, length: Int) -> Span { Span(@from, @from + length) }
 

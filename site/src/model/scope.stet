@@ -14,6 +14,8 @@ pub fn asked_by(plan: Plan, policy: Policy, patch: Patch, rule: Rule) -> List<Pa
     if part.surface == :floor { flooring.is_within_reach(plan, policy, patch, part) }
   }
 
+  claim never panics
+
   match rule {
     :wet_floor => flooring.wet_floor(plan, policy, patch)
     :rest_of_room => flooring.rest_of_room(plan, policy, patch)
@@ -61,6 +63,8 @@ pub fn of(plan: Plan, policy: Policy) -> Ledger {
       }
     }
   }
+
+  claim never panics
 
   Ledger.of(needs(plan, policy))
 }

@@ -86,8 +86,8 @@ pub fn cut_height(policy: Policy, water: Int, ceiling: Int) -> Int {
     if height >= needed { result <= height }
   }
 
-  standard =
-    policy.cut_heights.filter(it => it >= water + policy.cut_clearance).min() else return ceiling
+  standard = policy.cut_heights.filter(it => Int(it) - policy.cut_clearance >= water).min()
+    else return ceiling
   min(standard, ceiling)
 }
 

@@ -18,8 +18,8 @@ const baseboard_heights = Span(0, 4)
 pub view WallDrawing(plan: Plan, policy: Policy, ledger: Ledger, wall: Wall) {
   (room, side) = (wall.room, wall.side)
   whole_face = wallboard.face(room, side)
-  near = plan.cabinets_in(room)
-    .filter(it => cabinets.distance_to_wall(it, room, side) <= policy.working_room)
+  near =
+    plan.cabinets_in(room).filter(it => cabinets.is_near_wall(it, room, side, policy.working_room))
 
   <Areas
     class="board"
@@ -90,7 +90,7 @@ fn area_on(plan: Plan, wall: Wall, part: Part) -> Rect? {
 
 fn front_of(plan: Plan, wall: Wall, id: Int) -> Rect? {
   cabinet = try plan.cabinet(id)
-  if cabinets.distance_to_wall(cabinet, wall.room, wall.side) > 0 { return none }
+  if not cabinets.is_near_wall(cabinet, wall.room, wall.side, 0) { return none }
   cabinets.silhouette(cabinet, wall.side)
 }
 
