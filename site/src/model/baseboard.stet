@@ -4,6 +4,7 @@ import ./geometry { Point, Rect, Side, Span }
 import ./ledger { Part, Spot }
 import ./plan { Patch, Plan, Room, WetWall }
 import ./policy { Policy }
+import ./surfaces { is_on_plan, is_on_room }
 import ./wallboard
 
 // Whether there's baseboard on a wall above this square inch of floor.
@@ -25,7 +26,7 @@ pub spec fn spot_above(room: Room, side: Side, foot: Point) -> Spot {
 
 // B1 takes wet baseboard and a margin, or all of that wall's if the company doesn't splice it.
 pub fn wet_baseboard(plan: Plan, policy: Policy, patch: Patch) -> List<Part> {
-  claim every part in result { part.surface is :baseboard(_, _) }
+  claim every part in result { part.surface is :baseboard(_, _) and is_on_plan(plan, part) }
   claim every room in plan.rooms {
     every side in Side.all {
       every foot: Point {
@@ -42,7 +43,7 @@ pub fn wet_baseboard(plan: Plan, policy: Policy, patch: Patch) -> List<Part> {
 }
 
 fn spliced(plan: Plan, policy: Policy, wet: WetWall) -> List<Part> {
-  claim every part in result { part.surface is :baseboard(_, _) }
+  claim every part in result { part.surface is :baseboard(_, _) and is_on_plan(plan, part) }
   claim if plan.room(wet.room) is some(its_room) {
     every foot: Point {
       if is_trimmed(plan, its_room, wet.side, foot) and wet.span.has(foot.along(wet.side.axis)) {
@@ -65,7 +66,7 @@ fn spliced(plan: Plan, policy: Policy, wet: WetWall) -> List<Part> {
 
 // B2 takes the baseboard that's in the way of a cut.
 pub fn under_cut(plan: Plan, policy: Policy, patch: Patch) -> List<Part> {
-  claim every part in result { part.surface is :baseboard(_, _) }
+  claim every part in result { part.surface is :baseboard(_, _) and is_on_plan(plan, part) }
 
   wallboard.cuts(plan, policy, patch).flat_map(cut => {
     :wallboard(id, side) = cut.surface else return []
@@ -76,7 +77,7 @@ pub fn under_cut(plan: Plan, policy: Policy, patch: Patch) -> List<Part> {
 
 // B3 takes the baseboard along new flooring, for the finishes that are laid under it.
 pub fn along_new_floor(plan: Plan, policy: Policy, patch: Patch) -> List<Part> {
-  claim every part in result { part.surface is :baseboard(_, _) }
+  claim every part in result { part.surface is :baseboard(_, _) and is_on_plan(plan, part) }
 
   flooring.new_flooring(plan, policy, patch).flat_map(floor => {
     room = plan.room(floor.room) else return []
@@ -96,7 +97,10 @@ pub fn new_baseboard(plan: Plan, policy: Policy, patch: Patch) -> List<Part> {
 // The baseboard along a stretch of a wall. There's none across an opening, behind a built-in or
 // under a countertop.
 pub fn baseboard_in(plan: Plan, room: Room, side: Side, span: Span) -> List<Part> {
-  claim every part in result { part.surface == :baseboard(room.id, side) }
+  claim every part in result {
+    part.surface == :baseboard(room.id, side) and is_on_room(room, part)
+  }
+
   claim every foot: Point {
     if is_trimmed(plan, room, side, foot) and span.has(foot.along(side.axis)) {
       result.any(it => it.covers(spot_above(room, side, foot)))

@@ -6,6 +6,7 @@ import ./geometry { Rect, Side, rect }
 import ./ledger { Part }
 import ./plan { Cabinet, Patch, Plan, Room }
 import ./policy { Policy }
+import ./surfaces { is_on_plan }
 import ./wallboard
 
 // The part of a wall that a cabinet is in front of.
@@ -53,6 +54,7 @@ pub fn blocking_walls(plan: Plan, policy: Policy, patch: Patch) -> List<Cabinet>
 }
 
 fn in_the_way_of(plan: Plan, policy: Policy, work: [Part]) -> List<Cabinet> {
+  claim every cabinet in result { plan.cabinets.has(cabinet) }
   claim every cabinet in plan.cabinets {
     every part in work {
       if is_in_the_way(plan, policy, cabinet, part) { result.has(cabinet) }
@@ -65,7 +67,7 @@ fn in_the_way_of(plan: Plan, policy: Policy, work: [Part]) -> List<Cabinet> {
 // C4 lifts the countertop off a built-in that comes out, and off the rest of its run if the company
 // takes it to be one piece. An appliance slides out from under it.
 pub fn countertops(plan: Plan, policy: Policy, patch: Patch) -> List<Part> {
-  claim every part in result { part.surface is :countertop(_) }
+  claim every part in result { part.surface is :countertop(_) and is_on_plan(plan, part) }
 
   pulled = wet_beneath(plan, patch)
     + blocking_walls(plan, policy, patch)

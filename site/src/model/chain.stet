@@ -5,6 +5,7 @@ pub fn reachable<T: Copy + Equal + Owned>(
   are_linked: pure fn(T, T) -> Bool,
 ) -> List<T> {
   claim every start in starts { result.has(start) }
+  claim every reached in result { starts.has(reached) or items.has(reached) }
   claim every i, reached in result {
     starts.has(reached) or result[..i].any(earlier => are_linked(earlier, reached))
   }

@@ -4,6 +4,7 @@ import ./geometry { Point, Rect, Side }
 import ./ledger { Part }
 import ./plan { Opening, Patch, Plan, Room }
 import ./policy { Policy }
+import ./surfaces { is_on_plan }
 
 // Whether the same floor continues from one room straight into the other.
 pub fn is_unbroken(plan: Plan, a: Room, b: Room) -> Bool {
@@ -20,6 +21,7 @@ pub fn carries_floor(opening: Opening, a: Room, b: Room) -> Bool {
 // The rooms that these rooms' floors run through, in the order that they reach them.
 pub fn same_floor(plan: Plan, starts: [Room]) -> List<Room> {
   claim every start in starts { result.has(start) }
+  claim every room in result { starts.has(room) or plan.rooms.has(room) }
 
   // A floor only enters a room from one that it's already in, and only where it's unbroken.
   claim every i, room in result {
@@ -48,6 +50,7 @@ pub fn are_one_room(plan: Plan, a: Room, b: Room) -> Bool {
 // These rooms, and all that count as one with them.
 pub fn whole_rooms(plan: Plan, starts: [Room]) -> List<Room> {
   claim every start in starts { result.has(start) }
+  claim every room in result { starts.has(room) or plan.rooms.has(room) }
 
   // A doorway ends a room, and so does a threshold or another finish.
   claim every i, room in result {
@@ -90,6 +93,8 @@ pub fn wet_floor(plan: Plan, policy: Policy, patch: Patch) -> List<Part> {
     part.surface == :floor and is_within_reach(plan, policy, patch, part)
   }
 
+  claim every part in result { is_on_plan(plan, part) }
+
   claim every room in plan.rooms {
     every point: Point {
       if is_wet(patch, point) and room.box.has(point) { result.any(it => it.area.has(point)) }
@@ -107,6 +112,8 @@ pub fn rest_of_room(plan: Plan, policy: Policy, patch: Patch) -> List<Part> {
   claim every part in result {
     part.surface == :floor and is_within_reach(plan, policy, patch, part)
   }
+
+  claim every part in result { is_on_plan(plan, part) }
 
   claim every room in whole_rooms(plan, rooms_to_finish(plan, policy, patch)) {
     every point: Point {
@@ -131,6 +138,8 @@ pub fn continuous(plan: Plan, policy: Policy, patch: Patch) -> List<Part> {
   claim every part in result {
     part.surface == :floor and is_within_reach(plan, policy, patch, part)
   }
+
+  claim every part in result { is_on_plan(plan, part) }
 
   claim every room in same_floor(plan, spreading_rooms(plan, policy, patch)) {
     every point: Point {

@@ -6,6 +6,7 @@ import ./ledger { Cause, Entry, Ledger, Part, Spot }
 import ./plan { Patch, Plan }
 import ./policy { Policy }
 import ./rule { Rule }
+import ./surfaces { is_on_plan }
 import ./wallboard
 
 // What one rule asks for because of one patch, whatever the other patches are.
@@ -14,6 +15,7 @@ pub fn asked_by(plan: Plan, policy: Policy, patch: Patch, rule: Rule) -> List<Pa
     if part.surface == :floor { flooring.is_within_reach(plan, policy, patch, part) }
   }
 
+  claim every part in result { is_on_plan(plan, part) }
   claim never panics
 
   match rule {
@@ -53,6 +55,9 @@ pub fn of(plan: Plan, policy: Policy) -> Ledger {
     if entry.part.surface == :floor { is_justified(plan, policy, entry) }
   }
 
+  // Each entry is on something that's drawn, in the room that it's listed under.
+  claim every entry in result.entries { is_on_plan(plan, entry.part) }
+
   // Nothing that a rule asks for is left out.
   claim every patch in plan.patches {
     every rule in Rule.all {
@@ -70,6 +75,7 @@ pub fn of(plan: Plan, policy: Policy) -> Ledger {
 }
 
 fn needs(plan: Plan, policy: Policy) -> List<Entry> {
+  claim every need in result { is_on_plan(plan, need.part) }
   claim every need in result {
     if need.part.surface == :floor { is_justified(plan, policy, need) }
   }
@@ -97,6 +103,7 @@ fn needs(plan: Plan, policy: Policy) -> List<Entry> {
 }
 
 fn needs_under(plan: Plan, policy: Policy, rule: Rule) -> List<Entry> {
+  claim every need in result { is_on_plan(plan, need.part) }
   claim every need in result {
     if need.part.surface == :floor { is_justified(plan, policy, need) }
   }

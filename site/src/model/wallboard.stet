@@ -3,6 +3,7 @@ import ./geometry { Point, Rect, Side, Span, opposite }
 import ./ledger { Part }
 import ./plan { Opening, Patch, Plan, Room, WetWall, door_height }
 import ./policy { Policy }
+import ./surfaces { is_on_plan }
 
 // One face of a wall, as it's seen from its room.
 pub fn face(room: Room, side: Side) -> Rect {
@@ -39,6 +40,7 @@ pub spec fn is_board(plan: Plan, room: Room, side: Side, point: Point) -> Bool {
 
 // The wallboard within an area of a face.
 pub fn board_in(plan: Plan, room: Room, side: Side, area: Rect) -> List<Rect> {
+  claim every piece in result { face(room, side).contains(piece) }
   claim every point: Point {
     result.any(it => it.has(point)) == (area.has(point) and is_board(plan, room, side, point))
   }
@@ -99,14 +101,14 @@ pub fn flood_cut(plan: Plan, policy: Policy, patch: Patch) -> List<Part> {
 
 // W2 treats a wall as wet where a patch on the floor reaches it.
 pub fn wicking(plan: Plan, policy: Policy, patch: Patch) -> List<Part> {
-  claim every part in result { part.surface is :wallboard(_, _) }
+  claim every part in result { part.surface is :wallboard(_, _) and is_on_plan(plan, part) }
 
   walls_reached(plan, patch, policy.wick_height).flat_map(wet => cut_out(plan, policy, wet))
 }
 
 // W3 opens a wet wall from the room behind it too.
 pub fn far_side(plan: Plan, policy: Policy, patch: Patch) -> List<Part> {
-  claim every part in result { part.surface is :wallboard(_, _) }
+  claim every part in result { part.surface is :wallboard(_, _) and is_on_plan(plan, part) }
 
   if not policy.opens_far_side { return [] }
   wet_faces(plan, patch, policy.wick_height)
@@ -156,7 +158,10 @@ fn behind(plan: Plan, wet: WetWall) -> List<WetWall> {
 
 // Water that only lies in a doorway wets no wallboard, so the margin is added to what's really wet.
 fn cut_out(plan: Plan, policy: Policy, wet: WetWall) -> List<Part> {
-  claim every part in result { part.surface == :wallboard(wet.room, wet.side) }
+  claim every part in result {
+    part.surface == :wallboard(wet.room, wet.side) and is_on_plan(plan, part)
+  }
+
   claim if plan.room(wet.room) is some(its_room) {
     every point: Point {
       if wet.area().has(point) and is_board(plan, its_room, wet.side, point) {
