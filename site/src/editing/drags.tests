@@ -39,7 +39,7 @@ test "any few drags leave a claim that can be priced, saved and read back" (stro
 
   job = Job { title: "", plan: house, policy: Policy { wick_height: 3, opens_far_side: true } }
   expect json.try_decode<Job>(json.encode(job)) == job
-  for line in estimate.lines(house, scope.of(house, job.policy)) {
+  for line in estimate.lines(house, scope.of(house, job.policy)).all {
     expect house.patch(line.heading.cause.patch) is not none
       and house.room(line.heading.room) is not none
     expect line.size > 0 and line.amount(job.policy) >= 0.00

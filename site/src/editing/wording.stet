@@ -3,6 +3,7 @@ import ../model/flooring
 import ../model/ledger { Ledger }
 import ../model/plan { Cabinet, Opening, Patch, Plan, Room }
 import ../model/policy { Policy }
+import ../model/repair { Repair }
 import ../model/rule { Rule }
 import ../model/scope
 
@@ -22,10 +23,12 @@ pub fn about_opening(plan: Plan, opening: Opening) -> Text {
   "The floor breaks here, between {a.finish.label.lower_ascii()} and {b.finish.label.lower_ascii()}."
 }
 
-pub fn about_cabinet(plan: Plan, ledger: Ledger, cabinet: Cabinet) -> Text {
-  entry = ledger.entries.first_where(it => it.part.surface == :cabinet(cabinet.id))
+pub fn about_cabinet(repair: Repair, cabinet: Cabinet) -> Text {
+  claim never panics
+
+  entry = repair.ledger.entries.first_where(it => it.part.surface == :cabinet(cabinet.id))
     else return "It stays in place."
-  patch = plan.patch(entry.cause.patch) else panic("each entry names a patch")
+  patch = repair.plan.patch(entry.cause.patch) else panic("each entry names a patch")
   "It comes out for patch {patch.letter()}, under {entry.cause.rule.code}: {entry.cause.rule.title.lower_ascii()}."
 }
 

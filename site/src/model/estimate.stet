@@ -1,8 +1,11 @@
 // Adds the ledger up into lines, one for each item that a patch needs in a room under a rule.
+import ./buildable { is_buildable }
+import ./capacity { most_material }
 import ./geometry { square_inches }
 import ./ledger { Cause, Entry, Ledger }
 import ./plan { CabinetKind, Finish, Plan }
 import ./policy { Policy, Usd }
+import ./surfaces { is_on_plan }
 
 pub type Item = flooring(Finish) | wallboard | baseboard | cabinet(CabinetKind) | countertop
 
@@ -27,7 +30,14 @@ pub data Heading { room: Int, item: Item, cause: Cause }
 
 // `size` is in the ledger's square inches, and `before` is how many of the same item the room's
 // earlier lines have.
-pub data Line { heading: Heading, size: Int, before: Int = 0 }
+pub type Line { pub readonly heading: Heading, pub readonly size: Int, pub readonly before: Int }
+  claim @size > 0 and @before >= 0 and @before + @size <= most_material
+
+// All of an estimate's lines, or some of them. There are never too many to add up.
+pub type Lines { pub readonly all: List<Line> }
+  claim @all.sum(it => it.size) <= most_material
+
+data Piece { heading: Heading, size: Int }
 
 pub table trade_of(item: Item) -> Trade {
   :flooring(_) => :flooring
@@ -91,7 +101,9 @@ pub spec fn Heading.describes(self, plan: Plan, entry: Entry) -> Bool {
 }
 
 pub fn heading_of(plan: Plan, entry: Entry) -> Heading {
+  proved require is_on_plan(plan, entry.part)
   claim result.describes(plan, entry)
+  claim never panics
 
   item: Item = match entry.part.surface {
     :floor => :flooring((plan.room(entry.part.room) else panic("flooring is in a room")).finish)
@@ -104,13 +116,18 @@ pub fn heading_of(plan: Plan, entry: Entry) -> Heading {
   Heading { room: entry.part.room, item, cause: entry.cause }
 }
 
-pub fn lines(plan: Plan, ledger: Ledger) -> List<Line> {
+pub fn lines(plan: Plan, ledger: Ledger) -> Lines {
+  proved require is_buildable(plan) and ledger.entries.all(it => is_on_plan(plan, it.part))
+
   // Each line has the room, the item, the patch and the rule of some entry in the ledger.
-  claim every line in result { ledger.entries.any(it => line.heading.describes(plan, it)) }
+  claim every line in result.all { ledger.entries.any(it => line.heading.describes(plan, it)) }
 
   // Each entry is in just one line, and a line's size is that of its entries.
-  claim every entry in ledger.entries { result.count(it => it.heading.describes(plan, entry)) == 1 }
-  claim every line in result {
+  claim every entry in ledger.entries {
+    result.all.count(it => it.heading.describes(plan, entry)) == 1
+  }
+
+  claim every line in result.all {
     line.size == ledger.entries.sum(it => if line.heading.describes(plan, it) {
       square_inches(it.part.area)
     } else {
@@ -119,41 +136,52 @@ pub fn lines(plan: Plan, ledger: Ledger) -> List<Line> {
   }
 
   // A line carries on from the room's earlier lines of the same item.
-  claim every i, line in result {
+  claim every i, line in result.all {
     line.before
-      == result[..i].sum(it => if is_alike(it.heading, line.heading) { it.size } else { 0 })
+      == result.all[..i].sum(it => if is_alike(it.heading, line.heading) { it.size } else { 0 })
   }
 
-  sums = add_up(pieces_of(plan, ledger))
-  List.filled_by(sums.size, i => {
-    alike = sums[..i].filter(
-      it => it.heading.room == sums[i].heading.room and it.heading.item == sums[i].heading.item
-    )
-    Line { ..sums[i], before: alike.sum(it => it.size) }
-  })
+  claim never panics
+
+  proof capacity.is_limited(plan, ledger)
+  Lines { all: running_on(add_up(pieces_of(plan, ledger))) }
 }
 
 spec fn is_alike(a: Heading, b: Heading) -> Bool { a.room == b.room and a.item == b.item }
 
-fn pieces_of(plan: Plan, ledger: Ledger) -> List<Line> {
-  claim result.size == ledger.entries.size
+spec fn can_be_added(pieces: [Piece]) -> Bool {
+  pieces.all(it => it.size > 0) and pieces.sum(it => it.size) <= most_material
+}
+
+fn pieces_of(plan: Plan, ledger: Ledger) -> List<Piece> {
+  proved require ledger.entries.all(it => is_on_plan(plan, it.part))
+  proved require ledger.entries.sum(capacity.size_of) <= most_material
+  claim result.size == ledger.entries.size and can_be_added(result)
   claim every i, entry in ledger.entries {
     result[i].heading.describes(plan, entry) and result[i].size == square_inches(entry.part.area)
   }
 
-  ledger.entries.map(it => Line { heading: heading_of(plan, it), size: it.part.area.area() })
+  claim never panics
+
+  prove every entry in ledger.entries { capacity.size_of(entry) <= most_material }
+  ledger.entries.map(it => Piece { heading: heading_of(plan, it), size: it.part.area.area() })
 }
 
-spec fn size_under(pieces: [Line], heading: Heading) -> Int {
+spec fn size_under(pieces: [Piece], heading: Heading) -> Int {
   pieces.sum(it => if it.heading == heading { it.size } else { 0 })
 }
 
-fn add_up(pieces: [Line]) -> List<Line> {
-  // Each piece goes into just one line, and a line holds nothing else.
+fn add_up(pieces: [Piece]) -> List<Piece> {
+  proved require can_be_added(pieces)
+
+  // Each piece goes into just one sum, and a sum holds nothing else.
   claim every piece in pieces { result.count(it => it.heading == piece.heading) == 1 }
-  claim every line in result {
-    pieces.any(it => it.heading == line.heading) and line.size == size_under(pieces, line.heading)
+  claim every sum in result {
+    pieces.any(it => it.heading == sum.heading) and sum.size == size_under(pieces, sum.heading)
   }
+
+  claim can_be_added(result)
+  claim never panics
 
   var sizes = Map<Heading, Int>()
   for at, piece in pieces {
@@ -162,10 +190,39 @@ fn add_up(pieces: [Line]) -> List<Line> {
         and (sizes.get(heading) else 0) == size_under(pieces[..at], heading)
     }
 
+    invariant every _, size in sizes { size > 0 }
+    invariant sizes.values().sum() == pieces[..at].sum(it => it.size)
+
+    prove pieces[..at + 1].sum(it => it.size) <= most_material
+    prove size_under(pieces[..at], piece.heading) <= pieces[..at].sum(it => it.size)
     sizes.get_or_insert(piece.heading, 0) += piece.size
   }
 
-  sizes.map((heading, size) => Line { heading, size })
+  sizes.map((heading, size) => Piece { heading, size })
+}
+
+fn running_on(sums: [Piece]) -> List<Line> {
+  proved require can_be_added(sums)
+  claim result.size == sums.size and result.sum(it => it.size) == sums.sum(it => it.size)
+  claim every i, line in result {
+    line.heading == sums[i].heading and line.size == sums[i].size
+  }
+
+  claim every i, line in result {
+    line.before
+      == result[..i].sum(it => if is_alike(it.heading, line.heading) { it.size } else { 0 })
+  }
+
+  claim never panics
+
+  List.filled_by(sums.size, i => {
+    Piece { heading, size } = sums[i]
+    alike =
+      sums[..i].filter(it => it.heading.room == heading.room and it.heading.item == heading.item)
+    prove 0 <= alike.sum(it => it.size) <= sums[..i].sum(it => it.size)
+    prove sums[..i].sum(it => it.size) + size <= most_material
+    Line { heading, size, before: alike.sum(it => it.size) }
+  })
 }
 
 pub fn Line.trade(self) -> Trade { trade_of(@heading.item) }
@@ -175,7 +232,9 @@ pub fn Line.trade(self) -> Trade { trade_of(@heading.item) }
 pub fn Line.quantity(self) -> Quantity {
   // It's less than a hundredth of a unit from the exact quantity.
   spec unit = inches_per_unit(@heading.item)
-  claim if @before >= 0 and @size >= 0 { -unit < result.units * unit - @size * 100 < unit }
+  claim -unit < result.units * unit - @size * 100 < unit
+  claim 0 <= result.units <= @size * 100
+  claim never panics
 
   @in_units(@before + @size) - @in_units(@before)
 }
@@ -190,9 +249,13 @@ spec fn inches_per_unit(item: Item) -> Int {
 
 pub fn Line.amount(self, policy: Policy) -> Usd {
   // It's less than a cent from the quantity times the item's price.
-  claim if @before >= 0 and @size >= 0 {
-    -100 < result.units * 100 - @quantity().units * listed_price(@heading.item, policy).units < 100
-  }
+  claim -100
+    < result.units * 100 - @quantity().units * listed_price(@heading.item, policy).units
+    < 100
+
+  // It's never negative, and never more than the highest price for each square inch.
+  claim 0 <= result.units <= @size * 10_000_000
+  claim never panics
 
   @cost(@before + @size, policy) - @cost(@before, policy)
 }
@@ -205,8 +268,41 @@ fn Line.cost(self, size: Int, policy: Policy) -> Usd {
   @heading.item.price(policy).mul(@in_units(size), :half_up) else panic("a price is limited")
 }
 
-pub fn total(lines: [Line], policy: Policy) -> Usd { lines.sum(it => it.amount(policy)) }
+pub fn Lines.filter(self, is_wanted: pure fn(Line) -> Bool) -> Lines {
+  claim result.all == @all.filter(is_wanted)
 
-pub fn quantity_of(lines: [Line], trade: Trade) -> Quantity {
-  lines.filter(it => it.trade() == trade).sum(it => it.quantity())
+  Lines { all: @all.filter(is_wanted) }
+}
+
+pub fn Lines.total(self, policy: Policy) -> Usd {
+  claim result == @all.sum(it => it.amount(policy))
+  claim never panics
+
+  var total: Usd = 0
+  for at, line in @all {
+    invariant total == @all[..at].sum(it => it.amount(policy))
+    invariant 0 <= total.units <= @all[..at].sum(it => it.size) * 10_000_000
+
+    prove @all[..at + 1].sum(it => it.size) <= most_material
+    total += line.amount(policy)
+  }
+
+  total
+}
+
+pub fn Lines.quantity_of(self, trade: Trade) -> Quantity {
+  claim result.units == @all.sum(it => if it.trade() == trade { it.quantity().units } else { 0 })
+  claim never panics
+
+  var total: Quantity = 0
+  for at, line in @all {
+    invariant total.units
+      == @all[..at].sum(it => if it.trade() == trade { it.quantity().units } else { 0 })
+    invariant 0 <= total.units <= @all[..at].sum(it => it.size) * 100
+
+    prove @all[..at + 1].sum(it => it.size) <= most_material
+    if line.trade() == trade { total += line.quantity() }
+  }
+
+  total
 }

@@ -335,7 +335,7 @@ fn charge(edit sizes: Map<Heading, Int>, room: Int, item: Item, cause: Cause, si
 test "each line's room, item, patch, rule and size agree with a recount" (seed: u32) {
   set_time_limit(120s)
   job = drawn_job(seed)
-  lines = estimate.lines(job.plan, scope.of(job.plan, job.policy))
+  lines = estimate.lines(job.plan, scope.of(job.plan, job.policy)).all
   counted = recount(job.plan, job.policy)
   for line in lines { expect counted.get(line.heading) == line.size }
   expect lines.size == counted.size

@@ -1,14 +1,15 @@
 // The estimate as CSV, room by room.
 import csv
-import ./estimate { Line }
-import ./plan { Plan }
-import ./policy { Policy }
+import ./repair { Repair }
 
-pub fn text(plan: Plan, policy: Policy, lines: [Line]) -> Text {
+pub fn text(repair: Repair) -> Text {
+  claim never panics
+
+  (plan, policy) = (repair.plan, repair.policy)
   var writer = csv.Writer.for_people(',')
   writer.write_row(["Room", "Work", "Patch", "Rule", "Quantity", "Unit", "Unit price", "Amount"])
   for room in plan.rooms {
-    for line in lines.filter(it => it.heading.room == room.id) {
+    for line in repair.lines.all.filter(it => it.heading.room == room.id) {
       (item, cause) = (line.heading.item, line.heading.cause)
       patch = plan.patch(cause.patch) else panic("each line names a patch")
       writer.write_row([

@@ -7,7 +7,7 @@ import ../editing/reshaping
 import ../editing/snapping { Pointer, Wall }
 import ../editing/things { Thing }
 import ../editing/tools { Tool }
-import ../model/estimate { Heading, heading_of }
+import ../model/estimate { Heading }
 import ../model/geometry { Point, Side }
 import ../model/plan { CabinetKind }
 import ../model/rule { Rule }
@@ -34,8 +34,11 @@ pub var traced: Heading? = none
 pub live selected = if @selected_id is some(id) { things.find(store.plan, id) } else { none }
 
 // The material that makes up the traced line, which the drawings light up.
-pub live traced_parts =
-  store.ledger.entries.filter(it => @traced == heading_of(store.plan, it)).map(it => it.part)
+pub live traced_parts = if @traced is some(heading) {
+  store.repair.parts_under(heading)
+} else {
+  []
+}
 
 // The wall view shows the traced line's wall for as long as it's traced.
 pub live wall: Wall? = match @traced_parts.first()?.surface {

@@ -70,9 +70,7 @@ pub fn save_claim() {
 }
 
 pub fn save_spreadsheet() {
-  Files.download(
-    File([spreadsheet.text(store.plan, store.policy, store.lines)], "{file_name()}.csv")
-  )
+  Files.download(File([spreadsheet.text(store.repair)], "{file_name()}.csv"))
 }
 
 fn file_name() -> Text {

@@ -1,4 +1,7 @@
 import test_tabs { BrowserTab, css, open_blank_tab, open_tab }
+import ../model/faults
+import ../model/fixtures
+import ../model/plan { Room }
 import ../model/policy { Policy }
 import ../steps { click_at, drag, lines_in, quantity, sample_total, total, use_tool }
 
@@ -108,6 +111,28 @@ test "a file whose room has no width and no end is refused like any other" {
   tab = open_tab("/")
   open_text(tab, json.encode(store.sample_job()).replace(kitchen, endless))
   expect tab.has_text(css(".toast"), "nothing was changed")
+}
+
+test "a room that fills the plan is priced and exported at the highest prices" {
+  var job = Job { title: "", plan: Plan {}, policy: Policy { wick_height: 360 } }
+  job.plan.rooms.push(Room { id: 1, name: "Hangar", box: faults.site, ceiling: 360 })
+  job.plan.patches.push(fixtures.puddle(1, faults.site))
+  job.policy.hardwood.price = 100_000
+  job.policy.wallboard_price = 100_000
+  job.policy.baseboard_price = 100_000
+  tab = open_blank_tab()
+  tab.store(:local, "repair-scope", json.encode(job))
+  tab.visit("/")
+
+  // It's 2,000 feet square and 30 high: 4,000,000 SF of floor, 240,000 of wall and 8,000 LF of
+  // base.
+  expect total(tab) == "$424,800,000,000.00"
+  choose(tab, "Export estimate as CSV")
+  expect tab.downloads()[0].text().replace("\"", "").lines()[1..] == [
+    "Hangar,Replace hardwood,A Puddle,F1 Wet flooring,4000000.00,SF,100000.00,400000000000.00",
+    "Hangar,Replace wallboard,A Puddle,W2 Wicking,240000.00,SF,100000.00,24000000000.00",
+    "Hangar,Replace baseboard,A Puddle,B1 Wet baseboard,8000.00,LF,100000.00,800000000.00",
+  ]
 }
 
 test "the spreadsheet has each line of the estimate" {

@@ -3,12 +3,11 @@ import storage
 import extra/undo
 import widgets/toasts
 import ../editing/things { Thing }
-import ../model/estimate
 import ../model/faults { Fault }
 import ../model/job { Job }
 import ../model/policy { Policy }
+import ../model/repair { Repair }
 import ../model/sample
-import ../model/scope
 
 var history = undo.History<Job>.new(max_steps: 200)
 
@@ -22,15 +21,18 @@ pub var proposal: Thing? = none
 pub live saved = @slot.value
 pub live policy = @saved.policy
 
-pub live plan = if @proposal is some(thing) {
-  things.put(@saved.plan, thing) catch _ { @saved.plan }
+live shown = if @proposal is some(thing) {
+  Job { ..@saved, plan: things.put(@saved.plan, thing) catch _ { @saved.plan } }
 } else {
-  @saved.plan
+  @saved
 }
 
+pub live plan = @shown.plan
+
 pub live proposal_fault = if @proposal is some(thing) { fault_in(thing) } else { none }
-pub live ledger = scope.of(@plan, @policy)
-pub live lines = estimate.lines(@plan, @ledger)
+pub live repair = Repair.of(@shown)
+pub live ledger = @repair.ledger
+pub live lines = @repair.lines
 pub live can_undo = @history.can_undo()
 pub live can_redo = @history.can_redo()
 

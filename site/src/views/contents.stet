@@ -1,5 +1,4 @@
 // The patches and the rooms, as lists to select from.
-import ../model/estimate
 import ../model/lengths
 import ../state/commands
 import ../state/editor
@@ -14,7 +13,7 @@ pub view Contents() {
       <Entry id={patch.id}>
         <span class="letter">{patch.letter()}</span>
         " " <span class="name">{patch.name}</span>
-        " " <small>{dollars(estimate.total(lines, store.policy))}</small>
+        " " <small>{dollars(lines.total(store.policy))}</small>
       </Entry>
     }
     if store.plan.patches.is_empty() { <p class="muted">"None yet."</p> }

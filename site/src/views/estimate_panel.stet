@@ -2,7 +2,7 @@
 import fields
 import locale
 import extra/data_table { Query }
-import ../model/estimate { Heading, Line, Quantity, Trade }
+import ../model/estimate { Heading, Line, Lines, Quantity, Trade }
 import ../model/plan { Room }
 import ../model/policy { Usd }
 import ../state/editor
@@ -17,9 +17,9 @@ pub view EstimatePanel() {
   <div class="estimate" on.pointerleave={editor.trace_line(none)}>
     for room in store.plan.rooms {
       lines = store.lines.filter(it => it.heading.room == room.id)
-      if not lines.is_empty() { <RoomLines room={room} lines={lines}/> }
+      if not lines.all.is_empty() { <RoomLines room={room} lines={lines}/> }
     }
-    if store.lines.is_empty() {
+    if store.lines.all.is_empty() {
       <p class="empty">
         "Nothing has to be replaced yet. Drag a wet patch over a floor or up a wall."
       </p>
@@ -32,12 +32,12 @@ pub view Totals() {
     for trade in Trade.all {
       <div data-trade={trade}>
         <dt>{trade.label}</dt>
-        <dd><Measure quantity={estimate.quantity_of(store.lines, trade)} trade={trade}/></dd>
+        <dd><Measure quantity={store.lines.quantity_of(trade)} trade={trade}/></dd>
       </div>
     }
     <div class="grand-total">
       <dt>"Total"</dt>
-      <dd>{dollars(estimate.total(store.lines, store.policy))}</dd>
+      <dd>{dollars(store.lines.total(store.policy))}</dd>
     </div>
   </dl>
 }
@@ -46,7 +46,7 @@ view Measure(quantity: Quantity, trade: Trade) {
   "{locale.number(quantity)} " <small>{trade.unit.label}</small>
 }
 
-view RoomLines(room: Room, lines: List<Line>) {
+view RoomLines(room: Room, lines: Lines) {
   live columns = [
     data_table.column(
       "heading",
@@ -58,18 +58,18 @@ view RoomLines(room: Room, lines: List<Line>) {
     data_table.column("quantity", "Quantity", sortable: false),
     data_table.column("amount", "Amount", sortable: false),
   ]
-  live rows = lines.map(row_for)
+  live rows = lines.all.map(row_for)
   live table =
-    data_table.table(@rows, row => row.id, @columns, Query { page_size: max(1, lines.size) })
+    data_table.table(@rows, row => row.id, @columns, Query { page_size: max(1, lines.all.size) })
 
   <section class="room-lines" data-room={room.id}>
     <h3>
-      {room.name} " " <span class="subtotal">{dollars(estimate.total(lines, store.policy))}</span>
+      {room.name} " " <span class="subtotal">{dollars(lines.total(store.policy))}</span>
     </h3>
     <p class="room-sums">
-      for trade in Trade.all.filter(trade => lines.any(it => it.trade() == trade)) {
+      for trade in Trade.all.filter(trade => lines.all.any(it => it.trade() == trade)) {
         <span data-trade={trade}>
-          "{trade.label} " <Measure quantity={estimate.quantity_of(lines, trade)} trade={trade}/>
+          "{trade.label} " <Measure quantity={lines.quantity_of(trade)} trade={trade}/>
         </span>
         " "
       }

@@ -158,7 +158,7 @@ view CabinetFields(cabinet: Cabinet) {
       for side in Side.all { <option value={side.name}>{side.label}</option> }
     </select>
   </label>
-  <p class="verdict full">{wording.about_cabinet(store.plan, store.ledger, cabinet)}</p>
+  <p class="verdict full">{wording.about_cabinet(store.repair, cabinet)}</p>
 }
 
 view PatchFields(patch: Patch) {

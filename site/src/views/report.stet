@@ -76,7 +76,7 @@ view CutWalls() {
 }
 
 view RulesApplied() {
-  applied = Rule.all.filter(rule => store.lines.any(it => it.heading.cause.rule == rule))
+  applied = Rule.all.filter(rule => store.lines.all.any(it => it.heading.cause.rule == rule))
 
   if applied.is_empty() { return }
   <section class="rules-applied">

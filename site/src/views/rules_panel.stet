@@ -1,7 +1,6 @@
 // The company's rules and prices. Each rule says what it does, and what it adds to this claim.
 import widgets/toasts
 import ../editing/rule_wording
-import ../model/estimate
 import ../model/lengths
 import ../model/plan { Finish }
 import ../model/policy { Inches, Policy, Price, Reach }
@@ -29,8 +28,8 @@ view RuleCard(rule: Rule) {
   <section class="rule" id="rule-{rule.name}" tabindex="-1">
     <h3>
       <b>{rule.code}</b> " {rule.title} "
-      if not lines.is_empty() {
-        <span class="subtotal">{dollars(estimate.total(lines, store.policy))}</span>
+      if not lines.all.is_empty() {
+        <span class="subtotal">{dollars(lines.total(store.policy))}</span>
       }
     </h3>
     <p>{rule_wording.describe(rule, store.policy)}</p>
