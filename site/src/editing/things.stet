@@ -50,11 +50,27 @@ fn put_in<T>(edit items: List<T>, take item: T, is_same: fn(T) -> Bool) {
 
 // A room takes with it whatever can't stay without it.
 pub fn remove(take plan: Plan, id: Int) -> Plan {
+  claim if is_buildable(old plan) { is_buildable(result) }
+
+  spec before = plan
   gone = plan.room(id)
   plan.rooms.retain(it => it.id != id)
   plan.openings.retain(it => it.id != id and plan.rooms.any(room => room.has_wall_at(it.run)))
   plan.cabinets.retain(it => it.id != id and it.room != id)
   plan.patches.retain(it => it.id != id and not (gone is some(room) and belongs_to(it, room)))
+  prove if is_buildable(before) { plan.rooms.all(buildable.is_sound_room) }
+  prove if is_buildable(before) { plan.openings.all(it => buildable.is_on_a_wall(plan, it)) }
+  prove if is_buildable(before) { plan.cabinets.all(it => buildable.is_in_its_room(plan, it)) }
+  prove if is_buildable(before) { plan.patches.all(it => buildable.is_sound_patch(plan, it)) }
+  prove if is_buildable(before) { buildable.are_rooms_apart(plan.rooms) }
+  prove if is_buildable(before) { buildable.are_openings_apart(plan.openings) }
+  prove if is_buildable(before) { buildable.are_cabinets_apart(plan.cabinets) }
+  prove if is_buildable(before) { buildable.is_numbering(plan.patches.map(it => it.number)) }
+  prove every n: Int { buildable.uses_of(plan, n) <= buildable.uses_of(before, n) }
+  prove if is_buildable(before) { buildable.is_numbering(buildable.ids_on(plan)) } by {
+    buildable.fewer_ids_are_numbered(before, plan)
+  }
+
   plan
 }
 

@@ -4,7 +4,7 @@ import ./geometry { Point, Rect, Run, Side, Span }
 import ./plan { Cabinet, Opening, Patch, Plan, Room }
 
 pub spec fn is_buildable(plan: Plan) -> Bool {
-  is_numbering(plan.ids())
+  is_numbering(ids_on(plan))
     and is_numbering(plan.patches.map(it => it.number))
     and (every room in plan.rooms { is_sound_room(room) })
     and (every opening in plan.openings { is_on_a_wall(plan, opening) })
@@ -13,6 +13,13 @@ pub spec fn is_buildable(plan: Plan) -> Bool {
     and are_rooms_apart(plan.rooms)
     and are_openings_apart(plan.openings)
     and are_cabinets_apart(plan.cabinets)
+}
+
+pub spec fn ids_on(plan: Plan) -> [Int] {
+  plan.rooms.map(it => it.id)
+    + plan.openings.map(it => it.id)
+    + plan.cabinets.map(it => it.id)
+    + plan.patches.map(it => it.id)
 }
 
 pub spec fn is_numbering(numbers: [Int]) -> Bool {
@@ -93,10 +100,41 @@ pub spec fn are_cabinets_apart(cabinets: [Cabinet]) -> Bool {
 }
 
 pub proof fn ids_find_their_own(plan: Plan) {
-  require is_numbering(plan.ids())
+  require is_numbering(ids_on(plan))
   claim every room in plan.rooms { plan.room(room.id) == room }
   claim every cabinet in plan.cabinets { plan.cabinet(cabinet.id) == cabinet }
   claim every patch in plan.patches { plan.patch(patch.id) == patch }
+}
+
+pub spec fn uses_of(plan: Plan, id: Int) -> Int {
+  plan.rooms.count(it => it.id == id)
+    + plan.openings.count(it => it.id == id)
+    + plan.cabinets.count(it => it.id == id)
+    + plan.patches.count(it => it.id == id)
+}
+
+pub proof fn fewer_ids_are_numbered(plan: Plan, smaller: Plan) {
+  require is_numbering(ids_on(plan))
+    and (every id: Int { uses_of(smaller, id) <= uses_of(plan, id) })
+  claim is_numbering(ids_on(smaller))
+
+  prove every id: Int {
+    ids_on(smaller).count(it => it == id) <= ids_on(plan).count(it => it == id)
+  } by {
+    ids_has_each_use(plan, id)
+    ids_has_each_use(smaller, id)
+  }
+
+  spec (numbers, fewer) = (ids_on(plan), ids_on(smaller))
+  prove every n in fewer { Int.min_value() <= n <= Int.max_value() }
+  prove every n in fewer { numbers.has(n) } by { prove fewer.count(it => it == n) >= 1 }
+  prove every n in fewer { fewer.count(it => it == n) <= 1 } by {
+    prove numbers.count(it => it == n) <= 1
+  }
+}
+
+proof fn ids_has_each_use(plan: Plan, id: Int) {
+  claim ids_on(plan).count(it => it == id) == uses_of(plan, id)
 }
 
 // The same rules again, in terms of the harm that they prevent.

@@ -43,6 +43,16 @@ test "a line is rounded to hundredths and then priced" {
     == [(961, "6.67", "93.38")]
 }
 
+test "half a hundredth of a foot is rounded up, and so is half a cent" {
+  var house = Plan { ..three_rooms(), patches: [puddle(1, rect(24, 24, 9, 10))] }
+  house.rooms[0].finish = :tile
+  var settings = Policy { floor_margin: 0 }
+  settings.tile.price = 1.50
+
+  // 90 square inches are 0.625 square feet, and 0.63 of them cost 94.5 cents.
+  expect summary(house, settings: settings) == ["1 A F1 0.63 0.95", "0.95"]
+}
+
 test "a dry house has no lines" { expect lines_for(three_rooms()).all == [] }
 
 type Inch = Int where 0 <= it <= 100

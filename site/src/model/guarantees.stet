@@ -2,7 +2,7 @@
 import ./baseboard
 import ./cabinets
 import ./flooring
-import ./geometry { Point, Side }
+import ./geometry { Point, Rect, Side }
 import ./ledger { Entry, Part, Spot }
 import ./plan { Cabinet, Patch, Plan, Room, WetWall }
 import ./policy { Policy }
@@ -22,6 +22,13 @@ pub proof fn wets_just_what_it_covers(patch: Patch, room: Room) {
   }
 
   prove if patch.wets(room.box) { flooring.is_wet(patch, corner) and room.box.has(corner) }
+}
+
+// The claims about an entry's patch and rule rest on this meaning of one part containing another.
+pub proof fn a_part_covers_what_it_contains(outer: Part, inner: Part, spot: Spot) {
+  claim if outer.contains(inner) and inner.covers(spot) {
+    outer.room == inner.room and outer.covers(spot)
+  }
 }
 
 pub proof fn no_wet_flooring_is_left(
@@ -149,6 +156,52 @@ pub proof fn no_cabinet_is_left_in_the_water(
   prove cabinets.wet_beneath(plan, patch).has(cabinet)
   prove scope.asked_by(plan, policy, patch, :wet_beneath).has(cabinets.removal(cabinet))
   is_entered(plan, policy, patch, :wet_beneath, cabinets.removal(cabinet), spot)
+}
+
+// A cabinet hides the floor that it stands on, and the wall behind it if it leaves no room to work.
+spec fn hides(plan: Plan, policy: Policy, cabinet: Cabinet, spot: Spot) -> Bool {
+  (box, point) = (cabinet.box, spot.point)
+  match spot.surface {
+    :floor => cabinet.kind != :upper and box.has(point)
+    :wallboard(id, side) | :baseboard(id, side) => cabinet.room == id
+      and plan.room(id) is some(room)
+      and 0 <= gap_to_wall(box, room.box, side) <= policy.working_room
+      and (if side is :north | :south { box.x } else { box.y }).has(point.x)
+      and cabinet.kind.bottom <= point.y < cabinet.kind.top
+    :cabinet(_) | :countertop(_) => false
+  }
+}
+
+spec fn gap_to_wall(box: Rect, room: Rect, side: Side) -> Int {
+  match side {
+    :north => box.y.from - room.y.from
+    :east => room.x.to - box.x.to
+    :south => room.y.to - box.y.to
+    :west => box.x.from - room.x.from
+  }
+}
+
+// This is the next claim again, without the code's own idea of what's in the way.
+pub proof fn no_new_material_is_hidden(plan: Plan, policy: Policy, cabinet: Cabinet, spot: Spot) {
+  require plan.cabinets.has(cabinet) and hides(plan, policy, cabinet, spot)
+  require scope.of(plan, policy).includes(spot)
+  claim scope.of(plan, policy)
+    .includes(Spot { surface: :cabinet(cabinet.id), point: Point { x: 0, y: 0 } })
+
+  entry = scope.of(plan, policy).entries.first_where(it => it.part.covers(spot)) else return
+  what_hides_is_in_the_way(plan, policy, cabinet, entry.part, spot)
+  no_cabinet_is_left_in_the_way(plan, policy, entry, cabinet)
+}
+
+proof fn what_hides_is_in_the_way(
+  plan: Plan,
+  policy: Policy,
+  cabinet: Cabinet,
+  part: Part,
+  spot: Spot,
+) {
+  require part.covers(spot) and hides(plan, policy, cabinet, spot)
+  claim cabinets.is_in_the_way(plan, policy, cabinet, part)
 }
 
 pub proof fn no_cabinet_is_left_in_the_way(
