@@ -1,4 +1,8 @@
-import test_tabs { css, open_tab }
+import json
+import test_tabs { css, open_blank_tab, open_tab }
+import ../model/houses { drawn_job }
+import ../model/repair { Repair }
+import ../steps { lines_in, total }
 
 with test_tabs
 
@@ -50,4 +54,31 @@ test "pointing at a line on a wall shows that wall, until the pointer leaves" {
   expect tab.attribute(css("#wall .traced"), "d") == "M96 92H114V96H96Z"
   tab.hover(css(".grand-total"))
   expect tab.name_of(css("#wall")) == "Kitchen, north wall"
+}
+
+// The page groups thousands with commas, and leaves trailing zeros off a quantity.
+fn plain(quantity: Quantity) -> Text {
+  digits = "{quantity}"
+  "{digits.strip_suffix(".00") else digits.strip_suffix("0") else digits}"
+}
+
+test "a drawn house's lines are each shown once, under their own room" {
+  job = drawn_job(each(0..8))
+  lines = Repair.of(job).lines
+  tab = open_blank_tab()
+  tab.store(:local, "repair-scope", json.encode(job))
+  tab.visit("/")
+  for room in job.plan.rooms {
+    expected = lines.all.filter(it => it.heading.room == room.id).map(line => {
+      (item, rule, number) =
+        (line.heading.item, line.heading.cause.rule, line.heading.cause.patch - 100)
+      cause = "{Char(u8(64 + number))} Patch {number} {rule.code} {rule.title}"
+      sum = "{plain(line.quantity())} {line.trade().unit.label} × ${item.price(job.policy)} ${line.amount(job.policy)}"
+      "{item.label()} {cause} {sum}"
+    })
+
+    expect lines_in(tab, room.id).map(it => it.replace(",", "")) == expected
+  }
+
+  expect total(tab).replace(",", "") == "${lines.total(job.policy)}"
 }
