@@ -1,5 +1,18 @@
 // What the page tests share. Positions are the drawings' own inches.
-import test_tabs { BrowserTab, css }
+import json
+import test_tabs { BrowserTab, css, open_blank_tab }
+import ./model/job { Job }
+
+pub fn open_job(job: Job) -> BrowserTab {
+  tab = open_blank_tab()
+  tab.store(:local, "repair-scope", json.encode(job))
+  tab.visit("/")
+  tab
+}
+
+pub fn saved_job(tab: BrowserTab) -> Job? {
+  json.try_decode<Job>(try tab.stored(:local, "repair-scope"))
+}
 
 pub fn hold(tab: BrowserTab, from: (Int, Int), to: (Int, Int), on: Str = "#plan") {
   tab.point_at(css(on), F64(from.0), F64(from.1))

@@ -3,7 +3,7 @@ import ../model/faults
 import ../model/fixtures
 import ../model/plan { Room }
 import ../model/policy { Policy }
-import ../steps { click_at, drag, lines_in, quantity, sample_total, total, use_tool }
+import ../steps { click_at, drag, lines_in, open_job, quantity, sample_total, total, use_tool }
 
 with test_tabs
 
@@ -120,9 +120,7 @@ test "a room that fills the plan is priced and exported at the highest prices" {
   job.policy.hardwood.price = 100_000
   job.policy.wallboard_price = 100_000
   job.policy.baseboard_price = 100_000
-  tab = open_blank_tab()
-  tab.store(:local, "repair-scope", json.encode(job))
-  tab.visit("/")
+  tab = open_job(job)
 
   // It's 2,000 feet square and 30 high: 4,000,000 SF of floor, 240,000 of wall and 8,000 LF of
   // base.

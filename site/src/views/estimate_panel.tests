@@ -1,8 +1,7 @@
-import json
-import test_tabs { css, open_blank_tab, open_tab }
+import test_tabs { css, open_tab }
 import ../model/houses { drawn_job }
 import ../model/repair { Repair }
-import ../steps { lines_in, total }
+import ../steps { lines_in, open_job, total }
 
 with test_tabs
 
@@ -65,9 +64,7 @@ fn plain(quantity: Quantity) -> Text {
 test "a drawn house's lines are each shown once, under their own room" {
   job = drawn_job(each(0..8))
   lines = Repair.of(job).lines
-  tab = open_blank_tab()
-  tab.store(:local, "repair-scope", json.encode(job))
-  tab.visit("/")
+  tab = open_job(job)
   for room in job.plan.rooms {
     expected = lines.all.filter(it => it.heading.room == room.id).map(line => {
       (item, rule, number) =

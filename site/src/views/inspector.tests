@@ -1,5 +1,6 @@
 import test_tabs { BrowserTab, css, open_tab }
-import ../steps { drag, lines_in, quantity, sample_total, total, use_tool }
+import ../model/sample
+import ../steps { drag, lines_in, quantity, sample_total, saved_job, total, use_tool }
 
 with test_tabs
 
@@ -117,4 +118,35 @@ test "a patch with no lines says why" {
   use_tool(tab, "Wet floor")
   drag(tab, (399, 100), (408, 130))
   expect verdict(tab) == "It isn't on any floor or wall."
+}
+
+test "each measurement that's typed changes that one alone" {
+  tab = open_tab("/")
+  var expected = sample.house()
+  choose(tab, "Study")
+  enter(tab, "North–south", "8 5")
+  expected.rooms[7].box = rect(144, 192, 108, 101)
+
+  choose(tab, "Hall")
+  tab.click("Opening to Kitchen")
+  enter(tab, "Width", "31")
+  expected.openings[1].run.span = Span(108, 139)
+
+  choose(tab, "Bath")
+  tab.click("Vanity")
+  enter(tab, "Depth", "19")
+  tab.type("Kind", "Pantry")
+  expected.cabinets[12].box = rect(0, 96, 36, 19)
+  expected.cabinets[12].kind = :pantry
+
+  choose(tab, "Behind the dishwasher")
+  enter(tab, "Length", "2 1")
+  expected.patches[1].wet =
+    :wall(WetWall { room: 1, side: :north, span: Span(168, 193), height: 10 })
+
+  choose(tab, "Run-off")
+  enter(tab, "East–west", "5 1")
+  enter(tab, "North–south", "2 3")
+  expected.patches[2].wet = :floor(rect(204, 42, 61, 27))
+  expect saved_job(tab)?.plan == expected
 }

@@ -1,5 +1,7 @@
 import test_tabs { BrowserTab, css, open_tab, role }
-import ../steps { drag, quantity, sample_total, total, use_tool }
+import ../model/plan { Finish }
+import ../model/policy { Usd }
+import ../steps { drag, quantity, sample_total, saved_job, total, use_tool }
 
 with test_tabs
 
@@ -130,4 +132,64 @@ test "the plan draws the baseboard and countertop that the rules leave" {
   tab.click("Countertops are in one piece")
   expect tab.attribute(css("#plan .new-baseboard"), "d") == "M248 30H250V48H248ZM254 30H256V48H254Z"
   expect tab.attribute(css("#plan .lifted-top"), "d") == "M144 23H180V25H144ZM204 23H228V25H204Z"
+}
+
+// No two fields are given the same number, so one that's tied to another's setting shows.
+test "each number is saved as its own setting, and shown again in its own field" {
+  typed = [
+    ("Margin on the floor", "1"), ("Above the water", "2"), ("Past each end", "3"),
+    ("Water climbs", "4"), ("Room to work", "5"), ("Hardwood, per SF", "1.01"),
+    ("Laminate, per SF", "1.02"), ("Vinyl plank, per SF", "1.03"), ("Carpet, per SF", "1.04"),
+    ("Tile, per SF", "1.05"), ("Wallboard, per SF", "1.06"), ("Baseboard, per LF", "1.07"),
+    ("Cabinet, each", "1.08"), ("Appliance, each", "1.09"), ("Countertop, per LF", "1.11"),
+  ]
+  tab = open_rules()
+  for (field, number) in typed { enter(tab, field, number) }
+
+  var expected = Policy {
+    floor_margin: 1,
+    cut_clearance: 2,
+    wall_margin: 3,
+    wick_height: 4,
+    working_room: 5,
+    wallboard_price: 1.06,
+    baseboard_price: 1.07,
+    cabinet_price: 1.08,
+    appliance_price: 1.09,
+    countertop_price: 1.11,
+  }
+
+  for i, finish in Finish.all { expected.terms(finish).price = Usd.units(101 + i) }
+  expect saved_job(tab)?.policy == expected
+  tab.reload()
+  tab.click(role(:tab, "Company rules"))
+  for (field, number) in typed { expect tab.value(field) == number }
+}
+
+test "each switch changes its own setting, and shows it" {
+  (label, expected) = each(
+    ("Open both sides", Policy { opens_far_side: true }),
+    ("Corner to corner", Policy { replaces_whole_baseboard: true }),
+    ("Lay flooring under built-ins", Policy { floors_under_built_ins: true }),
+    ("Countertops are in one piece", Policy { lifts_whole_countertop: false }),
+  )
+  tab = open_rules()
+  was_on = tab.is_checked(label)
+  tab.click(label)
+  expect saved_job(tab)?.policy == expected
+  tab.reload()
+  tab.click(role(:tab, "Company rules"))
+  expect tab.is_checked(label) != was_on
+}
+
+test "each finish has its own reach, and its own choice of baseboard" {
+  finish = Finish.all[each(0..5)]
+  var expected = Policy {}
+  edit terms = expected.terms(finish)
+  terms.reach = if terms.reach == :wet_area { :whole_room } else { :wet_area }
+  terms.takes_baseboard = not terms.takes_baseboard
+  tab = open_rules()
+  tab.type("Reach of {finish.label}", "{terms.reach.label}")
+  tab.click("Baseboard with {finish.label}")
+  expect saved_job(tab)?.policy == expected
 }
