@@ -53,6 +53,17 @@ test "half a hundredth of a foot is rounded up, and so is half a cent" {
   expect summary(house, settings: settings) == ["1 A F1 0.63 0.95", "0.95"]
 }
 
+test "each item is named for its own work" {
+  items = [Item.flooring(:vinyl), :wallboard, :baseboard, :cabinet(:sink), :countertop]
+  expect items.map(it => "{it.label()}, {trade_of(it).label}, {trade_of(it).unit.label}") == [
+    "Replace vinyl plank, Flooring, SF",
+    "Replace wallboard, Wallboard, SF",
+    "Replace baseboard, Baseboard, LF",
+    "Pull and reset sink base, Cabinets out, EA",
+    "Lift and reset countertop, Countertop, LF",
+  ]
+}
+
 test "a dry house has no lines" { expect lines_for(three_rooms()).all == [] }
 
 type Inch = Int where 0 <= it <= 100

@@ -52,3 +52,18 @@ test "a stray click on a wall adds nothing, and nor does a canceled drag" {
   tab.pointer_up()
   expect total(tab) == sample_total and tab.is_disabled("Undo")
 }
+
+test "a wall shows the cabinets that are near it, and only its own countertops" {
+  tab = open_tab("/")
+
+  // The two bases, the sink and the dishwasher run from 3 to 12 feet along the north wall.
+  expect tab.attribute(css("#wall .lifted-top"), "d")
+    == "M60 60H96V62H60ZM120 60H144V62H120ZM36 60H60V62H36ZM96 60H120V62H96Z"
+  tab.click(role(:tab, "South"))
+  expect tab.attribute(css("#wall .lifted-top"), "d") == ""
+
+  // The washer is 6 inches from this wall, which is just within the room to work.
+  tab.type("Walls of", "Laundry")
+  tab.click(role(:tab, "West"))
+  expect tab.texts(css("#wall .cabinet-name")) == ["Washer"]
+}

@@ -1,0 +1,51 @@
+// The report prints these words as its grounds for each line, so each has to match its setting.
+fn every_rule(settings: Policy) -> List<Text> {
+  Rule.all.map(it => "{it.code} {it.title}. {describe(it, settings)}")
+}
+
+test "the example rules are worded as they're set" {
+  expect every_rule(Policy {}) == [
+    `F1 Wet flooring. Replace wet flooring and 12" around it, up to the walls.`,
+    "F2 Finish the room. With hardwood, laminate, vinyl plank or carpet, replace the rest of a wet room's floor. Rooms count as one where a No wall opening joins them, with no threshold and the same finish on both sides.",
+    "F3 Continuous floor. With hardwood or laminate, follow the same floor through openings, up to the next threshold.",
+    `W1 Flood cut. Cut wallboard at least 12" above the water and 12" past each end, up to 2', 4' or the ceiling.`,
+    "W2 Wicking. Off. Water on the floor isn't taken to climb the walls.",
+    "W3 Far side of the wall. Off. A wall is cut only on its wet side.",
+    `B1 Wet baseboard. Replace wet baseboard and 12" past each end.`,
+    "B2 Below a cut. Replace the baseboard below any cut.",
+    "B3 Along new flooring. With hardwood or laminate, replace the baseboard along new flooring.",
+    "C1 Wet underneath. Pull any cabinet or appliance that stands in a wet patch.",
+    "C2 On new flooring. Move appliances off flooring that's replaced. Dry built-ins stay, and the new floor is cut around them.",
+    `C3 Blocks the wall. Pull whatever is within 6" in front of wallboard or baseboard that's replaced.`,
+    "C4 One-piece top. When a built-in comes out, lift the countertop off its whole run.",
+  ]
+}
+
+fn reworded(settings: Policy) -> List<Text> {
+  every_rule(settings).filter(it => not every_rule(Policy {}).has(it))
+}
+
+test reworded {
+  Policy { floor_margin: 1 }                   => [`F1 Wet flooring. Replace wet flooring and 1" around it, up to the walls.`]
+  Policy { cut_clearance: 2, cut_heights: [] } => [`W1 Flood cut. Cut wallboard at least 2" above the water and 12" past each end, up to the ceiling.`]
+  Policy { wall_margin: 3 }                    => [
+    `W1 Flood cut. Cut wallboard at least 12" above the water and 3" past each end, up to 2', 4' or the ceiling.`,
+    `B1 Wet baseboard. Replace wet baseboard and 3" past each end.`,
+  ]
+  Policy { wick_height: 4 }                    => [`W2 Wicking. Where water on the floor reaches a wall, take it to be wet 4" up, and cut it as in W1.`]
+  Policy { opens_far_side: true }              => ["W3 Far side of the wall. Cut a wet wall from the room behind it too."]
+  Policy { replaces_whole_baseboard: true }    => ["B1 Wet baseboard. Replace wet baseboard from corner to corner."]
+  Policy { floors_under_built_ins: true }      => ["C2 On new flooring. Pull every cabinet and appliance that stands on flooring that's replaced."]
+  Policy { working_room: 5 }                   => [`C3 Blocks the wall. Pull whatever is within 5" in front of wallboard or baseboard that's replaced.`]
+  Policy { lifts_whole_countertop: false }     => ["C4 One-piece top. When a built-in comes out, lift only the countertop that's over it."]
+}
+
+test "a rule names just the finishes that use it, or else is off" {
+  var settings = Policy {}
+  settings.hardwood = FloorTerms { ..settings.hardwood, reach: :whole_room, takes_baseboard: false }
+  settings.laminate.reach = :whole_room
+  expect reworded(settings) == [
+    "F3 Continuous floor. Off. No kind of floor is set to use it.",
+    "B3 Along new flooring. With laminate, replace the baseboard along new flooring.",
+  ]
+}
