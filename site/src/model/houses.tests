@@ -98,13 +98,21 @@ fn drawn_opening(edit rng: Rng, house: Plan, id: Int) -> Opening {
   }
 }
 
-// Half of the cabinets carry on a row, so that countertops have runs.
+// Most cabinets touch the last one, in a row or back to back, and often through a wall.
 fn drawn_cabinet(edit rng: Rng, house: Plan, id: Int) -> Cabinet {
   kind = one_of(edit rng, CabinetKind.all)
-  if house.cabinets.last() is some(last) and rng.chance(0.5) {
-    beside = if last.back.axis == :x { Side.east } else { Side.south }
+  if house.cabinets.last() is some(last) and rng.chance(0.6) {
+    along = if last.back.axis == :x { Side.east } else { Side.south }
+    beside = if rng.chance(0.7) { along } else { last.back }
     box = last.box.band(beside, last.box.edge(beside).span, -inches(edit rng, 6, 18), 0)
-    return Cabinet { ..last, id, kind, box }
+    around = house.rooms.first_where(it => it.box.contains(box))
+    return Cabinet {
+      id,
+      room: around?.id else last.room,
+      kind,
+      box,
+      back: if beside == along { last.back } else { opposite(last.back) },
+    }
   }
 
   (room, back) = (one_of(edit rng, house.rooms), one_of(edit rng, Side.all))
