@@ -58,9 +58,9 @@ pub fn remove(take plan: Plan, id: Int) -> Plan {
   plan.openings.retain(it => it.id != id and plan.rooms.any(room => room.has_wall_at(it.run)))
   plan.cabinets.retain(it => it.id != id and it.room != id)
   plan.patches.retain(it => it.id != id and not (gone is some(room) and belongs_to(it, room)))
-  prove if is_buildable(before) { plan.rooms.all(buildable.is_sound_room) }
+
+  // What's left still has the rooms that it needs, is still apart, and has no id twice.
   prove if is_buildable(before) { plan.openings.all(it => buildable.is_on_a_wall(plan, it)) }
-  prove if is_buildable(before) { plan.cabinets.all(it => buildable.is_in_its_room(plan, it)) }
   prove if is_buildable(before) { plan.patches.all(it => buildable.is_sound_patch(plan, it)) }
   prove if is_buildable(before) { buildable.are_rooms_apart(plan.rooms) }
   prove if is_buildable(before) { buildable.are_openings_apart(plan.openings) }

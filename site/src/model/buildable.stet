@@ -122,11 +122,12 @@ pub proof fn fewer_ids_are_numbered(plan: Plan, smaller: Plan) {
     ids_on(smaller).count(it => it == id) <= ids_on(plan).count(it => it == id)
   } by {
     ids_has_each_use(plan, id)
+
+    // The same goes for both plans.
     ids_has_each_use(smaller, id)
   }
 
   spec (numbers, fewer) = (ids_on(plan), ids_on(smaller))
-  prove every n in fewer { Int.min_value() <= n <= Int.max_value() }
   prove every n in fewer { numbers.has(n) } by { prove fewer.count(it => it == n) >= 1 }
   prove every n in fewer { fewer.count(it => it == n) <= 1 } by {
     prove numbers.count(it => it == n) <= 1

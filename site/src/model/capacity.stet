@@ -61,15 +61,7 @@ proof fn all_is_on_something(plan: Plan, entries: [Entry]) {
   prove every entry in entries {
     size_of(entry)
       <= plan.rooms.sum(it => on_room(it, entry)) + plan.cabinets.sum(it => on_cabinet(it, entry))
-  } by {
-    is_counted(plan, entry)
   }
-}
-
-proof fn is_counted(plan: Plan, entry: Entry) {
-  require is_on_plan(plan, entry.part)
-  claim size_of(entry)
-    <= plan.rooms.sum(it => on_room(it, entry)) + plan.cabinets.sum(it => on_cabinet(it, entry))
 }
 
 proof fn rooms_hold_so_much(rooms: [Room], ledger: Ledger) {
@@ -88,9 +80,7 @@ proof fn rooms_hold_so_much(rooms: [Room], ledger: Ledger) {
     room_holds_so_much(room, ledger)
   }
 
-  prove boxes.sum(square_inches) == rooms.sum(it => square_inches(it.box))
   sum_le(rooms, it => room_total(it, ledger.entries), it => 62 * square_inches(it.box))
-  prove rooms.sum(it => 62 * square_inches(it.box)) == 62 * rooms.sum(it => square_inches(it.box))
 }
 
 proof fn room_holds_so_much(room: Room, ledger: Ledger) {
@@ -99,13 +89,11 @@ proof fn room_holds_so_much(room: Room, ledger: Ledger) {
 
   spec entries = ledger.entries
   prove room_total(room, entries)
-      <= within(entries, :floor, room.box)
-        + wall_total(room, :north, entries)
-        + wall_total(room, :east, entries)
-        + wall_total(room, :south, entries)
-        + wall_total(room, :west, entries) by {
-    room_has_four_walls(room, entries)
-  }
+    <= within(entries, :floor, room.box)
+      + wall_total(room, :north, entries)
+      + wall_total(room, :east, entries)
+      + wall_total(room, :south, entries)
+      + wall_total(room, :west, entries)
 
   surface_holds_so_much(ledger, :floor, room.box)
   wall_holds_so_much(room, :north, ledger)
@@ -119,23 +107,12 @@ spec fn wall_total(room: Room, side: Side, entries: [Entry]) -> Int {
     + within(entries, :baseboard(room.id, side), elevation(room.box, side, 1))
 }
 
-proof fn room_has_four_walls(room: Room, entries: [Entry]) {
-  claim room_total(room, entries)
-    <= within(entries, :floor, room.box)
-      + wall_total(room, :north, entries)
-      + wall_total(room, :east, entries)
-      + wall_total(room, :south, entries)
-      + wall_total(room, :west, entries)
-
-  if entries.size > 0 { room_has_four_walls(room, entries[..entries.size - 1]) }
-}
-
-// A wall is at most 360 inches high with an inch of baseboard, and has 24 inches of floor before
-// it.
+// A wall has at most 360 inches of board and one of baseboard, and at least 24 of floor before it.
 proof fn wall_holds_so_much(room: Room, side: Side, ledger: Ledger) {
   require buildable.is_sound_room(room)
   claim 24 * wall_total(room, side, ledger.entries) <= 361 * square_inches(room.box)
 
+  // The wallboard and the baseboard are each a surface of their own.
   surface_holds_so_much(ledger, :wallboard(room.id, side), elevation(room.box, side, room.ceiling))
   surface_holds_so_much(ledger, :baseboard(room.id, side), elevation(room.box, side, 1))
 }
@@ -159,9 +136,6 @@ proof fn cabinets_hold_so_much(cabinets: [Cabinet], ledger: Ledger) {
     it => cabinet_total(it, ledger.entries),
     it => square_inches(in_layer(it, true)) + square_inches(in_layer(it, false)),
   )
-  prove cabinets.sum(it => square_inches(in_layer(it, true)) + square_inches(in_layer(it, false)))
-    == cabinets.sum(it => square_inches(in_layer(it, true)))
-      + cabinets.sum(it => square_inches(in_layer(it, false)))
 }
 
 // Cabinets are in two layers, since wall cabinets may hang over the others.
@@ -221,8 +195,4 @@ spec fn areas_within(ledger: Ledger, surface: Surface, bounds: Rect) -> [Rect] {
 
 proof fn is_counted_once(ledger: Ledger, spot: Spot, bounds: Rect) {
   claim areas_within(ledger, spot.surface, bounds).count(it => it.has(spot.point)) <= 1
-
-  prove ledger.entries.count(it => it.part.covers(spot)) <= 1
-  prove areas_within(ledger, spot.surface, bounds).count(it => it.has(spot.point))
-    <= ledger.entries.count(it => it.part.covers(spot))
 }

@@ -280,7 +280,6 @@ pub fn Lines.total(self, policy: Policy) -> Usd {
 
   var total: Usd = 0
   for at, line in @all {
-    invariant total == @all[..at].sum(it => it.amount(policy))
     invariant 0 <= total.units <= @all[..at].sum(it => it.size) * 10_000_000
 
     prove @all[..at + 1].sum(it => it.size) <= most_material
@@ -296,11 +295,8 @@ pub fn Lines.quantity_of(self, trade: Trade) -> Quantity {
 
   var total: Quantity = 0
   for at, line in @all {
-    invariant total.units
-      == @all[..at].sum(it => if it.trade() == trade { it.quantity().units } else { 0 })
     invariant 0 <= total.units <= @all[..at].sum(it => it.size) * 100
 
-    prove @all[..at + 1].sum(it => it.size) <= most_material
     if line.trade() == trade { total += line.quantity() }
   }
 

@@ -133,9 +133,6 @@ pub proof fn no_wet_baseboard_is_left(
 
   prove Side.all.has(side) and Rule.all.has(:wet_baseboard)
   prove scope.asked_by(plan, policy, patch, :wet_baseboard).any(it => it.covers(spot))
-  part = scope.asked_by(plan, policy, patch, :wet_baseboard).first_where(it => it.covers(spot))
-    else return
-  is_entered(plan, policy, patch, :wet_baseboard, part, spot)
 }
 
 // That goes for an appliance too, but not for a cabinet that hangs over the water.
@@ -152,9 +149,6 @@ pub proof fn no_cabinet_is_left_in_the_water(
   spec spot = Spot { surface: :cabinet(cabinet.id), point: Point { x: 0, y: 0 } }
   claim scope.of(plan, policy).includes(spot)
 
-  prove Rule.all.has(:wet_beneath)
-  prove cabinets.wet_beneath(plan, patch).has(cabinet)
-  prove scope.asked_by(plan, policy, patch, :wet_beneath).has(cabinets.removal(cabinet))
   is_entered(plan, policy, patch, :wet_beneath, cabinets.removal(cabinet), spot)
 }
 
@@ -189,19 +183,7 @@ pub proof fn no_new_material_is_hidden(plan: Plan, policy: Policy, cabinet: Cabi
     .includes(Spot { surface: :cabinet(cabinet.id), point: Point { x: 0, y: 0 } })
 
   entry = scope.of(plan, policy).entries.first_where(it => it.part.covers(spot)) else return
-  what_hides_is_in_the_way(plan, policy, cabinet, entry.part, spot)
   no_cabinet_is_left_in_the_way(plan, policy, entry, cabinet)
-}
-
-proof fn what_hides_is_in_the_way(
-  plan: Plan,
-  policy: Policy,
-  cabinet: Cabinet,
-  part: Part,
-  spot: Spot,
-) {
-  require part.covers(spot) and hides(plan, policy, cabinet, spot)
-  claim cabinets.is_in_the_way(plan, policy, cabinet, part)
 }
 
 pub proof fn no_cabinet_is_left_in_the_way(
@@ -232,7 +214,7 @@ pub proof fn no_cabinet_is_left_in_the_way(
 
 proof fn is_entered(plan: Plan, policy: Policy, patch: Patch, rule: Rule, part: Part, spot: Spot) {
   require plan.patches.has(patch) and Rule.all.has(rule) and part.covers(spot)
-  require scope.asked_by(plan, policy, patch, rule).has(part)
+  require if scope.asked_by(plan, policy, patch, rule) returns parts { parts.has(part) }
   claim if scope.of(plan, policy) returns ledger { ledger.includes(spot) }
 }
 

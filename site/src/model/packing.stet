@@ -12,7 +12,6 @@ pub proof fn fit_inside(boxes: [Rect], bounds: Rect) {
   claim boxes.sum(square_inches) <= square_inches(bounds)
 
   columns_fit(boxes, bounds, bounds.x.to)
-  sum_same(boxes, square_inches, it => west_of(it, bounds.x.to))
 }
 
 spec fn inches_before(span: Span, end: Int) -> Int { max(0, min(span.to, end) - span.from) }
@@ -32,9 +31,7 @@ proof fn columns_fit(boxes: [Rect], bounds: Rect, x: Int) {
   decreases x - bounds.x.from
   claim boxes.sum(it => west_of(it, x)) <= (x - bounds.x.from) * (bounds.y.to - bounds.y.from)
 
-  if x == bounds.x.from {
-    sum_bounds(boxes, it => west_of(it, x), 0, 0)
-  } else {
+  if x > bounds.x.from {
     columns_fit(boxes, bounds, x - 1)
     column_fits(boxes, bounds, x - 1, bounds.y.to)
     one_more_column(boxes, x, bounds.y.to)
@@ -54,9 +51,7 @@ proof fn column_fits(boxes: [Rect], bounds: Rect, x: Int, y: Int) {
   decreases y - bounds.y.from
   claim boxes.sum(it => north_of(it, x, y)) <= y - bounds.y.from
 
-  if y == bounds.y.from {
-    sum_bounds(boxes, it => north_of(it, x, y), 0, 0)
-  } else {
+  if y > bounds.y.from {
     column_fits(boxes, bounds, x, y - 1)
     one_more_square(boxes, Point { x, y: y - 1 })
   }
