@@ -270,6 +270,7 @@ fn Line.cost(self, size: Int, policy: Policy) -> Usd {
 
 pub fn Lines.filter(self, is_wanted: pure fn(Line) -> Bool) -> Lines {
   claim result.all == @all.filter(is_wanted)
+  claim never panics
 
   Lines { all: @all.filter(is_wanted) }
 }
