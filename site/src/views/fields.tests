@@ -1,4 +1,6 @@
-import test_tabs { css, open_blank_tab }
+import test_tabs { BrowserTab, css, open_blank_tab, open_tab }
+import ../state/store
+import ../steps { saved_job }
 
 with test_tabs
 
@@ -12,4 +14,46 @@ test "a measurement that's typed is kept when a finger taps the next room" {
   tab.finger_up()
   expect tab.texts(css(".inspector h2")) == ["Living room"]
   expect tab.texts(css(".rooms button"))[1] == "Dining room 15' × 12'"
+}
+
+// All that can take a field away, or change what it's about, while it still has the focus.
+type Interruption = tap_plan | drag_on_plan | tap_wall | drag_on_wall | tap_report | turn | print
+
+fn swipe(tab: BrowserTab, drawing: Str, from: (F64, F64), to: (F64, F64)) {
+  tab.finger_down(css(drawing), from.0, from.1)
+  if to != from { tab.finger_move(css(drawing), to.0, to.1) }
+  tab.finger_up()
+}
+
+fn interrupt(tab: BrowserTab, interruption: Interruption) {
+  match interruption {
+    :tap_plan => swipe(tab, "#plan", (320.0, 260.0), (320.0, 260.0))
+    :drag_on_plan => swipe(tab, "#plan", (192.0, 2.0), (162.0, 2.0))
+    :tap_wall => swipe(tab, "#wall", (20.0, 20.0), (20.0, 20.0))
+    :drag_on_wall => swipe(tab, "#wall", (108.0, 91.0), (78.0, 91.0))
+    :tap_report => tab.tap("Report")
+    :turn => tab.resize(800, 1280)
+    :print => tab.set_printing(true)
+  }
+}
+
+test "what's been typed is never lost, whatever comes before Enter" {
+  set_time_limit(240s)
+  (field, text) = each(("Claim", "Okafor"), ("Length", "3"), ("Cabinet, each", "200"))
+  interruption = each(Interruption.all)
+  tab = open_tab("/")
+
+  // The drags move this patch.
+  tab.click(css(".contents button", showing: "Behind the dishwasher"))
+  tab.click("Company rules")
+  tab.type(field, text)
+  interrupt(tab, interruption)
+  tab.press("tab")
+
+  job = saved_job(tab) else store.sample_job()
+  :wall(wet) = job.plan.patches[1].wet else panic("patch B is on a wall")
+  expect job.title == if field == "Claim" { "Okafor" } else { "14 Alder Lane (sample)" }
+  expect wet.span.length() == if field == "Length" { 36 } else { 48 }
+  expect job.policy.cabinet_price == if field == "Cabinet, each" { 200.00 } else { 160.00 }
+  expect (wet.span.from < 168) == (interruption is :drag_on_plan | :drag_on_wall)
 }
