@@ -14,6 +14,8 @@ import ./views/workspace { Workspace }
 task print_the_report {
   loop {
     await Window.wait_for(["beforeprint"])
+    editor.finish_typing()
+    await next_draw()
     editor.show_report(true)
   }
 }
@@ -22,6 +24,7 @@ view Page() {
   var listener = shortcuts.Listener()
 
   <div
+    id="app"
     class="app"
     class.light={editor.is_reporting}
     on.keydown={

@@ -1,7 +1,7 @@
 // A drag remembers only how it began, so its outcome depends on where the pointer is and not on
-// the way that it took.
+// the way that it took. It holds a thing by its id, since a copy could go out of date.
 import ../model/geometry { Point }
-import ../model/plan { CabinetKind, Patch, Plan }
+import ../model/plan { CabinetKind, Plan }
 import ./elevation
 import ./reshaping { Grip, Pull }
 import ./snapping { Pointer, Wall }
@@ -10,17 +10,18 @@ import ./tools { Tool }
 
 pub type Drag =
   | draw(tool: Tool, kind: CabinetKind, start: Point)
-  | reshape(thing: Thing, grip: Grip, start: Point)
+  | reshape(id: Int, grip: Grip, start: Point)
   | soak(wall: Wall, start: Point)
-  | reshape_on_wall(patch: Patch, grip: Grip, start: Point)
+  | reshape_on_wall(id: Int, grip: Grip, start: Point)
 
 pub fn Drag.outcome(self, plan: Plan, pointer: Pointer) -> Thing? {
   match self {
     :draw(tool, kind, start) => tools.drawn(plan, tool, kind, start, pointer)
-    :reshape(thing, grip, start) => reshaping.reshaped(plan, thing, pull(grip, start, pointer))
+    :reshape(id, grip, start) =>
+      reshaping.reshaped(plan, try things.find(plan, id), pull(grip, start, pointer))
     :soak(wall, start) => :patch(elevation.soaked(plan, wall, start, pointer))
-    :reshape_on_wall(patch, grip, start) =>
-      :patch(try elevation.reshaped(plan, patch, pull(grip, start, pointer)))
+    :reshape_on_wall(id, grip, start) =>
+      :patch(try elevation.reshaped(plan, try plan.patch(id), pull(grip, start, pointer)))
   }
 }
 

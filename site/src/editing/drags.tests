@@ -22,7 +22,7 @@ fn outcome_of(stroke: Stroke, house: Plan) -> Thing? {
   }
 
   (thing, grip) = try picking.grab(house, picking.thing_at(house, start.point), start)
-  Drag.reshape(thing, grip, start.point).outcome(house, stroke.to.pointer())
+  Drag.reshape(thing.id(), grip, start.point).outcome(house, stroke.to.pointer())
 }
 
 test "any few drags leave a claim that can be priced, saved and read back" (strokes: [Stroke; 5]) {

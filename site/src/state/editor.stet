@@ -53,6 +53,12 @@ fn wall_of(room: Int?, side: Side) -> Wall? {
 
 pub fn face_wall(room: Int, side: Side) { (@faced_room, @faced_side) = (room, side) }
 
+// A field saves its entry when it's left, but not when it's taken away. A mouse leaves it by
+// pressing elsewhere, and whatever else could take it away has to call this, a draw ahead.
+pub fn finish_typing() {
+  if not Window.find("input:focus", "").is_empty() { Window.focus("app") }
+}
+
 pub fn show_report(is_shown: Bool) {
   cancel_drag()
   @is_reporting = is_shown

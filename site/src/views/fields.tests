@@ -57,3 +57,17 @@ test "what's been typed is never lost, whatever comes before Enter" {
   expect job.policy.cabinet_price == if field == "Cabinet, each" { 200.00 } else { 160.00 }
   expect (wet.span.from < 168) == (interruption is :drag_on_plan | :drag_on_wall)
 }
+
+test "leaving a field for the wall doesn't scroll a phone's page from under the finger" {
+  tab = open_blank_tab()
+  tab.add_touch_screen()
+  tab.resize(390, 800)
+  tab.visit("/")
+  tab.tap(css(".contents button", showing: "Dining room"))
+  tab.type("Ceiling", "9")
+  tab.point_at(css("#wall"), 20.0, 50.0)
+  before = tab.bounding_box(css("#wall"))
+  expect tab.is_focused("Ceiling") and tab.bounding_box(css(".top-bar")).y < 0.0
+  tab.finger_down(css("#wall"), 20.0, 50.0)
+  expect tab.bounding_box(css("#wall")) == before and not tab.is_focused("Ceiling")
+}

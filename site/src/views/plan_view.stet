@@ -20,6 +20,7 @@ pub view PlanView() {
   var is_panning = false
 
   fn press(event: PointerEvent) {
+    editor.finish_typing()
     @pointers.press(event)
 
     // A second finger turns the drag into a pinch, and the middle button always pans.
@@ -94,7 +95,7 @@ fn drag_from(pointer: Pointer) -> Drag? {
   }
 
   (thing, grip) = try picking.grab(store.plan, editor.selected, pointer)
-  :reshape(thing, grip, pointer.point)
+  :reshape(thing.id(), grip, pointer.point)
 }
 
 fn tap(pointer: Pointer) {

@@ -66,6 +66,7 @@ view WallCanvas(wall: Wall) {
   var cursor = Cursor.draw
 
   fn press(event: PointerEvent) {
+    editor.finish_typing()
     @pointers.press(event)
     if @pointers.count() > 1 { return editor.cancel_drag() }
     editor.begin_drag(drag_from(wall, pointer_on(wall, event)))
@@ -136,7 +137,7 @@ fn drag_from(wall: Wall, pointer: Pointer) -> Drag {
   }
 
   (patch, grip) = held else return :soak(wall, pointer.point)
-  :reshape_on_wall(patch, grip, pointer.point)
+  :reshape_on_wall(patch.id, grip, pointer.point)
 }
 
 // A click only wets the wall if that tool is in hand, so that a stray one adds nothing to a claim.
@@ -144,7 +145,7 @@ fn tap(pointer: Pointer) {
   match editor.drag {
     some(:soak(_, start)) if editor.tool == :wet_wall =>
       editor.drag_to(Pointer { ..pointer, point: start })
-    some(:reshape_on_wall(patch, _, _)) => editor.select(patch.id)
+    some(:reshape_on_wall(id, _, _)) => editor.select(id)
     else => editor.select(none)
   }
 }

@@ -33,7 +33,9 @@ pub view Workspace() {
 
       // The drawings are replaced, so a drag on one would never hear its end.
       editor.cancel_drag()
-      @is_wide = not @is_wide
+      editor.finish_typing()
+      await next_draw()
+      @is_wide = Window.matches_media(room_for_panes)
     }
   }
 
