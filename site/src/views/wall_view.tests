@@ -67,3 +67,13 @@ test "a wall shows the cabinets that are near it, and only its own countertops" 
   tab.click(role(:tab, "West"))
   expect tab.texts(css("#wall .cabinet-name")) == ["Washer"]
 }
+
+test "a drag on the wall that a focused line has brought into view wets just what was dragged" {
+  tab = open_tab("/")
+  tab.type("Walls of", "Bedroom")
+  tab.click(role(:tab, "East"))
+  tab.focus(css(".cause button", showing: "Behind the dishwasher"))
+  expect tab.name_of(css("#wall")) == "Kitchen, north wall"
+  drag(tab, (48, 96), (66, 88), on: "#wall")
+  expect tab.value("Length") == `1' 6"`
+}
