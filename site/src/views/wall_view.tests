@@ -1,5 +1,8 @@
 import test_tabs { css, open_tab, role }
-import ../steps { click_at, drag, hold, lines_in, quantity, sample_total, total, use_tool }
+import ../model/geometry { Span }
+import ../steps {
+  click_at, drag, hold, lines_in, quantity, sample_total, saved_job, total, use_tool,
+}
 
 with test_tabs
 
@@ -76,4 +79,24 @@ test "a drag on the wall that a focused line has brought into view wets just wha
   expect tab.name_of(css("#wall")) == "Kitchen, north wall"
   drag(tab, (48, 96), (66, 88), on: "#wall")
   expect tab.value("Length") == `1' 6"`
+}
+
+test "the wall that's shown stays under a drag, and is wetted there, whichever was chosen before" {
+  set_time_limit(120s)
+  (room, side) = each(("Kitchen", "South"), ("Hall", "North"), ("Bedroom", "West"))
+
+  // One drag draws a patch, and the other moves patch B.
+  (from, to, wetted) =
+    each(((48, 96), (66, 88), Span(132, 150)), ((108, 91), (78, 91), Span(138, 186)))
+  tab = open_tab("/")
+  tab.type("Walls of", room)
+  tab.click(role(:tab, side))
+  tab.focus(css(".cause button", showing: "Behind the dishwasher"))
+  hold(tab, from, to, on: "#wall")
+  expect tab.name_of(css("#wall")) == "Kitchen, north wall"
+  tab.pointer_up()
+  patches = saved_job(tab)?.plan.patches else []
+  expect patches.any(
+    it => it.wet is :wall(wet) and (wet.room, wet.side, wet.span) == (1, :north, wetted)
+  )
 }
