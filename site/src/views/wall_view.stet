@@ -69,6 +69,9 @@ view WallCanvas(wall: Wall) {
     editor.finish_typing()
     @pointers.press(event)
     if @pointers.count() > 1 { return editor.cancel_drag() }
+
+    // This may be a traced line's wall, which has to stay in view when the drag ends the tracing.
+    editor.face_wall(wall.room.id, wall.side)
     editor.begin_drag(drag_from(wall, pointer_on(wall, event)))
   }
 
