@@ -1,4 +1,4 @@
-import ./fixtures { cabinet, puddle, stain, three_rooms }
+import ./fixtures { cabinet, l_shape, puddle, stain, three_rooms }
 import ./ledger { Surface }
 
 // From west to east: a base, a sink, a dishwasher and a range, with a wall cabinet over the sink.
@@ -46,4 +46,19 @@ test "a one-piece countertop lifts over the dishwasher, and ends at the range" {
 
 test "a dishwasher comes out without its countertop" {
   expect countertops(kitchen(), Policy {}, puddle(1, rect(66, 6, 12, 12))) == []
+}
+
+test "a one-piece countertop runs on into the other part of a room, but not through a wall" {
+  var house = l_shape()
+  house.cabinets = [
+    Cabinet { id: 21, room: 1, kind: :sink, box: rect(132, 120, 36, 24), back: :south },
+    Cabinet { id: 22, room: 2, kind: :base, box: rect(168, 120, 96, 24), back: :south },
+  ]
+  under_sink = puddle(1, rect(138, 126, 12, 12))
+  expect countertops(house, Policy {}, under_sink).map(it => (it.room, it.area.area()))
+    == [(1, 36), (2, 96)]
+
+  // Now the opening ends at the cabinets' fronts.
+  house.openings[0].run.span.to = 120
+  expect countertops(house, Policy {}, under_sink).map(it => it.room) == [1]
 }
