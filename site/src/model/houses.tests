@@ -32,6 +32,12 @@ fn drawn_plan(edit rng: Rng) -> Plan {
     add_if_it_fits(edit house, it => it.openings.push(opening))
   }
 
+  for i, opening in copy house.openings {
+    if rng.chance(0.7) { continue }
+    pair = pair_across(edit rng, house, opening, 51 + 2 * i)
+    add_if_it_fits(edit house, it => it.cabinets.extend(pair))
+  }
+
   for id in 31..=50 {
     cabinet = drawn_cabinet(edit rng, house, id)
     add_if_it_fits(edit house, it => it.cabinets.push(cabinet))
@@ -96,6 +102,22 @@ fn drawn_opening(edit rng: Rng, house: Plan, id: Int) -> Opening {
     kind: if rng.chance(0.6) { :doorway } else { :open },
     has_threshold: rng.chance(0.25),
   }
+}
+
+// Two cabinets that touch, in an opening or just clear of its end, if there's a room on each side.
+fn pair_across(edit rng: Rng, house: Plan, opening: Opening, first_id: Int) -> List<Cabinet> {
+  run = opening.run
+  from = one_of(edit rng, [run.span.from, run.span.from, run.span.to - 1, run.span.to])
+  back = if run.axis == :x { Side.west } else { Side.north }
+  halves = [run.at - 6, run.at + 6].map(at => Run { ..run, at, span: Span(from, from + 6) }.widened(6))
+  var pair = List<Cabinet>()
+  for i, box in halves {
+    room = house.rooms.first_where(it => it.box.contains(box)) else return []
+    kind = one_of(edit rng, [CabinetKind.base, :sink, :dishwasher, :pantry])
+    pair.push(Cabinet { id: first_id + i, room: room.id, kind, box, back })
+  }
+
+  pair
 }
 
 // Most cabinets touch the last one, in a row or back to back, and often through a wall.

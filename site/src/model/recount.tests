@@ -267,14 +267,22 @@ fn Site.blocking(self, asked: Asked) -> List<Cabinet> {
   found
 }
 
+// Each square inch that's a step from one of these, with no wall or doorway between.
+fn Site.steps_from(self, box: Rect) -> List<Point> {
+  walled = @posts.filter(it => is_in(box, it.inside) and it.opening?.kind != :open)
+  squares_of(box)
+    .flat_map(square => Side.all.map(side => walked(square, side, 1)))
+    .filter(next => not walled.any(it => it.outside == next))
+}
+
 fn Site.tops_lifted(self, pulled: [Cabinet]) -> List<Cabinet> {
   var lifted = @house.cabinets.filter(it => pulled.has(it) and is_built_in(it) and has_top(it))
   var next = 0
   while @settings.lifts_whole_countertop and next < lifted.size {
     from = copy lifted[next]
-    beside = squares_of(from.box).flat_map(square => Side.all.map(side => walked(square, side, 1)))
+    beside = @steps_from(from.box)
     for other in @house.cabinets {
-      if other.room != from.room or not has_top(other) or lifted.has(other) { continue }
+      if not has_top(other) or lifted.has(other) { continue }
       if beside.any(it => is_in(other.box, it)) { lifted.push(other) }
     }
 
