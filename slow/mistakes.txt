@@ -157,8 +157,8 @@ Wicking is charged to the far side's rule
 
 A countertop runs through a wall
   in: model/cabinets.stet
-  right: a.room == b.room and a.kind
-  wrong: a.kind
+  right: (a.room == b.room
+  wrong: (a.room > 0
   by: model/recount.tests, agree with a recount
 
 A countertop is measured along its side

@@ -73,19 +73,28 @@ pub fn countertops(plan: Plan, policy: Policy, patch: Patch) -> List<Part> {
     + blocking_walls(plan, policy, patch)
     + on_new_floor(plan, policy, patch)
   bared = pulled.filter(it => it.kind.mount == :built_in and it.kind.is_under_counter)
-  chain
-    .reachable(plan.cabinets, bared, (a, b) => policy.lifts_whole_countertop and share_a_top(a, b))
-    .map(it => {
-      Part {
-        room: it.room,
-        surface: :countertop(it.id),
-        area: baseboard.strip(it.box.edge(it.back).span),
-      }
-    })
+  lifted = chain.reachable(
+    plan.cabinets,
+    bared,
+    (a, b) => policy.lifts_whole_countertop and share_a_top(plan, a, b),
+  )
+
+  // Without this step, the claim takes a long search.
+  prove every cabinet in lifted { plan.cabinets.has(cabinet) and cabinet.kind.is_under_counter }
+  lifted.map(it => Part {
+    room: it.room,
+    surface: :countertop(it.id),
+    area: baseboard.strip(it.box.edge(it.back).span),
+  })
 }
 
-fn share_a_top(a: Cabinet, b: Cabinet) -> Bool {
-  a.room == b.room and a.kind.is_under_counter and b.kind.is_under_counter and a.box.abuts(b.box)
+// A top runs on into another room only where there's no wall, whatever the floor does there.
+fn share_a_top(plan: Plan, a: Cabinet, b: Cabinet) -> Bool {
+  a.kind.is_under_counter
+    and b.kind.is_under_counter
+    and a.box.abuts(b.box)
+    and (a.room == b.room
+      or plan.openings.any(it => it.kind == :open and it.run.is_between(a.box, b.box)))
 }
 
 pub fn removal(cabinet: Cabinet) -> Part {

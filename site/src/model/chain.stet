@@ -22,8 +22,21 @@ pub fn reachable<T: Copy + Equal + Owned>(
   }
 
   while next < found.size {
+    // All that's linked to those before `next` has been found.
+    invariant every reached in found[..next] {
+      every item in items {
+        if are_linked(reached, item) { found.has(item) }
+      }
+    }
+
     from = copy found[next]
-    for item in items {
+    spec before = found
+    for at, item in items {
+      invariant found.size >= before.size and found[..before.size] == before
+      invariant every seen in items[..at] {
+        if are_linked(from, seen) { found.has(seen) }
+      }
+
       if are_linked(from, item) and not found.has(item) { found.push(item) }
     }
 

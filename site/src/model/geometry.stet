@@ -77,6 +77,14 @@ pub fn Run.contains(self, other: Run) -> Bool {
   @is_in_line_with(other) and @span.contains(other.span)
 }
 
+// Whether some of a run lies where two rectangles meet.
+pub fn Run.is_between(self, a: Rect, b: Rect) -> Bool {
+  Side.all.any(side => {
+    (near, far) = (a.edge(side), b.edge(opposite(side)))
+    @is_in_line_with(near) and @is_in_line_with(far) and @span.overlaps(near.span.shared(far.span))
+  })
+}
+
 pub fn Rect.new(x: Span, y: Span) -> Rect { Rect { x, y } }
 
 pub fn rect(left: Int, top: Int, width: Int, height: Int) -> Rect {

@@ -109,7 +109,8 @@ fn pair_across(edit rng: Rng, house: Plan, opening: Opening, first_id: Int) -> L
   run = opening.run
   from = one_of(edit rng, [run.span.from, run.span.from, run.span.to - 1, run.span.to])
   back = if run.axis == :x { Side.west } else { Side.north }
-  halves = [run.at - 6, run.at + 6].map(at => Run { ..run, at, span: Span(from, from + 6) }.widened(6))
+  halves =
+    [run.at - 6, run.at + 6].map(at => Run { ..run, at, span: Span(from, from + 6) }.widened(6))
   var pair = List<Cabinet>()
   for i, box in halves {
     room = house.rooms.first_where(it => it.box.contains(box)) else return []

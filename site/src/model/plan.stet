@@ -1,6 +1,6 @@
 // What an adjuster draws. Rooms are measured inside their walls, and walls have no thickness.
 import json { Json }
-import ./geometry { Rect, Run, Side, Span, opposite }
+import ./geometry { Rect, Run, Side, Span }
 
 pub table Finish | label: Str {
   hardwood       | "Hardwood"
@@ -90,12 +90,7 @@ pub fn Opening.joins(self, a: Room, b: Room) -> Bool {
     result == (can_step(@run, a.box, b.box) or can_step(@run, b.box, a.box))
   }
 
-  Side.all.any(side => {
-    (near, far) = (a.box.edge(side), b.box.edge(opposite(side)))
-    @run.is_in_line_with(near)
-      and @run.is_in_line_with(far)
-      and @run.span.overlaps(near.span.shared(far.span))
-  })
+  @run.is_between(a.box, b.box)
 }
 
 // Somewhere along the gap, the square inch before it is in one room and the next is in the other.
