@@ -184,3 +184,11 @@ test "a finger on each drawing, or turning the tablet round, ends a drag with no
   tab.pointer_up()
   expect tab.is_disabled("Undo")
 }
+
+test "a click or a thin drag beside the study's wall doesn't wet the living room behind it" {
+  (from, to) = each(((248, 220), (250, 280)), ((244, 250), (244, 250)))
+  tab = open_tab("/")
+  use_tool(tab, "Wet floor")
+  drag(tab, from, to)
+  expect lines_in(tab, 4) == [] and total(tab) == "$6,361.50"
+}
