@@ -1,5 +1,6 @@
 import ../model/fixtures { cabinet, carpeted, l_shape, three_rooms }
 import ../model/geometry { Side, rect }
+import ../model/houses { drawn_job }
 import ../model/sample
 import ./picking
 
@@ -196,5 +197,30 @@ test "a click, or a drag from over a foot from any corner, goes on the wall near
     expect dragged(house, :wet_wall, (start.x, start.y), end) is some(:patch(patch))
       and patch.wet is :wall(wet)
       and (wet.room, wet.side) == (nearest.room.id, nearest.side)
+  }
+}
+
+// How many inches count as near, from the closest zoom to the farthest.
+type Slack = Int where 1 <= it <= 24
+
+test "water that's drawn within one room is all in that room, and near where it was drawn" (
+  seed: u32,
+  slack: Slack,
+) {
+  house = drawn_job(seed).plan
+  for room in house.rooms {
+    (x, y) = (room.box.x, room.box.y)
+    across = [x.from + 1, x.from + 4, x.middle(), x.to - 2, x.to - 1]
+    down = [y.from + 1, y.from + 2, y.to - 4, y.to - 1]
+    points = across.flat_map(left => down.map(top => Point { x: left, y: top }))
+    for start in points {
+      for end in points {
+        thing = drawn(house, :wet_floor, :base, start, Pointer { point: end, slack })
+        some(:patch(patch)) = thing else panic("water can go anywhere")
+        :floor(water) = patch.wet else panic("it's on the floor")
+        expect room.box.contains(water)
+        expect water.grown(slack + 1).has(start) and water.grown(slack + 1).has(end)
+      }
+    }
   }
 }
