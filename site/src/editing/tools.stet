@@ -17,9 +17,7 @@ pub fn drawn(plan: Plan, tool: Tool, kind: CabinetKind, start: Point, pointer: P
   id = things.next_id(plan)
   match tool {
     :select => none
-    :wet_floor => :patch(
-      new_patch(plan, :floor(box_between(plan, start, pointer, fine_step, least_size, usual_patch)))
-    )
+    :wet_floor => :patch(new_patch(plan, :floor(water_between(plan, start, pointer))))
     :wet_wall => {
       wall = try snapping.dragged_wall(plan, start, pointer.point, one_face: true)
       span = stretch_of(wall, start, pointer, usual_patch)
@@ -90,6 +88,14 @@ fn box_between(
     Magnet.between(walls, :x, pointer.slack, step).stretch(start.x, pointer.point.x, least, length),
     Magnet.between(walls, :y, pointer.slack, step).stretch(start.y, pointer.point.y, least, length),
   )
+}
+
+// A click or a thin drag is made larger than it was drawn, and that mustn't take it through a wall.
+fn water_between(plan: Plan, start: Point, pointer: Pointer) -> Rect {
+  box = box_between(plan, start, pointer, fine_step, least_size, usual_patch)
+  ends = [start, pointer.point].map(it => rect(it.x, it.y, 0, 0))
+  room = plan.rooms.first_where(room => ends.all(it => room.box.contains(it))) else return box
+  Rect(box.x.slid_into(room.box.x), box.y.slid_into(room.box.y))
 }
 
 fn stretch_of(wall: Wall, start: Point, pointer: Pointer, usual: Int, guides: [Int] = []) -> Span {
