@@ -29,3 +29,11 @@ test "a cabinet slides into a corner without turning, and turns when it's taken 
   expect pulled(:cabinet(base), whole, -56, 48)
     == :cabinet(Cabinet { ..base, box: rect(0, 42, 24, 36), back: :west })
 }
+
+test "a wide opening keeps its width as it's moved past a small room" {
+  var house = three_rooms()
+  house.rooms[1].box = rect(120, 0, 120, 48)
+  wide = Opening { id: 13, run: Run { axis: :y, at: 120, span: Span(48, 120) } }
+  expect reshaped(house, :opening(wide), Pull { grip: whole, by: Point { x: 1, y: -42 }, slack: 4 })
+    == :opening(Opening { ..wide, run: Run { ..wide.run, span: Span(6, 78) } })
+}
