@@ -1,5 +1,6 @@
 import ../model/fixtures { cabinet, door, stain, three_rooms }
 import ../model/geometry { rect }
+import ../model/houses { drawn_job }
 
 fn pulled(thing: Thing, grip: Grip, x: Int, y: Int) -> Thing? {
   reshaped(three_rooms(), thing, Pull { grip, by: Point { x, y }, slack: 4 })
@@ -36,4 +37,29 @@ test "a wide opening keeps its width as it's moved past a small room" {
   wide = Opening { id: 13, run: Run { axis: :y, at: 120, span: Span(48, 120) } }
   expect reshaped(house, :opening(wide), Pull { grip: whole, by: Point { x: 1, y: -42 }, slack: 4 })
     == :opening(Opening { ..wide, run: Run { ..wide.run, span: Span(6, 78) } })
+}
+
+fn measurements(thing: Thing) -> (Int, Int) {
+  match thing {
+    :room(room) => (room.box.x.length(), room.box.y.length())
+    :opening(opening) => (opening.run.span.length(), 0)
+    :cabinet(placed) => (placed.width(), placed.depth())
+    :patch(patch) => match patch.wet {
+      :floor(box) => (box.x.length(), box.y.length())
+      :wall(wet) => (wet.span.length(), wet.height)
+    }
+  }
+}
+
+type Distance = Int where -90 <= it <= 90
+
+test "moving a thing changes no measurement on the plan" (seed: u32, x: Distance, y: Distance) {
+  house = drawn_job(seed).plan
+  for thing in things.all(house) {
+    moved = reshaped(house, thing, Pull { grip: whole, by: Point { x, y }, slack: 4 })
+      else panic("there's always somewhere to try")
+    expect measurements(moved) == measurements(thing)
+    after = things.put(house, moved) catch _ { continue }
+    expect things.all(after).map(measurements) == things.all(house).map(measurements)
+  }
 }
