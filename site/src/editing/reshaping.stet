@@ -76,9 +76,10 @@ fn reshaped_opening(plan: Plan, opening: Opening, pull: Pull) -> Opening? {
     return Opening { ..opening, run: Run { ..run, span } }
   }
 
-  // An opening can be dragged off its wall and onto another.
+  // An opening can be dragged off its wall and onto another that's long enough.
   middle = run.widened(0).shifted(pull.by).middle()
-  wall = try snapping.nearest_wall(plan, middle)
+  walls = snapping.all_walls(plan).filter(it => it.run().span.length() >= run.span.length())
+  wall = try snapping.nearest_of(walls, middle)
   from = snapping.rounded(middle.along(wall.side.axis) - run.span.length() / 2, fine_step)
   span = Span(from, from + run.span.length()).slid_into(wall.run().span)
   Opening { ..opening, run: Run { ..wall.run(), span } }
