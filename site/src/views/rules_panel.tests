@@ -63,6 +63,13 @@ test "the wall rules change the wallboard" {
   expect quantity(tab, "wallboard") == "9.33 SF"
 }
 
+test "standard heights with no comma between aren't read as one" {
+  tab = open_rules()
+  enter(tab, "Standard heights", "24 48")
+  expect tab.value("Standard heights") == "2', 4'" and total(tab) == sample_total
+  expect tab.has_text(css(".toast"), "commas between")
+}
+
 test "the baseboard and cabinet rules change those" {
   tab = open_rules()
   tab.click("Baseboard with Hardwood")
