@@ -25,3 +25,10 @@ test "anything else is refused" {
 }
 
 test "what's shown reads back" (inches: u16) { expect read(text(inches), 12) == Int(inches) }
+
+test "two numbers are one length only if the second is less than a foot" (feet: u8, inches: u8) {
+  typed = each("{feet} {inches}", "{feet}' {inches}", "{feet}'-{inches}\"", "{feet}ft {inches}in")
+  expect read(typed, each(1, 12)) == if inches < 12 { some(Int(feet) * 12 + inches) } else { none }
+}
+
+expect read(`5' 11.75"`, 12) == 72 and read(`5' 12"`, 12) is none
