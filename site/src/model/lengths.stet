@@ -12,7 +12,7 @@ pub fn text(inches: Int) -> Text {
 pub fn size_text(box: Rect) -> Text { "{text(box.x.length())} × {text(box.y.length())}" }
 
 // Reads 12' 6", 12ft 6in, 12 6, 150" or 12.5', to the nearest inch. A number by itself counts in
-// the field's own unit, which is `bare_unit` inches.
+// the field's own unit, which is `bare_unit` inches. 24 48 is refused, since it's two lengths.
 pub fn read(typed: Str, bare_unit: Int) -> Int? {
   var marked = typed.lower_ascii()
   for (spelling, mark) in spellings { marked = marked.replace(spelling, mark) }
@@ -21,7 +21,7 @@ pub fn read(typed: Str, bare_unit: Int) -> Int? {
     [number, "\""] => inches_in(number, 1)
     [feet, "'"] => inches_in(feet, 12)
     [feet, inches] | [feet, "'", inches] | [feet, "'", inches, "\""] =>
-      (try inches_in(feet, 12)) + (try inches_in(inches, 1))
+      (try inches_in(feet, 12)) + (try inches_in(inches, 1, below: 12.0))
     else => none
   }
 }
@@ -33,8 +33,8 @@ const spellings: List<(Text, Text)> = [
   ("'-", "'"), ("'", " ' "), ("\"", " \" "),
 ]
 
-fn inches_in(number: [u8], unit: Int) -> Int? {
+fn inches_in(number: [u8], unit: Int, below: F64 = longest) -> Int? {
   inches = (try (try number.utf8()).to_float()) * F64(unit)
-  if not (0.0 <= inches <= longest) { return none }
+  if not (0.0 <= inches < below) { return none }
   inches.round().to_int()
 }
