@@ -20,13 +20,21 @@ pub fn bounds(plan: Plan, thing: Thing) -> Rect? {
   }
 }
 
-// The smallest thing wins, so that nothing is out of reach under something larger. A patch can
-// also be picked by its tag.
+// The narrowest thing wins, and then the smallest, so that nothing is out of reach under something
+// larger, and a long wall cabinet isn't lost over a row of bases. A patch can also be picked by its
+// tag.
 pub fn thing_at(plan: Plan, point: Point) -> Thing? {
   things.all(plan)
     .filter_map(thing => (thing, try bounds(plan, thing)))
     .filter(((thing, area)) => area.has(point) or is_on_tag(thing, area, point))
-    .min_by(((thing, area)) => (not is_on_tag(thing, area, point), thing is :room(_), area.area()))
+    .min_by(
+      ((thing, area)) => (
+        not is_on_tag(thing, area, point),
+        thing is :room(_),
+        min(area.x.length(), area.y.length()),
+        area.area(),
+      )
+    )
     .map(it => it.0)
 }
 
