@@ -160,6 +160,16 @@ test "a patch can be drawn with the keyboard alone" {
   expect tab.count(css("#plan .water")) == 3 and tab.texts(css("#plan .measure")) == ["3' × 3'"]
 }
 
+test "the keyboard alone can wet a wall that's far from the middle of the plan" {
+  tab = open_tab("/")
+  tab.press("w")
+  tab.focus(css("#plan"))
+  for _ in 0..16 { tab.press("shift+left") }
+  for _ in 0..8 { tab.press("shift+down") }
+  tab.press("enter")
+  expect tab.name_of(css("#wall")) == "Bedroom, west wall"
+}
+
 test "the arrows also move what's chosen from the list" {
   tab = open_tab("/")
   tab.click(css(".contents button", showing: "Run-off"))
