@@ -1,5 +1,10 @@
-import test_tabs { css, open_tab }
-import ../steps { click_at, drag, hold, lines_in, quantity, sample_total, total, use_tool }
+import test_tabs { BrowserTab, css, open_tab }
+import ../model/fixtures { l_shape }
+import ../model/job { Job }
+import ../model/policy { Policy }
+import ../steps {
+  click_at, drag, hold, lines_in, open_job, quantity, sample_total, saved_job, total, use_tool,
+}
 
 with test_tabs
 
@@ -168,6 +173,31 @@ test "the keyboard alone can wet a wall that's far from the middle of the plan" 
   for _ in 0..8 { tab.press("shift+down") }
   tab.press("enter")
   expect tab.name_of(css("#wall")) == "Bedroom, west wall"
+}
+
+fn press_arrows(tab: BrowserTab, inches: Int, back: Str, on: Str) {
+  key = if inches < 0 { back } else { on }
+  for _ in 0..inches.abs() / 12 { tab.press("shift+{key}") }
+  for _ in 0..inches.abs() % 12 { tab.press(key) }
+}
+
+test "whatever a click draws, the keyboard can draw too" {
+  set_time_limit(120s)
+  (key, x, y) = each(("r", 228, 12), ("o", 262, 99), ("w", 2, 33), ("c", 45, 135), ("f", 204, 108))
+  tab = open_job(Job { title: "", plan: l_shape(), policy: Policy {} })
+  tab.press(key)
+  click_at(tab, x, y)
+  clicked = saved_job(tab)?.plan
+  expect clicked != l_shape()
+  tab.press("ctrl+z")
+
+  // The middle of the view is at (132, 72).
+  tab.press(key)
+  tab.focus(css("#plan"))
+  press_arrows(tab, x - 132, "left", "right")
+  press_arrows(tab, y - 72, "up", "down")
+  tab.press("enter")
+  expect saved_job(tab)?.plan == clicked
 }
 
 test "the arrows also move what's chosen from the list" {
