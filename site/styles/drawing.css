@@ -61,6 +61,8 @@ rect.cabinet[data-mount=hung] { fill-opacity: 0.35; stroke-dasharray: 2 1.5; str
 .handles { stroke: #fff; stroke-width: 7 }
 .drawing .outline { fill: none; stroke: var(--primary); stroke-width: 2; vector-effect: non-scaling-stroke }
 .drawing .outline.refused { stroke: var(--wallboard); fill: var(--wallboard); fill-opacity: 0.25 }
+.sight { stroke: var(--primary); stroke-width: 2; vector-effect: non-scaling-stroke }
+#plan:not(:focus-visible) .sight { display: none }
 .measure rect { fill: var(--primary) }
 .drawing .measure text { fill: var(--primary-foreground); font-size: 10px; font-weight: 650 }
 

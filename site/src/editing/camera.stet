@@ -85,6 +85,11 @@ pub fn Camera.follow(edit self, motion: Motion, frame: Frame) {
   @y += held.1 - now.1
 }
 
+pub fn Camera.shift(edit self, by: Point) {
+  @x += F64(by.x)
+  @y += F64(by.y)
+}
+
 // Zooms about the middle. A factor above 1 comes closer.
 pub fn Camera.zoom(edit self, factor: F64) {
   width = (@width / factor).clamp(min(least_width, @width), max(most_width, @width))

@@ -132,8 +132,10 @@ pub fn drop() {
   if @tool == :cabinet and thing is :cabinet(_) { face_toward(thing) } else { select(thing.id()) }
 }
 
+// With nothing selected, this moves the view, and so the place where Enter uses a tool.
 pub fn nudge(by: Point) {
-  if @drag is none and @selected is some(thing) { store.put(reshaping.nudged(thing, by)) }
+  if @drag is not none { return }
+  if @selected is some(thing) { store.put(reshaping.nudged(thing, by)) } else { @camera.shift(by) }
 }
 
 pub fn delete_selected() {

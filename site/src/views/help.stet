@@ -19,7 +19,7 @@ pub view Help(on.close) {
       </li>
     </ol>
     <p class="muted">
-      "Once you've chosen something on the plan or in the lists, the arrow keys move it by an inch, or by a foot with Shift. Your claim stays in this browser, and is sent nowhere."
+      "Once you've chosen something on the plan or in the lists, the arrow keys move it by an inch, or by a foot with Shift. With nothing chosen they move the view, and Enter uses a tool at the cross in its middle. Your claim stays in this browser, and is sent nowhere."
     </p>
     <shortcuts.Sheet commands={commands.commands.filter(it => it.keys != "backspace")}/>
     <footer><button class="primary" on.click={on.close()}>"Close"</button></footer>

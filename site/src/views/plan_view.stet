@@ -77,6 +77,7 @@ pub view PlanView() {
         <Box class="faced-wall" rx="2" area={wall.run().widened(4)}/>
       }
       <Preview hovering={@hovering}/>
+      if editor.tool != :select { <Sight/> }
     </svg>
     <Hint/>
     <div class="zoom">
@@ -113,6 +114,17 @@ fn use_tool_by_key() {
   editor.begin_drag(:draw(editor.tool, editor.cabinet_kind, pointer.point))
   editor.drag_to(pointer)
   editor.drop()
+}
+
+// Marks that place, for as long as the keyboard is on the plan.
+view Sight() {
+  middle = editor.camera.middle().point
+
+  <path
+    class="sight"
+    transform="translate({middle.x} {middle.y}) scale({editor.camera.width / 400.0})"
+    d="M-9 0H9M0 -9V9"
+  />
 }
 
 fn cursor_at(hovering: Pointer?) -> Cursor {

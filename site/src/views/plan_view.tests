@@ -171,6 +171,7 @@ test "the keyboard alone can wet a wall that's far from the middle of the plan" 
   tab.focus(css("#plan"))
   for _ in 0..16 { tab.press("shift+left") }
   for _ in 0..8 { tab.press("shift+down") }
+  expect tab.attribute(css("#plan .sight"), "transform")?.starts_with("translate(6 246)") == true
   tab.press("enter")
   expect tab.name_of(css("#wall")) == "Bedroom, west wall"
 }
