@@ -1,17 +1,17 @@
 // What the page tests share. Positions are the drawings' own inches.
 import json
-import test_tabs { BrowserTab, css, open_blank_tab }
+import test_tabs { BrowserTab, css, open_tab }
 import ./model/job { Job }
 
 pub fn open_job(job: Job) -> BrowserTab {
-  tab = open_blank_tab()
-  tab.store(:local, "repair-scope", json.encode(job))
-  tab.visit("/")
+  tab = open_tab("/")
+  tab.store(:unsent, "repair-scope", json.encode(job))
+  tab.reload()
   tab
 }
 
 pub fn saved_job(tab: BrowserTab) -> Job? {
-  json.try_decode<Job>(try tab.stored(:local, "repair-scope"))
+  json.try_decode<Job>(try tab.stored(:unsent, "repair-scope"))
 }
 
 pub fn hold(tab: BrowserTab, from: (Int, Int), to: (Int, Int), on: Str = "#plan") {

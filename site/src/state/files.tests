@@ -1,4 +1,4 @@
-import test_tabs { BrowserTab, css, open_blank_tab, open_tab }
+import test_tabs { BrowserTab, css, open_tab }
 import ../model/faults
 import ../model/fixtures
 import ../model/plan { Room }
@@ -58,12 +58,10 @@ test "an L-shaped room that's drawn as Help says gets all of its carpet" {
 }
 
 test "work isn't replaced without asking, and the rules outlast it" {
-  tab = open_blank_tab()
   var job = store.sample_job()
   job.plan.rooms[2].finish = :tile
   job.policy.hardwood.price = 10.00
-  tab.store(:local, "repair-scope", json.encode(job))
-  tab.visit("/")
+  tab = open_job(job)
   choose(tab, "Load the sample house")
   tab.click("Cancel")
   expect quantity(tab, "flooring") == "296 SF"

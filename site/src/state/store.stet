@@ -11,8 +11,13 @@ import ../model/sample
 
 var history = undo.History<Job>.new(max_steps: 200)
 
-// An Undo that reached back past another tab's change would erase it.
-live slot = storage.slot("repair-scope", sample_job(), on.outside_change: @history.clear())
+// Earlier versions of the page saved here. It stands in until the next change is saved.
+live earlier = storage.slot("repair-scope", sample_job())
+
+// Only this area outlasts a killed browser. An Undo that reached back past another tab's change
+// would erase it.
+live slot =
+  storage.slot("repair-scope", @earlier.value, area: :unsent, on.outside_change: @history.clear())
 
 // What a drag would leave if it ended now. The drawings and the estimate show it, but it isn't
 // saved.

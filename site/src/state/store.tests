@@ -18,3 +18,15 @@ test "all that the page saves is in the one area that outlasts a crash" {
   expected.plan.patches.truncate(2)
   expect tab.stored(:unsent, "repair-scope") == json.encode(expected)
 }
+
+test "a claim and rules that an earlier version saved carry on" {
+  job = Job { ..sample_job(), title: "Okafor", policy: Policy { wallboard_price: 5.00 } }
+  tab = open_blank_tab()
+  tab.store(:local, "repair-scope", json.encode(job))
+  tab.visit("/")
+  expect tab.value("Claim") == "Okafor" and total(tab) == "$5,720.00"
+  tab.type("Claim", "Okafor, second visit")
+  tab.press("enter")
+  tab.reload()
+  expect tab.value("Claim") == "Okafor, second visit" and total(tab) == "$5,720.00"
+}
