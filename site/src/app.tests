@@ -40,11 +40,11 @@ test "the help opens and closes" {
   expect not tab.is_visible("Show the whole plan")
 }
 
-test "a saved claim that can't be read gives way to the sample" {
+test "a saved claim that can't be read gives way to the sample, and the page says so" {
   tab = open_blank_tab()
   tab.store(:local, "repair-scope", `{"title":3}`)
   tab.visit("/")
-  expect total(tab) == sample_total
+  expect total(tab) == sample_total and tab.has_text(css(".toast"), "couldn't be read")
 }
 
 test "nothing that's clicked or typed at random panics" {
