@@ -1,5 +1,5 @@
 import json
-import test_tabs { css, open_blank_tab, open_tab }
+import test_tabs { TabStorageArea, css, open_blank_tab, open_tab, wait }
 import ../steps { sample_total, total }
 
 with test_tabs
@@ -29,4 +29,31 @@ test "a claim and rules that an earlier version saved carry on" {
   tab.press("enter")
   tab.reload()
   expect tab.value("Claim") == "Okafor, second visit" and total(tab) == "$5,720.00"
+}
+
+test "the page opens on just what was saved, or else warns until that's dismissed" {
+  good = json.encode(Job { ..sample_job(), title: "Okafor" })
+  text = each(
+    good,
+    good[..200].utf8_lossy(),
+    good.replace(`"to":252`, `"to":300`),
+    good.replace(`"finish":"tile"`, `"finish":"cork"`),
+    good.replace(`"floor_margin":12`, `"floor_margin":-1`),
+  )
+  tab = open_tab("/")
+  tab.store(each(TabStorageArea.unsent, :local), "repair-scope", text)
+  tab.reload()
+  wait(1m)
+  expect (tab.value("Claim") == "Okafor") == (text == good)
+  expect tab.count(css(".toast")) == if text == good { 0 } else { 1 }
+}
+
+test "there's no warning on a first visit, or about a claim that has since been replaced" {
+  tab = open_tab("/")
+  expect total(tab) == sample_total and tab.count(css(".toast")) == 0
+  tab.type("Claim", "Okafor")
+  tab.press("enter")
+  tab.store(:local, "repair-scope", "cut short")
+  tab.reload()
+  expect tab.value("Claim") == "Okafor" and tab.count(css(".toast")) == 0
 }
