@@ -19,6 +19,16 @@ live earlier = storage.slot("repair-scope", sample_job())
 live slot =
   storage.slot("repair-scope", @earlier.value, area: :unsent, on.outside_change: @history.clear())
 
+task warn_of_unreadable_claim {
+  run while @slot.is_unreadable or (@slot.found is none and @earlier.is_unreadable)
+
+  toasts.show(
+    "The claim that this browser had saved couldn't be read, and nor could your company's rules. Check them before you price a claim.",
+    kind: :error,
+    duration: 0s,
+  )
+}
+
 // What a drag would leave if it ended now. The drawings and the estimate show it, but it isn't
 // saved.
 pub var proposal: Thing? = none
