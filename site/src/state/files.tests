@@ -95,6 +95,12 @@ test "a file's rules are taken only if they're wanted" {
   expect total(tab) == "$5,720.00"
 }
 
+test "taking a file's rules warns that the company's own are replaced" {
+  tab = open_job(Job { ..store.sample_job(), policy: Policy { cabinet_price: 200.00 } })
+  open_text(tab, json.encode(store.sample_job()))
+  expect tab.has_text(css("dialog"), "replace yours, for later claims too")
+}
+
 test "a damaged file, or one with an impossible plan, changes nothing" {
   good = json.encode(store.sample_job())
   tab = open_tab("/")
