@@ -3,7 +3,9 @@ import ../model/faults
 import ../model/fixtures
 import ../model/plan { Room }
 import ../model/policy { Policy }
-import ../steps { click_at, drag, lines_in, open_job, quantity, sample_total, total, use_tool }
+import ../steps {
+  click_at, drag, lines_in, open_job, quantity, sample_total, saved_job, total, use_tool,
+}
 
 with test_tabs
 
@@ -99,6 +101,24 @@ test "taking a file's rules warns that the company's own are replaced" {
   tab = open_job(Job { ..store.sample_job(), policy: Policy { cabinet_price: 200.00 } })
   open_text(tab, json.encode(store.sample_job()))
   expect tab.has_text(css("dialog"), "replace yours, for later claims too")
+}
+
+test "however a claim is replaced, the next has the company's rules, unless it was told otherwise" {
+  mine = Policy { cabinet_price: 200.00 }
+  tab = open_job(Job { ..store.sample_job(), policy: mine })
+  way = each("New blank claim", "Load the sample house", "Keep mine", "escape", "Use the file's")
+  var is_warned = false
+  if way is "New blank claim" | "Load the sample house" {
+    choose(tab, way)
+  } else {
+    open_text(tab, json.encode(store.sample_job()))
+    is_warned = way == "Use the file's" and tab.has_text(css("dialog"), "later claims")
+    if way == "escape" { tab.press(way) } else { tab.click(way) }
+  }
+
+  tab.reload()
+  choose(tab, "New blank claim")
+  expect saved_job(tab)?.policy == if is_warned { Policy {} } else { mine }
 }
 
 test "a damaged file, or one with an impossible plan, changes nothing" {
