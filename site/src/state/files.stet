@@ -52,9 +52,10 @@ fn may_replace() -> Bool {
 fn takes_rules() -> Bool {
   await dialog.confirm(
     "Use this file's rules?",
-    detail: "It was scoped under other rules or prices than yours. If you keep yours, its estimate may change.",
+    detail: "It was scoped under other rules or prices than yours. If you use them, they replace yours, for later claims too. If you keep yours, its estimate may change.",
     accept: "Use the file's",
     decline: "Keep mine",
+    is_destructive: true,
   )
 }
 
