@@ -1,6 +1,6 @@
 import test_tabs { BrowserTab, css, open_blank_tab, open_tab }
 import ../state/store
-import ../steps { saved_job }
+import ../steps { click_at, saved_job }
 
 with test_tabs
 
@@ -70,4 +70,12 @@ test "leaving a field for the wall doesn't scroll a phone's page from under the 
   expect tab.is_focused("Ceiling") and tab.bounding_box(css(".top-bar")).y < 0.0
   tab.finger_down(css("#wall"), 20.0, 50.0)
   expect tab.bounding_box(css("#wall")) == before and not tab.is_focused("Ceiling")
+}
+
+test "a click on the plan still gives it the arrow keys, when a field had the focus" {
+  tab = open_tab("/")
+  tab.focus("Claim")
+  click_at(tab, 240, 63)
+  tab.press("down")
+  expect tab.attribute(css("#plan .outline"), "y") == "43"
 }
