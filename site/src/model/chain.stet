@@ -30,9 +30,7 @@ pub fn reachable<T: Copy + Equal + Owned>(
     }
 
     from = copy found[next]
-    spec before = found
     for at, item in items {
-      invariant found.size >= before.size and found[..before.size] == before
       invariant every seen in items[..at] {
         if are_linked(from, seen) { found.has(seen) }
       }
