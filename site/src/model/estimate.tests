@@ -1,5 +1,5 @@
 import ./faults
-import ./fixtures { carpeted, l_shape, no_wall, puddle, three_rooms }
+import ./fixtures { carpeted, l_shape, no_wall, puddle, three_rooms, wet_hall }
 import ./flooring
 import ./geometry { Side, Span, rect }
 import ./plan { Cabinet }
@@ -141,4 +141,26 @@ test "baseboard and appliances follow the carpet into the other part" {
   settings.carpet.takes_baseboard = true
   expect summary(Plan { ..wet_l(), cabinets: [washer] }, settings: settings)[3..]
     == ["1 A B3 46.00 230.00", "2 A B3 22.00 110.00", "2 A C2 1.00 85.00", "1397.00"]
+}
+
+test "a doorway that's an inch past a corner doesn't carry the floor into the third room" {
+  house = wet_hall(Span(91, 121))
+  found = lines_for(house)
+  expect found.total(Policy {}) == 2665.40
+  expect found.filter(it => it.heading.room == 1).quantity_of(:flooring) == 80.00
+  expect found.filter(it => it.heading.room == 2).quantity_of(:flooring) == 100.00
+  expect found.filter(it => it.heading.room == 3).all == []
+  expect arrows(house) == [(11, Side.south)]
+}
+
+fn rooms_and_total(from: Int, to: Int) -> (List<Int>, Usd) {
+  found = lines_for(wet_hall(Span(from, to)))
+  ([1, 2, 3].filter(id => found.all.any(it => it.heading.room == id)), found.total(Policy {}))
+}
+
+test rooms_and_total {
+  101, 131 => ([1, 2], 2669.60)
+  102, 132 => ([1, 2, 3], 4115.00)
+  109, 139 => ([1, 3], 2669.60)
+  60, 66   => ([1, 2], 2685.00)
 }

@@ -20,6 +20,20 @@ pub fn l_shape() -> Plan {
   }
 }
 
+// A hall of 20 by 4 feet with a wet floor, and two rooms of 10 by 10 along its south wall, which
+// meet at x = 120. All are hardwood, and doorway 11 takes this stretch of that wall.
+pub fn wet_hall(doorway: Span) -> Plan {
+  Plan {
+    rooms: [
+      Room { id: 1, name: "Hall", box: rect(0, 0, 240, 48) },
+      Room { id: 2, name: "West", box: rect(0, 48, 120, 120) },
+      Room { id: 3, name: "East", box: rect(120, 48, 120, 120) },
+    ],
+    openings: [Opening { id: 11, run: Run { axis: :x, at: 48, span: doorway } }],
+    patches: [puddle(1, rect(12, 12, 24, 24))],
+  }
+}
+
 pub fn carpeted(id: Int, box: Rect) -> Room { Room { id, name: "Room {id}", box, finish: :carpet } }
 
 pub fn no_wall(id: Int, x: Int, span: Span) -> Opening {
