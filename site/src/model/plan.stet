@@ -84,22 +84,28 @@ pub fn Room.has_wall_at(self, run: Run) -> Bool {
   Side.all.any(side => @box.edge(side).contains(run))
 }
 
-// Whether some of the opening lies in a wall that the two rooms share.
+// Whether a foot of the opening, or else all of it, lies in a wall that the two rooms share.
 pub fn Opening.joins(self, a: Room, b: Room) -> Bool {
   claim if not a.box.is_empty() and not b.box.is_empty() and not a.box.overlaps(b.box) {
-    result == (can_step(@run, a.box, b.box) or can_step(@run, b.box, a.box))
+    result == (is_a_way_through(@run, a.box, b.box) or is_a_way_through(@run, b.box, a.box))
   }
 
   @run.is_between(a.box, b.box)
 }
 
-// Somewhere along the gap, the square inch before it is in one room and the next is in the other.
-spec fn can_step(gap: Run, from: Rect, to: Rect) -> Bool {
+// For a foot of the gap, or for all of it, the square inch before it is in one room and the next is
+// in the other.
+spec fn is_a_way_through(gap: Run, from: Rect, to: Rect) -> Bool {
   (from_along, from_across) = if gap.axis == :x { (from.x, from.y) } else { (from.y, from.x) }
   (to_along, to_across) = if gap.axis == :x { (to.x, to.y) } else { (to.y, to.x) }
+  width = min(12, gap.span.to - gap.span.from)
   from_across.from < gap.at <= from_across.to
     and to_across.has(gap.at)
-    and (any inch in gap.span.from..gap.span.to { from_along.has(inch) and to_along.has(inch) })
+    and (any inch in gap.span.from..gap.span.to {
+      from_along.has(inch)
+        and to_along.has(inch)
+        and inch + width <= min(gap.span.to, min(from_along.to, to_along.to))
+    })
 }
 
 pub fn Cabinet.heights(self) -> Span { Span(@kind.bottom, @kind.top) }

@@ -133,9 +133,11 @@ fn Site.rooms_under(self, patch: Patch, rule: Rule) -> List<Room> {
       opening = post.opening else continue
       if opening.has_threshold or (rule == :rest_of_room and opening.kind == :doorway) { continue }
       next = @house.rooms.first_where(it => is_in(it.box, post.outside)) else continue
-      if rooms.has(post.room) and next.finish == post.room.finish and not rooms.has(next) {
-        rooms.push(next)
-      }
+      if not rooms.has(post.room) or next.finish != post.room.finish or rooms.has(next) { continue }
+      width = @posts.count(
+        it => it.opening == opening and it.room.id == post.room.id and is_in(next.box, it.outside)
+      )
+      if width >= 12 or width == opening.run.span.to - opening.run.span.from { rooms.push(next) }
     }
   }
 
