@@ -8,17 +8,26 @@ import ../model/rule { Rule }
 import ../model/scope
 
 pub fn opening_name(plan: Plan, opening: Opening, from: Room) -> Text {
-  beyond = plan.rooms.first_where(it => opening.joins(from, it))
+  beyond = plan.rooms
+    .filter(it => opening.run.is_between(from.box, it.box))
+    .min_by(it => not opening.joins(from, it))
   "Opening to {beyond?.name else "outside"}"
 }
 
 pub fn about_opening(plan: Plan, opening: Opening) -> Text {
-  pairs = plan.rooms.flat_map(a => plan.rooms.filter(b => opening.joins(a, b)).map(b => (a, b)))
+  pairs = plan.rooms.flat_map(
+    a => plan.rooms.filter(b => opening.run.is_between(a.box, b.box)).map(b => (a, b))
+  )
   if pairs.first_where(((a, b)) => flooring.carries_floor(opening, a, b)) is some((a, b)) {
     return "The same floor runs unbroken between {a.name} and {b.name}."
   }
 
-  (a, b) = pairs.first() else return "No room is on the other side."
+  (a, b) =
+    pairs.min_by(it => not opening.joins(it.0, it.1)) else return "No room is on the other side."
+  if not opening.joins(a, b) {
+    return "Less than a foot of it is between {a.name} and {b.name}, so the floor breaks here."
+  }
+
   if a.finish == b.finish { return "The threshold breaks the floor here." }
   "The floor breaks here, between {a.finish.label.lower_ascii()} and {b.finish.label.lower_ascii()}."
 }

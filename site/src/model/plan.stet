@@ -13,6 +13,7 @@ pub table Finish | label: Str {
 pub data Room { key id: Int, name: Text, box: Rect, finish: Finish = :hardwood, ceiling: Int = 96 }
 
 pub const door_height = 80
+const least_join = 12
 
 // A doorway has wall above it, and an open side has none.
 pub table OpeningKind | label: Str {
@@ -90,7 +91,9 @@ pub fn Opening.joins(self, a: Room, b: Room) -> Bool {
     result == (is_a_way_through(@run, a.box, b.box) or is_a_way_through(@run, b.box, a.box))
   }
 
+  shared = @run.span.shared(a.box.shared(b.box).along(@run.axis))
   @run.is_between(a.box, b.box)
+    and (shared == @run.span or shared.to.saturating_sub(shared.from) >= least_join)
 }
 
 // For a foot of the gap, or for all of it, the square inch before it is in one room and the next is
