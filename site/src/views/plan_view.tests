@@ -1,5 +1,6 @@
 import test_tabs { BrowserTab, css, open_tab }
 import ../model/fixtures { l_shape }
+import ../model/geometry { Run, Span }
 import ../model/job { Job }
 import ../model/policy { Policy }
 import ../steps {
@@ -232,4 +233,16 @@ test "a click or a thin drag beside the study's wall doesn't wet the living room
   use_tool(tab, "Wet floor")
   drag(tab, from, to)
   expect lines_in(tab, 4) == [] and total(tab) == "$6,361.50"
+}
+
+test "a doorway that's slid to the end of its wall stays in it, and one that's pulled away leaves" {
+  (id, from, to, run, sum) = each(
+    (18, (219, 192), (144, 194), Run { axis: :x, at: 192, span: Span(144, 174) }, "$5,708.00"),
+    (12, (126, 144), (250, 147), Run { axis: :x, at: 144, span: Span(216, 252) }, "$5,718.00"),
+    (18, (219, 192), (146, 240), Run { axis: :y, at: 144, span: Span(225, 255) }, "$5,720.50"),
+  )
+  tab = open_tab("/")
+  drag(tab, from, to)
+  expect (saved_job(tab)?.plan.openings else []).first_where(it => it.id == id)?.run == run
+  expect total(tab) == sum
 }
