@@ -63,3 +63,55 @@ test "moving a thing changes no measurement on the plan" (seed: u32, x: Distance
     expect things.all(after).map(measurements) == things.all(house).map(measurements)
   }
 }
+
+fn dragged(house: Plan, opening: Opening, along: Int, off: Int) -> Run {
+  by = if opening.run.axis == :x { Point { x: along, y: off } } else { Point { x: off, y: along } }
+  some(:opening(moved)) = reshaped(house, :opening(opening), Pull { grip: whole, by, slack: 4 })
+    else panic("there's always somewhere to try")
+  moved.run
+}
+
+fn walls_of(house: Plan) -> List<Run> {
+  house.rooms.flat_map(room => Side.all.map(side => room.box.edge(side)))
+}
+
+test "within a foot of its line, an opening follows the drag as far as the end of its own wall" (
+  seed: u32,
+  along: Distance,
+) {
+  house = drawn_job(seed).plan
+  for opening in house.openings {
+    own = walls_of(house).filter(it => it.contains(opening.run))
+    for off in -12..=12 {
+      moved = dragged(house, opening, along, off)
+      short_by = opening.run.span.from + along - moved.span.from
+      expect own.filter(it => it.contains(moved)).any(wall => {
+        short_by.abs() < fine_step
+          or (short_by > 0 and moved.span.to == wall.span.to)
+          or (short_by < 0 and moved.span.from == wall.span.from)
+      })
+    }
+  }
+}
+
+fn steps_to(wall: Run, point: Point) -> Int {
+  (along, across) = if wall.axis == :x { (point.x, point.y) } else { (point.y, point.x) }
+  (along - along.clamp(wall.span.from, wall.span.to)).abs() + (across - wall.at).abs()
+}
+
+test "over a foot off its line, an opening goes on the nearest wall that can hold it" (
+  seed: u32,
+  along: Distance,
+) {
+  house = drawn_job(seed).plan
+  for opening in house.openings {
+    run = opening.run
+    walls = walls_of(house).filter(it => it.span.length() >= run.span.length())
+    for off in [-40, -13, 13, 40] {
+      middle = Run { ..run, at: run.at + off, span: run.span.shifted(along) }.widened(0).middle()
+      least = walls.map(it => steps_to(it, middle)).min()
+      moved = dragged(house, opening, along, off)
+      expect walls.any(it => it.contains(moved) and least == steps_to(it, middle))
+    }
+  }
+}
