@@ -2,7 +2,7 @@
 import ../model/faults { least_room, least_size }
 import ../model/geometry { Axis, Point, Rect, Run, Side, Span }
 import ../model/plan { Cabinet, Opening, Patch, Plan, Room, Wet, WetWall }
-import ./snapping { Magnet, Pointer, fine_step, room_step }
+import ./snapping { Magnet, Pointer, fine_step, foot, room_step }
 import ./things { Thing }
 
 // Which ends of a span are held.
@@ -76,9 +76,13 @@ fn reshaped_opening(plan: Plan, opening: Opening, pull: Pull) -> Opening? {
     return Opening { ..opening, run: Run { ..run, span } }
   }
 
-  // An opening can be dragged off its wall and onto another that's long enough.
+  // An opening keeps to its wall, until it's dragged clear and onto another that's long enough.
   middle = run.widened(0).shifted(pull.by).middle()
-  walls = snapping.all_walls(plan).filter(it => it.run().span.length() >= run.span.length())
+  is_clear = (if run.axis == :x { pull.by.y } else { pull.by.x }).abs() > foot
+  walls = snapping.all_walls(plan).filter(it => {
+    if is_clear { it.run().span.length() >= run.span.length() } else { it.run().contains(run) }
+  })
+
   wall = try snapping.nearest_of(walls, middle)
   from = snapping.rounded(middle.along(wall.side.axis) - run.span.length() / 2, fine_step)
   span = Span(from, from + run.span.length()).slid_into(wall.run().span)
