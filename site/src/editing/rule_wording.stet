@@ -51,6 +51,7 @@ pub fn describe(rule: Rule, policy: Policy) -> Text {
     } else {
       "When a built-in comes out, lift only the countertop that's over it."
     }
+    :blocks_cabinet => "Pull whatever is within {policy.working_room}\" in front of a cabinet or appliance that comes out, and so on in turn."
   }
 }
 

@@ -18,6 +18,7 @@ test "the example rules are worded as they're set" {
     "C2 On new flooring. Move appliances off flooring that's replaced. Dry built-ins stay, and the new floor is cut around them.",
     `C3 Blocks the wall. Pull whatever is within 6" in front of wallboard or baseboard that's replaced.`,
     "C4 One-piece top. When a built-in comes out, lift the countertop off its whole run.",
+    `C5 Blocks a cabinet. Pull whatever is within 6" in front of a cabinet or appliance that comes out, and so on in turn.`,
   ]
 }
 
@@ -36,7 +37,10 @@ test reworded {
   Policy { opens_far_side: true }              => ["W3 Far side of the wall. Cut a wet wall from the room behind it too."]
   Policy { replaces_whole_baseboard: true }    => ["B1 Wet baseboard. Replace wet baseboard from corner to corner."]
   Policy { floors_under_built_ins: true }      => ["C2 On new flooring. Pull every cabinet and appliance that stands on flooring that's replaced."]
-  Policy { working_room: 5 }                   => [`C3 Blocks the wall. Pull whatever is within 5" in front of wallboard or baseboard that's replaced.`]
+  Policy { working_room: 5 }                   => [
+    `C3 Blocks the wall. Pull whatever is within 5" in front of wallboard or baseboard that's replaced.`,
+    `C5 Blocks a cabinet. Pull whatever is within 5" in front of a cabinet or appliance that comes out, and so on in turn.`,
+  ]
   Policy { lifts_whole_countertop: false }     => ["C4 One-piece top. When a built-in comes out, lift only the countertop that's over it."]
 }
 

@@ -1,8 +1,8 @@
-// Rules C1 to C4 say which cabinets, appliances and countertops have to come out.
+// Rules C1 to C5 say which cabinets, appliances and countertops have to come out.
 import ./baseboard
 import ./chain
 import ./flooring
-import ./geometry { Rect, Side, rect }
+import ./geometry { Rect, Side, opposite, rect }
 import ./ledger { Part }
 import ./plan { Cabinet, Patch, Plan, Room }
 import ./policy { Policy }
@@ -69,9 +69,7 @@ fn in_the_way_of(plan: Plan, policy: Policy, work: [Part]) -> List<Cabinet> {
 pub fn countertops(plan: Plan, policy: Policy, patch: Patch) -> List<Part> {
   claim every part in result { part.surface is :countertop(_) and is_on_plan(plan, part) }
 
-  pulled = wet_beneath(plan, patch)
-    + blocking_walls(plan, policy, patch)
-    + on_new_floor(plan, policy, patch)
+  pulled = with_blockers(plan, policy, pulled_first(plan, policy, patch))
   bared = pulled.filter(it => it.kind.mount == :built_in and it.kind.is_under_counter)
   lifted = chain.reachable(
     plan.cabinets,
@@ -95,6 +93,33 @@ fn share_a_top(plan: Plan, a: Cabinet, b: Cabinet) -> Bool {
     and a.box.abuts(b.box)
     and (a.room == b.room
       or plan.openings.any(it => it.kind == :open and it.run.is_between(a.box, b.box)))
+}
+
+// C5 pulls whatever boxes in a cabinet that comes out, and so on in turn.
+pub fn blocking_cabinets(plan: Plan, policy: Policy, patch: Patch) -> List<Cabinet> {
+  claim every cabinet in result { plan.cabinets.has(cabinet) }
+
+  first = pulled_first(plan, policy, patch)
+  with_blockers(plan, policy, first).filter(it => not first.has(it))
+}
+
+// What C1 to C3 pull.
+fn pulled_first(plan: Plan, policy: Policy, patch: Patch) -> List<Cabinet> {
+  wet_beneath(plan, patch) + blocking_walls(plan, policy, patch) + on_new_floor(plan, policy, patch)
+}
+
+// These cabinets, and all that have to come out before they can.
+fn with_blockers(plan: Plan, policy: Policy, pulled: [Cabinet]) -> List<Cabinet> {
+  chain.reachable(plan.cabinets, pulled, (a, b) => is_boxed_in_by(policy, a, b))
+}
+
+fn is_boxed_in_by(policy: Policy, cabinet: Cabinet, other: Cabinet) -> Bool {
+  if cabinet.room != other.room { return false }
+  back = cabinet.back
+  (front, facing) = (cabinet.box.edge(opposite(back)).at, other.box.edge(back).at)
+  (from, to) = if back is :north | :west { (front, facing) } else { (facing, front) }
+  from <= to <= from.saturating_add(policy.working_room)
+    and silhouette(cabinet, back).overlaps(silhouette(other, back))
 }
 
 pub fn removal(cabinet: Cabinet) -> Part {

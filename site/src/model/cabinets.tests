@@ -1,4 +1,4 @@
-import ./fixtures { cabinet, l_shape, puddle, stain, three_rooms }
+import ./fixtures { cabinet, corner_kitchen, l_shape, puddle, stain, three_rooms }
 import ./ledger { Surface }
 
 // From west to east: a base, a sink, a dishwasher and a range, with a wall cabinet over the sink.
@@ -61,4 +61,24 @@ test "a one-piece countertop runs on into the other part of a room, but not thro
   // Now the opening ends at the cabinets' fronts.
   house.openings[0].run.span.to = 120
   expect countertops(house, Policy {}, under_sink).map(it => it.room) == [1]
+}
+
+test "what blocks a blocker comes out too, but not what's beside it or hangs over it" {
+  var house = corner_kitchen(0)
+  house.cabinets += [
+    Cabinet { id: 24, room: 1, kind: :upper, box: rect(0, 24, 12, 24), back: :west },
+    Cabinet { id: 25, room: 1, kind: :base, box: rect(0, 48, 24, 24), back: :west },
+    Cabinet { id: 26, room: 1, kind: :range, box: rect(30, 47, 30, 26), back: :north },
+  ]
+  expect ids(blocking_cabinets(house, Policy {}, house.patches[0])) == [23, 26]
+  expect ids(blocking_cabinets(house, Policy { working_room: 5 }, house.patches[0])) == [23]
+}
+
+test "a cabinet in another part of the room isn't pulled as a blocker" {
+  var house = l_shape()
+  house.cabinets = [
+    Cabinet { id: 21, room: 1, kind: :base, box: rect(144, 120, 24, 24), back: :west },
+    Cabinet { id: 22, room: 2, kind: :base, box: rect(168, 120, 24, 24), back: :south },
+  ]
+  expect blocking_cabinets(house, Policy {}, puddle(1, rect(150, 126, 12, 12))) == []
 }

@@ -1,5 +1,5 @@
 import ./faults
-import ./fixtures { carpeted, l_shape, no_wall, puddle, three_rooms, wet_hall }
+import ./fixtures { carpeted, corner_kitchen, l_shape, no_wall, puddle, three_rooms, wet_hall }
 import ./flooring
 import ./geometry { Side, Span, rect }
 import ./plan { Cabinet }
@@ -163,4 +163,11 @@ test rooms_and_total {
   102, 132 => ([1, 2, 3], 4115.00)
   109, 139 => ([1, 3], 2669.60)
   60, 66   => ([1, 2], 2685.00)
+}
+
+test "the base across a corner one comes out too, with its top, unless it leaves room to work" {
+  (cut, corner) = ("1 A W1 4.00 16.00", "1 A C3 1.00 160.00")
+  expect summary(corner_kitchen(each(0, 6)))
+    == [cut, corner, "1 A C4 6.00 180.00", "1 A C5 1.00 160.00", "516.00"]
+  expect summary(corner_kitchen(7)) == [cut, corner, "1 A C4 4.00 120.00", "296.00"]
 }

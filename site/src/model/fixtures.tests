@@ -34,6 +34,17 @@ pub fn wet_hall(doorway: Span) -> Plan {
   }
 }
 
+// A tile kitchen whose north wall is wet behind base 21, in its north-west corner. Base 22 is
+// beside that, and base 23 stands on the west wall, `gap` inches from its front.
+pub fn corner_kitchen(gap: Int) -> Plan {
+  across = Cabinet { id: 23, room: 1, kind: :base, box: rect(0, 24 + gap, 24, 24), back: :west }
+  Plan {
+    rooms: [Room { id: 1, name: "Kitchen", box: rect(0, 0, 144, 120), finish: :tile }],
+    cabinets: [cabinet(21, :base, 0), cabinet(22, :base, 24), across],
+    patches: [stain(1, :north, Span(0, 12), 6)],
+  }
+}
+
 pub fn carpeted(id: Int, box: Rect) -> Room { Room { id, name: "Room {id}", box, finish: :carpet } }
 
 pub fn no_wall(id: Int, x: Int, span: Span) -> Opening {

@@ -244,6 +244,7 @@ fn Site.asked_by(self, patch: Patch) -> Asked {
   asked.cabinets[:on_new_floor] =
     standing.filter(cabinet => squares_of(cabinet.box).any(it => asked.floors(it)))
   asked.cabinets[:blocks_wall] = @blocking(asked)
+  asked.cabinets[:blocks_cabinet] = @boxing_in(asked.cabinets.values().flat_map(it => it))
   asked.cabinets[:countertop] = @tops_lifted(asked.cabinets.values().flat_map(it => it))
   asked
 }
@@ -267,6 +268,29 @@ fn Site.blocking(self, asked: Asked) -> List<Cabinet> {
   }
 
   found
+}
+
+// Slides each cabinet forward, an inch past the room to work, and does the same to all that it
+// hits.
+fn Site.boxing_in(self, pulled: [Cabinet]) -> List<Cabinet> {
+  var hit = List<Cabinet>(), waiting = @house.cabinets.filter(it => pulled.has(it))
+  while waiting.pop() is some(cabinet) {
+    front =
+      squares_of(cabinet.box).filter(it => not is_in(cabinet.box, walked(it, cabinet.back, -1)))
+    for other in @house.cabinets {
+      if other.room != cabinet.room { continue }
+      if other.kind.top <= cabinet.kind.bottom or cabinet.kind.top <= other.kind.bottom { continue }
+      for steps in 1..=@settings.working_room + 1 {
+        if not hit.has(other)
+            and front.any(it => is_in(other.box, walked(it, cabinet.back, -steps))) {
+          hit.push(other)
+          waiting.push(other)
+        }
+      }
+    }
+  }
+
+  hit
 }
 
 // Each square inch that's a step from one of these, with no wall or doorway between.

@@ -14,4 +14,5 @@ pub table Rule    | code: Str | title: Str {
   on_new_floor    | "C2"      | "On new flooring"
   blocks_wall     | "C3"      | "Blocks the wall"
   countertop      | "C4"      | "One-piece top"
+  blocks_cabinet  | "C5"      | "Blocks a cabinet"
 }

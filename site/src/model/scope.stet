@@ -32,6 +32,7 @@ pub fn asked_by(plan: Plan, policy: Policy, patch: Patch, rule: Rule) -> List<Pa
     :on_new_floor => cabinets.on_new_floor(plan, policy, patch).map(cabinets.removal)
     :blocks_wall => cabinets.blocking_walls(plan, policy, patch).map(cabinets.removal)
     :countertop => cabinets.countertops(plan, policy, patch)
+    :blocks_cabinet => cabinets.blocking_cabinets(plan, policy, patch).map(cabinets.removal)
   }
 }
 

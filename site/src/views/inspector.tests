@@ -1,6 +1,11 @@
 import test_tabs { BrowserTab, css, open_tab }
+import ../model/fixtures { corner_kitchen }
+import ../model/job { Job }
+import ../model/policy { Policy }
 import ../model/sample
-import ../steps { drag, lines_in, quantity, sample_total, saved_job, total, use_tool }
+import ../steps {
+  click_at, drag, lines_in, open_job, quantity, sample_total, saved_job, total, use_tool,
+}
 
 with test_tabs
 
@@ -77,6 +82,19 @@ test "a cabinet says why it comes out" {
   enter(tab, "Width", "48")
   expect ["x", "y", "width", "height"].map(it => tab.attribute(css("#plan .outline"), it) else "")
     == ["0", "96", "21", "48"]
+}
+
+test "a cabinet that blocks another says so, as do its line, its rule and the report" {
+  tab = open_job(Job { title: "", plan: corner_kitchen(0), policy: Policy {} })
+  click_at(tab, 12, 36)
+  expect verdict(tab) == "It comes out for patch A, under C5: blocks a cabinet."
+  expect tab.count(css("#plan .cabinet.pulled")) == 2 and total(tab) == "$516.00"
+  expect lines_in(tab, 1)[3]
+    == "Pull and reset base cabinet A Stain C5 Blocks a cabinet 1 EA × $160.00 $160.00"
+  tab.click(css(".cause button", showing: "C5"))
+  expect tab.texts(css("#rule-blocks_cabinet h3")) == ["C5 Blocks a cabinet $160.00"]
+  tab.click("Report")
+  expect tab.texts(css(".rules-applied b")).last() == "C5 Blocks a cabinet."
 }
 
 test "a line leads to its patch, and a name that's half typed stays with its own" {

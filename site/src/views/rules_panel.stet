@@ -91,7 +91,7 @@ view Settings(rule: Rule, policy: Policy) {
       is_on={policy.lifts_whole_countertop}
       on.set={change_policy(it => it.lifts_whole_countertop = value)}
     />
-    :continuous | :under_cut | :wet_beneath => {}
+    :continuous | :under_cut | :wet_beneath | :blocks_cabinet => {}
   }
 }
 
