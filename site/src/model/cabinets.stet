@@ -109,7 +109,7 @@ fn pulled_first(plan: Plan, policy: Policy, patch: Patch) -> List<Cabinet> {
 }
 
 // These cabinets, and all that have to come out before they can.
-fn with_blockers(plan: Plan, policy: Policy, pulled: [Cabinet]) -> List<Cabinet> {
+pub fn with_blockers(plan: Plan, policy: Policy, pulled: [Cabinet]) -> List<Cabinet> {
   chain.reachable(plan.cabinets, pulled, (a, b) => is_boxed_in_by(policy, a, b))
 }
 

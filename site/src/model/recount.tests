@@ -325,6 +325,7 @@ fn recount(house: Plan, settings: Policy) -> Map<Heading, Int> {
   var sizes = Map<Heading, Int>()
   var floored = Set<Point>(), trimmed = Set<Int>(), done = Set<(Int, Bool)>()
   var board_from = site.posts.map(it => it.sill)
+  var pulled_by = house.patches.map(_ => List<Cabinet>())
   for rule in Rule.all {
     for index, asked in asks {
       cause = Cause { patch: house.patches[index].id, rule }
@@ -347,13 +348,21 @@ fn recount(house: Plan, settings: Policy) -> Map<Heading, Int> {
         }
       }
 
-      for cabinet in asked.cabinets.get(rule) else [] {
+      // C5 names the patch that was charged with the first cabinet.
+      wanted = if rule == :blocks_cabinet {
+        site.boxing_in(pulled_by[index])
+      } else {
+        asked.cabinets.get(rule) else []
+      }
+
+      for cabinet in wanted {
         if not done.add((cabinet.id, rule == :countertop)) { continue }
         front = if cabinet.back is :north | :south { cabinet.box.x } else { cabinet.box.y }
         if rule == :countertop {
           charge(edit sizes, cabinet.room, :countertop, cause, front.to - front.from)
         } else {
           charge(edit sizes, cabinet.room, :cabinet(cabinet.kind), cause, 1)
+          pulled_by[index].push(cabinet)
         }
       }
     }

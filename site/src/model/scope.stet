@@ -72,7 +72,26 @@ pub fn of(plan: Plan, policy: Policy) -> Ledger {
 
   claim never panics
 
-  Ledger.of(needs(plan, policy))
+  Ledger.of(in_charging_order(plan, policy, needs(plan, policy)))
+}
+
+// Of several patches that pull a cabinet, only one is charged. That one should be named for what
+// blocks the cabinet too, so the others' needs under C5 go last.
+fn in_charging_order(plan: Plan, policy: Policy, asked: [Entry]) -> List<Entry> {
+  claim every need in result { asked.has(need) }
+  claim every need in asked { result.has(need) }
+
+  pulls = Ledger.of(
+    asked.filter(it => it.part.surface is :cabinet(_) and it.cause.rule != :blocks_cabinet)
+  )
+  following = plan.patches.flat_map(patch => {
+    own = pulls.entries.filter(it => it.cause.patch == patch.id).map(it => it.part.surface)
+    pulled = plan.cabinets.filter(it => own.has(:cabinet(it.id)))
+    freed = cabinets.with_blockers(plan, policy, pulled).map(cabinets.removal)
+    charged(freed, Cause { patch: patch.id, rule: :blocks_cabinet })
+  })
+
+  asked.sorted_by(it => it.cause.rule == :blocks_cabinet and not following.has(it))
 }
 
 fn needs(plan: Plan, policy: Policy) -> List<Entry> {

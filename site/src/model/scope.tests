@@ -1,4 +1,4 @@
-import ./fixtures { cabinet, puddle, stain, three_rooms }
+import ./fixtures { cabinet, corner_kitchen, puddle, stain, three_rooms }
 import ./geometry { Point, Span, rect }
 import ./ledger { Surface }
 import ./plan { Finish, OpeningKind }
@@ -29,6 +29,24 @@ test "two cuts of different heights share the board where they overlap" {
   found = amounts(of(Plan { ..three_rooms(), patches: patches }, Policy {}))
   expect found.get(:wallboard(1, :north)) == 24 * 24 + 48 * 48
   expect found.get(:baseboard(1, :north)) == 72
+}
+
+// Each cabinet that comes out of the corner kitchen once it has a second patch, and why.
+fn pulls_with(water: geometry.Rect) -> List<Text> {
+  var house = corner_kitchen(0)
+  house.patches.push(puddle(2, water))
+  of(house, Policy {}).entries.filter_map(entry => {
+    :cabinet(id) = entry.part.surface else return none
+    "{id} {entry.cause.patch} {entry.cause.rule.code}"
+  })
+}
+
+test "a blocker is charged to the same patch as what it blocks, though an earlier one needs both" {
+  expect pulls_with(rect(6, 6, 6, 6)) == ["21 102 C1", "23 102 C5"]
+}
+
+test "a blocker that another rule pulls is charged to that rule, even for a later patch" {
+  expect pulls_with(rect(6, 30, 6, 6)) == ["23 102 C1", "21 101 C3"]
 }
 
 // The generated patches are in whole feet, so that they often overlap and meet the walls.
