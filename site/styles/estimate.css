@@ -30,6 +30,13 @@
 .room-lines .rate { display: block; font-size: 11px; line-height: 20px; color: var(--muted-foreground) }
 .work { font-weight: 550 }
 
+.sliver {
+  display: block; width: 100%; margin: 0; padding: 4px 8px; border-radius: 4px; border-inline-start: 3px solid var(--warning);
+  font-size: 12.5px; text-align: start; white-space: normal; overflow-wrap: anywhere; background: color-mix(in srgb, var(--warning) 16%, transparent);
+}
+button.sliver { margin: 3px 0 }
+button.sliver:hover { text-decoration: underline }
+
 .cause { display: flex; flex-wrap: wrap; gap: 0 10px; font-size: 11.5px; line-height: 20px }
 .cause .link { font-size: inherit; color: var(--muted-foreground); text-decoration: none; white-space: normal; text-align: start; overflow-wrap: anywhere }
 .cause .link:hover { color: var(--primary-text); text-decoration: underline }

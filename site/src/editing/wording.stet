@@ -7,6 +7,9 @@ import ../model/repair { Repair }
 import ../model/rule { Rule }
 import ../model/scope
 
+// Water that reaches less far than this into a room is easily missed under the drawn wall.
+const plainly_wet = 6
+
 pub fn opening_name(plan: Plan, opening: Opening, from: Room) -> Text {
   beyond = plan.rooms
     .filter(it => opening.run.is_between(from.box, it.box))
@@ -51,4 +54,12 @@ pub fn about_patch(plan: Plan, policy: Policy, ledger: Ledger, patch: Patch) -> 
   }
 
   "All that it needs is already counted under another patch."
+}
+
+pub fn sliver_warning(patch: Patch, room: Room) -> Text? {
+  :floor(water) = patch.wet else return none
+  part = water.shared(room.box)
+  inches = min(part.x.length(), part.y.length())
+  if inches == 0 or inches >= plainly_wet { return none }
+  "Patch {patch.letter()} reaches only {inches}\" into {room.name}."
 }

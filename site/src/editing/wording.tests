@@ -1,5 +1,5 @@
-import ../model/fixtures { wet_hall }
-import ../model/geometry { Span }
+import ../model/fixtures { puddle, stain, wet_hall }
+import ../model/geometry { Span, rect }
 
 fn verdict(house: Plan) -> Text { about_opening(house, house.openings[0]) }
 
@@ -24,4 +24,19 @@ test "an opening with less than a foot in either room says so, and has no arrow"
     == "Less than a foot of it is between Hall and West, so the floor breaks here."
   expect names(house) == ["Opening to West", "Opening to Hall", "Opening to Hall"]
   expect flooring.crossings(house, Policy {}) == []
+}
+
+fn warnings(patch: Patch) -> List<Text> {
+  wet_hall(Span(60, 90)).rooms.filter_map(it => sliver_warning(patch, it))
+}
+
+test warnings {
+  puddle(1, rect(114, 42, 6, 6))   => []
+  puddle(1, rect(114, 42, 12, 12)) => []
+  stain(1, :south, Span(0, 6), 1)  => []
+  puddle(2, rect(12, 47, 24, 24))  => [`Patch B reaches only 1" into Hall.`]
+  puddle(1, rect(100, 30, 23, 23)) => [
+    `Patch A reaches only 5" into West.`,
+    `Patch A reaches only 3" into East.`,
+  ]
 }

@@ -2,6 +2,7 @@
 import fields
 import locale
 import extra/data_table { Query }
+import ../editing/wording
 import ../model/estimate { Heading, Line, Lines, Quantity, Trade }
 import ../model/plan { Room }
 import ../model/policy { Usd }
@@ -66,6 +67,7 @@ view RoomLines(room: Room, lines: Lines) {
     <h3>
       {room.name} " " <span class="subtotal">{dollars(lines.total(store.policy))}</span>
     </h3>
+    if not editor.is_reporting { <Slivers room={room}/> }
     <p class="room-sums">
       for trade in Trade.all.filter(trade => lines.all.any(it => it.trade() == trade)) {
         <span data-trade={trade}>
@@ -88,6 +90,13 @@ view RoomLines(room: Room, lines: Lines) {
       }
     </data_table.Table>
   </section>
+}
+
+view Slivers(room: Room) {
+  for patch in store.plan.patches {
+    warning = wording.sliver_warning(patch, room) else continue
+    <button class="plain sliver" on.click={editor.go_to(patch.id)}>{warning}</button>
+  }
 }
 
 fn row_for(line: Line) -> Row {

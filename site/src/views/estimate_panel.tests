@@ -1,7 +1,12 @@
 import test_tabs { css, open_tab }
+import ../model/fixtures { puddle, three_rooms }
+import ../model/geometry { rect }
 import ../model/houses { drawn_job }
+import ../model/job { Job }
+import ../model/policy { Policy }
 import ../model/repair { Repair }
-import ../steps { lines_in, open_job, total }
+import ../model/spreadsheet
+import ../steps { drag, lines_in, open_job, total, use_tool }
 
 with test_tabs
 
@@ -78,4 +83,34 @@ test "a drawn house's lines are each shown once, under their own room" {
   }
 
   expect total(tab).replace(",", "") == "${lines.total(job.policy)}"
+}
+
+test "water just under a wall still counts, with a warning in the estimate and the patch's panel" {
+  set_time_limit(120s)
+  tab = open_tab("/")
+  expect tab.count(css(".sliver")) == 0
+  use_tool(tab, "Wet floor")
+  drag(tab, (228, 240), (252, 264))
+  expect total(tab) == "$6,361.50" and tab.count(css(".sliver")) == 0
+  for inches in 1..=5 {
+    tab.press("right")
+    warning = "Patch D reaches only {inches}\" into Living room."
+    expect tab.texts(css("[data-room='4'] h3 + .sliver")) == [warning]
+    expect tab.texts(css(".inspector .sliver")) == [warning]
+    expect total(tab) == "$8,506.50" and tab.count(css(".sliver")) == 2
+  }
+
+  tab.press("right")
+  expect total(tab) == "$8,506.50" and tab.count(css(".sliver")) == 0
+}
+
+test "a warning selects its patch, even one with no lines, and isn't in the report or the CSV" {
+  patches = [puddle(1, rect(96, 24, 48, 48)), puddle(2, rect(110, 36, 12, 12))]
+  job = Job { title: "", plan: plan.Plan { ..three_rooms(), patches: patches }, policy: Policy {} }
+  tab = open_job(job)
+  tab.click(`Patch B reaches only 2" into Room 2.`)
+  expect tab.texts(css(".inspector h2")) == ["Patch B"]
+  tab.click("Report")
+  expect tab.has_text(css(".report"), "Room 2") and not tab.has_text(css(".report"), "reaches only")
+  expect not spreadsheet.text(Repair.of(job)).contains("reaches only")
 }

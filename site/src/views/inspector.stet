@@ -185,4 +185,8 @@ view PatchFields(patch: Patch) {
     }
   }
   <p class="verdict full">{wording.about_patch(store.plan, store.policy, store.ledger, patch)}</p>
+  for room in store.plan.rooms {
+    warning = wording.sliver_warning(patch, room) else continue
+    <p class="sliver full">{warning}</p>
+  }
 }
