@@ -3,6 +3,7 @@ import storage
 import extra/undo
 import widgets/toasts
 import ../editing/things { Thing }
+import ../editing/trims
 import ../model/faults { Fault }
 import ../model/job { Job }
 import ../model/policy { Policy }
@@ -74,6 +75,10 @@ pub fn put(thing: Thing) -> ignorable Bool {
   changed = things.put(@saved.plan, thing) catch fault {
     toasts.show(fault.message)
     return false
+  }
+
+  if thing is :room(room) and trims.notice(@saved.plan, changed, room) is some(notice) {
+    toasts.show(notice, kind: :warning, duration: 12s)
   }
 
   save(Job { ..@saved, plan: changed })

@@ -168,3 +168,38 @@ test "each measurement that's typed changes that one alone" {
   expected.patches[2].wet = :floor(rect(204, 42, 61, 27))
   expect saved_job(tab)?.plan == expected
 }
+
+// Draws a room of 12 by 10 feet in a blank claim, wets all of its north wall, and selects it.
+fn open_wet_room() -> BrowserTab {
+  tab = open_job(Job { title: "", plan: plan.Plan {}, policy: Policy {} })
+  use_tool(tab, "Room")
+  drag(tab, (0, 0), (144, 120))
+  use_tool(tab, "Wet wall")
+  drag(tab, (0, 2), (144, 2))
+  choose(tab, "Room 1")
+  tab
+}
+
+test "a room that's typed or dragged smaller says what it trimmed, and one Undo brings both back" {
+  set_time_limit(120s)
+  is_typed = each(true, false)
+  tab = open_wet_room()
+  drawn = saved_job(tab)
+  if is_typed { enter(tab, "East–west", "2") } else { drag(tab, (144, 60), (24, 60)) }
+  expect tab.count(css(".toast")) == 1
+  expect tab.has_text(
+    css(".toast"),
+    "To fit Room 1, patch A went from 12' to 2'. Undo brings it back.",
+  )
+  tab.click("Undo")
+  expect saved_job(tab) == drawn and tab.value("East–west") == "12'"
+}
+
+test "a room that grows gives no notice, and nor does a patch that's shortened by hand" {
+  tab = open_wet_room()
+  enter(tab, "East–west", "14")
+  expect tab.value("East–west") == "14'"
+  choose(tab, "Wet wall")
+  enter(tab, "Length", "2")
+  expect tab.value("Length") == "2'" and tab.count(css(".toast")) == 0
+}
