@@ -91,9 +91,10 @@ pub fn Opening.joins(self, a: Room, b: Room) -> Bool {
     result == (is_a_way_through(@run, a.box, b.box) or is_a_way_through(@run, b.box, a.box))
   }
 
-  shared = @run.span.shared(a.box.shared(b.box).along(@run.axis))
-  @run.is_between(a.box, b.box)
-    and (shared == @run.span or shared.to.saturating_sub(shared.from) >= least_join)
+  shared = @run.span.shared(a.box.along(@run.axis)).shared(b.box.along(@run.axis))
+  if shared.is_empty() { return false }
+  (shared == @run.span or shared.to.saturating_sub(shared.from) >= least_join)
+    and @run.is_between(a.box, b.box)
 }
 
 // For a foot of the gap, or for all of it, the square inch before it is in one room and the next is

@@ -91,7 +91,9 @@ fn in_charging_order(plan: Plan, policy: Policy, asked: [Entry]) -> List<Entry> 
     charged(freed, Cause { patch: patch.id, rule: :blocks_cabinet })
   })
 
-  asked.sorted_by(it => it.cause.rule == :blocks_cabinet and not following.has(it))
+  preferred = Set.of(following)
+  asked.filter(it => it.cause.rule != :blocks_cabinet or preferred.has(it))
+    + asked.filter(it => it.cause.rule == :blocks_cabinet and not preferred.has(it))
 }
 
 fn needs(plan: Plan, policy: Policy) -> List<Entry> {
