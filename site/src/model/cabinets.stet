@@ -69,7 +69,7 @@ fn in_the_way_of(plan: Plan, policy: Policy, work: [Part]) -> List<Cabinet> {
 pub fn countertops(plan: Plan, policy: Policy, patch: Patch) -> List<Part> {
   claim every part in result { part.surface is :countertop(_) and is_on_plan(plan, part) }
 
-  pulled = with_blockers(plan, policy, pulled_first(plan, policy, patch))
+  pulled = all_pulled(plan, policy, patch)
   bared = pulled.filter(it => it.kind.mount == :built_in and it.kind.is_under_counter)
   lifted = chain.reachable(
     plan.cabinets,
@@ -103,17 +103,63 @@ pub fn blocking_cabinets(plan: Plan, policy: Policy, patch: Patch) -> List<Cabin
   with_blockers(plan, policy, first).filter(it => not first.has(it))
 }
 
+pub fn all_pulled(plan: Plan, policy: Policy, patch: Patch) -> List<Cabinet> {
+  claim every cabinet in result { plan.cabinets.has(cabinet) }
+  claim every cabinet in result {
+    every other in plan.cabinets {
+      if is_boxed_in(policy, cabinet, other) { result.has(other) }
+    }
+  }
+
+  with_blockers(plan, policy, pulled_first(plan, policy, patch))
+}
+
 // What C1 to C3 pull.
 fn pulled_first(plan: Plan, policy: Policy, patch: Patch) -> List<Cabinet> {
+  claim every cabinet: Cabinet {
+    result.has(cabinet)
+      == (wet_beneath(plan, patch).has(cabinet)
+        or blocking_walls(plan, policy, patch).has(cabinet)
+        or on_new_floor(plan, policy, patch).has(cabinet))
+  }
+
   wet_beneath(plan, patch) + blocking_walls(plan, policy, patch) + on_new_floor(plan, policy, patch)
 }
 
 // These cabinets, and all that have to come out before they can.
 pub fn with_blockers(plan: Plan, policy: Policy, pulled: [Cabinet]) -> List<Cabinet> {
+  claim every cabinet in pulled { result.has(cabinet) }
+  claim every cabinet in result { pulled.has(cabinet) or plan.cabinets.has(cabinet) }
+  claim every cabinet in result {
+    every other in plan.cabinets {
+      if is_boxed_in(policy, cabinet, other) { result.has(other) }
+    }
+  }
+
   chain.reachable(plan.cabinets, pulled, (a, b) => is_boxed_in_by(policy, a, b))
 }
 
+// Another cabinet in its room covers some of its front, and leaves it no room to work.
+pub spec fn is_boxed_in(policy: Policy, cabinet: Cabinet, other: Cabinet) -> Bool {
+  (box, ahead) = (cabinet.box, other.box)
+  (gap, front, across) = match cabinet.back {
+    :north => (ahead.y.from - box.y.to, box.x, ahead.x)
+    :east => (box.x.from - ahead.x.to, box.y, ahead.y)
+    :south => (box.y.from - ahead.y.to, box.x, ahead.x)
+    :west => (ahead.x.from - box.x.to, box.y, ahead.y)
+  }
+
+  cabinet.room == other.room
+    and 0 <= gap <= policy.working_room
+    and (any inch in front.from..front.to { across.has(inch) })
+    and (any height in cabinet.kind.bottom..cabinet.kind.top {
+      other.kind.bottom <= height < other.kind.top
+    })
+}
+
 fn is_boxed_in_by(policy: Policy, cabinet: Cabinet, other: Cabinet) -> Bool {
+  claim result == is_boxed_in(policy, cabinet, other)
+
   if cabinet.room != other.room { return false }
   back = cabinet.back
   (front, facing) = (cabinet.box.edge(opposite(back)).at, other.box.edge(back).at)

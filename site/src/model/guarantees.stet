@@ -1,5 +1,6 @@
 // What's true of the whole repair, for every plan and whatever the company's settings are.
 import ./baseboard
+import ./buildable
 import ./cabinets
 import ./flooring
 import ./geometry { Point, Rect, Side }
@@ -236,5 +237,70 @@ proof fn pulled_for(
     prove if part.surface == :floor { rule is :wet_floor | :rest_of_room | :continuous }
     prove if part.surface == :floor { flooring.new_flooring(plan, policy, patch).has(part) }
     cases rule
+  }
+}
+
+// This holds whichever rule pulled the cabinet, and so for any number of them in turn.
+pub proof fn no_cabinet_is_left_boxed_in(
+  plan: Plan,
+  policy: Policy,
+  entry: Entry,
+  cabinet: Cabinet,
+  other: Cabinet,
+) {
+  require buildable.is_numbering(buildable.ids_on(plan))
+  require scope.of(plan, policy).entries.has(entry) and entry.part.surface == :cabinet(cabinet.id)
+  require plan.cabinets.has(cabinet) and plan.cabinets.has(other)
+  require cabinets.is_boxed_in(policy, cabinet, other)
+
+  spec spot = Spot { surface: :cabinet(other.id), point: Point { x: 0, y: 0 } }
+  claim scope.of(plan, policy).includes(spot)
+
+  // The patch that asked for the entry pulls the cabinet, and so the other one too.
+  buildable.ids_find_their_own(plan)
+  spec rule = entry.cause.rule
+  patch = plan.patch(entry.cause.patch) else return
+  prove scope.asked_by(plan, policy, patch, rule).any(it => it.contains(entry.part))
+  part =
+    scope.asked_by(plan, policy, patch, rule).first_where(it => it.contains(entry.part)) else return
+  asked_is_pulled(plan, policy, patch, rule, part)
+  prove cabinets.all_pulled(plan, policy, patch).has(cabinet)
+  prove cabinets.all_pulled(plan, policy, patch).has(other)
+  pulled_is_entered(plan, policy, patch, other, spot)
+}
+
+proof fn asked_is_pulled(plan: Plan, policy: Policy, patch: Patch, rule: Rule, part: Part) {
+  require scope.asked_by(plan, policy, patch, rule).has(part) and part.surface is :cabinet(_)
+  claim cabinets.all_pulled(plan, policy, patch).any(it => part.surface == :cabinet(it.id))
+
+  prove rule is :wet_beneath | :on_new_floor | :blocks_wall | :blocks_cabinet
+
+  pulled = match rule {
+    :wet_beneath => cabinets.wet_beneath(plan, patch)
+    :on_new_floor => cabinets.on_new_floor(plan, policy, patch)
+    :blocks_wall => cabinets.blocking_walls(plan, policy, patch)
+    else => cabinets.blocking_cabinets(plan, policy, patch)
+  }
+
+  prove pulled.any(it => part.surface == :cabinet(it.id))
+  cabinet = pulled.first_where(it => part.surface == :cabinet(it.id)) else return
+  prove cabinets.all_pulled(plan, policy, patch).has(cabinet)
+}
+
+proof fn pulled_is_entered(plan: Plan, policy: Policy, patch: Patch, cabinet: Cabinet, spot: Spot) {
+  require plan.patches.has(patch) and cabinets.removal(cabinet).covers(spot)
+  require if cabinets.all_pulled(plan, policy, patch) returns pulled { pulled.has(cabinet) }
+  claim if scope.of(plan, policy) returns ledger { ledger.includes(spot) }
+
+  part = cabinets.removal(cabinet)
+  if cabinets.wet_beneath(plan, patch).has(cabinet) {
+    is_entered(plan, policy, patch, :wet_beneath, part, spot)
+  } else if cabinets.on_new_floor(plan, policy, patch).has(cabinet) {
+    is_entered(plan, policy, patch, :on_new_floor, part, spot)
+  } else if cabinets.blocking_walls(plan, policy, patch).has(cabinet) {
+    is_entered(plan, policy, patch, :blocks_wall, part, spot)
+  } else {
+    prove cabinets.blocking_cabinets(plan, policy, patch).has(cabinet)
+    is_entered(plan, policy, patch, :blocks_cabinet, part, spot)
   }
 }
