@@ -213,8 +213,8 @@ A cabinet's depth sets its width
 
 C3's wording gives another margin
   in: editing/rule_wording.stet
-  right: within {policy.working_room}
-  wrong: within {policy.wall_margin}
+  right: {policy.working_room}\" in front of wallboard
+  wrong: {policy.wall_margin}\" in front of wallboard
   by: editing/rule_wording.tests, the example rules
 
 The report words every rule alike
