@@ -260,12 +260,9 @@ pub proof fn no_cabinet_is_left_boxed_in(
   buildable.ids_find_their_own(plan)
   spec rule = entry.cause.rule
   patch = plan.patch(entry.cause.patch) else return
-  prove scope.asked_by(plan, policy, patch, rule).any(it => it.contains(entry.part))
   part =
     scope.asked_by(plan, policy, patch, rule).first_where(it => it.contains(entry.part)) else return
   asked_is_pulled(plan, policy, patch, rule, part)
-  prove cabinets.all_pulled(plan, policy, patch).has(cabinet)
-  prove cabinets.all_pulled(plan, policy, patch).has(other)
   pulled_is_entered(plan, policy, patch, other, spot)
 }
 
