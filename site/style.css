@@ -19,6 +19,7 @@
   --wallboard: light-dark(#d6285f, #ff6b96);
   --baseboard: light-dark(#12915f, #3ed39a);
   --cabinets: light-dark(#7650d8, #ad93ff);
+  --new-cabinets: light-dark(#b0229f, #f08ae3);
   --countertops: light-dark(#3d2b80, #ddd0ff);
   --paper: light-dark(#f7f5f0, #17191c);
   --ink: light-dark(#2b3138, #d9dde2);

@@ -2,6 +2,7 @@
 [data-trade=wallboard] { --trade: var(--wallboard) }
 [data-trade=baseboard] { --trade: var(--baseboard) }
 [data-trade=cabinets] { --trade: var(--cabinets) }
+[data-trade=new_cabinets] { --trade: var(--new-cabinets) }
 [data-trade=countertops] { --trade: var(--countertops) }
 
 .estimate { display: grid; grid-template-columns: minmax(0, 1fr); gap: 16px; font-variant-numeric: tabular-nums }

@@ -39,6 +39,11 @@ pub fn describe(rule: Rule, policy: Policy) -> Text {
       terms => terms.takes_baseboard,
       "replace the baseboard along new flooring",
     )
+    :ruined => if policy.replaces_wet_cabinets {
+      "Replace a cabinet that stands in a wet patch, unless it's marked Dries out. Replace one that's marked Ruined if C1, C2 or C3 would pull it."
+    } else {
+      "Replace a cabinet only if it's marked Ruined, and C1, C2 or C3 would pull it."
+    }
     :wet_beneath => "Pull any cabinet or appliance that stands in a wet patch."
     :on_new_floor => if policy.floors_under_built_ins {
       "Pull every cabinet and appliance that stands on flooring that's replaced."

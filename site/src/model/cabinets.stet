@@ -36,7 +36,11 @@ pub fn is_in_the_way(plan: Plan, policy: Policy, cabinet: Cabinet, part: Part) -
 
 // C1 pulls whatever stands in the water.
 pub fn wet_beneath(plan: Plan, patch: Patch) -> List<Cabinet> {
-  plan.cabinets.filter(it => it.kind.mount != :hung and patch.wets(it.box))
+  plan.cabinets.filter(it => stands_in(it, patch))
+}
+
+pub fn stands_in(cabinet: Cabinet, patch: Patch) -> Bool {
+  cabinet.kind.mount != :hung and patch.wets(cabinet.box)
 }
 
 // C2 pulls whatever stands on flooring that's being replaced.
@@ -115,7 +119,7 @@ pub fn all_pulled(plan: Plan, policy: Policy, patch: Patch) -> List<Cabinet> {
 }
 
 // What C1 to C3 pull.
-fn pulled_first(plan: Plan, policy: Policy, patch: Patch) -> List<Cabinet> {
+pub fn pulled_first(plan: Plan, policy: Policy, patch: Patch) -> List<Cabinet> {
   claim every cabinet: Cabinet {
     result.has(cabinet)
       == (wet_beneath(plan, patch).has(cabinet)

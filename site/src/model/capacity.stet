@@ -15,6 +15,22 @@ const nowhere = Rect(Span(0, 0), Span(0, 0))
 
 pub spec fn size_of(entry: Entry) -> Int { square_inches(entry.part.area) }
 
+// What an entry adds to its line, which for a new cabinet is its width.
+pub spec fn priced_size(plan: Plan, entry: Entry) -> Int {
+  if entry.cause.rule.replaces_cabinets()
+      and entry.part.surface is :cabinet(id)
+      and plan.cabinet(id) is some(cabinet) {
+    width_of(cabinet)
+  } else {
+    size_of(entry)
+  }
+}
+
+spec fn width_of(cabinet: Cabinet) -> Int {
+  front = if cabinet.back is :north | :south { cabinet.box.x } else { cabinet.box.y }
+  front.to - front.from
+}
+
 pub proof fn is_limited(plan: Plan, ledger: Ledger) {
   require buildable.is_buildable(plan) and ledger.entries.all(it => is_on_plan(plan, it.part))
   claim ledger.entries.sum(size_of) <= most_material

@@ -1,13 +1,18 @@
 // Adds the ledger up into lines, one for each item that a patch needs in a room under a rule.
 import ./buildable { is_buildable }
 import ./capacity { most_material }
-import ./geometry { square_inches }
 import ./ledger { Cause, Entry, Ledger }
 import ./plan { CabinetKind, Finish, Plan }
 import ./policy { Policy, Usd }
 import ./surfaces { is_on_plan }
 
-pub type Item = flooring(Finish) | wallboard | baseboard | cabinet(CabinetKind) | countertop
+pub type Item =
+  | flooring(Finish)
+  | wallboard
+  | baseboard
+  | new_cabinet(CabinetKind)
+  | cabinet(CabinetKind)
+  | countertop
 
 // `size` is how many of the ledger's square inches make one of the unit.
 pub table Unit | label: Str | size: Int {
@@ -21,6 +26,7 @@ pub table Trade | label: Str     | unit: Unit {
   wallboard     | "Wallboard"    | :square_feet
   baseboard     | "Baseboard"    | :linear_feet
   cabinets      | "Cabinets out" | :each
+  new_cabinets  | "New cabinets" | :linear_feet
   countertops   | "Countertop"   | :linear_feet
 }
 
@@ -28,8 +34,8 @@ pub type Quantity = Decimal(2)
 
 pub data Heading { room: Int, item: Item, cause: Cause }
 
-// `size` is in the ledger's square inches, and `before` is how many of the same item the room's
-// earlier lines have.
+// `size` is in the ledger's square inches, or for new cabinets in inches of width. `before` is how
+// many of the same item the room's earlier lines have.
 pub type Line { pub readonly heading: Heading, pub readonly size: Int, pub readonly before: Int }
   claim @size > 0 and @before >= 0 and @before + @size <= most_material
 
@@ -40,11 +46,12 @@ pub type Lines { pub readonly all: List<Line> }
 data Piece { heading: Heading, size: Int }
 
 pub table trade_of(item: Item) -> Trade {
-  :flooring(_) => :flooring
-  :wallboard   => :wallboard
-  :baseboard   => :baseboard
-  :cabinet(_)  => :cabinets
-  :countertop  => :countertops
+  :flooring(_)    => :flooring
+  :wallboard      => :wallboard
+  :baseboard      => :baseboard
+  :new_cabinet(_) => :new_cabinets
+  :cabinet(_)     => :cabinets
+  :countertop     => :countertops
 }
 
 pub fn Item.label(self) -> Text {
@@ -52,6 +59,7 @@ pub fn Item.label(self) -> Text {
     :flooring(finish) => "Replace {finish.label.lower_ascii()}"
     :wallboard => "Replace wallboard"
     :baseboard => "Replace baseboard"
+    :new_cabinet(kind) => "Replace {kind.label.lower_ascii()}"
     :cabinet(kind) => "Pull and reset {kind.label.lower_ascii()}"
     :countertop => "Lift and reset countertop"
   }
@@ -67,6 +75,9 @@ spec fn listed_price(item: Item, policy: Policy) -> Usd {
     :flooring(:tile) => policy.tile.price
     :wallboard => policy.wallboard_price
     :baseboard => policy.baseboard_price
+    :new_cabinet(:pantry) => policy.new_pantry_price
+    :new_cabinet(:upper) => policy.new_upper_price
+    :new_cabinet(_) => policy.new_base_price
     :cabinet(:base | :sink | :vanity | :pantry | :upper) => policy.cabinet_price
     :cabinet(:dishwasher | :range | :fridge | :washer) => policy.appliance_price
     :countertop => policy.countertop_price
@@ -80,6 +91,11 @@ pub fn Item.price(self, policy: Policy) -> Usd {
     :flooring(finish) => policy.terms(finish).price
     :wallboard => policy.wallboard_price
     :baseboard => policy.baseboard_price
+    :new_cabinet(kind) => match kind {
+      :pantry => policy.new_pantry_price
+      :upper => policy.new_upper_price
+      else => policy.new_base_price
+    }
     :cabinet(kind) => if kind.mount == :appliance {
       policy.appliance_price
     } else {
@@ -95,7 +111,9 @@ pub spec fn Heading.describes(self, plan: Plan, entry: Entry) -> Bool {
     :floor => plan.room(@room) is some(room) and @item == :flooring(room.finish)
     :wallboard(_, _) => @item == :wallboard
     :baseboard(_, _) => @item == :baseboard
-    :cabinet(id) => plan.cabinet(id) is some(cabinet) and @item == :cabinet(cabinet.kind)
+    :cabinet(id) => plan.cabinet(id) is some(cabinet)
+      and @item
+        == if @cause.rule == :ruined { :new_cabinet(cabinet.kind) } else { :cabinet(cabinet.kind) }
     :countertop(_) => @item == :countertop
   }
 }
@@ -109,7 +127,10 @@ pub fn heading_of(plan: Plan, entry: Entry) -> Heading {
     :floor => :flooring((plan.room(entry.part.room) else panic("flooring is in a room")).finish)
     :wallboard(_, _) => :wallboard
     :baseboard(_, _) => :baseboard
-    :cabinet(id) => :cabinet((plan.cabinet(id) else panic("a pulled cabinet is on the plan")).kind)
+    :cabinet(id) => {
+      kind = (plan.cabinet(id) else panic("a pulled cabinet is on the plan")).kind
+      if entry.cause.rule.replaces_cabinets() { :new_cabinet(kind) } else { :cabinet(kind) }
+    }
     :countertop(_) => :countertop
   }
 
@@ -129,7 +150,7 @@ pub fn lines(plan: Plan, ledger: Ledger) -> Lines {
 
   claim every line in result.all {
     line.size == ledger.entries.sum(it => if line.heading.describes(plan, it) {
-      square_inches(it.part.area)
+      capacity.priced_size(plan, it)
     } else {
       0
     })
@@ -155,16 +176,25 @@ spec fn can_be_added(pieces: [Piece]) -> Bool {
 
 fn pieces_of(plan: Plan, ledger: Ledger) -> List<Piece> {
   proved require ledger.entries.all(it => is_on_plan(plan, it.part))
-  proved require ledger.entries.sum(capacity.size_of) <= most_material
+  proved require ledger.entries.sum(it => capacity.priced_size(plan, it)) <= most_material
   claim result.size == ledger.entries.size and can_be_added(result)
   claim every i, entry in ledger.entries {
-    result[i].heading.describes(plan, entry) and result[i].size == square_inches(entry.part.area)
+    result[i].heading.describes(plan, entry) and result[i].size == capacity.priced_size(plan, entry)
   }
 
   claim never panics
 
-  prove every entry in ledger.entries { capacity.size_of(entry) <= most_material }
-  ledger.entries.map(it => Piece { heading: heading_of(plan, it), size: it.part.area.area() })
+  prove every entry in ledger.entries { capacity.priced_size(plan, entry) <= most_material }
+  ledger.entries.map(it => Piece { heading: heading_of(plan, it), size: size_of(plan, it) })
+}
+
+// A new cabinet is priced by its width.
+fn size_of(plan: Plan, entry: Entry) -> Int {
+  if entry.cause.rule.replaces_cabinets() and entry.part.surface is :cabinet(id) {
+    return (plan.cabinet(id) else panic("a replaced cabinet is on the plan")).width()
+  }
+
+  entry.part.area.area()
 }
 
 spec fn size_under(pieces: [Piece], heading: Heading) -> Int {
@@ -242,7 +272,7 @@ pub fn Line.quantity(self) -> Quantity {
 spec fn inches_per_unit(item: Item) -> Int {
   match item {
     :flooring(_) | :wallboard => 144
-    :baseboard | :countertop => 12
+    :baseboard | :new_cabinet(_) | :countertop => 12
     :cabinet(_) => 1
   }
 }

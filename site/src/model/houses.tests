@@ -4,7 +4,7 @@ import random { Rng }
 import ./faults
 import ./geometry { Rect, Run, Side, Span, opposite, rect }
 import ./job { Job }
-import ./plan { Cabinet, CabinetKind, Finish, Opening, Patch, Plan, Room, WetWall }
+import ./plan { Cabinet, CabinetKind, Condition, Finish, Opening, Patch, Plan, Room, WetWall }
 import ./policy { FloorTerms, Inches, Policy, Price, Reach, Usd }
 
 pub fn drawn_job(seed: Int) -> Job {
@@ -46,6 +46,10 @@ fn drawn_plan(edit rng: Rng) -> Plan {
   for number in 1..=rng.between(1, 4) {
     patch = drawn_patch(edit rng, house, number)
     add_if_it_fits(edit house, it => it.patches.push(patch))
+  }
+
+  for edit cabinet in house.cabinets {
+    if rng.chance(0.4) { cabinet.condition = one_of(edit rng, Condition.all) }
   }
 
   // Ids say nothing about the order that things are in.
@@ -187,11 +191,15 @@ fn drawn_policy(edit rng: Rng) -> Policy {
     replaces_whole_baseboard: rng.chance(0.3),
     working_room: drawn_margin(edit rng),
     lifts_whole_countertop: rng.chance(0.6),
+    replaces_wet_cabinets: rng.chance(0.6),
     wallboard_price: drawn_price(edit rng),
     baseboard_price: drawn_price(edit rng),
     cabinet_price: drawn_price(edit rng),
     appliance_price: drawn_price(edit rng),
     countertop_price: drawn_price(edit rng),
+    new_base_price: drawn_price(edit rng),
+    new_pantry_price: drawn_price(edit rng),
+    new_upper_price: drawn_price(edit rng),
   }
 }
 

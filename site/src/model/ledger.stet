@@ -3,7 +3,8 @@ import ./geometry { Point, Rect, Side }
 import ./rule { Rule }
 
 // Each kind of work is measured on a flat surface of its own. The whole plan has one floor. A
-// baseboard or a countertop is a strip one inch high, and a cabinet is a single square.
+// baseboard or a countertop is a strip one inch high, and a cabinet is a single square, whether
+// it's replaced or reset, so that it can't be both.
 pub type Surface =
   | floor
   | wallboard(room: Int, side: Side)

@@ -45,7 +45,21 @@ pub table CabinetKind | label: Str | short: Str | mount: Mount | is_under_counte
   washer     | "Washer"       | "Washer" | :appliance | false | 27 | 30 | 0  | 40
 }
 
-pub data Cabinet { key id: Int, room: Int, kind: CabinetKind, box: Rect, back: Side }
+// What the adjuster found a cabinet to be. It means nothing on an appliance.
+pub table Condition | label: Str {
+  by_the_rules      | "By the rules"
+  dries_out         | "Dries out"
+  ruined            | "Ruined"
+}
+
+pub data Cabinet {
+  key id: Int,
+  room: Int,
+  kind: CabinetKind,
+  box: Rect,
+  back: Side,
+  condition: Condition = :by_the_rules,
+}
 
 // Water on one face of a wall, from the floor up to `height`.
 pub data WetWall { room: Int, side: Side, span: Span, height: Int }

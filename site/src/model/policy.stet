@@ -31,11 +31,15 @@ pub data Policy {
   replaces_whole_baseboard: Bool = false,
   working_room: Inches = 6,
   lifts_whole_countertop: Bool = true,
+  replaces_wet_cabinets: Bool = false,
   wallboard_price: Price = 4.00,
   baseboard_price: Price = 5.00,
   cabinet_price: Price = 160.00,
   appliance_price: Price = 85.00,
   countertop_price: Price = 30.00,
+  new_base_price: Price = 260.00,
+  new_pantry_price: Price = 420.00,
+  new_upper_price: Price = 190.00,
 }
 
 pub Policy is Json

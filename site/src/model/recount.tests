@@ -99,6 +99,8 @@ fn post_at(house: Plan, room: Room, side: Side, inside: Point) -> Post {
 
 fn is_built_in(cabinet: Cabinet) -> Bool { cabinet.kind is :base | :sink | :vanity | :pantry }
 
+fn is_cabinet(cabinet: Cabinet) -> Bool { is_built_in(cabinet) or cabinet.kind == :upper }
+
 fn has_top(cabinet: Cabinet) -> Bool { cabinet.kind is :base | :sink | :vanity | :dishwasher }
 
 fn is_wet(patch: Patch, point: Point, margin: Int = 0) -> Bool {
@@ -244,9 +246,19 @@ fn Site.asked_by(self, patch: Patch) -> Asked {
   asked.cabinets[:on_new_floor] =
     standing.filter(cabinet => squares_of(cabinet.box).any(it => asked.floors(it)))
   asked.cabinets[:blocks_wall] = @blocking(asked)
+  asked.cabinets[:ruined] = @ruined(asked)
   asked.cabinets[:blocks_cabinet] = @boxing_in(asked.cabinets.values().flat_map(it => it))
   asked.cabinets[:countertop] = @tops_lifted(asked.cabinets.values().flat_map(it => it))
   asked
+}
+
+fn Site.ruined(self, asked: Asked) -> List<Cabinet> {
+  wet = asked.cabinets.get(:wet_beneath) else []
+  pulled = asked.cabinets.values().flat_map(it => it)
+  @house.cabinets.filter(is_cabinet).filter(it => {
+    (it.condition == :ruined and pulled.has(it))
+      or (it.condition != :dries_out and @settings.replaces_wet_cabinets and wet.has(it))
+  })
 }
 
 // Walks out from each post that's worked on, for as far as the work needs room.
@@ -360,9 +372,14 @@ fn recount(house: Plan, settings: Policy) -> Map<Heading, Int> {
         front = if cabinet.back is :north | :south { cabinet.box.x } else { cabinet.box.y }
         if rule == :countertop {
           charge(edit sizes, cabinet.room, :countertop, cause, front.to - front.from)
+          continue
+        }
+
+        pulled_by[index].push(cabinet)
+        if rule == :ruined {
+          charge(edit sizes, cabinet.room, :new_cabinet(cabinet.kind), cause, front.to - front.from)
         } else {
           charge(edit sizes, cabinet.room, :cabinet(cabinet.kind), cause, 1)
-          pulled_by[index].push(cabinet)
         }
       }
     }

@@ -1,7 +1,7 @@
 // A plan, with the repair that it needs under the company's rules. They're kept in one value so
 // that the page can't read a ledger against some other plan, which might not have its rooms or
 // patches.
-import ./estimate { Heading, Lines }
+import ./estimate { Heading, Lines, Quantity, Trade }
 import ./job { Job }
 import ./ledger { Ledger, Part }
 import ./plan { Plan }
@@ -40,4 +40,14 @@ pub fn Repair.parts_under(self, heading: Heading) -> List<Part> {
   claim never panics
 
   @ledger.entries.filter(it => estimate.heading_of(@plan, it) == heading).map(it => it.part)
+}
+
+// How much of a trade there is in the rooms with these ids. A replaced cabinet comes out too,
+// though its line is in feet, so the cabinets that are out are counted in the ledger.
+pub fn Repair.quantity_of(self, trade: Trade, rooms: [Int]) -> Quantity {
+  if trade != :cabinets {
+    return @lines.filter(it => rooms.has(it.heading.room)).quantity_of(trade)
+  }
+
+  Quantity(@ledger.entries.count(it => it.part.surface is :cabinet(_) and rooms.has(it.part.room)))
 }

@@ -10,9 +10,13 @@ pub table Rule    | code: Str | title: Str {
   wet_baseboard   | "B1"      | "Wet baseboard"
   under_cut       | "B2"      | "Below a cut"
   along_new_floor | "B3"      | "Along new flooring"
+  ruined          | "R1"      | "Ruined cabinet"
   wet_beneath     | "C1"      | "Wet underneath"
   on_new_floor    | "C2"      | "On new flooring"
   blocks_wall     | "C3"      | "Blocks the wall"
   countertop      | "C4"      | "One-piece top"
   blocks_cabinet  | "C5"      | "Blocks a cabinet"
 }
+
+// Whether a cabinet that's charged to this rule is replaced. Under any other, it's reset.
+pub fn Rule.replaces_cabinets(self) -> Bool { self == :ruined }

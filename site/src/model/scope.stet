@@ -5,6 +5,7 @@ import ./flooring
 import ./ledger { Cause, Entry, Ledger, Part, Spot }
 import ./plan { Patch, Plan }
 import ./policy { Policy }
+import ./replacement
 import ./rule { Rule }
 import ./surfaces { is_on_plan }
 import ./wallboard
@@ -28,6 +29,7 @@ pub fn asked_by(plan: Plan, policy: Policy, patch: Patch, rule: Rule) -> List<Pa
     :wet_baseboard => baseboard.wet_baseboard(plan, policy, patch)
     :under_cut => baseboard.under_cut(plan, policy, patch)
     :along_new_floor => baseboard.along_new_floor(plan, policy, patch)
+    :ruined => replacement.ruined(plan, policy, patch).map(cabinets.removal)
     :wet_beneath => cabinets.wet_beneath(plan, patch).map(cabinets.removal)
     :on_new_floor => cabinets.on_new_floor(plan, policy, patch).map(cabinets.removal)
     :blocks_wall => cabinets.blocking_walls(plan, policy, patch).map(cabinets.removal)

@@ -29,11 +29,13 @@ pub view EstimatePanel() {
 }
 
 pub view Totals() {
+  rooms = store.plan.rooms.map(it => it.id)
+
   <dl class="totals">
     for trade in Trade.all {
       <div data-trade={trade}>
         <dt>{trade.label}</dt>
-        <dd><Measure quantity={store.lines.quantity_of(trade)} trade={trade}/></dd>
+        <dd><Measure quantity={store.repair.quantity_of(trade, rooms)} trade={trade}/></dd>
       </div>
     }
     <div class="grand-total">
@@ -69,9 +71,11 @@ view RoomLines(room: Room, lines: Lines) {
     </h3>
     if not editor.is_reporting { <Slivers room={room}/> }
     <p class="room-sums">
-      for trade in Trade.all.filter(trade => lines.all.any(it => it.trade() == trade)) {
+      for trade in Trade.all {
+        quantity = store.repair.quantity_of(trade, [room.id])
+        if quantity == 0 { continue }
         <span data-trade={trade}>
-          "{trade.label} " <Measure quantity={lines.quantity_of(trade)} trade={trade}/>
+          "{trade.label} " <Measure quantity={quantity} trade={trade}/>
         </span>
         " "
       }

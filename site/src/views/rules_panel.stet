@@ -76,6 +76,11 @@ view Settings(rule: Rule, policy: Policy) {
       on.set={change_policy(it => it.replaces_whole_baseboard = value)}
     />
     :along_new_floor => <BaseboardChoices policy={policy}/>
+    :ruined => <Switch
+      label="Replace cabinets that stand in water"
+      is_on={policy.replaces_wet_cabinets}
+      on.set={change_policy(it => it.replaces_wet_cabinets = value)}
+    />
     :on_new_floor => <Switch
       label="Lay flooring under built-ins"
       is_on={policy.floors_under_built_ins}
@@ -198,6 +203,21 @@ view Prices(policy: Policy) {
       label="Countertop, per LF"
       price={policy.countertop_price}
       on.set={change_policy(it => it.countertop_price = value)}
+    />
+    <PriceField
+      label="New base, sink base or vanity, per LF"
+      price={policy.new_base_price}
+      on.set={change_policy(it => it.new_base_price = value)}
+    />
+    <PriceField
+      label="New pantry, per LF"
+      price={policy.new_pantry_price}
+      on.set={change_policy(it => it.new_pantry_price = value)}
+    />
+    <PriceField
+      label="New wall cabinet, per LF"
+      price={policy.new_upper_price}
+      on.set={change_policy(it => it.new_upper_price = value)}
     />
   </section>
 }

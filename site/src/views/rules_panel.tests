@@ -144,11 +144,24 @@ test "the plan draws the baseboard and countertop that the rules leave" {
 // No two fields are given the same number, so one that's tied to another's setting shows.
 test "each number is saved as its own setting, and shown again in its own field" {
   typed = [
-    ("Margin on the floor", "1"), ("Above the water", "2"), ("Past each end", "3"),
-    ("Water climbs", "4"), ("Room to work", "5"), ("Hardwood, per SF", "1.01"),
-    ("Laminate, per SF", "1.02"), ("Vinyl plank, per SF", "1.03"), ("Carpet, per SF", "1.04"),
-    ("Tile, per SF", "1.05"), ("Wallboard, per SF", "1.06"), ("Baseboard, per LF", "1.07"),
-    ("Cabinet, each", "1.08"), ("Appliance, each", "1.09"), ("Countertop, per LF", "1.11"),
+    ("Margin on the floor", "1"),
+    ("Above the water", "2"),
+    ("Past each end", "3"),
+    ("Water climbs", "4"),
+    ("Room to work", "5"),
+    ("Hardwood, per SF", "1.01"),
+    ("Laminate, per SF", "1.02"),
+    ("Vinyl plank, per SF", "1.03"),
+    ("Carpet, per SF", "1.04"),
+    ("Tile, per SF", "1.05"),
+    ("Wallboard, per SF", "1.06"),
+    ("Baseboard, per LF", "1.07"),
+    ("Cabinet, each", "1.08"),
+    ("Appliance, each", "1.09"),
+    ("Countertop, per LF", "1.11"),
+    ("New base, sink base or vanity, per LF", "1.12"),
+    ("New pantry, per LF", "1.13"),
+    ("New wall cabinet, per LF", "1.14"),
   ]
   tab = open_rules()
   for (field, number) in typed { enter(tab, field, number) }
@@ -164,6 +177,9 @@ test "each number is saved as its own setting, and shown again in its own field"
     cabinet_price: 1.08,
     appliance_price: 1.09,
     countertop_price: 1.11,
+    new_base_price: 1.12,
+    new_pantry_price: 1.13,
+    new_upper_price: 1.14,
   }
 
   for i, finish in Finish.all { expected.terms(finish).price = Usd.units(101 + i) }
@@ -177,6 +193,7 @@ test "each switch changes its own setting, and shows it" {
   (label, expected) = each(
     ("Open both sides", Policy { opens_far_side: true }),
     ("Corner to corner", Policy { replaces_whole_baseboard: true }),
+    ("Replace cabinets that stand in water", Policy { replaces_wet_cabinets: true }),
     ("Lay flooring under built-ins", Policy { floors_under_built_ins: true }),
     ("Countertops are in one piece", Policy { lifts_whole_countertop: false }),
   )
