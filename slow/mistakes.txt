@@ -60,9 +60,9 @@ B1 leaves the end of the wet baseboard
   by: a proof
 
 There's no baseboard behind any appliance
-  in: model/baseboard.stet
-  right: it.kind.mount == :built_in or
-  wrong: it.kind.mount != :hung or
+  in: model/plan.stet
+  right: @mount == :built_in or
+  wrong: @mount != :hung or
   by: a proof
 
 A doorway is taken to reach the ceiling

@@ -44,6 +44,11 @@ pub fn describe(rule: Rule, policy: Policy) -> Text {
     } else {
       "Replace a cabinet only if it's marked Ruined, and C1, C2 or C3 would pull it."
     }
+    :matching => match policy.matching {
+      :off => off("No cabinet is replaced just to match another.")
+      :same_run => "Replace the rest of the run of a cabinet that R1 replaces. A run passes through a dishwasher and ends at any other appliance, and wall cabinets make their own."
+      :whole_room => "Replace every cabinet, high or low, in a room where R1 replaces one. Rooms count as one where a No wall opening joins them."
+    }
     :wet_beneath => "Pull any cabinet or appliance that stands in a wet patch."
     :on_new_floor => if policy.floors_under_built_ins {
       "Pull every cabinet and appliance that stands on flooring that's replaced."

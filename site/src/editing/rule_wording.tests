@@ -15,6 +15,7 @@ test "the example rules are worded as they're set" {
     "B2 Below a cut. Replace the baseboard below any cut.",
     "B3 Along new flooring. With hardwood or laminate, replace the baseboard along new flooring.",
     "R1 Ruined cabinet. Replace a cabinet only if it's marked Ruined, and C1, C2 or C3 would pull it.",
+    "R2 Match the cabinets. Off. No cabinet is replaced just to match another.",
     "C1 Wet underneath. Pull any cabinet or appliance that stands in a wet patch.",
     "C2 On new flooring. Move appliances off flooring that's replaced. Dry built-ins stay, and the new floor is cut around them.",
     `C3 Blocks the wall. Pull whatever is within 6" in front of wallboard or baseboard that's replaced.`,
@@ -38,6 +39,8 @@ test reworded {
   Policy { opens_far_side: true }              => ["W3 Far side of the wall. Cut a wet wall from the room behind it too."]
   Policy { replaces_whole_baseboard: true }    => ["B1 Wet baseboard. Replace wet baseboard from corner to corner."]
   Policy { replaces_wet_cabinets: true }       => ["R1 Ruined cabinet. Replace a cabinet that stands in a wet patch, unless it's marked Dries out. Replace one that's marked Ruined if C1, C2 or C3 would pull it."]
+  Policy { matching: :same_run }               => ["R2 Match the cabinets. Replace the rest of the run of a cabinet that R1 replaces. A run passes through a dishwasher and ends at any other appliance, and wall cabinets make their own."]
+  Policy { matching: :whole_room }             => ["R2 Match the cabinets. Replace every cabinet, high or low, in a room where R1 replaces one. Rooms count as one where a No wall opening joins them."]
   Policy { floors_under_built_ins: true }      => ["C2 On new flooring. Pull every cabinet and appliance that stands on flooring that's replaced."]
   Policy { working_room: 5 }                   => [
     `C3 Blocks the wall. Pull whatever is within 5" in front of wallboard or baseboard that's replaced.`,

@@ -108,7 +108,7 @@ pub fn baseboard_in(plan: Plan, room: Room, side: Side, span: Span) -> List<Part
   }
 
   fitted = plan.cabinets_in(room)
-    .filter(it => it.kind.mount == :built_in or it.kind.is_under_counter)
+    .filter(it => it.kind.is_fitted())
     .filter_map(it => wallboard.contact(room, side, it.box))
   holes = wallboard.gaps(plan, room, side) + fitted.map(strip)
   pieces = strip(room.box.edge(side).span.shared(span)).without(holes)

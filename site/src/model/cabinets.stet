@@ -6,6 +6,7 @@ import ./geometry { Rect, Side, opposite, rect }
 import ./ledger { Part }
 import ./plan { Cabinet, Patch, Plan, Room }
 import ./policy { Policy }
+import ./replacement
 import ./surfaces { is_on_plan }
 import ./wallboard
 
@@ -90,11 +91,13 @@ pub fn countertops(plan: Plan, policy: Policy, patch: Patch) -> List<Part> {
   })
 }
 
-// A top runs on into another room only where there's no wall, whatever the floor does there.
 fn share_a_top(plan: Plan, a: Cabinet, b: Cabinet) -> Bool {
-  a.kind.is_under_counter
-    and b.kind.is_under_counter
-    and a.box.abuts(b.box)
+  a.kind.is_under_counter and b.kind.is_under_counter and touch(plan, a, b)
+}
+
+// Cabinets in two rooms touch only where there's no wall, whatever the floor does there.
+pub fn touch(plan: Plan, a: Cabinet, b: Cabinet) -> Bool {
+  a.box.abuts(b.box)
     and (a.room == b.room
       or plan.openings.any(it => it.kind == :open and it.run.is_between(a.box, b.box)))
 }
@@ -103,7 +106,7 @@ fn share_a_top(plan: Plan, a: Cabinet, b: Cabinet) -> Bool {
 pub fn blocking_cabinets(plan: Plan, policy: Policy, patch: Patch) -> List<Cabinet> {
   claim every cabinet in result { plan.cabinets.has(cabinet) }
 
-  first = pulled_first(plan, policy, patch)
+  first = pulled_or_replaced(plan, policy, patch)
   with_blockers(plan, policy, first).filter(it => not first.has(it))
 }
 
@@ -115,7 +118,13 @@ pub fn all_pulled(plan: Plan, policy: Policy, patch: Patch) -> List<Cabinet> {
     }
   }
 
-  with_blockers(plan, policy, pulled_first(plan, policy, patch))
+  with_blockers(plan, policy, pulled_or_replaced(plan, policy, patch))
+}
+
+// What C1 to C3 pull, which takes in all that R1 replaces, and what R2 adds to that.
+fn pulled_or_replaced(plan: Plan, policy: Policy, patch: Patch) -> List<Cabinet> {
+  first = pulled_first(plan, policy, patch)
+  first + replacement.matching(plan, policy, replacement.ruined_among(policy, patch, first))
 }
 
 // What C1 to C3 pull.

@@ -113,7 +113,11 @@ pub spec fn Heading.describes(self, plan: Plan, entry: Entry) -> Bool {
     :baseboard(_, _) => @item == :baseboard
     :cabinet(id) => plan.cabinet(id) is some(cabinet)
       and @item
-        == if @cause.rule == :ruined { :new_cabinet(cabinet.kind) } else { :cabinet(cabinet.kind) }
+        == if @cause.rule is :ruined | :matching {
+          :new_cabinet(cabinet.kind)
+        } else {
+          :cabinet(cabinet.kind)
+        }
     :countertop(_) => @item == :countertop
   }
 }

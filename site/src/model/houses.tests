@@ -5,7 +5,7 @@ import ./faults
 import ./geometry { Rect, Run, Side, Span, opposite, rect }
 import ./job { Job }
 import ./plan { Cabinet, CabinetKind, Condition, Finish, Opening, Patch, Plan, Room, WetWall }
-import ./policy { FloorTerms, Inches, Policy, Price, Reach, Usd }
+import ./policy { FloorTerms, Inches, Matching, Policy, Price, Reach, Usd }
 
 pub fn drawn_job(seed: Int) -> Job {
   var rng = random.new(seed)
@@ -192,6 +192,7 @@ fn drawn_policy(edit rng: Rng) -> Policy {
     working_room: drawn_margin(edit rng),
     lifts_whole_countertop: rng.chance(0.6),
     replaces_wet_cabinets: rng.chance(0.6),
+    matching: one_of(edit rng, Matching.all),
     wallboard_price: drawn_price(edit rng),
     baseboard_price: drawn_price(edit rng),
     cabinet_price: drawn_price(edit rng),

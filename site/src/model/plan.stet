@@ -45,6 +45,9 @@ pub table CabinetKind | label: Str | short: Str | mount: Mount | is_under_counte
   washer     | "Washer"       | "Washer" | :appliance | false | 27 | 30 | 0  | 40
 }
 
+// A built-in or a dishwasher is part of a row, with no baseboard behind it.
+pub fn CabinetKind.is_fitted(self) -> Bool { @mount == :built_in or @is_under_counter }
+
 // What the adjuster found a cabinet to be. It means nothing on an appliance.
 pub table Condition | label: Str {
   by_the_rules      | "By the rules"

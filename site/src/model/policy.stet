@@ -13,6 +13,13 @@ pub table Reach | label: Str {
   to_threshold  | "To next threshold"
 }
 
+// Which cabinets have to match one that's ruined.
+pub table Matching | label: Str {
+  off              | "Off"
+  same_run         | "Same run"
+  whole_room       | "Whole room"
+}
+
 pub data FloorTerms { reach: Reach, takes_baseboard: Bool, price: Price }
 
 pub data Policy {
@@ -32,6 +39,7 @@ pub data Policy {
   working_room: Inches = 6,
   lifts_whole_countertop: Bool = true,
   replaces_wet_cabinets: Bool = false,
+  matching: Matching = :off,
   wallboard_price: Price = 4.00,
   baseboard_price: Price = 5.00,
   cabinet_price: Price = 160.00,

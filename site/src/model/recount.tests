@@ -136,14 +136,32 @@ fn Site.rooms_under(self, patch: Patch, rule: Rule) -> List<Room> {
       if opening.has_threshold or (rule == :rest_of_room and opening.kind == :doorway) { continue }
       next = @house.rooms.first_where(it => is_in(it.box, post.outside)) else continue
       if not rooms.has(post.room) or next.finish != post.room.finish or rooms.has(next) { continue }
-      width = @posts.count(
-        it => it.opening == opening and it.room.id == post.room.id and is_in(next.box, it.outside)
-      )
-      if width >= 12 or width == opening.run.span.to - opening.run.span.from { rooms.push(next) }
+      if @is_wide_enough(opening, post.room, next) { rooms.push(next) }
     }
   }
 
   rooms
+}
+
+fn Site.is_wide_enough(self, opening: Opening, from: Room, to: Room) -> Bool {
+  width = @posts.count(
+    it => it.opening == opening and it.room.id == from.id and is_in(to.box, it.outside)
+  )
+  width >= 12 or width == opening.run.span.to - opening.run.span.from
+}
+
+// The ids of these rooms, and of all that are one with them for R2 and P2.
+fn Site.open_to(self, take ids: Set<Int>) -> Set<Int> {
+  for _ in @house.rooms {
+    for post in @posts {
+      opening = post.opening else continue
+      if opening.kind != :open or not ids.has(post.room.id) { continue }
+      next = @house.rooms.first_where(it => is_in(it.box, post.outside)) else continue
+      if not ids.has(next.id) and @is_wide_enough(opening, post.room, next) { ids.add(next.id) }
+    }
+  }
+
+  ids
 }
 
 // Each square inch of floor that a rule asks for, with its room's position in the plan.
@@ -247,6 +265,7 @@ fn Site.asked_by(self, patch: Patch) -> Asked {
     standing.filter(cabinet => squares_of(cabinet.box).any(it => asked.floors(it)))
   asked.cabinets[:blocks_wall] = @blocking(asked)
   asked.cabinets[:ruined] = @ruined(asked)
+  asked.cabinets[:matching] = @matching(asked.cabinets.get(:ruined) else [])
   asked.cabinets[:blocks_cabinet] = @boxing_in(asked.cabinets.values().flat_map(it => it))
   asked.cabinets[:countertop] = @tops_lifted(asked.cabinets.values().flat_map(it => it))
   asked
@@ -258,6 +277,27 @@ fn Site.ruined(self, asked: Asked) -> List<Cabinet> {
   @house.cabinets.filter(is_cabinet).filter(it => {
     (it.condition == :ruined and pulled.has(it))
       or (it.condition != :dries_out and @settings.replaces_wet_cabinets and wet.has(it))
+  })
+}
+
+fn Site.matching(self, ruined: [Cabinet]) -> List<Cabinet> {
+  if @settings.matching == :off { return [] }
+  var run = @house.cabinets.filter(it => ruined.has(it)), next = 0
+  while next < run.size {
+    from = copy run[next]
+    beside = @steps_from(from.box)
+    for other in @house.cabinets {
+      if other.kind is :range | :fridge | :washer or run.has(other) { continue }
+      if (other.kind == :upper) != (from.kind == :upper) { continue }
+      if beside.any(it => is_in(other.box, it)) { run.push(other) }
+    }
+
+    next += 1
+  }
+
+  rooms = @open_to(Set.of(ruined.map(it => it.room)))
+  @house.cabinets.filter(is_cabinet).filter(it => {
+    run.has(it) or (@settings.matching == :whole_room and rooms.has(it.room))
   })
 }
 
@@ -376,7 +416,7 @@ fn recount(house: Plan, settings: Policy) -> Map<Heading, Int> {
         }
 
         pulled_by[index].push(cabinet)
-        if rule == :ruined {
+        if rule is :ruined | :matching {
           charge(edit sizes, cabinet.room, :new_cabinet(cabinet.kind), cause, front.to - front.from)
         } else {
           charge(edit sizes, cabinet.room, :cabinet(cabinet.kind), cause, 1)

@@ -1,5 +1,7 @@
-// Rule R1 says which of the cabinets that come out are replaced.
+// Rules R1 and R2 say which cabinets are replaced.
 import ./cabinets
+import ./chain
+import ./open_plan
 import ./plan { Cabinet, Patch, Plan }
 import ./policy { Policy }
 
@@ -12,14 +14,42 @@ pub fn ruined(plan: Plan, policy: Policy, patch: Patch) -> List<Cabinet> {
     cabinets.wet_beneath(plan, patch)
   }
 
-  pulled.filter(it => is_ruined(policy, patch, it))
+  ruined_among(policy, patch, pulled)
 }
 
-// Whether R1 replaces a cabinet, given that C1, C2 or C3 would pull it.
-fn is_ruined(policy: Policy, patch: Patch, cabinet: Cabinet) -> Bool {
-  cabinet.kind.mount != :appliance and match cabinet.condition {
-    :by_the_rules => policy.replaces_wet_cabinets and cabinets.stands_in(cabinet, patch)
-    :dries_out => false
-    :ruined => true
+// What R1 replaces, of the cabinets that C1, C2 or C3 would pull.
+pub fn ruined_among(policy: Policy, patch: Patch, pulled: [Cabinet]) -> List<Cabinet> {
+  pulled.filter(
+    it => it.kind.mount != :appliance and match it.condition {
+      :by_the_rules => policy.replaces_wet_cabinets and cabinets.stands_in(it, patch)
+      :dries_out => false
+      :ruined => true
+    }
+  )
+}
+
+// R2 replaces the cabinets that have to match these, whatever their Condition.
+pub fn matching(plan: Plan, policy: Policy, replaced: [Cabinet]) -> List<Cabinet> {
+  if policy.matching == :off { return [] }
+  runs = chain.reachable(plan.cabinets, replaced, (a, b) => are_in_a_run(plan, a, b))
+  starts = plan.rooms.filter(room => {
+    policy.matching == :whole_room and replaced.any(it => it.room == room.id)
+  })
+
+  rooms = open_plan.whole_rooms(plan, starts)
+  plan.cabinets.filter(cabinet => {
+    cabinet.kind.mount != :appliance
+      and (runs.has(cabinet) or rooms.any(it => it.id == cabinet.room))
+  })
+}
+
+// A run passes through a dishwasher, and wall cabinets make runs only with each other.
+fn are_in_a_run(plan: Plan, a: Cabinet, b: Cabinet) -> Bool {
+  are_level = if a.kind.mount == :hung {
+    b.kind.mount == :hung
+  } else {
+    a.kind.is_fitted() and b.kind.is_fitted()
   }
+
+  are_level and cabinets.touch(plan, a, b)
 }

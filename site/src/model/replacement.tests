@@ -1,8 +1,10 @@
-import ./fixtures { cabinet, corner_kitchen, puddle, stain, three_rooms }
+import ./fixtures { cabinet, corner_kitchen, l_shape, puddle, stain, three_rooms }
 import ./geometry { Span, rect }
 import ./job { Job }
 import ./plan { CabinetKind, Condition }
+import ./policy { Matching }
 import ./repair { Repair }
+import ./estimate
 
 fn repair_of(house: Plan, settings: Policy) -> Repair {
   Repair.of(Job { title: "", plan: house, policy: settings })
@@ -73,4 +75,91 @@ test "each kind is priced by its width, once, however many patches reach it" {
   expect lines.map(it => "{it.heading.item.label()} {it.quantity()} {it.amount(Policy {})}")
     == [expected]
   expect repair.quantity_of(:cabinets, [1]) == 1 and repair.quantity_of(:cabinets, [2, 3]) == 0
+}
+
+fn matched_by(setting: Matching) -> Policy {
+  Policy { replaces_wet_cabinets: true, matching: setting }
+}
+
+// A tile room, with a wet sink base at the west end of this row.
+fn row_after_sink(kinds: [CabinetKind]) -> Plan {
+  var house = Plan { ..three_rooms(), patches: [puddle(1, rect(6, 6, 6, 6))] }
+  house.rooms[0].finish = :tile
+  for i, kind in [CabinetKind.sink] + kinds {
+    house.cabinets.push(Cabinet { ..cabinet(21 + i, kind, 0), box: rect(24 * i, 0, 24, 24) })
+  }
+
+  house
+}
+
+fn run_of(kinds: [CabinetKind]) -> List<Text> {
+  pulls(row_after_sink(kinds), matched_by(:same_run))
+}
+
+test run_of {
+  [:base, :pantry, :vanity]           => ["21 R1", "22 R2", "23 R2", "24 R2"]
+  [:dishwasher, :dishwasher, :pantry] => ["21 R1", "24 R2"]
+  [:range, :base]                     => ["21 R1"]
+  [:fridge, :base]                    => ["21 R1"]
+  [:washer, :base]                    => ["21 R1"]
+  [:pantry, :upper, :base]            => ["21 R1", "22 R2"]
+}
+
+test "a run of wall cabinets ends at a pantry, and Whole room takes all but the appliances" {
+  var house = row_after_sink([:upper, :upper, :pantry, :range])
+  house.cabinets[1].condition = :ruined
+  house.cabinets[2].condition = :dries_out
+  house.patches = [stain(1, :north, Span(30, 36), 60)]
+  settings = Policy { wall_margin: 0 }
+  expect pulls(house, settings) == ["22 R1"]
+  expect pulls(house, Policy { ..settings, matching: :same_run }) == ["22 R1", "23 R2"]
+  expect pulls(house, Policy { ..settings, matching: :whole_room })
+    == ["22 R1", "21 R2", "23 R2", "24 R2"]
+}
+
+test "a match goes through No wall, whatever the floor does there, but not through a doorway" {
+  var house = Plan { ..l_shape(), patches: [puddle(1, rect(138, 126, 6, 6))] }
+  house.rooms[1].finish = :tile
+  house.openings[0].has_threshold = true
+  house.cabinets = [
+    Cabinet { id: 21, room: 1, kind: :sink, box: rect(132, 120, 36, 24), back: :south },
+    Cabinet { id: 22, room: 2, kind: :base, box: rect(168, 120, 24, 24), back: :south },
+    Cabinet { id: 23, room: 2, kind: :base, box: rect(193, 120, 24, 24), back: :south },
+  ]
+  expect pulls(house, matched_by(:same_run)) == ["21 R1", "22 R2"]
+  expect pulls(house, matched_by(:whole_room)) == ["21 R1", "22 R2", "23 R2"]
+  expect repair_of(house, matched_by(:whole_room)).quantity_of(:new_cabinets, [2]) == 4
+  house.openings[0].kind = :doorway
+  expect pulls(house, matched_by(:whole_room)) == ["21 R1"]
+}
+
+test "under a foot of No wall carries a run into the next room, but doesn't make the two one" {
+  var house = fixtures.wet_hall(Span(91, 121))
+  house.openings[0].kind = :open
+  house.patches = [puddle(1, rect(126, 30, 6, 6))]
+  house.cabinets = [
+    Cabinet { id: 21, room: 1, kind: :base, box: rect(120, 24, 24, 24), back: :south },
+    Cabinet { id: 22, room: 3, kind: :base, box: rect(120, 48, 24, 24), back: :north },
+    Cabinet { id: 23, room: 3, kind: :base, box: rect(180, 48, 24, 24), back: :north },
+  ]
+  expect pulls(house, matched_by(each(Matching.same_run, Matching.whole_room)))
+    == ["21 R1", "22 R2"]
+}
+
+test "what boxes in a matched cabinet is reset, and neither brings flooring or baseboard" {
+  var house = row_after_sink([:base, :base])
+  house.cabinets.push(Cabinet {
+    id: 24,
+    room: 1,
+    kind: :base,
+    box: rect(48, 30, 24, 24),
+    back: :west,
+  })
+
+  expect pulls(house, matched_by(:same_run)) == ["21 R1", "22 R2", "23 R2", "24 C5"]
+  (matched, plain) = (repair_of(house, matched_by(:same_run)), repair_of(house, Policy {}))
+  expect matched.quantity_of(:countertops, [1]) == 8
+  for trade in [estimate.Trade.flooring, :baseboard] {
+    expect matched.quantity_of(trade, [1]) == plain.quantity_of(trade, [1])
+  }
 }

@@ -11,6 +11,7 @@ pub table Rule    | code: Str | title: Str {
   under_cut       | "B2"      | "Below a cut"
   along_new_floor | "B3"      | "Along new flooring"
   ruined          | "R1"      | "Ruined cabinet"
+  matching        | "R2"      | "Match the cabinets"
   wet_beneath     | "C1"      | "Wet underneath"
   on_new_floor    | "C2"      | "On new flooring"
   blocks_wall     | "C3"      | "Blocks the wall"
@@ -19,4 +20,4 @@ pub table Rule    | code: Str | title: Str {
 }
 
 // Whether a cabinet that's charged to this rule is replaced. Under any other, it's reset.
-pub fn Rule.replaces_cabinets(self) -> Bool { self == :ruined }
+pub fn Rule.replaces_cabinets(self) -> Bool { self is :ruined | :matching }

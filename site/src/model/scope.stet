@@ -30,6 +30,8 @@ pub fn asked_by(plan: Plan, policy: Policy, patch: Patch, rule: Rule) -> List<Pa
     :under_cut => baseboard.under_cut(plan, policy, patch)
     :along_new_floor => baseboard.along_new_floor(plan, policy, patch)
     :ruined => replacement.ruined(plan, policy, patch).map(cabinets.removal)
+    :matching => replacement.matching(plan, policy, replacement.ruined(plan, policy, patch))
+      .map(cabinets.removal)
     :wet_beneath => cabinets.wet_beneath(plan, patch).map(cabinets.removal)
     :on_new_floor => cabinets.on_new_floor(plan, policy, patch).map(cabinets.removal)
     :blocks_wall => cabinets.blocking_walls(plan, policy, patch).map(cabinets.removal)

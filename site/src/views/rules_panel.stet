@@ -3,7 +3,7 @@ import widgets/toasts
 import ../editing/rule_wording
 import ../model/lengths
 import ../model/plan { Finish }
-import ../model/policy { Inches, Policy, Price, Reach }
+import ../model/policy { Inches, Matching, Policy, Price, Reach }
 import ../model/rule { Rule }
 import ../state/store { change_policy }
 import ./estimate_panel { dollars }
@@ -81,6 +81,12 @@ view Settings(rule: Rule, policy: Policy) {
       is_on={policy.replaces_wet_cabinets}
       on.set={change_policy(it => it.replaces_wet_cabinets = value)}
     />
+    :matching => <label class="setting">
+      "Cabinets to match"
+      <select value={policy.matching} on.change={change_policy(it => it.matching = value)}>
+        for choice in Matching.all { <option value={choice.name}>{choice.label}</option> }
+      </select>
+    </label>
     :on_new_floor => <Switch
       label="Lay flooring under built-ins"
       is_on={policy.floors_under_built_ins}
