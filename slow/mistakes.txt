@@ -115,8 +115,8 @@ The CSV looks up a patch by its room
 
 The note on a cabinet looks up a patch by its room
   in: editing/wording.stet
-  right: plan.patch(entry.cause.patch)
-  wrong: plan.patch(entry.part.room)
+  right: plan.patch(cause.patch)
+  wrong: plan.patch(cabinet.room)
   by: a proof
 
 A price can be large enough to overflow

@@ -27,6 +27,9 @@
 .cabinet { --face: light-dark(#fff, #2a2e34); fill: var(--face); stroke: var(--ink); stroke-width: 0.6 }
 .cabinet[data-mount=appliance] { --face: light-dark(#eceff2, #373d45) }
 .cabinet.pulled { fill: color-mix(in srgb, var(--cabinets) 30%, var(--face)); fill-opacity: 0.72; stroke: var(--cabinets); stroke-width: 1 }
+.cabinet.replaced { fill: color-mix(in srgb, var(--new-cabinets) 50%, var(--face)); stroke: var(--new-cabinets) }
+.new-sign circle { fill: var(--new-cabinets) }
+.new-sign path { stroke: var(--paper); stroke-width: 1 }
 rect.cabinet[data-mount=hung] { fill-opacity: 0.35; stroke-dasharray: 2 1.5; stroke-width: 0.5 }
 .cabinet-name { font-size: 6px; font-weight: 550 }
 

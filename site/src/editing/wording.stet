@@ -38,10 +38,22 @@ pub fn about_opening(plan: Plan, opening: Opening) -> Text {
 pub fn about_cabinet(repair: Repair, cabinet: Cabinet) -> Text {
   claim never panics
 
-  entry = repair.ledger.entries.first_where(it => it.part.surface == :cabinet(cabinet.id))
-    else return "It stays in place."
-  patch = repair.plan.patch(entry.cause.patch) else panic("each entry names a patch")
-  "It comes out for patch {patch.letter()}, under {entry.cause.rule.code}: {entry.cause.rule.title.lower_ascii()}."
+  cause = repair.ledger.cause_for(cabinet.id)
+    else return "It stays in place.{about_condition(cabinet, none)}"
+  patch = repair.plan.patch(cause.patch) else panic("each entry names a patch")
+  rule = cause.rule
+  fate = if rule.replaces_cabinets() { "It's replaced" } else { "It comes out" }
+  "{fate} for patch {patch.letter()}, under {rule.code}: {rule.title.lower_ascii()}.{about_condition(cabinet, rule)}"
+}
+
+// Explains a Condition that seems to have been ignored.
+fn about_condition(cabinet: Cabinet, rule: Rule?) -> Text {
+  if cabinet.kind.mount == :appliance { return "" }
+  match cabinet.condition {
+    :ruined if rule != :ruined => " It's marked Ruined, but R1 leaves it, since it isn't in water, on new flooring or in the way of work on a wall."
+    :dries_out if rule == :matching => " It dries out, but has to match one that's ruined."
+    else => ""
+  }
 }
 
 pub fn about_patch(plan: Plan, policy: Policy, ledger: Ledger, patch: Patch) -> Text {

@@ -70,6 +70,7 @@ pub fn Ledger.areas_on(self, surface: Surface) -> List<Rect> {
   @entries.filter(it => it.part.surface == surface).map(it => it.part.area)
 }
 
-pub fn Ledger.pulls(self, cabinet: Int) -> Bool {
-  @entries.any(it => it.part.surface == :cabinet(cabinet))
+// Why a cabinet comes out, if it does.
+pub fn Ledger.cause_for(self, cabinet: Int) -> Cause? {
+  @entries.first_where(it => it.part.surface == :cabinet(cabinet))?.cause
 }

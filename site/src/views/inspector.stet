@@ -4,7 +4,9 @@ import ../editing/reshaping
 import ../editing/things { Thing }
 import ../editing/wording
 import ../model/geometry { Rect, Run, Side, Span, rect }
-import ../model/plan { Cabinet, CabinetKind, Finish, Opening, OpeningKind, Patch, Room, WetWall }
+import ../model/plan {
+  Cabinet, CabinetKind, Condition, Finish, Opening, OpeningKind, Patch, Room, WetWall,
+}
 import ../state/commands
 import ../state/editor
 import ../state/store
@@ -158,6 +160,19 @@ view CabinetFields(cabinet: Cabinet) {
       for side in Side.all { <option value={side.name}>{side.label}</option> }
     </select>
   </label>
+  if cabinet.kind.mount != :appliance {
+    <label class="full">
+      "Condition"
+      <select
+        value={cabinet.condition}
+        on.change={store.put(:cabinet(Cabinet { ..cabinet, condition: value }))}
+      >
+        for condition in Condition.all {
+          <option value={condition.name}>{condition.label}</option>
+        }
+      </select>
+    </label>
+  }
   <p class="verdict full">{wording.about_cabinet(store.repair, cabinet)}</p>
 }
 

@@ -7,7 +7,7 @@ import ../model/lengths
 import ../model/plan { Cabinet, Opening, Patch, Plan, Room, WetWall }
 import ../model/policy { Policy }
 import ../model/wallboard
-import ./shapes { Areas, ArrowSign, Box, LetterTag }
+import ./shapes { Areas, ArrowSign, Box, CabinetBox, LetterTag }
 
 const half_wall = 2
 
@@ -23,7 +23,7 @@ pub view PlanDrawing(plan: Plan, policy: Policy, ledger: Ledger) {
     if patch.wet is :floor(box) { <Box class="water" rx="7" area={box}/> }
   }
   for cabinet in plan.cabinets.sorted_by(it => it.kind.bottom) {
-    <CabinetTop cabinet={cabinet} is_pulled={ledger.pulls(cabinet.id)}/>
+    <CabinetBox cabinet={cabinet} ledger={ledger} area={cabinet.box}/>
   }
   for cabinet in plan.cabinets.filter(it => it.kind.mount != :hung) {
     <CabinetName cabinet={cabinet}/>
@@ -70,17 +70,6 @@ fn walls_of(plan: Plan, room: Room) -> List<Rect> {
     gaps = plan.openings.filter(it => it.run.overlaps(run)).map(it => it.run.widened(half_wall))
     room.box.band(side, run.span.grown(half_wall), -half_wall, half_wall).without(gaps)
   })
-}
-
-view CabinetTop(cabinet: Cabinet, is_pulled: Bool) {
-  <Box
-    class="cabinet"
-    class.pulled={is_pulled}
-    data-kind={cabinet.kind}
-    data-mount={cabinet.kind.mount}
-    rx="1"
-    area={cabinet.box}
-  />
 }
 
 // The name is toward the front, clear of any wall cabinet.

@@ -1,6 +1,8 @@
 // The SVG pieces that the plan and the walls are both drawn with. Their units are inches.
 import ../model/faults { site }
 import ../model/geometry { Rect }
+import ../model/ledger { Ledger }
+import ../model/plan { Cabinet }
 
 pub view Box(area: Rect, ...rect) {
   <rect x={area.x.from} y={area.y.from} width={area.x.length()} height={area.y.length()} .../>
@@ -19,6 +21,31 @@ pub view Spotlight(areas: [Rect]) {
   if areas.is_empty() { return }
   <Areas class="veil" areas={site.without(areas.map(it => it.grown(1)))}/>
   <Areas class="traced" areas={areas}/>
+}
+
+// A cabinet from above or from the front, colored by whether it stays, is reset or is replaced.
+pub view CabinetBox(cabinet: Cabinet, ledger: Ledger, area: Rect) {
+  cause = ledger.cause_for(cabinet.id)
+  is_replaced = cause is some(why) and why.rule.replaces_cabinets()
+
+  <Box
+    class="cabinet"
+    class.pulled={cause is not none}
+    class.replaced={is_replaced}
+    data-kind={cabinet.kind}
+    data-mount={cabinet.kind.mount}
+    rx="1"
+    area={area}
+  />
+  if is_replaced { <NewSign x={area.x.to - 4} y={area.y.from + 4}/> }
+}
+
+// It tells a replaced cabinet from one that's reset, where colors can't.
+pub view NewSign(x: Int, y: Int) {
+  <g class="new-sign" transform="translate({x} {y})">
+    <circle r="3"/>
+    <path d="M-1.8 0H1.8M0 -1.8V1.8"/>
+  </g>
 }
 
 // It points north.

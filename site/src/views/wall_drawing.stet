@@ -10,7 +10,7 @@ import ../model/lengths
 import ../model/plan { Cabinet, Plan }
 import ../model/policy { Policy }
 import ../model/wallboard
-import ./shapes { Areas, Box, LetterTag }
+import ./shapes { Areas, Box, CabinetBox, LetterTag }
 
 // The ledger only knows a baseboard's length.
 const baseboard_heights = Span(0, 4)
@@ -31,7 +31,7 @@ pub view WallDrawing(plan: Plan, policy: Policy, ledger: Ledger, wall: Wall) {
     areas={shown_on(plan, wall, baseboard.baseboard_in(plan, room, side, whole_face.x))}
   />
   for cabinet in near {
-    <CabinetFront wall={wall} cabinet={cabinet} is_pulled={ledger.pulls(cabinet.id)}/>
+    <CabinetFront wall={wall} cabinet={cabinet} ledger={ledger}/>
   }
   <Areas
     class="cut-board"
@@ -102,10 +102,10 @@ fn puddles_at(plan: Plan, policy: Policy, wall: Wall) -> List<Rect> {
     .map(wet => drawn_area(wall, wet.area()))
 }
 
-view CabinetFront(wall: Wall, cabinet: Cabinet, is_pulled: Bool) {
+view CabinetFront(wall: Wall, cabinet: Cabinet, ledger: Ledger) {
   area = drawn_area(wall, cabinets.silhouette(cabinet, wall.side))
 
-  <Box class="cabinet" class.pulled={is_pulled} data-mount={cabinet.kind.mount} rx="1" area={area}/>
+  <CabinetBox cabinet={cabinet} ledger={ledger} area={area}/>
   if cabinet.back == wall.side { <Box class="door-panel" rx="1" area={area.grown(-2)}/> }
   <text class="cabinet-name" x={area.x.middle()} y={area.y.from + 9}>{cabinet.kind.short}</text>
 }
