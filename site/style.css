@@ -21,6 +21,7 @@
   --cabinets: light-dark(#7650d8, #ad93ff);
   --new-cabinets: light-dark(#b0229f, #f08ae3);
   --countertops: light-dark(#3d2b80, #ddd0ff);
+  --paint: light-dark(#86a300, #c3e03a);
   --paper: light-dark(#f7f5f0, #17191c);
   --ink: light-dark(#2b3138, #d9dde2);
 }

@@ -4,6 +4,7 @@
 [data-trade=cabinets] { --trade: var(--cabinets) }
 [data-trade=new_cabinets] { --trade: var(--new-cabinets) }
 [data-trade=countertops] { --trade: var(--countertops) }
+[data-trade$=paint] { --trade: var(--paint) }
 
 .estimate { display: grid; grid-template-columns: minmax(0, 1fr); gap: 16px; font-variant-numeric: tabular-nums }
 

@@ -62,6 +62,11 @@ pub fn describe(rule: Rule, policy: Policy) -> Text {
       "When a built-in comes out, lift only the countertop that's over it."
     }
     :blocks_cabinet => "Pull whatever is within {policy.working_room}\" in front of a cabinet or appliance that comes out, and so on in turn."
+    :new_paint => if policy.painting == :off {
+      off("Nothing is painted.")
+    } else {
+      "Paint all new baseboard, and all new wallboard that isn't hidden by a cabinet or a dishwasher right against it."
+    }
   }
 }
 

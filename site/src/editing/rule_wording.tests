@@ -21,6 +21,7 @@ test "the example rules are worded as they're set" {
     `C3 Blocks the wall. Pull whatever is within 6" in front of wallboard or baseboard that's replaced.`,
     "C4 One-piece top. When a built-in comes out, lift the countertop off its whole run.",
     `C5 Blocks a cabinet. Pull whatever is within 6" in front of a cabinet or appliance that comes out, and so on in turn.`,
+    "P1 Paint new work. Off. Nothing is painted.",
   ]
 }
 
@@ -41,6 +42,7 @@ test reworded {
   Policy { replaces_wet_cabinets: true }       => ["R1 Ruined cabinet. Replace a cabinet that stands in a wet patch, unless it's marked Dries out. Replace one that's marked Ruined if C1, C2 or C3 would pull it."]
   Policy { matching: :same_run }               => ["R2 Match the cabinets. Replace the rest of the run of a cabinet that R1 replaces. A run passes through a dishwasher and ends at any other appliance, and wall cabinets make their own."]
   Policy { matching: :whole_room }             => ["R2 Match the cabinets. Replace every cabinet, high or low, in a room where R1 replaces one. Rooms count as one where a No wall opening joins them."]
+  Policy { painting: :new_work }               => ["P1 Paint new work. Paint all new baseboard, and all new wallboard that isn't hidden by a cabinet or a dishwasher right against it."]
   Policy { floors_under_built_ins: true }      => ["C2 On new flooring. Pull every cabinet and appliance that stands on flooring that's replaced."]
   Policy { working_room: 5 }                   => [
     `C3 Blocks the wall. Pull whatever is within 5" in front of wallboard or baseboard that's replaced.`,

@@ -31,7 +31,7 @@ pub fn is_in_the_way(plan: Plan, policy: Policy, cabinet: Cabinet, part: Part) -
       is_near_wall(cabinet, room, side, policy.working_room)
         and silhouette(cabinet, side).overlaps(part.area)
     }
-    :cabinet(_) | :countertop(_) => false
+    :cabinet(_) | :countertop(_) | :wall_paint(_, _) | :baseboard_paint(_, _) => false
   }
 }
 

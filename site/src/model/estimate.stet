@@ -13,6 +13,8 @@ pub type Item =
   | new_cabinet(CabinetKind)
   | cabinet(CabinetKind)
   | countertop
+  | wall_paint
+  | baseboard_paint
 
 // `size` is how many of the ledger's square inches make one of the unit.
 pub table Unit | label: Str | size: Int {
@@ -21,13 +23,15 @@ pub table Unit | label: Str | size: Int {
   each         | "EA"       | 1
 }
 
-pub table Trade | label: Str     | unit: Unit {
-  flooring      | "Flooring"     | :square_feet
-  wallboard     | "Wallboard"    | :square_feet
-  baseboard     | "Baseboard"    | :linear_feet
-  cabinets      | "Cabinets out" | :each
-  new_cabinets  | "New cabinets" | :linear_feet
-  countertops   | "Countertop"   | :linear_feet
+pub table Trade   | label: Str        | unit: Unit {
+  flooring        | "Flooring"        | :square_feet
+  wallboard       | "Wallboard"       | :square_feet
+  baseboard       | "Baseboard"       | :linear_feet
+  cabinets        | "Cabinets out"    | :each
+  new_cabinets    | "New cabinets"    | :linear_feet
+  countertops     | "Countertop"      | :linear_feet
+  wall_paint      | "Wall paint"      | :square_feet
+  baseboard_paint | "Baseboard paint" | :linear_feet
 }
 
 pub type Quantity = Decimal(2)
@@ -46,12 +50,14 @@ pub type Lines { pub readonly all: List<Line> }
 data Piece { heading: Heading, size: Int }
 
 pub table trade_of(item: Item) -> Trade {
-  :flooring(_)    => :flooring
-  :wallboard      => :wallboard
-  :baseboard      => :baseboard
-  :new_cabinet(_) => :new_cabinets
-  :cabinet(_)     => :cabinets
-  :countertop     => :countertops
+  :flooring(_)     => :flooring
+  :wallboard       => :wallboard
+  :baseboard       => :baseboard
+  :new_cabinet(_)  => :new_cabinets
+  :cabinet(_)      => :cabinets
+  :countertop      => :countertops
+  :wall_paint      => :wall_paint
+  :baseboard_paint => :baseboard_paint
 }
 
 pub fn Item.label(self) -> Text {
@@ -62,6 +68,8 @@ pub fn Item.label(self) -> Text {
     :new_cabinet(kind) => "Replace {kind.label.lower_ascii()}"
     :cabinet(kind) => "Pull and reset {kind.label.lower_ascii()}"
     :countertop => "Lift and reset countertop"
+    :wall_paint => "Paint wall"
+    :baseboard_paint => "Paint baseboard"
   }
 }
 
@@ -81,6 +89,8 @@ spec fn listed_price(item: Item, policy: Policy) -> Usd {
     :cabinet(:base | :sink | :vanity | :pantry | :upper) => policy.cabinet_price
     :cabinet(:dishwasher | :range | :fridge | :washer) => policy.appliance_price
     :countertop => policy.countertop_price
+    :wall_paint => policy.wall_paint_price
+    :baseboard_paint => policy.baseboard_paint_price
   }
 }
 
@@ -102,6 +112,8 @@ pub fn Item.price(self, policy: Policy) -> Usd {
       policy.cabinet_price
     }
     :countertop => policy.countertop_price
+    :wall_paint => policy.wall_paint_price
+    :baseboard_paint => policy.baseboard_paint_price
   }
 }
 
@@ -119,6 +131,8 @@ pub spec fn Heading.describes(self, plan: Plan, entry: Entry) -> Bool {
           :cabinet(cabinet.kind)
         }
     :countertop(_) => @item == :countertop
+    :wall_paint(_, _) => @item == :wall_paint
+    :baseboard_paint(_, _) => @item == :baseboard_paint
   }
 }
 
@@ -136,6 +150,8 @@ pub fn heading_of(plan: Plan, entry: Entry) -> Heading {
       if entry.cause.rule.replaces_cabinets() { :new_cabinet(kind) } else { :cabinet(kind) }
     }
     :countertop(_) => :countertop
+    :wall_paint(_, _) => :wall_paint
+    :baseboard_paint(_, _) => :baseboard_paint
   }
 
   Heading { room: entry.part.room, item, cause: entry.cause }
@@ -275,8 +291,8 @@ pub fn Line.quantity(self) -> Quantity {
 
 spec fn inches_per_unit(item: Item) -> Int {
   match item {
-    :flooring(_) | :wallboard => 144
-    :baseboard | :new_cabinet(_) | :countertop => 12
+    :flooring(_) | :wallboard | :wall_paint => 144
+    :baseboard | :new_cabinet(_) | :countertop | :baseboard_paint => 12
     :cabinet(_) => 1
   }
 }

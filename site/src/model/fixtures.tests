@@ -45,6 +45,15 @@ pub fn corner_kitchen(gap: Int) -> Plan {
   }
 }
 
+// A tile den of 12 by 10 feet, with a doorway in its north wall, which is wet to the west of that.
+pub fn wet_den() -> Plan {
+  Plan {
+    rooms: [Room { id: 1, name: "Den", box: rect(0, 0, 144, 120), finish: :tile }],
+    openings: [Opening { id: 11, run: Run { axis: :x, at: 0, span: Span(96, 132) } }],
+    patches: [stain(1, :north, Span(24, 60), 6)],
+  }
+}
+
 pub fn carpeted(id: Int, box: Rect) -> Room { Room { id, name: "Room {id}", box, finish: :carpet } }
 
 pub fn no_wall(id: Int, x: Int, span: Span) -> Opening {

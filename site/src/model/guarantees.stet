@@ -163,7 +163,7 @@ spec fn hides(plan: Plan, policy: Policy, cabinet: Cabinet, spot: Spot) -> Bool 
       and 0 <= gap_to_wall(box, room.box, side) <= policy.working_room
       and (if side is :north | :south { box.x } else { box.y }).has(point.x)
       and cabinet.kind.bottom <= point.y < cabinet.kind.top
-    :cabinet(_) | :countertop(_) => false
+    :cabinet(_) | :countertop(_) | :wall_paint(_, _) | :baseboard_paint(_, _) => false
   }
 }
 

@@ -5,7 +5,7 @@ import ./faults
 import ./geometry { Rect, Run, Side, Span, opposite, rect }
 import ./job { Job }
 import ./plan { Cabinet, CabinetKind, Condition, Finish, Opening, Patch, Plan, Room, WetWall }
-import ./policy { FloorTerms, Inches, Matching, Policy, Price, Reach, Usd }
+import ./policy { FloorTerms, Inches, Matching, Painting, Policy, Price, Reach, Usd }
 
 pub fn drawn_job(seed: Int) -> Job {
   var rng = random.new(seed)
@@ -193,6 +193,7 @@ fn drawn_policy(edit rng: Rng) -> Policy {
     lifts_whole_countertop: rng.chance(0.6),
     replaces_wet_cabinets: rng.chance(0.6),
     matching: one_of(edit rng, Matching.all),
+    painting: one_of(edit rng, Painting.all),
     wallboard_price: drawn_price(edit rng),
     baseboard_price: drawn_price(edit rng),
     cabinet_price: drawn_price(edit rng),
@@ -201,6 +202,8 @@ fn drawn_policy(edit rng: Rng) -> Policy {
     new_base_price: drawn_price(edit rng),
     new_pantry_price: drawn_price(edit rng),
     new_upper_price: drawn_price(edit rng),
+    wall_paint_price: drawn_price(edit rng),
+    baseboard_paint_price: drawn_price(edit rng),
   }
 }
 

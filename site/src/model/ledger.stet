@@ -11,6 +11,8 @@ pub type Surface =
   | baseboard(room: Int, side: Side)
   | cabinet(id: Int)
   | countertop(cabinet: Int)
+  | wall_paint(room: Int, side: Side)
+  | baseboard_paint(room: Int, side: Side)
 
 // Some material, and the id of the room that it's listed under.
 pub data Part { room: Int, surface: Surface, area: Rect }

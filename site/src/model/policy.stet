@@ -20,6 +20,12 @@ pub table Matching | label: Str {
   whole_room       | "Whole room"
 }
 
+// How far paint goes from the new work.
+pub table Painting | label: Str {
+  off              | "Off"
+  new_work         | "New work only"
+}
+
 pub data FloorTerms { reach: Reach, takes_baseboard: Bool, price: Price }
 
 pub data Policy {
@@ -40,6 +46,7 @@ pub data Policy {
   lifts_whole_countertop: Bool = true,
   replaces_wet_cabinets: Bool = false,
   matching: Matching = :off,
+  painting: Painting = :off,
   wallboard_price: Price = 4.00,
   baseboard_price: Price = 5.00,
   cabinet_price: Price = 160.00,
@@ -48,6 +55,8 @@ pub data Policy {
   new_base_price: Price = 260.00,
   new_pantry_price: Price = 420.00,
   new_upper_price: Price = 190.00,
+  wall_paint_price: Price = 1.10,
+  baseboard_paint_price: Price = 1.50,
 }
 
 pub Policy is Json

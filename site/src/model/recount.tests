@@ -235,6 +235,7 @@ data Asked {
   cuts: Map<Rule, List<Int>> = Map(),
   baseboard: Map<Rule, List<Bool>> = Map(),
   cabinets: Map<Rule, List<Cabinet>> = Map(),
+  paint: Map<Rule, List<Int>> = Map(),
 }
 
 fn Asked.floors(self, point: Point) -> Bool { @floor.any((_, squares) => squares.has(point)) }
@@ -268,7 +269,25 @@ fn Site.asked_by(self, patch: Patch) -> Asked {
   asked.cabinets[:matching] = @matching(asked.cabinets.get(:ruined) else [])
   asked.cabinets[:blocks_cabinet] = @boxing_in(asked.cabinets.values().flat_map(it => it))
   asked.cabinets[:countertop] = @tops_lifted(asked.cabinets.values().flat_map(it => it))
+  if @settings.painting != :off {
+    asked.paint[:new_paint] = List.filled_by(@posts.size, at => asked.highest_cut(at))
+  }
+
   asked
+}
+
+// The heights below `top` at which a post's wallboard shows.
+fn Site.showing(self, post: Post, top: Int) -> List<Int> {
+  against = @house.cabinets.filter(it => {
+    (is_cabinet(it) or it.kind == :dishwasher) and is_in(it.box, post.inside)
+  })
+
+  var heights = List<Int>()
+  for height in post.sill..top {
+    if not against.any(it => it.kind.bottom <= height < it.kind.top) { heights.push(height) }
+  }
+
+  heights
 }
 
 fn Site.ruined(self, asked: Asked) -> List<Cabinet> {
@@ -376,6 +395,7 @@ fn recount(house: Plan, settings: Policy) -> Map<Heading, Int> {
   asks = house.patches.map(it => site.asked_by(it))
   var sizes = Map<Heading, Int>()
   var floored = Set<Point>(), trimmed = Set<Int>(), done = Set<(Int, Bool)>()
+  var painted = Set<(Int, Int)>(), painted_trim = Set<Int>()
   var board_from = site.posts.map(it => it.sill)
   var pulled_by = house.patches.map(_ => List<Cabinet>())
   for rule in Rule.all {
@@ -397,6 +417,18 @@ fn recount(house: Plan, settings: Policy) -> Map<Heading, Int> {
       for at, is_asked in asked.baseboard.get(rule) else [] {
         if is_asked and site.posts[at].has_baseboard and trimmed.add(at) {
           charge(edit sizes, site.posts[at].room.id, :baseboard, cause, 1)
+        }
+      }
+
+      for at, top in asked.paint.get(rule) else [] {
+        post = site.posts[at]
+        for height in site.showing(post, top) {
+          if painted.add((at, height)) { charge(edit sizes, post.room.id, :wall_paint, cause, 1) }
+        }
+
+        is_new = post.has_baseboard and asked.baseboard.any((_, posts) => posts[at])
+        if is_new and painted_trim.add(at) {
+          charge(edit sizes, post.room.id, :baseboard_paint, cause, 1)
         }
       }
 

@@ -17,6 +17,7 @@ pub table Rule    | code: Str | title: Str {
   blocks_wall     | "C3"      | "Blocks the wall"
   countertop      | "C4"      | "One-piece top"
   blocks_cabinet  | "C5"      | "Blocks a cabinet"
+  new_paint       | "P1"      | "Paint new work"
 }
 
 // Whether a cabinet that's charged to this rule is replaced. Under any other, it's reset.

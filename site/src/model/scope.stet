@@ -3,6 +3,7 @@ import ./baseboard
 import ./cabinets
 import ./flooring
 import ./ledger { Cause, Entry, Ledger, Part, Spot }
+import ./paint
 import ./plan { Patch, Plan }
 import ./policy { Policy }
 import ./replacement
@@ -37,6 +38,7 @@ pub fn asked_by(plan: Plan, policy: Policy, patch: Patch, rule: Rule) -> List<Pa
     :blocks_wall => cabinets.blocking_walls(plan, policy, patch).map(cabinets.removal)
     :countertop => cabinets.countertops(plan, policy, patch)
     :blocks_cabinet => cabinets.blocking_cabinets(plan, policy, patch).map(cabinets.removal)
+    :new_paint => paint.new_work(plan, policy, patch)
   }
 }
 

@@ -12,9 +12,10 @@ pub spec fn is_on_plan(plan: Plan, part: Part) -> Bool {
 pub spec fn is_on_room(room: Room, part: Part) -> Bool {
   part.room == room.id and match part.surface {
     :floor => room.box.contains(part.area)
-    :wallboard(id, side) =>
+    :wallboard(id, side) | :wall_paint(id, side) =>
       id == room.id and elevation(room.box, side, room.ceiling).contains(part.area)
-    :baseboard(id, side) => id == room.id and elevation(room.box, side, 1).contains(part.area)
+    :baseboard(id, side) | :baseboard_paint(id, side) =>
+      id == room.id and elevation(room.box, side, 1).contains(part.area)
     :cabinet(_) | :countertop(_) => false
   }
 }
@@ -25,7 +26,8 @@ pub spec fn is_on_cabinet(cabinet: Cabinet, part: Part) -> Bool {
     :countertop(id) => id == cabinet.id
       and cabinet.kind.is_under_counter
       and elevation(cabinet.box, cabinet.back, 1).contains(part.area)
-    :floor | :wallboard(_, _) | :baseboard(_, _) => false
+    :floor | :wallboard(_, _) | :baseboard(_, _) | :wall_paint(_, _) | :baseboard_paint(_, _) =>
+      false
   }
 }
 

@@ -13,8 +13,15 @@ with test_tabs
 test "the sample's totals are those worked out by hand" {
   tab = open_tab("/")
   expect tab.texts(css(".totals > div")) == [
-    "Flooring 352 SF", "Wallboard 12 SF", "Baseboard 83 LF", "Cabinets out 5 EA",
-    "New cabinets 0 LF", "Countertop 9 LF", "Total $5,708.00",
+    "Flooring 352 SF",
+    "Wallboard 12 SF",
+    "Baseboard 83 LF",
+    "Cabinets out 5 EA",
+    "New cabinets 0 LF",
+    "Countertop 9 LF",
+    "Wall paint 0 SF",
+    "Baseboard paint 0 LF",
+    "Total $5,708.00",
   ]
   expect tab.texts(css(".room-lines h3"))
     == ["Kitchen $2,905.50", "Dining room $1,990.00", "Hall $812.50"]

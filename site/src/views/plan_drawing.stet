@@ -49,9 +49,11 @@ pub fn footprint(plan: Plan, part: Part) -> Rect? {
   match part.surface {
     :floor => part.area
     :wallboard(_, side) => room.box.band(side, part.area.x, -half_wall, half_wall)
-    :baseboard(_, side) => room.box.band(side, part.area.x, half_wall, half_wall + 2)
+    :baseboard(_, side) | :baseboard_paint(_, side) =>
+      room.box.band(side, part.area.x, half_wall, half_wall + 2)
     :cabinet(id) => (try plan.cabinet(id)).box
     :countertop(id) => front_edge(try plan.cabinet(id))
+    :wall_paint(_, side) => room.box.band(side, part.area.x, half_wall + 2, half_wall + 5)
   }
 }
 

@@ -3,7 +3,7 @@ import widgets/toasts
 import ../editing/rule_wording
 import ../model/lengths
 import ../model/plan { Finish }
-import ../model/policy { Inches, Matching, Policy, Price, Reach }
+import ../model/policy { Inches, Matching, Painting, Policy, Price, Reach }
 import ../model/rule { Rule }
 import ../state/store { change_policy }
 import ./estimate_panel { dollars }
@@ -102,6 +102,12 @@ view Settings(rule: Rule, policy: Policy) {
       is_on={policy.lifts_whole_countertop}
       on.set={change_policy(it => it.lifts_whole_countertop = value)}
     />
+    :new_paint => <label class="setting">
+      "What to paint"
+      <select value={policy.painting} on.change={change_policy(it => it.painting = value)}>
+        for choice in Painting.all { <option value={choice.name}>{choice.label}</option> }
+      </select>
+    </label>
     :continuous | :under_cut | :wet_beneath | :blocks_cabinet => {}
   }
 }
@@ -224,6 +230,16 @@ view Prices(policy: Policy) {
       label="New wall cabinet, per LF"
       price={policy.new_upper_price}
       on.set={change_policy(it => it.new_upper_price = value)}
+    />
+    <PriceField
+      label="Wall paint, per SF"
+      price={policy.wall_paint_price}
+      on.set={change_policy(it => it.wall_paint_price = value)}
+    />
+    <PriceField
+      label="Baseboard paint, per LF"
+      price={policy.baseboard_paint_price}
+      on.set={change_policy(it => it.baseboard_paint_price = value)}
     />
   </section>
 }

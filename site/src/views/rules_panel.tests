@@ -162,6 +162,8 @@ test "each number is saved as its own setting, and shown again in its own field"
     ("New base, sink base or vanity, per LF", "1.12"),
     ("New pantry, per LF", "1.13"),
     ("New wall cabinet, per LF", "1.14"),
+    ("Wall paint, per SF", "1.15"),
+    ("Baseboard paint, per LF", "1.16"),
   ]
   tab = open_rules()
   for (field, number) in typed { enter(tab, field, number) }
@@ -180,6 +182,8 @@ test "each number is saved as its own setting, and shown again in its own field"
     new_base_price: 1.12,
     new_pantry_price: 1.13,
     new_upper_price: 1.14,
+    wall_paint_price: 1.15,
+    baseboard_paint_price: 1.16,
   }
 
   for i, finish in Finish.all { expected.terms(finish).price = Usd.units(101 + i) }
