@@ -67,6 +67,11 @@ pub fn describe(rule: Rule, policy: Policy) -> Text {
     } else {
       "Paint all new baseboard, and all new wallboard that isn't hidden by a cabinet or a dishwasher right against it."
     }
+    :blending => match policy.painting {
+      :off | :new_work => off("No old wallboard is painted.")
+      :same_wall => "Where new wallboard shows, paint all that shows of the same wall, up to a corner or a No wall gap."
+      :whole_room => "Where new wallboard shows, paint all that shows of the room's walls. Rooms count as one where a No wall opening joins them."
+    }
   }
 }
 

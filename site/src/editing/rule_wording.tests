@@ -22,6 +22,7 @@ test "the example rules are worded as they're set" {
     "C4 One-piece top. When a built-in comes out, lift the countertop off its whole run.",
     `C5 Blocks a cabinet. Pull whatever is within 6" in front of a cabinet or appliance that comes out, and so on in turn.`,
     "P1 Paint new work. Off. Nothing is painted.",
+    "P2 Blend the paint. Off. No old wallboard is painted.",
   ]
 }
 
@@ -59,4 +60,11 @@ test "a rule names just the finishes that use it, or else is off" {
     "F3 Continuous floor. Off. No kind of floor is set to use it.",
     "B3 Along new flooring. With laminate, replace the baseboard along new flooring.",
   ]
+}
+
+fn blending(painting: policy.Painting) -> Text { describe(:blending, Policy { painting }) }
+
+test blending {
+  :same_wall  => "Where new wallboard shows, paint all that shows of the same wall, up to a corner or a No wall gap."
+  :whole_room => "Where new wallboard shows, paint all that shows of the room's walls. Rooms count as one where a No wall opening joins them."
 }

@@ -1,8 +1,10 @@
-// Rule P1 says what's painted.
+// Rules P1 and P2 say what's painted.
 import ./baseboard
 import ./cabinets
-import ./geometry { Rect, Side }
+import ./chain
+import ./geometry { Rect, Side, Span }
 import ./ledger { Part }
+import ./open_plan
 import ./plan { Patch, Plan, Room }
 import ./policy { Policy }
 import ./wallboard
@@ -25,6 +27,50 @@ fn on_new_baseboard(plan: Plan, policy: Policy, patch: Patch) -> List<Part> {
   baseboard.new_baseboard(plan, policy, patch).filter_map(part => {
     :baseboard(id, side) = part.surface else return none
     Part { ..part, surface: :baseboard_paint(id, side) }
+  })
+}
+
+// Some of one face, from a corner or a No wall gap to the next.
+data Stretch { room: Room, side: Side, span: Span }
+
+// P2 paints all that shows of the same wall or the whole room, where some new wallboard shows.
+pub fn blending(plan: Plan, policy: Policy, patch: Patch) -> List<Part> {
+  if policy.painting is :off | :new_work { return [] }
+  walls_to_blend(plan, policy, on_new_board(plan, policy, patch))
+    .flat_map(it => showing_in(plan, it.room, it.side, Rect(it.span, Span(0, it.room.ceiling))))
+}
+
+fn walls_to_blend(plan: Plan, policy: Policy, fresh: [Part]) -> List<Stretch> {
+  starts = plan.rooms.filter(room => fresh.any(it => it.room == room.id))
+  walls = open_plan.whole_rooms(plan, starts)
+    .flat_map(room => Side.all.flat_map(side => stretches_of(plan, room, side)))
+  if policy.painting == :whole_room { return walls }
+  patched = walls.filter(wall => fresh.any(it => {
+    it.surface == :wall_paint(wall.room.id, wall.side) and it.area.x.overlaps(wall.span)
+  }))
+
+  chain.reachable(walls, patched, (a, b) => runs_on(plan, a, b) or runs_on(plan, b, a))
+}
+
+// A wall goes over a doorway, so only No wall breaks it.
+fn stretches_of(plan: Plan, room: Room, side: Side) -> List<Stretch> {
+  wall = room.box.edge(side)
+  gaps = plan.openings.filter(it => it.kind == :open and it.run.overlaps(wall))
+  baseboard.strip(wall.span)
+    .without(gaps.map(it => baseboard.strip(it.run.span)))
+    .map(it => Stretch { room, side, span: it.x })
+}
+
+// Whether one stretch begins where the other ends, in line with it and with no corner between.
+fn runs_on(plan: Plan, a: Stretch, b: Stretch) -> Bool {
+  if a.side != b.side or a.span.to != b.span.from { return false }
+  line = a.room.box.edge(a.side).at
+  if line != b.room.box.edge(b.side).at { return false }
+
+  // A wall between the two parts would meet theirs at this inch of its own length.
+  corner = if a.side is :north | :west { line } else { line - 1 }
+  plan.openings.any(it => {
+    it.kind == :open and it.run.span.has(corner) and it.joins(a.room, b.room)
   })
 }
 

@@ -1,7 +1,7 @@
-import ./fixtures { cabinet, puddle, stain, wet_den }
-import ./geometry { Span, rect }
+import ./fixtures { cabinet, no_wall, puddle, stain, wet_den }
+import ./geometry { Run, Span, rect }
 import ./job { Job }
-import ./plan { Cabinet, CabinetKind }
+import ./plan { Cabinet, CabinetKind, Opening, WetWall }
 import ./policy { Painting }
 import ./repair { Repair }
 
@@ -48,4 +48,104 @@ test "new baseboard is painted where no wall is cut, and once where two patches 
   house.patches = [puddle(1, rect(24, 0, 12, 12)), puddle(2, rect(36, 0, 12, 12))]
   expect painted(house, :new_work)[..2]
     == ["1 A P1 Paint baseboard 3.00", "1 B P1 Paint baseboard 1.00"]
+}
+
+test "the den's paint is blended over its doorway, or round the whole room" {
+  expect painted(wet_den(), :same_wall)
+    == [new_board, new_trim, "1 A P2 Paint wall 66.00", "156.10"]
+  expect painted(wet_den(), :whole_room)
+    == [new_board, new_trim, "1 A P2 Paint wall 322.00", "437.70"]
+}
+
+test "a second patch on the den's wall takes its own new work, and adds no paint" {
+  var house = wet_den()
+  house.patches.push(stain(2, :north, Span(48, 72), 18))
+  expect painted(house, :same_wall) == [
+    new_board,
+    new_trim,
+    "1 B P1 Paint wall 10.00",
+    "1 B P1 Paint baseboard 1.00",
+    "1 A P2 Paint wall 56.00",
+    "202.60",
+  ]
+}
+
+test "a wall cabinet hides what's behind it, and isn't pulled for paint" {
+  upper = Cabinet { ..cabinet(21, :upper, 24), box: rect(24, 0, 36, 12) }
+  expect painted(Plan { ..wet_den(), cabinets: [upper] }, :same_wall)
+    == [new_board, new_trim, "1 A P2 Paint wall 58.50", "147.85"]
+}
+
+test "a cut that's wholly hidden brings no paint, and one that shows by an inch brings the wall" {
+  var house = wet_den()
+  house.cabinets = [Cabinet { ..cabinet(21, :base, 12), box: rect(12, 0, 60, 24) }]
+  expect blending(house, Policy { painting: :whole_room }, house.patches[0]) == []
+  house.cabinets[0].box.x.to = 71
+  expect blending(house, Policy { painting: :same_wall }, house.patches[0])
+      .sum(it => it.area.area())
+    == 76 * 144 - 59 * 36
+}
+
+test "a No wall gap ends the wall" {
+  var house = wet_den()
+  house.openings[0].kind = :open
+  expect painted(house, :same_wall)[2] == "1 A P2 Paint wall 54.00"
+}
+
+// A tile kitchen with a wet north wall, and a hardwood dining room beyond this much No wall.
+fn kitchen_and_dining(gap: Span) -> Plan {
+  var house = Plan {
+    ..wet_den(),
+    openings: [Opening { ..no_wall(11, 144, gap), has_threshold: true }],
+  }
+
+  house.rooms.push(Room { id: 2, name: "Dining room", box: rect(144, 0, 120, 120) })
+  house
+}
+
+test "a wall runs on into the next part of the room, unless a stub makes a corner" {
+  kitchen = "1 A P2 Paint wall 86.00"
+  expect painted(kitchen_and_dining(Span(0, 120)), :same_wall)[2..]
+    == [kitchen, "2 A P2 Paint wall 80.00", "266.10"]
+  stubbed = kitchen_and_dining(Span(12, 120))
+  expect painted(stubbed, :same_wall)[2..] == [kitchen, "178.10"]
+  expect painted(stubbed, :whole_room)[2..]
+    == ["1 A P2 Paint wall 270.00", "2 A P2 Paint wall 248.00", "653.30"]
+}
+
+fn rooms_blended(house: Plan) -> List<Int> {
+  parts = blending(house, Policy { painting: :same_wall }, house.patches[0])
+  [1, 2].filter(id => parts.any(it => it.room == id))
+}
+
+// The kitchen and the dining room, mirrored so that the dining room is to the south.
+fn transposed(take house: Plan) -> Plan {
+  for edit room in house.rooms { room.box = Rect(room.box.y, room.box.x) }
+  for edit opening in house.openings { opening.run.axis = :x }
+  house
+}
+
+test "on every side and from either part, an inch of stub, a doorway or a jog ends the wall" {
+  (side, wet_room) = (Side.all[each(0..4)], each(1, 2))
+  from = if wet_room == 1 { 24 } else { 168 }
+  wet = WetWall { room: wet_room, side, span: Span(from, from + 12), height: 6 }
+  (near_stub, far_stub) = if side is :north | :west {
+    (Span(1, 120), Span(0, 119))
+  } else {
+    (Span(0, 119), Span(1, 120))
+  }
+
+  var doorway = kitchen_and_dining(Span(0, 120)), jog = kitchen_and_dining(Span(0, 120))
+  doorway.openings[0].kind = :doorway
+  jog.rooms[1].box.y = Span(-1, 121)
+  for (drawn, expected) in [
+    (kitchen_and_dining(far_stub), [1, 2].list()),
+    (kitchen_and_dining(near_stub), [wet_room].list()),
+    (doorway, [wet_room].list()),
+    (jog, [wet_room].list()),
+  ] {
+    var house = if side.axis == :x { copy drawn } else { transposed(drawn) }
+    house.patches[0].wet = :wall(wet)
+    expect rooms_blended(house) == expected
+  }
 }

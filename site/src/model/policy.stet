@@ -24,6 +24,8 @@ pub table Matching | label: Str {
 pub table Painting | label: Str {
   off              | "Off"
   new_work         | "New work only"
+  same_wall        | "Same wall"
+  whole_room       | "Whole room"
 }
 
 pub data FloorTerms { reach: Reach, takes_baseboard: Bool, price: Price }

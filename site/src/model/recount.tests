@@ -273,7 +273,47 @@ fn Site.asked_by(self, patch: Patch) -> Asked {
     asked.paint[:new_paint] = List.filled_by(@posts.size, at => asked.highest_cut(at))
   }
 
+  if @settings.painting is :same_wall | :whole_room { asked.paint[:blending] = @blended(asked) }
   asked
+}
+
+// How high P2 paints each post, which is to the ceiling or not at all.
+fn Site.blended(self, asked: Asked) -> List<Int> {
+  var found = List<Post>(), next = 0
+  for at, post in @posts {
+    if not @showing(post, asked.highest_cut(at)).is_empty() { found.push(post) }
+  }
+
+  rooms = @open_to(Set.of(found.map(it => it.room.id)))
+  if @settings.painting == :whole_room {
+    return @posts.map(it => if rooms.has(it.room.id) { it.room.ceiling } else { 0 })
+  }
+
+  // Walks along the foot of the wall, both ways, for as long as it's there and nothing is in the
+  // way.
+  var reached = Set.of(found.map(it => (it.inside, it.side)))
+  while next < found.size {
+    from = copy found[next]
+    for way in if from.side is :north | :south {
+      [Side.east, :west]
+    } else {
+      [Side.north, :south]
+    } {
+      if @posts.any(
+        it => it.inside == from.inside and it.side == way and it.opening?.kind != :open
+      ) {
+        continue
+      }
+
+      ahead = walked(from.inside, way, 1)
+      post = @posts.first_where(it => it.inside == ahead and it.side == from.side) else continue
+      if post.opening?.kind != :open and reached.add((ahead, post.side)) { found.push(post) }
+    }
+
+    next += 1
+  }
+
+  @posts.map(it => if reached.has((it.inside, it.side)) { it.room.ceiling } else { 0 })
 }
 
 // The heights below `top` at which a post's wallboard shows.
@@ -427,7 +467,7 @@ fn recount(house: Plan, settings: Policy) -> Map<Heading, Int> {
         }
 
         is_new = post.has_baseboard and asked.baseboard.any((_, posts) => posts[at])
-        if is_new and painted_trim.add(at) {
+        if rule == :new_paint and is_new and painted_trim.add(at) {
           charge(edit sizes, post.room.id, :baseboard_paint, cause, 1)
         }
       }

@@ -18,6 +18,7 @@ pub table Rule    | code: Str | title: Str {
   countertop      | "C4"      | "One-piece top"
   blocks_cabinet  | "C5"      | "Blocks a cabinet"
   new_paint       | "P1"      | "Paint new work"
+  blending        | "P2"      | "Blend the paint"
 }
 
 // Whether a cabinet that's charged to this rule is replaced. Under any other, it's reset.

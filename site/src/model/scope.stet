@@ -39,6 +39,7 @@ pub fn asked_by(plan: Plan, policy: Policy, patch: Patch, rule: Rule) -> List<Pa
     :countertop => cabinets.countertops(plan, policy, patch)
     :blocks_cabinet => cabinets.blocking_cabinets(plan, policy, patch).map(cabinets.removal)
     :new_paint => paint.new_work(plan, policy, patch)
+    :blending => paint.blending(plan, policy, patch)
   }
 }
 
