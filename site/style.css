@@ -19,7 +19,7 @@
   --wallboard: light-dark(#d6285f, #ff6b96);
   --baseboard: light-dark(#12915f, #3ed39a);
   --cabinets: light-dark(#7650d8, #ad93ff);
-  --new-cabinets: light-dark(#b0229f, #f08ae3);
+  --new-cabinets: light-dark(#0a9396, #4fd8db);
   --countertops: light-dark(#3d2b80, #ddd0ff);
   --paint: light-dark(#86a300, #c3e03a);
   --paper: light-dark(#f7f5f0, #17191c);

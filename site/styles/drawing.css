@@ -27,15 +27,15 @@
 .cabinet { --face: light-dark(#fff, #2a2e34); fill: var(--face); stroke: var(--ink); stroke-width: 0.6 }
 .cabinet[data-mount=appliance] { --face: light-dark(#eceff2, #373d45) }
 .cabinet.pulled { fill: color-mix(in srgb, var(--cabinets) 30%, var(--face)); fill-opacity: 0.72; stroke: var(--cabinets); stroke-width: 1 }
-.cabinet.replaced { fill: color-mix(in srgb, var(--new-cabinets) 50%, var(--face)); stroke: var(--new-cabinets) }
-.new-sign circle { fill: var(--new-cabinets) }
-.new-sign path { stroke: var(--paper); stroke-width: 1 }
+.cabinet.replaced { fill: color-mix(in srgb, var(--new-cabinets) 50%, var(--face)); fill-opacity: 0.85; stroke: var(--new-cabinets); stroke-width: 1 }
 rect.cabinet[data-mount=hung] { fill-opacity: 0.35; stroke-dasharray: 2 1.5; stroke-width: 0.5 }
+.new-sign { font-size: 4.5px; font-weight: 750 }
 .cabinet-name { font-size: 6px; font-weight: 550 }
 
 .new-floor { fill: url(#floor-hatch) }
 .new-baseboard { fill: var(--baseboard) }
 .cut-wall { fill: var(--wallboard) }
+.painted-wall { fill: var(--paint) }
 .lifted-top { fill: var(--countertops) }
 .arrow circle { fill: var(--flooring); stroke: var(--paper); stroke-width: 0.8 }
 .arrow path { fill: none; stroke: var(--paper); stroke-width: 1.3; stroke-linecap: round; stroke-linejoin: round }
@@ -73,6 +73,7 @@ rect.cabinet[data-mount=hung] { fill-opacity: 0.35; stroke-dasharray: 2 1.5; str
 .gap { fill: light-dark(#d9d5ca, #0f1012); stroke: var(--ink); stroke-width: 0.6 }
 .wall-edge { fill: none; stroke: var(--ink); stroke-width: 1 }
 .old-baseboard { fill: light-dark(#ddd8cc, #454b53) }
+.painted-board { fill: var(--paint); fill-opacity: 0.28 }
 .cut-board { fill: url(#wall-hatch) }
 .door-panel { fill: none; stroke: var(--ink); stroke-width: 0.3; opacity: 0.35 }
 .water-line { fill: light-dark(#62bcff, #1f7fd6); fill-opacity: 0.8 }

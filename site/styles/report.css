@@ -3,7 +3,7 @@
 .report { display: grid; grid-template-columns: minmax(0, 1fr); gap: 20px; max-width: 820px; margin: auto; background: #fff; --paper: #fff; --background: #fff }
 .report h1 { margin: 0; font-size: 26px; overflow-wrap: anywhere }
 .report :is(p, figure) { margin: 0 }
-.report .totals { grid-template-columns: repeat(auto-fit, minmax(104px, 1fr)) }
+.report .totals { grid-template-columns: repeat(auto-fit, minmax(124px, 1fr)) }
 .report .report-plan { height: auto; max-height: 520px }
 .report .legend { display: flex; flex-wrap: wrap; justify-content: center; gap: 2px 14px; padding: 0 }
 .report-walls { display: flex; flex-wrap: wrap; justify-content: center; gap: 10px }

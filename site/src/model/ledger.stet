@@ -76,3 +76,7 @@ pub fn Ledger.areas_on(self, surface: Surface) -> List<Rect> {
 pub fn Ledger.cause_for(self, cabinet: Int) -> Cause? {
   @entries.first_where(it => it.part.surface == :cabinet(cabinet))?.cause
 }
+
+pub fn Ledger.replaces(self, cabinet: Int) -> Bool {
+  @cause_for(cabinet) is some(cause) and cause.rule.replaces_cabinets()
+}

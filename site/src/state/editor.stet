@@ -43,6 +43,7 @@ pub live traced_parts = if @traced is some(heading) {
 // The wall view shows the traced line's wall for as long as it's traced.
 pub live wall: Wall? = match @traced_parts.first()?.surface {
   some(:wallboard(room, side)) | some(:baseboard(room, side)) => wall_of(room, side)
+  some(:wall_paint(room, side)) | some(:baseboard_paint(room, side)) => wall_of(room, side)
   else => wall_of(@faced_room, @faced_side)
 }
 

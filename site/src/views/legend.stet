@@ -1,6 +1,6 @@
 // What the drawings' colors mean. Each swatch has the drawings' own class.
 import ../model/geometry { rect }
-import ./shapes { ArrowSign, Box, NewSign }
+import ./shapes { ArrowSign, Box }
 
 pub view Legend() {
   <ul class="legend" aria-label="Key to the drawings">
@@ -9,10 +9,9 @@ pub view Legend() {
     <Key label="Wallboard cut"><Box class="cut-wall" area={rect(0, 4, 16, 4)}/></Key>
     <Key label="Baseboard"><Box class="new-baseboard" area={rect(0, 5, 16, 3)}/></Key>
     <Key label="Reset"><Box class="cabinet pulled" rx="1" area={rect(1, 1, 14, 10)}/></Key>
-    <Key label="Replaced">
-      <Box class="cabinet pulled replaced" rx="1" area={rect(1, 1, 14, 10)}/><NewSign x={8} y={6}/>
-    </Key>
+    <Key label="Replaced"><Box class="cabinet replaced" rx="1" area={rect(1, 1, 14, 10)}/></Key>
     <Key label="Countertop"><Box class="lifted-top" area={rect(0, 5, 16, 3)}/></Key>
+    <Key label="Painted wall"><Box class="painted-wall" area={rect(0, 4, 16, 4)}/></Key>
     <Key label="Threshold"><Box class="threshold" rx="1" area={rect(1, 4, 14, 4)}/></Key>
     <Key label="Floor runs on">
       <g class="arrow" transform="translate(8 6) rotate(90)"><ArrowSign/></g>

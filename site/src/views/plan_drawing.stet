@@ -7,7 +7,7 @@ import ../model/lengths
 import ../model/plan { Cabinet, Opening, Patch, Plan, Room, WetWall }
 import ../model/policy { Policy }
 import ../model/wallboard
-import ./shapes { Areas, ArrowSign, Box, CabinetBox, LetterTag }
+import ./shapes { Areas, ArrowSign, Box, CabinetBox, CabinetLabel, LetterTag }
 
 const half_wall = 2
 
@@ -25,8 +25,12 @@ pub view PlanDrawing(plan: Plan, policy: Policy, ledger: Ledger) {
   for cabinet in plan.cabinets.sorted_by(it => it.kind.bottom) {
     <CabinetBox cabinet={cabinet} ledger={ledger} area={cabinet.box}/>
   }
+  <Areas
+    class="painted-wall"
+    areas={footprints(plan, ledger, it => it.surface is :wall_paint(_, _))}
+  />
   for cabinet in plan.cabinets.filter(it => it.kind.mount != :hung) {
-    <CabinetName cabinet={cabinet}/>
+    <CabinetName cabinet={cabinet} ledger={ledger}/>
   }
   <Areas
     class="new-baseboard"
@@ -53,7 +57,8 @@ pub fn footprint(plan: Plan, part: Part) -> Rect? {
       room.box.band(side, part.area.x, half_wall, half_wall + 2)
     :cabinet(id) => (try plan.cabinet(id)).box
     :countertop(id) => front_edge(try plan.cabinet(id))
-    :wall_paint(_, side) => room.box.band(side, part.area.x, half_wall + 2, half_wall + 5)
+    // Paint is drawn in from the wall, so that it hides no cut, baseboard or water.
+    :wall_paint(_, side) => room.box.band(side, part.area.x, half_wall + 3, half_wall + 5)
   }
 }
 
@@ -75,17 +80,15 @@ fn walls_of(plan: Plan, room: Room) -> List<Rect> {
 }
 
 // The name is toward the front, clear of any wall cabinet.
-view CabinetName(cabinet: Cabinet) {
+view CabinetName(cabinet: Cabinet, ledger: Ledger) {
   front = geometry.opposite(cabinet.back)
   place = cabinet.box.band(front, cabinet.box.edge(front).span, 0, 14)
 
-  <text
-    class="cabinet-name"
+  <CabinetLabel
+    cabinet={cabinet}
+    ledger={ledger}
     transform="translate({place.x.middle()} {place.y.middle()}) rotate({if front.axis == :x { 0 } else { -90 }})"
-    y="2"
-  >
-    {cabinet.kind.short}
-  </text>
+  />
 }
 
 view Gap(opening: Opening) {

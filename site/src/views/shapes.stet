@@ -25,26 +25,26 @@ pub view Spotlight(areas: [Rect]) {
 
 // A cabinet from above or from the front, colored by whether it stays, is reset or is replaced.
 pub view CabinetBox(cabinet: Cabinet, ledger: Ledger, area: Rect) {
-  cause = ledger.cause_for(cabinet.id)
-  is_replaced = cause is some(why) and why.rule.replaces_cabinets()
-
   <Box
     class="cabinet"
-    class.pulled={cause is not none}
-    class.replaced={is_replaced}
+    class.pulled={ledger.cause_for(cabinet.id) is not none}
+    class.replaced={ledger.replaces(cabinet.id)}
     data-kind={cabinet.kind}
     data-mount={cabinet.kind.mount}
     rx="1"
     area={area}
   />
-  if is_replaced { <NewSign x={area.x.to - 4} y={area.y.from + 4}/> }
 }
 
-// It tells a replaced cabinet from one that's reset, where colors can't.
-pub view NewSign(x: Int, y: Int) {
-  <g class="new-sign" transform="translate({x} {y})">
-    <circle r="3"/>
-    <path d="M-1.8 0H1.8M0 -1.8V1.8"/>
+// A cabinet's name, about its middle. One that's replaced says so, for a report in black and white.
+pub view CabinetLabel(cabinet: Cabinet, ledger: Ledger, ...g) {
+  <g ...>
+    if ledger.replaces(cabinet.id) {
+      <text class="new-sign" y="-1.5">"NEW"</text>
+      <text class="cabinet-name" y="4.5">{cabinet.kind.short}</text>
+    } else {
+      <text class="cabinet-name" y="2">{cabinet.kind.short}</text>
+    }
   </g>
 }
 

@@ -10,7 +10,7 @@ import ../model/lengths
 import ../model/plan { Cabinet, Plan }
 import ../model/policy { Policy }
 import ../model/wallboard
-import ./shapes { Areas, Box, CabinetBox, LetterTag }
+import ./shapes { Areas, Box, CabinetBox, CabinetLabel, LetterTag }
 
 // The ledger only knows a baseboard's length.
 const baseboard_heights = Span(0, 4)
@@ -24,6 +24,10 @@ pub view WallDrawing(plan: Plan, policy: Policy, ledger: Ledger, wall: Wall) {
   <Areas
     class="board"
     areas={wallboard.board_in(plan, room, side, whole_face).map(it => drawn_area(wall, it))}
+  />
+  <Areas
+    class="painted-board"
+    areas={shown_on(plan, wall, parts_where(ledger, it => it.surface is :wall_paint(_, _)))}
   />
   <Areas class="gap" areas={wallboard.gaps(plan, room, side).map(it => drawn_area(wall, it))}/>
   <Areas
@@ -77,8 +81,9 @@ pub fn shown_on(plan: Plan, wall: Wall, parts: [Part]) -> List<Rect> {
 
 fn area_on(plan: Plan, wall: Wall, part: Part) -> Rect? {
   match part.surface {
-    :wallboard(_, side) if side == wall.side => part.area
-    :baseboard(_, side) if side == wall.side => Rect(part.area.x, baseboard_heights)
+    :wallboard(_, side) | :wall_paint(_, side) if side == wall.side => part.area
+    :baseboard(_, side) | :baseboard_paint(_, side) if side == wall.side =>
+      Rect(part.area.x, baseboard_heights)
     :cabinet(id) => front_of(plan, wall, id)
     :countertop(id) => {
       front = try front_of(plan, wall, id)
@@ -107,7 +112,11 @@ view CabinetFront(wall: Wall, cabinet: Cabinet, ledger: Ledger) {
 
   <CabinetBox cabinet={cabinet} ledger={ledger} area={area}/>
   if cabinet.back == wall.side { <Box class="door-panel" rx="1" area={area.grown(-2)}/> }
-  <text class="cabinet-name" x={area.x.middle()} y={area.y.from + 9}>{cabinet.kind.short}</text>
+  <CabinetLabel
+    cabinet={cabinet}
+    ledger={ledger}
+    transform="translate({area.x.middle()} {area.y.from + 7})"
+  />
 }
 
 // The company's standard heights, the ceiling and the wall's length.

@@ -1,7 +1,10 @@
 import test_tabs { css, open_tab, role }
+import ../model/fixtures { wet_den }
 import ../model/geometry { Span }
+import ../model/job { Job }
+import ../model/policy { Policy }
 import ../steps {
-  click_at, drag, hold, lines_in, quantity, sample_total, saved_job, total, use_tool,
+  click_at, drag, hold, lines_in, open_job, quantity, sample_total, saved_job, total, use_tool,
 }
 
 with test_tabs
@@ -99,4 +102,32 @@ test "the wall that's shown stays under a drag, and is wetted there, whichever w
   expect patches.any(
     it => it.wet is :wall(wet) and (wet.room, wet.side, wet.span) == (1, :north, wetted)
   )
+}
+
+test "a painted wall shows on the plan and in the wall view, clear of its cut or under it" {
+  tab = open_job(Job { title: "", plan: wet_den(), policy: Policy { painting: :new_work } })
+  expect tab.attribute(css("#plan .cut-wall"), "d") == "M12 -2H72V2H12Z"
+  expect tab.attribute(css("#plan .painted-wall"), "d") == "M12 5H72V7H12Z"
+  expect tab.attribute(css("#wall .painted-board"), "d") == "M12 72H72V96H12Z"
+  expect tab.attribute(css("#wall .painted-board ~ .cut-board"), "d") == "M12 72H72V96H12Z"
+  tab.click(role(:tab, "South"))
+  expect tab.attribute(css("#wall .painted-board"), "d") == ""
+  tab.click(role(:tab, "Company rules"))
+  tab.type("What to paint", "Whole room")
+  expect tab.attribute(css("#wall .painted-board"), "d") == "M0 0H144V96H0Z"
+}
+
+test "a line of paint brings its wall into view, lights up there and on the plan, and leads to its rule" {
+  tab = open_job(Job { title: "", plan: wet_den(), policy: Policy { painting: :same_wall } })
+  tab.click(role(:tab, "South"))
+  tab.hover(css("tbody tr", showing: "Paint baseboard"))
+  expect tab.attribute(css("#wall .traced"), "d") == "M12 92H72V96H12Z"
+  expect tab.attribute(css("#plan .traced"), "d") == "M12 2H72V4H12Z"
+
+  // West of the cut, east of it, above it, east of the doorway, and from there up to the ceiling.
+  tab.hover(css("tbody tr", showing: "P2"))
+  expect tab.attribute(css("#wall .traced"), "d")
+    == "M0 72H12V96H0ZM72 72H96V96H72ZM0 16H96V72H0ZM132 16H144V96H132ZM0 0H144V16H0Z"
+  tab.click(css(".cause button", showing: "P2"))
+  expect tab.texts(css("#rule-blending h3")) == ["P2 Blend the paint $72.60"]
 }
