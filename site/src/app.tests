@@ -12,7 +12,7 @@ test "the plan shows where the sample's flooring spreads, and what comes out" {
   expect tab.count(css("#plan .arrow")) == 2
   expect tab.count(css("#plan .arrow[data-heading=south]")) == 1
   expect tab.count(css("#plan .arrow[data-heading=east]")) == 1
-  expect tab.count(css("#plan .cabinet.pulled")) == 5
+  expect tab.count(css("#plan .cabinet.pulled")) == 7 and tab.count(css("#plan .replaced")) == 4
   expect tab.attribute(css("#plan .cut-wall"), "d") == "M156 -2H228V2H156Z"
 }
 

@@ -43,4 +43,4 @@ pub fn lines_in(tab: BrowserTab, room: Int) -> List<Text> {
   tab.texts(css("[data-room='{room}'] tbody tr"))
 }
 
-pub const sample_total = "$5,708.00"
+pub const sample_total = "$8,172.50"

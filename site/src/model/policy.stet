@@ -1,4 +1,4 @@
-// The settings of the company's rules, and its prices. The defaults are only examples.
+// The settings of the company's rules, and its prices.
 import json { Json }
 import ./plan { Finish }
 
@@ -30,6 +30,8 @@ pub table Painting | label: Str {
 
 pub data FloorTerms { reach: Reach, takes_baseboard: Bool, price: Price }
 
+// A default is what saved rules get for a setting that they don't have. So R1, R2 and paint are off
+// here, which keeps an earlier claim's total.
 pub data Policy {
   hardwood: FloorTerms = FloorTerms { reach: :to_threshold, takes_baseboard: true, price: 12.50 },
   laminate: FloorTerms = FloorTerms { reach: :to_threshold, takes_baseboard: true, price: 6.00 },
@@ -62,6 +64,13 @@ pub data Policy {
 }
 
 pub Policy is Json
+
+// What a new page starts with.
+pub const example_rules = Policy {
+  replaces_wet_cabinets: true,
+  matching: :same_run,
+  painting: :same_wall,
+}
 
 pub fn Policy.terms(self, finish: Finish) -> edit FloorTerms {
   match finish {

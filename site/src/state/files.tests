@@ -2,7 +2,7 @@ import test_tabs { BrowserTab, css, open_tab }
 import ../model/faults
 import ../model/fixtures
 import ../model/plan { Room }
-import ../model/policy { Policy }
+import ../model/policy { Policy, example_rules }
 import ../steps {
   click_at, drag, lines_in, open_job, quantity, sample_total, saved_job, total, use_tool,
 }
@@ -34,6 +34,7 @@ test "a claim is drawn from nothing" {
   expect lines_in(tab, 2) == [
     "Replace hardwood A Wet floor F3 Continuous floor 40 SF × $12.50 $500.00",
     "Replace baseboard A Wet floor B3 Along new flooring 23 LF × $5.00 $115.00",
+    "Paint baseboard A Wet floor P1 Paint new work 23 LF × $1.50 $34.50",
   ]
 }
 
@@ -69,7 +70,7 @@ test "work isn't replaced without asking, and the rules outlast it" {
   expect quantity(tab, "flooring") == "296 SF"
   choose(tab, "Load the sample house")
   tab.click("Replace")
-  expect total(tab) == "$4,828.00"
+  expect total(tab) == "$7,292.50"
 }
 
 test "a saved claim opens in another browser" {
@@ -97,6 +98,32 @@ test "a file's rules are taken only if they're wanted" {
   expect total(tab) == "$5,720.00"
 }
 
+// The page wrote this before it had R1, R2, paint or a cabinet's Condition.
+const earlier_sample: [u8] = embed "earlier-sample.json"
+
+test "a sample that was saved before R1, R2 and paint keeps its total, from the browser or a file" {
+  tab = open_tab("/")
+  text = earlier_sample.utf8_lossy()
+  if each(true, false) {
+    tab.store(:unsent, "repair-scope", text)
+    tab.reload()
+  } else {
+    open_text(tab, text)
+    tab.click("Use the file's")
+  }
+
+  expect total(tab) == "$5,708.00"
+  tab.click("Company rules")
+  expect not tab.is_checked("Replace cabinets that stand in water")
+  expect tab.value("Cabinets to match") == "off" and tab.value("What to paint") == "off"
+
+  // It has the example prices, for when they're turned on.
+  tab.click("Replace cabinets that stand in water")
+  tab.type("Cabinets to match", "Same run")
+  tab.type("What to paint", "Same wall")
+  expect total(tab) == sample_total and saved_job(tab) == store.sample_job()
+}
+
 test "taking a file's rules warns that the company's own are replaced" {
   tab = open_job(Job { ..store.sample_job(), policy: Policy { cabinet_price: 200.00 } })
   open_text(tab, json.encode(store.sample_job()))
@@ -118,7 +145,7 @@ test "however a claim is replaced, the next has the company's rules, unless it w
 
   tab.reload()
   choose(tab, "New blank claim")
-  expect saved_job(tab)?.policy == if is_warned { Policy {} } else { mine }
+  expect saved_job(tab)?.policy == if is_warned { example_rules } else { mine }
 }
 
 test "a damaged file, or one with an impossible plan, changes nothing" {
@@ -162,6 +189,12 @@ test "the spreadsheet has each line of the estimate" {
   choose(tab, "Export estimate as CSV")
   rows = tab.downloads()[0].text().lines()
   expect rows.size == 1 + tab.count(css(".room-lines tbody tr"))
-  expect rows.last()?.replace("\"", "")
-    == "Hall,Replace baseboard,A Dishwasher leak,B3 Along new flooring,22.50,LF,5.00,112.50"
+  plain = rows.map(it => it.replace("\"", ""))
+  expect plain.has(
+    "Kitchen,Replace pantry,A Dishwasher leak,R2 Match the cabinets,2.00,LF,420.00,840.00"
+  )
+  expect plain[plain.size - 2..] == [
+    "Hall,Replace baseboard,A Dishwasher leak,B3 Along new flooring,22.50,LF,5.00,112.50",
+    "Hall,Paint baseboard,A Dishwasher leak,P1 Paint new work,22.50,LF,1.50,33.75",
+  ]
 }

@@ -6,7 +6,7 @@ import ../editing/things { Thing }
 import ../editing/trims
 import ../model/faults { Fault }
 import ../model/job { Job }
-import ../model/policy { Policy }
+import ../model/policy { Policy, example_rules }
 import ../model/repair { Repair }
 import ../model/sample
 
@@ -53,7 +53,7 @@ pub live can_undo = @history.can_undo()
 pub live can_redo = @history.can_redo()
 
 pub fn sample_job() -> Job {
-  Job { title: "14 Alder Lane (sample)", plan: sample.house(), policy: Policy {} }
+  Job { title: "14 Alder Lane (sample)", plan: sample.house(), policy: example_rules }
 }
 
 pub fn fault_in(thing: Thing) -> Fault? {

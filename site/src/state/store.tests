@@ -14,7 +14,8 @@ test "all that the page saves is in the one area that outlasts a crash" {
   tab.click("Open both sides")
   expect tab.stored_keys(:local) == [] and tab.stored_keys(:session) == []
 
-  var expected = Job { ..sample_job(), title: "Okafor", policy: Policy { opens_far_side: true } }
+  var expected = Job { ..sample_job(), title: "Okafor" }
+  expected.policy.opens_far_side = true
   expected.plan.patches.truncate(2)
   expect tab.stored(:unsent, "repair-scope") == json.encode(expected)
 }

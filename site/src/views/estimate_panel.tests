@@ -16,15 +16,15 @@ test "the sample's totals are those worked out by hand" {
     "Flooring 352 SF",
     "Wallboard 12 SF",
     "Baseboard 83 LF",
-    "Cabinets out 5 EA",
-    "New cabinets 0 LF",
+    "Cabinets out 7 EA",
+    "New cabinets 9 LF",
     "Countertop 9 LF",
     "Wall paint 0 SF",
-    "Baseboard paint 0 LF",
-    "Total $5,708.00",
+    "Baseboard paint 83 LF",
+    "Total $8,172.50",
   ]
   expect tab.texts(css(".room-lines h3"))
-    == ["Kitchen $2,905.50", "Dining room $1,990.00", "Hall $812.50"]
+    == ["Kitchen $5,279.25", "Dining room $2,047.00", "Hall $846.25"]
 }
 
 test "each line gives its work, its patch, its rule and its arithmetic" {
@@ -38,7 +38,26 @@ test "each line gives its work, its patch, its rule and its arithmetic" {
     "Replace hardwood A Dishwasher leak F2 Finish the room 127.5 SF × $12.50 $1,593.75",
     "Replace baseboard C Run-off B1 Wet baseboard 1.5 LF × $5.00 $7.50",
     "Replace baseboard A Dishwasher leak B3 Along new flooring 36.5 LF × $5.00 $182.50",
+    "Paint baseboard A Dishwasher leak P1 Paint new work 38 LF × $1.50 $57.00",
   ]
+}
+
+test "the sample's wet cabinets and their run are replaced, and its appliances are reset" {
+  tab = open_tab("/")
+  expect lines_in(tab, 1)[6..] == [
+    "Replace sink base A Dishwasher leak R1 Ruined cabinet 3 LF × $260.00 $780.00",
+    "Replace base cabinet A Dishwasher leak R1 Ruined cabinet 2 LF × $260.00 $520.00",
+    "Replace base cabinet A Dishwasher leak R2 Match the cabinets 2 LF × $260.00 $520.00",
+    "Replace pantry A Dishwasher leak R2 Match the cabinets 2 LF × $420.00 $840.00",
+    "Pull and reset dishwasher A Dishwasher leak C1 Wet underneath 1 EA × $85.00 $85.00",
+    "Pull and reset refrigerator A Dishwasher leak C2 On new flooring 1 EA × $85.00 $85.00",
+    "Pull and reset range A Dishwasher leak C2 On new flooring 1 EA × $85.00 $85.00",
+    "Lift and reset countertop A Dishwasher leak C4 One-piece top 9 LF × $30.00 $270.00",
+    "Paint baseboard A Dishwasher leak P1 Paint new work 22.5 LF × $1.50 $33.75",
+  ]
+  tab.hover(css("tbody tr", showing: "Replace pantry"))
+  expect tab.attribute(css("#plan .traced"), "d") == "M228 0H252V24H228Z"
+  expect tab.attribute(css("#wall .traced"), "d") == "M144 12H168V96H144Z"
 }
 
 test "pointing at a line lights up its material on the plan" {
@@ -52,9 +71,9 @@ test "pointing at a line lights up its material on the plan" {
 test "each room has its own quantities" {
   tab = open_tab("/")
   expect tab.texts(css(".room-sums")) == [
-    "Flooring 152 SF Wallboard 12 SF Baseboard 22.5 LF Cabinets out 5 EA Countertop 9 LF",
-    "Flooring 144 SF Baseboard 38 LF",
-    "Flooring 56 SF Baseboard 22.5 LF",
+    "Flooring 152 SF Wallboard 12 SF Baseboard 22.5 LF Cabinets out 7 EA New cabinets 9 LF Countertop 9 LF Baseboard paint 22.5 LF",
+    "Flooring 144 SF Baseboard 38 LF Baseboard paint 38 LF",
+    "Flooring 56 SF Baseboard 22.5 LF Baseboard paint 22.5 LF",
   ]
 }
 
@@ -98,17 +117,17 @@ test "water just under a wall still counts, with a warning in the estimate and t
   expect tab.count(css(".sliver")) == 0
   use_tool(tab, "Wet floor")
   drag(tab, (228, 240), (252, 264))
-  expect total(tab) == "$6,361.50" and tab.count(css(".sliver")) == 0
+  expect total(tab) == "$8,876.25" and tab.count(css(".sliver")) == 0
   for inches in 1..=5 {
     tab.press("right")
     warning = "Patch D reaches only {inches}\" into Living room."
     expect tab.texts(css("[data-room='4'] h3 + .sliver")) == [warning]
     expect tab.texts(css(".inspector .sliver")) == [warning]
-    expect total(tab) == "$8,506.50" and tab.count(css(".sliver")) == 2
+    expect total(tab) == "$11,079.75" and tab.count(css(".sliver")) == 2
   }
 
   tab.press("right")
-  expect total(tab) == "$8,506.50" and tab.count(css(".sliver")) == 0
+  expect total(tab) == "$11,079.75" and tab.count(css(".sliver")) == 0
 }
 
 test "a warning selects its patch, even one with no lines, and isn't in the report or the CSV" {

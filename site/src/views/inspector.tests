@@ -23,7 +23,7 @@ test "each patch's share is listed, and the shares make the total" {
 
   // The run-off has 15.25 and 16.5 square feet of hardwood, and 3 feet of baseboard.
   expect tab.texts(css(".patches button"))
-    == ["A Dishwasher leak $5,248.12", "B Behind the dishwasher $48.00", "C Run-off $411.88"]
+    == ["A Dishwasher leak $7,712.62", "B Behind the dishwasher $48.00", "C Run-off $411.88"]
 }
 
 test "taking a threshold out lets the floor run on" {
@@ -100,7 +100,7 @@ test "a cabinet that blocks another says so, as do its line, its rule and the re
 test "a line leads to its patch, and a name that's half typed stays with its own" {
   tab = open_tab("/")
   tab.click(css("[data-room='3'] tr:first-child .cause button", showing: "Dishwasher leak"))
-  expect tab.texts(css(".inspector h2")) == ["Patch A"] and tab.count(css(".work.marked")) == 13
+  expect tab.texts(css(".inspector h2")) == ["Patch A"] and tab.count(css(".work.marked")) == 18
   tab.type("Name", "Supply line")
   choose(tab, "Run-off")
   expect tab.texts(css(".patches .name")) == ["Supply line", "Behind the dishwasher", "Run-off"]
@@ -261,4 +261,26 @@ test "a Condition is saved, stays with a cabinet that's dragged, and is one step
   tab.reload()
   moved = saved_job(tab)?.plan.cabinets.first() else panic("the claim is saved")
   expect moved.box.x.from > 48 and moved.condition == :ruined
+}
+
+test "a cabinet that dries out is still matched, until nothing in its run is ruined" {
+  tab = open_tab("/")
+  click_at(tab, 225, 18)
+  tab.type("Condition", "Dries out")
+  expect verdict(tab)
+    == "It's replaced for patch A, under R2: match the cabinets. It dries out, but has to match one that's ruined."
+  expect total(tab) == sample_total
+  click_at(tab, 150, 18)
+  tab.type("Condition", "Dries out")
+  expect verdict(tab) == "It comes out for patch A, under C1: wet underneath."
+  expect total(tab) == "$5,832.50" and marked(tab, "#plan") == (0, 5)
+}
+
+test "a Ruined cabinet that nothing would pull stays, and says why" {
+  tab = open_tab("/")
+  click_at(tab, 240, 130)
+  tab.type("Condition", "Ruined")
+  expect verdict(tab)
+    == "It stays in place. It's marked Ruined, but R1 leaves it, since it isn't in water, on new flooring or in the way of work on a wall."
+  expect total(tab) == sample_total
 }

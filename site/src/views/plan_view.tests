@@ -54,7 +54,11 @@ test "a doorway lets the floor through to the living room" {
 }
 
 test "a drag north from a corner wets the west wall, as its preview shows" {
-  (corner, room, name, other) = each((300, 7, "Bedroom", 6), (192, 6, "Bath", 7))
+  // The vanity hides 21 by 34 inches of the bath's wall.
+  (corner, room, name, other, blended, sum) = each(
+    (300, 7, "Bedroom", 6, "60 SF × $1.10 $66.00", "$8,338.70"),
+    (192, 6, "Bath", 7, "47.04 SF × $1.10 $51.74", "$8,324.44"),
+  )
   tab = open_tab("/")
   use_tool(tab, "Wet wall")
   hold(tab, (0, corner), (0, corner - 60))
@@ -65,8 +69,11 @@ test "a drag north from a corner wets the west wall, as its preview shows" {
   expect lines_in(tab, room) == [
     "Replace wallboard D Wet wall W1 Flood cut 12 SF × $4.00 $48.00",
     "Replace baseboard D Wet wall B1 Wet baseboard 6 LF × $5.00 $30.00",
+    "Paint wall D Wet wall P1 Paint new work 12 SF × $1.10 $13.20",
+    "Paint baseboard D Wet wall P1 Paint new work 6 LF × $1.50 $9.00",
+    "Paint wall D Wet wall P2 Blend the paint {blended}",
   ]
-  expect lines_in(tab, other) == [] and total(tab) == "$5,786.00"
+  expect lines_in(tab, other) == [] and total(tab) == sum
 }
 
 test "a room over another is refused, with the reason" {
@@ -130,7 +137,9 @@ test "a handle resizes a patch, which then reaches the pantry" {
   click_at(tab, 175, 45)
   drag(tab, (222, 30), (240, 30))
   expect tab.texts(css("#plan .measure")) == [`6' 6" × 5'`]
-  expect quantity(tab, "cabinets") == "6 EA" and quantity(tab, "flooring") == "356 SF"
+  expect quantity(tab, "cabinets") == "7 EA" and quantity(tab, "flooring") == "356 SF"
+  expect lines_in(tab, 1)
+    .has("Replace pantry A Dishwasher leak R1 Ruined cabinet 2 LF × $420.00 $840.00")
 }
 
 test "a drag on a room pans, until the room is selected" {
@@ -232,14 +241,14 @@ test "a click or a thin drag beside the study's wall doesn't wet the living room
   tab = open_tab("/")
   use_tool(tab, "Wet floor")
   drag(tab, from, to)
-  expect lines_in(tab, 4) == [] and total(tab) == "$6,361.50"
+  expect lines_in(tab, 4) == [] and total(tab) == "$8,876.25"
 }
 
 test "a doorway that's slid to the end of its wall stays in it, and one that's pulled away leaves" {
   (id, from, to, run, sum) = each(
-    (18, (219, 192), (144, 194), Run { axis: :x, at: 192, span: Span(144, 174) }, "$5,708.00"),
-    (12, (126, 144), (250, 147), Run { axis: :x, at: 144, span: Span(216, 252) }, "$5,718.00"),
-    (18, (219, 192), (146, 240), Run { axis: :y, at: 144, span: Span(225, 255) }, "$5,720.50"),
+    (18, (219, 192), (144, 194), Run { axis: :x, at: 192, span: Span(144, 174) }, "$8,172.50"),
+    (12, (126, 144), (250, 147), Run { axis: :x, at: 144, span: Span(216, 252) }, "$8,185.50"),
+    (18, (219, 192), (146, 240), Run { axis: :y, at: 144, span: Span(225, 255) }, "$8,188.75"),
   )
   tab = open_tab("/")
   drag(tab, from, to)

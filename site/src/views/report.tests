@@ -12,7 +12,7 @@ test "the report has the estimate, each wall that's cut, and the rules that were
   expect total(tab) == sample_total and lines_in(tab, 3) == hall
   expect tab.name_of(css(".report-walls svg")) == "Kitchen, north wall"
   codes = tab.texts(css(".rules-applied b")).map(it => it.first_bytes(2)).join(" ")
-  expect codes == "F1 F2 F3 W1 B1 B3 C1 C2 C4"
+  expect codes == "F1 F2 F3 W1 B1 B3 R1 R2 C1 C2 C4 P1"
   expect tab.texts(css(".rules-applied p"))[4]
     == `B1 Wet baseboard. Replace wet baseboard and 12" past each end.`
 }

@@ -3,7 +3,7 @@ import widgets/toasts
 import ../editing/rule_wording
 import ../model/lengths
 import ../model/plan { Finish }
-import ../model/policy { Inches, Matching, Painting, Policy, Price, Reach }
+import ../model/policy { Inches, Matching, Painting, Policy, Price, Reach, example_rules }
 import ../model/rule { Rule }
 import ../state/store { change_policy }
 import ./estimate_panel { dollars }
@@ -16,7 +16,10 @@ pub view RulesPanel() {
     </p>
     for rule in Rule.all { <RuleCard rule={rule}/> }
     <Prices policy={store.policy}/>
-    <button disabled={store.policy == Policy {}} on.click={change_policy(it => it = Policy {})}>
+    <button
+      disabled={store.policy == example_rules}
+      on.click={change_policy(it => it = example_rules)}
+    >
       "Restore the example rules and prices"
     </button>
   </div>

@@ -1,6 +1,6 @@
 import test_tabs { BrowserTab, css, open_tab, role }
 import ../model/plan { Finish }
-import ../model/policy { Usd }
+import ../model/policy { Usd, example_rules }
 import ../steps { drag, quantity, sample_total, saved_job, total, use_tool }
 
 with test_tabs
@@ -79,23 +79,44 @@ test "the baseboard and cabinet rules change those" {
   tab.click("Corner to corner")
   expect quantity(tab, "baseboard") == "10 LF"
   tab.click("Countertops are in one piece")
-  expect quantity(tab, "countertops") == "5 LF"
+  expect quantity(tab, "countertops") == "7 LF"
+}
+
+test "R1, R2 and paint change the sample's total as they're set" {
+  tab = open_rules()
+  tab.type("Cabinets to match", "Whole room")
+  expect total(tab) == "$10,472.50"
+  expect quantity(tab, "new_cabinets") == "19 LF" and quantity(tab, "countertops") == "13 LF"
+  tab.type("Cabinets to match", "Off")
+  expect total(tab) == "$6,812.50"
+  tab.click("Replace cabinets that stand in water")
+  tab.type("What to paint", "Off")
+  expect total(tab) == "$5,708.00"
 }
 
 test "each price is for its own item, and they're kept" {
   tab = open_rules()
   for (field, price) in [
-    ("Hardwood, per SF", "10"), ("Wallboard, per SF", "1.25"), ("Baseboard, per LF", "2"),
-    ("Cabinet, each", "100"), ("Appliance, each", "7"), ("Countertop, per LF", "3"),
+    ("Hardwood, per SF", "10"),
+    ("Wallboard, per SF", "1.25"),
+    ("Baseboard, per LF", "2"),
+    ("Cabinet, each", "100"),
+    ("Appliance, each", "7"),
+    ("Countertop, per LF", "3"),
+    ("New base, sink base or vanity, per LF", "200"),
+    ("New pantry, per LF", "300"),
+    ("Baseboard paint, per LF", "1"),
   ] {
     enter(tab, field, price)
   }
 
   tab.reload()
 
-  // 3,520 + 15 + 166 + 200 + 21 + 27.
-  expect total(tab) == "$3,949.00"
+  // 3,520 + 15 + 166 + 1,400 + 600 + 21 + 27 + 83, and then 200 in place of the 1,400 and the 600.
+  expect total(tab) == "$5,832.00"
   tab.click(role(:tab, "Company rules"))
+  tab.click("Replace cabinets that stand in water")
+  expect total(tab) == "$4,032.00"
   tab.click("Restore the example rules and prices")
   expect total(tab) == sample_total
 }
@@ -128,9 +149,9 @@ test "a washer six inches from a wet wall moves, unless less room will do" {
   tab = open_rules()
   use_tool(tab, "Wet wall")
   drag(tab, (2, 3), (2, 24))
-  expect quantity(tab, "cabinets") == "6 EA"
+  expect quantity(tab, "cabinets") == "8 EA"
   enter(tab, "Room to work", "5")
-  expect quantity(tab, "cabinets") == "5 EA"
+  expect quantity(tab, "cabinets") == "7 EA"
 }
 
 test "the plan draws the baseboard and countertop that the rules leave" {
@@ -138,7 +159,8 @@ test "the plan draws the baseboard and countertop that the rules leave" {
   tab.click("Baseboard with Hardwood")
   tab.click("Countertops are in one piece")
   expect tab.attribute(css("#plan .new-baseboard"), "d") == "M248 30H250V48H248ZM254 30H256V48H254Z"
-  expect tab.attribute(css("#plan .lifted-top"), "d") == "M144 23H180V25H144ZM204 23H228V25H204Z"
+  expect tab.attribute(css("#plan .lifted-top"), "d")
+    == "M144 23H180V25H144ZM204 23H228V25H204ZM120 23H144V25H120Z"
 }
 
 // No two fields are given the same number, so one that's tied to another's setting shows.
@@ -169,6 +191,7 @@ test "each number is saved as its own setting, and shown again in its own field"
   for (field, number) in typed { enter(tab, field, number) }
 
   var expected = Policy {
+    ..example_rules,
     floor_margin: 1,
     cut_clearance: 2,
     wall_margin: 3,
@@ -195,11 +218,14 @@ test "each number is saved as its own setting, and shown again in its own field"
 
 test "each switch changes its own setting, and shows it" {
   (label, expected) = each(
-    ("Open both sides", Policy { opens_far_side: true }),
-    ("Corner to corner", Policy { replaces_whole_baseboard: true }),
-    ("Replace cabinets that stand in water", Policy { replaces_wet_cabinets: true }),
-    ("Lay flooring under built-ins", Policy { floors_under_built_ins: true }),
-    ("Countertops are in one piece", Policy { lifts_whole_countertop: false }),
+    ("Open both sides", Policy { ..example_rules, opens_far_side: true }),
+    ("Corner to corner", Policy { ..example_rules, replaces_whole_baseboard: true }),
+    (
+      "Replace cabinets that stand in water",
+      Policy { ..example_rules, replaces_wet_cabinets: false },
+    ),
+    ("Lay flooring under built-ins", Policy { ..example_rules, floors_under_built_ins: true }),
+    ("Countertops are in one piece", Policy { ..example_rules, lifts_whole_countertop: false }),
   )
   tab = open_rules()
   was_on = tab.is_checked(label)
@@ -212,7 +238,7 @@ test "each switch changes its own setting, and shows it" {
 
 test "each finish has its own reach, and its own choice of baseboard" {
   finish = Finish.all[each(0..5)]
-  var expected = Policy {}
+  var expected = example_rules
   edit terms = expected.terms(finish)
   terms.reach = if terms.reach == :wet_area { :whole_room } else { :wet_area }
   terms.takes_baseboard = not terms.takes_baseboard

@@ -13,7 +13,7 @@ test "the kitchen's north wall shows the cut, 6 feet from the left and 2 feet hi
   tab = open_tab("/")
   expect tab.attribute(css("#wall .cut-board"), "d") == "M72 72H144V96H72Z"
   expect tab.texts(css("#wall .height")) == ["2'", "4'", "8'"]
-  expect tab.count(css("#wall .cabinet")) == 8 and tab.count(css("#wall .cabinet.pulled")) == 4
+  expect tab.count(css("#wall .cabinet")) == 8 and tab.count(css("#wall .cabinet.pulled")) == 6
 }
 
 test "dragging a patch up the wall raises the cut to the next standard height" {
@@ -36,6 +36,9 @@ test "the left of a south wall is its east end" {
   expect lines_in(tab, 7) == [
     "Replace wallboard D Wet wall W1 Flood cut 6 SF × $4.00 $24.00",
     "Replace baseboard D Wet wall B1 Wet baseboard 3 LF × $5.00 $15.00",
+    "Paint wall D Wet wall P1 Paint new work 6 SF × $1.10 $6.60",
+    "Paint baseboard D Wet wall P1 Paint new work 3 LF × $1.50 $4.50",
+    "Paint wall D Wet wall P2 Blend the paint 90 SF × $1.10 $99.00",
   ]
   expect tab.has_text(css(".inspector"), "Patch D")
   expect tab.attribute(css("#plan .cut-wall"), "d") == "M156 -2H228V2H156ZM108 298H144V302H108Z"
