@@ -123,8 +123,15 @@ pub fn all_pulled(plan: Plan, policy: Policy, patch: Patch) -> List<Cabinet> {
 
 // What C1 to C3 pull, which takes in all that R1 replaces, and what R2 adds to that.
 fn pulled_or_replaced(plan: Plan, policy: Policy, patch: Patch) -> List<Cabinet> {
+  claim every cabinet in result { plan.cabinets.has(cabinet) }
+  claim every cabinet: Cabinet {
+    result.has(cabinet)
+      == (pulled_first(plan, policy, patch).has(cabinet)
+        or replacement.matching(plan, policy, replacement.ruined(plan, policy, patch)).has(cabinet))
+  }
+
   first = pulled_first(plan, policy, patch)
-  first + replacement.matching(plan, policy, replacement.ruined_among(policy, patch, first))
+  first + replacement.matching(plan, policy, replacement.ruined_among(plan, policy, patch, first))
 }
 
 // What C1 to C3 pull.

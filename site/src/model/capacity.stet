@@ -7,8 +7,8 @@ import ./packing
 import ./plan { Cabinet, Plan, Room }
 import ./surfaces { elevation, is_on_cabinet, is_on_plan, is_on_room }
 
-// In square inches. It's 62 times the site's area for rooms, and twice more for cabinets.
-pub const most_material = 64 * 24_000 * 24_000
+// In square inches. It's 122 times the site's area for rooms, and twice more for cabinets.
+pub const most_material = 124 * 24_000 * 24_000
 
 const site = Rect(Span(-12_000, 12_000), Span(-12_000, 12_000))
 const nowhere = Rect(Span(0, 0), Span(0, 0))
@@ -33,8 +33,9 @@ spec fn width_of(cabinet: Cabinet) -> Int {
 
 pub proof fn is_limited(plan: Plan, ledger: Ledger) {
   require buildable.is_buildable(plan) and ledger.entries.all(it => is_on_plan(plan, it.part))
-  claim ledger.entries.sum(size_of) <= most_material
+  claim ledger.entries.sum(it => priced_size(plan, it)) <= most_material
 
+  buildable.ids_find_their_own(plan)
   all_is_on_something(plan, ledger.entries)
   rooms_hold_so_much(plan.rooms, ledger)
   cabinets_hold_so_much(plan.cabinets, ledger)
@@ -45,7 +46,8 @@ spec fn on_room(room: Room, entry: Entry) -> Int {
 }
 
 spec fn on_cabinet(cabinet: Cabinet, entry: Entry) -> Int {
-  if is_on_cabinet(cabinet, entry.part) { size_of(entry) } else { 0 }
+  if not is_on_cabinet(cabinet, entry.part) { return 0 }
+  if entry.part.surface is :cabinet(_) { max(1, width_of(cabinet)) } else { size_of(entry) }
 }
 
 spec fn room_total(room: Room, entries: [Entry]) -> Int { entries.sum(it => on_room(room, it)) }
@@ -56,7 +58,8 @@ spec fn cabinet_total(cabinet: Cabinet, entries: [Entry]) -> Int {
 
 proof fn all_is_on_something(plan: Plan, entries: [Entry]) {
   require entries.all(it => is_on_plan(plan, it.part))
-  claim entries.sum(size_of)
+  require every cabinet in plan.cabinets { plan.cabinet(cabinet.id) == cabinet }
+  claim entries.sum(it => priced_size(plan, it))
     <= plan.rooms.sum(it => room_total(it, entries))
       + plan.cabinets.sum(it => cabinet_total(it, entries))
 
@@ -75,14 +78,14 @@ proof fn all_is_on_something(plan: Plan, entries: [Entry]) {
     entry => plan.cabinets.sum(it => on_cabinet(it, entry)),
   )
   prove every entry in entries {
-    size_of(entry)
+    priced_size(plan, entry)
       <= plan.rooms.sum(it => on_room(it, entry)) + plan.cabinets.sum(it => on_cabinet(it, entry))
   }
 }
 
 proof fn rooms_hold_so_much(rooms: [Room], ledger: Ledger) {
   require rooms.all(buildable.is_sound_room) and buildable.are_rooms_apart(rooms)
-  claim rooms.sum(it => room_total(it, ledger.entries)) <= 62 * 24_000 * 24_000
+  claim rooms.sum(it => room_total(it, ledger.entries)) <= 122 * 24_000 * 24_000
 
   spec boxes = rooms.map(it => it.box)
   prove every point: Point { boxes.count(it => it.has(point)) <= 1 } by {
@@ -91,17 +94,17 @@ proof fn rooms_hold_so_much(rooms: [Room], ledger: Ledger) {
 
   packing.fit_inside(boxes, site)
   prove every room in rooms {
-    room_total(room, ledger.entries) <= 62 * square_inches(room.box)
+    room_total(room, ledger.entries) <= 122 * square_inches(room.box)
   } by {
     room_holds_so_much(room, ledger)
   }
 
-  sum_le(rooms, it => room_total(it, ledger.entries), it => 62 * square_inches(it.box))
+  sum_le(rooms, it => room_total(it, ledger.entries), it => 122 * square_inches(it.box))
 }
 
 proof fn room_holds_so_much(room: Room, ledger: Ledger) {
   require buildable.is_sound_room(room)
-  claim room_total(room, ledger.entries) <= 62 * square_inches(room.box)
+  claim room_total(room, ledger.entries) <= 122 * square_inches(room.box)
 
   spec entries = ledger.entries
   prove room_total(room, entries)
@@ -121,16 +124,21 @@ proof fn room_holds_so_much(room: Room, ledger: Ledger) {
 spec fn wall_total(room: Room, side: Side, entries: [Entry]) -> Int {
   within(entries, :wallboard(room.id, side), elevation(room.box, side, room.ceiling))
     + within(entries, :baseboard(room.id, side), elevation(room.box, side, 1))
+    + within(entries, :wall_paint(room.id, side), elevation(room.box, side, room.ceiling))
+    + within(entries, :baseboard_paint(room.id, side), elevation(room.box, side, 1))
 }
 
-// A wall has at most 360 inches of board and one of baseboard, and at least 24 of floor before it.
+// A wall has at most 360 inches of board and one of baseboard, as much again of paint, and at least
+// 24 of floor before it.
 proof fn wall_holds_so_much(room: Room, side: Side, ledger: Ledger) {
   require buildable.is_sound_room(room)
-  claim 24 * wall_total(room, side, ledger.entries) <= 361 * square_inches(room.box)
+  claim 24 * wall_total(room, side, ledger.entries) <= 722 * square_inches(room.box)
 
-  // The wallboard and the baseboard are each a surface of their own.
+  // The wallboard, the baseboard and their paint are each a surface of their own.
   surface_holds_so_much(ledger, :wallboard(room.id, side), elevation(room.box, side, room.ceiling))
   surface_holds_so_much(ledger, :baseboard(room.id, side), elevation(room.box, side, 1))
+  surface_holds_so_much(ledger, :wall_paint(room.id, side), elevation(room.box, side, room.ceiling))
+  surface_holds_so_much(ledger, :baseboard_paint(room.id, side), elevation(room.box, side, 1))
 }
 
 proof fn cabinets_hold_so_much(cabinets: [Cabinet], ledger: Ledger) {
@@ -176,12 +184,14 @@ proof fn cabinet_holds_so_much(cabinet: Cabinet, ledger: Ledger) {
   require buildable.measures(cabinet.box.x, 6) and buildable.measures(cabinet.box.y, 6)
   claim cabinet_total(cabinet, ledger.entries) <= square_inches(cabinet.box)
 
-  spec unit = Rect(Span(0, 1), Span(0, 1))
+  spec square = Spot { surface: :cabinet(cabinet.id), point: Point { x: 0, y: 0 } }
+  spec width = width_of(cabinet)
   spec top = elevation(cabinet.box, cabinet.back, 1)
   prove cabinet_total(cabinet, ledger.entries)
-    <= within(ledger.entries, :cabinet(cabinet.id), unit)
+    <= ledger.entries.sum(it => if it.part.covers(square) { width } else { 0 })
       + within(ledger.entries, :countertop(cabinet.id), top)
-  surface_holds_so_much(ledger, :cabinet(cabinet.id), unit)
+  prove ledger.entries.count(it => it.part.covers(square)) <= 1
+  prove ledger.entries.sum(it => if it.part.covers(square) { width } else { 0 }) <= width
   surface_holds_so_much(ledger, :countertop(cabinet.id), top)
 }
 

@@ -196,6 +196,7 @@ spec fn can_be_added(pieces: [Piece]) -> Bool {
 
 fn pieces_of(plan: Plan, ledger: Ledger) -> List<Piece> {
   proved require ledger.entries.all(it => is_on_plan(plan, it.part))
+  proved require plan.cabinets.all(it => buildable.is_in_its_room(plan, it))
   proved require ledger.entries.sum(it => capacity.priced_size(plan, it)) <= most_material
   claim result.size == ledger.entries.size and can_be_added(result)
   claim every i, entry in ledger.entries {
@@ -204,6 +205,7 @@ fn pieces_of(plan: Plan, ledger: Ledger) -> List<Piece> {
 
   claim never panics
 
+  prove every entry in ledger.entries { capacity.priced_size(plan, entry) > 0 }
   prove every entry in ledger.entries { capacity.priced_size(plan, entry) <= most_material }
   ledger.entries.map(it => Piece { heading: heading_of(plan, it), size: size_of(plan, it) })
 }

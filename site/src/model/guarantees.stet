@@ -7,6 +7,7 @@ import ./geometry { Point, Rect, Side }
 import ./ledger { Entry, Part, Spot }
 import ./plan { Cabinet, Patch, Plan, Room, WetWall }
 import ./policy { Policy }
+import ./replacement
 import ./rule { Rule }
 import ./scope
 import ./wallboard
@@ -270,9 +271,11 @@ proof fn asked_is_pulled(plan: Plan, policy: Policy, patch: Patch, rule: Rule, p
   require scope.asked_by(plan, policy, patch, rule).has(part) and part.surface is :cabinet(_)
   claim cabinets.all_pulled(plan, policy, patch).any(it => part.surface == :cabinet(it.id))
 
-  prove rule is :wet_beneath | :on_new_floor | :blocks_wall | :blocks_cabinet
+  prove rule is :ruined | :matching | :wet_beneath | :on_new_floor | :blocks_wall | :blocks_cabinet
 
   pulled = match rule {
+    :ruined => replacement.ruined(plan, policy, patch)
+    :matching => replacement.matching(plan, policy, replacement.ruined(plan, policy, patch))
     :wet_beneath => cabinets.wet_beneath(plan, patch)
     :on_new_floor => cabinets.on_new_floor(plan, policy, patch)
     :blocks_wall => cabinets.blocking_walls(plan, policy, patch)
@@ -296,6 +299,9 @@ proof fn pulled_is_entered(plan: Plan, policy: Policy, patch: Patch, cabinet: Ca
     is_entered(plan, policy, patch, :on_new_floor, part, spot)
   } else if cabinets.blocking_walls(plan, policy, patch).has(cabinet) {
     is_entered(plan, policy, patch, :blocks_wall, part, spot)
+  } else if replacement.matching(plan, policy, replacement.ruined(plan, policy, patch))
+      .has(cabinet) {
+    is_entered(plan, policy, patch, :matching, part, spot)
   } else {
     prove cabinets.blocking_cabinets(plan, policy, patch).has(cabinet)
     is_entered(plan, policy, patch, :blocks_cabinet, part, spot)

@@ -8,5 +8,7 @@ fn are_open_to_each_other(plan: Plan, a: Room, b: Room) -> Bool {
 
 // These rooms, and all that count as one with them.
 pub fn whole_rooms(plan: Plan, starts: [Room]) -> List<Room> {
+  claim every room in result { starts.has(room) or plan.rooms.has(room) }
+
   chain.reachable(plan.rooms, starts, (a, b) => are_open_to_each_other(plan, a, b))
 }

@@ -7,15 +7,22 @@ import ./ledger { Part }
 import ./open_plan
 import ./plan { Patch, Plan, Room }
 import ./policy { Policy }
+import ./surfaces { is_on_plan, is_on_room }
 import ./wallboard
 
 // P1 paints the new wallboard that shows, and all the new baseboard.
 pub fn new_work(plan: Plan, policy: Policy, patch: Patch) -> List<Part> {
+  claim every part in result {
+    part.surface is :wall_paint(_, _) | :baseboard_paint(_, _) and is_on_plan(plan, part)
+  }
+
   if policy.painting == :off { return [] }
   on_new_board(plan, policy, patch) + on_new_baseboard(plan, policy, patch)
 }
 
 fn on_new_board(plan: Plan, policy: Policy, patch: Patch) -> List<Part> {
+  claim every part in result { part.surface is :wall_paint(_, _) and is_on_plan(plan, part) }
+
   wallboard.cuts(plan, policy, patch).flat_map(cut => {
     :wallboard(id, side) = cut.surface else return []
     room = plan.room(id) else return []
@@ -24,6 +31,10 @@ fn on_new_board(plan: Plan, policy: Policy, patch: Patch) -> List<Part> {
 }
 
 fn on_new_baseboard(plan: Plan, policy: Policy, patch: Patch) -> List<Part> {
+  claim every part in result {
+    part.surface is :baseboard_paint(_, _) and is_on_plan(plan, part)
+  }
+
   baseboard.new_baseboard(plan, policy, patch).filter_map(part => {
     :baseboard(id, side) = part.surface else return none
     Part { ..part, surface: :baseboard_paint(id, side) }
@@ -35,15 +46,20 @@ data Stretch { room: Room, side: Side, span: Span }
 
 // P2 paints all that shows of the same wall or the whole room, where some new wallboard shows.
 pub fn blending(plan: Plan, policy: Policy, patch: Patch) -> List<Part> {
+  claim every part in result { part.surface is :wall_paint(_, _) and is_on_plan(plan, part) }
+
   if policy.painting is :off | :new_work { return [] }
   walls_to_blend(plan, policy, on_new_board(plan, policy, patch))
     .flat_map(it => showing_in(plan, it.room, it.side, Rect(it.span, Span(0, it.room.ceiling))))
 }
 
 fn walls_to_blend(plan: Plan, policy: Policy, fresh: [Part]) -> List<Stretch> {
+  claim every wall in result { plan.rooms.has(wall.room) }
+
   starts = plan.rooms.filter(room => fresh.any(it => it.room == room.id))
   walls = open_plan.whole_rooms(plan, starts)
     .flat_map(room => Side.all.flat_map(side => stretches_of(plan, room, side)))
+  prove every wall in walls { plan.rooms.has(wall.room) }
   if policy.painting == :whole_room { return walls }
   patched = walls.filter(wall => fresh.any(it => {
     it.surface == :wall_paint(wall.room.id, wall.side) and it.area.x.overlaps(wall.span)
@@ -54,6 +70,8 @@ fn walls_to_blend(plan: Plan, policy: Policy, fresh: [Part]) -> List<Stretch> {
 
 // A wall goes over a doorway, so only No wall breaks it.
 fn stretches_of(plan: Plan, room: Room, side: Side) -> List<Stretch> {
+  claim every stretch in result { stretch.room == room and stretch.side == side }
+
   wall = room.box.edge(side)
   gaps = plan.openings.filter(it => it.kind == :open and it.run.overlaps(wall))
   baseboard.strip(wall.span)
@@ -67,15 +85,20 @@ fn runs_on(plan: Plan, a: Stretch, b: Stretch) -> Bool {
   line = a.room.box.edge(a.side).at
   if line != b.room.box.edge(b.side).at { return false }
 
-  // A wall between the two parts would meet theirs at this inch of its own length.
-  corner = if a.side is :north | :west { line } else { line - 1 }
+  // The opening between the two parts has to come right up to that line.
   plan.openings.any(it => {
-    it.kind == :open and it.run.span.has(corner) and it.joins(a.room, b.room)
+    gap = it.run.span
+    clears_corner = if a.side is :north | :west { gap.has(line) } else { gap.from < line <= gap.to }
+    it.kind == :open and clears_corner and it.joins(a.room, b.room)
   })
 }
 
 // Paint for the wallboard within an area of a face, less what a cabinet or a dishwasher hides.
 fn showing_in(plan: Plan, room: Room, side: Side, area: Rect) -> List<Part> {
+  claim every part in result {
+    part.surface == :wall_paint(room.id, side) and is_on_room(room, part)
+  }
+
   hidden = plan.cabinets_in(room)
     .filter(it => it.kind.is_fitted() or it.kind.mount == :hung)
     .filter(it => cabinets.is_near_wall(it, room, side, 0))

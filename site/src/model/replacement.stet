@@ -7,6 +7,10 @@ import ./policy { Policy }
 
 // R1 replaces a cabinet that stands in the water, or that's marked Ruined and has to come out.
 pub fn ruined(plan: Plan, policy: Policy, patch: Patch) -> List<Cabinet> {
+  claim if cabinets.pulled_first(plan, policy, patch) returns first {
+    result == ruined_among(plan, policy, patch, first)
+  }
+
   // C2 and C3 are slow to work out, and only matter to a cabinet that's marked.
   pulled = if plan.cabinets.any(it => it.condition == :ruined) {
     cabinets.pulled_first(plan, policy, patch)
@@ -14,22 +18,28 @@ pub fn ruined(plan: Plan, policy: Policy, patch: Patch) -> List<Cabinet> {
     cabinets.wet_beneath(plan, patch)
   }
 
-  ruined_among(policy, patch, pulled)
+  ruined_among(plan, policy, patch, pulled)
 }
 
 // What R1 replaces, of the cabinets that C1, C2 or C3 would pull.
-pub fn ruined_among(policy: Policy, patch: Patch, pulled: [Cabinet]) -> List<Cabinet> {
-  pulled.filter(
-    it => it.kind.mount != :appliance and match it.condition {
-      :by_the_rules => policy.replaces_wet_cabinets and cabinets.stands_in(it, patch)
-      :dries_out => false
-      :ruined => true
-    }
-  )
+pub fn ruined_among(plan: Plan, policy: Policy, patch: Patch, pulled: [Cabinet]) -> List<Cabinet> {
+  plan.cabinets.filter(it => is_ruined(policy, patch, it) and pulled.has(it))
+}
+
+fn is_ruined(policy: Policy, patch: Patch, cabinet: Cabinet) -> Bool {
+  cabinet.kind.mount != :appliance and match cabinet.condition {
+    :by_the_rules => policy.replaces_wet_cabinets and cabinets.stands_in(cabinet, patch)
+    :dries_out => false
+    :ruined => true
+  }
 }
 
 // R2 replaces the cabinets that have to match these, whatever their Condition.
 pub fn matching(plan: Plan, policy: Policy, replaced: [Cabinet]) -> List<Cabinet> {
+  claim every cabinet in result {
+    plan.cabinets.has(cabinet) and cabinet.kind.mount != :appliance
+  }
+
   if policy.matching == :off { return [] }
   runs = chain.reachable(plan.cabinets, replaced, (a, b) => are_in_a_run(plan, a, b))
   starts = plan.rooms.filter(room => {
