@@ -2,13 +2,43 @@
 import ./baseboard
 import ./cabinets
 import ./chain
-import ./geometry { Rect, Side, Span }
+import ./geometry { Point, Rect, Side, Span }
 import ./ledger { Part }
 import ./open_plan
-import ./plan { Patch, Plan, Room }
+import ./plan { Cabinet, Patch, Plan, Room }
 import ./policy { Policy }
 import ./surfaces { is_on_plan, is_on_room }
 import ./wallboard
+
+// Wallboard shows unless a cabinet of any kind, or a dishwasher, is right against it and covers it.
+pub spec fn shows(plan: Plan, room: Room, side: Side, point: Point) -> Bool {
+  wallboard.is_board(plan, room, side, point)
+    and not (any cabinet in plan.cabinets { hides(cabinet, room, side, point) })
+}
+
+spec fn hides(cabinet: Cabinet, room: Room, side: Side, point: Point) -> Bool {
+  box = cabinet.box
+  cabinet.room == room.id
+    and cabinet.kind is :base | :sink | :vanity | :pantry | :upper | :dishwasher
+    and cabinet.kind.bottom <= point.y < cabinet.kind.top
+    and match side {
+      :north => box.y.from == room.box.y.from and box.x.has(point.x)
+      :east => box.x.to == room.box.x.to and box.y.has(point.x)
+      :south => box.y.to == room.box.y.to and box.x.has(point.x)
+      :west => box.x.from == room.box.x.from and box.y.has(point.x)
+    }
+}
+
+pub spec fn is_on_what_shows(plan: Plan, part: Part) -> Bool {
+  part.surface is :wall_paint(id, side)
+    and (any room in plan.rooms { room.id == id and all_shows(plan, room, side, part.area) })
+}
+
+spec fn all_shows(plan: Plan, room: Room, side: Side, area: Rect) -> Bool {
+  every point: Point {
+    if area.has(point) { shows(plan, room, side, point) }
+  }
+}
 
 // P1 paints the new wallboard that shows, and all the new baseboard.
 pub fn new_work(plan: Plan, policy: Policy, patch: Patch) -> List<Part> {
@@ -16,12 +46,16 @@ pub fn new_work(plan: Plan, policy: Policy, patch: Patch) -> List<Part> {
     part.surface is :wall_paint(_, _) | :baseboard_paint(_, _) and is_on_plan(plan, part)
   }
 
+  claim every part in result {
+    if part.surface is :wall_paint(_, _) { is_on_what_shows(plan, part) }
+  }
+
   if policy.painting == :off { return [] }
   on_new_board(plan, policy, patch) + on_new_baseboard(plan, policy, patch)
 }
 
 fn on_new_board(plan: Plan, policy: Policy, patch: Patch) -> List<Part> {
-  claim every part in result { part.surface is :wall_paint(_, _) and is_on_plan(plan, part) }
+  claim every part in result { is_on_what_shows(plan, part) and is_on_plan(plan, part) }
 
   wallboard.cuts(plan, policy, patch).flat_map(cut => {
     :wallboard(id, side) = cut.surface else return []
@@ -46,7 +80,7 @@ data Stretch { room: Room, side: Side, span: Span }
 
 // P2 paints all that shows of the same wall or the whole room, where some new wallboard shows.
 pub fn blending(plan: Plan, policy: Policy, patch: Patch) -> List<Part> {
-  claim every part in result { part.surface is :wall_paint(_, _) and is_on_plan(plan, part) }
+  claim every part in result { is_on_what_shows(plan, part) and is_on_plan(plan, part) }
 
   if policy.painting is :off | :new_work { return [] }
   walls_to_blend(plan, policy, on_new_board(plan, policy, patch))
@@ -99,10 +133,19 @@ fn showing_in(plan: Plan, room: Room, side: Side, area: Rect) -> List<Part> {
     part.surface == :wall_paint(room.id, side) and is_on_room(room, part)
   }
 
+  claim every part in result { all_shows(plan, room, side, part.area) }
+  claim every point: Point {
+    result.any(it => it.area.has(point)) == (area.has(point) and shows(plan, room, side, point))
+  }
+
   hidden = plan.cabinets_in(room)
     .filter(it => it.kind.is_fitted() or it.kind.mount == :hung)
     .filter(it => cabinets.is_near_wall(it, room, side, 0))
     .map(it => cabinets.silhouette(it, side))
+  prove every point: Point {
+    hidden.any(it => it.has(point)) == plan.cabinets.any(it => hides(it, room, side, point))
+  }
+
   wallboard.board_in(plan, room, side, area)
     .flat_map(board => board.without(hidden))
     .map(piece => Part { room: room.id, surface: :wall_paint(room.id, side), area: piece })

@@ -18,6 +18,12 @@ pub fn asked_by(plan: Plan, policy: Policy, patch: Patch, rule: Rule) -> List<Pa
   }
 
   claim every part in result { is_on_plan(plan, part) }
+  claim every part in result {
+    if part.surface is :wall_paint(_, _) {
+      rule is :new_paint | :blending and paint.is_on_what_shows(plan, part)
+    }
+  }
+
   claim never panics
 
   match rule {
