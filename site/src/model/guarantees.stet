@@ -214,7 +214,14 @@ pub proof fn no_cabinet_is_left_in_the_way(
   is_entered(plan, policy, patch, pulling, cabinets.removal(cabinet), spot)
 }
 
-proof fn is_entered(plan: Plan, policy: Policy, patch: Patch, rule: Rule, part: Part, spot: Spot) {
+pub proof fn is_entered(
+  plan: Plan,
+  policy: Policy,
+  patch: Patch,
+  rule: Rule,
+  part: Part,
+  spot: Spot,
+) {
   require plan.patches.has(patch) and Rule.all.has(rule) and part.covers(spot)
   require if scope.asked_by(plan, policy, patch, rule) returns parts { parts.has(part) }
   claim if scope.of(plan, policy) returns ledger { ledger.includes(spot) }

@@ -1,12 +1,11 @@
 // Rules P1 and P2 say what's painted.
 import ./baseboard
 import ./cabinets
-import ./chain
 import ./geometry { Point, Rect, Side, Span }
 import ./ledger { Part }
-import ./open_plan
 import ./plan { Cabinet, Patch, Plan, Room }
 import ./policy { Policy }
+import ./stretches { Stretch, are_whole, is_wall, same_walls, takes_in, walls_round }
 import ./surfaces { is_on_plan, is_on_room }
 import ./wallboard
 
@@ -54,7 +53,7 @@ pub fn new_work(plan: Plan, policy: Policy, patch: Patch) -> List<Part> {
   on_new_board(plan, policy, patch) + on_new_baseboard(plan, policy, patch)
 }
 
-fn on_new_board(plan: Plan, policy: Policy, patch: Patch) -> List<Part> {
+pub fn on_new_board(plan: Plan, policy: Policy, patch: Patch) -> List<Part> {
   claim every part in result { is_on_what_shows(plan, part) and is_on_plan(plan, part) }
 
   wallboard.cuts(plan, policy, patch).flat_map(cut => {
@@ -75,56 +74,89 @@ fn on_new_baseboard(plan: Plan, policy: Policy, patch: Patch) -> List<Part> {
   })
 }
 
-// Some of one face, from a corner or a No wall gap to the next.
-data Stretch { room: Room, side: Side, span: Span }
-
 // P2 paints all that shows of the same wall or the whole room, where some new wallboard shows.
 pub fn blending(plan: Plan, policy: Policy, patch: Patch) -> List<Part> {
   claim every part in result { is_on_what_shows(plan, part) and is_on_plan(plan, part) }
 
   if policy.painting is :off | :new_work { return [] }
-  walls_to_blend(plan, policy, on_new_board(plan, policy, patch))
-    .flat_map(it => showing_in(plan, it.room, it.side, Rect(it.span, Span(0, it.room.ceiling))))
+  all_over(plan, walls_to_blend(plan, policy, on_new_board(plan, policy, patch)))
 }
 
-fn walls_to_blend(plan: Plan, policy: Policy, fresh: [Part]) -> List<Stretch> {
-  claim every wall in result { plan.rooms.has(wall.room) }
+pub fn all_over(plan: Plan, walls: [Stretch]) -> List<Part> {
+  proved require walls.all(it => plan.rooms.has(it.room))
+  claim every part in result { is_on_what_shows(plan, part) and is_on_plan(plan, part) }
+  claim every part in result {
+    any wall in walls {
+      part.surface == :wall_paint(wall.room.id, wall.side) and wall.span.contains(part.area.x)
+    }
+  }
 
-  starts = plan.rooms.filter(room => fresh.any(it => it.room == room.id))
-  walls = open_plan.whole_rooms(plan, starts)
-    .flat_map(room => Side.all.flat_map(side => stretches_of(plan, room, side)))
-  prove every wall in walls { plan.rooms.has(wall.room) }
+  claim every wall in walls {
+    every point: Point {
+      if wall.span.has(point.x) and shows(plan, wall.room, wall.side, point) {
+        result.any(it => it.surface == :wall_paint(wall.room.id, wall.side) and it.area.has(point))
+      }
+    }
+  }
+
+  walls.flat_map(it => showing_in(plan, it.room, it.side, Rect(it.span, Span(0, it.room.ceiling))))
+}
+
+pub fn walls_to_blend(plan: Plan, policy: Policy, fresh: [Part]) -> List<Stretch> {
+  claim every wall in result { plan.rooms.has(wall.room) }
+  claim are_whole(plan, result)
+  claim every part in fresh {
+    every room in plan.rooms {
+      every side: Side {
+        every inch: Int {
+          if part.room == room.id
+              and part.surface == :wall_paint(room.id, side)
+              and part.area.x.has(inch)
+              and is_wall(plan, room, side, inch) {
+            takes_in(result, room, side, inch)
+          }
+        }
+      }
+    }
+  }
+
+  walls = walls_round(plan, plan.rooms.filter(room => fresh.any(it => it.room == room.id)))
+  prove every part in fresh {
+    every room in plan.rooms {
+      every side: Side {
+        every inch: Int {
+          if part.room == room.id and is_wall(plan, room, side, inch) {
+            takes_in(walls, room, side, inch)
+          }
+        }
+      }
+    }
+  }
+
   if policy.painting == :whole_room { return walls }
-  patched = walls.filter(wall => fresh.any(it => {
+  same_walls(plan, walls, under(fresh, walls))
+}
+
+// The stretches that have some of this paint on them.
+fn under(fresh: [Part], walls: [Stretch]) -> List<Stretch> {
+  claim every wall in result { walls.has(wall) }
+  claim every part in fresh {
+    every room: Room {
+      every side: Side {
+        every inch: Int {
+          if part.surface == :wall_paint(room.id, side)
+              and part.area.x.has(inch)
+              and takes_in(walls, room, side, inch) {
+            takes_in(result, room, side, inch)
+          }
+        }
+      }
+    }
+  }
+
+  walls.filter(wall => fresh.any(it => {
     it.surface == :wall_paint(wall.room.id, wall.side) and it.area.x.overlaps(wall.span)
   }))
-
-  chain.reachable(walls, patched, (a, b) => runs_on(plan, a, b) or runs_on(plan, b, a))
-}
-
-// A wall goes over a doorway, so only No wall breaks it.
-fn stretches_of(plan: Plan, room: Room, side: Side) -> List<Stretch> {
-  claim every stretch in result { stretch.room == room and stretch.side == side }
-
-  wall = room.box.edge(side)
-  gaps = plan.openings.filter(it => it.kind == :open and it.run.overlaps(wall))
-  baseboard.strip(wall.span)
-    .without(gaps.map(it => baseboard.strip(it.run.span)))
-    .map(it => Stretch { room, side, span: it.x })
-}
-
-// Whether one stretch begins where the other ends, in line with it and with no corner between.
-fn runs_on(plan: Plan, a: Stretch, b: Stretch) -> Bool {
-  if a.side != b.side or a.span.to != b.span.from { return false }
-  line = a.room.box.edge(a.side).at
-  if line != b.room.box.edge(b.side).at { return false }
-
-  // The opening between the two parts has to come right up to that line.
-  plan.openings.any(it => {
-    gap = it.run.span
-    clears_corner = if a.side is :north | :west { gap.has(line) } else { gap.from < line <= gap.to }
-    it.kind == :open and clears_corner and it.joins(a.room, b.room)
-  })
 }
 
 // Paint for the wallboard within an area of a face, less what a cabinet or a dishwasher hides.
@@ -133,7 +165,10 @@ fn showing_in(plan: Plan, room: Room, side: Side, area: Rect) -> List<Part> {
     part.surface == :wall_paint(room.id, side) and is_on_room(room, part)
   }
 
-  claim every part in result { all_shows(plan, room, side, part.area) }
+  claim every part in result {
+    area.contains(part.area) and all_shows(plan, room, side, part.area)
+  }
+
   claim every point: Point {
     result.any(it => it.area.has(point)) == (area.has(point) and shows(plan, room, side, point))
   }
@@ -146,7 +181,12 @@ fn showing_in(plan: Plan, room: Room, side: Side, area: Rect) -> List<Part> {
     hidden.any(it => it.has(point)) == plan.cabinets.any(it => hides(it, room, side, point))
   }
 
-  wallboard.board_in(plan, room, side, area)
-    .flat_map(board => board.without(hidden))
-    .map(piece => Part { room: room.id, surface: :wall_paint(room.id, side), area: piece })
+  boards = wallboard.board_in(plan, room, side, area)
+  pieces = boards.flat_map(board => board.without(hidden))
+  prove every point: Point {
+    pieces.any(it => it.has(point))
+      == (boards.any(it => it.has(point)) and not hidden.any(it => it.has(point)))
+  }
+
+  pieces.map(piece => Part { room: room.id, surface: :wall_paint(room.id, side), area: piece })
 }

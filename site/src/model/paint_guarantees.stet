@@ -1,11 +1,14 @@
 // What's true of the paint, for every plan and all the company's settings.
 import ./buildable
 import ./geometry { Point, Side }
+import ./guarantees
 import ./ledger { Part, Spot }
 import ./paint { shows }
 import ./plan { Patch, Plan, Room }
 import ./policy { Policy }
+import ./rule { Rule }
 import ./scope
+import ./stretches { Stretch, takes_in }
 
 spec fn paint_at(room: Room, side: Side, point: Point) -> Spot {
   Spot { surface: :wall_paint(room.id, side), point }
@@ -31,4 +34,133 @@ pub proof fn no_hidden_wall_is_painted(
     scope.asked_by(plan, policy, patch, rule).first_where(it => it.contains(entry.part)) else return
   prove part.covers(spot)
   prove paint.is_on_what_shows(plan, part)
+}
+
+// An inch along one side of a room.
+pub data Post { room: Room, inch: Int }
+
+// A wall is any row of posts, each going on from the last. If any of it is painted, so is all of it
+// that shows.
+pub proof fn no_wall_is_left_half_painted(
+  plan: Plan,
+  policy: Policy,
+  side: Side,
+  wall: [Post],
+  painted: Int,
+  low: Int,
+  other: Int,
+  high: Int,
+) {
+  require buildable.is_numbering(buildable.ids_on(plan))
+    and policy.painting is :same_wall | :whole_room
+  require is_one_wall(plan, side, wall) and 0 <= painted < wall.size and 0 <= other < wall.size
+
+  // This only leaves out an estimate that's never finished.
+  require every patch in plan.patches { paint.blending(plan, policy, patch) returns _ }
+
+  spec (here, there) =
+    (Point { x: wall[painted].inch, y: low }, Point { x: wall[other].inch, y: high })
+
+  require scope.of(plan, policy).includes(paint_at(wall[painted].room, side, here))
+  require shows(plan, wall[other].room, side, there)
+
+  claim scope.of(plan, policy).includes(paint_at(wall[other].room, side, there))
+
+  // The patch that's charged with the first spot blends its post, and so every post in the row.
+  buildable.ids_find_their_own(plan)
+  spec spot = paint_at(wall[painted].room, side, here)
+  entry = scope.of(plan, policy).entries.first_where(it => it.part.covers(spot)) else return
+  patch = plan.patch(entry.cause.patch) else return
+  spec rule = entry.cause.rule
+  part =
+    scope.asked_by(plan, policy, patch, rule).first_where(it => it.contains(entry.part)) else return
+  prove paint.blending(plan, policy, patch) returns _
+  fresh = paint.on_new_board(plan, policy, patch)
+  blended = paint.walls_to_blend(plan, policy, fresh)
+  parts = paint.all_over(plan, blended)
+  spec room = wall[painted].room
+  prove part.covers(spot) and rule is :new_paint | :blending
+  if rule == :new_paint {
+    prove fresh.has(part) and part.room == room.id
+    no_hidden_wall_is_painted(plan, policy, room, side, here)
+    new_paint_is_blended(plan, policy, fresh, blended, part, room, side, here)
+  } else {
+    prove parts.has(part)
+    is_from_a_stretch(plan, blended, part, room, side, here)
+  }
+
+  prove takes_in(blended, room, side, here.x)
+  all_or_none(plan, side, wall, blended, painted)
+  all_or_none(plan, side, wall, blended, other)
+  stretch_is_painted(plan, blended, parts, wall[other].room, side, there)
+  spec wanted = paint_at(wall[other].room, side, there)
+  covering = parts.first_where(it => it.covers(wanted)) else return
+  prove Rule.all.has(:blending)
+  prove scope.asked_by(plan, policy, patch, :blending).has(covering)
+  guarantees.is_entered(plan, policy, patch, :blending, covering, wanted)
+}
+
+proof fn new_paint_is_blended(
+  plan: Plan,
+  policy: Policy,
+  fresh: [Part],
+  blended: [Stretch],
+  part: Part,
+  room: Room,
+  side: Side,
+  point: Point,
+) {
+  require plan.rooms.has(room) and shows(plan, room, side, point)
+  require fresh.has(part) and part.room == room.id and part.covers(paint_at(room, side, point))
+  require blended == paint.walls_to_blend(plan, policy, fresh)
+  claim takes_in(blended, room, side, point.x)
+
+  prove stretches.is_wall(plan, room, side, point.x)
+}
+
+proof fn is_from_a_stretch(
+  plan: Plan,
+  blended: [Stretch],
+  part: Part,
+  room: Room,
+  side: Side,
+  point: Point,
+) {
+  require buildable.is_numbering(buildable.ids_on(plan)) and plan.rooms.has(room)
+  require blended.all(it => plan.rooms.has(it.room))
+  require paint.all_over(plan, blended).has(part) and part.covers(paint_at(room, side, point))
+  claim takes_in(blended, room, side, point.x)
+
+  buildable.ids_find_their_own(plan)
+}
+
+proof fn stretch_is_painted(
+  plan: Plan,
+  blended: [Stretch],
+  parts: [Part],
+  room: Room,
+  side: Side,
+  point: Point,
+) {
+  require blended.all(it => plan.rooms.has(it.room))
+  require takes_in(blended, room, side, point.x) and shows(plan, room, side, point)
+  require parts == paint.all_over(plan, blended)
+  claim parts.any(it => it.covers(paint_at(room, side, point)))
+}
+
+spec fn is_one_wall(plan: Plan, side: Side, wall: [Post]) -> Bool {
+  wall.all(it => plan.rooms.has(it.room))
+    and (every i in 1..wall.size {
+      stretches.goes_on(plan, side, wall[i - 1].room, wall[i - 1].inch, wall[i].room, wall[i].inch)
+    })
+}
+
+proof fn all_or_none(plan: Plan, side: Side, wall: [Post], blended: [Stretch], at: Int) {
+  require is_one_wall(plan, side, wall)
+    and stretches.are_whole(plan, blended)
+    and 0 <= at < wall.size
+  claim takes_in(blended, wall[at].room, side, wall[at].inch)
+    == takes_in(blended, wall[0].room, side, wall[0].inch)
+
+  if at > 0 { all_or_none(plan, side, wall, blended, at - 1) }
 }

@@ -40,7 +40,7 @@ pub spec fn is_board(plan: Plan, room: Room, side: Side, point: Point) -> Bool {
 
 // The wallboard within an area of a face.
 pub fn board_in(plan: Plan, room: Room, side: Side, area: Rect) -> List<Rect> {
-  claim every piece in result { face(room, side).contains(piece) }
+  claim every piece in result { face(room, side).contains(piece) and area.contains(piece) }
   claim every point: Point {
     result.any(it => it.has(point)) == (area.has(point) and is_board(plan, room, side, point))
   }
