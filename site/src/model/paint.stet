@@ -56,6 +56,17 @@ pub fn new_work(plan: Plan, policy: Policy, patch: Patch) -> List<Part> {
 pub fn on_new_board(plan: Plan, policy: Policy, patch: Patch) -> List<Part> {
   claim every part in result { is_on_what_shows(plan, part) and is_on_plan(plan, part) }
 
+  claim every cut in wallboard.cuts(plan, policy, patch) {
+    every point: Point {
+      if cut.surface is :wallboard(id, side)
+          and plan.room(id) is some(room)
+          and cut.area.has(point)
+          and shows(plan, room, side, point) {
+        result.any(it => it.surface == :wall_paint(id, side) and it.area.has(point))
+      }
+    }
+  }
+
   wallboard.cuts(plan, policy, patch).flat_map(cut => {
     :wallboard(id, side) = cut.surface else return []
     room = plan.room(id) else return []
@@ -63,9 +74,15 @@ pub fn on_new_board(plan: Plan, policy: Policy, patch: Patch) -> List<Part> {
   })
 }
 
-fn on_new_baseboard(plan: Plan, policy: Policy, patch: Patch) -> List<Part> {
+pub fn on_new_baseboard(plan: Plan, policy: Policy, patch: Patch) -> List<Part> {
   claim every part in result {
     part.surface is :baseboard_paint(_, _) and is_on_plan(plan, part)
+  }
+
+  claim every part in baseboard.new_baseboard(plan, policy, patch) {
+    if part.surface is :baseboard(id, side) {
+      result.any(it => it.surface == :baseboard_paint(id, side) and it.area == part.area)
+    }
   }
 
   baseboard.new_baseboard(plan, policy, patch).filter_map(part => {

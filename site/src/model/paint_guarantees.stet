@@ -1,4 +1,5 @@
 // What's true of the paint, for every plan and all the company's settings.
+import ./baseboard
 import ./buildable
 import ./geometry { Point, Side }
 import ./guarantees
@@ -9,6 +10,7 @@ import ./policy { Policy }
 import ./rule { Rule }
 import ./scope
 import ./stretches { Stretch, takes_in }
+import ./wallboard
 
 spec fn paint_at(room: Room, side: Side, point: Point) -> Spot {
   Spot { surface: :wall_paint(room.id, side), point }
@@ -34,6 +36,75 @@ pub proof fn no_hidden_wall_is_painted(
     scope.asked_by(plan, policy, patch, rule).first_where(it => it.contains(entry.part)) else return
   prove part.covers(spot)
   prove paint.is_on_what_shows(plan, part)
+}
+
+pub proof fn no_new_wallboard_is_left_bare(
+  plan: Plan,
+  policy: Policy,
+  room: Room,
+  side: Side,
+  point: Point,
+) {
+  require buildable.is_numbering(buildable.ids_on(plan)) and plan.rooms.has(room)
+  require policy.painting != :off and shows(plan, room, side, point)
+  require every patch in plan.patches { paint.new_work(plan, policy, patch) returns _ }
+
+  spec spot = Spot { surface: :wallboard(room.id, side), point }
+
+  require scope.of(plan, policy).includes(spot)
+
+  claim scope.of(plan, policy).includes(paint_at(room, side, point))
+
+  buildable.ids_find_their_own(plan)
+  entry = scope.of(plan, policy).entries.first_where(it => it.part.covers(spot)) else return
+  patch = plan.patch(entry.cause.patch) else return
+  spec rule = entry.cause.rule
+  cut = scope.asked_by(plan, policy, patch, rule).first_where(it => it.contains(entry.part))
+    else return
+  prove paint.new_work(plan, policy, patch) returns _
+  prove cut.covers(spot) and rule is :flood_cut | :wicking | :far_side
+  prove wallboard.cuts(plan, policy, patch).has(cut)
+  spec wanted = paint_at(room, side, point)
+  prove paint.on_new_board(plan, policy, patch).any(it => it.covers(wanted))
+  covering =
+    paint.on_new_board(plan, policy, patch).first_where(it => it.covers(wanted)) else return
+  prove Rule.all.has(:new_paint)
+  prove scope.asked_by(plan, policy, patch, :new_paint).has(covering)
+  guarantees.is_entered(plan, policy, patch, :new_paint, covering, wanted)
+}
+
+pub proof fn no_new_baseboard_is_left_bare(
+  plan: Plan,
+  policy: Policy,
+  room: Int,
+  side: Side,
+  point: Point,
+) {
+  require buildable.is_numbering(buildable.ids_on(plan)) and policy.painting != :off
+  require every patch in plan.patches { paint.new_work(plan, policy, patch) returns _ }
+
+  spec spot = Spot { surface: :baseboard(room, side), point }
+  spec wanted = Spot { surface: :baseboard_paint(room, side), point }
+
+  require scope.of(plan, policy).includes(spot)
+
+  claim scope.of(plan, policy).includes(wanted)
+
+  buildable.ids_find_their_own(plan)
+  entry = scope.of(plan, policy).entries.first_where(it => it.part.covers(spot)) else return
+  patch = plan.patch(entry.cause.patch) else return
+  spec rule = entry.cause.rule
+  part =
+    scope.asked_by(plan, policy, patch, rule).first_where(it => it.contains(entry.part)) else return
+  prove paint.new_work(plan, policy, patch) returns _
+  prove part.covers(spot) and rule is :wet_baseboard | :under_cut | :along_new_floor
+  prove baseboard.new_baseboard(plan, policy, patch).has(part)
+  prove paint.on_new_baseboard(plan, policy, patch).any(it => it.covers(wanted))
+  covering =
+    paint.on_new_baseboard(plan, policy, patch).first_where(it => it.covers(wanted)) else return
+  prove Rule.all.has(:new_paint)
+  prove scope.asked_by(plan, policy, patch, :new_paint).has(covering)
+  guarantees.is_entered(plan, policy, patch, :new_paint, covering, wanted)
 }
 
 // An inch along one side of a room.
