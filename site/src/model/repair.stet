@@ -45,6 +45,8 @@ pub fn Repair.parts_under(self, heading: Heading) -> List<Part> {
 // How much of a trade there is in the rooms with these ids. A replaced cabinet comes out too,
 // though its line is in feet, so the cabinets that are out are counted in the ledger.
 pub fn Repair.quantity_of(self, trade: Trade, rooms: [Int]) -> Quantity {
+  claim never panics
+
   if trade != :cabinets {
     return @lines.filter(it => rooms.has(it.heading.room)).quantity_of(trade)
   }

@@ -6,6 +6,7 @@ import ../model/policy { Policy, example_rules }
 import ../steps {
   click_at, drag, lines_in, open_job, quantity, sample_total, saved_job, total, use_tool,
 }
+import ../model/geometry
 
 with test_tabs
 
@@ -182,6 +183,35 @@ test "a room that fills the plan is priced and exported at the highest prices" {
     "Hangar,Replace wallboard,A Puddle,W2 Wicking,240000.00,SF,100000.00,24000000000.00",
     "Hangar,Replace baseboard,A Puddle,B1 Wet baseboard,8000.00,LF,100000.00,800000000.00",
   ]
+}
+
+test "a cabinet and paint as large as the plan are priced at the highest prices" {
+  wall = plan.WetWall { room: 1, side: :south, span: geometry.Span(0, 6), height: 1 }
+  counter = geometry.rect(-12_000, -12_000, 24_000, 24)
+  house = Plan {
+    rooms: [Room { id: 1, name: "Hangar", box: faults.site, ceiling: 360, finish: :tile }],
+    cabinets: [plan.Cabinet { id: 2, room: 1, kind: :base, box: counter, back: :north }],
+    patches: [
+      fixtures.puddle(1, counter),
+      plan.Patch { id: 3, number: 2, name: "Stain", wet: :wall(wall) },
+    ],
+  }
+
+  settings = Policy {
+    ..example_rules,
+    painting: :whole_room,
+    new_base_price: 100_000,
+    wall_paint_price: 100_000,
+  }
+
+  tab = open_job(Job { title: "", plan: house, policy: settings })
+
+  // The cabinet hides 3 feet by 2,000 of one wall, and 3 by 2 of two more.
+  expect quantity(tab, "wall_paint") == "233,988 SF" and quantity(tab, "new_cabinets") == "2,000 LF"
+  expect lines_in(tab, 1)
+    .has("Replace base cabinet A Puddle R1 Ruined cabinet 2,000 LF × $100,000.00 $200,000,000.00")
+  expect lines_in(tab, 1)
+    .has("Paint wall B Stain P2 Blend the paint 233,983 SF × $100,000.00 $23,398,300,000.00")
 }
 
 test "the spreadsheet has each line of the estimate" {
