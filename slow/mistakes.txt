@@ -91,8 +91,8 @@ A wall cabinet is priced as an appliance
 
 A countertop is measured in square feet
   in: model/estimate.stet
-  right: "Countertop"   | :linear_feet
-  wrong: "Countertop"   | :square_feet
+  right: "Countertop"      | :linear_feet
+  wrong: "Countertop"      | :square_feet
   by: a proof
 
 A line carries on from other rooms
@@ -178,6 +178,42 @@ The CSV lists lines under other rooms
   right: it.heading.room == room.id
   wrong: it.heading.room != room.id
   by: model/spreadsheet.tests, each line is one row
+
+A refrigerator hides the wall behind it
+  in: model/paint.stet
+  right: it.kind.is_fitted() or it.kind.mount == :hung
+  wrong: it.kind != :range
+  by: a proof
+
+Paint stops at a doorway
+  in: model/stretches.stet
+  right: it.kind == :open and it.run.overlaps(wall)
+  wrong: it.run.overlaps(wall)
+  by: a proof
+
+A wall only runs on one way
+  in: model/stretches.stet
+  right: runs_on(plan, a, b) or runs_on(plan, b, a)
+  wrong: runs_on(plan, a, b)
+  by: a proof
+
+Paint crosses a No wall gap
+  in: model/stretches.stet
+  right: it.kind == :open and it.run.overlaps(wall)
+  wrong: it.kind == :open and it.run == wall
+  by: model/recount.tests, agree with a recount
+
+A run passes through any appliance
+  in: model/replacement.stet
+  right: a.kind.is_fitted() and b.kind.is_fitted()
+  wrong: b.kind.mount != :hung
+  by: model/replacement.tests, run_of
+
+A threshold ends the room for R2 and P2
+  in: model/open_plan.stet
+  right: a.box.abuts(b.box) and plan.openings.any(it => it.kind == :open
+  wrong: a.box.abuts(b.box) and plan.openings.any(it => not it.has_threshold and it.kind == :open
+  by: model/recount.tests, agree with a recount
 
 # Mistakes in the page.
 
