@@ -212,6 +212,11 @@ fn pieces_of(plan: Plan, ledger: Ledger) -> List<Piece> {
 
 // A new cabinet is priced by its width.
 fn size_of(plan: Plan, entry: Entry) -> Int {
+  proved require is_on_plan(plan, entry.part) and not entry.part.area.is_empty()
+  proved require 0 < capacity.priced_size(plan, entry) <= most_material
+  claim result == capacity.priced_size(plan, entry)
+  claim never panics
+
   if entry.cause.rule.replaces_cabinets() and entry.part.surface is :cabinet(id) {
     return (plan.cabinet(id) else panic("a replaced cabinet is on the plan")).width()
   }

@@ -199,11 +199,20 @@ fn showing_in(plan: Plan, room: Room, side: Side, area: Rect) -> List<Part> {
   }
 
   boards = wallboard.board_in(plan, room, side, area)
-  pieces = boards.flat_map(board => board.without(hidden))
+  pieces = boards.flat_map(board => uncovered(board, hidden))
   prove every point: Point {
     pieces.any(it => it.has(point))
       == (boards.any(it => it.has(point)) and not hidden.any(it => it.has(point)))
   }
 
   pieces.map(piece => Part { room: room.id, surface: :wall_paint(room.id, side), area: piece })
+}
+
+fn uncovered(board: Rect, hidden: [Rect]) -> List<Rect> {
+  claim every piece in result { board.contains(piece) }
+  claim every point: Point {
+    result.any(it => it.has(point)) == (board.has(point) and not hidden.any(it => it.has(point)))
+  }
+
+  board.without(hidden)
 }
