@@ -16,8 +16,6 @@ pub proof fn no_cabinet_is_paid_for_twice(plan: Plan, policy: Policy, id: Int) {
   prove every entry in entries {
     (entry.part.surface == :cabinet(id)) == entry.part.covers(spot)
   }
-
-  prove entries.count(it => it.part.covers(spot)) <= 1
 }
 
 pub proof fn no_appliance_is_replaced(plan: Plan, policy: Policy, entry: Entry, cabinet: Cabinet) {

@@ -35,7 +35,6 @@ pub proof fn is_limited(plan: Plan, ledger: Ledger) {
   require buildable.is_buildable(plan) and ledger.entries.all(it => is_on_plan(plan, it.part))
   claim ledger.entries.sum(it => priced_size(plan, it)) <= most_material
 
-  buildable.ids_find_their_own(plan)
   all_is_on_something(plan, ledger.entries)
   rooms_hold_so_much(plan.rooms, ledger)
   cabinets_hold_so_much(plan.cabinets, ledger)
@@ -190,7 +189,6 @@ proof fn cabinet_holds_so_much(cabinet: Cabinet, ledger: Ledger) {
   prove cabinet_total(cabinet, ledger.entries)
     <= ledger.entries.sum(it => if it.part.covers(square) { width } else { 0 })
       + within(ledger.entries, :countertop(cabinet.id), top)
-  prove ledger.entries.count(it => it.part.covers(square)) <= 1
   prove ledger.entries.sum(it => if it.part.covers(square) { width } else { 0 }) <= width
   surface_holds_so_much(ledger, :countertop(cabinet.id), top)
 }

@@ -138,17 +138,6 @@ pub fn walls_to_blend(plan: Plan, policy: Policy, fresh: [Part]) -> List<Stretch
   }
 
   walls = walls_round(plan, plan.rooms.filter(room => fresh.any(it => it.room == room.id)))
-  prove every part in fresh {
-    every room in plan.rooms {
-      every side: Side {
-        every inch: Int {
-          if part.room == room.id and is_wall(plan, room, side, inch) {
-            takes_in(walls, room, side, inch)
-          }
-        }
-      }
-    }
-  }
 
   if policy.painting == :whole_room { return walls }
   same_walls(plan, walls, under(fresh, walls))

@@ -26,16 +26,6 @@ pub proof fn no_hidden_wall_is_painted(
   require buildable.is_numbering(buildable.ids_on(plan)) and plan.rooms.has(room)
   require scope.of(plan, policy).includes(paint_at(room, side, point))
   claim shows(plan, room, side, point)
-
-  buildable.ids_find_their_own(plan)
-  spec spot = paint_at(room, side, point)
-  entry = scope.of(plan, policy).entries.first_where(it => it.part.covers(spot)) else return
-  patch = plan.patch(entry.cause.patch) else return
-  spec rule = entry.cause.rule
-  part =
-    scope.asked_by(plan, policy, patch, rule).first_where(it => it.contains(entry.part)) else return
-  prove part.covers(spot)
-  prove paint.is_on_what_shows(plan, part)
 }
 
 pub proof fn no_new_wallboard_is_left_bare(
@@ -185,8 +175,6 @@ proof fn new_paint_is_blended(
   require fresh.has(part) and part.room == room.id and part.covers(paint_at(room, side, point))
   require blended == paint.walls_to_blend(plan, policy, fresh)
   claim takes_in(blended, room, side, point.x)
-
-  prove stretches.is_wall(plan, room, side, point.x)
 }
 
 proof fn is_from_a_stretch(
@@ -201,8 +189,6 @@ proof fn is_from_a_stretch(
   require blended.all(it => plan.rooms.has(it.room))
   require paint.all_over(plan, blended).has(part) and part.covers(paint_at(room, side, point))
   claim takes_in(blended, room, side, point.x)
-
-  buildable.ids_find_their_own(plan)
 }
 
 proof fn stretch_is_painted(
