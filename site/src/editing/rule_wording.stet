@@ -17,6 +17,11 @@ pub fn describe(rule: Rule, policy: Policy) -> Text {
       terms => terms.reach == :to_threshold,
       "follow the same floor through openings, up to the next threshold",
     )
+    :closets => for_finishes(
+      policy,
+      terms => terms.reach != :wet_area,
+      "where F2 or F3 takes a room's whole floor, replace that of each closet that opens off it by a doorway, with no threshold and the same finish on both sides",
+    )
     :flood_cut => "Cut wallboard at least {policy.cut_clearance}\" above the water and {policy.wall_margin}\" past each end, up to {cut_heights(policy)}."
     :wicking => if policy.wick_height == 0 {
       off("Water on the floor isn't taken to climb the walls.")

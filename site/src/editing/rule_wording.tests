@@ -8,6 +8,7 @@ test "the example rules are worded as they're set" {
     `F1 Wet flooring. Replace wet flooring and 12" around it, up to the walls.`,
     "F2 Finish the room. With hardwood, laminate, vinyl plank or carpet, replace the rest of a wet room's floor. Rooms count as one where a No wall opening joins them, with no threshold and the same finish on both sides.",
     "F3 Continuous floor. With hardwood or laminate, follow the same floor through openings, up to the next threshold.",
+    "F4 Closets. With hardwood, laminate, vinyl plank or carpet, where F2 or F3 takes a room's whole floor, replace that of each closet that opens off it by a doorway, with no threshold and the same finish on both sides.",
     `W1 Flood cut. Cut wallboard at least 12" above the water and 12" past each end, up to 2', 4' or the ceiling.`,
     "W2 Wicking. Off. Water on the floor isn't taken to climb the walls.",
     "W3 Far side of the wall. Off. A wall is cut only on its wet side.",

@@ -54,6 +54,38 @@ pub fn wet_den() -> Plan {
   }
 }
 
+// A carpeted bedroom of 12 by 10 feet with a wet floor. Doorway 11 leads east to a closet of 5
+// by 6.
+pub fn wet_bedroom() -> Plan {
+  Plan {
+    rooms: [
+      Room { ..carpeted(1, rect(0, 0, 144, 120)), name: "Bedroom" },
+      Room { ..carpeted(2, rect(144, 0, 60, 72)), name: "Walk-in", is_closet: true },
+    ],
+    openings: [Opening { id: 11, run: Run { axis: :y, at: 144, span: Span(18, 48) } }],
+    patches: [puddle(1, rect(48, 48, 24, 24))],
+  }
+}
+
+// Adds a room of 10 by 10 feet beyond that closet, through doorway 12.
+pub fn with_nursery(take house: Plan) -> Plan {
+  house.rooms.push(Room { ..carpeted(3, rect(204, 0, 120, 120)), name: "Nursery" })
+  house.openings.push(Opening { id: 12, run: Run { axis: :y, at: 204, span: Span(18, 48) } })
+  house
+}
+
+// Adds a part of 3 by 4 feet to the south of that closet, with no wall between them.
+pub fn with_nook(take house: Plan) -> Plan {
+  house.rooms.push(Room { ..carpeted(4, rect(144, 72, 36, 48)), name: "Nook" })
+  house.openings.push(Opening {
+    id: 13,
+    run: Run { axis: :x, at: 72, span: Span(144, 180) },
+    kind: :open,
+  })
+
+  house
+}
+
 pub fn carpeted(id: Int, box: Rect) -> Room { Room { id, name: "Room {id}", box, finish: :carpet } }
 
 pub fn no_wall(id: Int, x: Int, span: Span) -> Opening {

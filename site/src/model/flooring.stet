@@ -1,4 +1,4 @@
-// Rules F1 to F3 say which flooring a patch takes.
+// Rules F1 to F4 say which flooring a patch takes.
 import ./chain
 import ./geometry { Point, Rect, Side }
 import ./ledger { Part }
@@ -71,6 +71,7 @@ pub spec fn is_within_reach(plan: Plan, policy: Policy, patch: Patch, part: Part
   (any room in plan.rooms { patch.wets(room.box) and lies_in(part, room) })
     or (any room in whole_rooms(plan, rooms_to_finish(plan, policy, patch)) { lies_in(part, room) })
     or (any room in same_floor(plan, spreading_rooms(plan, policy, patch)) { lies_in(part, room) })
+    or (any room in closets_to_finish(plan, policy, patch) { lies_in(part, room) })
 }
 
 spec fn lies_in(part: Part, room: Room) -> Bool {
@@ -161,6 +162,47 @@ pub fn spreading_rooms(plan: Plan, policy: Policy, patch: Patch) -> List<Room> {
   )
 }
 
+// F4 takes the closets of a room whose whole floor is replaced.
+pub fn closets(plan: Plan, policy: Policy, patch: Patch) -> List<Part> {
+  claim every part in result {
+    part.surface == :floor and is_within_reach(plan, policy, patch, part)
+  }
+
+  claim every part in result { is_on_plan(plan, part) }
+
+  claim every room in closets_to_finish(plan, policy, patch) {
+    every point: Point {
+      if can_be_floored(plan, policy, point) and room.box.has(point) {
+        result.any(it => it.area.has(point))
+      }
+    }
+  }
+
+  closets_to_finish(plan, policy, patch)
+    .flat_map(room => flooring_in(plan, policy, patch, room, room.box))
+}
+
+// Only F2's rooms matter here, since F3 has already gone through each doorway that F4 could.
+pub fn closets_to_finish(plan: Plan, policy: Policy, patch: Patch) -> List<Room> {
+  // A large room's parts are slow to find, and only matter if there's a closet.
+  if not plan.rooms.any(it => it.is_closet) { return [] }
+  closets_off(plan, whole_rooms(plan, rooms_to_finish(plan, policy, patch)))
+}
+
+// Every part of each closet that's one doorway from these rooms.
+pub fn closets_off(plan: Plan, rooms: [Room]) -> List<Room> {
+  whole_rooms(plan, plan.rooms.filter(to => rooms.any(from => is_closet_of(plan, from, to))))
+}
+
+fn is_closet_of(plan: Plan, from: Room, to: Room) -> Bool {
+  to.is_closet and from.box.abuts(to.box) and plan.openings.any(it => leads_to_closet(it, from, to))
+}
+
+// As for any flooring, the same floor has to continue unbroken.
+fn leads_to_closet(opening: Opening, from: Room, to: Room) -> Bool {
+  to.is_closet and opening.kind == :doorway and carries_floor(opening, from, to)
+}
+
 // An opening that new flooring passes through, and the way that it's heading.
 pub data Crossing { opening: Opening, heading: Side }
 
@@ -192,6 +234,7 @@ pub fn new_flooring(plan: Plan, policy: Policy, patch: Patch) -> List<Part> {
   wet_floor(plan, policy, patch)
     + rest_of_room(plan, policy, patch)
     + continuous(plan, policy, patch)
+    + closets(plan, policy, patch)
 }
 
 // New flooring is cut around dry built-ins, unless the company lays it under them.

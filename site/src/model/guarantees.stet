@@ -242,7 +242,7 @@ proof fn pulled_for(
   claim if scope.asked_by(plan, policy, patch, pulling) returns pulled {
     pulled.has(cabinets.removal(cabinet))
   } by {
-    prove if part.surface == :floor { rule is :wet_floor | :rest_of_room | :continuous }
+    prove if part.surface == :floor { rule is :wet_floor | :rest_of_room | :continuous | :closets }
     prove if part.surface == :floor { flooring.new_flooring(plan, policy, patch).has(part) }
     cases rule
   }

@@ -4,12 +4,58 @@ import random { Rng }
 import ./faults
 import ./geometry { Rect, Run, Side, Span, opposite, rect }
 import ./job { Job }
-import ./plan { Cabinet, CabinetKind, Condition, Finish, Opening, Patch, Plan, Room, WetWall }
+import ./plan {
+  Cabinet, CabinetKind, Condition, Finish, Opening, OpeningKind, Patch, Plan, Room, WetWall,
+}
 import ./policy { FloorTerms, Inches, Matching, Painting, Policy, Price, Reach, Usd }
 
 pub fn drawn_job(seed: Int) -> Job {
   var rng = random.new(seed)
-  Job { title: "", plan: drawn_plan(edit rng), policy: drawn_policy(edit rng) }
+  var house = drawn_plan(edit rng)
+  settings = drawn_policy(edit rng)
+  add_closets(edit rng, edit house, settings)
+  Job { title: "", plan: house, policy: settings }
+}
+
+// F4 only has lines where a floor stops at a doorway, which is rare by chance. So a wet room with
+// such a floor has a closet built on.
+fn add_closets(edit rng: Rng, edit house: Plan, settings: Policy) {
+  for edit room in house.rooms { room.is_closet = rng.chance(0.4) }
+  wet = house.rooms.filter(room => {
+    settings.terms(room.finish).reach == :whole_room and house.patches.any(it => it.wets(room.box))
+  })
+
+  var from = rng.choice(wet) else return
+
+  // Room 8 is beyond that closet, or is another part of it.
+  for id in 7..=8 {
+    for side in rng.sample(Side.all, 4) {
+      wall = from.box.edge(side)
+      span = stretch_of(edit rng, wall.span, 36)
+      closet = Room {
+        ..from,
+        id,
+        name: "Room {id}",
+        box: from.box.band(side, span.resized(30), -24, 0),
+        is_closet: id == 7 or rng.chance(0.5),
+      }
+
+      kind = if id == 7 or rng.chance(0.5) { OpeningKind.doorway } else { OpeningKind.open }
+      way_in = Opening {
+        id: id + 20,
+        run: Run { ..wall, span },
+        kind,
+        has_threshold: rng.chance(0.1),
+      }
+
+      add_if_it_fits(edit house, it => {
+        it.rooms.push(closet)
+        it.openings.push(way_in)
+      })
+    }
+
+    from = house.room(id) else return
+  }
 }
 
 fn drawn_plan(edit rng: Rng) -> Plan {

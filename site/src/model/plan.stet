@@ -10,7 +10,14 @@ pub table Finish | label: Str {
   tile           | "Tile"
 }
 
-pub data Room { key id: Int, name: Text, box: Rect, finish: Finish = :hardwood, ceiling: Int = 96 }
+pub data Room {
+  key id: Int,
+  name: Text,
+  box: Rect,
+  finish: Finish = :hardwood,
+  ceiling: Int = 96,
+  is_closet: Bool = false,
+}
 
 pub const door_height = 80
 const least_join = 12

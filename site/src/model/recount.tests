@@ -121,7 +121,11 @@ fn terms_in(settings: Policy, room: Room) -> policy.FloorTerms {
 
 // The rooms that a rule on flooring gets to.
 fn Site.rooms_under(self, patch: Patch, rule: Rule) -> List<Room> {
-  var rooms = @house.rooms.filter(room => {
+  if rule == :closets {
+    return @closets_off(@rooms_under(patch, :rest_of_room) + @rooms_under(patch, :continuous))
+  }
+
+  rooms = @house.rooms.filter(room => {
     reach = terms_in(@settings, room).reach
     is_any_wet(patch, room.box)
       and (rule == :wet_floor
@@ -129,11 +133,14 @@ fn Site.rooms_under(self, patch: Patch, rule: Rule) -> List<Room> {
         or (rule == :rest_of_room and reach == :whole_room))
   })
 
-  if rule == :wet_floor { return rooms }
+  if rule == :wet_floor { rooms } else { @spread(rooms, rule == :continuous) }
+}
+
+fn Site.spread(self, take rooms: List<Room>, passes_doorways: Bool) -> List<Room> {
   for _ in @house.rooms {
     for post in @posts {
       opening = post.opening else continue
-      if opening.has_threshold or (rule == :rest_of_room and opening.kind == :doorway) { continue }
+      if opening.has_threshold or (opening.kind == :doorway and not passes_doorways) { continue }
       next = @house.rooms.first_where(it => is_in(it.box, post.outside)) else continue
       if not rooms.has(post.room) or next.finish != post.room.finish or rooms.has(next) { continue }
       if @is_wide_enough(opening, post.room, next) { rooms.push(next) }
@@ -141,6 +148,20 @@ fn Site.rooms_under(self, patch: Patch, rule: Rule) -> List<Room> {
   }
 
   rooms
+}
+
+// Takes one step out of each doorway, and then goes only where there's no wall.
+fn Site.closets_off(self, rooms: [Room]) -> List<Room> {
+  var entered = List<Room>()
+  for post in @posts {
+    opening = post.opening else continue
+    if opening.kind != :doorway or opening.has_threshold or not rooms.has(post.room) { continue }
+    next = @house.rooms.first_where(it => is_in(it.box, post.outside)) else continue
+    if not next.is_closet or next.finish != post.room.finish or entered.has(next) { continue }
+    if @is_wide_enough(opening, post.room, next) { entered.push(next) }
+  }
+
+  @spread(entered, false)
 }
 
 fn Site.is_wide_enough(self, opening: Opening, from: Room, to: Room) -> Bool {
@@ -244,7 +265,7 @@ fn Asked.highest_cut(self, at: Int) -> Int { @cuts.map((_, heights) => heights[a
 
 fn Site.asked_by(self, patch: Patch) -> Asked {
   var asked = Asked {}
-  for rule in [Rule.wet_floor, :rest_of_room, :continuous] {
+  for rule in [Rule.wet_floor, :rest_of_room, :continuous, :closets] {
     asked.floor[rule] = @floor_under(patch, rule)
   }
 

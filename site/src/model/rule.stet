@@ -4,6 +4,7 @@ pub table Rule    | code: Str | title: Str {
   wet_floor       | "F1"      | "Wet flooring"
   rest_of_room    | "F2"      | "Finish the room"
   continuous      | "F3"      | "Continuous floor"
+  closets         | "F4"      | "Closets"
   flood_cut       | "W1"      | "Flood cut"
   wicking         | "W2"      | "Wicking"
   far_side        | "W3"      | "Far side of the wall"

@@ -30,6 +30,7 @@ pub fn asked_by(plan: Plan, policy: Policy, patch: Patch, rule: Rule) -> List<Pa
     :wet_floor => flooring.wet_floor(plan, policy, patch)
     :rest_of_room => flooring.rest_of_room(plan, policy, patch)
     :continuous => flooring.continuous(plan, policy, patch)
+    :closets => flooring.closets(plan, policy, patch)
     :flood_cut => wallboard.flood_cut(plan, policy, patch)
     :wicking => wallboard.wicking(plan, policy, patch)
     :far_side => wallboard.far_side(plan, policy, patch)

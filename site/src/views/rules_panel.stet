@@ -111,7 +111,7 @@ view Settings(rule: Rule, policy: Policy) {
         for choice in Painting.all { <option value={choice.name}>{choice.label}</option> }
       </select>
     </label>
-    :continuous | :under_cut | :wet_beneath | :blocks_cabinet | :blending => {}
+    :continuous | :closets | :under_cut | :wet_beneath | :blocks_cabinet | :blending => {}
   }
 }
 
