@@ -214,9 +214,13 @@ pub fn crossings(plan: Plan, policy: Policy) -> List<Crossing> {
     starts,
     (a, b) => a.box.abuts(b.box) and plan.openings.any(it => spreads_through(policy, it, a, b)),
   )
+  floored = reached + closets_off(plan, reached)
   plan.openings.filter_map(opening => {
-    beside = reached.filter(it => it.box.overlaps(opening.run.widened(1)))
-    from = try beside.first_where(a => beside.any(b => spreads_through(policy, opening, a, b)))
+    beside = floored.filter(it => it.box.overlaps(opening.run.widened(1)))
+    from = try beside.first_where(a => beside.any(b => {
+      spreads_through(policy, opening, a, b) or (reached.has(a) and leads_to_closet(opening, a, b))
+    }))
+
     Crossing {
       opening,
       heading: try Side.all.first_where(side => from.box.edge(side).overlaps(opening.run)),
@@ -224,7 +228,7 @@ pub fn crossings(plan: Plan, policy: Policy) -> List<Crossing> {
   })
 }
 
-// Whether F2 or F3 goes on through an opening, from a room whose whole floor is replaced.
+// Whether flooring goes on through an opening from any room whose whole floor is replaced.
 fn spreads_through(policy: Policy, opening: Opening, from: Room, to: Room) -> Bool {
   carries_floor(opening, from, to)
     and (opening.kind == :open or policy.terms(from.finish).reach == :to_threshold)

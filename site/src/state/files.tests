@@ -125,6 +125,22 @@ test "a sample that was saved before R1, R2 and paint keeps its total, from the 
   expect total(tab) == sample_total and saved_job(tab) == store.sample_job()
 }
 
+const sample_before_closets: [u8] = embed "sample-before-closets.json"
+
+test "a claim that was saved before F4 keeps its total and has no closets, and nor has the sample" {
+  tab = open_tab("/")
+  text = sample_before_closets.utf8_lossy().replace("14 Alder Lane (sample)", "Okafor")
+  if each(true, false) {
+    tab.store(:unsent, "repair-scope", text)
+    tab.reload()
+  } else {
+    open_text(tab, text)
+  }
+
+  expect tab.value("Claim") == "Okafor" and total(tab) == "$8,172.50"
+  expect saved_job(tab)?.plan == sample.house() and not sample.house().rooms.any(it => it.is_closet)
+}
+
 test "taking a file's rules warns that the company's own are replaced" {
   tab = open_job(Job { ..store.sample_job(), policy: Policy { cabinet_price: 200.00 } })
   open_text(tab, json.encode(store.sample_job()))

@@ -82,6 +82,11 @@ view RoomFields(room: Room) {
     inches={room.ceiling}
     on.set={store.put(:room(Room { ..room, ceiling: value }))}
   />
+  <Switch
+    label="Closet"
+    is_on={room.is_closet}
+    on.set={store.put(:room(Room { ..room, is_closet: value }))}
+  />
   <div class="chips full" role="group" aria-label="In this room">
     for opening in store.plan.openings.filter(
       it => Side.all.any(side => room.box.edge(side).overlaps(it.run))

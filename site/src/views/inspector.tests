@@ -1,7 +1,7 @@
 import test_tabs { BrowserTab, css, open_tab }
-import ../model/fixtures { corner_kitchen }
+import ../model/fixtures { corner_kitchen, wet_bedroom }
 import ../model/job { Job }
-import ../model/policy { Policy }
+import ../model/policy { Policy, example_rules }
 import ../model/sample
 import ../steps {
   click_at, drag, lines_in, open_job, quantity, sample_total, saved_job, total, use_tool,
@@ -283,4 +283,46 @@ test "a Ruined cabinet that nothing would pull stays, and says why" {
   expect verdict(tab)
     == "It stays in place. It's marked Ruined, but R1 leaves it, since it isn't in water, on new flooring or in the way of work on a wall."
   expect total(tab) == sample_total
+}
+
+// The Walk-in is selected, and isn't marked yet.
+fn open_bedroom() -> BrowserTab {
+  var house = wet_bedroom()
+  house.rooms[1].is_closet = false
+  tab = open_job(Job { title: "", plan: house, policy: example_rules })
+  choose(tab, "Walk-in")
+  tab
+}
+
+test "a closet that's marked gets its line and its arrow, is saved, and is one step for Undo" {
+  tab = open_bedroom()
+  expect total(tab) == "$540.00" and not tab.is_checked("Closet")
+  expect tab.count(css("#plan .arrow")) == 0
+  tab.click("Closet")
+  expect lines_in(tab, 2) == ["Replace carpet A Puddle F4 Closets 30 SF × $4.50 $135.00"]
+  expect total(tab) == "$675.00" and tab.attribute(css("#plan .arrow"), "data-heading") == "east"
+  tab.click("Undo")
+  expect total(tab) == "$540.00" and not tab.is_checked("Closet")
+  tab.click("Redo")
+  tab.reload()
+  expect total(tab) == "$675.00" and saved_job(tab)?.plan == wet_bedroom()
+  choose(tab, "Walk-in")
+  tab.click("Closet")
+  expect total(tab) == "$540.00"
+}
+
+test "a closet's line lights up its floor, leads to F4, and is in the CSV and the report" {
+  tab = open_bedroom()
+  tab.click("Closet")
+  tab.hover(css("tbody tr", showing: "F4"))
+  expect tab.attribute(css("#plan .traced"), "d") == "M144 0H204V72H144Z"
+  tab.click(css(".cause button", showing: "F4"))
+  expect tab.texts(css("#rule-continuous + #rule-closets h3")) == ["F4 Closets $135.00"]
+  tab.click("File")
+  tab.click("Export estimate as CSV")
+  expect tab.downloads()[0].text().replace("\"", "").lines().last()
+    == "Walk-in,Replace carpet,A Puddle,F4 Closets,30.00,SF,4.50,135.00"
+  tab.click("Report")
+  expect lines_in(tab, 2) == ["Replace carpet A Puddle F4 Closets 30 SF × $4.50 $135.00"]
+  expect tab.texts(css(".rules-applied b")).last() == "F4 Closets."
 }
