@@ -203,17 +203,21 @@ fn leads_to_closet(opening: Opening, from: Room, to: Room) -> Bool {
   to.is_closet and opening.kind == :doorway and carries_floor(opening, from, to)
 }
 
+// The rooms whose whole floor F2 or F3 takes for any patch, with the nearest to the water first.
+pub fn finished_rooms(plan: Plan, policy: Policy) -> List<Room> {
+  chain.reachable(
+    plan.rooms,
+    plan.patches.flat_map(patch => rooms_to_finish(plan, policy, patch)),
+    (a, b) => a.box.abuts(b.box) and plan.openings.any(it => spreads_through(policy, it, a, b)),
+  )
+}
+
 // An opening that new flooring passes through, and the way that it's heading.
 pub data Crossing { opening: Opening, heading: Side }
 
 // Each opening that some patch's flooring spreads through, for the plan to draw.
 pub fn crossings(plan: Plan, policy: Policy) -> List<Crossing> {
-  starts = plan.patches.flat_map(patch => rooms_to_finish(plan, policy, patch))
-  reached = chain.reachable(
-    plan.rooms,
-    starts,
-    (a, b) => a.box.abuts(b.box) and plan.openings.any(it => spreads_through(policy, it, a, b)),
-  )
+  reached = finished_rooms(plan, policy)
   floored = reached + closets_off(plan, reached)
   plan.openings.filter_map(opening => {
     beside = floored.filter(it => it.box.overlaps(opening.run.widened(1)))

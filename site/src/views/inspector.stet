@@ -1,5 +1,6 @@
 // The measurements and settings of whatever is selected.
 import icons { Icon }
+import ../editing/closet_wording
 import ../editing/reshaping
 import ../editing/things { Thing }
 import ../editing/wording
@@ -87,6 +88,9 @@ view RoomFields(room: Room) {
     is_on={room.is_closet}
     on.set={store.put(:room(Room { ..room, is_closet: value }))}
   />
+  if closet_wording.describe(store.repair, room) is some(verdict) {
+    <p class="verdict full">{verdict}</p>
+  }
   <div class="chips full" role="group" aria-label="In this room">
     for opening in store.plan.openings.filter(
       it => Side.all.any(side => room.box.edge(side).overlaps(it.run))

@@ -326,3 +326,17 @@ test "a closet's line lights up its floor, leads to F4, and is in the CSV and th
   expect lines_in(tab, 2) == ["Replace carpet A Puddle F4 Closets 30 SF × $4.50 $135.00"]
   expect tab.texts(css(".rules-applied b")).last() == "F4 Closets."
 }
+
+test "a closet's panel follows the reach of its floor" {
+  tab = open_bedroom()
+  expect tab.count(css(".verdict")) == 0
+  tab.click("Closet")
+  expect verdict(tab) == "Its floor is replaced for patch A, under F4: closets."
+  tab.click("Company rules")
+  tab.type("Reach of Carpet", "Wet area only")
+  expect verdict(tab) == "Its floor stays. Carpet is set to Wet area only."
+  expect total(tab) == "$72.00" and tab.count(css("#plan .arrow")) == 0
+  tab.type("Reach of Carpet", "To next threshold")
+  expect verdict(tab) == "Its floor is replaced for patch A, under F3: continuous floor."
+  expect total(tab) == "$675.00"
+}
