@@ -184,6 +184,14 @@ pub fn closets(plan: Plan, policy: Policy, patch: Patch) -> List<Part> {
 
 // Only F2's rooms matter here, since F3 has already gone through each doorway that F4 could.
 pub fn closets_to_finish(plan: Plan, policy: Policy, patch: Patch) -> List<Room> {
+  spec finished = whole_rooms(plan, rooms_to_finish(plan, policy, patch))
+
+  // It enters a closet from one of F2's rooms, and goes on only into that closet's other parts.
+  claim every i, room in result {
+    finished.any(from => is_closet_of(plan, from, room))
+      or result[..i].any(earlier => are_one_room(plan, earlier, room))
+  }
+
   // A large room's parts are slow to find, and only matter if there's a closet.
   if not plan.rooms.any(it => it.is_closet) { return [] }
   closets_off(plan, whole_rooms(plan, rooms_to_finish(plan, policy, patch)))
@@ -194,7 +202,14 @@ pub fn closets_off(plan: Plan, rooms: [Room]) -> List<Room> {
   whole_rooms(plan, plan.rooms.filter(to => rooms.any(from => is_closet_of(plan, from, to))))
 }
 
-fn is_closet_of(plan: Plan, from: Room, to: Room) -> Bool {
+pub fn is_closet_of(plan: Plan, from: Room, to: Room) -> Bool {
+  claim result
+    == (to.is_closet
+      and from.finish == to.finish
+      and plan.openings.any(
+        it => it.joins(from, to) and it.kind == :doorway and not it.has_threshold
+      ))
+
   to.is_closet and from.box.abuts(to.box) and plan.openings.any(it => leads_to_closet(it, from, to))
 }
 

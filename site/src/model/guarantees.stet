@@ -83,8 +83,18 @@ pub proof fn no_part_of_a_room_is_left(
     Rule.rest_of_room
   }
 
+  is_covered(plan, policy, patch, rule, spot)
+}
+
+pub proof fn is_covered(plan: Plan, policy: Policy, patch: Patch, rule: Rule, spot: Spot) {
+  require plan.patches.has(patch)
+  require if scope.asked_by(plan, policy, patch, rule) returns parts {
+    parts.any(it => it.covers(spot))
+  }
+
+  claim if scope.of(plan, policy) returns ledger { ledger.includes(spot) }
+
   prove Rule.all.has(rule)
-  prove scope.asked_by(plan, policy, patch, rule).any(it => it.covers(spot))
 }
 
 proof fn is_reached(plan: Plan, policy: Policy, patch: Patch, row: [Room], at: Int) {
