@@ -1,10 +1,11 @@
 // What's true of closets, for every plan and all the company's settings.
 import ./flooring
-import ./geometry { Point }
+import ./geometry { Point, Rect }
 import ./guarantees
 import ./ledger { Spot }
 import ./plan { Patch, Plan, Room }
 import ./policy { Policy }
+import ./rule { Rule }
 import ./scope
 
 pub proof fn no_closet_means_no_change(plan: Plan, policy: Policy, patch: Patch) {
@@ -47,5 +48,288 @@ pub proof fn no_closet_is_left(
   } else {
     prove every i in 0..parts.size { under_f3.has(parts[i]) }
     guarantees.is_covered(plan, policy, patch, :continuous, spot)
+  }
+}
+
+spec fn is_twin(room: Room, twin: Room) -> Bool {
+  twin == room or twin == (Room { ..room, is_closet: true })
+}
+
+// It's the same plan, but for any number of rooms that are now marked as closets.
+spec fn marks_closets(before: Plan, after: Plan) -> Bool {
+  after.openings == before.openings
+    and after.cabinets == before.cabinets
+    and after.patches == before.patches
+    and (every room in before.rooms { after.rooms.any(it => is_twin(room, it)) })
+}
+
+spec fn has_twins_of(twins: [Room], after: Plan, rooms: [Room]) -> Bool {
+  every room in rooms {
+    every twin in after.rooms {
+      if is_twin(room, twin) { twins.has(twin) }
+    }
+  }
+}
+
+pub proof fn marking_takes_no_flooring_away(
+  before: Plan,
+  after: Plan,
+  policy: Policy,
+  point: Point,
+) {
+  spec spot = Spot { surface: :floor, point }
+
+  require marks_closets(before, after) and scope.of(before, policy).includes(spot)
+  require every patch in after.patches { flooring.new_flooring(after, policy, patch) returns _ }
+
+  claim scope.of(after, policy).includes(spot)
+
+  entry = scope.of(before, policy).entries.first_where(it => it.part.covers(spot)) else return
+  spec rule = entry.cause.rule
+  patch = before.patches.first_where(
+    it => scope.asked_by(before, policy, it, rule).any(part => part.contains(entry.part))
+  ) else return
+  prove scope.asked_by(before, policy, patch, rule).any(it => it.covers(spot))
+  is_still_asked(before, after, policy, patch, rule, spot)
+  guarantees.is_covered(after, policy, patch, rule, spot)
+}
+
+proof fn is_still_asked(
+  before: Plan,
+  after: Plan,
+  policy: Policy,
+  patch: Patch,
+  rule: Rule,
+  spot: Spot,
+) {
+  require marks_closets(before, after) and spot.surface == :floor
+  require scope.asked_by(before, policy, patch, rule).any(it => it.covers(spot))
+  claim if scope.asked_by(after, policy, patch, rule) returns parts {
+    parts.any(it => it.covers(spot))
+  }
+
+  prove rule is :wet_floor | :rest_of_room | :continuous | :closets
+
+  match rule {
+    :wet_floor => f1_keeps(before, after, policy, patch, spot)
+    :rest_of_room => f2_keeps(before, after, policy, patch, spot)
+    :continuous => f3_keeps(before, after, policy, patch, spot)
+    else => f4_keeps(before, after, policy, patch, spot)
+  }
+}
+
+proof fn f1_keeps(before: Plan, after: Plan, policy: Policy, patch: Patch, spot: Spot) {
+  require marks_closets(before, after)
+  require flooring.wet_floor(before, policy, patch).any(it => it.covers(spot))
+  claim if flooring.wet_floor(after, policy, patch) returns parts {
+    parts.any(it => it.covers(spot))
+  }
+
+  :floor(water) = patch.wet else return
+  room = before.rooms
+      .filter(it => patch.wets(it.box))
+      .first_where(
+        it => flooring.flooring_in(before, policy, patch, it, water.grown(policy.floor_margin))
+          .any(part => part.covers(spot))
+      )
+    else return
+  twin = after.rooms.first_where(it => is_twin(room, it)) else return
+  is_cut_alike(before, after, policy, patch, room, twin, water.grown(policy.floor_margin))
+}
+
+proof fn f2_keeps(before: Plan, after: Plan, policy: Policy, patch: Patch, spot: Spot) {
+  require marks_closets(before, after)
+  require flooring.rest_of_room(before, policy, patch).any(it => it.covers(spot))
+  claim if flooring.rest_of_room(after, policy, patch) returns parts {
+    parts.any(it => it.covers(spot))
+  }
+
+  parts_stay(
+    before,
+    after,
+    flooring.rooms_to_finish(before, policy, patch),
+    flooring.rooms_to_finish(after, policy, patch),
+  )
+  room = flooring.whole_rooms(before, flooring.rooms_to_finish(before, policy, patch)).first_where(
+    it => flooring.flooring_in(before, policy, patch, it, it.box).any(part => part.covers(spot))
+  ) else return
+  twin = after.rooms.first_where(it => is_twin(room, it)) else return
+  prove flooring.whole_rooms(after, flooring.rooms_to_finish(after, policy, patch)).has(twin)
+  is_cut_alike(before, after, policy, patch, room, twin, room.box)
+  prove flooring.flooring_in(after, policy, patch, twin, twin.box).any(it => it.covers(spot))
+}
+
+proof fn f3_keeps(before: Plan, after: Plan, policy: Policy, patch: Patch, spot: Spot) {
+  require marks_closets(before, after)
+  require flooring.continuous(before, policy, patch).any(it => it.covers(spot))
+  claim if flooring.continuous(after, policy, patch) returns parts {
+    parts.any(it => it.covers(spot))
+  }
+
+  floor_stays(
+    before,
+    after,
+    flooring.spreading_rooms(before, policy, patch),
+    flooring.spreading_rooms(after, policy, patch),
+  )
+  room = flooring.same_floor(before, flooring.spreading_rooms(before, policy, patch)).first_where(
+    it => flooring.flooring_in(before, policy, patch, it, it.box).any(part => part.covers(spot))
+  ) else return
+  twin = after.rooms.first_where(it => is_twin(room, it)) else return
+  prove flooring.same_floor(after, flooring.spreading_rooms(after, policy, patch)).has(twin)
+  is_cut_alike(before, after, policy, patch, room, twin, room.box)
+  prove flooring.flooring_in(after, policy, patch, twin, twin.box).any(it => it.covers(spot))
+}
+
+proof fn f4_keeps(before: Plan, after: Plan, policy: Policy, patch: Patch, spot: Spot) {
+  require marks_closets(before, after)
+  require flooring.closets(before, policy, patch).any(it => it.covers(spot))
+  claim if flooring.closets(after, policy, patch) returns parts { parts.any(it => it.covers(spot)) }
+
+  parts_stay(
+    before,
+    after,
+    flooring.rooms_to_finish(before, policy, patch),
+    flooring.rooms_to_finish(after, policy, patch),
+  )
+  closets_stay(
+    before,
+    after,
+    flooring.whole_rooms(before, flooring.rooms_to_finish(before, policy, patch)),
+    flooring.whole_rooms(after, flooring.rooms_to_finish(after, policy, patch)),
+  )
+  room = flooring.closets_to_finish(before, policy, patch).first_where(
+    it => flooring.flooring_in(before, policy, patch, it, it.box).any(part => part.covers(spot))
+  ) else return
+  twin = after.rooms.first_where(it => is_twin(room, it)) else return
+  prove flooring.closets_to_finish(after, policy, patch).has(twin)
+  is_cut_alike(before, after, policy, patch, room, twin, room.box)
+  prove flooring.flooring_in(after, policy, patch, twin, twin.box).any(it => it.covers(spot))
+}
+
+proof fn is_cut_alike(
+  before: Plan,
+  after: Plan,
+  policy: Policy,
+  patch: Patch,
+  room: Room,
+  twin: Room,
+  area: Rect,
+) {
+  require after.cabinets == before.cabinets and is_twin(room, twin)
+  claim flooring.flooring_in(after, policy, patch, twin, area)
+    == flooring.flooring_in(before, policy, patch, room, area)
+}
+
+proof fn closets_stay(before: Plan, after: Plan, rooms: [Room], twins: [Room]) {
+  require marks_closets(before, after) and rooms.all(it => before.rooms.has(it))
+  require has_twins_of(twins, after, rooms)
+  claim has_twins_of(flooring.closets_off(after, twins), after, flooring.closets_off(before, rooms))
+
+  entered = before.rooms.filter(to => rooms.any(from => flooring.is_closet_of(before, from, to)))
+  reentered = after.rooms.filter(to => twins.any(from => flooring.is_closet_of(after, from, to)))
+  prove every room in entered {
+    every twin in after.rooms {
+      if is_twin(room, twin) { reentered.has(twin) }
+    }
+  } by {
+    is_still_a_closet(before, after, rooms, twins, room)
+  }
+
+  parts_stay(before, after, entered, reentered)
+}
+
+proof fn is_still_a_closet(before: Plan, after: Plan, rooms: [Room], twins: [Room], closet: Room) {
+  require marks_closets(before, after) and rooms.all(it => before.rooms.has(it))
+  require has_twins_of(twins, after, rooms)
+  require rooms.any(from => flooring.is_closet_of(before, from, closet))
+  claim closet.is_closet and twins.any(from => flooring.is_closet_of(after, from, closet))
+
+  from = rooms.first_where(it => flooring.is_closet_of(before, it, closet)) else return
+  twin = after.rooms.first_where(it => is_twin(from, it)) else return
+  prove twins.has(twin) and flooring.is_closet_of(after, twin, closet)
+}
+
+proof fn parts_stay(before: Plan, after: Plan, starts: [Room], twins: [Room]) {
+  require marks_closets(before, after) and starts.all(it => before.rooms.has(it))
+  require has_twins_of(twins, after, starts)
+  claim has_twins_of(
+    flooring.whole_rooms(after, twins),
+    after,
+    flooring.whole_rooms(before, starts),
+  )
+
+  found = flooring.whole_rooms(before, starts)
+  refound = flooring.whole_rooms(after, twins)
+  prove every at in 0..found.size {
+    every twin in after.rooms {
+      if is_twin(found[at], twin) { refound.has(twin) }
+    }
+  } by {
+    follows(before, after, false, starts, found, refound, at)
+  }
+}
+
+proof fn floor_stays(before: Plan, after: Plan, starts: [Room], twins: [Room]) {
+  require marks_closets(before, after) and starts.all(it => before.rooms.has(it))
+  require has_twins_of(twins, after, starts)
+  claim has_twins_of(flooring.same_floor(after, twins), after, flooring.same_floor(before, starts))
+
+  found = flooring.same_floor(before, starts)
+  refound = flooring.same_floor(after, twins)
+  prove every at in 0..found.size {
+    every twin in after.rooms {
+      if is_twin(found[at], twin) { refound.has(twin) }
+    }
+  } by {
+    follows(before, after, true, starts, found, refound, at)
+  }
+}
+
+spec fn are_linked(plan: Plan, through_doorways: Bool, a: Room, b: Room) -> Bool {
+  if through_doorways {
+    flooring.is_unbroken(plan, a, b)
+  } else {
+    flooring.are_one_room(plan, a, b)
+  }
+}
+
+// Each link in a chain of rooms is still there between their twins.
+proof fn follows(
+  before: Plan,
+  after: Plan,
+  through_doorways: Bool,
+  starts: [Room],
+  found: [Room],
+  refound: [Room],
+  at: Int,
+) {
+  require marks_closets(before, after)
+    and found.all(it => before.rooms.has(it))
+    and 0 <= at < found.size
+  require has_twins_of(refound, after, starts)
+  require every i, room in found {
+    starts.has(room) or found[..i].any(it => are_linked(before, through_doorways, it, room))
+  }
+
+  require every reached in refound {
+    every room in after.rooms {
+      if are_linked(after, through_doorways, reached, room) { refound.has(room) }
+    }
+  }
+
+  claim every twin in after.rooms {
+    if is_twin(found[at], twin) { refound.has(twin) }
+  }
+
+  decreases at
+
+  if starts.has(found[at]) { return }
+  earlier =
+    found[..at].find_where(it => are_linked(before, through_doorways, it, found[at])) else return
+  follows(before, after, through_doorways, starts, found, refound, earlier)
+  from = after.rooms.first_where(it => is_twin(found[earlier], it)) else return
+  prove every twin in after.rooms {
+    if is_twin(found[at], twin) { are_linked(after, through_doorways, from, twin) }
   }
 }

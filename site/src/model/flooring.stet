@@ -261,7 +261,7 @@ pub fn new_flooring(plan: Plan, policy: Policy, patch: Patch) -> List<Part> {
 }
 
 // New flooring is cut around dry built-ins, unless the company lays it under them.
-fn flooring_in(plan: Plan, policy: Policy, patch: Patch, room: Room, area: Rect) -> List<Part> {
+pub fn flooring_in(plan: Plan, policy: Policy, patch: Patch, room: Room, area: Rect) -> List<Part> {
   claim every part in result { lies_in(part, room) }
   claim every point: Point {
     if is_wet(patch, point) and room.box.has(point) and area.has(point) {
