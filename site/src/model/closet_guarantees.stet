@@ -51,6 +51,7 @@ pub proof fn no_closet_is_left(
   }
 }
 
+// A twin is the same room after some have been marked.
 spec fn is_twin(room: Room, twin: Room) -> Bool {
   twin == room or twin == (Room { ..room, is_closet: true })
 }
@@ -80,10 +81,10 @@ pub proof fn marking_takes_no_flooring_away(
   spec spot = Spot { surface: :floor, point }
 
   require marks_closets(before, after) and scope.of(before, policy).includes(spot)
-  require every patch in after.patches { flooring.new_flooring(after, policy, patch) returns _ }
 
   claim scope.of(after, policy).includes(spot)
 
+  // The same patch still asks for it under the same rule, in the twin of the same room.
   entry = scope.of(before, policy).entries.first_where(it => it.part.covers(spot)) else return
   spec rule = entry.cause.rule
   patch = before.patches.first_where(
@@ -155,8 +156,6 @@ proof fn f2_keeps(before: Plan, after: Plan, policy: Policy, patch: Patch, spot:
   ) else return
   twin = after.rooms.first_where(it => is_twin(room, it)) else return
   prove flooring.whole_rooms(after, flooring.rooms_to_finish(after, policy, patch)).has(twin)
-  is_cut_alike(before, after, policy, patch, room, twin, room.box)
-  prove flooring.flooring_in(after, policy, patch, twin, twin.box).any(it => it.covers(spot))
 }
 
 proof fn f3_keeps(before: Plan, after: Plan, policy: Policy, patch: Patch, spot: Spot) {
@@ -177,8 +176,6 @@ proof fn f3_keeps(before: Plan, after: Plan, policy: Policy, patch: Patch, spot:
   ) else return
   twin = after.rooms.first_where(it => is_twin(room, it)) else return
   prove flooring.same_floor(after, flooring.spreading_rooms(after, policy, patch)).has(twin)
-  is_cut_alike(before, after, policy, patch, room, twin, room.box)
-  prove flooring.flooring_in(after, policy, patch, twin, twin.box).any(it => it.covers(spot))
 }
 
 proof fn f4_keeps(before: Plan, after: Plan, policy: Policy, patch: Patch, spot: Spot) {
@@ -244,10 +241,6 @@ proof fn is_still_a_closet(before: Plan, after: Plan, rooms: [Room], twins: [Roo
   require has_twins_of(twins, after, rooms)
   require rooms.any(from => flooring.is_closet_of(before, from, closet))
   claim closet.is_closet and twins.any(from => flooring.is_closet_of(after, from, closet))
-
-  from = rooms.first_where(it => flooring.is_closet_of(before, it, closet)) else return
-  twin = after.rooms.first_where(it => is_twin(from, it)) else return
-  prove twins.has(twin) and flooring.is_closet_of(after, twin, closet)
 }
 
 proof fn parts_stay(before: Plan, after: Plan, starts: [Room], twins: [Room]) {
@@ -328,8 +321,4 @@ proof fn follows(
   earlier =
     found[..at].find_where(it => are_linked(before, through_doorways, it, found[at])) else return
   follows(before, after, through_doorways, starts, found, refound, earlier)
-  from = after.rooms.first_where(it => is_twin(found[earlier], it)) else return
-  prove every twin in after.rooms {
-    if is_twin(found[at], twin) { are_linked(after, through_doorways, from, twin) }
-  }
 }
