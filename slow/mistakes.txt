@@ -215,7 +215,37 @@ A threshold ends the room for R2 and P2
   wrong: a.box.abuts(b.box) and plan.openings.any(it => not it.has_threshold and it.kind == :open
   by: model/recount.tests, agree with a recount
 
+A closet is taken past a threshold
+  in: model/flooring.stet
+  right: opening.kind == :doorway and carries_floor(opening, from, to)
+  wrong: opening.kind == :doorway and from.finish == to.finish and opening.joins(from, to)
+  by: a proof
+
+A closet's other parts are left
+  in: model/flooring.stet
+  right: whole_rooms(plan, plan.rooms.filter(to => rooms.any(from => is_closet_of(plan, from, to))))
+  wrong: plan.rooms.filter(to => rooms.any(from => is_closet_of(plan, from, to)))
+  by: model/recount.tests, agree with a recount
+
+A wet room loses its closet when it's marked as one
+  in: model/flooring.stet
+  right: rooms.any(from => is_closet_of(
+  wrong: rooms.any(from => not from.is_closet and is_closet_of(
+  by: model/closets.tests, takes no new flooring away
+
+An arrow leads back out of a closet
+  in: model/flooring.stet
+  right: (reached.has(a) and leads_to_closet(opening, a, b))
+  wrong: leads_to_closet(opening, b, a)
+  by: model/closets.tests, never leads back out
+
 # Mistakes in the page.
+
+A closet's panel explains the doorway from a dry room
+  in: editing/closet_wording.stet
+  right: .min_by(
+  wrong: .max_by(
+  by: editing/closet_wording.tests, what breaks the floor
 
 Every floor's price is saved as hardwood's
   in: views/rules_panel.stet
