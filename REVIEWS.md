@@ -33,3 +33,40 @@ Each of these was seen, and each looks deliberate.
 - **Handing it on:** the browser's own Print from the plan, and a CSV with quotes, a formula and a line break in its names.
 - **On 2,000 generated houses:** turning the plan, reordering what's on it and doubling every patch changed no total. Marking any room as a closet never lowered one or took flooring away, and each F4 line had its arrow and its panel.
 - **Size:** two rooms that fill the plan are priced right at the highest price for flooring. One edit took 0.08 s for 12 rooms with 12 closets, and 0.4 s for 30 with 30. It took 4 s for 60 open rooms with 60 closets, 180 cabinets, 60 patches and the widest rules.
+
+## 2027-01-09, a second review, at 49d1bfe
+
+This one looked at how a drag becomes a patch, at the wall view and at the page's state. It found one more bug. The code hasn't changed since the review above, so that one's bug is still open. Positions and rules are as above.
+
+### Bug
+
+**A wet floor snaps to the line of a wall anywhere in the house, and so goes under cabinets that the drag never reached.**
+
+- **Input.** Use a window of 1280 × 720, with the whole plan shown. A tile Kitchen from (0, 0) to (144, 120) has four 24" bases along its south wall, from x = 0 to 96, so their fronts are at y = 96. A carpeted Living room runs from (144, 0) to (420, 300), and a tile Bath from (420, 0) to (504, 102). There are no openings. Drag Wet floor from (24, 48) to (72, 94), which stops short of the bases.
+- **The right answer.** The bases are dry, so there's only 30 SF of tile, for $420.00. The same drag gives that if the Bath ends at y = 120. The size of a dry room that's 23' from the Kitchen shouldn't decide whether its cabinets are replaced. README.md doesn't say that a floor patch snaps at all.
+- **What it did.** It drew the patch to y = 102, in line with the Bath's south wall, and gave no notice. R1 and R2 replaced all four bases, and the total was **$2,824.00**. On a phone that's 390 pixels wide, a drag that stops at y = 90 does the same.
+- **Moving a patch does it too,** even at 1440 × 900. Take one from (24, 48) to (72, 96), at $420.00, and drag it a foot due east. It also goes 6" south, for $2,824.00.
+- **It can leave wet cabinets out.** End the Bath at y = 96, and drag to (72, 102), which is 6" under the bases. The patch stops at their fronts, for **$420.00** where $2,824.00 is right.
+
+The plan shows where the patch went, and typing its size puts it right.
+
+### For the owner to decide
+
+Each of these was seen, and each looks deliberate.
+
+1. **An inch of rounding can replace a run of cabinets.** Take that Kitchen alone, typed to 10' 2", so that the fronts are at y = 98. A drag from (24, 60) to (48, 98) is rounded to 99, and gives $2,583.62 where it would be $233.38. An inch into a room gets a warning, but an inch under a cabinet doesn't.
+2. **Typing a room's exact size can cut it off from the next.** Two hardwood rooms of 12' by 10' are side by side with a 36" doorway, and the west one is wet, for $3,533.00. Type 11' 11" for the west one. The doorway stays with the east one, which leaves the estimate, and it's $1,774.53, with no notice.
+3. **A moved room leaves its water behind if the patch passes under a wall.** A hardwood room of 12' by 10', with a patch from (-3, 48) to (36, 72), is $1,786.00. Drag the room 4' east, and it's $0.00, with no notice.
+4. **On a phone, scrolling from the wall view wets the wall,** even with Select in hand. One swipe up from it in the sample didn't scroll, but added a patch that's wet to the ceiling, for $8,530.10 in place of $8,172.50. A mouse drag in the blank space beside the wall adds one too.
+5. **Away from a corner, a wet wall goes on the side where the drag began.** In the sample, a drag from (20, 192) on the wall's line to (70, 186) in the Bath wets the Bedroom. README.md's limits allow that, but its "Using it" says that it goes on the side that most of the drag is on.
+6. **No wall cabinet can hang over a refrigerator.** It's refused with "Cabinets can't overlap", so R2 at Whole room can't price that one. README.md says that a wall cabinet may hang over a lower one.
+7. **Undo keeps 200 steps, and each press of an arrow is one.** After 200 nudges, a claim that was replaced can't be brought back. README.md gives no limit.
+
+### What was tried
+
+All of it was in Chromium, on the built page.
+
+- **15 random sessions of 130 actions,** with drags, fields, switches, rules, deleting and Undo. After each action the rows, the rooms and the patches each added up to the total. Undoing everything gave the sample, and Redo and a reload each gave the last estimate and plan. Nothing threw an error.
+- **200 generated houses, opened as files,** with closets, thresholds, built-ins and overlapping patches. Each room's flooring matched a separate count of square inches.
+- **Doing it twice:** double clicks on each entry in the lists and on Replace, and opening one file again. None made a change that wasn't asked for.
+- **The rest:** a German browser's numbers, a file with a byte order mark, storage turned off, which warns, and the report as a three-page PDF from dark mode. One room of 241 lines shows them all, in the report too. An edit took 0.2 s with 100 patches on the sample house.
