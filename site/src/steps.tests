@@ -2,12 +2,19 @@
 import json
 import test_tabs { BrowserTab, css, open_tab }
 import ./model/job { Job }
+import ./model/plan { Plan }
+import ./model/policy { example_rules }
 
 pub fn open_job(job: Job) -> BrowserTab {
   tab = open_tab("/")
   tab.store(:unsent, "repair-scope", json.encode(job))
   tab.reload()
   tab
+}
+
+// Opens a plan under the rules that a new page starts with.
+pub fn open_plan(house: Plan) -> BrowserTab {
+  open_job(Job { title: "", plan: house, policy: example_rules })
 }
 
 pub fn saved_job(tab: BrowserTab) -> Job? {
@@ -32,6 +39,13 @@ pub fn click_at(tab: BrowserTab, x: Int, y: Int) {
 }
 
 pub fn use_tool(tab: BrowserTab, label: Str) { tab.click(css(".toolbox button", text: label)) }
+
+pub fn choose(tab: BrowserTab, name: Str) { tab.click(css(".contents button", showing: name)) }
+
+pub fn enter(tab: BrowserTab, field: Str, text: Str) {
+  tab.type(field, text)
+  tab.press("enter")
+}
 
 pub fn quantity(tab: BrowserTab, trade: Str) -> Text {
   tab.texts(css(".totals [data-trade={trade}] dd")).join("")

@@ -45,6 +45,25 @@ pub fn corner_kitchen(gap: Int) -> Plan {
   }
 }
 
+// A tile kitchen of 12 by 10 feet, with four bases along its south wall, whose fronts are at
+// y = 96. A living room lies between it and a bath, which ends at y = `bath_end`.
+pub fn kitchen_far_from_bath(bath_end: Int) -> Plan {
+  Plan {
+    rooms: [
+      Room { id: 1, name: "Kitchen", box: rect(0, 0, 144, 120), finish: :tile },
+      Room { ..carpeted(2, rect(144, 0, 276, 300)), name: "Living room" },
+      Room { id: 3, name: "Bath", box: rect(420, 0, 84, bath_end), finish: :tile },
+    ],
+    cabinets: List.filled_by(4, i => Cabinet {
+      id: 21 + i,
+      room: 1,
+      kind: :base,
+      box: rect(24 * i, 96, 24, 24),
+      back: :south,
+    }),
+  }
+}
+
 // A tile den of 12 by 10 feet, with a doorway in its north wall, which is wet to the west of that.
 pub fn wet_den() -> Plan {
   Plan {

@@ -4,17 +4,10 @@ import ../model/job { Job }
 import ../model/policy { Policy, example_rules }
 import ../model/sample
 import ../steps {
-  click_at, drag, lines_in, open_job, quantity, sample_total, saved_job, total, use_tool,
+  choose, click_at, drag, enter, lines_in, open_job, quantity, sample_total, saved_job, total, use_tool,
 }
 
 with test_tabs
-
-fn choose(tab: BrowserTab, name: Str) { tab.click(css(".contents button", showing: name)) }
-
-fn enter(tab: BrowserTab, field: Str, text: Str) {
-  tab.type(field, text)
-  tab.press("enter")
-}
 
 fn verdict(tab: BrowserTab) -> Text { tab.texts(css(".verdict")).join("") }
 

@@ -1,10 +1,12 @@
 import test_tabs { BrowserTab, css, open_tab }
-import ../model/fixtures { l_shape }
-import ../model/geometry { Run, Span }
+import ../model/fixtures { kitchen_far_from_bath, l_shape, puddle }
+import ../model/geometry { Run, Span, rect }
 import ../model/job { Job }
+import ../model/plan { Plan }
 import ../model/policy { Policy }
 import ../steps {
-  click_at, drag, hold, lines_in, open_job, quantity, sample_total, saved_job, total, use_tool,
+  choose, click_at, drag, enter, hold, lines_in, open_job, open_plan, quantity, sample_total,
+  saved_job, total, use_tool,
 }
 
 with test_tabs
@@ -254,4 +256,38 @@ test "a doorway that's slid to the end of its wall stays in it, and one that's p
   drag(tab, from, to)
   expect (saved_job(tab)?.plan.openings else []).first_where(it => it.id == id)?.run == run
   expect total(tab) == sum
+}
+
+test "a wet floor stops short of the bases or goes under them as it was dragged, whatever a far bath's size" {
+  set_time_limit(120s)
+  (window, bath_end, to, sum) = each(
+    ((1280, 720), 102, 94, "$420.00"),
+    ((390, 800), 102, 90, "$420.00"),
+    ((1280, 720), 96, 102, "$2,824.00"),
+  )
+  tab = open_plan(kitchen_far_from_bath(bath_end))
+  tab.resize(window.0, window.1)
+  use_tool(tab, "Wet floor")
+  drag(tab, (24, 48), (72, to))
+  expect total(tab) == sum
+}
+
+test "a wet floor that's dragged along the bases' fronts stays out from under them" {
+  tab = open_plan(Plan { ..kitchen_far_from_bath(102), patches: [puddle(1, rect(24, 48, 48, 48))] })
+  tab.resize(1440, 900)
+  drag(tab, (48, 72), (60, 72))
+  expect saved_job(tab)?.plan.patches == [puddle(1, rect(36, 48, 48, 48))]
+  expect total(tab) == "$420.00"
+}
+
+test "a wet floor that's drawn up to the bases' fronts isn't rounded under them" {
+  var house = kitchen_far_from_bath(102)
+  house.rooms.truncate(1)
+  tab = open_plan(house)
+  tab.resize(1440, 900)
+  choose(tab, "Kitchen")
+  enter(tab, "North–south", `10' 2"`)
+  use_tool(tab, "Wet floor")
+  drag(tab, (24, 60), (48, 98))
+  expect total(tab) == "$233.38"
 }
