@@ -2,8 +2,9 @@
 import ../model/faults { least_room, least_size }
 import ../model/geometry { Axis, Point, Rect, Run, Side, Span }
 import ../model/plan { Cabinet, Opening, Patch, Plan, Room, Wet, WetWall }
-import ./snapping { Magnet, Pointer, fine_step, foot, room_step }
+import ./snapping { Magnet, Pointer, fine_step, foot, inch, room_step }
 import ./things { Thing }
+import ./water
 
 // Which ends of a span are held.
 pub type End = neither | from | to | both
@@ -46,15 +47,16 @@ pub fn Pull.apply_within(self, span: Span, axis: Axis, bounds: Rect) -> Span {
 }
 
 pub fn reshaped(plan: Plan, thing: Thing, pull: Pull) -> Thing? {
-  walls = snapping.walls_except(plan, thing.id())
   match thing {
-    :room(room) =>
+    :room(room) => {
+      walls = snapping.walls_except(plan, room.id)
       :room(Room { ..room, box: pull.apply_to_box(room.box, walls, room_step, least_room) })
+    }
     :opening(opening) => :opening(try reshaped_opening(plan, opening, pull))
     :cabinet(cabinet) => :cabinet(try reshaped_cabinet(plan, cabinet, pull))
     :patch(patch) => {
       wet: Wet = match patch.wet {
-        :floor(box) => :floor(pull.apply_to_box(box, walls, fine_step, least_size))
+        :floor(box) => :floor(reshaped_water(plan, box, pull))
         :wall(on_wall) => {
           room = try plan.room(on_wall.room)
           :wall(WetWall {
@@ -67,6 +69,12 @@ pub fn reshaped(plan: Plan, thing: Thing, pull: Pull) -> Thing? {
       :patch(Patch { ..patch, wet })
     }
   }
+}
+
+fn reshaped_water(plan: Plan, box: Rect, pull: Pull) -> Rect {
+  dragged = pull.apply_to_box(box, [], inch, least_size)
+  snapped = pull.apply_to_box(box, water.guides(plan, dragged), fine_step, least_size)
+  water.settled(plan, dragged, dragged, snapped, keeps_size: pull.grip == whole)
 }
 
 fn reshaped_opening(plan: Plan, opening: Opening, pull: Pull) -> Opening? {

@@ -4,6 +4,7 @@ import ../model/plan { Cabinet, Plan, Room }
 
 pub const room_step = 6
 pub const fine_step = 3
+pub const inch = 1
 pub const foot = 12
 
 // `slack` is how many inches count as near, at the present zoom.

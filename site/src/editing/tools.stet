@@ -1,9 +1,10 @@
 // What each tool draws, given where the pointer went down and where it is now.
 import ../model/faults { least_room, least_size }
-import ../model/geometry { Point, Rect, Run, Span, rect }
+import ../model/geometry { Point, Rect, Run, Span }
 import ../model/plan { Cabinet, CabinetKind, Opening, Patch, Plan, Room, Wet, WetWall }
-import ./snapping { Magnet, Pointer, Wall, fine_step, room_step }
+import ./snapping { Magnet, Pointer, Wall, fine_step, inch, room_step }
 import ./things { Thing }
+import ./water
 
 pub type Tool = select | wet_floor | wet_wall | room | opening | cabinet
 
@@ -29,7 +30,8 @@ pub fn drawn(plan: Plan, tool: Tool, kind: CabinetKind, start: Point, pointer: P
       })))
     }
     :room => {
-      box = box_between(plan, start, pointer, room_step, least_room, usual_room)
+      walls = plan.rooms.map(it => it.box)
+      box = box_between(walls, start, pointer, room_step, least_room, usual_room)
       :room(Room { id, name: unused_name("Room", plan.rooms.map(it => it.name)), box })
     }
     :opening => {
@@ -75,14 +77,13 @@ fn unused_name(word: Str, taken: [Text]) -> Text {
 }
 
 fn box_between(
-  plan: Plan,
+  walls: [Rect],
   start: Point,
   pointer: Pointer,
   step: Int,
   least: Int,
   usual: Int,
 ) -> Rect {
-  walls = plan.rooms.map(it => it.box)
   length = if start == pointer.point { usual } else { least }
   Rect(
     Magnet.between(walls, :x, pointer.slack, step).stretch(start.x, pointer.point.x, least, length),
@@ -90,11 +91,22 @@ fn box_between(
   )
 }
 
-// A click or a thin drag is made larger than it was drawn, and that mustn't take it through a wall.
 fn water_between(plan: Plan, start: Point, pointer: Pointer) -> Rect {
-  box = box_between(plan, start, pointer, fine_step, least_size, usual_patch)
-  ends = [start, pointer.point].map(it => rect(it.x, it.y, 0, 0))
-  room = plan.rooms.first_where(room => ends.all(it => room.box.contains(it))) else return box
+  dragged = Rect.between(start, pointer.point)
+  unsnapped =
+    kept_in_room(plan, dragged, box_between([], start, pointer, inch, least_size, usual_patch))
+  walls = water.guides(plan, unsnapped)
+  snapped = kept_in_room(
+    plan,
+    dragged,
+    box_between(walls, start, pointer, fine_step, least_size, usual_patch),
+  )
+  water.settled(plan, dragged, unsnapped, snapped, keeps_size: start == pointer.point)
+}
+
+// A click or a thin drag is made larger than it was drawn, and that mustn't take it through a wall.
+fn kept_in_room(plan: Plan, dragged: Rect, box: Rect) -> Rect {
+  room = plan.rooms.first_where(it => it.box.contains(dragged)) else return box
   Rect(box.x.slid_into(room.box.x), box.y.slid_into(room.box.y))
 }
 

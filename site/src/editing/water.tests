@@ -1,9 +1,8 @@
 // Drags of water over the floor, however they're made, against what the hand did.
 import random { Rng }
-import ../model/fixtures { puddle }
-import ../model/geometry { Point, Rect, Span }
+import ../model/fixtures { kitchen_far_from_bath, puddle }
+import ../model/geometry { Point, rect }
 import ../model/houses { drawn_job }
-import ../model/plan { Plan }
 import ./drags { Drag }
 import ./reshaping { End, Grip, whole }
 import ./snapping { Pointer }
@@ -100,4 +99,56 @@ test "a room that a drag of water doesn't touch has no say in where it goes" (
     nearby.house.rooms.retain(it => depth_in(gesture.dragged, it.box) >= 0)
     expect gesture.water(slack) == nearby.water(slack)
   }
+}
+
+test "with no cabinet to stop it, each edge that's drawn near a wall of a room that it touches goes to one" (
+  seed: u32,
+) {
+  for gesture in gestures(seed).filter(it => it.drag is :draw(_, _, _)) {
+    (dragged, bare) = (gesture.dragged, Plan { ..gesture.house, cabinets: [] })
+    water = Gesture { ..gesture, house: bare }.water(4)
+    rooms = bare.rooms.filter(it => depth_in(dragged, it.box) >= 0)
+    lines = rooms.flat_map(it => [it.box.x.from, it.box.x.to])
+    if dragged.x.length() < 14 { continue }  // Otherwise the least size may hold an edge back.
+    for (was, now) in [(dragged.x.from, water.x.from), (dragged.x.to, water.x.to)] {
+      if lines.any(it => (it - was).abs() <= 4) {
+        expect lines.has(now)
+      } else {
+        expect now % 3 == 0
+      }
+    }
+  }
+}
+
+// The kitchen's west wall is at x = 0, its north wall at y = 0, and its bases' fronts at y = 98.
+fn drawn_in_kitchen(from: (Int, Int), to: (Int, Int), slack: Int) -> Rect {
+  var house = kitchen_far_from_bath(102)
+  house.rooms[0].box.y.to += 2
+  for edit base in house.cabinets { base.box.y = base.box.y.shifted(2) }
+  (start, end) = (Point { x: from.0, y: from.1 }, Point { x: to.0, y: to.1 })
+  drag = Drag.draw(:wet_floor, :base, start)
+  Gesture { house, drag, end, dragged: Rect.between(start, end) }.water(slack)
+}
+
+test "only the edge that a cabinet stops is left as it was dragged" {
+  expect drawn_in_kitchen((2, 2), (47, 98), 4) == rect(0, 0, 48, 98)
+
+  // From far out, the south wall is near too, but it's behind the bases.
+  expect drawn_in_kitchen((30, 30), (61, 98), 24) == rect(30, 30, 30, 68)
+}
+
+test "a click or a thin drag is made larger even if that reaches a cabinet, but isn't rounded under one" {
+  expect drawn_in_kitchen((48, 90), (48, 90), 4) == rect(30, 72, 36, 36)
+  expect drawn_in_kitchen((24, 96), (72, 97), 4) == rect(24, 96, 48, 6)
+  expect drawn_in_kitchen((48, 80), (48, 80), 4) == rect(30, 62, 36, 36)
+  expect drawn_in_kitchen((24, 92), (72, 93), 4) == rect(24, 92, 48, 6)
+}
+
+test "a thin drag that goes under a cabinet isn't snapped out through its side" {
+  var house = kitchen_far_from_bath(102)
+  house.cabinets = [house.cabinets[0]]
+  house.cabinets[0].box.x = Span(12, 36)
+  drag = Drag.draw(:wet_floor, :base, Point { x: 18, y: 60 })
+  thin = Gesture { house, drag, end: Point { x: 19, y: 102 }, dragged: rect(18, 60, 1, 42) }
+  expect thin.water(24).overlaps(house.cabinets[0].box)
 }

@@ -87,6 +87,11 @@ pub fn Run.is_between(self, a: Rect, b: Rect) -> Bool {
 
 pub fn Rect.new(x: Span, y: Span) -> Rect { Rect { x, y } }
 
+// The rectangle that has these two points as opposite corners.
+pub fn Rect.between(a: Point, b: Point) -> Rect {
+  Rect(Span(min(a.x, b.x), max(a.x, b.x)), Span(min(a.y, b.y), max(a.y, b.y)))
+}
+
 pub fn rect(left: Int, top: Int, width: Int, height: Int) -> Rect {
   Rect(Span(left, left + width), Span(top, top + height))
 }

@@ -1,0 +1,48 @@
+// Limits how water on the floor snaps, since an inch of it under a cabinet can replace a whole run.
+import ../model/faults { least_size }
+import ../model/geometry { Rect, Span }
+import ../model/plan { Plan }
+
+// A drag that goes less far than this under a cabinet may be snapped back out.
+const plainly_under = 3
+
+// Water only snaps to the rooms that it's in or touches.
+pub fn guides(plan: Plan, unsnapped: Rect) -> List<Rect> {
+  plan.rooms.map(it => it.box).filter(it => it.grown(1).overlaps(unsnapped))
+}
+
+// Takes as much of a snap as the cabinets allow. `unsnapped` is what was `dragged`, made larger if
+// that was a click or a thin drag.
+pub fn settled(
+  plan: Plan,
+  dragged: Rect,
+  unsnapped: Rect,
+  snapped: Rect,
+  keeps_size: Bool,
+) -> Rect {
+  dry = plan.cabinets.filter(it => not unsnapped.overlaps(it.box))
+  wet = plan.cabinets.filter(it => is_plainly_under(dragged, it.box))
+  down = choices(unsnapped.y, snapped.y, keeps_size)
+  choices(unsnapped.x, snapped.x, keeps_size)
+      .flat_map(x => down.map(y => Rect(x, y)))
+      .first_where(
+        box => wet.all(it => box.overlaps(it.box)) and not dry.any(it => box.overlaps(it.box))
+      )
+    else unsnapped
+}
+
+fn is_plainly_under(dragged: Rect, cabinet: Rect) -> Bool {
+  goes_into(dragged.x, cabinet.x) and goes_into(dragged.y, cabinet.y)
+}
+
+fn goes_into(span: Span, other: Span) -> Bool {
+  span.to - other.from >= plainly_under and other.to - span.from >= plainly_under
+}
+
+// Both ends snapped, or else one, or else neither.
+fn choices(unsnapped: Span, snapped: Span, keeps_size: Bool) -> List<Span> {
+  if keeps_size { return [snapped, unsnapped] }
+  [snapped, Span(snapped.from, unsnapped.to), Span(unsnapped.from, snapped.to), unsnapped].filter(
+    it => it.length() >= least_size
+  )
+}
