@@ -53,6 +53,8 @@ pub fn quantity(tab: BrowserTab, trade: Str) -> Text {
 
 pub fn total(tab: BrowserTab) -> Text { tab.texts(css(".grand-total dd")).join("") }
 
+pub fn notices(tab: BrowserTab) -> List<Text> { tab.texts(css(".toast")) }
+
 pub fn lines_in(tab: BrowserTab, room: Int) -> List<Text> {
   tab.texts(css("[data-room='{room}'] tbody tr"))
 }

@@ -34,6 +34,14 @@ pub fn wet_hall(doorway: Span) -> Plan {
   }
 }
 
+// That hall, with a den along 15 feet of its south wall. The doorway is past the den, and leads
+// outside.
+pub fn hall_past_den() -> Plan {
+  var house = wet_hall(Span(186, 222))
+  house.rooms = [house.rooms[0], Room { id: 2, name: "Den", box: rect(0, 48, 180, 120) }]
+  house
+}
+
 // A tile kitchen whose north wall is wet behind base 21, in its north-west corner. Base 22 is
 // beside that, and base 23 stands on the west wall, `gap` inches from its front.
 pub fn corner_kitchen(gap: Int) -> Plan {

@@ -1,10 +1,11 @@
 import test_tabs { BrowserTab, css, open_tab }
-import ../model/fixtures { corner_kitchen, wet_bedroom }
+import ../model/fixtures { cabinet, corner_kitchen, hall_past_den, stain, wet_bedroom, wet_den }
 import ../model/job { Job }
 import ../model/policy { Policy, example_rules }
 import ../model/sample
 import ../steps {
-  choose, click_at, drag, enter, lines_in, open_job, quantity, sample_total, saved_job, total, use_tool,
+  choose, click_at, drag, enter, lines_in, notices, open_job, open_plan, quantity, sample_total,
+  saved_job, total, use_tool,
 }
 
 with test_tabs
@@ -195,6 +196,40 @@ test "a room that grows gives no notice, and nor does a patch that's shortened b
   choose(tab, "Wet wall")
   enter(tab, "Length", "2")
   expect tab.value("Length") == "2'" and tab.count(css(".toast")) == 0
+}
+
+test "a hall that's typed or dragged shorter trims its doorway, and doesn't move it into the den" {
+  set_time_limit(120s)
+  (typed, end, left, sum) = each(
+    ("17", 204, `1' 6"`, "$1,113.25"),
+    ("", 204, `1' 6"`, "$1,113.25"),
+    ("16", 192, `6"`, "$1,056.75"),
+  )
+  tab = open_plan(hall_past_den())
+  expect total(tab) == "$1,292.50"
+  choose(tab, "Hall")
+  if typed == "" { drag(tab, (240, 24), (end, 24)) } else { enter(tab, "East–west", typed) }
+  expect lines_in(tab, 2) == [] and total(tab) == sum
+  expect saved_job(tab)?.plan.openings.first()?.run.span == Span(186, end)
+  expect notices(tab)
+    == ["To fit Hall, the opening in the south wall went from 3' to {left}. Undo brings it back."]
+}
+
+test "a shorter wall trims its water, and doesn't move it behind a cabinet" {
+  tab = open_plan(plan.Plan {
+    rooms: wet_den().rooms,
+    cabinets: [cabinet(21, :base, 60)],
+    patches: [stain(1, :north, Span(108, 144), 6)],
+  })
+
+  expect total(tab) == "$157.00"
+  choose(tab, "Den")
+  enter(tab, "East–west", "10")
+  expect total(tab) == "$110.40" and quantity(tab, "cabinets") == "0 EA"
+  expect saved_job(tab)?.plan.patches == [stain(1, :north, Span(108, 120), 6)]
+  expect notices(tab) == ["To fit Den, patch A went from 3' to 1'. Undo brings it back."]
+  tab.click("Undo")
+  expect total(tab) == "$157.00"
 }
 
 fn open_kitchen(house: plan.Plan) -> BrowserTab {
