@@ -29,6 +29,9 @@ pub fn next_id(plan: Plan) -> Int { (plan.ids().max() else 0) + 1 }
 // Adds a thing, or replaces the one that has its id.
 pub fn put(take plan: Plan, thing: Thing) -> Plan fails Fault {
   claim if succeeds { faults.first_fault(result) is none and is_buildable(result) }
+  claim if succeeds and thing is :room(room) and is_resized(old plan, room) {
+    nothing_slides(old plan, result, room)
+  }
 
   match thing {
     :room(room) => {
@@ -42,6 +45,36 @@ pub fn put(take plan: Plan, thing: Thing) -> Plan fails Fault {
 
   if faults.first_fault(plan) is some(fault) { fail fault }
   plan
+}
+
+spec fn is_resized(plan: Plan, room: Room) -> Bool {
+  plan.room(room.id) is some(was)
+    and (was.box.x.to - was.box.x.from != room.box.x.to - room.box.x.from
+      or was.box.y.to - was.box.y.from != room.box.y.to - room.box.y.from)
+}
+
+// Each opening and each wet wall keeps its place along its wall.
+spec fn nothing_slides(before: Plan, after: Plan, room: Room) -> Bool {
+  after.openings.size == before.openings.size
+    and after.patches.size == before.patches.size
+    and (every i, opening in before.openings {
+      (was, now) = (opening.run, after.openings[i].run)
+      now.axis == was.axis and keeps_its_place(was.span, now.span, room.box.along(was.axis))
+    })
+    and (every i, patch in before.patches {
+      if patch.wet is :wall(was) {
+        after.patches[i].wet is :wall(now)
+          and (now.room, now.side) == (was.room, was.side)
+          and keeps_its_place(was.span, now.span, room.box.along(was.side.axis))
+      }
+    })
+}
+
+// It gains no inch, and loses none that the wall still has.
+spec fn keeps_its_place(was: Span, now: Span, wall: Span) -> Bool {
+  every inch: Int {
+    if wall.has(inch) { now.has(inch) == was.has(inch) } else { was.has(inch) or not now.has(inch) }
+  }
 }
 
 fn put_in<T>(edit items: List<T>, take item: T, is_same: fn(T) -> Bool) {
