@@ -53,7 +53,10 @@ pub fn quantity(tab: BrowserTab, trade: Str) -> Text {
 
 pub fn total(tab: BrowserTab) -> Text { tab.texts(css(".grand-total dd")).join("") }
 
-pub fn notices(tab: BrowserTab) -> List<Text> { tab.texts(css(".toast")) }
+// Each notice's words, without its button.
+pub fn notices(tab: BrowserTab) -> List<Text> {
+  tab.texts(css(".toast")).map(it => it.replace(" ×", ""))
+}
 
 pub fn lines_in(tab: BrowserTab, room: Int) -> List<Text> {
   tab.texts(css("[data-room='{room}'] tbody tr"))

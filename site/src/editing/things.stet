@@ -33,16 +33,7 @@ pub fn put(take plan: Plan, thing: Thing) -> Plan fails Fault {
     nothing_slides(old plan, result, room)
   }
 
-  match thing {
-    :room(room) => {
-      if plan.room(room.id) is some(before) { bring_contents(edit plan, copy before, room) }
-      put_in(edit plan.rooms, room, it => it.id == room.id)
-    }
-    :opening(opening) => put_in(edit plan.openings, opening, it => it.id == opening.id)
-    :cabinet(cabinet) => put_in(edit plan.cabinets, cabinet, it => it.id == cabinet.id)
-    :patch(patch) => put_in(edit plan.patches, patch, it => it.id == patch.id)
-  }
-
+  plan = placed(plan, thing)
   if faults.first_fault(plan) is some(fault) { fail fault }
   plan
 }
@@ -75,6 +66,21 @@ spec fn keeps_its_place(was: Span, now: Span, wall: Span) -> Bool {
   every inch: Int {
     if wall.has(inch) { now.has(inch) == was.has(inch) } else { was.has(inch) or not now.has(inch) }
   }
+}
+
+// What `put` would leave, whether or not it could be built.
+pub fn placed(take plan: Plan, thing: Thing) -> Plan {
+  match thing {
+    :room(room) => {
+      if plan.room(room.id) is some(before) { bring_contents(edit plan, copy before, room) }
+      put_in(edit plan.rooms, room, it => it.id == room.id)
+    }
+    :opening(opening) => put_in(edit plan.openings, opening, it => it.id == opening.id)
+    :cabinet(cabinet) => put_in(edit plan.cabinets, cabinet, it => it.id == cabinet.id)
+    :patch(patch) => put_in(edit plan.patches, patch, it => it.id == patch.id)
+  }
+
+  plan
 }
 
 fn put_in<T>(edit items: List<T>, take item: T, is_same: fn(T) -> Bool) {
@@ -149,8 +155,9 @@ fn bring_contents(edit plan: Plan, before: Room, after: Room) {
   }
 }
 
+// What's past the wall's new end is cut off. If that leaves too little, it's a fault.
 fn along_wall(span: Span, room: Rect, side: Side, shift: Point) -> Span {
-  span.shifted(shift.along(side.axis)).slid_into(room.edge(side).span)
+  span.shifted(shift.along(side.axis)).shared(room.edge(side).span)
 }
 
 // A cabinet is never trimmed, so one that no longer fits is a fault.

@@ -35,7 +35,7 @@ test "when a room is resized, only what's on a wall follows it" {
   resized = with_first_room_at(rect(-12, -24, 120, 144))
   expect resized.cabinets[0].box == rect(48, -24, 24, 24)
   expect resized.patches[..2]
-    == [puddle(1, rect(24, 24, 24, 24)), stain(2, :north, Span(84, 108), 90)]
+    == [puddle(1, rect(24, 24, 24, 24)), stain(2, :north, Span(96, 108), 90)]
   expect resized.openings[2] == door(13, -12)
 }
 

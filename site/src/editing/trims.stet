@@ -1,7 +1,9 @@
-// Says what a change to a room has cut down to fit it.
+// Says what a change to a room has cut down to fit it, or couldn't.
+import ../model/faults { Fault, least_size }
 import ../model/geometry { Side }
 import ../model/lengths
 import ../model/plan { Opening, Patch, Plan, Room }
+import ./things { Thing }
 
 pub fn notice(before: Plan, after: Plan, room: Room) -> Text? {
   trims = after.patches.flat_map(it => of_patch(before, it))
@@ -19,8 +21,13 @@ fn of_patch(before: Plan, patch: Patch) -> List<Text> {
 
 fn of_opening(before: Plan, opening: Opening, room: Room) -> List<Text> {
   was = before.openings.first_where(it => it.id == opening.id) else return []
-  side = Side.all.first_where(it => room.box.edge(it).contains(opening.run)) else return []
-  shortened("the opening in the {side.name} wall", was.run.span.length(), opening.run.span.length())
+  name = opening_name(opening, room) else return []
+  shortened(name, was.run.span.length(), opening.run.span.length())
+}
+
+fn opening_name(opening: Opening, room: Room) -> Text? {
+  side = try Side.all.first_where(it => room.box.edge(it).is_in_line_with(opening.run))
+  "the opening in the {side.name} wall"
 }
 
 fn shortened(name: Str, from: Int, to: Int) -> List<Text> {
@@ -29,4 +36,17 @@ fn shortened(name: Str, from: Int, to: Int) -> List<Text> {
   } else {
     []
   }
+}
+
+// Says why the plan can't take a thing. For a room's size, it names all that's in the way.
+pub fn refusal(plan: Plan, thing: Thing, fault: Fault) -> Text {
+  :room(room) = thing else return fault.message
+  after = things.placed(plan, thing)
+  patches = after.patches.filter(it => it.wet is :wall(wet) and wet.span.length() < least_size)
+  openings = after.openings.filter(it => it.run.span.length() < least_size)
+  names =
+    patches.map(it => "patch {it.letter()}") + openings.filter_map(it => opening_name(it, room))
+  if names.is_empty() { return fault.message }
+  in_the_way = "That size would leave less than {least_size}\" of {names.join(" and of ")}."
+  if fault == :too_small { in_the_way } else { "{fault.message} {in_the_way}" }
 }

@@ -1,18 +1,76 @@
-import ../model/fixtures { door, stain, three_rooms }
-import ../model/geometry { Rect, Span, rect }
+import ../model/fixtures { cabinet, door, stain, three_rooms }
+import ../model/geometry { Rect, Run, Span, rect }
 import ../model/houses { drawn_job }
-import ./things
 
-test "one notice names all that's trimmed, and nothing that only slides" {
+test "one notice names all that's trimmed, and nothing that still fits" {
   var house = three_rooms()
-  house.openings.push(door(13, 0))
+  house.openings.push(Opening { id: 13, run: Run { axis: :y, at: 0, span: Span(0, 36) } })
   house.patches = [
-    stain(1, :east, Span(0, 48), 90), stain(2, :west, Span(96, 120), 12),
+    stain(1, :east, Span(0, 48), 90), stain(2, :west, Span(6, 30), 12),
     stain(3, :north, Span(0, 120), 96),
   ]
   room = Room { ..house.rooms[0], box: rect(0, 0, 120, 30), ceiling: 84 }
   expect notice(house, things.put(house, :room(room)), room)
     == `To fit Room 1, patch A went from 4' to 2' 6"; patch A's water line went from 7' 6" to 7'; patch C's water line went from 8' to 7'; the opening in the west wall went from 3' to 2' 6". Undo brings them back.`
+}
+
+fn refusal_of(house: Plan, box: Rect) -> Text? {
+  thing = Thing.room(Room { ..house.rooms[0], box })
+  _ = things.put(house, thing) catch fault { return refusal(house, thing, fault) }
+  none
+}
+
+test "a size that's refused names all that's in the way, but not an opening that a neighbor keeps" {
+  var house = three_rooms()
+  house.openings.push(door(13, 0))
+  house.patches = [stain(1, :east, Span(0, 48), 90), stain(2, :west, Span(96, 120), 12)]
+  expect refusal_of(house, rect(0, 0, 120, 102)) is none
+  expect refusal_of(house, rect(0, 0, 120, 101)) == `That size would leave less than 6" of patch B.`
+  expect refusal_of(house, rect(0, 43, 120, 77)) == `That size would leave less than 6" of patch A.`
+  expect refusal_of(house, rect(0, 0, 120, 30))
+    == `That size would leave less than 6" of patch B and of the opening in the west wall.`
+  expect refusal_of(house, rect(0, 0, 121, 120)) == "Rooms can't overlap."
+  house.cabinets = [cabinet(21, :base, 96)]
+  expect refusal_of(house, rect(0, 0, 100, 100))
+    == `A cabinet has to fit inside a room. That size would leave less than 6" of patch B.`
+}
+
+// The openings and wet walls that only this room holds up.
+fn own_runs(house: Plan, room: Room) -> List<Run> {
+  openings = house.openings
+    .map(it => it.run)
+    .filter(run => { house.rooms.filter(it => it.has_wall_at(run)) == [room] })
+
+  openings + house.patches.filter_map(patch => {
+    :wall(wet) = patch.wet else return none
+    if wet.room == room.id { Run { ..room.box.edge(wet.side), span: wet.span } } else { none }
+  })
+}
+
+type Cut = Int where 0 <= it <= 30
+
+test "a smaller size is refused for just what it would leave less than 6 inches of" (
+  seed: u32,
+  cuts: [Cut; 4],
+) {
+  var house = Plan { ..drawn_job(seed).plan, cabinets: [] }
+  for at in 0..house.rooms.size {
+    house.rooms.swap(0, at)
+    (x, y) = (house.rooms[0].box.x, house.rooms[0].box.y)
+    box = Rect(
+      Span(x.from + cuts[0] / 2, x.to - cuts[1]),
+      Span(y.from + cuts[2], y.to - cuts[3] / 2),
+    )
+    if min(box.x.length(), box.y.length()) < 24 { continue }
+    lost = own_runs(house, house.rooms[0]).count(run => {
+      inches = List.filled_by(run.span.length(), i => run.span.from + i)
+      inches.count(it => box.along(run.axis).has(it)) < 6
+    })
+
+    said = refusal_of(house, box) else ""
+    expect said.split_text(" of ").list().size - 1 == lost
+    expect said.is_empty() == (lost == 0)
+  }
 }
 
 // Every measure on a plan, apart from the rooms' own.
@@ -30,7 +88,9 @@ fn measures(house: Plan) -> List<Int> {
 test "every measure that a room's new size changes is in the notice, and no other is" (seed: u32) {
   house = drawn_job(seed).plan
   for was in house.rooms {
-    for (width, depth, ceiling) in [(24, 24, 84), (24, 66, 96), (30, 25, 120), (66, 30, 84)] {
+    slightly_smaller = (was.box.x.length() - 3, was.box.y.length() - 5, 84)
+    sizes = [(24, 24, 84), (24, 66, 96), (30, 25, 120), (66, 30, 84), slightly_smaller]
+    for (width, depth, ceiling) in sizes {
       room = Room { ..was, box: Rect(was.box.x.resized(width), was.box.y.resized(depth)), ceiling }
       after = things.put(house, :room(room)) catch _ { continue }
       (from, to, text) = (measures(house), measures(after), notice(house, after, room))

@@ -4,7 +4,6 @@ import extra/undo
 import widgets/toasts
 import ../editing/things { Thing }
 import ../editing/trims
-import ../model/faults { Fault }
 import ../model/job { Job }
 import ../model/policy { Policy, example_rules }
 import ../model/repair { Repair }
@@ -45,7 +44,7 @@ live shown = if @proposal is some(thing) {
 
 pub live plan = @shown.plan
 
-pub live proposal_fault = if @proposal is some(thing) { fault_in(thing) } else { none }
+pub live proposal_refusal = if @proposal is some(thing) { refusal_of(thing) } else { none }
 pub live repair = Repair.of(@shown)
 pub live ledger = @repair.ledger
 pub live lines = @repair.lines
@@ -56,8 +55,8 @@ pub fn sample_job() -> Job {
   Job { title: "14 Alder Lane (sample)", plan: sample.house(), policy: example_rules }
 }
 
-pub fn fault_in(thing: Thing) -> Fault? {
-  _ = things.put(@saved.plan, thing) catch fault { return fault }
+pub fn refusal_of(thing: Thing) -> Text? {
+  _ = things.put(@saved.plan, thing) catch fault { return trims.refusal(@saved.plan, thing, fault) }
   none
 }
 
@@ -73,7 +72,7 @@ pub fn save(next: Job) {
 // Returns false, and says why, if the plan can't take the thing.
 pub fn put(thing: Thing) -> ignorable Bool {
   changed = things.put(@saved.plan, thing) catch fault {
-    toasts.show(fault.message)
+    toasts.show(trims.refusal(@saved.plan, thing, fault))
     return false
   }
 

@@ -4,8 +4,8 @@ import ../model/job { Job }
 import ../model/policy { Policy, example_rules }
 import ../model/sample
 import ../steps {
-  choose, click_at, drag, enter, lines_in, notices, open_job, open_plan, quantity, sample_total,
-  saved_job, total, use_tool,
+  choose, click_at, drag, enter, hold, lines_in, notices, open_job, open_plan, quantity,
+  sample_total, saved_job, total, use_tool,
 }
 
 with test_tabs
@@ -213,6 +213,24 @@ test "a hall that's typed or dragged shorter trims its doorway, and doesn't move
   expect saved_job(tab)?.plan.openings.first()?.run.span == Span(186, end)
   expect notices(tab)
     == ["To fit Hall, the opening in the south wall went from 3' to {left}. Undo brings it back."]
+}
+
+test "a size that would leave under 6 inches of a doorway is refused, typed or dragged" {
+  set_time_limit(120s)
+  reason = `That size would leave less than 6" of the opening in the south wall.`
+  typed = each(`15' 11"`, "15", "")
+  tab = open_plan(hall_past_den())
+  choose(tab, "Hall")
+  if typed == "" {
+    hold(tab, (240, 24), (180, 24))
+    expect tab.texts(css(".hint")) == [reason] and notices(tab) == []
+    tab.pointer_up()
+  } else {
+    enter(tab, "East–west", typed)
+  }
+
+  expect notices(tab) == [reason] and tab.value("East–west") == "20'"
+  expect total(tab) == "$1,292.50" and tab.is_disabled("Undo")
 }
 
 test "a shorter wall trims its water, and doesn't move it behind a cabinet" {

@@ -136,11 +136,11 @@ fn cursor_at(hovering: Pointer?) -> Cursor {
 // Outlines what's being dragged, or else what a click would place.
 view Preview(hovering: Pointer?) {
   if store.proposal is some(thing) {
-    <Outline thing={thing} is_refused={store.proposal_fault is not none}/>
+    <Outline thing={thing} is_refused={store.proposal_refusal is not none}/>
   } else if editor.tool is :wet_wall | :opening | :cabinet and hovering is some(pointer) {
     thing =
       tools.drawn(store.plan, editor.tool, editor.cabinet_kind, pointer.point, pointer) else return
-    <Outline thing={thing} is_refused={store.fault_in(thing) is not none}/>
+    <Outline thing={thing} is_refused={store.refusal_of(thing) is not none}/>
   } else if editor.selected is some(thing) {
     <Outline thing={thing}/>
     <Handles handles={picking.handles(store.plan, thing)}/>
@@ -157,9 +157,9 @@ table hint_for(tool: Tool) -> Str {
 }
 
 view Hint() {
-  <p class="hint" class.refused={store.proposal_fault is not none} role="status">
-    if store.proposal_fault is some(fault) {
-      {fault.message}
+  <p class="hint" class.refused={store.proposal_refusal is not none} role="status">
+    if store.proposal_refusal is some(refusal) {
+      {refusal}
     } else if store.plan.rooms.is_empty() and editor.tool != :room {
       "Start with a room. Choose Room, and drag one out."
     } else if editor.selected is not none {
