@@ -3,7 +3,7 @@ import storage
 import extra/undo
 import widgets/toasts
 import ../editing/things { Thing }
-import ../editing/trims
+import ../editing/notices
 import ../model/job { Job }
 import ../model/policy { Policy, example_rules }
 import ../model/repair { Repair }
@@ -56,7 +56,7 @@ pub fn sample_job() -> Job {
 }
 
 pub fn refusal_of(thing: Thing) -> Text? {
-  _ = things.put(@saved.plan, thing) catch fault { return trims.refusal(@saved.plan, thing, fault) }
+  _ = things.put(@saved.plan, thing) catch fault { return notices.refusal(@saved.plan, thing, fault) }
   none
 }
 
@@ -72,11 +72,11 @@ pub fn save(next: Job) {
 // Returns false, and says why, if the plan can't take the thing.
 pub fn put(thing: Thing) -> ignorable Bool {
   changed = things.put(@saved.plan, thing) catch fault {
-    toasts.show(trims.refusal(@saved.plan, thing, fault))
+    toasts.show(notices.refusal(@saved.plan, thing, fault))
     return false
   }
 
-  if thing is :room(room) and trims.notice(@saved.plan, changed, room) is some(notice) {
+  if thing is :room(room) and notices.of_room(@saved.plan, changed, room) is some(notice) {
     toasts.show(notice, kind: :warning, duration: 12s)
   }
 

@@ -1,11 +1,11 @@
-// Says what a change to a room has cut down to fit it, or couldn't.
+// Says what a change to a room has done to the rest of the plan, or why it was refused.
 import ../model/faults { Fault, least_size }
 import ../model/geometry { Side }
 import ../model/lengths
 import ../model/plan { Opening, Patch, Plan, Room }
 import ./things { Thing }
 
-pub fn notice(before: Plan, after: Plan, room: Room) -> Text? {
+pub fn of_room(before: Plan, after: Plan, room: Room) -> Text? {
   trims = after.patches.flat_map(it => of_patch(before, it))
     + after.openings.flat_map(it => of_opening(before, it, room))
   if trims.is_empty() { return none }

@@ -10,7 +10,7 @@ test "one notice names all that's trimmed, and nothing that still fits" {
     stain(3, :north, Span(0, 120), 96),
   ]
   room = Room { ..house.rooms[0], box: rect(0, 0, 120, 30), ceiling: 84 }
-  expect notice(house, things.put(house, :room(room)), room)
+  expect of_room(house, things.put(house, :room(room)), room)
     == `To fit Room 1, patch A went from 4' to 2' 6"; patch A's water line went from 7' 6" to 7'; patch C's water line went from 8' to 7'; the opening in the west wall went from 3' to 2' 6". Undo brings them back.`
 }
 
@@ -93,7 +93,7 @@ test "every measure that a room's new size changes is in the notice, and no othe
     for (width, depth, ceiling) in sizes {
       room = Room { ..was, box: Rect(was.box.x.resized(width), was.box.y.resized(depth)), ceiling }
       after = things.put(house, :room(room)) catch _ { continue }
-      (from, to, text) = (measures(house), measures(after), notice(house, after, room))
+      (from, to, text) = (measures(house), measures(after), of_room(house, after, room))
       changed = List.filled_by(from.size, i => (from[i], to[i])).filter(it => it.0 != it.1)
       expect (text is none) == changed.is_empty()
       said = text else continue
