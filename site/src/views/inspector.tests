@@ -1,5 +1,7 @@
 import test_tabs { BrowserTab, css, open_tab }
-import ../model/fixtures { cabinet, corner_kitchen, hall_past_den, stain, wet_bedroom, wet_den }
+import ../model/fixtures {
+  cabinet, corner_kitchen, hall_past_den, puddle, stain, wet_bedroom, wet_den,
+}
 import ../model/job { Job }
 import ../model/policy { Policy, example_rules }
 import ../model/sample
@@ -248,6 +250,49 @@ test "a shorter wall trims its water, and doesn't move it behind a cabinet" {
   expect notices(tab) == ["To fit Den, patch A went from 3' to 1'. Undo brings it back."]
   tab.click("Undo")
   expect total(tab) == "$157.00"
+}
+
+// Two hardwood rooms of 12 by 10 feet, with a doorway between them. West is wet, and is selected.
+fn open_west_and_east() -> BrowserTab {
+  tab = open_plan(plan.Plan {
+    rooms: [
+      Room { id: 1, name: "West", box: rect(0, 0, 144, 120) },
+      Room { id: 2, name: "East", box: rect(144, 0, 144, 120) },
+    ],
+    openings: [Opening { id: 11, run: Run { axis: :y, at: 144, span: Span(42, 78) } }],
+    patches: [puddle(1, rect(24, 48, 24, 24))],
+  })
+
+  choose(tab, "West")
+  tab
+}
+
+test "a room that's typed an inch short of the next says so, and closing the gap says nothing more" {
+  tab = open_west_and_east()
+  expect total(tab) == "$3,533.00"
+  enter(tab, "East–west", `11' 11"`)
+  expect total(tab) == "$1,774.53" and notices(tab) == ["West no longer opens into East."]
+  choose(tab, "East")
+  tab.press("left")
+  expect total(tab) == "$3,521.53" and notices(tab).size == 1
+}
+
+test "a room that's nudged or dragged from the next says so once, when it's let go" {
+  set_time_limit(120s)
+  grip = each(none, some(100), some(144))
+  tab = open_west_and_east()
+  if grip is some(x) {
+    hold(tab, (x, 60), (x - 12, 60))
+    tab.point_at(css("#plan"), F64(x - 24), 60.0)
+    expect notices(tab) == []
+    tab.pointer_up()
+  } else {
+    tab.press("left")
+  }
+
+  expect notices(tab) == ["West no longer opens into East."] and lines_in(tab, 2) == []
+  tab.click("Undo")
+  expect total(tab) == "$3,533.00" and tab.is_disabled("Undo")
 }
 
 fn open_kitchen(house: plan.Plan) -> BrowserTab {
