@@ -1,5 +1,5 @@
 import ../model/fixtures { cabinet, door, stain, three_rooms }
-import ../model/geometry { Rect, Run, Span, rect }
+import ../model/geometry { Point, Rect, Run, Span, rect }
 import ../model/houses { drawn_job }
 
 test "one notice names all that's trimmed, and nothing that still fits" {
@@ -99,6 +99,68 @@ test "every measure that a room's new size changes is in the notice, and no othe
       said = text else continue
       expect said.split_text(" went ").list().size - 1 == changed.size
       expect changed.all(it => said.contains("from {lengths.text(it.0)} to {lengths.text(it.1)}"))
+    }
+  }
+}
+
+data Edit { before: Plan, after: Plan, room: Room, said: Text }
+
+type Shift = Int where -30 <= it <= 30
+
+// Each room is moved, or has one end moved, by an inch and by `far`, in each direction.
+fn edits(seed: Int, far: Int) -> List<Edit> {
+  before = drawn_job(seed).plan
+  var all = List<Edit>()
+  for was in before.rooms {
+    (x, y) = (was.box.x, was.box.y)
+    for (from, to) in [-1, 1, far].flat_map(by => [(by, by), (by, 0), (0, by)]) {
+      for box in [
+        Rect(Span(x.from + from, x.to + to), y),
+        Rect(x, Span(y.from + from, y.to + to)),
+      ] {
+        room = Room { ..was, box }
+        after = things.put(before, :room(room)) catch _ { continue }
+        all.push(Edit { before, after, room, said: of_room(before, after, room) else "" })
+      }
+    }
+  }
+
+  all
+}
+
+// Whether a foot of an opening, or all of it, is a step from one of these rooms into the other.
+fn leads_between(house: Plan, opening: Int, ids: [Int]) -> Bool {
+  run = house.openings[opening].run
+  inches = List.filled_by(run.span.length(), i => run.span.from + i)
+  steps = inches.count(along => [run.at - 1, run.at].all(across => {
+    point = if run.axis == :x {
+      Point { x: along, y: across }
+    } else {
+      Point { x: across, y: along }
+    }
+
+    house.rooms.any(it => ids.has(it.id) and it.box.has(point))
+  }))
+
+  steps >= min(12, inches.size)
+}
+
+test "a room's edit names each room that an opening has stopped joining it to, and no other" (
+  seed: u32,
+  far: Shift,
+) {
+  for Edit { before, after, room, said } in edits(seed, far) {
+    for other in before.rooms.filter(it => it.id != room.id) {
+      ids = [room.id, other.id]
+      ways = List.filled_by(
+        before.openings.size,
+        i => (leads_between(before, i, ids), leads_between(after, i, ids)),
+      )
+      is_parted = ways.has((true, false))
+      expect said.contains(other.name) == is_parted
+      if is_parted { expect said.contains(room.name) }
+      expect said.contains("{room.name} no longer opens into {other.name}.")
+        == (is_parted and not ways.any(it => it.1))
     }
   }
 }
