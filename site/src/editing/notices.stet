@@ -5,12 +5,30 @@ import ../model/lengths
 import ../model/plan { Opening, Patch, Plan, Room }
 import ./things { Thing }
 
+// One edit gives one notice, with all that it has to say.
 pub fn of_room(before: Plan, after: Plan, room: Room) -> Text? {
+  was = try before.room(room.id)
+  sentences = after.rooms
+      .filter(it => it.id != room.id)
+      .filter_map(it => parted(before, after, was, room, it))
+    + trimmed(before, after, room)
+  if sentences.is_empty() { none } else { sentences.join(" ") }
+}
+
+fn parted(before: Plan, after: Plan, was: Room, room: Room, other: Room) -> Text? {
+  joining = after.openings.filter(it => it.joins(room, other)).map(it => it.id)
+  lost = before.openings.count(it => it.joins(was, other) and not joining.has(it.id))
+  if lost == 0 { return none }
+  if joining.is_empty() { return "{room.name} no longer opens into {other.name}." }
+  "{room.name} has lost {lost.with_noun("opening", "openings")} into {other.name}, though another joins them."
+}
+
+fn trimmed(before: Plan, after: Plan, room: Room) -> List<Text> {
   trims = after.patches.flat_map(it => of_patch(before, it))
     + after.openings.flat_map(it => of_opening(before, it, room))
-  if trims.is_empty() { return none }
+  if trims.is_empty() { return [] }
   them = if trims.size == 1 { "it" } else { "them" }
-  "To fit {room.name}, {trims.join("; ")}. Undo brings {them} back."
+  ["To fit {room.name}, {trims.join("; ")}. Undo brings {them} back."]
 }
 
 fn of_patch(before: Plan, patch: Patch) -> List<Text> {

@@ -11,7 +11,7 @@ test "one notice names all that's trimmed, and nothing that still fits" {
   ]
   room = Room { ..house.rooms[0], box: rect(0, 0, 120, 30), ceiling: 84 }
   expect of_room(house, things.put(house, :room(room)), room)
-    == `To fit Room 1, patch A went from 4' to 2' 6"; patch A's water line went from 7' 6" to 7'; patch C's water line went from 8' to 7'; the opening in the west wall went from 3' to 2' 6". Undo brings them back.`
+    == `Room 1 no longer opens into Room 2. To fit Room 1, patch A went from 4' to 2' 6"; patch A's water line went from 7' 6" to 7'; patch C's water line went from 8' to 7'; the opening in the west wall went from 3' to 2' 6". Undo brings them back.`
 }
 
 fn refusal_of(house: Plan, box: Rect) -> Text? {
@@ -95,8 +95,8 @@ test "every measure that a room's new size changes is in the notice, and no othe
       after = things.put(house, :room(room)) catch _ { continue }
       (from, to, text) = (measures(house), measures(after), of_room(house, after, room))
       changed = List.filled_by(from.size, i => (from[i], to[i])).filter(it => it.0 != it.1)
-      expect (text is none) == changed.is_empty()
-      said = text else continue
+      said = text else ""
+      expect said.contains("To fit") != changed.is_empty()
       expect said.split_text(" went ").list().size - 1 == changed.size
       expect changed.all(it => said.contains("from {lengths.text(it.0)} to {lengths.text(it.1)}"))
     }
@@ -163,4 +163,15 @@ test "a room's edit names each room that an opening has stopped joining it to, a
         == (is_parted and not ways.any(it => it.1))
     }
   }
+}
+
+test "a room says when it loses one of two ways into the next, but not while a foot of each is left" {
+  var house = three_rooms()
+  house.openings.push(Opening { id: 13, run: Run { axis: :y, at: 120, span: Span(0, 30) } })
+  (depth, said) = each(
+    (60, none),
+    (59, some("Room 1 has lost 1 opening into Room 2, though another joins them.")),
+  )
+  room = Room { ..house.rooms[0], box: rect(0, 0, 120, depth) }
+  expect of_room(house, things.put(house, :room(room)), room) == said
 }
