@@ -295,6 +295,36 @@ test "a room that's nudged or dragged from the next says so once, when it's let 
   expect total(tab) == "$3,533.00" and tab.is_disabled("Undo")
 }
 
+test "a new size that takes a sink base out of its puddle says so" {
+  box = rect(48, 96, 36, 24)
+  tab = open_plan(plan.Plan {
+    rooms: wet_den().rooms,
+    cabinets: [Cabinet { id: 21, room: 1, kind: :sink, box, back: :south }],
+    patches: [puddle(1, box)],
+  })
+
+  expect total(tab) == "$1,080.00"
+  choose(tab, "Den")
+  enter(tab, "North–south", "12")
+  expect total(tab) == "$238.00" and notices(tab) == ["Patch A no longer wets the sink base."]
+  tab.click("Undo")
+  expect total(tab) == "$1,080.00" and tab.is_disabled("Undo")
+}
+
+test "a room that's dragged off its water says so, but not if the water goes along" {
+  (left, sum, said) = each((-3, "$0.00", "Patch A no longer wets Den."), (0, "$1,786.00", ""))
+  tab = open_plan(plan.Plan {
+    rooms: [Room { id: 1, name: "Den", box: rect(0, 0, 144, 120) }],
+    patches: [puddle(1, Rect(Span(left, 36), Span(48, 72)))],
+  })
+
+  expect total(tab) == "$1,786.00"
+  choose(tab, "Den")
+  drag(tab, (90, 30), (138, 30))
+  expect saved_job(tab)?.plan.rooms.first()?.box == rect(48, 0, 144, 120)
+  expect total(tab) == sum and notices(tab).join("|") == said
+}
+
 fn open_kitchen(house: plan.Plan) -> BrowserTab {
   settings = Policy { replaces_wet_cabinets: true, matching: :same_run }
   open_job(Job { title: "", plan: house, policy: settings })
