@@ -175,3 +175,40 @@ test "a room says when it loses one of two ways into the next, but not while a f
   room = Room { ..house.rooms[0], box: rect(0, 0, 120, depth) }
   expect of_room(house, things.put(house, :room(room)), room) == said
 }
+
+// The room, and then each cabinet in it that stands on the floor, with whether this patch wets it.
+// A name loses its y, so that it's found in its plural too.
+fn wetness(house: Plan, room: Int, patch: Int) -> List<(Text, Bool)> {
+  :floor(water) = house.patches[patch].wet else return []
+  standing = house.cabinets.filter(it => it.room == room and it.kind != :upper)
+  floors = house.rooms.filter(it => it.id == room).map(it => (it.name, it.box))
+    + standing.map(it => (it.kind.label.lower_ascii().replace("y", ""), it.box))
+  floors.map(((name, box)) => (name, box.shared(water).area() > 0))
+}
+
+// How many things a list such as "Den, the range and 2 vanities" names.
+fn count_in(names: Str) -> Int {
+  names.replace(" and ", ",").split(',').list().sum(it => it.trim().cut(' ').0.to_int() else 1)
+}
+
+test "a room's edit names each patch that has started or stopped wetting it or its cabinets, and no other" (
+  seed: u32,
+  far: Shift,
+) {
+  for Edit { before, after, room, said } in edits(seed, far) {
+    for at, patch in before.patches {
+      (was, now) = (wetness(before, room.id, at), wetness(after, room.id, at))
+      for (words, is_wet) in [("no longer wets", false), ("now wets", true)] {
+        var changed = List<Text>()
+        for i, (name, state) in now {
+          if state == is_wet and was[i].1 != is_wet { changed.push(name) }
+        }
+
+        names = said.cut_text("Patch {patch.letter()} {words} ").1?.cut('.').0
+        expect (names is none) == changed.is_empty()
+        named = names else continue
+        expect changed.all(it => named.contains(it)) and count_in(named) == changed.size
+      }
+    }
+  }
+}
