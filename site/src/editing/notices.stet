@@ -1,8 +1,9 @@
 // Says what a change to a room has done to the rest of the plan, or why it was refused.
+import ../model/cabinets { stands_in }
 import ../model/faults { Fault, least_size }
 import ../model/geometry { Side }
 import ../model/lengths
-import ../model/plan { Opening, Patch, Plan, Room }
+import ../model/plan { CabinetKind, Opening, Patch, Plan, Room }
 import ./things { Thing }
 
 // One edit gives one notice, with all that it has to say.
@@ -11,6 +12,8 @@ pub fn of_room(before: Plan, after: Plan, room: Room) -> Text? {
   sentences = after.rooms
       .filter(it => it.id != room.id)
       .filter_map(it => parted(before, after, was, room, it))
+    + water_only_in(before, after, room.id, "no longer wets")
+    + water_only_in(after, before, room.id, "now wets")
     + trimmed(before, after, room)
   if sentences.is_empty() { none } else { sentences.join(" ") }
 }
@@ -21,6 +24,36 @@ fn parted(before: Plan, after: Plan, was: Room, room: Room, other: Room) -> Text
   if lost == 0 { return none }
   if joining.is_empty() { return "{room.name} no longer opens into {other.name}." }
   "{room.name} has lost {lost.with_noun("opening", "openings")} into {other.name}, though another joins them."
+}
+
+// For each patch, what it wets of a room and its cabinets on one plan, but not on the other.
+fn water_only_in(plan: Plan, other: Plan, id: Int, verb: Str) -> List<Text> {
+  (some(room), some(other_room)) = (plan.room(id), other.room(id)) else return []
+  standing = plan.cabinets_in(room)
+  plan.patches.filter_map(patch => {
+    other_patch = try other.patch(patch.id)
+    wet = standing.filter(cabinet => {
+      stands_in(cabinet, patch)
+        and other.cabinet(cabinet.id) is some(same)
+        and not stands_in(same, other_patch)
+    })
+
+    var names = CabinetKind.all.filter_map(kind => {
+      counted(kind, wet.count(it => it.kind == kind), standing.count(it => it.kind == kind))
+    })
+
+    if patch.wets(room.box) and not other_patch.wets(other_room.box) { names.insert(0, room.name) }
+    last = try names.pop()
+    listed = if names.is_empty() { last } else { "{names.join(", ")} and {last}" }
+    "Patch {patch.letter()} {verb} {listed}."
+  })
+}
+
+fn counted(kind: CabinetKind, count: Int, in_room: Int) -> Text? {
+  if count == 0 { return none }
+  name = kind.label.lower_ascii()
+  if in_room == 1 { return "the {name}" }
+  count.with_noun(name, if name.strip_suffix("y") is some(stem) { "{stem}ies" } else { "{name}s" })
 }
 
 fn trimmed(before: Plan, after: Plan, room: Room) -> List<Text> {

@@ -1,4 +1,4 @@
-import ../model/fixtures { cabinet, door, stain, three_rooms }
+import ../model/fixtures { cabinet, door, puddle, stain, three_rooms }
 import ../model/geometry { Point, Rect, Run, Span, rect }
 import ../model/houses { drawn_job }
 
@@ -211,4 +211,21 @@ test "a room's edit names each patch that has started or stopped wetting it or i
       }
     }
   }
+}
+
+test "one notice has all that an edit has done, and an edit that does none of it has none" {
+  var house = three_rooms()
+  house.cabinets = [
+    cabinet(21, :pantry, 0), cabinet(22, :pantry, 24), cabinet(23, :upper, 48),
+    cabinet(24, :sink, 48),
+  ]
+  house.patches = [
+    puddle(1, rect(0, 0, 60, 12)), puddle(2, rect(12, 78, 6, 6)), stain(3, :west, Span(66, 102), 6),
+  ]
+  room = Room { ..house.rooms[0], box: rect(0, 78, 120, 42) }
+  expect of_room(house, things.put(house, :room(room)), room)
+    == `Room 1 no longer opens into Room 2. Patch A no longer wets Room 1, the sink base and 2 pantries. Patch B now wets 1 pantry. To fit Room 1, patch C went from 3' to 2'. Undo brings it back.`
+
+  retiled = Room { ..house.rooms[0], name: "Den", finish: :tile, box: rect(0, 0, 120, 144) }
+  expect of_room(house, things.put(house, :room(retiled)), retiled) is none
 }
