@@ -1,4 +1,4 @@
-import test_tabs { css, open_tab, role }
+import test_tabs { BrowserTab, css, open_blank_tab, open_tab, role }
 import ../model/fixtures { wet_den }
 import ../model/geometry { Span }
 import ../model/job { Job }
@@ -133,4 +133,41 @@ test "a line of paint brings its wall into view, lights up there and on the plan
     == "M0 72H12V96H0ZM72 72H96V96H72ZM0 16H96V72H0ZM132 16H144V96H132ZM0 0H144V16H0Z"
   tab.click(css(".cause button", showing: "P2"))
   expect tab.texts(css("#rule-blending h3")) == ["P2 Blend the paint $72.60"]
+}
+
+fn open_phone() -> BrowserTab {
+  tab = open_blank_tab()
+  tab.add_touch_screen()
+  tab.resize(390, 800)
+  tab.visit("/")
+  tab
+}
+
+// Returns how many pixels the page has scrolled.
+fn swipe(tab: BrowserTab, from: (Int, Int), to: (Int, Int)) -> F64 {
+  tab.finger_down(css("#wall"), F64(from.0), F64(from.1))
+  top = tab.bounding_box(css(".one-sheet")).y
+  tab.finger_move(css("#wall"), F64(to.0), F64(to.1))
+  scrolled = top - tab.bounding_box(css(".one-sheet")).y
+  tab.finger_up()
+  scrolled
+}
+
+fn patch_count(tab: BrowserTab) -> Int { tab.count(css(".patches button")) }
+
+test "on a phone, a swipe up from the wall scrolls the page, and only wets it with Wet wall in hand" {
+  tab = open_phone()
+  scrolled = swipe(tab, (84, 5), (84, -60))
+  expect patch_count(tab) == 3 and total(tab) == sample_total and scrolled > 50.0
+  tab.tap(css(".toolbox button", text: "Wet wall"))
+  expect swipe(tab, (84, 5), (84, -60)) == 0.0 and patch_count(tab) == 4
+}
+
+test "a mouse drag wets the wall, but not if it stays in the blank space beside it" {
+  tab = open_tab("/")
+  tab.resize(1440, 900)
+  drag(tab, (-40, 80), (-30, 20), on: "#wall")
+  expect patch_count(tab) == 3 and tab.is_disabled("Undo")
+  drag(tab, (12, 90), (30, 70), on: "#wall")
+  expect patch_count(tab) == 4
 }
