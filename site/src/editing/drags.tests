@@ -45,3 +45,28 @@ test "any few drags leave a claim that can be priced, saved and read back" (stro
     expect line.size > 0 and line.amount(job.policy) >= 0.00
   }
 }
+
+// How far a place in the wall view is from a corner of the wall.
+type Offset = Int where -30 <= it <= 30
+
+test "a drag in the wall view wets the wall unless both its ends are off the same side of it" (
+  from: (Offset, Offset),
+  to: (Offset, Offset),
+) {
+  house = sample.house()
+  for wall in snapping.all_walls(house) {
+    (ends, top) = (wall.run().span, wall.room.ceiling)
+    corners = [ends.from, ends.to].flat_map(x => [0, top].map(y => Point { x, y }))
+    for start in corners.map(it => Point { x: it.x + from.0, y: it.y + from.1 }) {
+      for end in corners.map(it => Point { x: it.x + to.0, y: it.y + to.1 }) {
+        both = [start, end]
+        is_beside = both.all(it => it.x < ends.from)
+          or both.all(it => it.x > ends.to)
+          or both.all(it => it.y < 0)
+          or both.all(it => it.y > top)
+        expect (Drag.soak(wall, start).outcome(house, Pointer { point: end, slack: 6 }) is none)
+          == is_beside
+      }
+    }
+  }
+}

@@ -144,7 +144,7 @@ fn open_phone() -> BrowserTab {
 }
 
 // Returns how many pixels the page has scrolled.
-fn swipe(tab: BrowserTab, from: (Int, Int), to: (Int, Int)) -> F64 {
+fn swipe(tab: BrowserTab, from: (Int, Int), to: (Int, Int)) -> ignorable F64 {
   tab.finger_down(css("#wall"), F64(from.0), F64(from.1))
   top = tab.bounding_box(css(".one-sheet")).y
   tab.finger_move(css("#wall"), F64(to.0), F64(to.1))
@@ -170,4 +170,15 @@ test "a mouse drag wets the wall, but not if it stays in the blank space beside 
   expect patch_count(tab) == 3 and tab.is_disabled("Undo")
   drag(tab, (12, 90), (30, 70), on: "#wall")
   expect patch_count(tab) == 4
+}
+
+test "with any tool but Wet wall, a swipe from clear of the water scrolls or does nothing" {
+  set_time_limit(120s)
+  tab = open_phone()
+  tab.tap(css(".toolbox button", text: each("Select", "Wet floor", "Room", "Opening", "Cabinet")))
+
+  // These begin on a cabinet, beside the wall and on bare wall, and go up, up and sideways.
+  expect swipe(tab, (48, 80), (48, 40)) > 0.0 and swipe(tab, (-12, 50), (0, 10)) > 0.0
+  swipe(tab, (20, 5), (120, 5))
+  expect patch_count(tab) == 3 and tab.is_disabled("Undo")
 }
