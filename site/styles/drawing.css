@@ -52,6 +52,7 @@ rect.cabinet[data-mount=hung] { fill-opacity: 0.35; stroke-dasharray: 2 1.5; str
 .traced { fill: #ffd21f; fill-opacity: 0.18; pointer-events: none }
 
 [data-cursor] { touch-action: none; outline-offset: -2px }
+[data-cursor].scrolls { touch-action: manipulation }
 [data-cursor]:focus:not(:focus-visible) { outline: none }
 [data-cursor=draw] { cursor: crosshair }
 [data-cursor=move] { cursor: move }

@@ -13,15 +13,17 @@ pub type Drag =
   | reshape(id: Int, grip: Grip, start: Point)
   | soak(wall: Wall, start: Point)
   | reshape_on_wall(id: Int, grip: Grip, start: Point)
+  | scroll  // A finger that's left to the browser.
 
 pub fn Drag.outcome(self, plan: Plan, pointer: Pointer) -> Thing? {
   match self {
     :draw(tool, kind, start) => tools.drawn(plan, tool, kind, start, pointer)
     :reshape(id, grip, start) =>
       reshaping.reshaped(plan, try things.find(plan, id), pull(grip, start, pointer))
-    :soak(wall, start) => :patch(elevation.soaked(plan, wall, start, pointer))
+    :soak(wall, start) => :patch(try elevation.soaked(plan, wall, start, pointer))
     :reshape_on_wall(id, grip, start) =>
       :patch(try elevation.reshaped(plan, try plan.patch(id), pull(grip, start, pointer)))
+    :scroll => none
   }
 }
 

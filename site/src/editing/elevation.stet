@@ -69,8 +69,11 @@ pub fn grab(plan: Plan, wall: Wall, selected: Int?, pointer: Pointer) -> (Patch,
   ((try under.min_by(it => it.1.area().area())).0, whole)
 }
 
-// A new patch rises from the floor to the higher end of the drag.
-pub fn soaked(plan: Plan, wall: Wall, start: Point, pointer: Pointer) -> Patch {
+// A new patch rises from the floor to the higher end of the drag. There's none if the drag stays
+// off the wall.
+pub fn soaked(plan: Plan, wall: Wall, start: Point, pointer: Pointer) -> Patch? {
+  face = wallboard.face(wall.room, wall.side)
+  if not face.touches(Rect.between(start, pointer.point)) { return none }
   ends = wall.run().span
   span = tools.stretch_within(ends, start.x, pointer.point.x, pointer.slack, tools.usual_patch)
   height = max(start.y, pointer.point.y).clamp(1, wall.room.ceiling)

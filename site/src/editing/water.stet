@@ -8,7 +8,7 @@ const plainly_under = 3
 
 // Water only snaps to the rooms that it's in or touches.
 pub fn guides(plan: Plan, unsnapped: Rect) -> List<Rect> {
-  plan.rooms.map(it => it.box).filter(it => it.grown(1).overlaps(unsnapped))
+  plan.rooms.map(it => it.box).filter(it => it.touches(unsnapped))
 }
 
 // Takes as much of a snap as the cabinets allow. `unsnapped` is what was `dragged`, made larger if

@@ -57,7 +57,7 @@ view WallChooser(wall: Wall) {
         {side.label}
       }
     </tabs.Tabs>
-    <small>"Drag up the wall to wet it."</small>
+    <small>"Drag up the wall to wet it. With a finger, choose Wet wall first."</small>
   </div>
 }
 
@@ -72,13 +72,13 @@ view WallCanvas(wall: Wall) {
 
     // This may be a traced line's wall, which has to stay in view when the drag ends the tracing.
     editor.face_wall(wall.room.id, wall.side)
-    editor.begin_drag(drag_from(wall, pointer_on(wall, event)))
+    editor.begin_drag(drag_from(wall, pointer_on(wall, event), event.touch))
   }
 
   fn move(event: PointerEvent) {
     pointer = pointer_on(wall, event)
     if @pointers.move(event) is not none { editor.drag_to(pointer) }
-    held = editor.drag else drag_from(wall, pointer)
+    held = editor.drag else drag_from(wall, pointer, event.touch)
     @cursor = if held is :reshape_on_wall(_, grip, _) { cursor_for(grip.x, grip.y) } else { :draw }
   }
 
@@ -92,9 +92,12 @@ view WallCanvas(wall: Wall) {
     class="drawing"
     role="img"
     aria-label="{wall.room.name}, {wall.side.name} wall"
+    class.scrolls={editor.tool != :wet_wall}
     data-cursor={@cursor}
     viewBox={elevation.camera_for(wall).view_box()}
     on.pointerdown={if event.button == 0 { press(event) }}
+    // This comes after the press, and keeps the browser from scrolling under a drag of ours.
+    on.touchstart={if editor.drag != :scroll { event.prevent_default() }}
     on.pointermove={move(event)}
     on.pointerup={lift(event)}
     on.pointercancel={
@@ -132,15 +135,14 @@ fn pointer_on(wall: Wall, event: PointerEvent) -> Pointer {
   Pointer { ..pointer, point: elevation.from_drawing(wall, pointer.point) }
 }
 
-fn drag_from(wall: Wall, pointer: Pointer) -> Drag {
-  held = if editor.tool == :wet_wall {
-    none
-  } else {
-    elevation.grab(store.plan, wall, editor.selected?.id(), pointer)
+// A finger needs Wet wall in hand to add a patch, since most swipes here are meant to scroll.
+fn drag_from(wall: Wall, pointer: Pointer, is_finger: Bool) -> Drag {
+  if editor.tool == :wet_wall { return :soak(wall, pointer.point) }
+  if elevation.grab(store.plan, wall, editor.selected?.id(), pointer) is some((patch, grip)) {
+    return :reshape_on_wall(patch.id, grip, pointer.point)
   }
 
-  (patch, grip) = held else return :soak(wall, pointer.point)
-  :reshape_on_wall(patch.id, grip, pointer.point)
+  if is_finger { :scroll } else { :soak(wall, pointer.point) }
 }
 
 // A click only wets the wall if that tool is in hand, so that a stray one adds nothing to a claim.

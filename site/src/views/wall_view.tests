@@ -182,3 +182,10 @@ test "with any tool but Wet wall, a swipe from clear of the water scrolls or doe
   swipe(tab, (20, 5), (120, 5))
   expect patch_count(tab) == 3 and tab.is_disabled("Undo")
 }
+
+test "a finger still raises a patch that it begins on, with no scrolling, and the hint says how to add one" {
+  tab = open_phone()
+  expect tab.has_text(css(".wall-chooser"), "With a finger, choose Wet wall first.")
+  expect swipe(tab, (108, 91), (108, 61)) == 0.0
+  expect tab.value("Water line") == `40"` and patch_count(tab) == 3
+}
