@@ -46,7 +46,23 @@ pub fn Pull.apply_within(self, span: Span, axis: Axis, bounds: Rect) -> Span {
   if @grip == whole { pulled.slid_into(ends) } else { pulled.shared(ends) }
 }
 
+// Each edge that's held goes just as far as the pointer has.
+spec fn sweep_of(box: Rect, pull: Pull) -> water.Sweep {
+  water.Sweep {
+    west: box.x.from + if pull.grip.x is :from | :both { pull.by.x } else { 0 },
+    east: box.x.to + if pull.grip.x is :to | :both { pull.by.x } else { 0 },
+    north: box.y.from + if pull.grip.y is :from | :both { pull.by.y } else { 0 },
+    south: box.y.to + if pull.grip.y is :to | :both { pull.by.y } else { 0 },
+  }
+}
+
 pub fn reshaped(plan: Plan, thing: Thing, pull: Pull) -> Thing? {
+  claim if thing is :patch(held) and held.wet is :floor(was) {
+    result is some(:patch(moved))
+      and moved.wet is :floor(now)
+      and water.keeps_to(now, sweep_of(was, pull), plan)
+  }
+
   match thing {
     :room(room) => {
       walls = snapping.walls_except(plan, room.id)

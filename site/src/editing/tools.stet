@@ -15,6 +15,18 @@ const usual_door = 32
 const usual_water_line = 12
 
 pub fn drawn(plan: Plan, tool: Tool, kind: CabinetKind, start: Point, pointer: Pointer) -> Thing? {
+  spec end = pointer.point
+  spec drag = water.Sweep {
+    west: min(start.x, end.x),
+    east: max(start.x, end.x),
+    north: min(start.y, end.y),
+    south: max(start.y, end.y),
+  }
+
+  claim if tool == :wet_floor {
+    result is some(:patch(patch)) and patch.wet is :floor(box) and water.keeps_to(box, drag, plan)
+  }
+
   id = things.next_id(plan)
   match tool {
     :select => none

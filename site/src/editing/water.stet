@@ -6,6 +6,25 @@ import ../model/plan { Plan }
 // A drag that goes less far than this under a cabinet may be snapped back out.
 const plainly_under = 3
 
+// The floor that a drag covered, with nothing snapped or rounded.
+pub spec data Sweep { west: Int, east: Int, north: Int, south: Int }
+
+// Water is under no cabinet that the drag didn't reach, and under each that it went 3 inches under.
+// A drag that's under 6 inches either way is made larger, and isn't covered.
+pub spec fn keeps_to(water: Rect, drag: Sweep, plan: Plan) -> Bool {
+  if drag.east - drag.west >= 6 and drag.south - drag.north >= 6 {
+    every cabinet in plan.cabinets {
+      (x, y) = (cabinet.box.x, cabinet.box.y)
+      depth =
+        min(min(drag.east - x.from, x.to - drag.west), min(drag.south - y.from, y.to - drag.north))
+      is_wet = water.overlaps(cabinet.box)
+      (if depth <= 0 { not is_wet }) and (if depth >= 3 and not cabinet.box.is_empty() { is_wet })
+    }
+  } else {
+    true
+  }
+}
+
 // Water only snaps to the rooms that it's in or touches.
 pub fn guides(plan: Plan, unsnapped: Rect) -> List<Rect> {
   plan.rooms.map(it => it.box).filter(it => it.touches(unsnapped))
@@ -20,6 +39,16 @@ pub fn settled(
   snapped: Rect,
   keeps_size: Bool,
 ) -> Rect {
+  claim every cabinet in plan.cabinets {
+    if result.overlaps(cabinet.box) { unsnapped.overlaps(cabinet.box) }
+  }
+
+  claim every cabinet in plan.cabinets {
+    if is_plainly_under(dragged, cabinet.box) and unsnapped.overlaps(cabinet.box) {
+      result.overlaps(cabinet.box)
+    }
+  }
+
   dry = plan.cabinets.filter(it => not unsnapped.overlaps(it.box))
   wet = plan.cabinets.filter(it => is_plainly_under(dragged, it.box))
   down = choices(unsnapped.y, snapped.y, keeps_size)

@@ -115,7 +115,10 @@ pub fn Rect.overlaps(self, other: Rect) -> Bool { @x.overlaps(other.x) and @y.ov
 
 // Whether they overlap, or meet at an edge or a corner. Either may be just a line or a point.
 pub fn Rect.touches(self, other: Rect) -> Bool {
-  @x.from <= other.x.to and other.x.from <= @x.to and @y.from <= other.y.to and other.y.from <= @y.to
+  @x.from <= other.x.to
+    and other.x.from <= @x.to
+    and @y.from <= other.y.to
+    and other.y.from <= @y.to
 }
 
 pub fn Rect.grown(self, by: Int) -> Rect { Rect(@x.grown(by), @y.grown(by)) }

@@ -56,7 +56,10 @@ pub fn sample_job() -> Job {
 }
 
 pub fn refusal_of(thing: Thing) -> Text? {
-  _ = things.put(@saved.plan, thing) catch fault { return notices.refusal(@saved.plan, thing, fault) }
+  _ = things.put(@saved.plan, thing) catch fault {
+    return notices.refusal(@saved.plan, thing, fault)
+  }
+
   none
 }
 
