@@ -16,7 +16,7 @@
 .plan-view > .drawing { flex: 1; min-height: 0 }
 
 /* Its height is fixed, or the plan would jump under the pointer when its words changed. */
-.hint { order: -1; flex: none; display: grid; align-items: center; height: 40px; margin: 0; padding: 0 124px 0 12px; font-size: 12.5px; line-height: 1.15; color: var(--primary-text); background: color-mix(in srgb, var(--primary) 9%, var(--card)); border-bottom: 1px solid var(--border) }
+.hint { order: -1; flex: none; display: grid; align-items: safe center; height: 40px; overflow: hidden; margin: 0; padding: 0 124px 0 12px; font-size: 12.5px; line-height: 1.15; color: var(--primary-text); background: color-mix(in srgb, var(--primary) 9%, var(--card)); border-bottom: 1px solid var(--border) }
 .zoom { position: absolute; top: 0; right: 0; width: 130px; height: 44px }
 .hint.refused { color: var(--paper); background: var(--wallboard); font-weight: 600 }
 

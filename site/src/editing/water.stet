@@ -52,12 +52,10 @@ pub fn settled(
   dry = plan.cabinets.filter(it => not unsnapped.overlaps(it.box))
   wet = plan.cabinets.filter(it => is_plainly_under(dragged, it.box))
   down = choices(unsnapped.y, snapped.y, keeps_size)
-  choices(unsnapped.x, snapped.x, keeps_size)
-      .flat_map(x => down.map(y => Rect(x, y)))
-      .first_where(
-        box => wet.all(it => box.overlaps(it.box)) and not dry.any(it => box.overlaps(it.box))
-      )
-    else unsnapped
+  boxes = choices(unsnapped.x, snapped.x, keeps_size).flat_map(x => down.map(y => Rect(x, y)))
+  boxes.first_where(box => {
+    wet.all(it => box.overlaps(it.box)) and not dry.any(it => box.overlaps(it.box))
+  }) else unsnapped
 }
 
 fn is_plainly_under(dragged: Rect, cabinet: Rect) -> Bool {
@@ -71,7 +69,6 @@ fn goes_into(span: Span, other: Span) -> Bool {
 // Both ends snapped, or else one, or else neither.
 fn choices(unsnapped: Span, snapped: Span, keeps_size: Bool) -> List<Span> {
   if keeps_size { return [snapped, unsnapped] }
-  [snapped, Span(snapped.from, unsnapped.to), Span(unsnapped.from, snapped.to), unsnapped].filter(
-    it => it.length() >= least_size
-  )
+  one_end = [Span(snapped.from, unsnapped.to), Span(unsnapped.from, snapped.to)]
+  [snapped] + one_end.filter(it => it.length() >= least_size) + [unsnapped]
 }

@@ -2,8 +2,8 @@
 import storage
 import extra/undo
 import widgets/toasts
-import ../editing/things { Thing }
 import ../editing/notices
+import ../editing/things { Thing }
 import ../model/job { Job }
 import ../model/policy { Policy, example_rules }
 import ../model/repair { Repair }
