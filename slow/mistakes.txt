@@ -294,3 +294,41 @@ A wall shows the countertops across the room
   right: wall.side, 0)
   wrong: wall.side, 999)
   by: views/wall_view.tests, only its own countertops
+
+# Mistakes in what an edit changes, and in what's said of it.
+
+Water snaps to a distant room
+  in: editing/water.stet
+  right: it.touches(unsnapped)
+  wrong: it.grown(24).touches(unsnapped)
+  by: editing/water.tests, has no say
+
+Moved water isn't kept from under cabinets
+  in: editing/reshaping.stet
+  right: water.settled(plan, dragged, dragged, snapped,
+  wrong: water.settled(plan, dragged, snapped, snapped,
+  by: a proof
+
+A shortened wall slides what's on it
+  in: editing/things.stet
+  right: .shared(room.edge(side).span)
+  wrong: .slid_into(room.edge(side).span)
+  by: a proof
+
+A lost opening goes unsaid while another is left
+  in: editing/notices.stet
+  right: if lost == 0 {
+  wrong: if lost == 0 or not joining.is_empty() {
+  by: editing/notices.tests, has stopped joining
+
+A cabinet that stays wet is named too
+  in: editing/notices.stet
+  right: not stands_in(same, other_patch)
+  wrong: not (stands_in(same, other_patch) and same == cabinet)
+  by: editing/notices.tests, started or stopped wetting
+
+The page scrolls under a finger that holds a patch
+  in: views/wall_view.stet
+  right: editor.drag != :scroll
+  wrong: editor.drag is none
+  by: views/wall_view.tests, a finger still raises
