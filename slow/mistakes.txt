@@ -1,56 +1,5 @@
 # The mistakes that plant-mistakes plants, each with the proof or the test that has to catch it.
 
-# Six mistakes got past the first tests, and weren't written down. These are worked out from the
-# checks that were added for them, and each has to be caught by its own.
-
-Thresholds aren't drawn
-  in: views/plan_drawing.stet
-  right: if opening.has_threshold {
-  wrong: if opening.has_threshold and opening.kind == :open {
-  by: app.tests, where the sample's flooring spreads
-
-A threshold is drawn too wide
-  in: views/plan_drawing.stet
-  right: rx="1" area={opening.run.widened(half_wall)}
-  wrong: rx="1" area={opening.run.widened(half_wall).grown(2)}
-  by: app.tests, where the sample's flooring spreads
-
-The Ceiling field is ignored
-  in: views/inspector.stet
-  right: ceiling: value
-  wrong: ceiling: 96
-  by: views/inspector.tests, as high as the room's own ceiling
-
-A patch gives the wrong reason for having no lines
-  in: editing/wording.stet
-  right: if Rule.all.all(
-  wrong: if Rule.all.any(
-  by: views/inspector.tests, a patch with no lines says why
-
-Open both sides does nothing
-  in: views/rules_panel.stet
-  right: it.opens_far_side = value
-  wrong: it.opens_far_side = false
-  by: views/rules_panel.tests, opening both sides
-
-Room to work sets another margin
-  in: views/rules_panel.stet
-  right: it.working_room = value
-  wrong: it.wall_margin = value
-  by: views/rules_panel.tests, a washer six inches
-
-New baseboard is drawn in the wall
-  in: views/plan_drawing.stet
-  right: part.area.x, half_wall, half_wall + 2)
-  wrong: part.area.x, -half_wall, half_wall)
-  by: views/rules_panel.tests, the plan draws the baseboard and countertop
-
-A lifted countertop is drawn at the back
-  in: views/plan_drawing.stet
-  right: cabinet.box.band(front, cabinet.box.edge(front).span, -1, 1)
-  wrong: cabinet.box.band(cabinet.back, cabinet.box.edge(front).span, -1, 1)
-  by: views/rules_panel.tests, the plan draws the baseboard and countertop
-
 # Mistakes in the model's rules.
 
 B1 leaves the end of the wet baseboard
@@ -240,6 +189,54 @@ An arrow leads back out of a closet
   by: model/closets.tests, never leads back out
 
 # Mistakes in the page.
+
+Thresholds aren't drawn
+  in: views/plan_drawing.stet
+  right: if opening.has_threshold {
+  wrong: if opening.has_threshold and opening.kind == :open {
+  by: app.tests, where the sample's flooring spreads
+
+A threshold is drawn too wide
+  in: views/plan_drawing.stet
+  right: rx="1" area={opening.run.widened(half_wall)}
+  wrong: rx="1" area={opening.run.widened(half_wall).grown(2)}
+  by: app.tests, where the sample's flooring spreads
+
+The Ceiling field is ignored
+  in: views/inspector.stet
+  right: ceiling: value
+  wrong: ceiling: 96
+  by: views/inspector.tests, as high as the room's own ceiling
+
+A patch gives the wrong reason for having no lines
+  in: editing/wording.stet
+  right: if Rule.all.all(
+  wrong: if Rule.all.any(
+  by: views/inspector.tests, a patch with no lines says why
+
+Open both sides does nothing
+  in: views/rules_panel.stet
+  right: it.opens_far_side = value
+  wrong: it.opens_far_side = false
+  by: views/rules_panel.tests, opening both sides
+
+Room to work sets another margin
+  in: views/rules_panel.stet
+  right: it.working_room = value
+  wrong: it.wall_margin = value
+  by: views/rules_panel.tests, a washer six inches
+
+New baseboard is drawn in the wall
+  in: views/plan_drawing.stet
+  right: part.area.x, half_wall, half_wall + 2)
+  wrong: part.area.x, -half_wall, half_wall)
+  by: views/rules_panel.tests, the plan draws the baseboard and countertop
+
+A lifted countertop is drawn at the back
+  in: views/plan_drawing.stet
+  right: cabinet.box.band(front, cabinet.box.edge(front).span, -1, 1)
+  wrong: cabinet.box.band(cabinet.back, cabinet.box.edge(front).span, -1, 1)
+  by: views/rules_panel.tests, the plan draws the baseboard and countertop
 
 A closet's panel explains the doorway from a dry room
   in: editing/closet_wording.stet
