@@ -72,10 +72,15 @@ pub fn kitchen_far_from_bath(bath_end: Int) -> Plan {
   }
 }
 
-// A tile den of 12 by 10 feet, with a doorway in its north wall, which is wet to the west of that.
+// A dry tile den of 12 by 10 feet, with nothing in it.
+pub fn bare_den() -> Plan {
+  Plan { rooms: [Room { id: 1, name: "Den", box: rect(0, 0, 144, 120), finish: :tile }] }
+}
+
+// That den, with a doorway in its north wall, which is wet to the west of that.
 pub fn wet_den() -> Plan {
   Plan {
-    rooms: [Room { id: 1, name: "Den", box: rect(0, 0, 144, 120), finish: :tile }],
+    ..bare_den(),
     openings: [Opening { id: 11, run: Run { axis: :x, at: 0, span: Span(96, 132) } }],
     patches: [stain(1, :north, Span(24, 60), 6)],
   }

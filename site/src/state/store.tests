@@ -1,6 +1,8 @@
 import json
 import test_tabs { TabStorageArea, css, open_blank_tab, open_tab, wait }
-import ../steps { sample_total, total }
+import ../model/fixtures { bare_den, puddle }
+import ../model/geometry { rect }
+import ../steps { choose, open_plan, sample_total, saved_job, total }
 
 with test_tabs
 
@@ -57,4 +59,17 @@ test "there's no warning on a first visit, or about a claim that has since been 
   tab.store(:local, "repair-scope", "cut short")
   tab.reload()
   expect tab.value("Claim") == "Okafor" and tab.count(css(".toast")) == 0
+}
+
+test "Undo keeps 200 steps, and each press of an arrow is one" {
+  set_time_limit(120s)
+  var house = bare_den()
+  house.rooms[0].box = rect(0, 0, 360, 120)
+  house.patches = [puddle(1, rect(24, 48, 24, 24))]
+  tab = open_plan(house)
+  choose(tab, "Puddle")
+  for _ in 0..201 { tab.press("right") }
+  for _ in 0..200 { tab.click("Undo") }
+  expect saved_job(tab)?.plan.patches == [puddle(1, rect(25, 48, 24, 24))]
+  expect tab.is_disabled("Undo")
 }

@@ -1,6 +1,6 @@
 import test_tabs { BrowserTab, css, open_tab }
 import ../model/fixtures {
-  cabinet, corner_kitchen, hall_past_den, puddle, stain, wet_bedroom, wet_den,
+  bare_den, cabinet, carpeted, corner_kitchen, hall_past_den, puddle, stain, wet_bedroom,
 }
 import ../model/job { Job }
 import ../model/policy { Policy, example_rules }
@@ -237,7 +237,7 @@ test "a size that would leave under 6 inches of a doorway is refused, typed or d
 
 test "a shorter wall trims its water, and doesn't move it behind a cabinet" {
   tab = open_plan(plan.Plan {
-    rooms: wet_den().rooms,
+    ..bare_den(),
     cabinets: [cabinet(21, :base, 60)],
     patches: [stain(1, :north, Span(108, 144), 6)],
   })
@@ -298,7 +298,7 @@ test "a room that's nudged or dragged from the next says so once, when it's let 
 test "a new size that takes a sink base out of its puddle says so" {
   box = rect(48, 96, 36, 24)
   tab = open_plan(plan.Plan {
-    rooms: wet_den().rooms,
+    ..bare_den(),
     cabinets: [Cabinet { id: 21, room: 1, kind: :sink, box, back: :south }],
     patches: [puddle(1, box)],
   })
@@ -309,6 +309,20 @@ test "a new size that takes a sink base out of its puddle says so" {
   expect total(tab) == "$238.00" and notices(tab) == ["Patch A no longer wets the sink base."]
   tab.click("Undo")
   expect total(tab) == "$1,080.00" and tab.is_disabled("Undo")
+}
+
+test "a new size that takes two vanities into a puddle says so" {
+  vanity = Cabinet { id: 21, room: 1, kind: :vanity, box: rect(24, 99, 36, 21), back: :south }
+  tab = open_plan(plan.Plan {
+    ..bare_den(),
+    cabinets: [vanity, Cabinet { ..vanity, id: 22, box: rect(60, 99, 36, 21) }],
+    patches: [puddle(1, rect(48, 72, 24, 24))],
+  })
+
+  expect total(tab) == "$182.00"
+  choose(tab, "Den")
+  enter(tab, "North–south", "9")
+  expect total(tab) == "$1,964.00" and notices(tab) == ["Patch A now wets 2 vanities."]
 }
 
 test "a room that's dragged off its water says so, but not if the water goes along" {
@@ -459,5 +473,30 @@ test "a closet's panel follows the reach of its floor" {
   expect total(tab) == "$72.00" and tab.count(css("#plan .arrow")) == 0
   tab.type("Reach of Carpet", "To next threshold")
   expect verdict(tab) == "Its floor is replaced for patch A, under F3: continuous floor."
+  expect total(tab) == "$675.00"
+}
+
+test "a closet stays until a foot of its doorway is in one part of the bedroom" {
+  tab = open_plan(plan.Plan {
+    rooms: [
+      Room { ..carpeted(1, rect(0, 0, 144, 60)), name: "Bedroom" },
+      Room { ..carpeted(2, rect(0, 60, 144, 60)), name: "Alcove" },
+      Room { ..carpeted(3, rect(144, 24, 60, 72)), name: "Walk-in", is_closet: true },
+    ],
+    openings: [
+      Opening { id: 11, run: Run { axis: :x, at: 60, span: Span(0, 144) }, kind: :open },
+      Opening { id: 12, run: Run { axis: :y, at: 144, span: Span(50, 70) } },
+    ],
+    patches: [puddle(1, rect(48, 12, 24, 24))],
+  })
+
+  choose(tab, "Walk-in")
+  expect total(tab) == "$540.00"
+  expect verdict(tab)
+    == "Its floor stays. Less than a foot of the doorway is between Bedroom and Walk-in."
+  click_at(tab, 144, 54)
+  tab.press("up")
+  expect total(tab) == "$540.00"
+  tab.press("up")
   expect total(tab) == "$675.00"
 }

@@ -1,12 +1,12 @@
 import test_tabs { BrowserTab, css, open_tab }
-import ../model/fixtures { kitchen_far_from_bath, l_shape, puddle }
+import ../model/fixtures { bare_den, cabinet, kitchen_far_from_bath, l_shape, puddle }
 import ../model/geometry { Run, Span, rect }
 import ../model/job { Job }
 import ../model/plan { Plan }
 import ../model/policy { Policy }
 import ../steps {
-  choose, click_at, drag, enter, hold, lines_in, open_job, open_plan, quantity, sample_total,
-  saved_job, total, use_tool,
+  choose, click_at, drag, enter, hold, lines_in, notices, open_job, open_plan, quantity,
+  sample_total, saved_job, total, use_tool,
 }
 
 with test_tabs
@@ -14,7 +14,8 @@ with test_tabs
 test "a patch in the bedroom takes its carpet, and is still there after a reload" {
   tab = open_tab("/")
   use_tool(tab, "Wet floor")
-  drag(tab, (36, 228), (72, 252))
+  drag(tab, (54, 234), (90, 258))
+  expect total(tab) == "$8,658.50"
   tab.reload()
   expect lines_in(tab, 7) == [
     "Replace carpet D Wet floor F1 Wet flooring 20 SF × $4.50 $90.00",
@@ -97,6 +98,14 @@ test "cabinets are placed one after another, and dry ones keep their flooring" {
   click_at(tab, 358, 10)
   expect tab.has_text(css(".toast"), "Cabinets can't overlap.")
   expect quantity(tab, "flooring") == "344 SF" and quantity(tab, "baseboard") == "77 LF"
+}
+
+test "a wall cabinet can't hang over a refrigerator" {
+  tab = open_plan(Plan { ..bare_den(), cabinets: [cabinet(21, :fridge, 48)] })
+  use_tool(tab, "Cabinet")
+  tab.click("Wall cabinet")
+  click_at(tab, 66, 6)
+  expect notices(tab) == ["Cabinets can't overlap."] and tab.is_disabled("Undo")
 }
 
 test "a second finger, or an interrupted touch, draws nothing" {

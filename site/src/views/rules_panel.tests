@@ -1,7 +1,10 @@
 import test_tabs { BrowserTab, css, open_tab, role }
-import ../model/plan { Finish }
+import ../model/fixtures { bare_den, puddle, stain }
+import ../model/geometry { Span, rect }
+import ../model/job { Job }
+import ../model/plan { Finish, Plan }
 import ../model/policy { Usd, example_rules }
-import ../steps { drag, quantity, sample_total, saved_job, total, use_tool }
+import ../steps { drag, open_job, open_plan, quantity, sample_total, saved_job, total, use_tool }
 
 with test_tabs
 
@@ -70,6 +73,15 @@ test "standard heights with no comma between aren't read as one" {
   expect tab.has_text(css(".toast"), "commas between")
 }
 
+test "bare standard heights are inches, so 2 and 4 send a low cut to the ceiling" {
+  tab = open_plan(Plan { ..bare_den(), patches: [stain(1, :north, Span(24, 60), 6)] })
+  expect total(tab) == "$178.10"
+  tab.click(role(:tab, "Company rules"))
+  enter(tab, "Standard heights", "2, 4")
+  expect tab.value("Standard heights") == `2", 4"`
+  expect quantity(tab, "wallboard") == "40 SF" and total(tab) == "$298.10"
+}
+
 test "the baseboard and cabinet rules change those" {
   tab = open_rules()
   tab.click("Baseboard with Hardwood")
@@ -119,6 +131,22 @@ test "each price is for its own item, and they're kept" {
   expect total(tab) == "$4,032.00"
   tab.click("Restore the example rules and prices")
   expect total(tab) == sample_total
+}
+
+test "restoring the example rules asks nothing, and can be undone until a reload" {
+  var rules = example_rules
+  rules.tile.price = 20.00
+  house = Plan { ..bare_den(), patches: [puddle(1, rect(48, 48, 24, 24))] }
+  tab = open_job(Job { title: "", plan: house, policy: rules })
+  expect total(tab) == "$320.00"
+  tab.click(role(:tab, "Company rules"))
+  tab.click("Restore the example rules and prices")
+  expect tab.count(css("dialog")) == 0 and total(tab) == "$224.00"
+  tab.click("Undo")
+  expect total(tab) == "$320.00"
+  tab.click("Redo")
+  tab.reload()
+  expect total(tab) == "$224.00" and tab.is_disabled("Undo")
 }
 
 test "a setting that makes no sense changes nothing" {
