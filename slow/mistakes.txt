@@ -159,9 +159,9 @@ A run passes through any appliance
   by: model/replacement.tests, run_of
 
 A threshold ends the room for R2 and P2
-  in: model/open_plan.stet
-  right: a.box.abuts(b.box) and plan.openings.any(it => it.kind == :open
-  wrong: a.box.abuts(b.box) and plan.openings.any(it => not it.has_threshold and it.kind == :open
+  in: model/joins.stet
+  right: a.box.abuts(b.box) and plan.openings.any(it => it.kind == :open and it.joins(
+  wrong: a.box.abuts(b.box) and plan.openings.any(it => not it.has_threshold and it.kind == :open and it.joins(
   by: model/recount.tests, agree with a recount
 
 A closet is taken past a threshold
@@ -172,7 +172,7 @@ A closet is taken past a threshold
 
 A closet's other parts are left
   in: model/flooring.stet
-  right: whole_rooms(plan, plan.rooms.filter(to => rooms.any(from => is_closet_of(plan, from, to))))
+  right: open_floor(plan, plan.rooms.filter(to => rooms.any(from => is_closet_of(plan, from, to))))
   wrong: plan.rooms.filter(to => rooms.any(from => is_closet_of(plan, from, to)))
   by: model/recount.tests, agree with a recount
 

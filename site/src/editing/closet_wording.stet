@@ -1,5 +1,6 @@
 // Says what replaces a closet's floor, or why it stays.
 import ../model/flooring
+import ../model/joins
 import ../model/ledger { Cause }
 import ../model/plan { Opening, Plan, Room }
 import ../model/repair { Repair }
@@ -9,7 +10,7 @@ data Entrance { doorway: Opening, from: Room, to: Room }
 
 // This is none unless the room, or another part of it, is marked as a closet.
 pub fn describe(repair: Repair, room: Room) -> Text? {
-  parts = flooring.whole_rooms(repair.plan, [room])
+  parts = joins.open_floor(repair.plan, [room])
   if not parts.any(it => it.is_closet) { return none }
   causes = floor_causes(repair, room)
   if causes.is_empty() {
@@ -41,7 +42,7 @@ fn patching(repair: Repair, room: Room) -> Text? {
 }
 
 fn why_it_stays(repair: Repair, room: Room, parts: [Room]) -> Text {
-  finished = flooring.finished_rooms(repair.plan, repair.policy)
+  finished = flooring.f2_and_f3_rooms(repair.plan, repair.policy)
   closets = flooring.closets_off(repair.plan, finished)
   if finished.has(room) or closets.has(room) { return "All of it is under built-ins." }
 

@@ -1,5 +1,5 @@
 // Says in words what a thing is, and what the rules make of it.
-import ../model/flooring
+import ../model/joins
 import ../model/ledger { Ledger }
 import ../model/plan { Cabinet, Opening, Patch, Plan, Room }
 import ../model/policy { Policy }
@@ -21,7 +21,7 @@ pub fn about_opening(plan: Plan, opening: Opening) -> Text {
   pairs = plan.rooms.flat_map(
     a => plan.rooms.filter(b => opening.run.is_between(a.box, b.box)).map(b => (a, b))
   )
-  if pairs.first_where(((a, b)) => flooring.carries_floor(opening, a, b)) is some((a, b)) {
+  if pairs.first_where(((a, b)) => joins.carries_floor(opening, a, b)) is some((a, b)) {
     return "The same floor runs unbroken between {a.name} and {b.name}."
   }
 

@@ -1,4 +1,5 @@
 import ../model/fixtures { puddle, stain, wet_hall }
+import ../model/flooring
 import ../model/geometry { Span, rect }
 
 fn verdict(house: Plan) -> Text { about_opening(house, house.openings[0]) }

@@ -2,6 +2,7 @@
 import ./flooring
 import ./geometry { Point, Rect }
 import ./guarantees
+import ./joins
 import ./ledger { Spot }
 import ./plan { Patch, Plan, Room }
 import ./policy { Policy }
@@ -28,11 +29,11 @@ pub proof fn no_closet_is_left(
 ) {
   require plan.patches.has(patch) and parts.size > 0 and parts.all(it => plan.rooms.has(it))
   require flooring.is_closet_of(plan, from, parts[0])
-  require every i in 1..parts.size { flooring.are_one_room(plan, parts[i - 1], parts[i]) }
+  require every i in 1..parts.size { joins.is_open_floor(plan, parts[i - 1], parts[i]) }
   require parts[parts.size - 1].box.has(point) and flooring.can_be_floored(plan, policy, point)
 
-  spec under_f2 = flooring.whole_rooms(plan, flooring.rooms_to_finish(plan, policy, patch))
-  spec under_f3 = flooring.same_floor(plan, flooring.spreading_rooms(plan, policy, patch))
+  spec under_f2 = flooring.f2_rooms(plan, policy, patch)
+  spec under_f3 = flooring.f3_rooms(plan, policy, patch)
 
   require under_f2.has(from) or under_f3.has(from)
 
@@ -41,7 +42,7 @@ pub proof fn no_closet_is_left(
 
   if under_f2.has(from) {
     prove every i in 0..parts.size {
-      flooring.closets_to_finish(plan, policy, patch).has(parts[i])
+      flooring.f4_rooms(plan, policy, patch).has(parts[i])
     }
 
     guarantees.is_covered(plan, policy, patch, :closets, spot)
@@ -148,14 +149,14 @@ proof fn f2_keeps(before: Plan, after: Plan, policy: Policy, patch: Patch, spot:
   parts_stay(
     before,
     after,
-    flooring.rooms_to_finish(before, policy, patch),
-    flooring.rooms_to_finish(after, policy, patch),
+    flooring.f2_starts(before, policy, patch),
+    flooring.f2_starts(after, policy, patch),
   )
-  room = flooring.whole_rooms(before, flooring.rooms_to_finish(before, policy, patch)).first_where(
+  room = flooring.f2_rooms(before, policy, patch).first_where(
     it => flooring.flooring_in(before, policy, patch, it, it.box).any(part => part.covers(spot))
   ) else return
   twin = after.rooms.first_where(it => is_twin(room, it)) else return
-  prove flooring.whole_rooms(after, flooring.rooms_to_finish(after, policy, patch)).has(twin)
+  prove flooring.f2_rooms(after, policy, patch).has(twin)
 }
 
 proof fn f3_keeps(before: Plan, after: Plan, policy: Policy, patch: Patch, spot: Spot) {
@@ -168,14 +169,14 @@ proof fn f3_keeps(before: Plan, after: Plan, policy: Policy, patch: Patch, spot:
   floor_stays(
     before,
     after,
-    flooring.spreading_rooms(before, policy, patch),
-    flooring.spreading_rooms(after, policy, patch),
+    flooring.f3_starts(before, policy, patch),
+    flooring.f3_starts(after, policy, patch),
   )
-  room = flooring.same_floor(before, flooring.spreading_rooms(before, policy, patch)).first_where(
+  room = flooring.f3_rooms(before, policy, patch).first_where(
     it => flooring.flooring_in(before, policy, patch, it, it.box).any(part => part.covers(spot))
   ) else return
   twin = after.rooms.first_where(it => is_twin(room, it)) else return
-  prove flooring.same_floor(after, flooring.spreading_rooms(after, policy, patch)).has(twin)
+  prove flooring.f3_rooms(after, policy, patch).has(twin)
 }
 
 proof fn f4_keeps(before: Plan, after: Plan, policy: Policy, patch: Patch, spot: Spot) {
@@ -186,20 +187,20 @@ proof fn f4_keeps(before: Plan, after: Plan, policy: Policy, patch: Patch, spot:
   parts_stay(
     before,
     after,
-    flooring.rooms_to_finish(before, policy, patch),
-    flooring.rooms_to_finish(after, policy, patch),
+    flooring.f2_starts(before, policy, patch),
+    flooring.f2_starts(after, policy, patch),
   )
   closets_stay(
     before,
     after,
-    flooring.whole_rooms(before, flooring.rooms_to_finish(before, policy, patch)),
-    flooring.whole_rooms(after, flooring.rooms_to_finish(after, policy, patch)),
+    flooring.f2_rooms(before, policy, patch),
+    flooring.f2_rooms(after, policy, patch),
   )
-  room = flooring.closets_to_finish(before, policy, patch).first_where(
+  room = flooring.f4_rooms(before, policy, patch).first_where(
     it => flooring.flooring_in(before, policy, patch, it, it.box).any(part => part.covers(spot))
   ) else return
   twin = after.rooms.first_where(it => is_twin(room, it)) else return
-  prove flooring.closets_to_finish(after, policy, patch).has(twin)
+  prove flooring.f4_rooms(after, policy, patch).has(twin)
   is_cut_alike(before, after, policy, patch, room, twin, room.box)
   prove flooring.flooring_in(after, policy, patch, twin, twin.box).any(it => it.covers(spot))
 }
@@ -247,13 +248,13 @@ proof fn parts_stay(before: Plan, after: Plan, starts: [Room], twins: [Room]) {
   require marks_closets(before, after) and starts.all(it => before.rooms.has(it))
   require has_twins_of(twins, after, starts)
   claim has_twins_of(
-    flooring.whole_rooms(after, twins),
+    joins.open_floor(after, twins),
     after,
-    flooring.whole_rooms(before, starts),
+    joins.open_floor(before, starts),
   )
 
-  found = flooring.whole_rooms(before, starts)
-  refound = flooring.whole_rooms(after, twins)
+  found = joins.open_floor(before, starts)
+  refound = joins.open_floor(after, twins)
   prove every at in 0..found.size {
     every twin in after.rooms {
       if is_twin(found[at], twin) { refound.has(twin) }
@@ -266,10 +267,10 @@ proof fn parts_stay(before: Plan, after: Plan, starts: [Room], twins: [Room]) {
 proof fn floor_stays(before: Plan, after: Plan, starts: [Room], twins: [Room]) {
   require marks_closets(before, after) and starts.all(it => before.rooms.has(it))
   require has_twins_of(twins, after, starts)
-  claim has_twins_of(flooring.same_floor(after, twins), after, flooring.same_floor(before, starts))
+  claim has_twins_of(joins.same_floor(after, twins), after, joins.same_floor(before, starts))
 
-  found = flooring.same_floor(before, starts)
-  refound = flooring.same_floor(after, twins)
+  found = joins.same_floor(before, starts)
+  refound = joins.same_floor(after, twins)
   prove every at in 0..found.size {
     every twin in after.rooms {
       if is_twin(found[at], twin) { refound.has(twin) }
@@ -281,9 +282,9 @@ proof fn floor_stays(before: Plan, after: Plan, starts: [Room], twins: [Room]) {
 
 spec fn are_linked(plan: Plan, through_doorways: Bool, a: Room, b: Room) -> Bool {
   if through_doorways {
-    flooring.is_unbroken(plan, a, b)
+    joins.is_same_floor(plan, a, b)
   } else {
-    flooring.are_one_room(plan, a, b)
+    joins.is_open_floor(plan, a, b)
   }
 }
 

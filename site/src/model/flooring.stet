@@ -1,77 +1,18 @@
 // Rules F1 to F4 say which flooring a patch takes.
 import ./chain
 import ./geometry { Point, Rect, Side }
+import ./joins { carries_floor, is_open_floor, open_floor, same_floor }
 import ./ledger { Part }
 import ./plan { Opening, Patch, Plan, Room }
 import ./policy { Policy }
 import ./surfaces { is_on_plan }
 
-// Whether the same floor continues from one room straight into the other.
-pub fn is_unbroken(plan: Plan, a: Room, b: Room) -> Bool {
-  claim result
-    == (a.finish == b.finish and plan.openings.any(it => it.joins(a, b) and not it.has_threshold))
-
-  a.box.abuts(b.box) and plan.openings.any(it => carries_floor(it, a, b))
-}
-
-pub fn carries_floor(opening: Opening, a: Room, b: Room) -> Bool {
-  not opening.has_threshold and a.finish == b.finish and opening.joins(a, b)
-}
-
-// The rooms that these rooms' floors run through, in the order that they reach them.
-pub fn same_floor(plan: Plan, starts: [Room]) -> List<Room> {
-  claim every start in starts { result.has(start) }
-  claim every room in result { starts.has(room) or plan.rooms.has(room) }
-
-  // A floor only enters a room from one that it's already in, and only where it's unbroken.
-  claim every i, room in result {
-    starts.has(room) or result[..i].any(earlier => is_unbroken(plan, earlier, room))
-  }
-
-  // It doesn't stop short of a threshold.
-  claim every reached in result {
-    every room in plan.rooms {
-      if is_unbroken(plan, reached, room) { result.has(room) }
-    }
-  }
-
-  chain.reachable(plan.rooms, starts, (a, b) => is_unbroken(plan, a, b))
-}
-
-// Whether two of the plan's rooms count as one, as the two halves of an L do.
-pub fn are_one_room(plan: Plan, a: Room, b: Room) -> Bool {
-  claim result
-    == (a.finish == b.finish
-      and plan.openings.any(it => it.joins(a, b) and it.kind == :open and not it.has_threshold))
-
-  a.box.abuts(b.box) and plan.openings.any(it => it.kind == :open and carries_floor(it, a, b))
-}
-
-// These rooms, and all that count as one with them.
-pub fn whole_rooms(plan: Plan, starts: [Room]) -> List<Room> {
-  claim every start in starts { result.has(start) }
-  claim every room in result { starts.has(room) or plan.rooms.has(room) }
-
-  // A doorway ends a room, and so does a threshold or another finish.
-  claim every i, room in result {
-    starts.has(room) or result[..i].any(earlier => are_one_room(plan, earlier, room))
-  }
-
-  claim every reached in result {
-    every room in plan.rooms {
-      if are_one_room(plan, reached, room) { result.has(room) }
-    }
-  }
-
-  chain.reachable(plan.rooms, starts, (a, b) => are_one_room(plan, a, b))
-}
-
 // Whether a part lies in a room that the patch wets, or that the same floor runs on into.
 pub spec fn is_within_reach(plan: Plan, policy: Policy, patch: Patch, part: Part) -> Bool {
   (any room in plan.rooms { patch.wets(room.box) and lies_in(part, room) })
-    or (any room in whole_rooms(plan, rooms_to_finish(plan, policy, patch)) { lies_in(part, room) })
-    or (any room in same_floor(plan, spreading_rooms(plan, policy, patch)) { lies_in(part, room) })
-    or (any room in closets_to_finish(plan, policy, patch) { lies_in(part, room) })
+    or (any room in f2_rooms(plan, policy, patch) { lies_in(part, room) })
+    or (any room in f3_rooms(plan, policy, patch) { lies_in(part, room) })
+    or (any room in f4_rooms(plan, policy, patch) { lies_in(part, room) })
 }
 
 spec fn lies_in(part: Part, room: Room) -> Bool {
@@ -116,7 +57,7 @@ pub fn rest_of_room(plan: Plan, policy: Policy, patch: Patch) -> List<Part> {
 
   claim every part in result { is_on_plan(plan, part) }
 
-  claim every room in whole_rooms(plan, rooms_to_finish(plan, policy, patch)) {
+  claim every room in f2_rooms(plan, policy, patch) {
     every point: Point {
       if can_be_floored(plan, policy, point) and room.box.has(point) {
         result.any(it => it.area.has(point))
@@ -124,11 +65,15 @@ pub fn rest_of_room(plan: Plan, policy: Policy, patch: Patch) -> List<Part> {
     }
   }
 
-  whole_rooms(plan, rooms_to_finish(plan, policy, patch))
-    .flat_map(room => flooring_in(plan, policy, patch, room, room.box))
+  f2_rooms(plan, policy, patch).flat_map(room => flooring_in(plan, policy, patch, room, room.box))
 }
 
-pub fn rooms_to_finish(plan: Plan, policy: Policy, patch: Patch) -> List<Room> {
+// The wet rooms that F2 starts from, and all their other parts.
+pub fn f2_rooms(plan: Plan, policy: Policy, patch: Patch) -> List<Room> {
+  open_floor(plan, f2_starts(plan, policy, patch))
+}
+
+pub fn f2_starts(plan: Plan, policy: Policy, patch: Patch) -> List<Room> {
   claim every room in result { plan.rooms.has(room) and patch.wets(room.box) }
 
   plan.rooms.filter(room => patch.wets(room.box) and policy.terms(room.finish).reach != :wet_area)
@@ -142,7 +87,7 @@ pub fn continuous(plan: Plan, policy: Policy, patch: Patch) -> List<Part> {
 
   claim every part in result { is_on_plan(plan, part) }
 
-  claim every room in same_floor(plan, spreading_rooms(plan, policy, patch)) {
+  claim every room in f3_rooms(plan, policy, patch) {
     every point: Point {
       if can_be_floored(plan, policy, point) and room.box.has(point) {
         result.any(it => it.area.has(point))
@@ -150,11 +95,15 @@ pub fn continuous(plan: Plan, policy: Policy, patch: Patch) -> List<Part> {
     }
   }
 
-  same_floor(plan, spreading_rooms(plan, policy, patch))
-    .flat_map(room => flooring_in(plan, policy, patch, room, room.box))
+  f3_rooms(plan, policy, patch).flat_map(room => flooring_in(plan, policy, patch, room, room.box))
 }
 
-pub fn spreading_rooms(plan: Plan, policy: Policy, patch: Patch) -> List<Room> {
+// The wet rooms that F3 starts from, and all that their floors run on into.
+pub fn f3_rooms(plan: Plan, policy: Policy, patch: Patch) -> List<Room> {
+  same_floor(plan, f3_starts(plan, policy, patch))
+}
+
+pub fn f3_starts(plan: Plan, policy: Policy, patch: Patch) -> List<Room> {
   claim every room in result { plan.rooms.has(room) and patch.wets(room.box) }
 
   plan.rooms.filter(
@@ -170,7 +119,7 @@ pub fn closets(plan: Plan, policy: Policy, patch: Patch) -> List<Part> {
 
   claim every part in result { is_on_plan(plan, part) }
 
-  claim every room in closets_to_finish(plan, policy, patch) {
+  claim every room in f4_rooms(plan, policy, patch) {
     every point: Point {
       if can_be_floored(plan, policy, point) and room.box.has(point) {
         result.any(it => it.area.has(point))
@@ -178,28 +127,25 @@ pub fn closets(plan: Plan, policy: Policy, patch: Patch) -> List<Part> {
     }
   }
 
-  closets_to_finish(plan, policy, patch)
-    .flat_map(room => flooring_in(plan, policy, patch, room, room.box))
+  f4_rooms(plan, policy, patch).flat_map(room => flooring_in(plan, policy, patch, room, room.box))
 }
 
 // Only F2's rooms matter here, since F3 has already gone through each doorway that F4 could.
-pub fn closets_to_finish(plan: Plan, policy: Policy, patch: Patch) -> List<Room> {
-  spec finished = whole_rooms(plan, rooms_to_finish(plan, policy, patch))
-
+pub fn f4_rooms(plan: Plan, policy: Policy, patch: Patch) -> List<Room> {
   // It enters a closet from one of F2's rooms, and goes on only into that closet's other parts.
   claim every i, room in result {
-    finished.any(from => is_closet_of(plan, from, room))
-      or result[..i].any(earlier => are_one_room(plan, earlier, room))
+    f2_rooms(plan, policy, patch).any(from => is_closet_of(plan, from, room))
+      or result[..i].any(earlier => is_open_floor(plan, earlier, room))
   }
 
   // A large room's parts are slow to find, and only matter if there's a closet.
   if not plan.rooms.any(it => it.is_closet) { return [] }
-  closets_off(plan, whole_rooms(plan, rooms_to_finish(plan, policy, patch)))
+  closets_off(plan, f2_rooms(plan, policy, patch))
 }
 
 // Every part of each closet that's one doorway from these rooms.
 pub fn closets_off(plan: Plan, rooms: [Room]) -> List<Room> {
-  whole_rooms(plan, plan.rooms.filter(to => rooms.any(from => is_closet_of(plan, from, to))))
+  open_floor(plan, plan.rooms.filter(to => rooms.any(from => is_closet_of(plan, from, to))))
 }
 
 pub fn is_closet_of(plan: Plan, from: Room, to: Room) -> Bool {
@@ -219,10 +165,10 @@ fn leads_to_closet(opening: Opening, from: Room, to: Room) -> Bool {
 }
 
 // The rooms whose whole floor F2 or F3 takes for any patch, with the nearest to the water first.
-pub fn finished_rooms(plan: Plan, policy: Policy) -> List<Room> {
+pub fn f2_and_f3_rooms(plan: Plan, policy: Policy) -> List<Room> {
   chain.reachable(
     plan.rooms,
-    plan.patches.flat_map(patch => rooms_to_finish(plan, policy, patch)),
+    plan.patches.flat_map(patch => f2_starts(plan, policy, patch)),
     (a, b) => a.box.abuts(b.box) and plan.openings.any(it => spreads_through(policy, it, a, b)),
   )
 }
@@ -232,7 +178,7 @@ pub data Crossing { opening: Opening, heading: Side }
 
 // Each opening that some patch's flooring spreads through, for the plan to draw.
 pub fn crossings(plan: Plan, policy: Policy) -> List<Crossing> {
-  reached = finished_rooms(plan, policy)
+  reached = f2_and_f3_rooms(plan, policy)
   floored = reached + closets_off(plan, reached)
   plan.openings.filter_map(opening => {
     beside = floored.filter(it => it.box.overlaps(opening.run.widened(1)))

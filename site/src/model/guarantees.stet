@@ -103,9 +103,9 @@ proof fn is_reached(plan: Plan, policy: Policy, patch: Patch, row: [Room], at: I
   require every i in 1..row.size { has_to_run_on(plan, policy, row[i - 1], row[i]) }
   claim row[at].finish == row[0].finish
   claim if policy.terms(row[0].finish).reach == :to_threshold {
-    flooring.same_floor(plan, flooring.spreading_rooms(plan, policy, patch)).has(row[at])
+    flooring.f3_rooms(plan, policy, patch).has(row[at])
   } else {
-    flooring.whole_rooms(plan, flooring.rooms_to_finish(plan, policy, patch)).has(row[at])
+    flooring.f2_rooms(plan, policy, patch).has(row[at])
   }
 
   if at > 0 { is_reached(plan, policy, patch, row, at - 1) }

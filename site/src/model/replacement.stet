@@ -1,7 +1,7 @@
 // Rules R1 and R2 say which cabinets are replaced.
 import ./cabinets
 import ./chain
-import ./open_plan
+import ./joins
 import ./plan { Cabinet, Patch, Plan }
 import ./policy { Policy }
 
@@ -46,7 +46,7 @@ pub fn matching(plan: Plan, policy: Policy, replaced: [Cabinet]) -> List<Cabinet
     policy.matching == :whole_room and replaced.any(it => it.room == room.id)
   })
 
-  rooms = open_plan.whole_rooms(plan, starts)
+  rooms = joins.open_space(plan, starts)
   plan.cabinets.filter(cabinet => {
     cabinet.kind.mount != :appliance
       and (runs.has(cabinet) or rooms.any(it => it.id == cabinet.room))

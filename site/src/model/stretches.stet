@@ -2,7 +2,7 @@
 import ./baseboard
 import ./chain
 import ./geometry { Point, Rect, Side, Span }
-import ./open_plan
+import ./joins
 import ./plan { Plan, Room }
 import ./wallboard
 
@@ -57,7 +57,7 @@ pub spec fn are_whole(plan: Plan, walls: [Stretch]) -> Bool {
   }
 }
 
-// Every wall of these rooms, and of all that count as one with them.
+// Every wall of these rooms, and of the rest of their open space.
 pub fn walls_round(plan: Plan, starts: [Room]) -> List<Stretch> {
   proved require starts.all(it => plan.rooms.has(it))
   claim every wall in result { plan.rooms.has(wall.room) }
@@ -70,7 +70,7 @@ pub fn walls_round(plan: Plan, starts: [Room]) -> List<Stretch> {
     }
   }
 
-  rooms = open_plan.whole_rooms(plan, starts)
+  rooms = joins.open_space(plan, starts)
   walls = rooms.flat_map(room => Side.all.flat_map(side => stretches_of(plan, room, side)))
   prove every wall in walls { rooms.has(wall.room) }
   prove every room in rooms {
