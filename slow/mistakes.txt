@@ -183,10 +183,10 @@ A wet room loses its closet when it's marked as one
   by: model/closets.tests, takes no new flooring away
 
 An arrow leads back out of a closet
-  in: model/flooring.stet
+  in: model/arrows.stet
   right: (reached.has(a) and leads_to_closet(opening, a, b))
   wrong: leads_to_closet(opening, b, a)
-  by: model/closets.tests, never leads back out
+  by: model/arrows.tests, never leads back out
 
 # Mistakes in the page.
 

@@ -1,5 +1,5 @@
-import ../model/fixtures { puddle, wet_bedroom, with_nook, with_nursery }
-import ../model/geometry { Span, rect }
+import ../model/fixtures { spill_in_closet, wet_bedroom, with_nook, with_nursery }
+import ../model/geometry { Span }
 import ../model/houses { drawn_job }
 import ../model/job { Job }
 import ../model/plan { Cabinet }
@@ -9,8 +9,6 @@ fn verdict(house: Plan, id: Int, settings: Policy = Policy {}) -> Text? {
   room = house.room(id) else panic("the room is in the house")
   describe(Repair.of(Job { title: "", plan: house, policy: settings }), room)
 }
-
-const spill_in_closet = puddle(1, rect(168, 24, 12, 12))
 
 test "each part of a closet names its patch and rule, and another room says nothing" {
   house = with_nook(wet_bedroom())

@@ -41,9 +41,7 @@ pub proof fn no_closet_is_left(
   claim scope.of(plan, policy).includes(spot)
 
   if under_f2.has(from) {
-    prove every i in 0..parts.size {
-      flooring.f4_rooms(plan, policy, patch).has(parts[i])
-    }
+    prove every i in 0..parts.size { flooring.f4_rooms(plan, policy, patch).has(parts[i]) }
 
     guarantees.is_covered(plan, policy, patch, :closets, spot)
   } else {
@@ -247,11 +245,7 @@ proof fn is_still_a_closet(before: Plan, after: Plan, rooms: [Room], twins: [Roo
 proof fn parts_stay(before: Plan, after: Plan, starts: [Room], twins: [Room]) {
   require marks_closets(before, after) and starts.all(it => before.rooms.has(it))
   require has_twins_of(twins, after, starts)
-  claim has_twins_of(
-    joins.open_floor(after, twins),
-    after,
-    joins.open_floor(before, starts),
-  )
+  claim has_twins_of(joins.open_floor(after, twins), after, joins.open_floor(before, starts))
 
   found = joins.open_floor(before, starts)
   refound = joins.open_floor(after, twins)
@@ -281,11 +275,7 @@ proof fn floor_stays(before: Plan, after: Plan, starts: [Room], twins: [Room]) {
 }
 
 spec fn are_linked(plan: Plan, through_doorways: Bool, a: Room, b: Room) -> Bool {
-  if through_doorways {
-    joins.is_same_floor(plan, a, b)
-  } else {
-    joins.is_open_floor(plan, a, b)
-  }
+  if through_doorways { joins.is_same_floor(plan, a, b) } else { joins.is_open_floor(plan, a, b) }
 }
 
 // Each link in a chain of rooms is still there between their twins.

@@ -1,7 +1,6 @@
 // Rule F4. The figures were worked out by hand.
 import ./estimate { Heading }
-import ./flooring
-import ./fixtures { puddle, wet_bedroom, with_nook, with_nursery }
+import ./fixtures { puddle, spill_in_closet, wet_bedroom, with_nook, with_nursery }
 import ./geometry { Span, rect }
 import ./houses { drawn_job }
 import ./job { Job }
@@ -24,8 +23,6 @@ fn unmarked(take house: Plan) -> Plan {
   house.rooms[1].is_closet = false
   house
 }
-
-const spill_in_closet = puddle(1, rect(168, 24, 12, 12))
 
 test "a closet goes with its room once it's marked" {
   expect summary(unmarked(wet_bedroom())) == ["540.00"]
@@ -121,34 +118,6 @@ test "a closet isn't one with its room for R2 or P2" {
   settings = Policy { ..example_rules, matching: :whole_room, painting: :whole_room }
   found = summary(house, settings: settings)
   expect found[..found.size - 1] == ["2 A F4 26.00"]
-}
-
-fn arrows(house: Plan, settings: Policy = example_rules) -> List<Text> {
-  flooring.crossings(house, settings).map(it => "{it.opening.id} {it.heading.name}")
-}
-
-test "the arrows lead into a closet and through its parts, and no further" {
-  var house = with_nook(with_nursery(wet_bedroom()))
-  house.rooms[2].is_closet = each(false, true)
-  if each(false, true) { house.rooms.reverse() }
-  expect arrows(house) == ["11 east", "13 south"]
-  house.openings[0].has_threshold = true
-  expect arrows(house) == []
-}
-
-test "an arrow never leads back out of a closet that F4 has taken" {
-  var house = with_nursery(wet_bedroom())
-  house.rooms[0].is_closet = true
-  house.patches = [puddle(1, rect(240, 48, 24, 24))]
-  expect arrows(house) == ["12 west"]
-}
-
-test "from a wet closet, only F3 has an arrow to the bedroom" {
-  house = Plan { ..wet_bedroom(), patches: [spill_in_closet] }
-  expect arrows(house) == []
-  var settings = example_rules
-  settings.carpet.reach = :to_threshold
-  expect arrows(house, settings: settings) == ["11 west"]
 }
 
 test "marking any room of a drawn house as a closet takes no new flooring away" (seed: u32) {

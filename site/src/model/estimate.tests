@@ -1,8 +1,8 @@
 import ./faults
 import ./fixtures { carpeted, corner_kitchen, l_shape, no_wall, puddle, three_rooms, wet_hall }
-import ./flooring
-import ./geometry { Side, Span, rect }
+import ./geometry { Span, rect }
 import ./plan { Cabinet }
+import ./readings { arrows_on }
 import ./sample
 import ./scope
 
@@ -93,14 +93,10 @@ fn summary(house: Plan, settings: Policy = Policy {}) -> List<Text> {
   }) + ["{found.total(settings)}"]
 }
 
-fn arrows(house: Plan) -> List<(Int, Side)> {
-  flooring.crossings(house, Policy {}).map(it => (it.opening.id, it.heading))
-}
-
 test "an L-shaped room gets all of its carpet, with each part under its own heading" {
   expect summary(wet_l())
     == ["1 A F1 25.00 112.50", "1 A F2 143.00 643.50", "2 A F2 48.00 216.00", "972.00"]
-  expect arrows(wet_l()) == [(11, Side.east)]
+  expect arrows_on(wet_l(), Policy {}) == ["11 east"]
 }
 
 test "a doorway, a threshold or another finish ends the room" {
@@ -112,7 +108,7 @@ test "a doorway, a threshold or another finish ends the room" {
   }
 
   expect summary(house) == ["1 A F1 25.00 112.50", "1 A F2 143.00 643.50", "756.00"]
-  expect arrows(house) == []
+  expect arrows_on(house, Policy {}) == []
 }
 
 test "a room can have a third part, beyond the second" {
@@ -120,7 +116,7 @@ test "a room can have a third part, beyond the second" {
   house.rooms.push(carpeted(3, rect(264, 0, 72, 144)))
   house.openings.push(no_wall(12, 264, Span(72, 144)))
   expect summary(house)[2..] == ["2 A F2 48.00 216.00", "3 A F2 72.00 324.00", "1296.00"]
-  expect arrows(house) == [(11, Side.east), (12, Side.east)]
+  expect arrows_on(house, Policy {}) == ["11 east", "12 east"]
 }
 
 test "a later patch in the other part is charged only with what it wets" {
@@ -150,7 +146,7 @@ test "a doorway that's an inch past a corner doesn't carry the floor into the th
   expect found.filter(it => it.heading.room == 1).quantity_of(:flooring) == 80.00
   expect found.filter(it => it.heading.room == 2).quantity_of(:flooring) == 100.00
   expect found.filter(it => it.heading.room == 3).all == []
-  expect arrows(house) == [(11, Side.south)]
+  expect arrows_on(house, Policy {}) == ["11 south"]
 }
 
 fn rooms_and_total(from: Int, to: Int) -> (List<Int>, Usd) {

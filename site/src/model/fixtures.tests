@@ -99,6 +99,8 @@ pub fn wet_bedroom() -> Plan {
   }
 }
 
+pub const spill_in_closet = puddle(1, rect(168, 24, 12, 12))
+
 // Adds a room of 10 by 10 feet beyond that closet, through doorway 12.
 pub fn with_nursery(take house: Plan) -> Plan {
   house.rooms.push(Room { ..carpeted(3, rect(204, 0, 120, 120)), name: "Nursery" })

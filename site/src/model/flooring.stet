@@ -1,6 +1,6 @@
 // Rules F1 to F4 say which flooring a patch takes.
 import ./chain
-import ./geometry { Point, Rect, Side }
+import ./geometry { Point, Rect }
 import ./joins { carries_floor, is_open_floor, open_floor, same_floor }
 import ./ledger { Part }
 import ./plan { Opening, Patch, Plan, Room }
@@ -160,7 +160,7 @@ pub fn is_closet_of(plan: Plan, from: Room, to: Room) -> Bool {
 }
 
 // As for any flooring, the same floor has to continue unbroken.
-fn leads_to_closet(opening: Opening, from: Room, to: Room) -> Bool {
+pub fn leads_to_closet(opening: Opening, from: Room, to: Room) -> Bool {
   to.is_closet and opening.kind == :doorway and carries_floor(opening, from, to)
 }
 
@@ -173,28 +173,8 @@ pub fn f2_and_f3_rooms(plan: Plan, policy: Policy) -> List<Room> {
   )
 }
 
-// An opening that new flooring passes through, and the way that it's heading.
-pub data Crossing { opening: Opening, heading: Side }
-
-// Each opening that some patch's flooring spreads through, for the plan to draw.
-pub fn crossings(plan: Plan, policy: Policy) -> List<Crossing> {
-  reached = f2_and_f3_rooms(plan, policy)
-  floored = reached + closets_off(plan, reached)
-  plan.openings.filter_map(opening => {
-    beside = floored.filter(it => it.box.overlaps(opening.run.widened(1)))
-    from = try beside.first_where(a => beside.any(b => {
-      spreads_through(policy, opening, a, b) or (reached.has(a) and leads_to_closet(opening, a, b))
-    }))
-
-    Crossing {
-      opening,
-      heading: try Side.all.first_where(side => from.box.edge(side).overlaps(opening.run)),
-    }
-  })
-}
-
 // Whether flooring goes on through an opening from any room whose whole floor is replaced.
-fn spreads_through(policy: Policy, opening: Opening, from: Room, to: Room) -> Bool {
+pub fn spreads_through(policy: Policy, opening: Opening, from: Room, to: Room) -> Bool {
   carries_floor(opening, from, to)
     and (opening.kind == :open or policy.terms(from.finish).reach == :to_threshold)
 }

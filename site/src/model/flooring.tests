@@ -1,5 +1,6 @@
 import ./fixtures { cabinet, l_shape, no_wall, puddle, room, three_rooms }
 import ./geometry { Span, rect }
+import ./readings { arrows_on }
 
 const leak = puddle(1, rect(24, 24, 24, 24))
 
@@ -62,16 +63,16 @@ test "one opening has to have both no wall and no threshold, though it may be na
   ]
   house.patches = [leak]
   expect rooms_reached(house) == [1, 2]
-  expect crossings(house, Policy {}).map(it => it.opening.id) == [11]
+  expect arrows_on(house, Policy {}) == ["11 east"]
   house.openings[0].has_threshold = true
-  expect rooms_reached(house) == [1] and crossings(house, Policy {}) == []
+  expect rooms_reached(house) == [1] and arrows_on(house, Policy {}) == []
 }
 
 test "from the smaller part of an L, the floor and its arrow head the other way" {
   spill = puddle(1, rect(204, 96, 24, 24))
   house = Plan { ..l_shape(), patches: [spill] }
   expect square_feet(rest_of_room(house, Policy {}, spill)) == 216
-  expect crossings(house, Policy {}).map(it => it.heading) == [Side.west]
+  expect arrows_on(house, Policy {}) == ["11 west"]
 }
 
 test "a floor that can be patched stays in its own part of an L, margin and all" {
@@ -81,7 +82,7 @@ test "a floor that can be patched stays in its own part of an L, margin and all"
   house = Plan { ..l_shape(), patches: [spill] }
   expect new_flooring(house, settings, spill)
     == [Part { room: 1, surface: :floor, area: rect(132, 84, 36, 48) }]
-  expect crossings(house, settings) == []
+  expect arrows_on(house, settings) == []
 }
 
 test "the margin doesn't pass through a wall" {

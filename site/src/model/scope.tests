@@ -1,3 +1,4 @@
+import ./arrows
 import ./fixtures { cabinet, corner_kitchen, puddle, stain, three_rooms }
 import ./geometry { Point, Span, rect }
 import ./ledger { Surface }
@@ -128,6 +129,6 @@ test "the flooring and its arrows agree with a count of its square feet, one at 
   expect (amounts(ledger).get(:floor) else 0) == expected * 144
   expect ledger.entries.filter(it => it.cause.rule == :continuous).sum(it => it.part.area.area())
     == under_f3 * 144
-  arrows = flooring.crossings(house, settings)
-  expect house.openings.map(opening => arrows.any(it => it.opening == opening)) == is_crossed
+  drawn = arrows.of(house, settings)
+  expect house.openings.map(opening => drawn.any(it => it.opening == opening)) == is_crossed
 }

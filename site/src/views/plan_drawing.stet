@@ -1,6 +1,6 @@
 // The house from above, with its repair. This only draws, and plan_view.stet handles the pointer.
 import ../editing/picking
-import ../model/flooring
+import ../model/arrows
 import ../model/geometry { Rect, Side }
 import ../model/ledger { Ledger, Part }
 import ../model/lengths
@@ -40,8 +40,8 @@ pub view PlanDrawing(plan: Plan, policy: Policy, ledger: Ledger) {
   <Areas class="walls" areas={plan.rooms.flat_map(room => walls_of(plan, room))}/>
   <Areas class="cut-wall" areas={footprints(plan, ledger, it => it.surface is :wallboard(_, _))}/>
   for opening in plan.openings { <Gap opening={opening}/> }
-  for crossing in flooring.crossings(plan, policy) key crossing.opening.id {
-    <Arrow crossing={crossing}/>
+  for arrow in arrows.of(plan, policy) key arrow.opening.id {
+    <Arrow arrow={arrow}/>
   }
   for room in plan.rooms { <RoomName room={room}/> }
   for patch in plan.patches { <PatchTag plan={plan} patch={patch}/> }
@@ -99,13 +99,13 @@ view Gap(opening: Opening) {
   }
 }
 
-view Arrow(crossing: flooring.Crossing) {
-  gap = crossing.opening.run.widened(0)
+view Arrow(arrow: arrows.Arrow) {
+  gap = arrow.opening.run.widened(0)
 
   <g
     class="arrow"
-    data-heading={crossing.heading}
-    transform="translate({gap.x.middle()} {gap.y.middle()}) rotate({Int(crossing.heading) * 90})"
+    data-heading={arrow.heading}
+    transform="translate({gap.x.middle()} {gap.y.middle()}) rotate({Int(arrow.heading) * 90})"
   >
     <ArrowSign/>
   </g>
