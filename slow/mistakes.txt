@@ -278,7 +278,7 @@ C3's wording gives another margin
   in: editing/rule_wording.stet
   right: {policy.working_room}\" in front of wallboard
   wrong: {policy.wall_margin}\" in front of wallboard
-  by: editing/rule_wording.tests, the example rules
+  by: editing/rule_wording.tests, an old claim's rules
 
 The report words every rule alike
   in: views/report.stet

@@ -3,7 +3,7 @@ import json
 import test_tabs { BrowserTab, css, open_tab }
 import ./model/job { Job }
 import ./model/plan { Plan }
-import ./model/policy { example_rules }
+import ./model/policy { Policy }
 
 pub fn open_job(job: Job) -> BrowserTab {
   tab = open_tab("/")
@@ -12,9 +12,8 @@ pub fn open_job(job: Job) -> BrowserTab {
   tab
 }
 
-// Opens a plan under the rules that a new page starts with.
-pub fn open_plan(house: Plan) -> BrowserTab {
-  open_job(Job { title: "", plan: house, policy: example_rules })
+pub fn open_plan(house: Plan, rules: Policy) -> BrowserTab {
+  open_job(Job { title: "", plan: house, policy: rules })
 }
 
 pub fn saved_job(tab: BrowserTab) -> Job? {

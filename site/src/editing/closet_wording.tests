@@ -3,31 +3,32 @@ import ../model/geometry { Span }
 import ../model/houses { drawn_job }
 import ../model/job { Job }
 import ../model/plan { Cabinet }
-import ../model/policy { Policy }
+import ../model/policy { Policy, example_rules }
 
-fn verdict(house: Plan, id: Int, settings: Policy = Policy {}) -> Text? {
+fn verdict(house: Plan, id: Int, settings: Policy) -> Text? {
   room = house.room(id) else panic("the room is in the house")
   describe(Repair.of(Job { title: "", plan: house, policy: settings }), room)
 }
 
 test "each part of a closet names its patch and rule, and another room says nothing" {
   house = with_nook(wet_bedroom())
-  expect verdict(house, each(2, 4)) == "Its floor is replaced for patch A, under F4: closets."
-  expect verdict(house, 1) is none
+  expect verdict(house, each(2, 4), example_rules)
+    == "Its floor is replaced for patch A, under F4: closets."
+  expect verdict(house, 1, example_rules) is none
 }
 
 test "a wet closet names each rule that it's under, and says if it's only patched" {
   house = Plan { ..wet_bedroom(), patches: [spill_in_closet] }
-  expect verdict(house, 2)
+  expect verdict(house, 2, example_rules)
     == "Its floor is replaced for patch A, under F1: wet flooring, and for patch A, under F2: finish the room."
-  var settings = Policy {}
+  var settings = example_rules
   settings.carpet.reach = :wet_area
-  expect verdict(house, 2, settings: settings)
+  expect verdict(house, 2, settings)
     == "Only its wet floor and the margin are replaced, for patch A, under F1: wet flooring. Carpet is set to Wet area only."
 }
 
 fn reason(house: Plan, id: Int) -> Text? {
-  said = try verdict(house, id)
+  said = try verdict(house, id, example_rules)
   "{try said.strip_prefix("Its floor stays. ")}"
 }
 

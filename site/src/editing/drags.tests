@@ -1,7 +1,7 @@
 import json
 import ../model/estimate
 import ../model/job { Job }
-import ../model/policy { Policy }
+import ../model/policy { Policy, old_claim_rules }
 import ../model/sample
 import ../model/scope
 import ./picking
@@ -37,7 +37,8 @@ test "any few drags leave a claim that can be priced, saved and read back" (stro
     }
   }
 
-  job = Job { title: "", plan: house, policy: Policy { wick_height: 3, opens_far_side: true } }
+  rules = Policy { ..old_claim_rules, wick_height: 3, opens_far_side: true }
+  job = Job { title: "", plan: house, policy: rules }
   expect json.try_decode<Job>(json.encode(job)) == job
   for line in estimate.lines(house, scope.of(house, job.policy)).all {
     expect house.patch(line.heading.cause.patch) is not none

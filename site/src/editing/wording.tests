@@ -1,5 +1,6 @@
 import ../model/fixtures { puddle, stain, wet_hall }
 import ../model/geometry { Span, rect }
+import ../model/policy { example_rules }
 import ../model/readings { arrows_on }
 
 fn verdict(house: Plan) -> Text { about_opening(house, house.openings[0]) }
@@ -15,7 +16,7 @@ test "a doorway past a corner is said to join the room that has a foot of it" {
   expect names(house) == ["Opening to East", "Opening to Hall", "Opening to Hall"]
   house.rooms[2].finish = :tile
   expect verdict(house) == "The floor breaks here, between hardwood and tile."
-  expect arrows_on(house, Policy {}) == []
+  expect arrows_on(house, example_rules) == []
 }
 
 test "an opening with less than a foot in either room says so, and has no arrow" {
@@ -24,7 +25,7 @@ test "an opening with less than a foot in either room says so, and has no arrow"
   expect verdict(house)
     == "Less than a foot of it is between Hall and West, so the floor breaks here."
   expect names(house) == ["Opening to West", "Opening to Hall", "Opening to Hall"]
-  expect arrows_on(house, Policy {}) == []
+  expect arrows_on(house, example_rules) == []
 }
 
 fn warnings(patch: Patch) -> List<Text> {

@@ -2,17 +2,18 @@ import ./faults
 import ./fixtures { carpeted, corner_kitchen, l_shape, no_wall, puddle, three_rooms, wet_hall }
 import ./geometry { Span, rect }
 import ./plan { Cabinet }
+import ./policy { example_rules, old_claim_rules }
 import ./readings { arrows_on }
 import ./sample
 import ./scope
 
-fn lines_for(house: Plan) -> Lines { lines(house, scope.of(house, Policy {})) }
+fn lines_for(house: Plan) -> Lines { lines(house, scope.of(house, old_claim_rules)) }
 
 test "the sample is a plan that could be drawn" {
   expect faults.first_fault(sample.house()) is none
 }
 
-test "the sample's quantities are those worked out by hand" {
+test "under an old claim's rules, the sample's quantities are those worked out by hand" {
   found = lines_for(sample.house())
 
   // The kitchen less its four dry built-ins, the dining room and the hall.
@@ -30,7 +31,20 @@ test "the sample's quantities are those worked out by hand" {
   expect found.quantity_of(:countertops) == 9.00
 
   // 4,400 + 48 + 415 + 2 × 160 + 3 × 85 + 270.
-  expect found.total(Policy {}) == 5708.00
+  expect found.total(old_claim_rules) == 5708.00
+}
+
+test "under a new page's rules, the sample also has new cabinets and paint" {
+  found = lines(sample.house(), scope.of(sample.house(), example_rules))
+
+  // The sink and the wet base are replaced, and so are the other base and the pantry in their run.
+  expect found.quantity_of(:new_cabinets) == 9.00 and found.quantity_of(:cabinets) == 3.00
+
+  // Cabinets hide all of the new wallboard.
+  expect found.quantity_of(:wall_paint) == 0.00 and found.quantity_of(:baseboard_paint) == 83.00
+
+  // 5,708 - 2 × 160 + 7 × 260 + 2 × 420 + 83 × 1.50.
+  expect found.total(example_rules) == 8172.50
 }
 
 test "a line is rounded to hundredths and then priced" {
@@ -39,14 +53,14 @@ test "a line is rounded to hundredths and then priced" {
   found = lines_for(house)
 
   // With its margin, the patch is 31 inches square, which is 6.6736 square feet.
-  expect found.all.map(it => (it.size, "{it.quantity()}", "{it.amount(Policy {})}"))
+  expect found.all.map(it => (it.size, "{it.quantity()}", "{it.amount(old_claim_rules)}"))
     == [(961, "6.67", "93.38")]
 }
 
 test "half a hundredth of a foot is rounded up, and so is half a cent" {
   var house = Plan { ..three_rooms(), patches: [puddle(1, rect(24, 24, 9, 10))] }
   house.rooms[0].finish = :tile
-  var settings = Policy { floor_margin: 0 }
+  var settings = Policy { ..old_claim_rules, floor_margin: 0 }
   settings.tile.price = 1.50
 
   // 90 square inches are 0.625 square feet, and 0.63 of them cost 94.5 cents.
@@ -76,7 +90,7 @@ test "a patch on flooring that's already being replaced changes no total, by a c
   house.patches.push(puddle(2, rect(x, y, 11, 13)))
   found = lines_for(house)
   expect found.quantity_of(:flooring) == 300.00
-  expect found.filter(it => it.trade() == :flooring).total(Policy {}) == 3750.00
+  expect found.filter(it => it.trade() == :flooring).total(old_claim_rules) == 3750.00
 }
 
 fn wet_l() -> Plan {
@@ -84,7 +98,7 @@ fn wet_l() -> Plan {
 }
 
 // Each line's room, patch, rule, quantity and amount, and then the total.
-fn summary(house: Plan, settings: Policy = Policy {}) -> List<Text> {
+fn summary(house: Plan, settings: Policy = old_claim_rules) -> List<Text> {
   found = lines(house, scope.of(house, settings))
   found.all.map(line => {
     Heading { room, cause, .. } = line.heading
@@ -96,7 +110,7 @@ fn summary(house: Plan, settings: Policy = Policy {}) -> List<Text> {
 test "an L-shaped room gets all of its carpet, with each part under its own heading" {
   expect summary(wet_l())
     == ["1 A F1 25.00 112.50", "1 A F2 143.00 643.50", "2 A F2 48.00 216.00", "972.00"]
-  expect arrows_on(wet_l(), Policy {}) == ["11 east"]
+  expect arrows_on(wet_l(), old_claim_rules) == ["11 east"]
 }
 
 test "a doorway, a threshold or another finish ends the room" {
@@ -108,7 +122,7 @@ test "a doorway, a threshold or another finish ends the room" {
   }
 
   expect summary(house) == ["1 A F1 25.00 112.50", "1 A F2 143.00 643.50", "756.00"]
-  expect arrows_on(house, Policy {}) == []
+  expect arrows_on(house, old_claim_rules) == []
 }
 
 test "a room can have a third part, beyond the second" {
@@ -116,7 +130,7 @@ test "a room can have a third part, beyond the second" {
   house.rooms.push(carpeted(3, rect(264, 0, 72, 144)))
   house.openings.push(no_wall(12, 264, Span(72, 144)))
   expect summary(house)[2..] == ["2 A F2 48.00 216.00", "3 A F2 72.00 324.00", "1296.00"]
-  expect arrows_on(house, Policy {}) == ["11 east", "12 east"]
+  expect arrows_on(house, old_claim_rules) == ["11 east", "12 east"]
 }
 
 test "a later patch in the other part is charged only with what it wets" {
@@ -133,7 +147,7 @@ test "a later patch in the other part is charged only with what it wets" {
 
 test "baseboard and appliances follow the carpet into the other part" {
   washer = Cabinet { id: 21, room: 2, kind: :washer, box: rect(204, 72, 27, 30), back: :north }
-  var settings = Policy {}
+  var settings = old_claim_rules
   settings.carpet.takes_baseboard = true
   expect summary(Plan { ..wet_l(), cabinets: [washer] }, settings: settings)[3..]
     == ["1 A B3 46.00 230.00", "2 A B3 22.00 110.00", "2 A C2 1.00 85.00", "1397.00"]
@@ -142,16 +156,16 @@ test "baseboard and appliances follow the carpet into the other part" {
 test "a doorway that's an inch past a corner doesn't carry the floor into the third room" {
   house = wet_hall(Span(91, 121))
   found = lines_for(house)
-  expect found.total(Policy {}) == 2665.40
+  expect found.total(old_claim_rules) == 2665.40
   expect found.filter(it => it.heading.room == 1).quantity_of(:flooring) == 80.00
   expect found.filter(it => it.heading.room == 2).quantity_of(:flooring) == 100.00
   expect found.filter(it => it.heading.room == 3).all == []
-  expect arrows_on(house, Policy {}) == ["11 south"]
+  expect arrows_on(house, old_claim_rules) == ["11 south"]
 }
 
 fn rooms_and_total(from: Int, to: Int) -> (List<Int>, Usd) {
   found = lines_for(wet_hall(Span(from, to)))
-  ([1, 2, 3].filter(id => found.all.any(it => it.heading.room == id)), found.total(Policy {}))
+  ([1, 2, 3].filter(id => found.all.any(it => it.heading.room == id)), found.total(old_claim_rules))
 }
 
 test rooms_and_total {

@@ -2,12 +2,12 @@ import ./fixtures { cabinet, no_wall, puddle, stain, wet_den }
 import ./geometry { Run, Span, rect }
 import ./job { Job }
 import ./plan { Cabinet, CabinetKind, Opening, WetWall }
-import ./policy { Painting }
+import ./policy { Painting, old_claim_rules }
 import ./repair { Repair }
 
 // Each line of paint, with its room, patch and rule, and then the whole estimate's total.
 fn painted(house: Plan, painting: Painting) -> List<Text> {
-  settings = Policy { painting }
+  settings = Policy { ..old_claim_rules, painting }
   lines = Repair.of(Job { title: "", plan: house, policy: settings }).lines
   lines.all.filter(it => it.trade() is :wall_paint | :baseboard_paint).map(line => {
     (room, item, cause) = (line.heading.room, line.heading.item, line.heading.cause)
@@ -28,7 +28,7 @@ test "the den's new wallboard and baseboard are painted, unless paint is off" {
 fn showing_behind(kind: CabinetKind, gap: Int, back: Side) -> Int {
   one = Cabinet { id: 21, room: 1, kind, box: rect(24, gap, 24, 24), back }
   house = Plan { ..wet_den(), cabinets: [one] }
-  on_new_board(house, Policy {}, house.patches[0]).sum(it => it.area.area()) / 144
+  on_new_board(house, old_claim_rules, house.patches[0]).sum(it => it.area.area()) / 144
 }
 
 test showing_behind {
@@ -79,9 +79,10 @@ test "a wall cabinet hides what's behind it, and isn't pulled for paint" {
 test "a cut that's wholly hidden brings no paint, and one that shows by an inch brings the wall" {
   var house = wet_den()
   house.cabinets = [Cabinet { ..cabinet(21, :base, 12), box: rect(12, 0, 60, 24) }]
-  expect blending(house, Policy { painting: :whole_room }, house.patches[0]) == []
+  expect blending(house, Policy { ..old_claim_rules, painting: :whole_room }, house.patches[0])
+    == []
   house.cabinets[0].box.x.to = 71
-  expect blending(house, Policy { painting: :same_wall }, house.patches[0])
+  expect blending(house, Policy { ..old_claim_rules, painting: :same_wall }, house.patches[0])
       .sum(it => it.area.area())
     == 76 * 144 - 59 * 36
 }
@@ -114,7 +115,7 @@ test "a wall runs on into the next part of the room, unless a stub makes a corne
 }
 
 fn rooms_blended(house: Plan) -> List<Int> {
-  parts = blending(house, Policy { painting: :same_wall }, house.patches[0])
+  parts = blending(house, Policy { ..old_claim_rules, painting: :same_wall }, house.patches[0])
   [1, 2].filter(id => parts.any(it => it.room == id))
 }
 

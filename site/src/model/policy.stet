@@ -30,8 +30,9 @@ pub table Painting | label: Str {
 
 pub data FloorTerms { reach: Reach, takes_baseboard: Bool, price: Price }
 
-// A default is what saved rules get for a setting that they don't have. So R1, R2 and paint are off
-// here, which keeps an earlier claim's total.
+// A default is what saved rules get for a setting that they don't have, so changing one reprices
+// old claims. In code and tests, start from `example_rules` or `old_claim_rules`, and never from a
+// bare Policy.
 pub data Policy {
   hardwood: FloorTerms = FloorTerms { reach: :to_threshold, takes_baseboard: true, price: 12.50 },
   laminate: FloorTerms = FloorTerms { reach: :to_threshold, takes_baseboard: true, price: 6.00 },
@@ -65,8 +66,12 @@ pub data Policy {
 
 pub Policy is Json
 
+// A claim that was saved before R1, R2 and paint opens with them off, and so keeps its total.
+pub const old_claim_rules = Policy {}
+
 // What a new page starts with.
 pub const example_rules = Policy {
+  ..old_claim_rules,
   replaces_wet_cabinets: true,
   matching: :same_run,
   painting: :same_wall,

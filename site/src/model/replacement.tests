@@ -2,7 +2,7 @@ import ./fixtures { cabinet, corner_kitchen, l_shape, puddle, stain, three_rooms
 import ./geometry { Span, rect }
 import ./job { Job }
 import ./plan { CabinetKind, Condition }
-import ./policy { Matching }
+import ./policy { Matching, old_claim_rules }
 import ./repair { Repair }
 import ./estimate
 
@@ -23,8 +23,8 @@ fn fate(kind: CabinetKind, condition: Condition, patch: Patch) -> (Text, Text) {
   one = Cabinet { ..cabinet(21, kind, 24), condition }
   house = Plan { ..three_rooms(), cabinets: [one], patches: [patch] }
   (
-    pulls(house, Policy { replaces_wet_cabinets: true }).join(", "),
-    pulls(house, Policy {}).join(", "),
+    pulls(house, Policy { ..old_claim_rules, replaces_wet_cabinets: true }).join(", "),
+    pulls(house, old_claim_rules).join(", "),
   )
 }
 
@@ -49,11 +49,11 @@ test fate {
 test "a Ruined cabinet is replaced if flooring is laid under it, but not if it only blocks another" {
   ruined_base = Cabinet { ..cabinet(21, :base, 24), condition: :ruined }
   floored = Plan { ..three_rooms(), cabinets: [ruined_base], patches: [away] }
-  expect pulls(floored, Policy { floors_under_built_ins: true }) == ["21 R1"]
+  expect pulls(floored, Policy { ..old_claim_rules, floors_under_built_ins: true }) == ["21 R1"]
 
   var corner = corner_kitchen(6)
   corner.cabinets[2].condition = :ruined
-  expect pulls(corner, Policy {}) == ["21 C3", "23 C5"]
+  expect pulls(corner, old_claim_rules) == ["21 C3", "23 C5"]
 }
 
 test "each kind is priced by its width, once, however many patches reach it" {
@@ -70,15 +70,15 @@ test "each kind is priced by its width, once, however many patches reach it" {
     patches: [behind, puddle(2, rect(30, 6, 6, 6)), puddle(3, rect(24, 0, 24, 24))],
   }
 
-  repair = repair_of(house, Policy {})
+  repair = repair_of(house, old_claim_rules)
   lines = repair.lines.all.filter(it => it.trade() is :cabinets | :new_cabinets)
-  expect lines.map(it => "{it.heading.item.label()} {it.quantity()} {it.amount(Policy {})}")
+  expect lines.map(it => "{it.heading.item.label()} {it.quantity()} {it.amount(old_claim_rules)}")
     == [expected]
   expect repair.quantity_of(:cabinets, [1]) == 1 and repair.quantity_of(:cabinets, [2, 3]) == 0
 }
 
 fn matched_by(setting: Matching) -> Policy {
-  Policy { replaces_wet_cabinets: true, matching: setting }
+  Policy { ..old_claim_rules, replaces_wet_cabinets: true, matching: setting }
 }
 
 // A tile room, with a wet sink base at the west end of this row.
@@ -110,7 +110,7 @@ test "a run of wall cabinets ends at a pantry, and Whole room takes all but the 
   house.cabinets[1].condition = :ruined
   house.cabinets[2].condition = :dries_out
   house.patches = [stain(1, :north, Span(30, 36), 60)]
-  settings = Policy { wall_margin: 0 }
+  settings = Policy { ..old_claim_rules, wall_margin: 0 }
   expect pulls(house, settings) == ["22 R1"]
   expect pulls(house, Policy { ..settings, matching: :same_run }) == ["22 R1", "23 R2"]
   expect pulls(house, Policy { ..settings, matching: :whole_room })
@@ -157,7 +157,7 @@ test "what boxes in a matched cabinet is reset, and neither brings flooring or b
   })
 
   expect pulls(house, matched_by(:same_run)) == ["21 R1", "22 R2", "23 R2", "24 C5"]
-  (matched, plain) = (repair_of(house, matched_by(:same_run)), repair_of(house, Policy {}))
+  (matched, plain) = (repair_of(house, matched_by(:same_run)), repair_of(house, old_claim_rules))
   expect matched.quantity_of(:countertops, [1]) == 8
   for trade in [estimate.Trade.flooring, :baseboard] {
     expect matched.quantity_of(trade, [1]) == plain.quantity_of(trade, [1])

@@ -3,7 +3,7 @@ import ./fixtures { cabinet, corner_kitchen, puddle, stain, three_rooms }
 import ./geometry { Point, Span, rect }
 import ./ledger { Surface }
 import ./plan { Finish, OpeningKind }
-import ./policy { Reach }
+import ./policy { Reach, old_claim_rules }
 
 fn amounts(ledger: Ledger) -> Map<Surface, Int> {
   var found = Map<Surface, Int>()
@@ -16,7 +16,7 @@ fn amounts(ledger: Ledger) -> Map<Surface, Int> {
 
 test "wet flooring is charged to the patch that wet it, and not to one that only spreads there" {
   patches = [puddle(1, rect(24, 24, 24, 24)), puddle(2, rect(144, 24, 24, 24))]
-  ledger = of(Plan { ..three_rooms(), patches: patches }, Policy {})
+  ledger = of(Plan { ..three_rooms(), patches: patches }, old_claim_rules)
   floor = ledger.entries.filter(it => it.part.surface == :floor and it.part.room == 2)
   expect floor.all(it => it.cause.patch == 102)
   expect floor.filter(it => it.cause.rule == :wet_floor).map(it => it.part.area)
@@ -27,7 +27,7 @@ test "wet flooring is charged to the patch that wet it, and not to one that only
 
 test "two cuts of different heights share the board where they overlap" {
   patches = [stain(1, :north, Span(24, 48), 6), stain(2, :north, Span(48, 72), 20)]
-  found = amounts(of(Plan { ..three_rooms(), patches: patches }, Policy {}))
+  found = amounts(of(Plan { ..three_rooms(), patches: patches }, old_claim_rules))
   expect found.get(:wallboard(1, :north)) == 24 * 24 + 48 * 48
   expect found.get(:baseboard(1, :north)) == 72
 }
@@ -36,7 +36,7 @@ test "two cuts of different heights share the board where they overlap" {
 fn pulls_with(water: geometry.Rect) -> List<Text> {
   var house = corner_kitchen(0)
   house.patches.push(puddle(2, water))
-  of(house, Policy {}).entries.filter_map(entry => {
+  of(house, old_claim_rules).entries.filter_map(entry => {
     :cabinet(id) = entry.part.surface else return none
     "{id} {entry.cause.patch} {entry.cause.rule.code}"
   })
@@ -64,6 +64,7 @@ test "the order of the patches, or drawing them all twice, changes no quantity" 
   under_built_ins: Bool,
 ) {
   settings = Policy {
+    ..old_claim_rules,
     wick_height: 6,
     opens_far_side: true,
     floors_under_built_ins: under_built_ins,
@@ -95,7 +96,7 @@ test "the flooring and its arrows agree with a count of its square feet, one at 
     }
   }
 
-  var settings = Policy { floor_margin: 0 }
+  var settings = Policy { ..old_claim_rules, floor_margin: 0 }
   settings.hardwood.reach = reach
 
   var wet_feet = [0, 0, 0]

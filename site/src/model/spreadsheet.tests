@@ -3,7 +3,7 @@ import ./geometry { rect }
 import ./houses { drawn_job }
 import ./job { Job }
 import ./plan { Patch }
-import ./policy { Policy, Usd }
+import ./policy { Usd, example_rules }
 
 fn rows_of(repair: Repair) -> List<List<Text>> {
   csv.rows(text(repair), ',') catch _ { panic("the file is CSV") }
@@ -33,7 +33,7 @@ test "each line is one row, under its own room, and the rows add up to the total
 }
 
 test "a name can't break a row, or run as a formula" {
-  var job = Job { title: "", plan: three_rooms(), policy: Policy {} }
+  var job = Job { title: "", plan: three_rooms(), policy: example_rules }
   job.plan.rooms[0].name = "=1+1"
   job.plan.patches.push(Patch { ..puddle(1, rect(24, 24, 12, 12)), name: "Sink, \"left\"\nside" })
   rows = rows_of(Repair.of(job))

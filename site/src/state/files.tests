@@ -2,9 +2,9 @@ import test_tabs { BrowserTab, css, open_tab }
 import ../model/faults
 import ../model/fixtures
 import ../model/plan { Room }
-import ../model/policy { Policy, example_rules }
+import ../model/policy { Policy, example_rules, old_claim_rules }
 import ../steps {
-  click_at, drag, lines_in, open_job, quantity, sample_total, saved_job, total, use_tool,
+  click_at, drag, lines_in, open_job, open_plan, quantity, sample_total, saved_job, total, use_tool,
 }
 import ../model/geometry
 
@@ -90,7 +90,8 @@ test "a saved claim opens in another browser" {
 
 test "a file's rules are taken only if they're wanted" {
   tab = open_tab("/")
-  text = json.encode(Job { ..store.sample_job(), policy: Policy { wallboard_price: 5.00 } })
+  theirs = Policy { ..old_claim_rules, wallboard_price: 5.00 }
+  text = json.encode(Job { ..store.sample_job(), policy: theirs })
   open_text(tab, text)
   tab.click("Keep mine")
   expect total(tab) == sample_total
@@ -113,7 +114,7 @@ test "a sample that was saved before R1, R2 and paint keeps its total, from the 
     tab.click("Use the file's")
   }
 
-  expect total(tab) == "$5,708.00"
+  expect total(tab) == "$5,708.00" and saved_job(tab)?.policy == old_claim_rules
   tab.click("Company rules")
   expect not tab.is_checked("Replace cabinets that stand in water")
   expect tab.value("Cabinets to match") == "off" and tab.value("What to paint") == "off"
@@ -142,13 +143,14 @@ test "a claim that was saved before F4 keeps its total and has no closets, and n
 }
 
 test "taking a file's rules warns that the company's own are replaced" {
-  tab = open_job(Job { ..store.sample_job(), policy: Policy { cabinet_price: 200.00 } })
+  mine = Policy { ..old_claim_rules, cabinet_price: 200.00 }
+  tab = open_job(Job { ..store.sample_job(), policy: mine })
   open_text(tab, json.encode(store.sample_job()))
   expect tab.has_text(css("dialog"), "replace yours, for later claims too")
 }
 
 test "however a claim is replaced, the next has the company's rules, unless it was told otherwise" {
-  mine = Policy { cabinet_price: 200.00 }
+  mine = Policy { ..old_claim_rules, cabinet_price: 200.00 }
   tab = open_job(Job { ..store.sample_job(), policy: mine })
   way = each("New blank claim", "Load the sample house", "Keep mine", "escape", "Use the file's")
   var is_warned = false
@@ -182,7 +184,7 @@ test "a file whose room has no width and no end is refused like any other" {
 }
 
 test "a room that fills the plan is priced and exported at the highest prices" {
-  var job = Job { title: "", plan: Plan {}, policy: Policy { wick_height: 360 } }
+  var job = Job { title: "", plan: Plan {}, policy: Policy { ..old_claim_rules, wick_height: 360 } }
   job.plan.rooms.push(Room { id: 1, name: "Hangar", box: faults.site, ceiling: 360 })
   job.plan.patches.push(fixtures.puddle(1, faults.site))
   job.policy.hardwood.price = 100_000
@@ -220,7 +222,7 @@ test "a cabinet and paint as large as the plan are priced at the highest prices"
     wall_paint_price: 100_000,
   }
 
-  tab = open_job(Job { title: "", plan: house, policy: settings })
+  tab = open_plan(house, settings)
 
   // The cabinet hides 3 feet by 2,000 of one wall, and 3 by 2 of two more.
   expect quantity(tab, "wall_paint") == "233,988 SF" and quantity(tab, "new_cabinets") == "2,000 LF"

@@ -2,6 +2,7 @@ import json
 import test_tabs { TabStorageArea, css, open_blank_tab, open_tab, wait }
 import ../model/fixtures { bare_den, puddle }
 import ../model/geometry { rect }
+import ../model/policy { example_rules, old_claim_rules }
 import ../steps { choose, open_plan, sample_total, saved_job, total }
 
 with test_tabs
@@ -23,7 +24,8 @@ test "all that the page saves is in the one area that outlasts a crash" {
 }
 
 test "a claim and rules that an earlier version saved carry on" {
-  job = Job { ..sample_job(), title: "Okafor", policy: Policy { wallboard_price: 5.00 } }
+  rules = Policy { ..old_claim_rules, wallboard_price: 5.00 }
+  job = Job { ..sample_job(), title: "Okafor", policy: rules }
   tab = open_blank_tab()
   tab.store(:local, "repair-scope", json.encode(job))
   tab.visit("/")
@@ -66,7 +68,7 @@ test "Undo keeps 200 steps, and each press of an arrow is one" {
   var house = bare_den()
   house.rooms[0].box = rect(0, 0, 360, 120)
   house.patches = [puddle(1, rect(24, 48, 24, 24))]
-  tab = open_plan(house)
+  tab = open_plan(house, example_rules)
   choose(tab, "Puddle")
   for _ in 0..201 { tab.press("right") }
   for _ in 0..200 { tab.click("Undo") }

@@ -3,7 +3,7 @@ import ../model/fixtures { puddle, three_rooms }
 import ../model/geometry { rect }
 import ../model/houses { drawn_job }
 import ../model/job { Job }
-import ../model/policy { Policy }
+import ../model/policy { old_claim_rules }
 import ../model/repair { Repair }
 import ../model/spreadsheet
 import ../steps { drag, lines_in, open_job, total, use_tool }
@@ -132,7 +132,8 @@ test "water just under a wall still counts, with a warning in the estimate and t
 
 test "a warning selects its patch, even one with no lines, and isn't in the report or the CSV" {
   patches = [puddle(1, rect(96, 24, 48, 48)), puddle(2, rect(110, 36, 12, 12))]
-  job = Job { title: "", plan: plan.Plan { ..three_rooms(), patches: patches }, policy: Policy {} }
+  house = plan.Plan { ..three_rooms(), patches: patches }
+  job = Job { title: "", plan: house, policy: old_claim_rules }
   tab = open_job(job)
   tab.click(`Patch B reaches only 2" into Room 2.`)
   expect tab.texts(css(".inspector h2")) == ["Patch B"]

@@ -2,12 +2,11 @@ import test_tabs { BrowserTab, css, open_tab }
 import ../model/fixtures {
   bare_den, cabinet, carpeted, corner_kitchen, hall_past_den, puddle, stain, wet_bedroom,
 }
-import ../model/job { Job }
-import ../model/policy { Policy, example_rules }
+import ../model/policy { Policy, example_rules, old_claim_rules }
 import ../model/sample
 import ../steps {
-  choose, click_at, drag, enter, hold, lines_in, notices, open_job, open_plan, quantity,
-  sample_total, saved_job, total, use_tool,
+  choose, click_at, drag, enter, hold, lines_in, notices, open_plan, quantity, sample_total,
+  saved_job, total, use_tool,
 }
 
 with test_tabs
@@ -81,7 +80,7 @@ test "a cabinet says why it comes out" {
 }
 
 test "a cabinet that blocks another says so, as do its line, its rule and the report" {
-  tab = open_job(Job { title: "", plan: corner_kitchen(0), policy: Policy {} })
+  tab = open_plan(corner_kitchen(0), old_claim_rules)
   click_at(tab, 12, 36)
   expect verdict(tab) == "It comes out for patch A, under C5: blocks a cabinet."
   expect tab.count(css("#plan .cabinet.pulled")) == 2 and total(tab) == "$516.00"
@@ -167,7 +166,7 @@ test "each measurement that's typed changes that one alone" {
 
 // Draws a room of 12 by 10 feet in a blank claim, wets all of its north wall, and selects it.
 fn open_wet_room() -> BrowserTab {
-  tab = open_job(Job { title: "", plan: plan.Plan {}, policy: Policy {} })
+  tab = open_plan(plan.Plan {}, old_claim_rules)
   use_tool(tab, "Room")
   drag(tab, (0, 0), (144, 120))
   use_tool(tab, "Wet wall")
@@ -207,7 +206,7 @@ test "a hall that's typed or dragged shorter trims its doorway, and doesn't move
     ("", 204, `1' 6"`, "$1,113.25"),
     ("16", 192, `6"`, "$1,056.75"),
   )
-  tab = open_plan(hall_past_den())
+  tab = open_plan(hall_past_den(), example_rules)
   expect total(tab) == "$1,292.50"
   choose(tab, "Hall")
   if typed == "" { drag(tab, (240, 24), (end, 24)) } else { enter(tab, "East–west", typed) }
@@ -221,7 +220,7 @@ test "a size that would leave under 6 inches of a doorway is refused, typed or d
   set_time_limit(120s)
   reason = `That size would leave less than 6" of the opening in the south wall.`
   typed = each(`15' 11"`, "15", "")
-  tab = open_plan(hall_past_den())
+  tab = open_plan(hall_past_den(), example_rules)
   choose(tab, "Hall")
   if typed == "" {
     hold(tab, (240, 24), (180, 24))
@@ -236,12 +235,13 @@ test "a size that would leave under 6 inches of a doorway is refused, typed or d
 }
 
 test "a shorter wall trims its water, and doesn't move it behind a cabinet" {
-  tab = open_plan(plan.Plan {
+  house = plan.Plan {
     ..bare_den(),
     cabinets: [cabinet(21, :base, 60)],
     patches: [stain(1, :north, Span(108, 144), 6)],
-  })
+  }
 
+  tab = open_plan(house, example_rules)
   expect total(tab) == "$157.00"
   choose(tab, "Den")
   enter(tab, "East–west", "10")
@@ -254,15 +254,16 @@ test "a shorter wall trims its water, and doesn't move it behind a cabinet" {
 
 // Two hardwood rooms of 12 by 10 feet, with a doorway between them. West is wet, and is selected.
 fn open_west_and_east() -> BrowserTab {
-  tab = open_plan(plan.Plan {
+  house = plan.Plan {
     rooms: [
       Room { id: 1, name: "West", box: rect(0, 0, 144, 120) },
       Room { id: 2, name: "East", box: rect(144, 0, 144, 120) },
     ],
     openings: [Opening { id: 11, run: Run { axis: :y, at: 144, span: Span(42, 78) } }],
     patches: [puddle(1, rect(24, 48, 24, 24))],
-  })
+  }
 
+  tab = open_plan(house, example_rules)
   choose(tab, "West")
   tab
 }
@@ -297,12 +298,13 @@ test "a room that's nudged or dragged from the next says so once, when it's let 
 
 test "a new size that takes a sink base out of its puddle says so" {
   box = rect(48, 96, 36, 24)
-  tab = open_plan(plan.Plan {
+  house = plan.Plan {
     ..bare_den(),
     cabinets: [Cabinet { id: 21, room: 1, kind: :sink, box, back: :south }],
     patches: [puddle(1, box)],
-  })
+  }
 
+  tab = open_plan(house, example_rules)
   expect total(tab) == "$1,080.00"
   choose(tab, "Den")
   enter(tab, "North–south", "12")
@@ -313,12 +315,13 @@ test "a new size that takes a sink base out of its puddle says so" {
 
 test "a new size that takes two vanities into a puddle says so" {
   vanity = Cabinet { id: 21, room: 1, kind: :vanity, box: rect(24, 99, 36, 21), back: :south }
-  tab = open_plan(plan.Plan {
+  house = plan.Plan {
     ..bare_den(),
     cabinets: [vanity, Cabinet { ..vanity, id: 22, box: rect(60, 99, 36, 21) }],
     patches: [puddle(1, rect(48, 72, 24, 24))],
-  })
+  }
 
+  tab = open_plan(house, example_rules)
   expect total(tab) == "$182.00"
   choose(tab, "Den")
   enter(tab, "North–south", "9")
@@ -327,11 +330,12 @@ test "a new size that takes two vanities into a puddle says so" {
 
 test "a room that's dragged off its water says so, but not if the water goes along" {
   (left, sum, said) = each((-3, "$0.00", "Patch A no longer wets Den."), (0, "$1,786.00", ""))
-  tab = open_plan(plan.Plan {
+  house = plan.Plan {
     rooms: [Room { id: 1, name: "Den", box: rect(0, 0, 144, 120) }],
     patches: [puddle(1, Rect(Span(left, 36), Span(48, 72)))],
-  })
+  }
 
+  tab = open_plan(house, example_rules)
   expect total(tab) == "$1,786.00"
   choose(tab, "Den")
   drag(tab, (90, 30), (138, 30))
@@ -340,8 +344,8 @@ test "a room that's dragged off its water says so, but not if the water goes alo
 }
 
 fn open_kitchen(house: plan.Plan) -> BrowserTab {
-  settings = Policy { replaces_wet_cabinets: true, matching: :same_run }
-  open_job(Job { title: "", plan: house, policy: settings })
+  settings = Policy { ..old_claim_rules, replaces_wet_cabinets: true, matching: :same_run }
+  open_plan(house, settings)
 }
 
 // How many cabinets a drawing shows as replaced, and how many as reset.
@@ -424,7 +428,7 @@ test "a Ruined cabinet that nothing would pull stays, and says why" {
 fn open_bedroom() -> BrowserTab {
   var house = wet_bedroom()
   house.rooms[1].is_closet = false
-  tab = open_job(Job { title: "", plan: house, policy: example_rules })
+  tab = open_plan(house, example_rules)
   choose(tab, "Walk-in")
   tab
 }
@@ -477,7 +481,7 @@ test "a closet's panel follows the reach of its floor" {
 }
 
 test "a closet stays until a foot of its doorway is in one part of the bedroom" {
-  tab = open_plan(plan.Plan {
+  house = plan.Plan {
     rooms: [
       Room { ..carpeted(1, rect(0, 0, 144, 60)), name: "Bedroom" },
       Room { ..carpeted(2, rect(0, 60, 144, 60)), name: "Alcove" },
@@ -488,8 +492,9 @@ test "a closet stays until a foot of its doorway is in one part of the bedroom" 
       Opening { id: 12, run: Run { axis: :y, at: 144, span: Span(50, 70) } },
     ],
     patches: [puddle(1, rect(48, 12, 24, 24))],
-  })
+  }
 
+  tab = open_plan(house, example_rules)
   choose(tab, "Walk-in")
   expect total(tab) == "$540.00"
   expect verdict(tab)

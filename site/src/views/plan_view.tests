@@ -1,12 +1,11 @@
 import test_tabs { BrowserTab, css, open_tab }
 import ../model/fixtures { bare_den, cabinet, kitchen_far_from_bath, l_shape, puddle }
 import ../model/geometry { Run, Span, rect }
-import ../model/job { Job }
 import ../model/plan { Plan }
-import ../model/policy { Policy }
+import ../model/policy { example_rules, old_claim_rules }
 import ../steps {
-  choose, click_at, drag, enter, hold, lines_in, notices, open_job, open_plan, quantity,
-  sample_total, saved_job, total, use_tool,
+  choose, click_at, drag, enter, hold, lines_in, notices, open_plan, quantity, sample_total,
+  saved_job, total, use_tool,
 }
 
 with test_tabs
@@ -101,7 +100,7 @@ test "cabinets are placed one after another, and dry ones keep their flooring" {
 }
 
 test "a wall cabinet can't hang over a refrigerator" {
-  tab = open_plan(Plan { ..bare_den(), cabinets: [cabinet(21, :fridge, 48)] })
+  tab = open_plan(Plan { ..bare_den(), cabinets: [cabinet(21, :fridge, 48)] }, example_rules)
   use_tool(tab, "Cabinet")
   tab.click("Wall cabinet")
   click_at(tab, 66, 6)
@@ -206,7 +205,7 @@ fn press_arrows(tab: BrowserTab, inches: Int, back: Str, on: Str) {
 test "whatever a click draws, the keyboard can draw too" {
   set_time_limit(120s)
   (key, x, y) = each(("r", 228, 12), ("o", 262, 99), ("w", 2, 33), ("c", 45, 135), ("f", 204, 108))
-  tab = open_job(Job { title: "", plan: l_shape(), policy: Policy {} })
+  tab = open_plan(l_shape(), old_claim_rules)
   tab.press(key)
   click_at(tab, x, y)
   clicked = saved_job(tab)?.plan
@@ -274,7 +273,7 @@ test "a wet floor stops short of the bases or goes under them as it was dragged,
     ((390, 800), 102, 90, "$420.00"),
     ((1280, 720), 96, 102, "$2,824.00"),
   )
-  tab = open_plan(kitchen_far_from_bath(bath_end))
+  tab = open_plan(kitchen_far_from_bath(bath_end), example_rules)
   tab.resize(window.0, window.1)
   use_tool(tab, "Wet floor")
   drag(tab, (24, 48), (72, to))
@@ -282,7 +281,8 @@ test "a wet floor stops short of the bases or goes under them as it was dragged,
 }
 
 test "a wet floor that's dragged along the bases' fronts stays out from under them" {
-  tab = open_plan(Plan { ..kitchen_far_from_bath(102), patches: [puddle(1, rect(24, 48, 48, 48))] })
+  house = Plan { ..kitchen_far_from_bath(102), patches: [puddle(1, rect(24, 48, 48, 48))] }
+  tab = open_plan(house, example_rules)
   tab.resize(1440, 900)
   drag(tab, (48, 72), (60, 72))
   expect saved_job(tab)?.plan.patches == [puddle(1, rect(36, 48, 48, 48))]
@@ -292,7 +292,7 @@ test "a wet floor that's dragged along the bases' fronts stays out from under th
 test "a wet floor that's drawn up to the bases' fronts isn't rounded under them" {
   var house = kitchen_far_from_bath(102)
   house.rooms.truncate(1)
-  tab = open_plan(house)
+  tab = open_plan(house, example_rules)
   tab.resize(1440, 900)
   choose(tab, "Kitchen")
   enter(tab, "North–south", `10' 2"`)

@@ -1,10 +1,9 @@
 import test_tabs { BrowserTab, css, open_tab, role }
 import ../model/fixtures { bare_den, puddle, stain }
 import ../model/geometry { Span, rect }
-import ../model/job { Job }
 import ../model/plan { Finish, Plan }
 import ../model/policy { Usd, example_rules }
-import ../steps { drag, open_job, open_plan, quantity, sample_total, saved_job, total, use_tool }
+import ../steps { drag, open_plan, quantity, sample_total, saved_job, total, use_tool }
 
 with test_tabs
 
@@ -74,7 +73,8 @@ test "standard heights with no comma between aren't read as one" {
 }
 
 test "bare standard heights are inches, so 2 and 4 send a low cut to the ceiling" {
-  tab = open_plan(Plan { ..bare_den(), patches: [stain(1, :north, Span(24, 60), 6)] })
+  house = Plan { ..bare_den(), patches: [stain(1, :north, Span(24, 60), 6)] }
+  tab = open_plan(house, example_rules)
   expect total(tab) == "$178.10"
   tab.click(role(:tab, "Company rules"))
   enter(tab, "Standard heights", "2, 4")
@@ -137,7 +137,7 @@ test "restoring the example rules asks nothing, and can be undone until a reload
   var rules = example_rules
   rules.tile.price = 20.00
   house = Plan { ..bare_den(), patches: [puddle(1, rect(48, 48, 24, 24))] }
-  tab = open_job(Job { title: "", plan: house, policy: rules })
+  tab = open_plan(house, rules)
   expect total(tab) == "$320.00"
   tab.click(role(:tab, "Company rules"))
   tab.click("Restore the example rules and prices")

@@ -1,10 +1,9 @@
 import test_tabs { BrowserTab, css, open_blank_tab, open_tab, role }
 import ../model/fixtures { wet_den }
 import ../model/geometry { Span }
-import ../model/job { Job }
-import ../model/policy { Policy }
+import ../model/policy { Policy, old_claim_rules }
 import ../steps {
-  click_at, drag, hold, lines_in, open_job, quantity, sample_total, saved_job, total, use_tool,
+  click_at, drag, hold, lines_in, open_plan, quantity, sample_total, saved_job, total, use_tool,
 }
 
 with test_tabs
@@ -108,7 +107,7 @@ test "the wall that's shown stays under a drag, and is wetted there, whichever w
 }
 
 test "a painted wall shows on the plan and in the wall view, clear of its cut or under it" {
-  tab = open_job(Job { title: "", plan: wet_den(), policy: Policy { painting: :new_work } })
+  tab = open_plan(wet_den(), Policy { ..old_claim_rules, painting: :new_work })
   expect tab.attribute(css("#plan .cut-wall"), "d") == "M12 -2H72V2H12Z"
   expect tab.attribute(css("#plan .painted-wall"), "d") == "M12 5H72V7H12Z"
   expect tab.attribute(css("#wall .painted-board"), "d") == "M12 72H72V96H12Z"
@@ -121,7 +120,7 @@ test "a painted wall shows on the plan and in the wall view, clear of its cut or
 }
 
 test "a line of paint brings its wall into view, lights up there and on the plan, and leads to its rule" {
-  tab = open_job(Job { title: "", plan: wet_den(), policy: Policy { painting: :same_wall } })
+  tab = open_plan(wet_den(), Policy { ..old_claim_rules, painting: :same_wall })
   tab.click(role(:tab, "South"))
   tab.hover(css("tbody tr", showing: "Paint baseboard"))
   expect tab.attribute(css("#wall .traced"), "d") == "M12 92H72V96H12Z"
