@@ -1,13 +1,13 @@
 import ../model/fixtures { spill_in_closet, wet_bedroom, with_nook, with_nursery }
 import ../model/geometry { Span }
 import ../model/houses { drawn_job }
-import ../model/job { Job }
 import ../model/plan { Cabinet }
 import ../model/policy { Policy, example_rules }
+import ../model/readings { repair_of }
 
 fn verdict(house: Plan, id: Int, settings: Policy) -> Text? {
   room = house.room(id) else panic("the room is in the house")
-  describe(Repair.of(Job { title: "", plan: house, policy: settings }), room)
+  describe(repair_of(house, settings), room)
 }
 
 test "each part of a closet names its patch and rule, and another room says nothing" {

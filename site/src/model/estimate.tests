@@ -3,7 +3,7 @@ import ./fixtures { carpeted, corner_kitchen, l_shape, no_wall, puddle, three_ro
 import ./geometry { Span, rect }
 import ./plan { Cabinet }
 import ./policy { example_rules, old_claim_rules }
-import ./readings { arrows_on }
+import ./readings { arrows_on, summary }
 import ./sample
 import ./scope
 
@@ -64,7 +64,7 @@ test "half a hundredth of a foot is rounded up, and so is half a cent" {
   settings.tile.price = 1.50
 
   // 90 square inches are 0.625 square feet, and 0.63 of them cost 94.5 cents.
-  expect summary(house, settings: settings) == ["1 A F1 0.63 0.95", "0.95"]
+  expect summary(house, settings) == ["1 A F1 Replace tile 0.63 0.95", "0.95"]
 }
 
 test "each item is named for its own work" {
@@ -97,19 +97,13 @@ fn wet_l() -> Plan {
   Plan { ..l_shape(), patches: [puddle(1, rect(24, 24, 36, 36))] }
 }
 
-// Each line's room, patch, rule, quantity and amount, and then the total.
-fn summary(house: Plan, settings: Policy = old_claim_rules) -> List<Text> {
-  found = lines(house, scope.of(house, settings))
-  found.all.map(line => {
-    Heading { room, cause, .. } = line.heading
-    patch = house.patch(cause.patch) else panic("no patch")
-    "{room} {patch.letter()} {cause.rule.code} {line.quantity()} {line.amount(settings)}"
-  }) + ["{found.total(settings)}"]
-}
-
 test "an L-shaped room gets all of its carpet, with each part under its own heading" {
-  expect summary(wet_l())
-    == ["1 A F1 25.00 112.50", "1 A F2 143.00 643.50", "2 A F2 48.00 216.00", "972.00"]
+  expect summary(wet_l(), old_claim_rules) == [
+    "1 A F1 Replace carpet 25.00 112.50",
+    "1 A F2 Replace carpet 143.00 643.50",
+    "2 A F2 Replace carpet 48.00 216.00",
+    "972.00",
+  ]
   expect arrows_on(wet_l(), old_claim_rules) == ["11 east"]
 }
 
@@ -121,7 +115,8 @@ test "a doorway, a threshold or another finish ends the room" {
     else => house.rooms[1].finish = :vinyl
   }
 
-  expect summary(house) == ["1 A F1 25.00 112.50", "1 A F2 143.00 643.50", "756.00"]
+  expect summary(house, old_claim_rules)
+    == ["1 A F1 Replace carpet 25.00 112.50", "1 A F2 Replace carpet 143.00 643.50", "756.00"]
   expect arrows_on(house, old_claim_rules) == []
 }
 
@@ -129,18 +124,19 @@ test "a room can have a third part, beyond the second" {
   var house = wet_l()
   house.rooms.push(carpeted(3, rect(264, 0, 72, 144)))
   house.openings.push(no_wall(12, 264, Span(72, 144)))
-  expect summary(house)[2..] == ["2 A F2 48.00 216.00", "3 A F2 72.00 324.00", "1296.00"]
+  expect summary(house, old_claim_rules)[2..]
+    == ["2 A F2 Replace carpet 48.00 216.00", "3 A F2 Replace carpet 72.00 324.00", "1296.00"]
   expect arrows_on(house, old_claim_rules) == ["11 east", "12 east"]
 }
 
 test "a later patch in the other part is charged only with what it wets" {
   var house = wet_l()
   house.patches.push(puddle(2, rect(204, 96, 24, 24)))
-  expect summary(house) == [
-    "1 A F1 25.00 112.50",
-    "2 B F1 16.00 72.00",
-    "1 A F2 143.00 643.50",
-    "2 A F2 32.00 144.00",
+  expect summary(house, old_claim_rules) == [
+    "1 A F1 Replace carpet 25.00 112.50",
+    "2 B F1 Replace carpet 16.00 72.00",
+    "1 A F2 Replace carpet 143.00 643.50",
+    "2 A F2 Replace carpet 32.00 144.00",
     "972.00",
   ]
 }
@@ -149,8 +145,12 @@ test "baseboard and appliances follow the carpet into the other part" {
   washer = Cabinet { id: 21, room: 2, kind: :washer, box: rect(204, 72, 27, 30), back: :north }
   var settings = old_claim_rules
   settings.carpet.takes_baseboard = true
-  expect summary(Plan { ..wet_l(), cabinets: [washer] }, settings: settings)[3..]
-    == ["1 A B3 46.00 230.00", "2 A B3 22.00 110.00", "2 A C2 1.00 85.00", "1397.00"]
+  expect summary(Plan { ..wet_l(), cabinets: [washer] }, settings)[3..] == [
+    "1 A B3 Replace baseboard 46.00 230.00",
+    "2 A B3 Replace baseboard 22.00 110.00",
+    "2 A C2 Pull and reset washer 1.00 85.00",
+    "1397.00",
+  ]
 }
 
 test "a doorway that's an inch past a corner doesn't carry the floor into the third room" {
@@ -176,8 +176,15 @@ test rooms_and_total {
 }
 
 test "the base across a corner one comes out too, with its top, unless it leaves room to work" {
-  (cut, corner) = ("1 A W1 4.00 16.00", "1 A C3 1.00 160.00")
-  expect summary(corner_kitchen(each(0, 6)))
-    == [cut, corner, "1 A C4 6.00 180.00", "1 A C5 1.00 160.00", "516.00"]
-  expect summary(corner_kitchen(7)) == [cut, corner, "1 A C4 4.00 120.00", "296.00"]
+  (cut, corner) =
+    ("1 A W1 Replace wallboard 4.00 16.00", "1 A C3 Pull and reset base cabinet 1.00 160.00")
+  expect summary(corner_kitchen(each(0, 6)), old_claim_rules) == [
+    cut,
+    corner,
+    "1 A C4 Lift and reset countertop 6.00 180.00",
+    "1 A C5 Pull and reset base cabinet 1.00 160.00",
+    "516.00",
+  ]
+  expect summary(corner_kitchen(7), old_claim_rules)
+    == [cut, corner, "1 A C4 Lift and reset countertop 4.00 120.00", "296.00"]
 }

@@ -1,27 +1,21 @@
 import ./fixtures { cabinet, no_wall, puddle, stain, wet_den }
 import ./geometry { Run, Span, rect }
-import ./job { Job }
 import ./plan { Cabinet, CabinetKind, Opening, WetWall }
 import ./policy { Painting, old_claim_rules }
-import ./repair { Repair }
+import ./readings { summary_where }
 
-// Each line of paint, with its room, patch and rule, and then the whole estimate's total.
-fn painted(house: Plan, painting: Painting) -> List<Text> {
-  settings = Policy { ..old_claim_rules, painting }
-  lines = Repair.of(Job { title: "", plan: house, policy: settings }).lines
-  lines.all.filter(it => it.trade() is :wall_paint | :baseboard_paint).map(line => {
-    (room, item, cause) = (line.heading.room, line.heading.item, line.heading.cause)
-    patch = house.patch(cause.patch) else panic("no patch")
-    "{room} {patch.letter()} {cause.rule.code} {item.label()} {line.quantity()}"
-  }) + ["{lines.total(settings)}"]
+// The lines of paint and the whole total, under an old claim's rules with just paint changed.
+fn paint_lines(house: Plan, painting: Painting) -> List<Text> {
+  rules = Policy { ..old_claim_rules, painting }
+  summary_where(house, rules, it => it.trade() is :wall_paint | :baseboard_paint)
 }
 
-const new_board = "1 A P1 Paint wall 10.00"
-const new_trim = "1 A P1 Paint baseboard 5.00"
+const new_board = "1 A P1 Paint wall 10.00 11.00"
+const new_trim = "1 A P1 Paint baseboard 5.00 7.50"
 
 test "the den's new wallboard and baseboard are painted, unless paint is off" {
-  expect painted(wet_den(), :new_work) == [new_board, new_trim, "83.50"]
-  expect painted(wet_den(), :off) == ["65.00"]
+  expect paint_lines(wet_den(), :new_work) == [new_board, new_trim, "83.50"]
+  expect paint_lines(wet_den(), :off) == ["65.00"]
 }
 
 // The square feet of the den's cut that show, with a 2-foot cabinet this far in front of them.
@@ -46,34 +40,34 @@ test showing_behind {
 test "new baseboard is painted where no wall is cut, and once where two patches need it" {
   var house = wet_den()
   house.patches = [puddle(1, rect(24, 0, 12, 12)), puddle(2, rect(36, 0, 12, 12))]
-  expect painted(house, :new_work)[..2]
-    == ["1 A P1 Paint baseboard 3.00", "1 B P1 Paint baseboard 1.00"]
+  expect paint_lines(house, :new_work)[..2]
+    == ["1 A P1 Paint baseboard 3.00 4.50", "1 B P1 Paint baseboard 1.00 1.50"]
 }
 
 test "the den's paint is blended over its doorway, or round the whole room" {
-  expect painted(wet_den(), :same_wall)
-    == [new_board, new_trim, "1 A P2 Paint wall 66.00", "156.10"]
-  expect painted(wet_den(), :whole_room)
-    == [new_board, new_trim, "1 A P2 Paint wall 322.00", "437.70"]
+  expect paint_lines(wet_den(), :same_wall)
+    == [new_board, new_trim, "1 A P2 Paint wall 66.00 72.60", "156.10"]
+  expect paint_lines(wet_den(), :whole_room)
+    == [new_board, new_trim, "1 A P2 Paint wall 322.00 354.20", "437.70"]
 }
 
 test "a second patch on the den's wall takes its own new work, and adds no paint" {
   var house = wet_den()
   house.patches.push(stain(2, :north, Span(48, 72), 18))
-  expect painted(house, :same_wall) == [
+  expect paint_lines(house, :same_wall) == [
     new_board,
     new_trim,
-    "1 B P1 Paint wall 10.00",
-    "1 B P1 Paint baseboard 1.00",
-    "1 A P2 Paint wall 56.00",
+    "1 B P1 Paint wall 10.00 11.00",
+    "1 B P1 Paint baseboard 1.00 1.50",
+    "1 A P2 Paint wall 56.00 61.60",
     "202.60",
   ]
 }
 
 test "a wall cabinet hides what's behind it, and isn't pulled for paint" {
   upper = Cabinet { ..cabinet(21, :upper, 24), box: rect(24, 0, 36, 12) }
-  expect painted(Plan { ..wet_den(), cabinets: [upper] }, :same_wall)
-    == [new_board, new_trim, "1 A P2 Paint wall 58.50", "147.85"]
+  expect paint_lines(Plan { ..wet_den(), cabinets: [upper] }, :same_wall)
+    == [new_board, new_trim, "1 A P2 Paint wall 58.50 64.35", "147.85"]
 }
 
 test "a cut that's wholly hidden brings no paint, and one that shows by an inch brings the wall" {
@@ -90,7 +84,7 @@ test "a cut that's wholly hidden brings no paint, and one that shows by an inch 
 test "a No wall gap ends the wall" {
   var house = wet_den()
   house.openings[0].kind = :open
-  expect painted(house, :same_wall)[2] == "1 A P2 Paint wall 54.00"
+  expect paint_lines(house, :same_wall)[2] == "1 A P2 Paint wall 54.00 59.40"
 }
 
 // A tile kitchen with a wet north wall, and a hardwood dining room beyond this much No wall.
@@ -105,13 +99,13 @@ fn kitchen_and_dining(gap: Span) -> Plan {
 }
 
 test "a wall runs on into the next part of the room, unless a stub makes a corner" {
-  kitchen = "1 A P2 Paint wall 86.00"
-  expect painted(kitchen_and_dining(Span(0, 120)), :same_wall)[2..]
-    == [kitchen, "2 A P2 Paint wall 80.00", "266.10"]
+  kitchen = "1 A P2 Paint wall 86.00 94.60"
+  expect paint_lines(kitchen_and_dining(Span(0, 120)), :same_wall)[2..]
+    == [kitchen, "2 A P2 Paint wall 80.00 88.00", "266.10"]
   stubbed = kitchen_and_dining(Span(12, 120))
-  expect painted(stubbed, :same_wall)[2..] == [kitchen, "178.10"]
-  expect painted(stubbed, :whole_room)[2..]
-    == ["1 A P2 Paint wall 270.00", "2 A P2 Paint wall 248.00", "653.30"]
+  expect paint_lines(stubbed, :same_wall)[2..] == [kitchen, "178.10"]
+  expect paint_lines(stubbed, :whole_room)[2..]
+    == ["1 A P2 Paint wall 270.00 297.00", "2 A P2 Paint wall 248.00 272.80", "653.30"]
 }
 
 fn rooms_blended(house: Plan) -> List<Int> {

@@ -1,22 +1,9 @@
+import ./estimate
 import ./fixtures { cabinet, corner_kitchen, l_shape, puddle, stain, three_rooms }
 import ./geometry { Span, rect }
-import ./job { Job }
 import ./plan { CabinetKind, Condition }
 import ./policy { Matching, old_claim_rules }
-import ./repair { Repair }
-import ./estimate
-
-fn repair_of(house: Plan, settings: Policy) -> Repair {
-  Repair.of(Job { title: "", plan: house, policy: settings })
-}
-
-// Each cabinet that comes out, with the rule that it's charged to.
-fn pulls(house: Plan, settings: Policy) -> List<Text> {
-  repair_of(house, settings).ledger.entries.filter_map(entry => {
-    :cabinet(id) = entry.part.surface else return none
-    "{id} {entry.cause.rule.code}"
-  })
-}
+import ./readings { pulls, repair_of }
 
 // What becomes of one cabinet, with R1's switch on and then off.
 fn fate(kind: CabinetKind, condition: Condition, patch: Patch) -> (Text, Text) {
@@ -33,27 +20,27 @@ const behind = stain(1, :north, Span(30, 36), 60)
 const away = puddle(1, rect(72, 72, 6, 6))
 
 test fate {
-  :base, :by_the_rules, under       => ("21 R1", "21 C1")
-  :base, :by_the_rules, behind      => ("21 C3", "21 C3")
-  :base, :dries_out, under          => ("21 C1", "21 C1")
-  :base, :ruined, under             => ("21 R1", "21 R1")
-  :base, :ruined, behind            => ("21 R1", "21 R1")
+  :base, :by_the_rules, under       => ("21 A R1", "21 A C1")
+  :base, :by_the_rules, behind      => ("21 A C3", "21 A C3")
+  :base, :dries_out, under          => ("21 A C1", "21 A C1")
+  :base, :ruined, under             => ("21 A R1", "21 A R1")
+  :base, :ruined, behind            => ("21 A R1", "21 A R1")
   :base, :ruined, away              => ("", "")
   :upper, :by_the_rules, under      => ("", "")
   :upper, :ruined, under            => ("", "")
-  :upper, :ruined, behind           => ("21 R1", "21 R1")
-  :dishwasher, :by_the_rules, under => ("21 C1", "21 C1")
-  :fridge, :ruined, under           => ("21 C1", "21 C1")
+  :upper, :ruined, behind           => ("21 A R1", "21 A R1")
+  :dishwasher, :by_the_rules, under => ("21 A C1", "21 A C1")
+  :fridge, :ruined, under           => ("21 A C1", "21 A C1")
 }
 
 test "a Ruined cabinet is replaced if flooring is laid under it, but not if it only blocks another" {
   ruined_base = Cabinet { ..cabinet(21, :base, 24), condition: :ruined }
   floored = Plan { ..three_rooms(), cabinets: [ruined_base], patches: [away] }
-  expect pulls(floored, Policy { ..old_claim_rules, floors_under_built_ins: true }) == ["21 R1"]
+  expect pulls(floored, Policy { ..old_claim_rules, floors_under_built_ins: true }) == ["21 A R1"]
 
   var corner = corner_kitchen(6)
   corner.cabinets[2].condition = :ruined
-  expect pulls(corner, old_claim_rules) == ["21 C3", "23 C5"]
+  expect pulls(corner, old_claim_rules) == ["21 A C3", "23 A C5"]
 }
 
 test "each kind is priced by its width, once, however many patches reach it" {
@@ -97,12 +84,12 @@ fn run_of(kinds: [CabinetKind]) -> List<Text> {
 }
 
 test run_of {
-  [:base, :pantry, :vanity]           => ["21 R1", "22 R2", "23 R2", "24 R2"]
-  [:dishwasher, :dishwasher, :pantry] => ["21 R1", "24 R2"]
-  [:range, :base]                     => ["21 R1"]
-  [:fridge, :base]                    => ["21 R1"]
-  [:washer, :base]                    => ["21 R1"]
-  [:pantry, :upper, :base]            => ["21 R1", "22 R2"]
+  [:base, :pantry, :vanity]           => ["21 A R1", "22 A R2", "23 A R2", "24 A R2"]
+  [:dishwasher, :dishwasher, :pantry] => ["21 A R1", "24 A R2"]
+  [:range, :base]                     => ["21 A R1"]
+  [:fridge, :base]                    => ["21 A R1"]
+  [:washer, :base]                    => ["21 A R1"]
+  [:pantry, :upper, :base]            => ["21 A R1", "22 A R2"]
 }
 
 test "a run of wall cabinets ends at a pantry, and Whole room takes all but the appliances" {
@@ -111,10 +98,10 @@ test "a run of wall cabinets ends at a pantry, and Whole room takes all but the 
   house.cabinets[2].condition = :dries_out
   house.patches = [stain(1, :north, Span(30, 36), 60)]
   settings = Policy { ..old_claim_rules, wall_margin: 0 }
-  expect pulls(house, settings) == ["22 R1"]
-  expect pulls(house, Policy { ..settings, matching: :same_run }) == ["22 R1", "23 R2"]
+  expect pulls(house, settings) == ["22 A R1"]
+  expect pulls(house, Policy { ..settings, matching: :same_run }) == ["22 A R1", "23 A R2"]
   expect pulls(house, Policy { ..settings, matching: :whole_room })
-    == ["22 R1", "21 R2", "23 R2", "24 R2"]
+    == ["22 A R1", "21 A R2", "23 A R2", "24 A R2"]
 }
 
 test "a match goes through No wall, whatever the floor does there, but not through a doorway" {
@@ -126,11 +113,11 @@ test "a match goes through No wall, whatever the floor does there, but not throu
     Cabinet { id: 22, room: 2, kind: :base, box: rect(168, 120, 24, 24), back: :south },
     Cabinet { id: 23, room: 2, kind: :base, box: rect(193, 120, 24, 24), back: :south },
   ]
-  expect pulls(house, matched_by(:same_run)) == ["21 R1", "22 R2"]
-  expect pulls(house, matched_by(:whole_room)) == ["21 R1", "22 R2", "23 R2"]
+  expect pulls(house, matched_by(:same_run)) == ["21 A R1", "22 A R2"]
+  expect pulls(house, matched_by(:whole_room)) == ["21 A R1", "22 A R2", "23 A R2"]
   expect repair_of(house, matched_by(:whole_room)).quantity_of(:new_cabinets, [2]) == 4
   house.openings[0].kind = :doorway
-  expect pulls(house, matched_by(:whole_room)) == ["21 R1"]
+  expect pulls(house, matched_by(:whole_room)) == ["21 A R1"]
 }
 
 test "under a foot of No wall carries a run into the next room, but doesn't make the two one" {
@@ -143,7 +130,7 @@ test "under a foot of No wall carries a run into the next room, but doesn't make
     Cabinet { id: 23, room: 3, kind: :base, box: rect(180, 48, 24, 24), back: :north },
   ]
   expect pulls(house, matched_by(each(Matching.same_run, Matching.whole_room)))
-    == ["21 R1", "22 R2"]
+    == ["21 A R1", "22 A R2"]
 }
 
 test "what boxes in a matched cabinet is reset, and neither brings flooring or baseboard" {
@@ -156,7 +143,7 @@ test "what boxes in a matched cabinet is reset, and neither brings flooring or b
     back: :west,
   })
 
-  expect pulls(house, matched_by(:same_run)) == ["21 R1", "22 R2", "23 R2", "24 C5"]
+  expect pulls(house, matched_by(:same_run)) == ["21 A R1", "22 A R2", "23 A R2", "24 A C5"]
   (matched, plain) = (repair_of(house, matched_by(:same_run)), repair_of(house, old_claim_rules))
   expect matched.quantity_of(:countertops, [1]) == 8
   for trade in [estimate.Trade.flooring, :baseboard] {

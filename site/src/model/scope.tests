@@ -4,6 +4,7 @@ import ./geometry { Point, Span, rect }
 import ./ledger { Surface }
 import ./plan { Finish, OpeningKind }
 import ./policy { Reach, old_claim_rules }
+import ./readings { pulls }
 
 fn amounts(ledger: Ledger) -> Map<Surface, Int> {
   var found = Map<Surface, Int>()
@@ -32,22 +33,18 @@ test "two cuts of different heights share the board where they overlap" {
   expect found.get(:baseboard(1, :north)) == 72
 }
 
-// Each cabinet that comes out of the corner kitchen once it has a second patch, and why.
-fn pulls_with(water: geometry.Rect) -> List<Text> {
+fn corner_with_puddle(water: geometry.Rect) -> Plan {
   var house = corner_kitchen(0)
   house.patches.push(puddle(2, water))
-  of(house, old_claim_rules).entries.filter_map(entry => {
-    :cabinet(id) = entry.part.surface else return none
-    "{id} {entry.cause.patch} {entry.cause.rule.code}"
-  })
+  house
 }
 
 test "a blocker is charged to the same patch as what it blocks, though an earlier one needs both" {
-  expect pulls_with(rect(6, 6, 6, 6)) == ["21 102 C1", "23 102 C5"]
+  expect pulls(corner_with_puddle(rect(6, 6, 6, 6)), old_claim_rules) == ["21 B C1", "23 B C5"]
 }
 
 test "a blocker that another rule pulls is charged to that rule, even for a later patch" {
-  expect pulls_with(rect(6, 30, 6, 6)) == ["23 102 C1", "21 101 C3"]
+  expect pulls(corner_with_puddle(rect(6, 30, 6, 6)), old_claim_rules) == ["23 B C1", "21 A C3"]
 }
 
 // The generated patches are in whole feet, so that they often overlap and meet the walls.
