@@ -2,6 +2,7 @@ import ./fixtures { cabinet, corner_kitchen, l_shape, puddle, stain, three_rooms
 import ./geometry { Span }
 import ./ledger { Surface }
 import ./policy { old_claim_rules }
+import ./readings { summary }
 
 // From west to east: a base, a sink, a dishwasher and a range, with a wall cabinet over the sink.
 fn kitchen() -> Plan {
@@ -63,6 +64,20 @@ test "a one-piece countertop runs on into the other part of a room, but not thro
   // Now the opening ends at the cabinets' fronts.
   house.openings[0].run.span.to = 120
   expect countertops(house, old_claim_rules, under_sink).map(it => it.room) == [1]
+}
+
+test "the base across a corner one comes out too, with its top, unless it leaves room to work" {
+  cut = "1 A W1 Replace wallboard 4.00 16.00"
+  corner = "1 A C3 Pull and reset base cabinet 1.00 160.00"
+  expect summary(corner_kitchen(each(0, 6)), old_claim_rules) == [
+    cut,
+    corner,
+    "1 A C4 Lift and reset countertop 6.00 180.00",
+    "1 A C5 Pull and reset base cabinet 1.00 160.00",
+    "516.00",
+  ]
+  expect summary(corner_kitchen(7), old_claim_rules)
+    == [cut, corner, "1 A C4 Lift and reset countertop 4.00 120.00", "296.00"]
 }
 
 test "what blocks a blocker comes out too, but not what's beside it or hangs over it" {
