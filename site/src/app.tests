@@ -1,5 +1,5 @@
 import test_tabs { css, open_blank_tab, open_tab }
-import ./steps { quantity, sample_total, total }
+import ./steps { open_touch_screen, phone, quantity, sample_total, swipe, total }
 
 with test_tabs
 
@@ -17,16 +17,11 @@ test "the plan shows where the sample's flooring spreads, and what comes out" {
 }
 
 test "the page fits a phone, where a finger draws a patch" {
-  tab = open_blank_tab()
-  tab.add_touch_screen()
-  tab.resize(390, 800)
-  tab.visit("/")
+  tab = open_touch_screen(phone)
   expect not tab.overflows_horizontally(css("html"))
     and not tab.overflows_horizontally(css(".top-bar"))
   tab.tap(css(".toolbox button", text: "Wet floor"))
-  tab.finger_down(css("#plan"), 300.0, 220.0)
-  tab.finger_move(css("#plan"), 340.0, 260.0)
-  tab.finger_up()
+  swipe(tab, (300, 220), (340, 260))
   expect quantity(tab, "flooring") == "508 SF"
   tab.tap("Report")
   expect not tab.overflows_horizontally(css(".report-desk"))

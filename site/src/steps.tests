@@ -1,6 +1,6 @@
 // What the page tests share. Positions are the drawings' own inches.
 import json
-import test_tabs { BrowserTab, css, open_tab }
+import test_tabs { BrowserTab, css, open_blank_tab, open_tab }
 import ./model/job { Job }
 import ./model/plan { Plan }
 import ./model/policy { Policy }
@@ -14,6 +14,18 @@ pub fn open_job(job: Job) -> BrowserTab {
 
 pub fn open_plan(house: Plan, rules: Policy) -> BrowserTab {
   open_job(Job { title: "", plan: house, policy: rules })
+}
+
+pub const phone = (390, 800)
+pub const tablet = (1280, 800)
+
+// Opens the sample on a touch screen of this many pixels.
+pub fn open_touch_screen(size: (Int, Int)) -> BrowserTab {
+  tab = open_blank_tab()
+  tab.add_touch_screen()
+  tab.resize(size.0, size.1)
+  tab.visit("/")
+  tab
 }
 
 pub fn saved_job(tab: BrowserTab) -> Job? {
@@ -37,9 +49,32 @@ pub fn click_at(tab: BrowserTab, x: Int, y: Int) {
   tab.pointer_up()
 }
 
+// Drags a finger, or taps if it ends where it began. Returns how many pixels the page scrolled.
+pub fn swipe(
+  tab: BrowserTab,
+  from: (Int, Int),
+  to: (Int, Int),
+  on: Str = "#plan",
+) -> ignorable F64 {
+  tab.finger_down(css(on), F64(from.0), F64(from.1))
+  top = tab.bounding_box(css(on)).y
+  if to != from { tab.finger_move(css(on), F64(to.0), F64(to.1)) }
+  scrolled = top - tab.bounding_box(css(on)).y
+  tab.finger_up()
+  scrolled
+}
+
 pub fn use_tool(tab: BrowserTab, label: Str) { tab.click(css(".toolbox button", text: label)) }
 
-pub fn choose(tab: BrowserTab, name: Str) { tab.click(css(".contents button", showing: name)) }
+// Selects a room or a patch from the lists beside the plan.
+pub fn choose_listed(tab: BrowserTab, name: Str) {
+  tab.click(css(".contents button", showing: name))
+}
+
+pub fn choose_in_file_menu(tab: BrowserTab, item: Str) {
+  tab.click("File")
+  tab.click(item)
+}
 
 pub fn enter(tab: BrowserTab, field: Str, text: Str) {
   tab.type(field, text)

@@ -4,16 +4,12 @@ import ../model/fixtures
 import ../model/plan { Room }
 import ../model/policy { Policy, example_rules, old_claim_rules }
 import ../steps {
-  click_at, drag, lines_in, open_job, open_plan, quantity, sample_total, saved_job, total, use_tool,
+  choose_in_file_menu, choose_listed, click_at, drag, lines_in, open_job, open_plan, quantity,
+  sample_total, saved_job, total, use_tool,
 }
 import ../model/geometry
 
 with test_tabs
-
-fn choose(tab: BrowserTab, item: Str) {
-  tab.click("File")
-  tab.click(item)
-}
 
 fn open_text(tab: BrowserTab, text: Str) {
   tab.add_file("claim.json", "application/json", text.bytes)
@@ -22,7 +18,7 @@ fn open_text(tab: BrowserTab, text: Str) {
 
 test "a claim is drawn from nothing" {
   tab = open_tab("/")
-  choose(tab, "New blank claim")
+  choose_in_file_menu(tab, "New blank claim")
   expect total(tab) == "$0.00" and tab.is_visible("A room's walls show here once you've drawn it.")
   drag(tab, (60, 60), (180, 156))
   use_tool(tab, "Room")
@@ -41,7 +37,7 @@ test "a claim is drawn from nothing" {
 
 test "an L-shaped room that's drawn as Help says gets all of its carpet" {
   tab = open_tab("/")
-  choose(tab, "New blank claim")
+  choose_in_file_menu(tab, "New blank claim")
   for (from, to) in [((60, 60), (228, 204)), ((228, 132), (324, 204))] {
     use_tool(tab, "Room")
     drag(tab, from, to)
@@ -66,10 +62,10 @@ test "work isn't replaced without asking, and the rules outlast it" {
   job.plan.rooms[2].finish = :tile
   job.policy.hardwood.price = 10.00
   tab = open_job(job)
-  choose(tab, "Load the sample house")
+  choose_in_file_menu(tab, "Load the sample house")
   tab.click("Cancel")
   expect quantity(tab, "flooring") == "296 SF"
-  choose(tab, "Load the sample house")
+  choose_in_file_menu(tab, "Load the sample house")
   tab.click("Replace")
   expect total(tab) == "$7,292.50"
 }
@@ -77,9 +73,9 @@ test "work isn't replaced without asking, and the rules outlast it" {
 test "a saved claim opens in another browser" {
   tab = open_tab("/")
   tab.type("Claim", "Okafor")
-  tab.click(css(".contents button", showing: "Run-off"))
+  choose_listed(tab, "Run-off")
   tab.click("Delete")
-  choose(tab, "Save claim to a file")
+  choose_in_file_menu(tab, "Save claim to a file")
   file = tab.downloads()[0]
   expect file.name == "Okafor.json"
 
@@ -155,7 +151,7 @@ test "however a claim is replaced, the next has the company's rules, unless it w
   way = each("New blank claim", "Load the sample house", "Keep mine", "escape", "Use the file's")
   var is_warned = false
   if way is "New blank claim" | "Load the sample house" {
-    choose(tab, way)
+    choose_in_file_menu(tab, way)
   } else {
     open_text(tab, json.encode(store.sample_job()))
     is_warned = way == "Use the file's" and tab.has_text(css("dialog"), "later claims")
@@ -163,7 +159,7 @@ test "however a claim is replaced, the next has the company's rules, unless it w
   }
 
   tab.reload()
-  choose(tab, "New blank claim")
+  choose_in_file_menu(tab, "New blank claim")
   expect saved_job(tab)?.policy == if is_warned { example_rules } else { mine }
 }
 
@@ -195,7 +191,7 @@ test "a room that fills the plan is priced and exported at the highest prices" {
   // It's 2,000 feet square and 30 high: 4,000,000 SF of floor, 240,000 of wall and 8,000 LF of
   // base.
   expect total(tab) == "$424,800,000,000.00"
-  choose(tab, "Export estimate as CSV")
+  choose_in_file_menu(tab, "Export estimate as CSV")
   expect tab.downloads()[0].text().replace("\"", "").lines()[1..] == [
     "Hangar,Replace hardwood,A Puddle,F1 Wet flooring,4000000.00,SF,100000.00,400000000000.00",
     "Hangar,Replace wallboard,A Puddle,W2 Wicking,240000.00,SF,100000.00,24000000000.00",
@@ -234,7 +230,7 @@ test "a cabinet and paint as large as the plan are priced at the highest prices"
 
 test "the spreadsheet has each line of the estimate" {
   tab = open_tab("/")
-  choose(tab, "Export estimate as CSV")
+  choose_in_file_menu(tab, "Export estimate as CSV")
   rows = tab.downloads()[0].text().lines()
   expect rows.size == 1 + tab.count(css(".room-lines tbody tr"))
   plain = rows.map(it => it.replace("\"", ""))

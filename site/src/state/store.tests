@@ -3,7 +3,7 @@ import test_tabs { TabStorageArea, css, open_blank_tab, open_tab, wait }
 import ../model/fixtures { bare_den, puddle }
 import ../model/geometry { rect }
 import ../model/policy { example_rules, old_claim_rules }
-import ../steps { choose, open_plan, sample_total, saved_job, total }
+import ../steps { choose_listed, open_plan, sample_total, saved_job, total }
 
 with test_tabs
 
@@ -11,7 +11,7 @@ with test_tabs
 test "all that the page saves is in the one area that outlasts a crash" {
   tab = open_tab("/")
   tab.type("Claim", "Okafor")
-  tab.click(css(".contents button", showing: "Run-off"))
+  choose_listed(tab, "Run-off")
   tab.click("Delete")
   tab.click("Company rules")
   tab.click("Open both sides")
@@ -69,7 +69,7 @@ test "Undo keeps 200 steps, and each press of an arrow is one" {
   house.rooms[0].box = rect(0, 0, 360, 120)
   house.patches = [puddle(1, rect(24, 48, 24, 24))]
   tab = open_plan(house, example_rules)
-  choose(tab, "Puddle")
+  choose_listed(tab, "Puddle")
   for _ in 0..201 { tab.press("right") }
   for _ in 0..200 { tab.click("Undo") }
   expect saved_job(tab)?.plan.patches == [puddle(1, rect(25, 48, 24, 24))]

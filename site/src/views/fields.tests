@@ -1,17 +1,14 @@
-import test_tabs { BrowserTab, css, open_blank_tab, open_tab }
+import test_tabs { BrowserTab, css, open_tab }
 import ../state/store
-import ../steps { click_at, saved_job }
+import ../steps { choose_listed, click_at, open_touch_screen, phone, saved_job, swipe, tablet }
 
 with test_tabs
 
 test "a measurement that's typed is kept when a finger taps the next room" {
-  tab = open_blank_tab()
-  tab.add_touch_screen()
-  tab.visit("/")
+  tab = open_touch_screen(tablet)
   tab.tap(css(".contents button", showing: "Dining room"))
   tab.type("East–west", "15")
-  tab.finger_down(css("#plan"), 320.0, 260.0)
-  tab.finger_up()
+  swipe(tab, (320, 260), (320, 260))
   expect tab.texts(css(".inspector h2")) == ["Living room"]
   expect tab.texts(css(".rooms button"))[1] == "Dining room 15' × 12'"
 }
@@ -19,18 +16,12 @@ test "a measurement that's typed is kept when a finger taps the next room" {
 // All that can take a field away, or change what it's about, while it still has the focus.
 type Interruption = tap_plan | drag_on_plan | tap_wall | drag_on_wall | tap_report | turn | print
 
-fn swipe(tab: BrowserTab, drawing: Str, from: (F64, F64), to: (F64, F64)) {
-  tab.finger_down(css(drawing), from.0, from.1)
-  if to != from { tab.finger_move(css(drawing), to.0, to.1) }
-  tab.finger_up()
-}
-
 fn interrupt(tab: BrowserTab, interruption: Interruption) {
   match interruption {
-    :tap_plan => swipe(tab, "#plan", (320.0, 260.0), (320.0, 260.0))
-    :drag_on_plan => swipe(tab, "#plan", (192.0, 2.0), (162.0, 2.0))
-    :tap_wall => swipe(tab, "#wall", (20.0, 20.0), (20.0, 20.0))
-    :drag_on_wall => swipe(tab, "#wall", (108.0, 91.0), (78.0, 91.0))
+    :tap_plan => swipe(tab, (320, 260), (320, 260))
+    :drag_on_plan => swipe(tab, (192, 2), (162, 2))
+    :tap_wall => swipe(tab, (20, 20), (20, 20), on: "#wall")
+    :drag_on_wall => swipe(tab, (108, 91), (78, 91), on: "#wall")
     :tap_report => tab.tap("Report")
     :turn => tab.resize(800, 1280)
     :print => tab.set_printing(true)
@@ -44,7 +35,7 @@ test "what's been typed is never lost, whatever comes before Enter" {
   tab = open_tab("/")
 
   // The drags move this patch.
-  tab.click(css(".contents button", showing: "Behind the dishwasher"))
+  choose_listed(tab, "Behind the dishwasher")
   tab.click("Company rules")
   tab.type(field, text)
   interrupt(tab, interruption)
@@ -59,10 +50,7 @@ test "what's been typed is never lost, whatever comes before Enter" {
 }
 
 test "leaving a field for the wall doesn't scroll a phone's page from under the finger" {
-  tab = open_blank_tab()
-  tab.add_touch_screen()
-  tab.resize(390, 800)
-  tab.visit("/")
+  tab = open_touch_screen(phone)
   tab.tap(css(".contents button", showing: "Dining room"))
   tab.type("Ceiling", "9")
   tab.point_at(css("#wall"), 20.0, 50.0)

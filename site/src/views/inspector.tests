@@ -5,8 +5,8 @@ import ../model/fixtures {
 import ../model/policy { Policy, example_rules, old_claim_rules }
 import ../model/sample
 import ../steps {
-  choose, click_at, drag, enter, hold, lines_in, notices, open_plan, quantity, sample_total,
-  saved_job, total, use_tool,
+  choose_in_file_menu, choose_listed, click_at, drag, enter, hold, lines_in, notices, open_plan,
+  quantity, sample_total, saved_job, total, use_tool,
 }
 
 with test_tabs
@@ -23,7 +23,7 @@ test "each patch's share is listed, and the shares make the total" {
 
 test "taking a threshold out lets the floor run on" {
   tab = open_tab("/")
-  choose(tab, "Hall")
+  choose_listed(tab, "Hall")
   tab.click("Opening to Living room")
   expect verdict(tab) == "The threshold breaks the floor here."
   tab.click("Has a threshold")
@@ -33,7 +33,7 @@ test "taking a threshold out lets the floor run on" {
 
 test "a different floor in the hall stops the spread" {
   tab = open_tab("/")
-  choose(tab, "Hall")
+  choose_listed(tab, "Hall")
   tab.type("Floor", "Tile")
   expect lines_in(tab, 3) == []
   tab.click("Opening to Kitchen")
@@ -42,7 +42,7 @@ test "a different floor in the hall stops the spread" {
 
 test "a room is measured to the inch, and a size that can't be is put back" {
   tab = open_tab("/")
-  choose(tab, "Dining room")
+  choose_listed(tab, "Dining room")
   enter(tab, "East–west", "12 7")
   expect tab.value("East–west") == `12' 7"` and quantity(tab, "flooring") == "359 SF"
   for (typed, reason) in [
@@ -57,7 +57,7 @@ test "a room is measured to the inch, and a size that can't be is put back" {
 
 test "a higher water line takes the wall to the ceiling, and the wall cabinet with it" {
   tab = open_tab("/")
-  choose(tab, "Behind the dishwasher")
+  choose_listed(tab, "Behind the dishwasher")
   enter(tab, "Water line", "37")
   expect quantity(tab, "wallboard") == "48 SF"
   expect lines_in(tab, 1).has(
@@ -67,10 +67,10 @@ test "a higher water line takes the wall to the ceiling, and the wall cabinet wi
 
 test "a cabinet says why it comes out" {
   tab = open_tab("/")
-  choose(tab, "Kitchen")
+  choose_listed(tab, "Kitchen")
   tab.click("Range")
   expect verdict(tab) == "It comes out for patch A, under C2: on new flooring."
-  choose(tab, "Bath")
+  choose_listed(tab, "Bath")
   tab.click("Vanity")
   expect verdict(tab) == "It stays in place."
   tab.type("Back is to the", "West")
@@ -97,7 +97,7 @@ test "a line leads to its patch, and a name that's half typed stays with its own
   tab.click(css("[data-room='3'] tr:first-child .cause button", showing: "Dishwasher leak"))
   expect tab.texts(css(".inspector h2")) == ["Patch A"] and tab.count(css(".work.marked")) == 18
   tab.type("Name", "Supply line")
-  choose(tab, "Run-off")
+  choose_listed(tab, "Run-off")
   expect tab.texts(css(".patches .name")) == ["Supply line", "Behind the dishwasher", "Run-off"]
   enter(tab, "Name", " ")
   expect tab.value("Name") == "Run-off"
@@ -105,7 +105,7 @@ test "a line leads to its patch, and a name that's half typed stays with its own
 
 test "deleting a patch passes its shared material on, and the others keep their letters" {
   tab = open_tab("/")
-  choose(tab, "Dishwasher leak")
+  choose_listed(tab, "Dishwasher leak")
   tab.click("Delete")
   expect tab.texts(css(".patches .letter")) == ["B", "C"]
   expect lines_in(tab, 3)[0]
@@ -116,9 +116,9 @@ test "deleting a patch passes its shared material on, and the others keep their 
 
 test "a full cut goes as high as the room's own ceiling" {
   tab = open_tab("/")
-  choose(tab, "Kitchen")
+  choose_listed(tab, "Kitchen")
   enter(tab, "Ceiling", "10")
-  choose(tab, "Behind the dishwasher")
+  choose_listed(tab, "Behind the dishwasher")
   enter(tab, "Water line", "4'")
   expect quantity(tab, "wallboard") == "60 SF"
 }
@@ -136,28 +136,28 @@ test "a patch with no lines says why" {
 test "each measurement that's typed changes that one alone" {
   tab = open_tab("/")
   var expected = sample.house()
-  choose(tab, "Study")
+  choose_listed(tab, "Study")
   enter(tab, "North–south", "8 5")
   expected.rooms[7].box = rect(144, 192, 108, 101)
 
-  choose(tab, "Hall")
+  choose_listed(tab, "Hall")
   tab.click("Opening to Kitchen")
   enter(tab, "Width", "31")
   expected.openings[1].run.span = Span(108, 139)
 
-  choose(tab, "Bath")
+  choose_listed(tab, "Bath")
   tab.click("Vanity")
   enter(tab, "Depth", "19")
   tab.type("Kind", "Pantry")
   expected.cabinets[12].box = rect(0, 96, 36, 19)
   expected.cabinets[12].kind = :pantry
 
-  choose(tab, "Behind the dishwasher")
+  choose_listed(tab, "Behind the dishwasher")
   enter(tab, "Length", "2 1")
   expected.patches[1].wet =
     :wall(WetWall { room: 1, side: :north, span: Span(168, 193), height: 10 })
 
-  choose(tab, "Run-off")
+  choose_listed(tab, "Run-off")
   enter(tab, "East–west", "5 1")
   enter(tab, "North–south", "2 3")
   expected.patches[2].wet = :floor(rect(204, 42, 61, 27))
@@ -171,7 +171,7 @@ fn open_wet_room() -> BrowserTab {
   drag(tab, (0, 0), (144, 120))
   use_tool(tab, "Wet wall")
   drag(tab, (0, 2), (144, 2))
-  choose(tab, "Room 1")
+  choose_listed(tab, "Room 1")
   tab
 }
 
@@ -194,7 +194,7 @@ test "a room that grows gives no notice, and nor does a patch that's shortened b
   tab = open_wet_room()
   enter(tab, "East–west", "14")
   expect tab.value("East–west") == "14'"
-  choose(tab, "Wet wall")
+  choose_listed(tab, "Wet wall")
   enter(tab, "Length", "2")
   expect tab.value("Length") == "2'" and tab.count(css(".toast")) == 0
 }
@@ -208,7 +208,7 @@ test "a hall that's typed or dragged shorter trims its doorway, and doesn't move
   )
   tab = open_plan(hall_past_den(), example_rules)
   expect total(tab) == "$1,292.50"
-  choose(tab, "Hall")
+  choose_listed(tab, "Hall")
   if typed == "" { drag(tab, (240, 24), (end, 24)) } else { enter(tab, "East–west", typed) }
   expect lines_in(tab, 2) == [] and total(tab) == sum
   expect saved_job(tab)?.plan.openings.first()?.run.span == Span(186, end)
@@ -221,7 +221,7 @@ test "a size that would leave under 6 inches of a doorway is refused, typed or d
   reason = `That size would leave less than 6" of the opening in the south wall.`
   typed = each(`15' 11"`, "15", "")
   tab = open_plan(hall_past_den(), example_rules)
-  choose(tab, "Hall")
+  choose_listed(tab, "Hall")
   if typed == "" {
     hold(tab, (240, 24), (180, 24))
     expect tab.texts(css(".hint")) == [reason] and notices(tab) == []
@@ -243,7 +243,7 @@ test "a shorter wall trims its water, and doesn't move it behind a cabinet" {
 
   tab = open_plan(house, example_rules)
   expect total(tab) == "$157.00"
-  choose(tab, "Den")
+  choose_listed(tab, "Den")
   enter(tab, "East–west", "10")
   expect total(tab) == "$110.40" and quantity(tab, "cabinets") == "0 EA"
   expect saved_job(tab)?.plan.patches == [stain(1, :north, Span(108, 120), 6)]
@@ -264,7 +264,7 @@ fn open_west_and_east() -> BrowserTab {
   }
 
   tab = open_plan(house, example_rules)
-  choose(tab, "West")
+  choose_listed(tab, "West")
   tab
 }
 
@@ -273,7 +273,7 @@ test "a room that's typed an inch short of the next says so, and closing the gap
   expect total(tab) == "$3,533.00"
   enter(tab, "East–west", `11' 11"`)
   expect total(tab) == "$1,774.53" and notices(tab) == ["West no longer opens into East."]
-  choose(tab, "East")
+  choose_listed(tab, "East")
   tab.press("left")
   expect total(tab) == "$3,521.53" and notices(tab).size == 1
 }
@@ -306,7 +306,7 @@ test "a new size that takes a sink base out of its puddle says so" {
 
   tab = open_plan(house, example_rules)
   expect total(tab) == "$1,080.00"
-  choose(tab, "Den")
+  choose_listed(tab, "Den")
   enter(tab, "North–south", "12")
   expect total(tab) == "$238.00" and notices(tab) == ["Patch A no longer wets the sink base."]
   tab.click("Undo")
@@ -323,7 +323,7 @@ test "a new size that takes two vanities into a puddle says so" {
 
   tab = open_plan(house, example_rules)
   expect total(tab) == "$182.00"
-  choose(tab, "Den")
+  choose_listed(tab, "Den")
   enter(tab, "North–south", "9")
   expect total(tab) == "$1,964.00" and notices(tab) == ["Patch A now wets 2 vanities."]
 }
@@ -337,7 +337,7 @@ test "a room that's dragged off its water says so, but not if the water goes alo
 
   tab = open_plan(house, example_rules)
   expect total(tab) == "$1,786.00"
-  choose(tab, "Den")
+  choose_listed(tab, "Den")
   drag(tab, (90, 30), (138, 30))
   expect saved_job(tab)?.plan.rooms.first()?.box == rect(48, 0, 144, 120)
   expect total(tab) == sum and notices(tab).join("|") == said
@@ -429,7 +429,7 @@ fn open_bedroom() -> BrowserTab {
   var house = wet_bedroom()
   house.rooms[1].is_closet = false
   tab = open_plan(house, example_rules)
-  choose(tab, "Walk-in")
+  choose_listed(tab, "Walk-in")
   tab
 }
 
@@ -445,7 +445,7 @@ test "a closet that's marked gets its line and its arrow, is saved, and is one s
   tab.click("Redo")
   tab.reload()
   expect total(tab) == "$675.00" and saved_job(tab)?.plan == wet_bedroom()
-  choose(tab, "Walk-in")
+  choose_listed(tab, "Walk-in")
   tab.click("Closet")
   expect total(tab) == "$540.00"
 }
@@ -457,8 +457,7 @@ test "a closet's line lights up its floor, leads to F4, and is in the CSV and th
   expect tab.attribute(css("#plan .traced"), "d") == "M144 0H204V72H144Z"
   tab.click(css(".cause button", showing: "F4"))
   expect tab.texts(css("#rule-continuous + #rule-closets h3")) == ["F4 Closets $135.00"]
-  tab.click("File")
-  tab.click("Export estimate as CSV")
+  choose_in_file_menu(tab, "Export estimate as CSV")
   expect tab.downloads()[0].text().replace("\"", "").lines().last()
     == "Walk-in,Replace carpet,A Puddle,F4 Closets,30.00,SF,4.50,135.00"
   tab.click("Report")
@@ -495,7 +494,7 @@ test "a closet stays until a foot of its doorway is in one part of the bedroom" 
   }
 
   tab = open_plan(house, example_rules)
-  choose(tab, "Walk-in")
+  choose_listed(tab, "Walk-in")
   expect total(tab) == "$540.00"
   expect verdict(tab)
     == "Its floor stays. Less than a foot of the doorway is between Bedroom and Walk-in."

@@ -4,7 +4,7 @@ import ../model/geometry { Run, Span, rect }
 import ../model/plan { Plan }
 import ../model/policy { example_rules, old_claim_rules }
 import ../steps {
-  choose, click_at, drag, enter, hold, lines_in, notices, open_plan, quantity, sample_total,
+  choose_listed, click_at, drag, enter, hold, lines_in, notices, open_plan, quantity, sample_total,
   saved_job, total, use_tool,
 }
 
@@ -223,7 +223,7 @@ test "whatever a click draws, the keyboard can draw too" {
 
 test "the arrows also move what's chosen from the list" {
   tab = open_tab("/")
-  tab.click(css(".contents button", showing: "Run-off"))
+  choose_listed(tab, "Run-off")
   tab.press("down")
   expect tab.attribute(css("#plan .outline"), "y") == "43"
 }
@@ -294,7 +294,7 @@ test "a wet floor that's drawn up to the bases' fronts isn't rounded under them"
   house.rooms.truncate(1)
   tab = open_plan(house, example_rules)
   tab.resize(1440, 900)
-  choose(tab, "Kitchen")
+  choose_listed(tab, "Kitchen")
   enter(tab, "North–south", `10' 2"`)
   use_tool(tab, "Wet floor")
   drag(tab, (24, 60), (48, 98))

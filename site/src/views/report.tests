@@ -1,5 +1,5 @@
 import test_tabs { css, open_tab }
-import ../steps { lines_in, sample_total, total }
+import ../steps { choose_listed, lines_in, sample_total, total }
 
 with test_tabs
 
@@ -19,7 +19,7 @@ test "the report has the estimate, each wall that's cut, and the rules that were
 
 test "keys don't change the plan behind the report, and a line leads back to its patch" {
   tab = open_tab("/")
-  tab.click(css(".contents button", showing: "Run-off"))
+  choose_listed(tab, "Run-off")
   tab.click("Report")
   tab.press("delete")
   tab.click(css(".cause button", showing: "Behind the dishwasher"))

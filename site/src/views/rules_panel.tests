@@ -3,7 +3,7 @@ import ../model/fixtures { bare_den, puddle, stain }
 import ../model/geometry { Span, rect }
 import ../model/plan { Finish, Plan }
 import ../model/policy { Usd, example_rules }
-import ../steps { drag, open_plan, quantity, sample_total, saved_job, total, use_tool }
+import ../steps { drag, enter, open_plan, quantity, sample_total, saved_job, total, use_tool }
 
 with test_tabs
 
@@ -11,11 +11,6 @@ fn open_rules() -> BrowserTab {
   tab = open_tab("/")
   tab.click(role(:tab, "Company rules"))
   tab
-}
-
-fn enter(tab: BrowserTab, field: Str, text: Str) {
-  tab.type(field, text)
-  tab.press("enter")
 }
 
 fn card(tab: BrowserTab, rule: Str) -> Text {

@@ -1,9 +1,10 @@
-import test_tabs { BrowserTab, css, open_blank_tab, open_tab, role }
+import test_tabs { BrowserTab, css, open_tab, role }
 import ../model/fixtures { wet_den }
 import ../model/geometry { Span }
 import ../model/policy { Policy, old_claim_rules }
 import ../steps {
-  click_at, drag, hold, lines_in, open_plan, quantity, sample_total, saved_job, total, use_tool,
+  click_at, drag, hold, lines_in, open_plan, open_touch_screen, phone, quantity, sample_total,
+  saved_job, swipe, total, use_tool,
 }
 
 with test_tabs
@@ -134,32 +135,14 @@ test "a line of paint brings its wall into view, lights up there and on the plan
   expect tab.texts(css("#rule-blending h3")) == ["P2 Blend the paint $72.60"]
 }
 
-fn open_phone() -> BrowserTab {
-  tab = open_blank_tab()
-  tab.add_touch_screen()
-  tab.resize(390, 800)
-  tab.visit("/")
-  tab
-}
-
-// Returns how many pixels the page has scrolled.
-fn swipe(tab: BrowserTab, from: (Int, Int), to: (Int, Int)) -> ignorable F64 {
-  tab.finger_down(css("#wall"), F64(from.0), F64(from.1))
-  top = tab.bounding_box(css(".one-sheet")).y
-  tab.finger_move(css("#wall"), F64(to.0), F64(to.1))
-  scrolled = top - tab.bounding_box(css(".one-sheet")).y
-  tab.finger_up()
-  scrolled
-}
-
 fn patch_count(tab: BrowserTab) -> Int { tab.count(css(".patches button")) }
 
 test "on a phone, a swipe up from the wall scrolls the page, and only wets it with Wet wall in hand" {
-  tab = open_phone()
-  scrolled = swipe(tab, (84, 5), (84, -60))
+  tab = open_touch_screen(phone)
+  scrolled = swipe(tab, (84, 5), (84, -60), on: "#wall")
   expect patch_count(tab) == 3 and total(tab) == sample_total and scrolled > 50.0
   tab.tap(css(".toolbox button", text: "Wet wall"))
-  expect swipe(tab, (84, 5), (84, -60)) == 0.0 and patch_count(tab) == 4
+  expect swipe(tab, (84, 5), (84, -60), on: "#wall") == 0.0 and patch_count(tab) == 4
 }
 
 test "a mouse drag wets the wall, but not if it stays in the blank space beside it" {
@@ -173,18 +156,19 @@ test "a mouse drag wets the wall, but not if it stays in the blank space beside 
 
 test "with any tool but Wet wall, a swipe from clear of the water scrolls or does nothing" {
   set_time_limit(120s)
-  tab = open_phone()
+  tab = open_touch_screen(phone)
   tab.tap(css(".toolbox button", text: each("Select", "Wet floor", "Room", "Opening", "Cabinet")))
 
   // These begin on a cabinet, beside the wall and on bare wall, and go up, up and sideways.
-  expect swipe(tab, (48, 80), (48, 40)) > 0.0 and swipe(tab, (-12, 50), (0, 10)) > 0.0
-  swipe(tab, (20, 5), (120, 5))
+  expect swipe(tab, (48, 80), (48, 40), on: "#wall") > 0.0
+    and swipe(tab, (-12, 50), (0, 10), on: "#wall") > 0.0
+  swipe(tab, (20, 5), (120, 5), on: "#wall")
   expect patch_count(tab) == 3 and tab.is_disabled("Undo")
 }
 
 test "a finger still raises a patch that it begins on, with no scrolling, and the hint says how to add one" {
-  tab = open_phone()
+  tab = open_touch_screen(phone)
   expect tab.has_text(css(".wall-chooser"), "With a finger, choose Wet wall first.")
-  expect swipe(tab, (108, 91), (108, 61)) == 0.0
+  expect swipe(tab, (108, 91), (108, 61), on: "#wall") == 0.0
   expect tab.value("Water line") == `40"` and patch_count(tab) == 3
 }
