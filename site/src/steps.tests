@@ -87,6 +87,9 @@ pub fn quantity(tab: BrowserTab, trade: Str) -> Text {
 
 pub fn total(tab: BrowserTab) -> Text { tab.texts(css(".grand-total dd")).join("") }
 
+// What the selected thing's panel says that the rules make of it.
+pub fn verdict(tab: BrowserTab) -> Text { tab.texts(css(".verdict")).join("") }
+
 // Each notice's words, without its button.
 pub fn notices(tab: BrowserTab) -> List<Text> {
   tab.texts(css(".toast")).map(it => it.replace(" ×", ""))
