@@ -2,17 +2,18 @@
 import ./baseboard
 import ./buildable
 import ./geometry { Point, Side }
-import ./guarantees
-import ./ledger { Part, Spot }
+import ./ledger { Spot }
+import ./lemmas/blending
+import ./lemmas/entries { is_entered }
 import ./paint { shows }
-import ./plan { Patch, Plan, Room }
+import ./plan { Plan, Room }
 import ./policy { Policy }
 import ./rule { Rule }
 import ./scope
-import ./stretches { Stretch, takes_in }
+import ./stretches { takes_in }
 import ./wallboard
 
-spec fn paint_at(room: Room, side: Side, point: Point) -> Spot {
+pub spec fn paint_at(room: Room, side: Side, point: Point) -> Spot {
   Spot { surface: :wall_paint(room.id, side), point }
 }
 
@@ -60,7 +61,7 @@ pub proof fn no_new_wallboard_is_left_bare(
     paint.on_new_board(plan, policy, patch).first_where(it => it.covers(wanted)) else return
   prove Rule.all.has(:new_paint)
   prove scope.asked_by(plan, policy, patch, :new_paint).has(covering)
-  guarantees.is_entered(plan, policy, patch, :new_paint, covering, wanted)
+  is_entered(plan, policy, patch, :new_paint, wanted)
 }
 
 pub proof fn no_new_baseboard_is_left_bare(
@@ -94,14 +95,21 @@ pub proof fn no_new_baseboard_is_left_bare(
     paint.on_new_baseboard(plan, policy, patch).first_where(it => it.covers(wanted)) else return
   prove Rule.all.has(:new_paint)
   prove scope.asked_by(plan, policy, patch, :new_paint).has(covering)
-  guarantees.is_entered(plan, policy, patch, :new_paint, covering, wanted)
+  is_entered(plan, policy, patch, :new_paint, wanted)
 }
 
 // An inch along one side of a room.
 pub data Post { room: Room, inch: Int }
 
-// A wall is any row of posts, each going on from the last. If any of it is painted, so is all of it
-// that shows.
+// A wall is any row of posts, each going on from the last.
+pub spec fn is_one_wall(plan: Plan, side: Side, wall: [Post]) -> Bool {
+  wall.all(it => plan.rooms.has(it.room))
+    and (every i in 1..wall.size {
+      stretches.goes_on(plan, side, wall[i - 1].room, wall[i - 1].inch, wall[i].room, wall[i].inch)
+    })
+}
+
+// If any of a wall is painted, so is all of it that shows.
 pub proof fn no_wall_is_left_half_painted(
   plan: Plan,
   policy: Policy,
@@ -144,80 +152,19 @@ pub proof fn no_wall_is_left_half_painted(
   if rule == :new_paint {
     prove fresh.has(part) and part.room == room.id
     no_hidden_wall_is_painted(plan, policy, room, side, here)
-    new_paint_is_blended(plan, policy, fresh, blended, part, room, side, here)
+    blending.new_paint_is_blended(plan, policy, fresh, blended, part, room, side, here)
   } else {
     prove parts.has(part)
-    is_from_a_stretch(plan, blended, part, room, side, here)
+    blending.is_from_a_stretch(plan, blended, part, room, side, here)
   }
 
   prove takes_in(blended, room, side, here.x)
-  all_or_none(plan, side, wall, blended, painted)
-  all_or_none(plan, side, wall, blended, other)
-  stretch_is_painted(plan, blended, parts, wall[other].room, side, there)
+  blending.all_or_none(plan, side, wall, blended, painted)
+  blending.all_or_none(plan, side, wall, blended, other)
+  blending.stretch_is_painted(plan, blended, parts, wall[other].room, side, there)
   spec wanted = paint_at(wall[other].room, side, there)
   covering = parts.first_where(it => it.covers(wanted)) else return
   prove Rule.all.has(:blending)
   prove scope.asked_by(plan, policy, patch, :blending).has(covering)
-  guarantees.is_entered(plan, policy, patch, :blending, covering, wanted)
-}
-
-proof fn new_paint_is_blended(
-  plan: Plan,
-  policy: Policy,
-  fresh: [Part],
-  blended: [Stretch],
-  part: Part,
-  room: Room,
-  side: Side,
-  point: Point,
-) {
-  require plan.rooms.has(room) and shows(plan, room, side, point)
-  require fresh.has(part) and part.room == room.id and part.covers(paint_at(room, side, point))
-  require blended == paint.walls_to_blend(plan, policy, fresh)
-  claim takes_in(blended, room, side, point.x)
-}
-
-proof fn is_from_a_stretch(
-  plan: Plan,
-  blended: [Stretch],
-  part: Part,
-  room: Room,
-  side: Side,
-  point: Point,
-) {
-  require buildable.is_numbering(buildable.ids_on(plan)) and plan.rooms.has(room)
-  require blended.all(it => plan.rooms.has(it.room))
-  require paint.all_over(plan, blended).has(part) and part.covers(paint_at(room, side, point))
-  claim takes_in(blended, room, side, point.x)
-}
-
-proof fn stretch_is_painted(
-  plan: Plan,
-  blended: [Stretch],
-  parts: [Part],
-  room: Room,
-  side: Side,
-  point: Point,
-) {
-  require blended.all(it => plan.rooms.has(it.room))
-  require takes_in(blended, room, side, point.x) and shows(plan, room, side, point)
-  require parts == paint.all_over(plan, blended)
-  claim parts.any(it => it.covers(paint_at(room, side, point)))
-}
-
-spec fn is_one_wall(plan: Plan, side: Side, wall: [Post]) -> Bool {
-  wall.all(it => plan.rooms.has(it.room))
-    and (every i in 1..wall.size {
-      stretches.goes_on(plan, side, wall[i - 1].room, wall[i - 1].inch, wall[i].room, wall[i].inch)
-    })
-}
-
-proof fn all_or_none(plan: Plan, side: Side, wall: [Post], blended: [Stretch], at: Int) {
-  require is_one_wall(plan, side, wall)
-    and stretches.are_whole(plan, blended)
-    and 0 <= at < wall.size
-  claim takes_in(blended, wall[at].room, side, wall[at].inch)
-    == takes_in(blended, wall[0].room, side, wall[0].inch)
-
-  if at > 0 { all_or_none(plan, side, wall, blended, at - 1) }
+  is_entered(plan, policy, patch, :blending, wanted)
 }
