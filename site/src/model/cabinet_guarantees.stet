@@ -4,13 +4,14 @@ import ./cabinets
 import ./flooring
 import ./geometry { Point, Rect, Side }
 import ./ledger { Entry, Spot }
-import ./lemmas/entries { is_entered }
+import ./lemmas/entries { is_entered, origin_of }
 import ./lemmas/pulls
 import ./plan { Cabinet, Patch, Plan }
 import ./policy { Policy }
 import ./replacement
 import ./rule { Rule }
 import ./scope
+import ./surfaces { cabinet_spot }
 
 // This goes for an appliance too, but not for a cabinet that hangs over the water.
 pub proof fn no_cabinet_is_left_in_the_water(
@@ -23,7 +24,7 @@ pub proof fn no_cabinet_is_left_in_the_water(
   require plan.patches.has(patch) and plan.cabinets.has(cabinet) and cabinet.kind != :upper
   require flooring.is_wet(patch, point) and cabinet.box.has(point)
 
-  spec spot = Spot { surface: :cabinet(cabinet.id), point: Point { x: 0, y: 0 } }
+  spec spot = cabinet_spot(cabinet.id)
   claim scope.of(plan, policy).includes(spot)
 
   is_entered(plan, policy, patch, :wet_beneath, spot)
@@ -56,8 +57,7 @@ spec fn gap_to_wall(box: Rect, room: Rect, side: Side) -> Int {
 pub proof fn no_new_material_is_hidden(plan: Plan, policy: Policy, cabinet: Cabinet, spot: Spot) {
   require plan.cabinets.has(cabinet) and hides(plan, policy, cabinet, spot)
   require scope.of(plan, policy).includes(spot)
-  claim scope.of(plan, policy)
-    .includes(Spot { surface: :cabinet(cabinet.id), point: Point { x: 0, y: 0 } })
+  claim scope.of(plan, policy).includes(cabinet_spot(cabinet.id))
 
   entry = scope.of(plan, policy).entries.first_where(it => it.part.covers(spot)) else return
   no_cabinet_is_left_in_the_way(plan, policy, entry, cabinet)
@@ -72,18 +72,13 @@ pub proof fn no_cabinet_is_left_in_the_way(
   require scope.of(plan, policy).entries.has(entry) and plan.cabinets.has(cabinet)
   require cabinets.is_in_the_way(plan, policy, cabinet, entry.part)
 
-  spec spot = Spot { surface: :cabinet(cabinet.id), point: Point { x: 0, y: 0 } }
+  spec spot = cabinet_spot(cabinet.id)
   claim scope.of(plan, policy).includes(spot)
 
   // The patch that asked for the entry also asks for the cabinet, under C2 or C3.
-  spec rule = entry.cause.rule
-  patch = plan.patches.first_where(
-    it => scope.asked_by(plan, policy, it, rule).any(part => part.contains(entry.part))
-  ) else return
-  part =
-    scope.asked_by(plan, policy, patch, rule).first_where(it => it.contains(entry.part)) else return
+  (patch, part) = origin_of(plan, policy, entry) else return
   prove cabinets.is_in_the_way(plan, policy, cabinet, part)
-  pulls.pulled_for(plan, policy, patch, rule, part, cabinet)
+  pulls.pulled_for(plan, policy, patch, entry.cause.rule, part, cabinet)
   spec pulling = if part.surface == :floor { Rule.on_new_floor } else { Rule.blocks_wall }
   prove Rule.all.has(pulling)
   is_entered(plan, policy, patch, pulling, spot)
@@ -102,16 +97,13 @@ pub proof fn no_cabinet_is_left_boxed_in(
   require plan.cabinets.has(cabinet) and plan.cabinets.has(other)
   require cabinets.is_boxed_in(policy, cabinet, other)
 
-  spec spot = Spot { surface: :cabinet(other.id), point: Point { x: 0, y: 0 } }
+  spec spot = cabinet_spot(other.id)
   claim scope.of(plan, policy).includes(spot)
 
   // The patch that asked for the entry pulls the cabinet, and so the other one too.
   buildable.ids_find_their_own(plan)
-  spec rule = entry.cause.rule
-  patch = plan.patch(entry.cause.patch) else return
-  part =
-    scope.asked_by(plan, policy, patch, rule).first_where(it => it.contains(entry.part)) else return
-  pulls.asked_is_pulled(plan, policy, patch, rule, part)
+  (patch, part) = origin_of(plan, policy, entry) else return
+  pulls.asked_is_pulled(plan, policy, patch, entry.cause.rule, part)
   pulls.pulled_is_entered(plan, policy, patch, other, spot)
 }
 
@@ -120,7 +112,7 @@ pub proof fn no_cabinet_is_paid_for_twice(plan: Plan, policy: Policy, id: Int) {
   spec entries = scope.of(plan, policy).entries
   claim entries.count(it => it.part.surface == :cabinet(id)) <= 1
 
-  spec spot = Spot { surface: :cabinet(id), point: Point { x: 0, y: 0 } }
+  spec spot = cabinet_spot(id)
   prove every entry in entries {
     (entry.part.surface == :cabinet(id)) == entry.part.covers(spot)
   }
@@ -133,7 +125,7 @@ pub proof fn no_appliance_is_replaced(plan: Plan, policy: Policy, entry: Entry, 
   claim cabinet.kind is :base | :sink | :vanity | :pantry | :upper
 
   buildable.ids_find_their_own(plan)
-  patch = plan.patch(entry.cause.patch) else return
+  (patch, _) = origin_of(plan, policy, entry) else return
   ruined = replacement.ruined(plan, policy, patch)
   replaced = if entry.cause.rule == :ruined {
     ruined

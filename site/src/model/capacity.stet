@@ -5,7 +5,7 @@ import ./geometry { Point, Rect, Side, Span, square_inches }
 import ./ledger { Entry, Ledger, Spot, Surface }
 import ./packing
 import ./plan { Cabinet, Plan, Room }
-import ./surfaces { elevation, is_on_cabinet, is_on_plan, is_on_room }
+import ./surfaces { cabinet_spot, elevation, is_on_cabinet, is_on_plan, is_on_room }
 
 // In square inches. It's 122 times the site's area for rooms, and twice more for cabinets.
 pub const most_material = 124 * 24_000 * 24_000
@@ -183,7 +183,7 @@ proof fn cabinet_holds_so_much(cabinet: Cabinet, ledger: Ledger) {
   require buildable.measures(cabinet.box.x, 6) and buildable.measures(cabinet.box.y, 6)
   claim cabinet_total(cabinet, ledger.entries) <= square_inches(cabinet.box)
 
-  spec square = Spot { surface: :cabinet(cabinet.id), point: Point { x: 0, y: 0 } }
+  spec square = cabinet_spot(cabinet.id)
   spec width = width_of(cabinet)
   spec top = elevation(cabinet.box, cabinet.back, 1)
   prove cabinet_total(cabinet, ledger.entries)

@@ -3,7 +3,7 @@ import ./flooring
 import ./geometry { Point }
 import ./joins
 import ./ledger { Spot }
-import ./lemmas/entries { is_entered }
+import ./lemmas/entries { is_entered, origin_of }
 import ./lemmas/marking
 import ./plan { Patch, Plan, Room }
 import ./policy { Policy }
@@ -78,9 +78,7 @@ pub proof fn marking_takes_no_flooring_away(
   // The same patch still asks for it under the same rule, in the twin of the same room.
   entry = scope.of(before, policy).entries.first_where(it => it.part.covers(spot)) else return
   spec rule = entry.cause.rule
-  patch = before.patches.first_where(
-    it => scope.asked_by(before, policy, it, rule).any(part => part.contains(entry.part))
-  ) else return
+  (patch, _) = origin_of(before, policy, entry) else return
   prove scope.asked_by(before, policy, patch, rule).any(it => it.covers(spot))
   marking.is_still_asked(before, after, policy, patch, rule, spot)
   is_entered(after, policy, patch, rule, spot)

@@ -4,7 +4,7 @@ import ./buildable
 import ./geometry { Point, Side }
 import ./ledger { Spot }
 import ./lemmas/blending
-import ./lemmas/entries { is_entered }
+import ./lemmas/entries { is_entered, is_new_baseboard, is_new_wallboard, origin_of }
 import ./paint { shows }
 import ./plan { Plan, Room }
 import ./policy { Policy }
@@ -48,14 +48,18 @@ pub proof fn no_new_wallboard_is_left_bare(
 
   buildable.ids_find_their_own(plan)
   entry = scope.of(plan, policy).entries.first_where(it => it.part.covers(spot)) else return
-  patch = plan.patch(entry.cause.patch) else return
-  spec rule = entry.cause.rule
-  cut = scope.asked_by(plan, policy, patch, rule).first_where(it => it.contains(entry.part))
-    else return
+  (patch, cut) = origin_of(plan, policy, entry) else return
   prove paint.new_work(plan, policy, patch) returns _
-  prove cut.covers(spot) and rule is :flood_cut | :wicking | :far_side
+  prove cut.covers(spot)
+  is_new_wallboard(plan, policy, patch, entry.cause.rule, cut)
   prove wallboard.cuts(plan, policy, patch).has(cut)
   spec wanted = paint_at(room, side, point)
+  prove paint.on_new_board(plan, policy, patch) returns _
+  prove plan.room(room.id) == room
+    and cut.surface == :wallboard(room.id, side)
+    and cut.area.has(point)
+  prove paint.on_new_board(plan, policy, patch)
+    .any(it => it.surface == :wall_paint(room.id, side) and it.area.has(point))
   prove paint.on_new_board(plan, policy, patch).any(it => it.covers(wanted))
   covering =
     paint.on_new_board(plan, policy, patch).first_where(it => it.covers(wanted)) else return
@@ -83,12 +87,10 @@ pub proof fn no_new_baseboard_is_left_bare(
 
   buildable.ids_find_their_own(plan)
   entry = scope.of(plan, policy).entries.first_where(it => it.part.covers(spot)) else return
-  patch = plan.patch(entry.cause.patch) else return
-  spec rule = entry.cause.rule
-  part =
-    scope.asked_by(plan, policy, patch, rule).first_where(it => it.contains(entry.part)) else return
+  (patch, part) = origin_of(plan, policy, entry) else return
   prove paint.new_work(plan, policy, patch) returns _
-  prove part.covers(spot) and rule is :wet_baseboard | :under_cut | :along_new_floor
+  prove part.covers(spot)
+  is_new_baseboard(plan, policy, patch, entry.cause.rule, part)
   prove baseboard.new_baseboard(plan, policy, patch).has(part)
   prove paint.on_new_baseboard(plan, policy, patch).any(it => it.covers(wanted))
   covering =
@@ -139,10 +141,8 @@ pub proof fn no_wall_is_left_half_painted(
   buildable.ids_find_their_own(plan)
   spec spot = paint_at(wall[painted].room, side, here)
   entry = scope.of(plan, policy).entries.first_where(it => it.part.covers(spot)) else return
-  patch = plan.patch(entry.cause.patch) else return
+  (patch, part) = origin_of(plan, policy, entry) else return
   spec rule = entry.cause.rule
-  part =
-    scope.asked_by(plan, policy, patch, rule).first_where(it => it.contains(entry.part)) else return
   prove paint.blending(plan, policy, patch) returns _
   fresh = paint.on_new_board(plan, policy, patch)
   blended = paint.walls_to_blend(plan, policy, fresh)

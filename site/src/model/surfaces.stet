@@ -1,6 +1,6 @@
 // What it means for material to be on the plan. Each rule is proved to ask for nothing else.
-import ./geometry { Rect, Side, Span }
-import ./ledger { Part }
+import ./geometry { Point, Rect, Side, Span }
+import ./ledger { Part, Spot }
 import ./plan { Cabinet, Plan, Room }
 
 // A part lies wholly on something that's drawn, and is listed under that thing's room.
@@ -29,6 +29,11 @@ pub spec fn is_on_cabinet(cabinet: Cabinet, part: Part) -> Bool {
     :floor | :wallboard(_, _) | :baseboard(_, _) | :wall_paint(_, _) | :baseboard_paint(_, _) =>
       false
   }
+}
+
+// The one square that stands for a cabinet, whether it's replaced or reset.
+pub spec fn cabinet_spot(id: Int) -> Spot {
+  Spot { surface: :cabinet(id), point: Point { x: 0, y: 0 } }
 }
 
 // One side of a box, as it's seen from the front.

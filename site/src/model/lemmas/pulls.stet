@@ -1,4 +1,5 @@
 // Steps toward the guarantees about cabinets.
+import ../baseboard
 import ../cabinets
 import ../flooring
 import ../ledger { Part, Spot }
@@ -7,7 +8,8 @@ import ../policy { Policy }
 import ../replacement
 import ../rule { Rule }
 import ../scope
-import ./entries { is_entered }
+import ../wallboard
+import ./entries { is_entered, is_new_baseboard, is_new_flooring, is_new_wallboard }
 
 pub proof fn pulled_for(
   plan: Plan,
@@ -23,10 +25,39 @@ pub proof fn pulled_for(
   spec pulling = if part.surface == :floor { Rule.on_new_floor } else { Rule.blocks_wall }
   claim if scope.asked_by(plan, policy, patch, pulling) returns pulled {
     pulled.has(cabinets.removal(cabinet))
-  } by {
-    prove if part.surface == :floor { rule is :wet_floor | :rest_of_room | :continuous | :closets }
-    prove if part.surface == :floor { flooring.new_flooring(plan, policy, patch).has(part) }
-    cases rule
+  }
+
+  if part.surface == :floor {
+    is_new_flooring(plan, policy, patch, rule, part)
+    is_pulled_by_c2(plan, policy, patch, part, cabinet)
+  } else {
+    if part.surface is :wallboard(_, _) {
+      is_new_wallboard(plan, policy, patch, rule, part)
+    } else {
+      is_new_baseboard(plan, policy, patch, rule, part)
+    }
+
+    is_pulled_by_c3(plan, policy, patch, part, cabinet)
+  }
+}
+
+proof fn is_pulled_by_c2(plan: Plan, policy: Policy, patch: Patch, part: Part, cabinet: Cabinet) {
+  require plan.cabinets.has(cabinet) and cabinets.is_in_the_way(plan, policy, cabinet, part)
+  require if flooring.new_flooring(plan, policy, patch) returns work { work.has(part) }
+  claim if scope.asked_by(plan, policy, patch, :on_new_floor) returns pulled {
+    pulled.has(cabinets.removal(cabinet))
+  }
+}
+
+proof fn is_pulled_by_c3(plan: Plan, policy: Policy, patch: Patch, part: Part, cabinet: Cabinet) {
+  require plan.cabinets.has(cabinet) and cabinets.is_in_the_way(plan, policy, cabinet, part)
+  require if wallboard.cuts(plan, policy, patch) returns cuts
+      and baseboard.new_baseboard(plan, policy, patch) returns trim {
+    cuts.has(part) or trim.has(part)
+  }
+
+  claim if scope.asked_by(plan, policy, patch, :blocks_wall) returns pulled {
+    pulled.has(cabinets.removal(cabinet))
   }
 }
 
