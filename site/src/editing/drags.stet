@@ -2,9 +2,10 @@
 // the way that it took. It holds a thing by its id, since a copy could go out of date.
 import ../model/geometry { Point }
 import ../model/plan { CabinetKind, Plan }
+import ../model/walls { Wall }
 import ./elevation
 import ./reshaping { Grip, Pull }
-import ./snapping { Pointer, Wall }
+import ./snapping { Pointer }
 import ./things { Thing }
 import ./tools { Tool }
 

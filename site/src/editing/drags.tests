@@ -4,6 +4,7 @@ import ../model/job { Job }
 import ../model/policy { Policy, old_claim_rules }
 import ../model/sample
 import ../model/scope
+import ../model/walls { all_walls }
 import ./picking
 
 // These cover the sample house and a little beyond it.
@@ -55,7 +56,7 @@ test "a drag in the wall view wets the wall unless both its ends are off the sam
   to: (Offset, Offset),
 ) {
   house = sample.house()
-  for wall in snapping.all_walls(house) {
+  for wall in all_walls(house) {
     (ends, top) = (wall.run().span, wall.room.ceiling)
     corners = [ends.from, ends.to].flat_map(x => [0, top].map(y => Point { x, y }))
     for start in corners.map(it => Point { x: it.x + from.0, y: it.y + from.1 }) {

@@ -3,10 +3,11 @@
 import ../model/geometry { Point, Rect, Span }
 import ../model/plan { Patch, Plan, WetWall }
 import ../model/wallboard
+import ../model/walls { Wall }
 import ./camera { Camera }
 import ./picking { Handle }
 import ./reshaping { Grip, Pull, whole }
-import ./snapping { Magnet, Pointer, Wall, fine_step }
+import ./snapping { Magnet, Pointer, fine_step }
 import ./tools
 
 // The plan's coordinates run from right to left for someone who faces south or west.

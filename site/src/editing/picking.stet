@@ -1,8 +1,9 @@
 // Where things are on the plan, and which of them the pointer is on.
 import ../model/geometry { Axis, Point, Rect, Side, Span }
 import ../model/plan { Plan }
+import ../model/walls { Wall, all_walls, nearest_of }
 import ./reshaping { End, Grip, whole }
-import ./snapping { Pointer, Wall }
+import ./snapping { Pointer }
 import ./things { Thing }
 
 const tag_reach = 6
@@ -105,13 +106,13 @@ pub fn grab(plan: Plan, selected: Thing?, pointer: Pointer) -> (Thing, Grip)? {
 pub fn wall_for(plan: Plan, thing: Thing, facing: Side) -> Wall? {
   match thing {
     :room(room) => Wall { room, side: facing }
-    :opening(opening) => snapping.nearest_of(
-      snapping.all_walls(plan).filter(it => it.run().overlaps(opening.run)),
+    :opening(opening) => nearest_of(
+      all_walls(plan).filter(it => it.run().overlaps(opening.run)),
       opening.run.widened(0).middle(),
     )
     :cabinet(cabinet) => Wall { room: try plan.room(cabinet.room), side: cabinet.back }
     :patch(patch) => match patch.wet {
-      :floor(box) => Wall { room: try snapping.room_at(plan, box.middle()), side: facing }
+      :floor(box) => Wall { room: try plan.room_at(box.middle()), side: facing }
       :wall(wet) => Wall { room: try plan.room(wet.room), side: wet.side }
     }
   }

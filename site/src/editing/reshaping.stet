@@ -1,7 +1,9 @@
 // Moves and resizes a thing that's already on the plan.
 import ../model/faults { least_room, least_size }
-import ../model/geometry { Axis, Point, Rect, Run, Side, Span }
+import ../model/geometry { Axis, Point, Rect, Run, Span }
 import ../model/plan { Cabinet, Opening, Patch, Plan, Room, Wet, WetWall }
+import ../model/walls { all_walls, nearest_of }
+import ./cabinet_placing
 import ./snapping { Magnet, Pointer, fine_step, foot, inch, room_step }
 import ./things { Thing }
 import ./water
@@ -65,8 +67,8 @@ pub fn reshaped(plan: Plan, thing: Thing, pull: Pull) -> Thing? {
 
   match thing {
     :room(room) => {
-      walls = snapping.walls_except(plan, room.id)
-      :room(Room { ..room, box: pull.apply_to_box(room.box, walls, room_step, least_room) })
+      others = plan.rooms.filter(it => it.id != room.id).map(it => it.box)
+      :room(Room { ..room, box: pull.apply_to_box(room.box, others, room_step, least_room) })
     }
     :opening(opening) => :opening(try reshaped_opening(plan, opening, pull))
     :cabinet(cabinet) => :cabinet(try reshaped_cabinet(plan, cabinet, pull))
@@ -103,11 +105,11 @@ fn reshaped_opening(plan: Plan, opening: Opening, pull: Pull) -> Opening? {
   // An opening keeps to its wall, until it's dragged clear and onto another that's long enough.
   middle = run.widened(0).shifted(pull.by).middle()
   is_clear = (if run.axis == :x { pull.by.y } else { pull.by.x }).abs() > foot
-  walls = snapping.all_walls(plan).filter(it => {
+  walls = all_walls(plan).filter(it => {
     if is_clear { it.run().span.length() >= run.span.length() } else { it.run().contains(run) }
   })
 
-  wall = try snapping.nearest_of(walls, middle)
+  wall = try nearest_of(walls, middle)
   from = snapping.rounded(middle.along(wall.side.axis) - run.span.length() / 2, fine_step)
   span = Span(from, from + run.span.length()).slid_into(wall.run().span)
   Opening { ..opening, run: Run { ..wall.run(), span } }
@@ -115,7 +117,7 @@ fn reshaped_opening(plan: Plan, opening: Opening, pull: Pull) -> Opening? {
 
 fn reshaped_cabinet(plan: Plan, cabinet: Cabinet, pull: Pull) -> Cabinet? {
   if pull.grip == whole {
-    return snapping.stand(plan, cabinet, Pointer {
+    return cabinet_placing.stand(plan, cabinet, Pointer {
       point: cabinet.box.shifted(pull.by).middle(),
       slack: pull.slack,
     })
@@ -127,14 +129,6 @@ fn reshaped_cabinet(plan: Plan, cabinet: Cabinet, pull: Pull) -> Cabinet? {
     ..cabinet,
     box: pull.apply_to_box(cabinet.box, guides, fine_step, least_size).shared(room.box),
   }
-}
-
-// Turns or resizes a cabinet where it stands. Its back stays put, unless it has to slide to fit.
-pub fn refitted(cabinet: Cabinet, room: Room, back: Side, width: Int, depth: Int) -> Cabinet {
-  box = cabinet.box.band(back, cabinet.box.along(back.axis).resized(width), 0, depth)
-  x = box.x.slid_into(room.box.x).resized(box.x.length())
-  y = box.y.slid_into(room.box.y).resized(box.y.length())
-  Cabinet { ..cabinet, back, box: Rect(x, y) }
 }
 
 // Moves a thing exactly, as the arrow keys do. What's on a wall only moves along it.

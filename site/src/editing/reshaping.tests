@@ -1,5 +1,5 @@
 import ../model/fixtures { cabinet, door, stain, three_rooms }
-import ../model/geometry { rect }
+import ../model/geometry { Side, rect }
 import ../model/houses { drawn_job }
 
 fn pulled(thing: Thing, grip: Grip, x: Int, y: Int) -> Thing? {

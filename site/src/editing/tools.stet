@@ -2,8 +2,11 @@
 import ../model/faults { least_room, least_size }
 import ../model/geometry { Point, Rect, Run, Span }
 import ../model/plan { Cabinet, CabinetKind, Opening, Patch, Plan, Room, Wet, WetWall }
-import ./snapping { Magnet, Pointer, Wall, fine_step, inch, room_step }
+import ../model/walls { Wall, nearest_wall }
+import ./cabinet_placing
+import ./snapping { Magnet, Pointer, fine_step, inch, room_step }
 import ./things { Thing }
+import ./wall_drags
 import ./water
 
 pub type Tool = select | wet_floor | wet_wall | room | opening | cabinet
@@ -32,7 +35,7 @@ pub fn drawn(plan: Plan, tool: Tool, kind: CabinetKind, start: Point, pointer: P
     :select => none
     :wet_floor => :patch(new_patch(plan, :floor(water_between(plan, start, pointer))))
     :wet_wall => {
-      wall = try snapping.dragged_wall(plan, start, pointer.point, one_face: true)
+      wall = try wall_drags.dragged_wall(plan, start, pointer.point, one_face: true)
       span = stretch_of(wall, start, pointer, usual_patch)
       :patch(new_patch(plan, :wall(WetWall {
         room: wall.room.id,
@@ -47,11 +50,11 @@ pub fn drawn(plan: Plan, tool: Tool, kind: CabinetKind, start: Point, pointer: P
       :room(Room { id, name: unused_name("Room", plan.rooms.map(it => it.name)), box })
     }
     :opening => {
-      wall = try snapping.dragged_wall(plan, start, pointer.point)
+      wall = try wall_drags.dragged_wall(plan, start, pointer.point)
 
       // From a corner, it also snaps to the next room's, so that it can take just a shared wall.
-      corners = if snapping.leaves_a_corner(plan, start, pointer.point) {
-        snapping.corners_on(plan, wall)
+      corners = if wall_drags.leaves_a_corner(plan, start, pointer.point) {
+        wall_drags.corners_on(plan, wall)
       } else {
         []
       }
@@ -60,10 +63,10 @@ pub fn drawn(plan: Plan, tool: Tool, kind: CabinetKind, start: Point, pointer: P
       :opening(Opening { id, run: Run { ..wall.run(), span } })
     }
     :cabinet => {
-      wall = try snapping.nearest_wall(plan, pointer.point)
+      wall = try nearest_wall(plan, pointer.point)
       box = wall.room.box.band(wall.side, Span(0, kind.width), 0, kind.depth)
       :cabinet(
-        snapping.stand(
+        cabinet_placing.stand(
           plan,
           Cabinet { id, room: wall.room.id, kind, box, back: wall.side },
           pointer,

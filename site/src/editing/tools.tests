@@ -191,7 +191,7 @@ test "a click, or a drag from over a foot from any corner, goes on the wall near
     start = Point { x: corner.x + place.0, y: corner.y + place.1 }
     is_clear = corners.all(it => (it.x - start.x).pow(2) + (it.y - start.y).pow(2) > 144)
     end = if is_clear { (start.x + by.0, start.y + by.1) } else { (start.x, start.y) }
-    nearest = snapping.nearest_wall(house, start) else panic("no wall")
+    nearest = nearest_wall(house, start) else panic("no wall")
     expect dragged(house, :opening, (start.x, start.y), end) is some(:opening(opening))
       and nearest.run().contains(opening.run)
     expect dragged(house, :wet_wall, (start.x, start.y), end) is some(:patch(patch))

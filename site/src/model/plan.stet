@@ -1,6 +1,6 @@
 // What an adjuster draws. Rooms are measured inside their walls, and walls have no thickness.
 import json { Json }
-import ./geometry { Rect, Run, Side, Span }
+import ./geometry { Point, Rect, Run, Side, Span }
 
 pub table Finish | label: Str {
   hardwood       | "Hardwood"
@@ -89,6 +89,8 @@ pub data Plan {
 pub Plan is Json
 
 pub fn Plan.room(self, id: Int) -> Room? { @rooms.first_where(it => it.id == id) }
+
+pub fn Plan.room_at(self, point: Point) -> Room? { @rooms.first_where(it => it.box.has(point)) }
 
 pub fn Plan.cabinet(self, id: Int) -> Cabinet? { @cabinets.first_where(it => it.id == id) }
 

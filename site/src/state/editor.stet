@@ -4,13 +4,14 @@ import ../editing/camera { Camera, Frame }
 import ../editing/drags { Drag }
 import ../editing/picking
 import ../editing/reshaping
-import ../editing/snapping { Pointer, Wall }
+import ../editing/snapping { Pointer }
 import ../editing/things { Thing }
 import ../editing/tools { Tool }
 import ../model/estimate { Heading }
 import ../model/geometry { Point, Side }
 import ../model/plan { CabinetKind }
 import ../model/rule { Rule }
+import ../model/walls { Wall }
 import ./store
 
 pub table Panel | label: Str {

@@ -1,7 +1,7 @@
 // The measurements and settings of whatever is selected.
 import icons { Icon }
+import ../editing/cabinet_placing
 import ../editing/closet_wording
-import ../editing/reshaping
 import ../editing/things { Thing }
 import ../editing/wording
 import ../model/geometry { Rect, Run, Side, Span, rect }
@@ -139,7 +139,7 @@ view OpeningFields(opening: Opening) {
 view CabinetFields(cabinet: Cabinet) {
   fn reshape(back: Side, width: Int, depth: Int) {
     room = store.plan.room(cabinet.room) else return
-    store.put(:cabinet(reshaping.refitted(cabinet, room, back, width, depth)))
+    store.put(:cabinet(cabinet_placing.refitted(cabinet, room, back, width, depth)))
   }
 
   <label class="full">

@@ -4,9 +4,9 @@ import locale
 import ../editing/camera { Camera }
 import ../editing/elevation
 import ../editing/rule_wording
-import ../editing/snapping { Wall }
 import ../model/geometry { Side }
 import ../model/rule { Rule }
+import ../model/walls { Wall }
 import ../state/editor
 import ../state/store
 import ./estimate_panel { EstimatePanel, Totals }

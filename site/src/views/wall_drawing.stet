@@ -1,7 +1,6 @@
 // One wall from inside its room, with its repair. The cut and the water are drawn over the
 // cabinets, as if those were glass. This only draws, and wall_view.stet handles the pointer.
 import ../editing/elevation { drawn_area }
-import ../editing/snapping { Wall }
 import ../model/baseboard
 import ../model/cabinets
 import ../model/geometry { Rect, Span }
@@ -10,6 +9,7 @@ import ../model/lengths
 import ../model/plan { Cabinet, Plan }
 import ../model/policy { Policy }
 import ../model/wallboard
+import ../model/walls { Wall }
 import ./shapes { Areas, Box, CabinetBox, CabinetLabel, LetterTag }
 
 // The ledger only knows a baseboard's length.

@@ -4,9 +4,10 @@ import widgets/tabs
 import ../editing/drags { Drag }
 import ../editing/elevation
 import ../editing/picking { Handle }
-import ../editing/snapping { Pointer, Wall }
+import ../editing/snapping { Pointer }
 import ../model/geometry { Side, rect }
 import ../model/lengths
+import ../model/walls { Wall }
 import ../state/editor
 import ../state/store
 import ./outlines { Cursor, Handles, Measure, cursor_for }
