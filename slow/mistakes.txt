@@ -301,9 +301,9 @@ Water snaps to a distant room
   by: editing/water.tests, has no say
 
 Moved water isn't kept from under cabinets
-  in: editing/reshaping.stet
-  right: water.settled(plan, dragged, dragged, snapped,
-  wrong: water.settled(plan, dragged, snapped, snapped,
+  in: editing/water.stet
+  right: Snap { unsnapped, snapped, keeps_size: pull.grip
+  wrong: Snap { unsnapped: snapped, snapped, keeps_size: pull.grip
   by: a proof
 
 A shortened wall slides what's on it

@@ -2,7 +2,7 @@
 import ../model/geometry { Axis, Rect, Side, Span }
 import ../model/plan { Cabinet, Plan, Room }
 import ../model/walls { Wall, nearest_wall }
-import ./snapping { Magnet, Pointer, fine_step }
+import ./snapping { Grid, Pointer, fine_step }
 
 // Stands a cabinet with its middle near a point. It turns its back to a wall that's close, though
 // not while it's sliding along another into a corner, and it lines up with its neighbors.
@@ -32,7 +32,8 @@ pub fn stand(plan: Plan, cabinet: Cabinet, pointer: Pointer) -> Cabinet {
 }
 
 fn centered(room: Room, neighbors: [Rect], axis: Axis, pointer: Pointer, length: Int) -> Span {
-  magnet = Magnet.between(neighbors + [room.box], axis, max(pointer.slack, 6), fine_step)
+  grid = Grid { guides: neighbors + [room.box], step: fine_step }
+  magnet = grid.magnet(axis, max(pointer.slack, 6))
   middle = pointer.point.along(axis)
   from = magnet.stretch(middle, middle, length, length).slid_into(room.box.along(axis)).from
   Span(from, from + length)

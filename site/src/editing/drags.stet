@@ -4,7 +4,8 @@ import ../model/geometry { Point }
 import ../model/plan { CabinetKind, Plan }
 import ../model/walls { Wall }
 import ./elevation
-import ./reshaping { Grip, Pull }
+import ./grips { Grip, Pull }
+import ./reshaping
 import ./snapping { Pointer }
 import ./things { Thing }
 import ./tools { Tool }

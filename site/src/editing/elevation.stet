@@ -5,9 +5,9 @@ import ../model/plan { Patch, Plan, WetWall }
 import ../model/wallboard
 import ../model/walls { Wall }
 import ./camera { Camera }
+import ./grips { Grip, Pull, whole }
 import ./picking { Handle }
-import ./reshaping { Grip, Pull, whole }
-import ./snapping { Magnet, Pointer, fine_step }
+import ./snapping { Pointer }
 import ./tools
 
 // The plan's coordinates run from right to left for someone who faces south or west.

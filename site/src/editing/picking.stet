@@ -2,7 +2,7 @@
 import ../model/geometry { Axis, Point, Rect, Side, Span }
 import ../model/plan { Plan }
 import ../model/walls { Wall, all_walls, nearest_of }
-import ./reshaping { End, Grip, whole }
+import ./grips { End, Grip, whole }
 import ./snapping { Pointer }
 import ./things { Thing }
 

@@ -1,52 +1,13 @@
 // Moves and resizes a thing that's already on the plan.
 import ../model/faults { least_room, least_size }
-import ../model/geometry { Axis, Point, Rect, Run, Span }
+import ../model/geometry { Point, Rect, Run, Span }
 import ../model/plan { Cabinet, Opening, Patch, Plan, Room, Wet, WetWall }
 import ../model/walls { all_walls, nearest_of }
 import ./cabinet_placing
-import ./snapping { Magnet, Pointer, fine_step, foot, inch, room_step }
+import ./grips { Pull, whole }
+import ./snapping { Grid, Pointer, fine_step, foot, room_step }
 import ./things { Thing }
 import ./water
-
-// Which ends of a span are held.
-pub type End = neither | from | to | both
-pub data Grip { x: End, y: End }
-
-pub const whole = Grip { x: :both, y: :both }
-
-// A drag of a grip, which has gone `by` so far.
-pub data Pull { grip: Grip, by: Point, slack: Int }
-
-fn Pull.apply(
-  self,
-  span: Span,
-  axis: Axis,
-  guides: [Rect],
-  step: Int = fine_step,
-  least: Int = least_size,
-) -> Span {
-  magnet = Magnet.between(guides, axis, @slack, step)
-  distance = @by.along(axis)
-  match if axis == :x { @grip.x } else { @grip.y } {
-    :neither => span
-    :from => Span(min(magnet.snap(span.from + distance), span.to - least), span.to)
-    :to => Span(span.from, max(magnet.snap(span.to + distance), span.from + least))
-    :both => magnet.slide(span, distance)
-  }
-}
-
-fn Pull.apply_to_box(self, box: Rect, guides: [Rect], step: Int, least: Int) -> Rect {
-  Rect(
-    @apply(box.x, :x, guides, step: step, least: least),
-    @apply(box.y, :y, guides, step: step, least: least),
-  )
-}
-
-// Something on a wall stops at the wall's ends.
-pub fn Pull.apply_within(self, span: Span, axis: Axis, bounds: Rect) -> Span {
-  (pulled, ends) = (@apply(span, axis, [bounds]), bounds.along(axis))
-  if @grip == whole { pulled.slid_into(ends) } else { pulled.shared(ends) }
-}
 
 // Each edge that's held goes just as far as the pointer has.
 spec fn sweep_of(box: Rect, pull: Pull) -> water.Sweep {
@@ -68,13 +29,14 @@ pub fn reshaped(plan: Plan, thing: Thing, pull: Pull) -> Thing? {
   match thing {
     :room(room) => {
       others = plan.rooms.filter(it => it.id != room.id).map(it => it.box)
-      :room(Room { ..room, box: pull.apply_to_box(room.box, others, room_step, least_room) })
+      grid = Grid { guides: others, step: room_step }
+      :room(Room { ..room, box: pull.apply_to_box(room.box, grid, least_room) })
     }
     :opening(opening) => :opening(try reshaped_opening(plan, opening, pull))
     :cabinet(cabinet) => :cabinet(try reshaped_cabinet(plan, cabinet, pull))
     :patch(patch) => {
       wet: Wet = match patch.wet {
-        :floor(box) => :floor(reshaped_water(plan, box, pull))
+        :floor(box) => :floor(water.reshaped(plan, box, pull))
         :wall(on_wall) => {
           room = try plan.room(on_wall.room)
           :wall(WetWall {
@@ -89,16 +51,11 @@ pub fn reshaped(plan: Plan, thing: Thing, pull: Pull) -> Thing? {
   }
 }
 
-fn reshaped_water(plan: Plan, box: Rect, pull: Pull) -> Rect {
-  dragged = pull.apply_to_box(box, [], inch, least_size)
-  snapped = pull.apply_to_box(box, water.guides(plan, dragged), fine_step, least_size)
-  water.settled(plan, dragged, dragged, snapped, keeps_size: pull.grip == whole)
-}
-
 fn reshaped_opening(plan: Plan, opening: Opening, pull: Pull) -> Opening? {
   run = opening.run
   if pull.grip != whole {
-    span = pull.apply(run.span, run.axis, plan.rooms.map(it => it.box))
+    grid = Grid { guides: plan.rooms.map(it => it.box), step: fine_step }
+    span = pull.apply(run.span, run.axis, grid, least_size)
     return Opening { ..opening, run: Run { ..run, span } }
   }
 
@@ -125,10 +82,8 @@ fn reshaped_cabinet(plan: Plan, cabinet: Cabinet, pull: Pull) -> Cabinet? {
 
   room = try plan.room(cabinet.room)
   guides = plan.cabinets_in(room).filter(it => it.id != cabinet.id).map(it => it.box) + [room.box]
-  Cabinet {
-    ..cabinet,
-    box: pull.apply_to_box(cabinet.box, guides, fine_step, least_size).shared(room.box),
-  }
+  box = pull.apply_to_box(cabinet.box, Grid { guides, step: fine_step }, least_size)
+  Cabinet { ..cabinet, box: box.shared(room.box) }
 }
 
 // Moves a thing exactly, as the arrow keys do. What's on a wall only moves along it.

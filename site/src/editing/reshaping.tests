@@ -1,6 +1,7 @@
 import ../model/fixtures { cabinet, door, stain, three_rooms }
 import ../model/geometry { Side, rect }
 import ../model/houses { drawn_job }
+import ./grips { Grip }
 
 fn pulled(thing: Thing, grip: Grip, x: Int, y: Int) -> Thing? {
   reshaped(three_rooms(), thing, Pull { grip, by: Point { x, y }, slack: 4 })

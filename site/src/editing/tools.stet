@@ -1,10 +1,10 @@
 // What each tool draws, given where the pointer went down and where it is now.
 import ../model/faults { least_room, least_size }
-import ../model/geometry { Point, Rect, Run, Span }
+import ../model/geometry { Point, Run, Span }
 import ../model/plan { Cabinet, CabinetKind, Opening, Patch, Plan, Room, Wet, WetWall }
 import ../model/walls { Wall, nearest_wall }
 import ./cabinet_placing
-import ./snapping { Magnet, Pointer, fine_step, inch, room_step }
+import ./snapping { Grid, Magnet, Pointer, fine_step, room_step }
 import ./things { Thing }
 import ./wall_drags
 import ./water
@@ -33,7 +33,7 @@ pub fn drawn(plan: Plan, tool: Tool, kind: CabinetKind, start: Point, pointer: P
   id = things.next_id(plan)
   match tool {
     :select => none
-    :wet_floor => :patch(new_patch(plan, :floor(water_between(plan, start, pointer))))
+    :wet_floor => :patch(new_patch(plan, :floor(water.drawn(plan, start, pointer, usual_patch))))
     :wet_wall => {
       wall = try wall_drags.dragged_wall(plan, start, pointer.point, one_face: true)
       span = stretch_of(wall, start, pointer, usual_patch)
@@ -45,8 +45,8 @@ pub fn drawn(plan: Plan, tool: Tool, kind: CabinetKind, start: Point, pointer: P
       })))
     }
     :room => {
-      walls = plan.rooms.map(it => it.box)
-      box = box_between(walls, start, pointer, room_step, least_room, usual_room)
+      grid = Grid { guides: plan.rooms.map(it => it.box), step: room_step }
+      box = grid.box_between(start, pointer, least_room, usual_room)
       :room(Room { id, name: unused_name("Room", plan.rooms.map(it => it.name)), box })
     }
     :opening => {
@@ -89,40 +89,6 @@ fn unused_name(word: Str, taken: [Text]) -> Text {
   var number = taken.size + 1
   while taken.has("{word} {number}") { number += 1 }
   "{word} {number}"
-}
-
-fn box_between(
-  walls: [Rect],
-  start: Point,
-  pointer: Pointer,
-  step: Int,
-  least: Int,
-  usual: Int,
-) -> Rect {
-  length = if start == pointer.point { usual } else { least }
-  Rect(
-    Magnet.between(walls, :x, pointer.slack, step).stretch(start.x, pointer.point.x, least, length),
-    Magnet.between(walls, :y, pointer.slack, step).stretch(start.y, pointer.point.y, least, length),
-  )
-}
-
-fn water_between(plan: Plan, start: Point, pointer: Pointer) -> Rect {
-  dragged = Rect.between(start, pointer.point)
-  unsnapped =
-    kept_in_room(plan, dragged, box_between([], start, pointer, inch, least_size, usual_patch))
-  walls = water.guides(plan, unsnapped)
-  snapped = kept_in_room(
-    plan,
-    dragged,
-    box_between(walls, start, pointer, fine_step, least_size, usual_patch),
-  )
-  water.settled(plan, dragged, unsnapped, snapped, keeps_size: start == pointer.point)
-}
-
-// A click or a thin drag is made larger than it was drawn, and that mustn't take it through a wall.
-fn kept_in_room(plan: Plan, dragged: Rect, box: Rect) -> Rect {
-  room = plan.rooms.first_where(it => it.box.contains(dragged)) else return box
-  Rect(box.x.slid_into(room.box.x), box.y.slid_into(room.box.y))
 }
 
 fn stretch_of(wall: Wall, start: Point, pointer: Pointer, usual: Int, guides: [Int] = []) -> Span {

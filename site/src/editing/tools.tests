@@ -1,5 +1,5 @@
 import ../model/fixtures { cabinet, carpeted, l_shape, three_rooms }
-import ../model/geometry { Side, rect }
+import ../model/geometry { Rect, Side, rect }
 import ../model/houses { drawn_job }
 import ../model/sample
 import ./picking

@@ -1,11 +1,10 @@
 // Drags of water over the floor, however they're made, against what the hand did.
 import random { Rng }
 import ../model/fixtures { kitchen_far_from_bath, puddle }
-import ../model/geometry { Point, rect }
+import ../model/geometry { rect }
 import ../model/houses { drawn_job }
 import ./drags { Drag }
-import ./reshaping { End, Grip, whole }
-import ./snapping { Pointer }
+import ./grips { End, Grip }
 
 // How many inches count as near, from the closest zoom to the farthest.
 type Slack = Int where 1 <= it <= 24

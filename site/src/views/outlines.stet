@@ -1,6 +1,6 @@
 // What's drawn over the plan while it's being edited.
+import ../editing/grips { End }
 import ../editing/picking { Handle }
-import ../editing/reshaping { End }
 import ../editing/things { Thing }
 import ../model/lengths
 import ../state/editor
