@@ -63,7 +63,7 @@ The CSV looks up a patch by its room
   by: a proof
 
 The note on a cabinet looks up a patch by its room
-  in: editing/wording.stet
+  in: wording/thing_wording.stet
   right: plan.patch(cause.patch)
   wrong: plan.patch(cabinet.room)
   by: a proof
@@ -209,7 +209,7 @@ The Ceiling field is ignored
   by: views/inspector.tests, as high as the room's own ceiling
 
 A patch gives the wrong reason for having no lines
-  in: editing/wording.stet
+  in: wording/thing_wording.stet
   right: if Rule.all.all(
   wrong: if Rule.all.any(
   by: views/inspector.tests, a patch with no lines says why
@@ -239,10 +239,10 @@ A lifted countertop is drawn at the back
   by: views/rules_panel.tests, the plan draws the baseboard and countertop
 
 A closet's panel explains the doorway from a dry room
-  in: editing/closet_wording.stet
+  in: wording/closet_wording.stet
   right: .min_by(
   wrong: .max_by(
-  by: editing/closet_wording.tests, what breaks the floor
+  by: wording/closet_wording.tests, what breaks the floor
 
 Every floor's price is saved as hardwood's
   in: views/rules_panel.stet
@@ -275,10 +275,10 @@ A cabinet's depth sets its width
   by: views/inspector.tests, each measurement
 
 C3's wording gives another margin
-  in: editing/rule_wording.stet
+  in: wording/rule_wording.stet
   right: {policy.working_room}\" in front of wallboard
   wrong: {policy.wall_margin}\" in front of wallboard
-  by: editing/rule_wording.tests, an old claim's rules
+  by: wording/rule_wording.tests, an old claim's rules
 
 The report words every rule alike
   in: views/report.stet
@@ -313,16 +313,16 @@ A shortened wall slides what's on it
   by: a proof
 
 A lost opening goes unsaid while another is left
-  in: editing/notices.stet
+  in: wording/notices.stet
   right: if lost == 0 {
   wrong: if lost == 0 or not joining.is_empty() {
-  by: editing/notices.tests, has stopped joining
+  by: wording/notices.tests, has stopped joining
 
 A cabinet that stays wet is named too
-  in: editing/notices.stet
+  in: wording/notices.stet
   right: not stands_in(same, other_patch)
   wrong: not (stands_in(same, other_patch) and same == cabinet)
-  by: editing/notices.tests, started or stopped wetting
+  by: wording/notices.tests, started or stopped wetting
 
 The page scrolls under a finger that holds a patch
   in: views/wall_view.stet

@@ -1,4 +1,5 @@
-// Repair Scope. model/ has the rules, editing/ the gestures, state/ the vars and views/ the markup.
+// Repair Scope. model/ has the rules, editing/ the gestures, wording/ the sentences, state/ the
+// vars and views/ the markup.
 import widgets/dialog
 import widgets/shortcuts
 import widgets/toasts

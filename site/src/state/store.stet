@@ -2,12 +2,12 @@
 import storage
 import extra/undo
 import widgets/toasts
-import ../editing/notices
 import ../editing/things { Thing }
 import ../model/job { Job }
 import ../model/policy { Policy, example_rules }
 import ../model/repair { Repair }
 import ../model/sample
+import ../wording/notices
 
 var history = undo.History<Job>.new(max_steps: 200)
 

@@ -2,12 +2,12 @@
 import fields
 import locale
 import extra/data_table { Query }
-import ../editing/wording
 import ../model/estimate { Heading, Line, Lines, Quantity, Trade }
 import ../model/plan { Room }
 import ../model/policy { Usd }
 import ../state/editor
 import ../state/store
+import ../wording/thing_wording
 
 data Row { id: Text, heading: Heading, quantity: Quantity, amount: Usd }
 Row is fields.Fields
@@ -98,7 +98,7 @@ view RoomLines(room: Room, lines: Lines) {
 
 view Slivers(room: Room) {
   for patch in store.plan.patches {
-    warning = wording.sliver_warning(patch, room) else continue
+    warning = thing_wording.sliver_warning(patch, room) else continue
     <button class="plain sliver" on.click={editor.go_to(patch.id)}>{warning}</button>
   }
 }

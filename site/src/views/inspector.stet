@@ -1,9 +1,7 @@
 // The measurements and settings of whatever is selected.
 import icons { Icon }
 import ../editing/cabinet_placing
-import ../editing/closet_wording
 import ../editing/things { Thing }
-import ../editing/wording
 import ../model/geometry { Rect, Run, Side, Span, rect }
 import ../model/plan {
   Cabinet, CabinetKind, Condition, Finish, Opening, OpeningKind, Patch, Room, WetWall,
@@ -11,6 +9,8 @@ import ../model/plan {
 import ../state/commands
 import ../state/editor
 import ../state/store
+import ../wording/closet_wording
+import ../wording/thing_wording
 import ./fields { LengthField, NameField, Switch }
 
 pub view Selected() {
@@ -96,7 +96,7 @@ view RoomFields(room: Room) {
       it => Side.all.any(side => room.box.edge(side).overlaps(it.run))
     ) {
       <button class="small" on.click={editor.select(opening.id)}>
-        {wording.opening_name(store.plan, opening, room)}
+        {thing_wording.opening_name(store.plan, opening, room)}
       </button>
     }
     for cabinet in store.plan.cabinets_in(room) {
@@ -133,7 +133,7 @@ view OpeningFields(opening: Opening) {
     is_on={opening.has_threshold}
     on.set={store.put(:opening(Opening { ..opening, has_threshold: value }))}
   />
-  <p class="verdict full">{wording.about_opening(store.plan, opening)}</p>
+  <p class="verdict full">{thing_wording.about_opening(store.plan, opening)}</p>
 }
 
 view CabinetFields(cabinet: Cabinet) {
@@ -182,7 +182,7 @@ view CabinetFields(cabinet: Cabinet) {
       </select>
     </label>
   }
-  <p class="verdict full">{wording.about_cabinet(store.repair, cabinet)}</p>
+  <p class="verdict full">{thing_wording.about_cabinet(store.repair, cabinet)}</p>
 }
 
 view PatchFields(patch: Patch) {
@@ -208,9 +208,11 @@ view PatchFields(patch: Patch) {
       />
     }
   }
-  <p class="verdict full">{wording.about_patch(store.plan, store.policy, store.ledger, patch)}</p>
+  <p class="verdict full">
+    {thing_wording.about_patch(store.plan, store.policy, store.ledger, patch)}
+  </p>
   for room in store.plan.rooms {
-    warning = wording.sliver_warning(patch, room) else continue
+    warning = thing_wording.sliver_warning(patch, room) else continue
     <p class="sliver full">{warning}</p>
   }
 }

@@ -3,12 +3,12 @@ import icons { Icon }
 import locale
 import ../editing/camera { Camera }
 import ../editing/elevation
-import ../editing/rule_wording
 import ../model/geometry { Side }
 import ../model/rule { Rule }
 import ../model/walls { Wall }
 import ../state/editor
 import ../state/store
+import ../wording/rule_wording
 import ./estimate_panel { EstimatePanel, Totals }
 import ./legend { Legend }
 import ./plan_drawing { PlanDrawing }

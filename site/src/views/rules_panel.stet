@@ -1,11 +1,11 @@
 // The company's rules and prices. Each rule says what it does, and what it adds to this claim.
 import widgets/toasts
-import ../editing/rule_wording
 import ../model/lengths
 import ../model/plan { Finish }
 import ../model/policy { Inches, Matching, Painting, Policy, Price, Reach, example_rules }
 import ../model/rule { Rule }
 import ../state/store { change_policy }
+import ../wording/rule_wording
 import ./estimate_panel { dollars }
 import ./fields { Switch }
 

@@ -1,10 +1,10 @@
 // Says what a change to a room has done to the rest of the plan, or why it was refused.
+import ../editing/things { Thing }
 import ../model/cabinets { stands_in }
 import ../model/faults { Fault, least_size }
 import ../model/geometry { Side }
 import ../model/lengths
 import ../model/plan { CabinetKind, Opening, Patch, Plan, Room }
-import ./things { Thing }
 
 // One edit gives one notice, with all that it has to say.
 pub fn of_room(before: Plan, after: Plan, room: Room) -> Text? {
