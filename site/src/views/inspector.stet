@@ -96,7 +96,7 @@ view RoomFields(room: Room) {
       it => Side.all.any(side => room.box.edge(side).overlaps(it.run))
     ) {
       <button class="small" on.click={editor.select(opening.id)}>
-        {thing_wording.opening_name(store.plan, opening, room)}
+        {thing_wording.opening_by_destination(store.plan, opening, room)}
       </button>
     }
     for cabinet in store.plan.cabinets_in(room) {

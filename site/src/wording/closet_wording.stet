@@ -4,6 +4,7 @@ import ../model/joins
 import ../model/ledger { Cause }
 import ../model/plan { Opening, Plan, Room }
 import ../model/repair { Repair }
+import ./phrases { charged_to }
 
 // A doorway into one part of a closet.
 data Entrance { doorway: Opening, from: Room, to: Room }
@@ -17,7 +18,9 @@ pub fn describe(repair: Repair, room: Room) -> Text? {
     return "Its floor stays. {why_it_stays(repair, room, parts)}"
   }
 
-  reasons = causes.map(it => cause_text(repair.plan, it)).join(", and ")
+  reasons = causes
+    .map(it => charged_to(repair.plan.patch(it.patch) else panic("lines name patches"), it.rule))
+    .join(", and ")
   if patching(repair, room) is some(setting) {
     return "Only its wet floor and the margin are replaced, {reasons}. {setting}"
   }
@@ -29,11 +32,6 @@ fn floor_causes(repair: Repair, room: Room) -> List<Cause> {
   repair.lines.all
     .filter(it => it.heading.room == room.id and it.trade() == :flooring)
     .map(it => it.heading.cause)
-}
-
-fn cause_text(plan: Plan, cause: Cause) -> Text {
-  patch = plan.patch(cause.patch) else panic("each line names a patch")
-  "for patch {patch.letter()}, under {cause.rule.code}: {cause.rule.title.lower_ascii()}"
 }
 
 fn patching(repair: Repair, room: Room) -> Text? {

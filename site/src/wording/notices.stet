@@ -5,6 +5,7 @@ import ../model/faults { Fault, least_size }
 import ../model/geometry { Side }
 import ../model/lengths
 import ../model/plan { CabinetKind, Opening, Patch, Plan, Room }
+import ./phrases { listed }
 
 // One edit gives one notice, with all that it has to say.
 pub fn of_room(before: Plan, after: Plan, room: Room) -> Text? {
@@ -43,9 +44,8 @@ fn water_only_in(plan: Plan, other: Plan, id: Int, verb: Str) -> List<Text> {
     })
 
     if patch.wets(room.box) and not other_patch.wets(other_room.box) { names.insert(0, room.name) }
-    last = try names.pop()
-    listed = if names.is_empty() { last } else { "{names.join(", ")} and {last}" }
-    "Patch {patch.letter()} {verb} {listed}."
+    if names.is_empty() { return none }
+    "Patch {patch.letter()} {verb} {listed(names, "and")}."
   })
 }
 
@@ -72,11 +72,12 @@ fn of_patch(before: Plan, patch: Patch) -> List<Text> {
 
 fn of_opening(before: Plan, opening: Opening, room: Room) -> List<Text> {
   was = before.openings.first_where(it => it.id == opening.id) else return []
-  name = opening_name(opening, room) else return []
+  name = opening_by_wall(opening, room) else return []
   shortened(name, was.run.span.length(), opening.run.span.length())
 }
 
-fn opening_name(opening: Opening, room: Room) -> Text? {
+// As in "the opening in the south wall".
+fn opening_by_wall(opening: Opening, room: Room) -> Text? {
   side = try Side.all.first_where(it => room.box.edge(it).is_in_line_with(opening.run))
   "the opening in the {side.name} wall"
 }
@@ -96,7 +97,7 @@ pub fn refusal(plan: Plan, thing: Thing, fault: Fault) -> Text {
   patches = after.patches.filter(it => it.wet is :wall(wet) and wet.span.length() < least_size)
   openings = after.openings.filter(it => it.run.span.length() < least_size)
   names =
-    patches.map(it => "patch {it.letter()}") + openings.filter_map(it => opening_name(it, room))
+    patches.map(it => "patch {it.letter()}") + openings.filter_map(it => opening_by_wall(it, room))
   if names.is_empty() { return fault.message }
   in_the_way = "That size would leave less than {least_size}\" of {names.join(" and of ")}."
   if fault == :too_small { in_the_way } else { "{fault.message} {in_the_way}" }

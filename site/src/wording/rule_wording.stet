@@ -3,6 +3,7 @@ import ../model/lengths
 import ../model/plan { Finish }
 import ../model/policy { FloorTerms, Policy }
 import ../model/rule { Rule }
+import ./phrases { listed }
 
 pub fn describe(rule: Rule, policy: Policy) -> Text {
   match rule {
@@ -82,17 +83,13 @@ pub fn describe(rule: Rule, policy: Policy) -> Text {
 
 fn off(consequence: Str) -> Text { "Off. {consequence}" }
 
-fn one_of(choices: [Text]) -> Text {
-  last = choices.last() else return ""
-  if choices.size == 1 { last } else { "{choices[..choices.size - 1].join(", ")} or {last}" }
-}
-
 fn for_finishes(policy: Policy, applies: fn(FloorTerms) -> Bool, work: Str) -> Text {
   finishes = Finish.all.filter(it => applies(policy.terms(it)))
   if finishes.is_empty() { return off("No kind of floor is set to use it.") }
-  "With {one_of(finishes.map(it => it.label.lower_ascii()))}, {work}."
+  names = listed(finishes.map(it => it.label.lower_ascii()), "or")
+  "With {names}, {work}."
 }
 
 fn cut_heights(policy: Policy) -> Text {
-  one_of(policy.cut_heights.sorted().map(it => lengths.text(it)) + ["the ceiling"])
+  listed(policy.cut_heights.sorted().map(it => lengths.text(it)) + ["the ceiling"], "or")
 }

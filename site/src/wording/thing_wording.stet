@@ -6,11 +6,13 @@ import ../model/policy { Policy }
 import ../model/repair { Repair }
 import ../model/rule { Rule }
 import ../model/scope
+import ./phrases { charged_to }
 
 // Water that reaches less far than this into a room is easily missed under the drawn wall.
 const plainly_wet = 6
 
-pub fn opening_name(plan: Plan, opening: Opening, from: Room) -> Text {
+// As in "Opening to Hall".
+pub fn opening_by_destination(plan: Plan, opening: Opening, from: Room) -> Text {
   beyond = plan.rooms
     .filter(it => opening.run.is_between(from.box, it.box))
     .min_by(it => not opening.joins(from, it))
@@ -43,7 +45,7 @@ pub fn about_cabinet(repair: Repair, cabinet: Cabinet) -> Text {
   patch = repair.plan.patch(cause.patch) else panic("each entry names a patch")
   rule = cause.rule
   fate = if rule.replaces_cabinets() { "It's replaced" } else { "It comes out" }
-  "{fate} for patch {patch.letter()}, under {rule.code}: {rule.title.lower_ascii()}.{about_condition(cabinet, rule)}"
+  "{fate} {charged_to(patch, rule)}.{about_condition(cabinet, rule)}"
 }
 
 // Explains a Condition that seems to have been ignored.

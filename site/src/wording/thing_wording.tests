@@ -7,7 +7,7 @@ fn verdict(house: Plan) -> Text { about_opening(house, house.openings[0]) }
 
 // What each room's panel calls the doorway.
 fn names(house: Plan) -> List<Text> {
-  house.rooms.map(it => opening_name(house, house.openings[0], it))
+  house.rooms.map(it => opening_by_destination(house, house.openings[0], it))
 }
 
 test "a doorway past a corner is said to join the room that has a foot of it" {
