@@ -319,9 +319,9 @@ A lost opening goes unsaid while another is left
   by: wording/notices.tests, has stopped joining
 
 A cabinet that stays wet is named too
-  in: wording/notices.stet
-  right: not stands_in(same, other_patch)
-  wrong: not (stands_in(same, other_patch) and same == cabinet)
+  in: editing/wetting.stet
+  right: other.cabinets.any(it => it.id == cabinet.id)
+  wrong: other.cabinets.has(cabinet)
   by: wording/notices.tests, started or stopped wetting
 
 The page scrolls under a finger that holds a patch

@@ -1,10 +1,10 @@
 // Says what a change to a room has done to the rest of the plan, or why it was refused.
 import ../editing/things { Thing }
-import ../model/cabinets { stands_in }
+import ../editing/wetting { Change, Contents }
 import ../model/faults { Fault, least_size }
 import ../model/geometry { Side }
 import ../model/lengths
-import ../model/plan { CabinetKind, Opening, Patch, Plan, Room }
+import ../model/plan { Cabinet, CabinetKind, Opening, Patch, Plan, Room }
 import ./phrases { listed }
 
 // One edit gives one notice, with all that it has to say.
@@ -13,8 +13,7 @@ pub fn of_room(before: Plan, after: Plan, room: Room) -> Text? {
   sentences = after.rooms
       .filter(it => it.id != room.id)
       .filter_map(it => parted(before, after, was, room, it))
-    + water_only_in(before, after, room.id, "no longer wets")
-    + water_only_in(after, before, room.id, "now wets")
+    + about_water(wetting.changes(before, after, was, room), after.cabinets_in(room))
     + trimmed(before, after, room)
   if sentences.is_empty() { none } else { sentences.join(" ") }
 }
@@ -27,32 +26,28 @@ fn parted(before: Plan, after: Plan, was: Room, room: Room, other: Room) -> Text
   "{room.name} has lost {lost.with_noun("opening", "openings")} into {other.name}, though another joins them."
 }
 
-// For each patch, what it wets of a room and its cabinets on one plan, but not on the other.
-fn water_only_in(plan: Plan, other: Plan, id: Int, verb: Str) -> List<Text> {
-  (some(room), some(other_room)) = (plan.room(id), other.room(id)) else return []
-  standing = plan.cabinets_in(room)
-  plan.patches.filter_map(patch => {
-    other_patch = try other.patch(patch.id)
-    wet = standing.filter(cabinet => {
-      stands_in(cabinet, patch)
-        and other.cabinet(cabinet.id) is some(same)
-        and not stands_in(same, other_patch)
-    })
-
-    var names = CabinetKind.all.filter_map(kind => {
-      counted(kind, wet.count(it => it.kind == kind), standing.count(it => it.kind == kind))
-    })
-
-    if patch.wets(room.box) and not other_patch.wets(other_room.box) { names.insert(0, room.name) }
-    if names.is_empty() { return none }
-    "Patch {patch.letter()} {verb} {listed(names, "and")}."
-  })
+// All that has dried comes before all that has been wetted.
+fn about_water(changes: [Change], in_room: [Cabinet]) -> List<Text> {
+  dried = changes.filter_map(
+    it => "Patch {it.patch.letter()} no longer wets {try named(it.dried, in_room)}."
+  )
+  wetted =
+    changes.filter_map(it => "Patch {it.patch.letter()} now wets {try named(it.wetted, in_room)}.")
+  dried + wetted
 }
 
-fn counted(kind: CabinetKind, count: Int, in_room: Int) -> Text? {
+// As in "Den, the range and 2 vanities".
+fn named(contents: Contents, in_room: [Cabinet]) -> Text? {
+  var names = CabinetKind.all.filter_map(kind => counted(kind, contents.cabinets, in_room))
+  if contents.floor_of is some(room) { names.insert(0, room.name) }
+  if names.is_empty() { none } else { listed(names, "and") }
+}
+
+fn counted(kind: CabinetKind, cabinets: [Cabinet], in_room: [Cabinet]) -> Text? {
+  count = cabinets.count(it => it.kind == kind)
   if count == 0 { return none }
   name = kind.label.lower_ascii()
-  if in_room == 1 { return "the {name}" }
+  if in_room.count(it => it.kind == kind) == 1 { return "the {name}" }
   count.with_noun(name, if name.strip_suffix("y") is some(stem) { "{stem}ies" } else { "{name}s" })
 }
 
