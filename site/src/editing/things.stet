@@ -101,8 +101,6 @@ pub fn remove(take plan: Plan, id: Int) -> Plan {
   // What's left still has the rooms that it needs, is still apart, and has no id twice.
   prove if is_buildable(before) { plan.openings.all(it => buildable.is_on_a_wall(plan, it)) }
   prove if is_buildable(before) { plan.patches.all(it => buildable.is_sound_patch(plan, it)) }
-  prove if is_buildable(before) { buildable.are_rooms_apart(plan.rooms) }
-  prove if is_buildable(before) { buildable.are_openings_apart(plan.openings) }
   prove if is_buildable(before) { buildable.are_cabinets_apart(plan.cabinets) }
   prove if is_buildable(before) { buildable.is_numbering(plan.patches.map(it => it.number)) }
   prove every n: Int { buildable.uses_of(plan, n) <= buildable.uses_of(before, n) }

@@ -77,10 +77,8 @@ pub proof fn no_cabinet_is_left_in_the_way(
 
   // The patch that asked for the entry also asks for the cabinet, under C2 or C3.
   (patch, part) = origin_of(plan, policy, entry) else return
-  prove cabinets.is_in_the_way(plan, policy, cabinet, part)
   pulls.pulled_for(plan, policy, patch, entry.cause.rule, part, cabinet)
   spec pulling = if part.surface == :floor { Rule.on_new_floor } else { Rule.blocks_wall }
-  prove Rule.all.has(pulling)
   is_entered(plan, policy, patch, pulling, spot)
 }
 

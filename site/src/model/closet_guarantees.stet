@@ -79,7 +79,6 @@ pub proof fn marking_takes_no_flooring_away(
   entry = scope.of(before, policy).entries.first_where(it => it.part.covers(spot)) else return
   spec rule = entry.cause.rule
   (patch, _) = origin_of(before, policy, entry) else return
-  prove scope.asked_by(before, policy, patch, rule).any(it => it.covers(spot))
   marking.is_still_asked(before, after, policy, patch, rule, spot)
   is_entered(after, policy, patch, rule, spot)
 }

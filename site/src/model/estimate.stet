@@ -340,7 +340,6 @@ pub fn Lines.total(self, policy: Policy) -> Usd {
   for at, line in @all {
     invariant 0 <= total.units <= @all[..at].sum(it => it.size) * 10_000_000
 
-    prove @all[..at + 1].sum(it => it.size) <= most_material
     total += line.amount(policy)
   }
 

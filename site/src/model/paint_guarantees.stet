@@ -1,5 +1,4 @@
 // What's true of the paint, for every plan and all the company's settings.
-import ./baseboard
 import ./buildable
 import ./geometry { Point, Side }
 import ./ledger { Spot }
@@ -8,7 +7,6 @@ import ./lemmas/entries { is_entered, is_new_baseboard, is_new_wallboard, origin
 import ./paint { shows }
 import ./plan { Plan, Room }
 import ./policy { Policy }
-import ./rule { Rule }
 import ./scope
 import ./stretches { takes_in }
 import ./wallboard
@@ -46,10 +44,8 @@ pub proof fn no_new_wallboard_is_left_bare(
 
   claim scope.of(plan, policy).includes(paint_at(room, side, point))
 
-  buildable.ids_find_their_own(plan)
   entry = scope.of(plan, policy).entries.first_where(it => it.part.covers(spot)) else return
   (patch, cut) = origin_of(plan, policy, entry) else return
-  prove paint.new_work(plan, policy, patch) returns _
   prove cut.covers(spot)
   is_new_wallboard(plan, policy, patch, entry.cause.rule, cut)
   prove wallboard.cuts(plan, policy, patch).has(cut)
@@ -61,10 +57,6 @@ pub proof fn no_new_wallboard_is_left_bare(
   prove paint.on_new_board(plan, policy, patch)
     .any(it => it.surface == :wall_paint(room.id, side) and it.area.has(point))
   prove paint.on_new_board(plan, policy, patch).any(it => it.covers(wanted))
-  covering =
-    paint.on_new_board(plan, policy, patch).first_where(it => it.covers(wanted)) else return
-  prove Rule.all.has(:new_paint)
-  prove scope.asked_by(plan, policy, patch, :new_paint).has(covering)
   is_entered(plan, policy, patch, :new_paint, wanted)
 }
 
@@ -85,17 +77,13 @@ pub proof fn no_new_baseboard_is_left_bare(
 
   claim scope.of(plan, policy).includes(wanted)
 
-  buildable.ids_find_their_own(plan)
   entry = scope.of(plan, policy).entries.first_where(it => it.part.covers(spot)) else return
   (patch, part) = origin_of(plan, policy, entry) else return
   prove paint.new_work(plan, policy, patch) returns _
-  prove part.covers(spot)
   is_new_baseboard(plan, policy, patch, entry.cause.rule, part)
-  prove baseboard.new_baseboard(plan, policy, patch).has(part)
   prove paint.on_new_baseboard(plan, policy, patch).any(it => it.covers(wanted))
   covering =
     paint.on_new_baseboard(plan, policy, patch).first_where(it => it.covers(wanted)) else return
-  prove Rule.all.has(:new_paint)
   prove scope.asked_by(plan, policy, patch, :new_paint).has(covering)
   is_entered(plan, policy, patch, :new_paint, wanted)
 }
@@ -151,20 +139,18 @@ pub proof fn no_wall_is_left_half_painted(
   prove part.covers(spot) and rule is :new_paint | :blending
   if rule == :new_paint {
     prove fresh.has(part) and part.room == room.id
-    no_hidden_wall_is_painted(plan, policy, room, side, here)
-    blending.new_paint_is_blended(plan, policy, fresh, blended, part, room, side, here)
   } else {
     prove parts.has(part)
     blending.is_from_a_stretch(plan, blended, part, room, side, here)
   }
 
-  prove takes_in(blended, room, side, here.x)
+  // Each of the two posts is blended just if the row's first one is.
   blending.all_or_none(plan, side, wall, blended, painted)
+
+  // So the other post is blended too.
   blending.all_or_none(plan, side, wall, blended, other)
   blending.stretch_is_painted(plan, blended, parts, wall[other].room, side, there)
-  spec wanted = paint_at(wall[other].room, side, there)
-  covering = parts.first_where(it => it.covers(wanted)) else return
-  prove Rule.all.has(:blending)
-  prove scope.asked_by(plan, policy, patch, :blending).has(covering)
-  is_entered(plan, policy, patch, :blending, wanted)
+
+  // What P2 asks for is in the ledger.
+  is_entered(plan, policy, patch, :blending, paint_at(wall[other].room, side, there))
 }

@@ -5,24 +5,7 @@ import ../ledger { Part }
 import ../paint { shows }
 import ../paint_guarantees { Post, is_one_wall, paint_at }
 import ../plan { Plan, Room }
-import ../policy { Policy }
 import ../stretches { Stretch, takes_in }
-
-pub proof fn new_paint_is_blended(
-  plan: Plan,
-  policy: Policy,
-  fresh: [Part],
-  blended: [Stretch],
-  part: Part,
-  room: Room,
-  side: Side,
-  point: Point,
-) {
-  require plan.rooms.has(room) and shows(plan, room, side, point)
-  require fresh.has(part) and part.room == room.id and part.covers(paint_at(room, side, point))
-  require blended == paint.walls_to_blend(plan, policy, fresh)
-  claim takes_in(blended, room, side, point.x)
-}
 
 pub proof fn is_from_a_stretch(
   plan: Plan,
