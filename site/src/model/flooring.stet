@@ -1,7 +1,7 @@
 // Rules F1 to F4 say which flooring a patch takes.
 import ./chain
 import ./geometry { Point, Rect }
-import ./joins { carries_floor, is_open_floor, open_floor, same_floor }
+import ./joins { carries_floor, is_open_floor, is_same_floor, open_floor, same_floor }
 import ./ledger { Part }
 import ./plan { Opening, Patch, Plan, Room }
 import ./policy { Policy }
@@ -70,6 +70,12 @@ pub fn rest_of_room(plan: Plan, policy: Policy, patch: Patch) -> List<Part> {
 
 // The wet rooms that F2 starts from, and all their other parts.
 pub fn f2_rooms(plan: Plan, policy: Policy, patch: Patch) -> List<Room> {
+  // It takes a dry room only from one that it has already taken.
+  claim every i, room in result {
+    f2_starts(plan, policy, patch).has(room)
+      or result[..i].any(earlier => is_open_floor(plan, earlier, room))
+  }
+
   open_floor(plan, f2_starts(plan, policy, patch))
 }
 
@@ -100,6 +106,12 @@ pub fn continuous(plan: Plan, policy: Policy, patch: Patch) -> List<Part> {
 
 // The wet rooms that F3 starts from, and all that their floors run on into.
 pub fn f3_rooms(plan: Plan, policy: Policy, patch: Patch) -> List<Room> {
+  // It takes a dry room only from one that it has already taken.
+  claim every i, room in result {
+    f3_starts(plan, policy, patch).has(room)
+      or result[..i].any(earlier => is_same_floor(plan, earlier, room))
+  }
+
   same_floor(plan, f3_starts(plan, policy, patch))
 }
 
