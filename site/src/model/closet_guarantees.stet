@@ -4,6 +4,7 @@ import ./geometry { Point }
 import ./joins
 import ./ledger { Spot }
 import ./lemmas/entries { is_entered, origin_of }
+import ./lemmas/floors
 import ./lemmas/marking
 import ./plan { Patch, Plan, Room }
 import ./policy { Policy }
@@ -45,7 +46,7 @@ pub proof fn no_closet_is_left(
 
     is_entered(plan, policy, patch, :closets, spot)
   } else {
-    prove every i in 0..parts.size { under_f3.has(parts[i]) }
+    floors.runs_through(plan, flooring.f3_starts(plan, policy, patch), parts, parts.size - 1)
     is_entered(plan, policy, patch, :continuous, spot)
   }
 }

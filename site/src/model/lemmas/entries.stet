@@ -20,8 +20,7 @@ pub proof fn is_entered(plan: Plan, policy: Policy, patch: Patch, rule: Rule, sp
   prove Rule.all.has(rule)
 }
 
-// The patch that an entry is charged to, and the part of what its rule asks for that the entry is
-// in.
+// The patch that an entry is charged to, and the part that its rule asked for.
 pub spec fn origin_of(plan: Plan, policy: Policy, entry: Entry) -> (Patch, Part)? {
   claim if result is some((patch, part)) {
     plan.patches.has(patch)
